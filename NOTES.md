@@ -1,0 +1,15 @@
+# Notes
+
+## Open questions about the spec
+- **How does the collector tell a link from other data?** The spec doesn't say. Here each word is tagged as nil, a number or a link, so a number has 63 bits, and there are no cells of raw bytes.
+- **How large is a page, and can a cell be larger?** The caller chooses the page size, up to 65,536 words, which is what a link can address. A cell has to fit on one page.
+- **Who gets a returned page?** Its memory is freed, so it goes to the program's allocator, which decides when the operating system gets it.
+
+## Rules that must always hold
+1. Everything that I can reach from my roots reads the same after a collection, and nothing else is kept.
+2. Each cell size ends up on the fewest pages that can hold its survivors, and the other pages are returned.
+3. A collection makes the fewest moves that achieve this.
+4. No cell moves twice in one collection.
+5. A link into a cell's middle keeps its exact offset.
+6. A collection needs almost no working memory, however large or deep my data is.
+7. A link that I forgot to pass as a root never reads or changes some other cell.
