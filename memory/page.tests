@@ -1,0 +1,21 @@
+test "a page gives out each whole cell once, and is then full" {
+  (cell_size, capacity) = each((1, 200), (3, 66), (100, 2), (101, 1), (200, 1))
+  var page = Page(200, cell_size)
+  for cell in 0..capacity { expect not page.is_full() and page.take_hole() == cell }
+  expect page.is_full()
+}
+
+test "marked cells are visited, and the rest are holes" (marked: List<u8>) {
+  var page = Page(512, 2)
+  while not page.is_full() { _ = page.take_hole() }
+  page.unmark_all()
+  for at, cell in marked { expect page.mark(cell) == not marked[..at].has(cell) }
+
+  var visited = List<Int>(), holes = List<Int>()
+  page.each_cell((cell, edit _words) => visited.push(cell))
+  while not page.is_full() { holes.push(page.take_hole()) }
+
+  cells = List.filled_by(256, cell => cell)
+  expect visited == cells.filter(cell => marked.has(u8(cell)))
+  expect holes == cells.filter(cell => not marked.has(u8(cell)))
+}
