@@ -1,0 +1,27 @@
+// The pages of one cell size.
+
+import ./page { Page }
+import ./page_table { PageTable }
+import ./word { Address, PageId, WordCount }
+
+pub type SizeClass {
+  pub readonly cell_size: WordCount,
+  pub readonly ids: List<PageId> = [],
+
+  // The pages before this position in `ids` are full.
+  first_open: Size = 0,
+}
+
+pub fn SizeClass.new(cell_size: WordCount) -> SizeClass { SizeClass { cell_size } }
+
+// Returns a cell that's full of nil, or none if that needs a page and the table has no room.
+pub fn SizeClass.allocate(edit self, edit pages: PageTable, page_words: WordCount) -> Address? {
+  while @first_open < @ids.size and pages.page(@ids[@first_open]).is_full() { @first_open += 1 }
+  if @first_open == @ids.size { @ids.push(try pages.add(Page(page_words, @cell_size))) }
+
+  id = @ids[@first_open]
+  edit page = pages.page(id)
+  cell = page.take_hole()
+  page.cell_words(cell).fill(word.nil)
+  Address(id, cell, 0)
+}

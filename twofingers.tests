@@ -1,0 +1,74 @@
+import runtime
+import sim
+import tasks
+
+// Returns the message that a misuse of the heap panics with.
+fn panic_of(heap: Heap, misuse: concurrent fn(edit Heap)) -> Text? {
+  sim.allow_panics(1)
+  tasks.isolated(() => {
+    var own = copy heap
+    misuse(edit own)
+  }) catch _ {
+    return runtime.last_stop()?.message
+  }
+
+  none
+}
+
+test "a new cell is nil, and keeps what's stored in it" (number: Number) {
+  var heap = Heap()
+  cell = heap.allocate(3)
+  neighbor = heap.allocate(3)
+  heap.set(cell, 0, :link(neighbor))
+  heap.set(cell, 2, :number(number))
+
+  expect heap.get(cell, 0) == :link(neighbor)
+  expect heap.get(cell, 1) == :nil
+  expect heap.get(cell, 2) == :number(number)
+  for field in 0..3 { expect heap.get(neighbor, field) == :nil }
+}
+
+test "a link into a cell's middle reaches the words on both sides" {
+  var heap = Heap()
+  cell = heap.allocate(5)
+  middle = heap.link_to_field(cell, 3)
+  heap.set(middle, -3, :number(10))
+  heap.set(middle, 1, :number(14))
+
+  expect middle.offset() == 3 and heap.cell_size(middle) == 5
+  expect heap.get(cell, 0) == :number(10) and heap.get(cell, 4) == :number(14)
+  expect heap.link_to_field(middle, -3) == cell
+}
+
+test "a page holds one size, and is filled before another is added" {
+  var heap = Heap(page_words: 8)
+  for size in [3, 2, 3, 8, 3, 2] { _ = heap.allocate(size) }
+  expect heap.fullness(2) == [2] and heap.fullness(3) == [2, 1] and heap.fullness(8) == [1]
+  expect heap.fullness(1).is_empty() and heap.fullness(9).is_empty()
+  expect heap.page_count() == 4
+}
+
+test "a size that no page can hold is refused" {
+  var heap = Heap()
+  size = each(Int.min_value(), 0, 513, Int.max_value())
+  expect heap.allocate(size) fails :bad_size(size)
+  expect heap.page_count() == 0
+}
+
+test "a field can't reach a neighboring cell" {
+  var heap = Heap()
+  cells = List.filled_by(3, _ => heap.allocate(4))
+  middle = heap.link_to_field(cells[1], 1)
+  field = each(Int.min_value(), -2, 3, Int.max_value())
+  message = panic_of(heap, (edit own) => own.set(middle, field, :nil))
+  expect message == "the field is outside its cell"
+}
+
+test "another heap's link can't be stored where it would dangle" {
+  var heap = Heap(), other = Heap()
+  cell = heap.allocate(1)
+  _ = other.allocate(1)
+  foreign = other.allocate(each(1, 2))
+  message = panic_of(heap, (edit own) => own.set(cell, 0, :link(foreign)))
+  expect message == "the link is from another heap"
+}
