@@ -2,6 +2,7 @@
 
 pub module
 
+import ./collector/mark
 import ./memory/page_table { PageTable }
 import ./memory/size_class { SizeClass }
 import ./memory/word { Address, Word }
@@ -35,6 +36,9 @@ AllocationError is Shown {
     }
   }
 }
+
+// What one collection did. The first three count cells.
+pub data Report { survivors: Int = 0, freed: Int = 0, moved: Int = 0, pages_returned: Int = 0 }
 
 pub type Heap {
   pub readonly page_words: WordCount,
@@ -80,6 +84,48 @@ pub fn Heap.link_to_field(self, link: Link, field: Int) -> Link {
 pub fn Heap.cell_size(self, link: Link) -> WordCount {
   @pages.page(@address_of(link).page()).cell_size
 }
+
+// Frees the cells that `roots` don't lead to, and returns the pages that aren't needed. The links
+// in `roots` are renewed in place, and any other link that's held outside the heap becomes stale.
+pub fn Heap.collect(edit self, edit roots: [Value]) -> ignorable Report {
+  claim never allocates
+
+  // A bad root has to panic before anything has changed.
+  for root in roots {
+    if root is :link(link) { _ = @address_of(link) }
+  }
+
+  cells_before = @cell_count()
+  pages_before = @page_count()
+  @mark_survivors(roots)
+
+  for edit class in @classes {
+    class.rank(@pages)
+    kept = class.ids.count(id => @pages.page(id).fullness > 0)
+    class.shrink_to(edit @pages, kept)
+  }
+
+  @epoch += 1
+  for edit root in roots {
+    if root is :link(link) { root = :link(@link_to(link.address)) }
+  }
+
+  survivors = @cell_count()
+  pages_returned = pages_before - @page_count()
+  Report { survivors, freed: cells_before - survivors, pages_returned }
+}
+
+fn Heap.mark_survivors(edit self, roots: [Value]) {
+  for class in @classes {
+    for id in class.ids { @pages.page(id).unmark_all() }
+  }
+
+  for root in roots {
+    if root is :link(link) { mark.mark_from(edit @pages, link.address) }
+  }
+}
+
+fn Heap.cell_count(self) -> Int { @classes.sum(class => class.cell_count(@pages)) }
 
 // Returns how many pages the heap holds, of all cell sizes.
 pub fn Heap.page_count(self) -> Size { @pages.page_count }

@@ -72,3 +72,33 @@ test "another heap's link can't be stored where it would dangle" {
   message = panic_of(heap, (edit own) => own.set(cell, 0, :link(foreign)))
   expect message == "the link is from another heap"
 }
+
+test "with no roots, every page is returned, even under a cycle" {
+  var heap = Heap(), roots = List<Value>()
+  expect heap.collect(edit roots) == Report {}
+
+  (a, b) = (heap.allocate(1), heap.allocate(2))
+  heap.set(a, 0, :link(b))
+  heap.set(b, 1, :link(a))
+  expect heap.collect(edit roots) == Report { freed: 2, pages_returned: 2 }
+  expect heap.page_count() == 0
+}
+
+test "a link that wasn't a root can't reach the cell that takes its place" {
+  var heap = Heap(), roots = List<Value>()
+  forgotten = heap.allocate(2)
+  heap.collect(edit roots)
+  successor = heap.allocate(2)
+  expect successor.address == forgotten.address and successor != forgotten
+
+  stale = "stale link: it wasn't a root of the last collection"
+  expect panic_of(heap, (edit own) => { _ = own.get(forgotten, 0) }) == stale
+  expect panic_of(heap, (edit own) => own.set(forgotten, 0, :nil)) == stale
+  expect panic_of(heap, (edit own) => own.set(successor, 0, :link(forgotten))) == stale
+  as_root = panic_of(heap, (edit own) => {
+    var stale_roots = [Value.link(forgotten)]
+    own.collect(edit stale_roots)
+  })
+
+  expect as_root == stale
+}

@@ -1,5 +1,6 @@
 // The pages of one cell size.
 
+import sorted
 import ./page { Page }
 import ./page_table { PageTable }
 import ./word { Address, PageId, WordCount }
@@ -24,4 +25,21 @@ pub fn SizeClass.allocate(edit self, edit pages: PageTable, page_words: WordCoun
   cell = page.take_hole()
   page.cell_words(cell).fill(word.nil)
   Address(id, cell, 0)
+}
+
+pub fn SizeClass.cell_count(self, pages: PageTable) -> Int {
+  @ids.sum(id => pages.page(id).fullness)
+}
+
+// Orders the pages from the fullest to the emptiest.
+pub fn SizeClass.rank(edit self, pages: PageTable) {
+  sorted.sort_unstable(edit @ids, (a, b) => pages.page(a).fullness > pages.page(b).fullness)
+  @first_open = 0
+}
+
+// Returns all but the first `kept` pages, which have to be all that have cells in use.
+pub fn SizeClass.shrink_to(edit self, edit pages: PageTable, kept: Size) {
+  for id in @ids[kept..] { pages.give_back(id) }
+  @ids.truncate(kept)
+  @first_open = 0
 }

@@ -1,0 +1,65 @@
+// Marks the reachable cells, in the same small space however deep they go.
+
+import ../memory/page_table { PageTable }
+import ../memory/word { Address, PageId, Position, Word }
+
+// Marks the cell that `root` points into, and every cell that it leads to.
+pub fn mark_from(edit pages: PageTable, root: Address) {
+  if mark(edit pages, root) { trace_by_reversal(edit pages, root) }
+}
+
+// Returns false if the cell was marked already.
+fn mark(edit pages: PageTable, address: Address) -> Bool {
+  pages.page(address.page()).mark(address.cell())
+}
+
+// Where a link is stored. `index` counts words from the start of the page, which takes 16 bits
+// fewer than a cell and an offset do.
+type Slot { page: PageId, index: Position }
+
+// What a slot holds while its link is being followed: the way further back, and the link's offset.
+// The rest of the link needn't be kept, since it's the cell that the search comes back from.
+type Crumb { back: Slot, offset: Position }
+
+// A crumb's three parts are as wide as an address's, so it's packed as one.
+fn Crumb.word(self) -> Word {
+  claim Crumb.from_word(result) == self
+
+  Address(@back.page, @back.index, @offset).word()
+}
+
+fn Crumb.from_word(stored: Word) -> Crumb {
+  packed = word.target(stored) else panic("each slot on the way back holds a crumb")
+  Crumb { back: Slot { page: packed.page(), index: packed.cell() }, offset: packed.offset() }
+}
+
+// Marks all that a marked cell leads to through unmarked ones, by the pointer reversal of Deutsch,
+// Schorr and Waite. The way back is kept in the links that were followed, and each is restored on
+// the way out. It names a slot and not a cell, so no cell needs a count of the fields that are
+// done.
+fn trace_by_reversal(edit pages: PageTable, first: Address) {
+  var cell = first, field = 0, depth = 0
+  var back = Slot { page: 0, index: 0 }  // It isn't followed at depth 0.
+  loop {
+    if field < pages.page(cell.page()).cell_size {
+      index = pages.page(cell.page()).start_of(cell.cell()) + field
+      stored = pages.page(cell.page()).words[index]
+      field += 1
+      if word.target(stored) is some(child) and mark(edit pages, child) {
+        pages.page(cell.page()).words[index] = Crumb { back, offset: child.offset() }.word()
+        back = Slot { page: cell.page(), index }
+        (cell, field) = (child, 0)
+        depth += 1
+      }
+    } else {
+      if depth == 0 { return }
+      edit page = pages.page(back.page)
+      crumb = Crumb.from_word(page.words[back.index])
+      page.words[back.index] = cell.with_offset(crumb.offset).word()
+      cell = Address(back.page, back.index / page.cell_size, 0)
+      field = back.index % page.cell_size + 1
+      back = crumb.back
+      depth -= 1
+    }
+  }
+}

@@ -1,0 +1,84 @@
+// A plain model of a heap, in which cells have numbers and never move, and a World that takes each
+// step in both it and the real heap. The model calls nothing of the package's.
+
+import twofingers { Heap, Link, Number, Report, Value, WordCount }
+
+pub type Content = nil | number(Number) | link(Int, Int)  // A link has a cell and an offset.
+
+pub type World {
+  pub readonly heap: Heap,
+  cells: Map<Int, List<Content>> = Map(),
+
+  // The start of each cell in the real heap.
+  links: Map<Int, Link> = Map(),
+  allocated: Int = 0,
+}
+
+pub fn World.new(page_words: WordCount) -> World { World { heap: Heap(page_words) } }
+
+pub fn World.ids(self) -> List<Int> { @cells.keys() }
+pub fn World.size_of(self, id: Int) -> Size { @cells[id].size }
+
+pub fn World.allocate(edit self, size: Size) -> Int {
+  id = @allocated
+  @allocated += 1
+  @cells[id] = List.filled(size, Content.nil)
+  @links[id] = @heap.allocate(size)
+  id
+}
+
+pub fn World.set(edit self, id: Int, field: Int, content: Content) {
+  @cells[id][field] = content
+  @heap.set(@links[id], field, @value_of(content))
+}
+
+// Collects both heaps, and expects the real one to have kept every rule.
+pub fn World.collect(edit self, roots: [Content]) -> ignorable Report {
+  before = copy self
+  var values = roots.map(root => @value_of(root))
+  report = @heap.collect(edit values)
+  @find_survivors(roots, values)
+
+  expect values == roots.map(root => @value_of(root))
+  @expect_same_contents()
+  expect report.survivors == @cells.size and report.freed == before.cells.size - @cells.size
+  expect report.pages_returned == before.heap.page_count() - @heap.page_count()
+  for size in Set.of(before.cells.map((_, words) => words.size)) {
+    expect @heap.fullness(size).sum() == @cells.count((_, words) => words.size == size)
+  }
+
+  report
+}
+
+pub fn World.expect_same_contents(self) {
+  for id, words in @cells {
+    expect @heap.cell_size(@links[id]) == words.size
+    for field, content in words { expect @heap.get(@links[id], field) == @value_of(content) }
+  }
+}
+
+fn World.value_of(self, content: Content) -> Value {
+  match content {
+    :nil => :nil
+    :number(number) => :number(number)
+    :link(id, offset) => :link(@heap.link_to_field(@links[id], offset))
+  }
+}
+
+// Walks both heaps from their roots, to learn where each reachable cell is now, and drops the rest.
+fn World.find_survivors(edit self, roots: [Content], values: [Value]) {
+  @links = Map()
+  var pending = List.filled_by(roots.size, at => (roots[at], values[at]))
+  while pending.pop() is some((content, value)) {
+    :link(id, offset) = content else continue
+    :link(link) = value else panic("a link has turned into something else")
+    expect link.offset() == offset
+    if @links.has(id) { continue }
+
+    start = @heap.link_to_field(link, -offset)
+    @links[id] = start
+    for field, inner in @cells[id] { pending.push((inner, @heap.get(start, field))) }
+  }
+
+  @cells.retain((id, _) => @links.has(id))
+}
