@@ -2,6 +2,7 @@
 
 pub module
 
+import ./collector/compact
 import ./collector/mark
 import ./memory/page_table { PageTable }
 import ./memory/size_class { SizeClass }
@@ -25,6 +26,12 @@ Link is Equal
 
 // Returns how many words into its cell the link points.
 pub fn Link.offset(self) -> Size { @address.offset() }
+
+// Where a cell is until the next collection, for a debugger or a map of the heap. Two links point
+// into the same cell if their places are equal.
+pub data Place { page: Size, cell: Size }
+
+pub fn Link.place(self) -> Place { Place { page: @address.page(), cell: @address.cell() } }
 
 pub type AllocationError = bad_size(Int) | out_of_pages
 
@@ -85,8 +92,9 @@ pub fn Heap.cell_size(self, link: Link) -> WordCount {
   @pages.page(@address_of(link).page()).cell_size
 }
 
-// Frees the cells that `roots` don't lead to, and returns the pages that aren't needed. The links
-// in `roots` are renewed in place, and any other link that's held outside the heap becomes stale.
+// Frees the cells that `roots` don't lead to, packs each size's survivors onto the fewest pages in
+// the fewest moves, and returns the other pages. The links in `roots` are renewed in place, and any
+// other link that's held outside the heap becomes stale.
 pub fn Heap.collect(edit self, edit roots: [Value]) -> ignorable Report {
   claim never allocates
 
@@ -99,20 +107,23 @@ pub fn Heap.collect(edit self, edit roots: [Value]) -> ignorable Report {
   pages_before = @page_count()
   @mark_survivors(roots)
 
-  for edit class in @classes {
-    class.rank(@pages)
-    kept = class.ids.count(id => @pages.page(id).fullness > 0)
-    class.shrink_to(edit @pages, kept)
-  }
+  var moved = 0
+  for edit class in @classes { moved += compact.compact(edit @pages, edit class) }
+  if moved > 0 { @repair_links() }
 
   @epoch += 1
   for edit root in roots {
-    if root is :link(link) { root = :link(@link_to(link.address)) }
+    if root is :link(link) {
+      root = :link(@link_to(compact.forward(@pages, link.address)))
+    }
   }
+
+  // This comes last, since the forwarding notes go with these pages.
+  for edit class in @classes { class.return_empty_pages(edit @pages) }
 
   survivors = @cell_count()
   pages_returned = pages_before - @page_count()
-  Report { survivors, freed: cells_before - survivors, pages_returned }
+  Report { survivors, freed: cells_before - survivors, moved, pages_returned }
 }
 
 fn Heap.mark_survivors(edit self, roots: [Value]) {
@@ -122,6 +133,12 @@ fn Heap.mark_survivors(edit self, roots: [Value]) {
 
   for root in roots {
     if root is :link(link) { mark.mark_from(edit @pages, link.address) }
+  }
+}
+
+fn Heap.repair_links(edit self) {
+  for class in @classes {
+    for id in class.ids { compact.repair_links(edit @pages, id) }
   }
 }
 

@@ -68,16 +68,21 @@ pub fn Page.unmark_all(edit self) {
   @first_open_group = 0
 }
 
-// Calls `visit` with the position and the words of each cell that's in use.
-pub fn Page.each_cell(edit self, visit: fn(Position, edit [Word])) {
-  for group in 0..@used.size {
-    var bits = @used[group]
-    while bits != 0 {
-      cell = group * 64 + bits.trailing_zeros()
-      visit(cell, edit @cell_words(cell))
-      bits &= bits - 1
-    }
+// A place in a walk over the cells that are in use. It borrows nothing, so the walker is free to
+// read and edit other pages as it goes.
+pub type Cursor { next_group: Size, bits: u64 }
+
+pub fn Cursor.new() -> Cursor { Cursor { next_group: 0, bits: 0 } }
+
+pub fn Page.next_used(self, edit cursor: Cursor) -> Position? {
+  while cursor.bits == 0 {
+    cursor.bits = try @used.get(cursor.next_group)
+    cursor.next_group += 1
   }
+
+  cell = (cursor.next_group - 1) * 64 + cursor.bits.trailing_zeros()
+  cursor.bits &= cursor.bits - 1
+  cell
 }
 
 fn bit_of(cell: Position) -> u64 { u64(1) << (cell % 64) }

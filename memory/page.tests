@@ -11,8 +11,8 @@ test "marked cells are visited, and the rest are holes" (marked: List<u8>) {
   page.unmark_all()
   for at, cell in marked { expect page.mark(cell) == not marked[..at].has(cell) }
 
-  var visited = List<Int>(), holes = List<Int>()
-  page.each_cell((cell, edit _words) => visited.push(cell))
+  var visited = List<Int>(), holes = List<Int>(), cursor = Cursor()
+  while page.next_used(edit cursor) is some(cell) { visited.push(cell) }
   while not page.is_full() { holes.push(page.take_hole()) }
 
   cells = List.filled_by(256, cell => cell)

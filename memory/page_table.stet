@@ -12,6 +12,12 @@ pub fn PageTable.new() -> PageTable { PageTable { entries: [], first_spare: none
 
 pub fn PageTable.page(self, id: PageId) -> edit Page { @entries[id].page }
 
+pub fn PageTable.edit_two(edit self, a: PageId, b: PageId, change: fn(edit Page, edit Page)) {
+  require a != b
+
+  @entries.edit_two(a, b, (edit first, edit second) => change(edit first.page, edit second.page))
+}
+
 pub fn PageTable.word_at(self, address: Address) -> edit Word {
   edit page = @page(address.page())
   page.words[page.start_of(address.cell()) + address.offset()]

@@ -37,9 +37,12 @@ pub fn SizeClass.rank(edit self, pages: PageTable) {
   @first_open = 0
 }
 
-// Returns all but the first `kept` pages, which have to be all that have cells in use.
-pub fn SizeClass.shrink_to(edit self, edit pages: PageTable, kept: Size) {
-  for id in @ids[kept..] { pages.give_back(id) }
-  @ids.truncate(kept)
+// Gives back the empty pages at the end of the ranking.
+pub fn SizeClass.return_empty_pages(edit self, edit pages: PageTable) {
+  while @ids.last() is some(id) and pages.page(id).fullness == 0 {
+    pages.give_back(id)
+    @ids.pop()
+  }
+
   @first_open = 0
 }

@@ -1,6 +1,7 @@
 // `World.collect` checks each collection here against the model.
 
 import random
+import twofingers { Report, WordCount }
 import ./model { Content, World }
 
 fn any_link(world: World, ids: [Int], edit rng: random.Rng) -> Content {
@@ -36,4 +37,57 @@ test "every way to link two cells of two words keeps every rule" {
   for _ in 0..2 { _ = world.allocate(2) }
   for slot in 0..4 { world.set(slot / 2, slot % 2, each(contents)) }
   world.collect([:link(0, 1)])
+}
+
+// Fills a page for each count, and collects with that many of its last cells as the roots.
+fn collect_pages(page_words: WordCount, cell_size: Size, counts: [Int]) -> Report {
+  capacity = page_words / cell_size
+  var world = World(page_words), roots = List<Content>()
+  for count in counts {
+    for cell in 0..capacity {
+      id = world.allocate(cell_size)
+      world.set(id, 0, :link(id, cell_size - 1))
+      if cell >= capacity - count { roots.push(:link(id, cell_size / 2)) }
+    }
+  }
+
+  world.collect(roots)
+}
+
+test "every fullness of four small pages keeps every rule" {
+  _ = collect_pages(6, 2, [each(0..=3), each(0..=3), each(0..=3), each(0..=3)])
+}
+
+test "the fullest pages stay, wherever they are" {
+  report = collect_pages(16, 2, [1, 0, 6, 2, 7])
+  expect report == Report { survivors: 16, freed: 24, moved: 3, pages_returned: 3 }
+}
+
+test "nothing moves unless that empties a page" {
+  expect collect_pages(16, 2, [6, 6, 5]) == Report { survivors: 17, freed: 7 }
+  expect collect_pages(16, 2, [6, 5, 5, 1]).moved == 1
+}
+
+test "pages with more cells than one word of marks are packed" {
+  report = collect_pages(130, 1, [64, 129, 2, 65])
+  expect report == Report { survivors: 260, freed: 260, moved: 66, pages_returned: 2 }
+}
+
+test "a number that has a moved cell's address is left alone" {
+  var world = World(4)
+  for _ in 0..4 { _ = world.allocate(2) }
+  for id in [0, 2] {
+    world.set(id, 0, :number(0))
+    world.set(id, 1, :number(1 << 32))
+  }
+
+  expect world.collect([:link(0, 0), :link(2, 0), :number(0), :number(1 << 32)]).moved == 1
+}
+
+test "a second collection has nothing to do" {
+  var world = World(8)
+  for _ in 0..12 { _ = world.allocate(2) }
+  roots: List<Content> = [:link(1, 0), :link(5, 1), :link(9, 0), :link(5, 1)]
+  expect world.collect(roots).moved == 2
+  expect world.collect(roots) == Report { survivors: 3 }
 }

@@ -43,11 +43,45 @@ pub fn World.collect(edit self, roots: [Content]) -> ignorable Report {
   @expect_same_contents()
   expect report.survivors == @cells.size and report.freed == before.cells.size - @cells.size
   expect report.pages_returned == before.heap.page_count() - @heap.page_count()
+
+  var displaced = 0, pages = 0
   for size in Set.of(before.cells.map((_, words) => words.size)) {
-    expect @heap.fullness(size).sum() == @cells.count((_, words) => words.size == size)
+    displaced += @expect_best_packing(before, size)
+    pages += @heap.fullness(size).size
   }
 
+  // The report counts each copy, so it would be higher if any cell had moved twice.
+  expect report.moved == displaced
+  expect @heap.page_count() == pages
   report
+}
+
+// Returns how many survivors of this size are in a new place.
+fn World.expect_best_packing(self, before: World, size: Size) -> Int {
+  survivors = @ids().filter(id => @size_of(id) == size)
+  var on_page = Map<Int, Int>()
+  for id in survivors { on_page.increment(before.links[id].place().page) }
+
+  (pages, moves) = best_packing(on_page.values(), @heap.page_words / size)
+  expect @heap.fullness(size).size == pages
+  expect @heap.fullness(size).sum() == survivors.size
+  expect survivors.count(id => @links[id].place() != before.links[id].place()) == moves
+  moves
+}
+
+// Returns the fewest pages, and the fewest moves for that many. It considers keeping or emptying
+// each page in turn, so it doesn't assume that the fullest are the ones to keep.
+fn best_packing(counts: [Int], capacity: Int) -> (Int, Int) {
+  var outcomes = Set.of([(0, 0)])
+  for count in counts {
+    for (pages, moves) in replace(edit outcomes, Set()) {
+      outcomes.add((pages + 1, moves))
+      outcomes.add((pages, moves + count))
+    }
+  }
+
+  roomy = outcomes.keys().filter(((pages, _)) => pages * capacity >= counts.sum())
+  roomy.min() else panic("there's room if every page is kept")
 }
 
 pub fn World.expect_same_contents(self) {
