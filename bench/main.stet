@@ -15,7 +15,7 @@ type Shape = ring | tree | tangle
 fn children(shape: Shape, id: Int, count: Int) -> [Int; 2] {
   match shape {
     :ring => [(id + 1) % count, id]
-    :tree => [(2 * id + 1) % count, (2 * id + 2) % count]
+    :tree => [min(2 * id + 1, count - 1), min(2 * id + 2, count - 1)]
     :tangle => [(id * id + 7919 * id) % count, (id + 1) % count]
   }
 }
