@@ -3,7 +3,7 @@
 pub module
 
 import ./collector/compact
-import ./collector/mark
+import ./collector/mark { Marker }
 import ./memory/page_table { PageTable }
 import ./memory/size_class { SizeClass }
 import ./memory/word { Address, Word }
@@ -131,8 +131,9 @@ fn Heap.mark_survivors(edit self, roots: [Value]) {
     for id in class.ids { @pages.page(id).unmark_all() }
   }
 
+  var marker = Marker()
   for root in roots {
-    if root is :link(link) { mark.mark_from(edit @pages, link.address) }
+    if root is :link(link) { marker.mark_from(edit @pages, link.address) }
   }
 }
 

@@ -1,11 +1,69 @@
-// Marks the reachable cells, in the same small space however deep they go.
+// Marks the reachable cells, in the same small space however deep they go. A stack of fixed size
+// does the work while it has room, since that visits each cell only once. What doesn't fit is
+// marked by pointer reversal, which needs no stack.
 
 import ../memory/page_table { PageTable }
 import ../memory/word { Address, PageId, Position, Word }
 
+const stack_size = 256
+const queue_size = 8
+
+// Holds the cells that are marked but not yet scanned. Each passes from the stack through a short
+// queue, which gives its words time to arrive from memory.
+pub type Marker {
+  stack: [Address; stack_size],
+  stacked: Size = 0,
+  queue: [Address; queue_size],
+  queue_start: Size = 0,
+  queued: Size = 0,
+}
+
+pub fn Marker.new() -> Marker {
+  unused = Address(0, 0, 0)
+  Marker { stack: [unused; stack_size], queue: [unused; queue_size] }
+}
+
 // Marks the cell that `root` points into, and every cell that it leads to.
-pub fn mark_from(edit pages: PageTable, root: Address) {
-  if mark(edit pages, root) { trace_by_reversal(edit pages, root) }
+pub fn Marker.mark_from(edit self, edit pages: PageTable, root: Address) {
+  @reach(edit pages, root)
+  while @next_cell(pages) is some(cell) {
+    start = pages.page(cell.page()).start_of(cell.cell())
+    for index in start..start + pages.page(cell.page()).cell_size {
+      child = word.target(pages.page(cell.page()).words[index]) else continue
+      @reach(edit pages, child)
+    }
+  }
+}
+
+inline fn Marker.reach(edit self, edit pages: PageTable, cell: Address) {
+  if not mark(edit pages, cell) { return }
+  if @stacked < stack_size {
+    @stack[@stacked] = cell
+    @stacked += 1
+  } else {
+    trace_by_reversal(edit pages, cell)
+  }
+}
+
+inline fn Marker.next_cell(edit self, pages: PageTable) -> Address? {
+  // Along a list there's only one cell to wait for, so the queue wouldn't help.
+  if @queued == 0 and @stacked == 1 {
+    @stacked = 0
+    return @stack[0]
+  }
+
+  while @queued < queue_size and @stacked > 0 {
+    @stacked -= 1
+    pages.prefetch(@stack[@stacked])
+    @queue[(@queue_start + @queued) % queue_size] = @stack[@stacked]
+    @queued += 1
+  }
+
+  if @queued == 0 { return none }
+  cell = @queue[@queue_start]
+  @queue_start = (@queue_start + 1) % queue_size
+  @queued -= 1
+  cell
 }
 
 // Returns false if the cell was marked already.

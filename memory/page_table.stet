@@ -23,6 +23,12 @@ pub fn PageTable.word_at(self, address: Address) -> edit Word {
   page.words[page.start_of(address.cell()) + address.offset()]
 }
 
+// Starts loading a cell into the processor's cache.
+pub fn PageTable.prefetch(self, address: Address) {
+  page = @page(address.page())
+  page.words.prefetch(page.start_of(address.cell()))
+}
+
 // Returns whether an address is that of a word in a cell that's in use.
 pub fn PageTable.has(self, address: Address) -> Bool {
   if address.page() >= @entries.size { return false }

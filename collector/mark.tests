@@ -1,0 +1,72 @@
+import random
+import ../memory/size_class { SizeClass }
+
+// The plain version, with a list that can grow.
+fn reachable(pages: PageTable, root: Address) -> Set<(Int, Int)> {
+  var found = Set<(Int, Int)>(), pending: List<Address> = [root]
+  while pending.pop() is some(address) {
+    if not found.add((address.page(), address.cell())) { continue }
+    pending.append(pages.page(address.page()).cell_words(address.cell()).filter_map(word.target))
+  }
+
+  found
+}
+
+// Small graphs never fill the stack, so these tests also start the reversal themselves.
+type Method = stack_first | reversal_only
+
+fn expect_exact_marks(pages: PageTable, cells: [Address], root: Address, method: Method) {
+  var marked = copy pages, marker = Marker()
+  for id in 0..marked.page_count { marked.page(id).unmark_all() }
+  match method {
+    :stack_first => marker.mark_from(edit marked, root)
+    :reversal_only => if mark(edit marked, root) { trace_by_reversal(edit marked, root) }
+  }
+
+  expected = reachable(pages, root)
+  for cell in cells {
+    expect marked.has(cell) == expected.has((cell.page(), cell.cell()))
+  }
+
+  for id in 0..pages.page_count { expect marked.page(id).words == pages.page(id).words }
+}
+
+fn allocate(edit pages: PageTable, size: Size, count: Size) -> List<Address> {
+  var class = SizeClass(size)
+  List.filled_by(count, _ => class.allocate(edit pages, 50) else panic("there's room"))
+}
+
+fn any_word(pages: PageTable, cells: [Address], edit rng: random.Rng) -> Address {
+  cell = cells[rng.below(cells.size)]
+  cell.with_offset(rng.below(pages.page(cell.page()).cell_size))
+}
+
+fn mark_random_graph(seed: u32, cells_per_size: Size, links: Size, method: Method) {
+  var pages = PageTable(), rng = random.new(seed)
+  cells = [1, 3, 7].flat_map(size => allocate(edit pages, size, cells_per_size))
+  for _ in 0..links {
+    (from, to) = (any_word(pages, cells, edit rng), any_word(pages, cells, edit rng))
+    pages.word_at(from) = to.word()
+  }
+
+  expect_exact_marks(pages, cells, any_word(pages, cells, edit rng), method)
+}
+
+test "it marks just what's reachable, and changes no word" (seed: u32, links: u8, method: Method) {
+  mark_random_graph(seed, 20, links, method)
+}
+
+test "a graph that overflows the stack is marked in full" {
+  mark_random_graph(u32(each(0..4)), 2 * stack_size, 40 * stack_size, :stack_first)
+}
+
+test "reversal restores every way to link two cells of two words" {
+  var pages = PageTable()
+  cells = allocate(edit pages, 2, 2)
+  slots = cells.flat_map(cell => [cell, cell.with_offset(1)])
+  for slot in slots {
+    pages.word_at(slot) = each(slots.map(to => to.word()) + [word.nil])
+  }
+
+  expect_exact_marks(pages, cells, slots[1], :reversal_only)
+}
