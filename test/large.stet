@@ -1,0 +1,77 @@
+// Collects heaps that are too large for an ordinary test.
+
+import twofingers { Heap, Link, Report, Value }
+
+const largest_page = 65_536
+
+data Broken { rule: Text }
+
+fn ensure(holds: Bool, rule: Str) {
+  if not holds { fail Broken { rule } }
+}
+
+fn link_of(value: Value) -> Link {
+  :link(link) = value else fail Broken { rule: "a link stays a link" }
+  link
+}
+
+// Each cell of the spine has many leaves on each side of its link to the next, so a marker that
+// had only a stack would need one as deep as the spine.
+fn deep_spine() {
+  length = 50_000
+  var heap = Heap(), roots = [Value.nil]
+  for number in 0..length {
+    (cell, _) = (heap.allocate(32), heap.allocate(32))
+    for field in 0..32 {
+      leaf = heap.allocate(1)
+      heap.set(leaf, 0, :number(number))
+      heap.set(cell, field, if field == 16 { roots[0] } else { :link(leaf) })
+    }
+
+    roots[0] = :link(heap.link_to_field(cell, 16))
+  }
+
+  report = heap.collect(edit roots)
+  ensure(report.survivors == 32 * length, "the spine and its leaves survive")
+  ensure(heap.page_count() == length / 16 + (31 * length).ceil_div(512), "the pages are fewest")
+
+  var rest = roots[0]
+  for number in reverse 0..length {
+    middle = link_of(rest)
+    for field in -16..16 {
+      if field == 0 { continue }
+      ensure(heap.get(link_of(heap.get(middle, field)), 0) == :number(number), "a leaf is intact")
+    }
+
+    rest = heap.get(middle, 0)
+  }
+
+  ensure(rest == :nil, "the spine ends")
+}
+
+// One cell fills the largest page, and leads to as many of the smallest cells as such a page holds.
+// Each of those links back to the word that links to it.
+fn largest_cell() {
+  var heap = Heap(largest_page)
+  hub = heap.allocate(largest_page)
+  for field in 0..largest_page {
+    (_, spoke) = (heap.allocate(1), heap.allocate(1))
+    heap.set(hub, field, :link(spoke))
+    heap.set(spoke, 0, :link(heap.link_to_field(hub, field)))
+  }
+
+  var roots = [Value.link(hub)]
+  expected = Report { survivors: 65_537, freed: 65_536, moved: 32_768, pages_returned: 1 }
+  ensure(heap.collect(edit roots) == expected, "two half-full pages become one")
+
+  renewed = link_of(roots[0])
+  for field in 0..largest_page {
+    back = heap.get(link_of(heap.get(renewed, field)), 0)
+    ensure(back == :link(heap.link_to_field(renewed, field)), "a link keeps its offset")
+  }
+}
+
+fn main() {
+  deep_spine()
+  largest_cell()
+}
