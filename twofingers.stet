@@ -97,6 +97,12 @@ pub fn Heap.cell_size(self, link: Link) -> WordCount {
 // other link that's held outside the heap becomes stale.
 pub fn Heap.collect(edit self, edit roots: [Value]) -> ignorable Report {
   claim never allocates
+  claim every at, root in old roots {
+    match root {
+      :link(link) => roots[at] is :link(renewed) and renewed.offset() == link.offset()
+      :nil | :number(_) => roots[at] == root
+    }
+  }
 
   // A bad root has to panic before anything has changed.
   for root in roots {

@@ -33,6 +33,9 @@ pub fn SizeClass.cell_count(self, pages: PageTable) -> Int {
 
 // Orders the pages from the fullest to the emptiest.
 pub fn SizeClass.rank(edit self, pages: PageTable) {
+  // No page is lost, or listed twice.
+  tested claim is_permutation(@ids, old @ids)
+
   sorted.sort_unstable(edit @ids, (a, b) => pages.page(a).fullness > pages.page(b).fullness)
   @first_open = 0
 }
