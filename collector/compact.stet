@@ -58,7 +58,13 @@ fn move_cell(edit pages: PageTable, from: PageId, cell: Position, to: PageId) {
 // Returns where a word of a survivor is now.
 pub fn forward(pages: PageTable, address: Address) -> Address {
   claim result.offset() == address.offset()
-  claim if pages.page(address.page()).fullness > 0 { result == address }
+  claim if pages.page(address.page()).fullness > 0 {
+    result == address
+  } else {
+    word.target(pages.word_at(address.with_offset(0))) is some(noted)
+      and result.page() == noted.page()
+      and result.cell() == noted.cell()
+  }
 
   page = pages.page(address.page())
   if page.fullness > 0 { return address }
