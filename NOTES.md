@@ -13,3 +13,11 @@
 5. A link into a cell's middle keeps its exact offset.
 6. A collection needs almost no working memory, however large or deep my data is.
 7. A link that I forgot to pass as a root never reads or changes some other cell.
+
+## Other rules
+- Among pages that are equally full, it's unspecified which are kept, but the same calls always give the same result.
+- Links are equal if they point to the same word and come from between the same two collections. So a stale link doesn't equal its renewal.
+- A root may be nil or a number, or repeat another root.
+- A stale root panics before the collection has changed anything.
+- A link from another heap panics if it points to no cell of this one. Otherwise it's taken for a link to that cell.
+- A size's holes are all filled before it gets a new page, and a new page may reuse a returned page's number.
