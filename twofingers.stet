@@ -57,6 +57,18 @@ pub type Heap {
   // How many collections there have been.
   epoch: Int = 0,
 }
+  // A stale link is never taken as good again.
+  claim every method { @epoch >= old @epoch }
+
+  // Only a collection makes a link stale.
+  claim every method except [collect] { @epoch == old @epoch }
+
+// A link is good if it's from after the last collection, and points into a cell that's in use.
+spec fn Heap.is_good(self, link: Link) -> Bool { link.epoch == @epoch and @pages.has(link.address) }
+
+spec fn Heap.accepts(self, value: Value) -> Bool {
+  if value is :link(link) { @is_good(link) } else { true }
+}
 
 // Makes an empty heap. By default a page is 4 KiB.
 pub fn Heap.new(page_words: WordCount = 512) -> Heap { Heap { page_words, pages: PageTable() } }
@@ -72,23 +84,30 @@ pub fn Heap.allocate(edit self, size: Int) -> Link fails AllocationError {
 // Reads the word that's `field` words after the one that `link` points to, or before it if `field`
 // is negative. This, `set` and `link_to_field` panic if that's outside the cell.
 pub fn Heap.get(self, link: Link, field: Int) -> Value {
+  claim @is_good(link)
+
   @decode(@pages.word_at(@field_address(link, field)))
 }
 
 pub fn Heap.set(edit self, link: Link, field: Int, value: Value) {
+  claim (old self).is_good(link) and (old self).accepts(value)
+
   address = @field_address(link, field)
   @pages.word_at(address) = @encode(value)
 }
 
 // Returns a link into a cell's middle. It keeps the whole cell alive.
 pub fn Heap.link_to_field(self, link: Link, field: Int) -> Link {
-  claim result.offset() == link.offset() + field
+  claim @is_good(link) and @is_good(result)
+  claim result.place() == link.place() and result.offset() == link.offset() + field
 
   @link_to(@field_address(link, field))
 }
 
 // Returns the size of the whole cell that a link points into.
 pub fn Heap.cell_size(self, link: Link) -> WordCount {
+  claim @is_good(link)
+
   @pages.page(@address_of(link).page()).cell_size
 }
 
@@ -97,6 +116,8 @@ pub fn Heap.cell_size(self, link: Link) -> WordCount {
 // other link that's held outside the heap becomes stale.
 pub fn Heap.collect(edit self, edit roots: [Value]) -> ignorable Report {
   claim never allocates
+  claim every root in old roots { (old self).accepts(root) }
+  claim @epoch > old @epoch
   claim every at, root in old roots {
     match root {
       :link(link) => roots[at] is :link(renewed) and renewed.offset() == link.offset()

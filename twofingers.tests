@@ -2,6 +2,8 @@ import runtime
 import sim
 import tasks
 
+const stale = "stale link: it wasn't a root of the last collection"
+
 // Returns the message that a misuse of the heap panics with.
 fn panic_of(heap: Heap, misuse: concurrent fn(edit Heap)) -> Text? {
   sim.allow_panics(1)
@@ -84,21 +86,36 @@ test "with no roots, every page is returned, even under a cycle" {
   expect heap.page_count() == 0
 }
 
-test "a link that wasn't a root can't reach the cell that takes its place" {
+test "a link that wasn't a root never reaches the cell that takes its place" {
   var heap = Heap(), roots = List<Value>()
   forgotten = heap.allocate(2)
-  heap.collect(edit roots)
+  for _ in 0..each(1, 2, 3, 256) { heap.collect(edit roots) }
   successor = heap.allocate(2)
   expect successor.address == forgotten.address and successor != forgotten
 
-  stale = "stale link: it wasn't a root of the last collection"
   expect panic_of(heap, (edit own) => { _ = own.get(forgotten, 0) }) == stale
   expect panic_of(heap, (edit own) => own.set(forgotten, 0, :nil)) == stale
   expect panic_of(heap, (edit own) => own.set(successor, 0, :link(forgotten))) == stale
+  expect panic_of(heap, (edit own) => { _ = own.link_to_field(forgotten, 0) }) == stale
+  expect panic_of(heap, (edit own) => { _ = own.cell_size(forgotten) }) == stale
   as_root = panic_of(heap, (edit own) => {
     var stale_roots = [Value.link(forgotten)]
     own.collect(edit stale_roots)
   })
 
   expect as_root == stale
+}
+
+test "each earlier link to a cell is stale, though the cell never moves" {
+  var heap = Heap()
+  var roots = [Value.link(heap.allocate(1))], earlier = List<Link>()
+  for _ in 0..5 {
+    :link(link) = roots[0] else panic("a link stays a link")
+    expect heap.get(link, 0) == :nil and not earlier.has(link)
+    earlier.push(link)
+    heap.collect(edit roots)
+  }
+
+  forgotten = each(earlier)
+  expect panic_of(heap, (edit own) => { _ = own.get(forgotten, 0) }) == stale
 }
