@@ -91,3 +91,14 @@ test "a second collection has nothing to do" {
   expect world.collect(roots).moved == 2
   expect world.collect(roots) == Report { survivors: 3 }
 }
+
+test "the holes that a collection leaves are filled before a page is added" {
+  var world = World(8)
+  ids = List.filled_by(12, _ => world.allocate(2))
+  world.collect(ids.filter(id => id % 4 != 1).map(id => Content.link(id, 0)))
+  expect world.heap.fullness(2) == [3, 3, 3]
+
+  for _ in 0..3 { _ = world.allocate(2) }
+  expect world.heap.fullness(2) == [4, 4, 4]
+  world.expect_same_contents()
+}

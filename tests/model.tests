@@ -20,10 +20,19 @@ pub fn World.ids(self) -> List<Int> { @cells.keys() }
 pub fn World.size_of(self, id: Int) -> Size { @cells[id].size }
 
 pub fn World.allocate(edit self, size: Size) -> Int {
+  peers = @cells.count((_, words) => words.size == size)
+  has_hole = peers % (@heap.page_words / size) != 0
+  pages_before = @heap.page_count()
+  link = @heap.allocate(size)
+
+  // A size's holes are all filled before it gets a new page.
+  expect @heap.page_count() == pages_before + if has_hole { 0 } else { 1 }
+  expect @links.all((_, other) => other.place() != link.place())
+
   id = @allocated
   @allocated += 1
   @cells[id] = List.filled(size, Content.nil)
-  @links[id] = @heap.allocate(size)
+  @links[id] = link
   id
 }
 
