@@ -59,7 +59,6 @@ pub fn World.collect(edit self, roots: [Content]) -> ignorable Report {
     pages += @heap.fullness(size).size
   }
 
-  // The report counts each copy, so it would be higher if any cell had moved twice.
   expect report.moved == displaced
   expect @heap.page_count() == pages
   report
