@@ -3,6 +3,8 @@
 
 import ./word { Position, Word, WordCount }
 
+part proofs/page
+
 pub type Page {
   pub readonly cell_size: WordCount,
   pub readonly capacity: Size,
@@ -15,9 +17,19 @@ pub type Page {
   // The groups of 64 cells before this one have no holes.
   first_open_group: Size = 0,
 }
+  claim @used.size == @capacity.ceil_div(64)
+  claim every cell: Int {
+    if is_set(@used, cell) { 0 <= cell < @capacity and @fullness > 0 }
+  }
+  claim @fullness == count_set(@used) and @fullness <= @capacity
+  claim every cell in 0..@first_open_group * 64 { is_set(@used, cell) }
+
+// Says whether a cell is in use. Unlike `is_used`, it takes any number.
+pub spec fn Page.holds(self, cell: Int) -> Bool { is_set(@used, cell) }
 
 pub fn Page.new(page_words: WordCount, cell_size: WordCount) -> Page {
   capacity = page_words / cell_size
+  proof none_set(List.filled(capacity.ceil_div(64), u64(0)))
 
   Page {
     cell_size,
@@ -28,11 +40,18 @@ pub fn Page.new(page_words: WordCount, cell_size: WordCount) -> Page {
 }
 
 // Stands in for a page that has been returned. It has no cells, and owns no memory.
-pub fn Page.returned() -> Page { Page { cell_size: 1, capacity: 0, words: [], used: [] } }
+pub fn Page.returned() -> Page {
+  proof none_set([])
+  Page { cell_size: 1, capacity: 0, words: [], used: [] }
+}
 
 pub fn Page.is_full(self) -> Bool { @fullness == @capacity }
 
-pub fn Page.is_used(self, cell: Position) -> Bool { (@used[cell / 64] & bit_of(cell)) != 0 }
+pub fn Page.is_used(self, cell: Position) -> Bool {
+  claim result == @holds(cell)
+
+  (@used[cell / 64] & bit_of(cell)) != 0
+}
 
 // Returns where a cell begins in `words`.
 pub fn Page.start_of(self, cell: Position) -> Size { cell * @cell_size }
@@ -46,24 +65,48 @@ pub fn Page.cell_words(self, cell: Position) -> edit [Word] {
 pub fn Page.take_hole(edit self) -> Position {
   require not @is_full()
 
-  while @used[@first_open_group] == u64.max_value() { @first_open_group += 1 }
-  cell = @first_open_group * 64 + (~@used[@first_open_group]).trailing_zeros()
+  claim not (old self).holds(result) and @fullness == old @fullness + 1
+  claim every other: Int {
+    @holds(other) == ((old self).holds(other) or other == result)
+  }
+
+  while @used[@first_open_group] == u64.max_value() {
+    invariant every other in 0..@first_open_group * 64 { is_set(@used, other) }
+
+    proof full_group(@used, @first_open_group)
+    @first_open_group += 1
+  }
+
+  cell: Position = @first_open_group * 64 + (~@used[@first_open_group]).trailing_zeros()
+  proof first_clear(@used, @first_open_group)
+  proof set_prefix_counts(@used, cell)
   @used[@first_open_group] |= bit_of(cell)
+  proof one_more_set(old @used, @used, cell)
   @fullness += 1
   cell
 }
 
 // Marks a cell as in use. Returns false if it already was.
 pub fn Page.mark(edit self, cell: Position) -> Bool {
+  require cell < @capacity
+
+  claim result == not (old self).holds(cell)
+  claim every other: Int { @holds(other) == ((old self).holds(other) or other == cell) }
+
   if @is_used(cell) { return false }
   @used[cell / 64] |= bit_of(cell)
+  proof one_more_set(old @used, @used, cell)
+  proof count_is_bounded(@used, @capacity)
   @fullness += 1
   true
 }
 
 // Makes every cell a hole, and leaves its words alone.
 pub fn Page.unmark_all(edit self) {
+  claim @fullness == 0
+
   @used.fill(0)
+  proof none_set(@used)
   @fullness = 0
   @first_open_group = 0
 }
@@ -74,14 +117,44 @@ pub type Cursor { next_group: Size, bits: u64 }
 
 pub fn Cursor.new() -> Cursor { Cursor { next_group: 0, bits: 0 } }
 
+// Says whether a walk has yet to visit a cell.
+pub spec fn Page.is_ahead(self, cursor: Cursor, cell: Int) -> Bool {
+  is_pending(@used, cursor, cell)
+}
+
+pub spec fn Page.count_ahead(self, cursor: Cursor) -> Int { count_pending(@used, cursor) }
+
+// A new walk has every cell that's in use ahead of it.
+pub proof fn walk_starts(page: Page) {
+  claim every cell: Int { page.is_ahead(Cursor(), cell) == page.holds(cell) }
+  claim page.count_ahead(Cursor()) == page.fullness
+}
+
 pub fn Page.next_used(self, edit cursor: Cursor) -> Position? {
+  claim every other: Int {
+    @is_ahead(old cursor, other)
+      == (result is some(found) and (other == found or @is_ahead(cursor, other)))
+  }
+
+  claim if result is some(found) {
+    not @is_ahead(cursor, found) and @count_ahead(cursor) == @count_ahead(old cursor) - 1
+  } else {
+    @count_ahead(old cursor) == 0
+  }
+
   while cursor.bits == 0 {
+    invariant every other: Int { @is_ahead(cursor, other) == @is_ahead(old cursor, other) }
+    invariant @count_ahead(cursor) == @count_ahead(old cursor)
+
+    proof walk_leaves_group(@used, cursor)
     cursor.bits = try @used.get(cursor.next_group)
     cursor.next_group += 1
   }
 
-  cell = (cursor.next_group - 1) * 64 + cursor.bits.trailing_zeros()
+  cell: Position = (cursor.next_group - 1) * 64 + cursor.bits.trailing_zeros()
+  spec before = cursor
   cursor.bits &= cursor.bits - 1
+  proof walk_visits(@used, before, cursor, cell)
   cell
 }
 

@@ -1,0 +1,151 @@
+// How the bits of a page stand for a set of cells.
+
+part of page
+
+spec fn is_set(groups: [u64], at: Int) -> Bool {
+  opaque
+  0 <= at < groups.size * 64 and has_bit(groups[at / 64], at % 64)
+}
+
+spec fn is_pending(groups: [u64], cursor: Cursor, at: Int) -> Bool {
+  opaque
+  end = cursor.next_group * 64
+  if at >= end { is_set(groups, at) } else { at >= 0 and has_bit(cursor.bits, at + 64 - end) }
+}
+
+spec fn positions() -> [Int] {
+  opaque
+
+  claim result.size == word.max_page_words
+  claim every at in 0..result.size { result[at] == at }
+
+  range_list(0, word.max_page_words)
+}
+
+spec fn count_set(groups: [u64]) -> Int {
+  opaque
+  positions().count(at => is_set(groups, at))
+}
+
+spec fn count_pending(groups: [u64], cursor: Cursor) -> Int {
+  opaque
+  positions().count(at => is_pending(groups, cursor, at))
+}
+
+proof fn none_set(groups: [u64]) {
+  require every group in groups { group == 0 }
+
+  claim every at: Int { not is_set(groups, at) }
+  claim count_set(groups) == 0
+}
+
+proof fn full_group(groups: [u64], group: Int) {
+  require 0 <= group < groups.size and groups[group] == u64.max_value()
+
+  claim every at in group * 64..group * 64 + 64 { is_set(groups, at) }
+
+  prove every k in 0..64 { has_bit(u64.max_value(), k) } by bits
+}
+
+proof fn first_clear(groups: [u64], group: Int) {
+  require 0 <= group < groups.size and groups[group] != u64.max_value()
+
+  spec hole = group * 64 + (~groups[group]).trailing_zeros()
+  claim not is_set(groups, hole)
+  claim every at in group * 64..hole { is_set(groups, at) }
+
+  lowest_clear_bit(groups[group])
+}
+
+proof fn lowest_clear_bit(bits: u64) {
+  require bits != u64.max_value()
+
+  spec lowest = (~bits).trailing_zeros()
+  claim lowest < 64 and not has_bit(bits, lowest) by bits
+  claim every k in 0..64 { k >= lowest or has_bit(bits, k) } by bits
+}
+
+proof fn one_more_set(before: [u64], after: [u64], cell: Position) {
+  require cell / 64 < before.size and not is_set(before, cell)
+  require after == before.with_item_at(cell / 64, before[cell / 64] | bit_of(cell))
+
+  claim every at: Int { is_set(after, at) == (is_set(before, at) or at == cell) }
+  claim count_set(after) == count_set(before) + 1
+
+  set_bit_if(before[cell / 64], cell % 64, true)
+  prove every at: Int { is_set(after, at) == (is_set(before, at) or at == cell) }
+  count_differs_at(positions(), cell, at => is_set(after, at), at => is_set(before, at))
+}
+
+proof fn set_prefix_counts(groups: [u64], end: Position) {
+  require every at in 0..end { is_set(groups, at) }
+
+  claim end <= count_set(groups)
+
+  all = positions()
+  prove all == all[..end] + all[end..]
+  count_join(all[..end], all[end..], at => is_set(groups, at))
+  prove all[..end].count(at => is_set(groups, at)) == end
+  unfold count_set(groups)
+}
+
+proof fn count_is_bounded(groups: [u64], end: Size) {
+  require every at: Int {
+    if is_set(groups, at) { at < end }
+  }
+
+  claim count_set(groups) <= end
+
+  if end <= positions().size {
+    count_join(positions()[..end], positions()[end..], at => is_set(groups, at))
+  }
+}
+
+proof fn walk_leaves_group(groups: [u64], cursor: Cursor) {
+  require cursor.bits == 0 and groups.size <= 1 << 48
+
+  claim if groups.get(cursor.next_group) is some(bits) {
+    next = Cursor { next_group: cursor.next_group + 1, bits }
+    (every at: Int {
+      is_pending(groups, next, at) == is_pending(groups, cursor, at)
+    }) and count_pending(groups, next) == count_pending(groups, cursor)
+  } else {
+    (every at: Int { not is_pending(groups, cursor, at) }) and count_pending(groups, cursor) == 0
+  }
+
+  zero_has_no_bits()
+}
+
+proof fn walk_visits(groups: [u64], before: Cursor, after: Cursor, cell: Position) {
+  require before.bits != 0 and cell == (before.next_group - 1) * 64 + before.bits.trailing_zeros()
+  require after.next_group == before.next_group and after.bits == before.bits & (before.bits - 1)
+
+  claim is_pending(groups, before, cell)
+  claim every at: Int {
+    is_pending(groups, after, at) == (is_pending(groups, before, at) and at != cell)
+  }
+
+  claim count_pending(groups, after) == count_pending(groups, before) - 1
+
+  lowest_set_bit(before.bits)
+  prove every at: Int {
+    is_pending(groups, after, at) == (is_pending(groups, before, at) and at != cell)
+  }
+
+  count_differs_at(
+    positions(),
+    cell,
+    at => is_pending(groups, after, at),
+    at => is_pending(groups, before, at),
+  )
+}
+
+proof fn lowest_set_bit(bits: u64) {
+  require bits != 0
+
+  spec lowest = bits.trailing_zeros()
+  claim has_bit(bits, lowest) by bits
+  claim every k in 0..64 {
+    has_bit(bits & (bits - 1), k) == (has_bit(bits, k) and k != lowest)
+  } by bits
+}
