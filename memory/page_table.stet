@@ -12,6 +12,11 @@ pub fn PageTable.new() -> PageTable { PageTable { entries: [], first_spare: none
 
 pub fn PageTable.page(self, id: PageId) -> edit Page { @entries[id].page }
 
+// How many cells are in use on a page, or 0 if there's no such page.
+pub spec fn PageTable.fullness(self, id: Int) -> Int {
+  if 0 <= id < @entries.size { @entries[id].page.fullness } else { 0 }
+}
+
 pub fn PageTable.edit_two(edit self, a: PageId, b: PageId, change: fn(edit Page, edit Page)) {
   require a != b
 

@@ -1,8 +1,8 @@
 // The pages of one cell size.
 
-import sorted
 import ./page { Page }
 import ./page_table { PageTable }
+import ./ranking
 import ./word { Address, PageId, WordCount }
 
 pub type SizeClass {
@@ -34,9 +34,10 @@ pub fn SizeClass.cell_count(self, pages: PageTable) -> Int {
 // Orders the pages from the fullest to the emptiest.
 pub fn SizeClass.rank(edit self, pages: PageTable) {
   // No page is lost, or listed twice.
-  tested claim is_permutation(@ids, old @ids)
+  claim is_permutation(@ids, old @ids)
+  claim ranking.is_ranked(@ids, pages)
 
-  sorted.sort_unstable(edit @ids, (a, b) => pages.page(a).fullness > pages.page(b).fullness)
+  ranking.rank(edit @ids, pages)
   @first_open = 0
 }
 

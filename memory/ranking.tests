@@ -1,0 +1,14 @@
+import ./page { Page }
+
+test "it ranks pages as a plain sort does" (counts: List<u8>) {
+  var pages = PageTable(), ids = List<PageId>()
+  for count in counts {
+    id = pages.add(Page(255, 1)) else panic("there's room")
+    for _ in 0..count { _ = pages.page(id).take_hole() }
+    ids.push(id)
+  }
+
+  rank(edit ids, pages)
+  expect ids.map(id => counts[id]) == counts.sorted().reversed()
+  expect Set.of(ids).size == counts.size
+}
