@@ -6,7 +6,7 @@ import ./collector/compact
 import ./collector/mark { Marker }
 import ./memory/page_table { PageTable }
 import ./memory/size_class { SizeClass }
-import ./memory/word { Address, Word }
+import ./memory/word { Address, Cell, Word }
 
 // A whole number from -2^62 to 2^62 - 1.
 pub type Number = word.Number
@@ -64,7 +64,9 @@ pub type Heap {
   claim every method except [collect] { @epoch == old @epoch }
 
 // A link is good if it's from after the last collection, and points into a cell that's in use.
-spec fn Heap.is_good(self, link: Link) -> Bool { link.epoch == @epoch and @pages.has(link.address) }
+spec fn Heap.is_good(self, link: Link) -> Bool {
+  link.epoch == @epoch and @pages.has_word(link.address)
+}
 
 spec fn Heap.accepts(self, value: Value) -> Bool {
   if value is :link(link) { @is_good(link) } else { true }
@@ -84,16 +86,29 @@ pub fn Heap.allocate(edit self, size: Int) -> Link fails AllocationError {
 // Reads the word that's `field` words after the one that `link` points to, or before it if `field`
 // is negative. This, `set` and `link_to_field` panic if that's outside the cell.
 pub fn Heap.get(self, link: Link, field: Int) -> Value {
-  claim @is_good(link)
+  claim @is_good(link) and 0 <= link.offset() + field < @pages.cell_size(link.address.page())
+  claim result == @decode(@pages.word(link.address.home(), link.offset() + field))
 
-  @decode(@pages.word_at(@field_address(link, field)))
+  address = @field_address(link, field)
+  @decode(@pages.read(address.page(), address.cell(), address.offset()))
 }
 
 pub fn Heap.set(edit self, link: Link, field: Int, value: Value) {
   claim (old self).is_good(link) and (old self).accepts(value)
+  claim @decode(@pages.word(link.address.home(), link.offset() + field)) == value
+
+  // No other word changes.
+  claim @pages.has_same_pages(old @pages) and @pages.has_same_marks(old @pages)
+  claim every cell: Cell {
+    every offset: Int {
+      if cell != link.address.home() or offset != link.offset() + field {
+        @pages.word(cell, offset) == (old @pages).word(cell, offset)
+      }
+    }
+  }
 
   address = @field_address(link, field)
-  @pages.word_at(address) = @encode(value)
+  @pages.write(address.page(), address.cell(), address.offset(), @encode(value))
 }
 
 // Returns a link into a cell's middle. It keeps the whole cell alive.
@@ -155,7 +170,7 @@ pub fn Heap.collect(edit self, edit roots: [Value]) -> ignorable Report {
 
 fn Heap.mark_survivors(edit self, roots: [Value]) {
   for class in @classes {
-    for id in class.ids { @pages.page(id).unmark_all() }
+    for id in class.ids { @pages.unmark_all(id) }
   }
 
   var marker = Marker()

@@ -40,7 +40,7 @@ fn evacuate(edit pages: PageTable, kept: [PageId], leaving: [PageId]) -> Int {
       moved += 1
     }
 
-    pages.page(id).unmark_all()
+    pages.unmark_all(id)
   }
 
   moved
@@ -48,11 +48,8 @@ fn evacuate(edit pages: PageTable, kept: [PageId], leaving: [PageId]) -> Int {
 
 // Copies a cell into a hole on another page, and leaves the forwarding note in its place.
 fn move_cell(edit pages: PageTable, from: PageId, cell: Position, to: PageId) {
-  pages.edit_two(from, to, (edit source, edit destination) => {
-    hole = destination.take_hole()
-    destination.cell_words(hole).copy_from(source.cell_words(cell))
-    source.cell_words(cell)[0] = Address(to, hole, 0).word()
-  })
+  hole = pages.copy_to_hole(from, cell, to)
+  pages.write(from, cell, 0, Address(to, hole, 0).word())
 }
 
 // Returns where a word of a survivor is now.
@@ -61,14 +58,14 @@ pub fn forward(pages: PageTable, address: Address) -> Address {
   claim if pages.page(address.page()).fullness > 0 {
     result == address
   } else {
-    word.target(pages.word_at(address.with_offset(0))) is some(noted)
+    word.target(pages.read(address.page(), address.cell(), 0)) is some(noted)
       and result.page() == noted.page()
       and result.cell() == noted.cell()
   }
 
-  page = pages.page(address.page())
-  if page.fullness > 0 { return address }
-  note = word.target(page.cell_words(address.cell())[0]) else panic("a vacated cell holds a note")
+  if pages.page(address.page()).fullness > 0 { return address }
+  stored = pages.read(address.page(), address.cell(), 0)
+  note = word.target(stored) else panic("a vacated cell holds a note")
   note.with_offset(address.offset())
 }
 
@@ -77,10 +74,9 @@ pub fn repair_links(edit pages: PageTable, id: PageId) {
   size = pages.page(id).cell_size
   var cursor = Cursor()
   while pages.page(id).next_used(edit cursor) is some(cell) {
-    start = pages.page(id).start_of(cell)
-    for index in start..start + size {
-      address = word.target(pages.page(id).words[index]) else continue
-      pages.page(id).words[index] = forward(pages, address).word()
+    for offset in 0..size {
+      address = word.target(pages.read(id, cell, offset)) else continue
+      pages.write(id, cell, offset, forward(pages, address).word())
     }
   }
 }

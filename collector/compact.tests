@@ -17,15 +17,15 @@ fn expect_single_moves(survives: [Bool]) {
   for number in 0..survives.size {
     cell = class.allocate(edit pages, capacity * cell_size) else panic("there's room")
     for at in 0..cell_size {
-      pages.word_at(cell.with_offset(at)) = number * cell_size + at
+      pages.write(cell.page(), cell.cell(), at, number * cell_size + at)
     }
 
     cells.push(cell)
   }
 
-  for id in class.ids { pages.page(id).unmark_all() }
+  for id in class.ids { pages.unmark_all(id) }
   for at, cell in cells {
-    if survives[at] { _ = pages.page(cell.page()).mark(cell.cell()) }
+    if survives[at] { _ = pages.mark(cell) }
   }
 
   before = copy pages
@@ -35,7 +35,7 @@ fn expect_single_moves(survives: [Bool]) {
   vacated = cells.filter(cell => before.has(cell) and not pages.has(cell))
   var arrivals = List<Address>()
   for cell in vacated {
-    noted = word.target(pages.word_at(cell)) else panic("a vacated cell holds a note")
+    noted = word.target(words_of(pages, cell)[0]) else panic("a vacated cell holds a note")
     expect pages.has(noted) and not before.has(noted)
     expect words_of(pages, noted) == words_of(before, cell)
     arrivals.push(noted)

@@ -27,16 +27,15 @@ pub fn Marker.new() -> Marker {
 pub fn Marker.mark_from(edit self, edit pages: PageTable, root: Address) {
   @reach(edit pages, root)
   while @next_cell(pages) is some(cell) {
-    start = pages.page(cell.page()).start_of(cell.cell())
-    for index in start..start + pages.page(cell.page()).cell_size {
-      child = word.target(pages.page(cell.page()).words[index]) else continue
+    for field in 0..pages.page(cell.page()).cell_size {
+      child = word.target(pages.read(cell.page(), cell.cell(), field)) else continue
       @reach(edit pages, child)
     }
   }
 }
 
 inline fn Marker.reach(edit self, edit pages: PageTable, cell: Address) {
-  if not mark(edit pages, cell) { return }
+  if not pages.mark(cell) { return }
   if @stacked < stack_size {
     @stack[@stacked] = cell
     @stacked += 1
@@ -66,14 +65,19 @@ inline fn Marker.next_cell(edit self, pages: PageTable) -> Address? {
   cell
 }
 
-// Returns false if the cell was marked already.
-fn mark(edit pages: PageTable, address: Address) -> Bool {
-  pages.page(address.page()).mark(address.cell())
-}
-
 // Where a link is stored. `index` counts words from the start of the page, which takes 16 bits
 // fewer than a cell and an offset do.
 type Slot { page: PageId, index: Position }
+
+fn Slot.new(pages: PageTable, address: Address) -> Slot {
+  start = pages.page(address.page()).start_of(address.cell())
+  Slot { page: address.page(), index: start + address.offset() }
+}
+
+fn Slot.address(self, pages: PageTable) -> Address {
+  cell_size = pages.page(@page).cell_size
+  Address(@page, @index / cell_size, @index % cell_size)
+}
 
 // What a slot holds while its link is being followed: the way further back, and the link's offset.
 // The rest of the link needn't be kept, since it's the cell that the search comes back from.
@@ -100,22 +104,21 @@ fn trace_by_reversal(edit pages: PageTable, first: Address) {
   var back = Slot { page: 0, index: 0 }  // It isn't followed at depth 0.
   loop {
     if field < pages.page(cell.page()).cell_size {
-      index = pages.page(cell.page()).start_of(cell.cell()) + field
-      stored = pages.page(cell.page()).words[index]
-      field += 1
-      if word.target(stored) is some(child) and mark(edit pages, child) {
-        pages.page(cell.page()).words[index] = Crumb { back, offset: child.offset() }.word()
-        back = Slot { page: cell.page(), index }
+      stored = pages.read(cell.page(), cell.cell(), field)
+      if word.target(stored) is some(child) and pages.mark(child) {
+        pages.write(cell.page(), cell.cell(), field, Crumb { back, offset: child.offset() }.word())
+        back = Slot(pages, cell.with_offset(field))
         (cell, field) = (child, 0)
         depth += 1
+      } else {
+        field += 1
       }
     } else {
       if depth == 0 { return }
-      edit page = pages.page(back.page)
-      crumb = Crumb.from_word(page.words[back.index])
-      page.words[back.index] = cell.with_offset(crumb.offset).word()
-      cell = Address(back.page, back.index / page.cell_size, 0)
-      field = back.index % page.cell_size + 1
+      slot = back.address(pages)
+      crumb = Crumb.from_word(pages.read(slot.page(), slot.cell(), slot.offset()))
+      pages.write(slot.page(), slot.cell(), slot.offset(), cell.with_offset(crumb.offset).word())
+      (cell, field) = (slot, slot.offset() + 1)
       back = crumb.back
       depth -= 1
     }

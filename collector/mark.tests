@@ -17,10 +17,10 @@ type Method = stack_first | reversal_only
 
 fn expect_exact_marks(pages: PageTable, cells: [Address], root: Address, method: Method) {
   var marked = copy pages, marker = Marker()
-  for id in 0..marked.page_count { marked.page(id).unmark_all() }
+  for id in 0..marked.page_count { marked.unmark_all(id) }
   match method {
     :stack_first => marker.mark_from(edit marked, root)
-    :reversal_only => if mark(edit marked, root) { trace_by_reversal(edit marked, root) }
+    :reversal_only => if marked.mark(root) { trace_by_reversal(edit marked, root) }
   }
 
   expected = reachable(pages, root)
@@ -46,7 +46,7 @@ fn mark_random_graph(seed: u32, cells_per_size: Size, links: Size, method: Metho
   cells = [1, 3, 7].flat_map(size => allocate(edit pages, size, cells_per_size))
   for _ in 0..links {
     (from, to) = (any_word(pages, cells, edit rng), any_word(pages, cells, edit rng))
-    pages.word_at(from) = to.word()
+    pages.write(from.page(), from.cell(), from.offset(), to.word())
   }
 
   expect_exact_marks(pages, cells, any_word(pages, cells, edit rng), method)
@@ -65,7 +65,8 @@ test "reversal restores every way to link two cells of two words" {
   cells = allocate(edit pages, 2, 2)
   slots = cells.flat_map(cell => [cell, cell.with_offset(1)])
   for slot in slots {
-    pages.word_at(slot) = each(slots.map(to => to.word()) + [word.nil])
+    stored = each(slots.map(to => to.word()) + [word.nil])
+    pages.write(slot.page(), slot.cell(), slot.offset(), stored)
   }
 
   expect_exact_marks(pages, cells, slots[1], :reversal_only)

@@ -1,31 +1,115 @@
 // Finds pages by their ids. Each page owns its memory, so any one can be returned by itself.
 
 import ./page { Page }
-import ./word { Address, PageId, Word, WordCount }
+import ./word { Address, Cell, PageId, Position, Word, WordCount, cell_at }
+
+part page_table_terms
 
 // The entries of returned pages are chained together, so returning one needs no memory.
 type Entry { page: Page, next_spare: PageId? = none }
 
-pub type PageTable { entries: List<Entry>, first_spare: PageId?, pub readonly page_count: Size }
+pub type PageTable {
+  entries: List<Entry>,
+  first_spare: PageId?,
+  pub readonly page_count: Size,
+  spares: ProofOnly<List<PageId>> = proof_only([]),
+}
+  claim @page_count == @entries.count(entry => entry.page.capacity > 0)
 
-pub fn PageTable.new() -> PageTable { PageTable { entries: [], first_spare: none, page_count: 0 } }
+  // The chain runs from the last of `spares` to the first, so it never leads to a page in use.
+  claim @spares.all_distinct(id => id)
+  claim every id in @spares { id < @entries.size and @entries[id].page.capacity == 0 }
+  claim @first_spare == @spares.last()
+  claim every at, id in @spares {
+    @entries.get(id) is some(entry) and entry.next_spare == @spares.get(at - 1)
+  }
 
-pub fn PageTable.page(self, id: PageId) -> edit Page { @entries[id].page }
+pub fn PageTable.new() -> PageTable {
+  claim every id: Int { result.cell_size(id) == 0 }
 
-// How many cells are in use on a page, or 0 if there's no such page.
-pub spec fn PageTable.fullness(self, id: Int) -> Int {
-  if 0 <= id < @entries.size { @entries[id].page.fullness } else { 0 }
+  PageTable { entries: [], first_spare: none, page_count: 0 }
 }
 
-pub fn PageTable.edit_two(edit self, a: PageId, b: PageId, change: fn(edit Page, edit Page)) {
-  require a != b
+// Only the methods below change a page, so their claims say all that can happen to one.
+pub fn PageTable.page(self, id: PageId) -> read Page { @entries[id].page }
 
-  @entries.edit_two(a, b, (edit first, edit second) => change(edit first.page, edit second.page))
+pub inline fn PageTable.read(self, id: PageId, cell: Position, offset: Position) -> Word {
+  claim if offset < @cell_size(id) { result == @word(cell_at(id, cell), offset) }
+
+  page = @page(id)
+  page.words[page.start_of(cell) + offset]
 }
 
-pub fn PageTable.word_at(self, address: Address) -> edit Word {
-  edit page = @page(address.page())
-  page.words[page.start_of(address.cell()) + address.offset()]
+pub inline fn PageTable.write(
+  edit self,
+  id: PageId,
+  cell: Position,
+  offset: Position,
+  stored: Word,
+) {
+  require offset < @page(id).cell_size and @page(id).capacity > 0
+
+  claim @has_same_pages(old self) and @has_same_marks(old self)
+  claim every other: Cell {
+    every at: Int {
+      @word(other, at)
+        == if other == cell_at(id, cell) and at == offset {
+          stored
+        } else {
+          (old self).word(other, at)
+        }
+    }
+  }
+
+  edit page = @entries[id].page
+  page.words[page.start_of(cell) + offset] = stored
+}
+
+// Marks the cell that an address points into. Returns false if it was marked already.
+pub fn PageTable.mark(edit self, address: Address) -> Bool {
+  claim result == not (old self).holds(address.home())
+  claim every cell: Cell {
+    @holds(cell) == ((old self).holds(cell) or cell == address.home())
+  }
+
+  claim @has_same_pages(old self) and @has_same_words(old self)
+
+  @entries[address.page()].page.mark(address.cell())
+}
+
+// Makes every cell of a page a hole, and leaves its words alone.
+pub fn PageTable.unmark_all(edit self, id: PageId) {
+  claim @fullness(id) == 0 and @is_same_except(old self, id)
+  claim @has_same_pages(old self) and @has_same_words(old self)
+
+  @entries[id].page.unmark_all()
+}
+
+// Puts a page's first hole to use as a cell of nils.
+pub fn PageTable.fill_hole(edit self, id: PageId) -> Position {
+  claim @has_filled(old self, cell_at(id, result))
+  claim every offset: Int { @word(cell_at(id, result), offset) == word.nil }
+
+  edit page = @entries[id].page
+  hole = page.take_hole()
+  page.cell_words(hole).fill(word.nil)
+  hole
+}
+
+// Puts the first hole on page `to` to use as a copy of a cell on page `from`.
+pub fn PageTable.copy_to_hole(edit self, from: PageId, cell: Position, to: PageId) -> Position {
+  claim @has_filled(old self, cell_at(to, result))
+  claim if @cell_size(from) > 0 {
+    every offset: Int {
+      @word(cell_at(to, result), offset) == (old self).word(cell_at(from, cell), offset)
+    }
+  }
+
+  @entries.edit_two(from, to, (edit source, edit destination) => {
+    hole = destination.page.take_hole()
+    destination.page.cell_words(hole).copy_from(source.page.cell_words(cell))
+    hole
+  })
 }
 
 // Starts loading a cell into the processor's cache.
@@ -36,6 +120,8 @@ pub fn PageTable.prefetch(self, address: Address) {
 
 // Returns whether an address is that of a word in a cell that's in use.
 pub fn PageTable.has(self, address: Address) -> Bool {
+  claim result == @has_word(address)
+
   if address.page() >= @entries.size { return false }
   page = @page(address.page())
 
@@ -46,12 +132,26 @@ pub fn PageTable.has(self, address: Address) -> Bool {
 
 // Returns the page's id, or none if every id is taken.
 pub fn PageTable.add(edit self, take page: Page) -> PageId? {
+  require page.capacity > 0 and page.fullness == 0
+
+  claim @has_same_marks(old self)
+  claim if result is some(added) {
+    (old self).cell_size(added) == 0
+      and @cell_size(added) == page.cell_size
+      and @capacity(added) == page.capacity
+      and @page_count == old @page_count + 1
+      and @is_same_except(old self, added)
+  } else {
+    identical(self, old self)
+  }
+
   id = @first_spare else try PageId.of(@entries.size)
   if id == @entries.size {
     @entries.push(Entry { page })
   } else {
     @first_spare = @entries[id].next_spare
     @entries[id] = Entry { page }
+    @spares = proof_only(@spares[..@spares.size - 1])
   }
 
   @page_count += 1
@@ -61,8 +161,13 @@ pub fn PageTable.add(edit self, take page: Page) -> PageId? {
 // Frees an empty page's memory, and lets a later page have its id.
 pub fn PageTable.give_back(edit self, id: PageId) {
   require @page(id).fullness == 0
+  require @page(id).capacity > 0
+
+  claim @cell_size(id) == 0 and @page(id).words.is_empty() and @page_count == old @page_count - 1
+  claim @has_same_marks(old self) and @is_same_except(old self, id)
 
   @entries[id] = Entry { page: Page.returned(), next_spare: @first_spare }
   @first_spare = id
+  @spares = proof_only(@spares + [id])
   @page_count -= 1
 }

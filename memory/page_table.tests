@@ -12,7 +12,7 @@ test "a returned page keeps no memory, and its id is used again" {
 test "it has only the words of cells that are in use" {
   var pages = PageTable()
   for _ in 0..2 { _ = pages.add(Page(8, 2)) }
-  _ = pages.page(0).take_hole()
+  _ = pages.fill_hole(0)
   pages.give_back(1)
 
   (page, cell, offset) = (each(0..3), each(0, 1, 64), each(0..3))

@@ -4,7 +4,7 @@ test "it ranks pages as a plain sort does" (counts: List<u8>) {
   var pages = PageTable(), ids = List<PageId>()
   for count in counts {
     id = pages.add(Page(255, 1)) else panic("there's room")
-    for _ in 0..count { _ = pages.page(id).take_hole() }
+    for _ in 0..count { _ = pages.fill_hole(id) }
     ids.push(id)
   }
 

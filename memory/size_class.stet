@@ -21,10 +21,7 @@ pub fn SizeClass.allocate(edit self, edit pages: PageTable, page_words: WordCoun
   if @first_open == @ids.size { @ids.push(try pages.add(Page(page_words, @cell_size))) }
 
   id = @ids[@first_open]
-  edit page = pages.page(id)
-  cell = page.take_hole()
-  page.cell_words(cell).fill(word.nil)
-  Address(id, cell, 0)
+  Address(id, pages.fill_hole(id), 0)
 }
 
 pub fn SizeClass.cell_count(self, pages: PageTable) -> Int {

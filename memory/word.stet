@@ -39,6 +39,14 @@ pub fn Address.page(self) -> PageId { @bits >> 32 }
 pub fn Address.cell(self) -> Position { (@bits >> 16) & 0xffff }
 pub fn Address.offset(self) -> Position { @bits & 0xffff }
 
+// How claims name a cell.
+pub spec data Cell { page: Int, position: Int }
+
+pub spec fn cell_at(page: Int, position: Int) -> Cell { Cell { page, position } }
+
+// The cell that an address points into.
+pub spec fn Address.home(self) -> Cell { cell_at(@page(), @cell()) }
+
 // Returns the address of another word in the same cell.
 pub fn Address.with_offset(self, offset: Position) -> Address {
   claim result.page() == @page() and result.cell() == @cell() and result.offset() == offset

@@ -1,0 +1,97 @@
+// The terms in which claims describe a table. Each takes any number, and treats a page that was
+// returned, or never existed, as one with no cells.
+
+part of page_table
+
+pub spec fn PageTable.capacity(self, id: Int) -> Int {
+  opaque
+  if 0 <= id < @entries.size { @entries[id].page.capacity } else { 0 }
+}
+
+// This is 0 just if the table has no such page.
+pub spec fn PageTable.cell_size(self, id: Int) -> Int {
+  opaque
+
+  claim 0 <= result <= word.max_page_words and (result > 0) == (@capacity(id) > 0)
+
+  if @entries.get(id) is some(entry) and entry.page.capacity > 0 { entry.page.cell_size } else { 0 }
+}
+
+// How many of a page's cells are in use.
+pub spec fn PageTable.fullness(self, id: Int) -> Int {
+  opaque
+
+  claim 0 <= result <= @capacity(id)
+
+  if 0 <= id < @entries.size { @entries[id].page.fullness } else { 0 }
+}
+
+// Says whether a cell is in use, or during a collection, whether it's marked.
+pub spec fn PageTable.holds(self, cell: Cell) -> Bool {
+  opaque
+
+  claim if result {
+    @fullness(cell.page) > 0 and 0 <= cell.position < @capacity(cell.page)
+  }
+
+  @entries.get(cell.page) is some(entry) and entry.page.holds(cell.position)
+}
+
+// A word of a cell, whether or not that's in use, or nil if there's no such word.
+pub spec fn PageTable.word(self, cell: Cell, offset: Int) -> Word {
+  opaque
+
+  claim Int.min_value() <= result <= Int.max_value()
+  claim 0 <= offset < @cell_size(cell.page) or result == word.nil
+
+  if @entries.get(cell.page) is some(entry)
+      and entry.page.capacity > 0
+      and 0 <= offset < entry.page.cell_size {
+    entry.page.words.get(cell.position * entry.page.cell_size + offset) else word.nil
+  } else {
+    word.nil
+  }
+}
+
+pub spec fn PageTable.has_word(self, address: Address) -> Bool {
+  @holds(address.home()) and address.offset() < @cell_size(address.page())
+}
+
+pub spec fn PageTable.has_same_pages(self, other: PageTable) -> Bool {
+  @page_count == other.page_count
+    and (every id: Int { @cell_size(id) == other.cell_size(id) })
+    and (every id: Int { @capacity(id) == other.capacity(id) })
+}
+
+pub spec fn PageTable.has_same_marks(self, other: PageTable) -> Bool {
+  (every id: Int { @fullness(id) == other.fullness(id) })
+    and (every cell: Cell { @holds(cell) == other.holds(cell) })
+}
+
+pub spec fn PageTable.has_same_words(self, other: PageTable) -> Bool {
+  every cell: Cell {
+    every offset: Int { @word(cell, offset) == other.word(cell, offset) }
+  }
+}
+
+pub spec fn PageTable.has_same_cell(self, other: PageTable, cell: Cell) -> Bool {
+  @holds(cell) == other.holds(cell)
+    and every offset: Int { @word(cell, offset) == other.word(cell, offset) }
+}
+
+// Says that two tables differ in one page at most.
+pub spec fn PageTable.is_same_except(self, other: PageTable, changed: Int) -> Bool {
+  (every id: Int { id == changed or @cell_size(id) == other.cell_size(id) })
+    and (every id: Int { id == changed or @capacity(id) == other.capacity(id) })
+    and (every id: Int { id == changed or @fullness(id) == other.fullness(id) })
+    and (every cell: Cell { cell.page == changed or @has_same_cell(other, cell) })
+}
+
+// Says that a cell which was a hole is now in use, and that nothing else has changed.
+pub spec fn PageTable.has_filled(self, before: PageTable, hole: Cell) -> Bool {
+  @holds(hole)
+    and not before.holds(hole)
+    and @has_same_pages(before)
+    and (every id: Int { @fullness(id) == before.fullness(id) + Int(id == hole.page) })
+    and (every cell: Cell { cell == hole or @has_same_cell(before, cell) })
+}
