@@ -57,6 +57,9 @@ pub type Heap {
   // How many collections there have been.
   epoch: Int = 0,
 }
+  claim size_class.list_all_pages(@classes, @pages) and @pages.has_page_size(@page_words)
+  claim every class in @classes { class.skips_no_hole(@pages) }
+
   // A stale link is never taken as good again.
   claim every method { @epoch >= old @epoch }
 
@@ -77,8 +80,23 @@ pub fn Heap.new(page_words: WordCount = 512) -> Heap { Heap { page_words, pages:
 
 // Returns a link to the start of a new cell of `size` words, each of them nil. It never collects.
 pub fn Heap.allocate(edit self, size: Int) -> Link fails AllocationError {
+  claim (fails :bad_size(_)) == not 1 <= size <= @page_words
+  claim if succeeds {
+    @is_good(result)
+      and result.offset() == 0
+      and @pages.has_allocated(old @pages, result.address.home(), size)
+  } else {
+    identical(@pages, old @pages)
+  }
+
   if not 1 <= size <= @page_words { fail :bad_size(size) }
-  while @classes.size < size { @classes.push(SizeClass(@classes.size + 1)) }
+  while @classes.size < size {
+    invariant size_class.list_all_pages(@classes, @pages)
+    invariant every class in @classes { class.skips_no_hole(@pages) }
+
+    @classes.push(SizeClass(@classes.size + 1))
+  }
+
   address = @classes[size - 1].allocate(edit @pages, @page_words) else fail :out_of_pages
   @link_to(address)
 }
@@ -147,41 +165,36 @@ pub fn Heap.collect(edit self, edit roots: [Value]) -> ignorable Report {
 
   cells_before = @cell_count()
   pages_before = @page_count()
-  @mark_survivors(roots)
+  mark_survivors(edit @pages, @classes, roots)
 
-  var moved = 0
-  for edit class in @classes { moved += compact.compact(edit @pages, edit class) }
-  if moved > 0 { @repair_links() }
-
+  moved = compact.compact_all(edit @pages, edit @classes)
+  if moved > 0 { compact.repair_links(edit @pages, @classes) }
   @epoch += 1
-  for edit root in roots {
-    if root is :link(link) {
-      root = :link(@link_to(compact.forward(@pages, link.address)))
-    }
-  }
+  renew(edit roots, @pages, @epoch)
 
   // This comes last, since the forwarding notes go with these pages.
-  for edit class in @classes { class.return_empty_pages(edit @pages) }
+  size_class.return_empty_pages(edit @classes, edit @pages)
 
   survivors = @cell_count()
   pages_returned = pages_before - @page_count()
   Report { survivors, freed: cells_before - survivors, moved, pages_returned }
 }
 
-fn Heap.mark_survivors(edit self, roots: [Value]) {
-  for class in @classes {
-    for id in class.ids { @pages.unmark_all(id) }
-  }
+fn mark_survivors(edit pages: PageTable, classes: [SizeClass], roots: [Value]) {
+  claim pages.has_same_pages(old pages)
 
+  mark.unmark_all(edit pages, classes)
   var marker = Marker()
   for root in roots {
-    if root is :link(link) { marker.mark_from(edit @pages, link.address) }
+    if root is :link(link) { marker.mark_from(edit pages, link.address) }
   }
 }
 
-fn Heap.repair_links(edit self) {
-  for class in @classes {
-    for id in class.ids { compact.repair_links(edit @pages, id) }
+fn renew(edit roots: [Value], pages: PageTable, epoch: Int) {
+  for edit root in roots {
+    if root is :link(link) {
+      root = :link(Link { address: compact.forward(pages, link.address), epoch })
+    }
   }
 }
 

@@ -6,12 +6,32 @@
 
 import ../memory/page { Cursor }
 import ../memory/page_table { PageTable }
-import ../memory/size_class { SizeClass }
+import ../memory/size_class { SizeClass, list_all_pages }
 import ../memory/word { Address, PageId, Position }
+
+// Compacts each class, and returns how many cells it moved.
+pub fn compact_all(edit pages: PageTable, edit classes: [SizeClass]) -> Int {
+  proved require list_all_pages(classes, pages)
+
+  claim pages.has_same_pages(old pages) and list_all_pages(classes, pages)
+
+  var moved = 0
+  for at in 0..classes.size {
+    invariant pages.has_same_pages(old pages) and list_all_pages(classes, pages)
+
+    moved += compact(edit pages, edit classes[at])
+  }
+
+  moved
+}
 
 // Packs a class's marked cells onto its fullest pages, and returns how many it moved. The other
 // pages are left empty and last in the class, and have to stay until the links are repaired.
-pub fn compact(edit pages: PageTable, edit class: SizeClass) -> Int {
+fn compact(edit pages: PageTable, edit class: SizeClass) -> Int {
+  proved require class.lists_pages(pages)
+
+  claim pages.has_same_pages(old pages) and class.lists_pages(pages)
+
   class.rank(pages)
   fullest = class.ids.first() else return 0
   kept = pages_needed(class.cell_count(pages), pages.page(fullest).capacity)
@@ -31,6 +51,8 @@ fn pages_needed(survivors: Size, capacity: Size) -> Size {
 // emptiest and looks for survivors. Each stops at the boundary, and not when it meets the other,
 // since a move between two pages that are both kept would free nothing.
 fn evacuate(edit pages: PageTable, kept: [PageId], leaving: [PageId]) -> Int {
+  claim pages.has_same_pages(old pages)
+
   var open = 0, moved = 0
   for id in reverse leaving {
     var cursor = Cursor()
@@ -69,8 +91,18 @@ pub fn forward(pages: PageTable, address: Address) -> Address {
   note.with_offset(address.offset())
 }
 
-// Forwards each link that the survivors on one page hold.
-pub fn repair_links(edit pages: PageTable, id: PageId) {
+// Forwards each link that the survivors hold.
+pub fn repair_links(edit pages: PageTable, classes: [SizeClass]) {
+  claim pages.has_same_pages(old pages)
+
+  for class in classes {
+    for id in class.ids { repair_page(edit pages, id) }
+  }
+}
+
+fn repair_page(edit pages: PageTable, id: PageId) {
+  claim pages.has_same_pages(old pages)
+
   size = pages.page(id).cell_size
   var cursor = Cursor()
   while pages.page(id).next_used(edit cursor) is some(cell) {

@@ -3,6 +3,7 @@
 // marked by pointer reversal, which needs no stack.
 
 import ../memory/page_table { PageTable }
+import ../memory/size_class { SizeClass }
 import ../memory/word { Address, PageId, Position, Word }
 
 const stack_size = 256
@@ -23,8 +24,18 @@ pub fn Marker.new() -> Marker {
   Marker { stack: [unused; stack_size], queue: [unused; queue_size] }
 }
 
+pub fn unmark_all(edit pages: PageTable, classes: [SizeClass]) {
+  claim pages.has_same_pages(old pages)
+
+  for class in classes {
+    for id in class.ids { pages.unmark_all(id) }
+  }
+}
+
 // Marks the cell that `root` points into, and every cell that it leads to.
 pub fn Marker.mark_from(edit self, edit pages: PageTable, root: Address) {
+  claim pages.has_same_pages(old pages)
+
   @reach(edit pages, root)
   while @next_cell(pages) is some(cell) {
     for field in 0..pages.page(cell.page()).cell_size {
@@ -35,6 +46,8 @@ pub fn Marker.mark_from(edit self, edit pages: PageTable, root: Address) {
 }
 
 inline fn Marker.reach(edit self, edit pages: PageTable, cell: Address) {
+  claim pages.has_same_pages(old pages)
+
   if not pages.mark(cell) { return }
   if @stacked < stack_size {
     @stack[@stacked] = cell
@@ -100,6 +113,8 @@ fn Crumb.from_word(stored: Word) -> Crumb {
 // the way out. It names a slot and not a cell, so no cell needs a count of the fields that are
 // done.
 fn trace_by_reversal(edit pages: PageTable, first: Address) {
+  claim pages.has_same_pages(old pages)
+
   var cell = first, field = 0, depth = 0
   var back = Slot { page: 0, index: 0 }  // It isn't followed at depth 0.
   loop {

@@ -57,6 +57,19 @@ pub spec fn PageTable.has_word(self, address: Address) -> Bool {
   @holds(address.home()) and address.offset() < @cell_size(address.page())
 }
 
+pub spec fn PageTable.is_full(self, id: Int) -> Bool { @fullness(id) == @capacity(id) }
+
+// Says that each page has as many cells as fit in this many words.
+pub spec fn PageTable.has_page_size(self, page_words: Int) -> Bool {
+  every id: Int { @capacity(id) == cells_per_page(page_words, @cell_size(id)) }
+}
+
+pub spec fn cells_per_page(page_words: Int, cell_size: Int) -> Int {
+  opaque
+
+  if cell_size > 0 { page_words / cell_size } else { 0 }
+}
+
 pub spec fn PageTable.has_same_pages(self, other: PageTable) -> Bool {
   @page_count == other.page_count
     and (every id: Int { @cell_size(id) == other.cell_size(id) })
@@ -94,4 +107,35 @@ pub spec fn PageTable.has_filled(self, before: PageTable, hole: Cell) -> Bool {
     and @has_same_pages(before)
     and (every id: Int { @fullness(id) == before.fullness(id) + Int(id == hole.page) })
     and (every cell: Cell { cell == hole or @has_same_cell(before, cell) })
+}
+
+// Says that a cell of nils is now in use, and that those which were in use are as they were. It
+// took a new page only if each page of its size was full.
+pub spec fn PageTable.has_allocated(self, before: PageTable, new: Cell, size: Int) -> Bool {
+  is_new_page = before.cell_size(new.page) == 0
+
+  @holds(new)
+    and not before.holds(new)
+    and @cell_size(new.page) == size
+    and (every offset: Int { @word(new, offset) == word.nil })
+    and (every cell: Cell { cell == new or @holds(cell) == before.holds(cell) })
+    and (every cell: Cell { not before.holds(cell) or @has_same_cell(before, cell) })
+    and (every id: Int { id == new.page or @cell_size(id) == before.cell_size(id) })
+    and (every id: Int { id == new.page or @fullness(id) == before.fullness(id) })
+    and @page_count == before.page_count + Int(is_new_page)
+    and if is_new_page {
+      every id: Int { before.cell_size(id) != size or before.is_full(id) }
+    } else {
+      before.cell_size(new.page) == size
+    }
+}
+
+// Says that some empty pages may have gone, and that nothing else has changed.
+pub spec fn PageTable.has_returned_pages(self, before: PageTable) -> Bool {
+  @has_same_marks(before)
+    and (every id: Int {
+      @cell_size(id) == 0 or @cell_size(id) == before.cell_size(id)
+    })
+    and (every id: Int { @capacity(id) == 0 or @capacity(id) == before.capacity(id) })
+    and (every cell: Cell { not @holds(cell) or @has_same_cell(before, cell) })
 }

@@ -12,11 +12,41 @@ pub type SizeClass {
   // The pages before this position in `ids` are full.
   first_open: Size = 0,
 }
+  claim @ids.all_distinct(id => id)
+
+// Says that the class lists all the pages of its size, and no others.
+pub spec fn SizeClass.lists_pages(self, pages: PageTable) -> Bool {
+  opaque
+
+  (every id in @ids { pages.cell_size(id) == @cell_size }) and every id: Int {
+    pages.cell_size(id) != @cell_size or any listed in @ids { listed == id }
+  }
+}
+
+// Says that the search for a hole won't pass one by.
+pub spec fn SizeClass.skips_no_hole(self, pages: PageTable) -> Bool {
+  @first_open <= @ids.size and every at in 0..@first_open { pages.is_full(@ids[at]) }
+}
+
+// Says that each page is in the class for its size, which is at size - 1.
+pub spec fn list_all_pages(classes: [SizeClass], pages: PageTable) -> Bool {
+  (every at, class in classes { class.cell_size == at + 1 and class.lists_pages(pages) })
+    and every id: Int { pages.cell_size(id) <= classes.size }
+}
 
 pub fn SizeClass.new(cell_size: WordCount) -> SizeClass { SizeClass { cell_size } }
 
 // Returns a cell that's full of nil, or none if that needs a page and the table has no room.
 pub fn SizeClass.allocate(edit self, edit pages: PageTable, page_words: WordCount) -> Address? {
+  proved require @lists_pages(pages) and @skips_no_hole(pages) and pages.has_page_size(page_words)
+
+  claim @lists_pages(pages) and @skips_no_hole(pages) and pages.has_page_size(page_words)
+  claim if result is some(cell) {
+    pages.has_allocated(old pages, cell.home(), @cell_size) and cell.offset() == 0
+  } else {
+    identical(pages, old pages)
+  }
+
   while @first_open < @ids.size and pages.page(@ids[@first_open]).is_full() { @first_open += 1 }
   if @first_open == @ids.size { @ids.push(try pages.add(Page(page_words, @cell_size))) }
 
@@ -39,11 +69,40 @@ pub fn SizeClass.rank(edit self, pages: PageTable) {
 }
 
 // Gives back the empty pages at the end of the ranking.
-pub fn SizeClass.return_empty_pages(edit self, edit pages: PageTable) {
+fn SizeClass.return_empty_pages(edit self, edit pages: PageTable) {
+  proved require @lists_pages(pages)
+
+  claim @lists_pages(pages) and @first_open == 0
+  claim pages.has_returned_pages(old pages)
+  claim every id: Int {
+    (old pages).cell_size(id) == @cell_size or pages.cell_size(id) == (old pages).cell_size(id)
+  }
+
   while @ids.last() is some(id) and pages.page(id).fullness == 0 {
+    invariant @lists_pages(pages) and @ids.all_distinct(each => each)
+    invariant pages.has_returned_pages(old pages)
+    invariant every other: Int {
+      (old pages).cell_size(other) == @cell_size
+        or pages.cell_size(other) == (old pages).cell_size(other)
+    }
+
     pages.give_back(id)
     @ids.pop()
   }
 
   @first_open = 0
+}
+
+pub fn return_empty_pages(edit classes: [SizeClass], edit pages: PageTable) {
+  proved require list_all_pages(classes, pages)
+
+  claim list_all_pages(classes, pages) and pages.has_returned_pages(old pages)
+  claim every class in classes { class.skips_no_hole(pages) }
+
+  for at in 0..classes.size {
+    invariant list_all_pages(classes, pages) and pages.has_returned_pages(old pages)
+    invariant every done in 0..at { classes[done].first_open == 0 }
+
+    classes[at].return_empty_pages(edit pages)
+  }
 }
