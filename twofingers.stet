@@ -4,6 +4,7 @@ pub module
 
 import ./collector/compact
 import ./collector/mark { Marker }
+import ./collector/packing
 import ./memory/page_table { PageTable }
 import ./memory/size_class { SizeClass }
 import ./memory/word { Address, Cell, Word }
@@ -56,6 +57,9 @@ pub type Heap {
 
   // How many collections there have been.
   epoch: Int = 0,
+
+  // The pages as they were when the last collection had marked them, for its claims to refer to.
+  marked: ProofOnly<PageTable> = proof_only(PageTable()),
 }
   claim size_class.list_all_pages(@classes, @pages) and @pages.has_page_size(@page_words)
   claim every class in @classes { class.skips_no_hole(@pages) }
@@ -158,6 +162,12 @@ pub fn Heap.collect(edit self, edit roots: [Value]) -> ignorable Report {
     }
   }
 
+  // Each size still has all its survivors, and one page fewer couldn't hold them.
+  claim @classes.size == old @classes.size
+  claim every at, class in @classes {
+    packing.has_fewest_pages((old @classes)[at].ids, @marked, class.ids, @pages)
+  }
+
   // A bad root has to panic before anything has changed.
   for root in roots {
     if root is :link(link) { _ = @address_of(link) }
@@ -166,14 +176,26 @@ pub fn Heap.collect(edit self, edit roots: [Value]) -> ignorable Report {
   cells_before = @cell_count()
   pages_before = @page_count()
   mark_survivors(edit @pages, @classes, roots)
+  @marked = proof_only(@pages)
 
   moved = compact.compact_all(edit @pages, edit @classes)
+  spec (ranked, packed) = (@classes, @pages)
   if moved > 0 { compact.repair_links(edit @pages, @classes) }
   @epoch += 1
   renew(edit roots, @pages, @epoch)
 
+  prove every class in ranked { packing.is_packed(class, @marked, @pages) } by {
+    packing.other_pages_are_ignored(class, @marked, packed, @marked, @pages)
+  }
+
   // This comes last, since the forwarding notes go with these pages.
+  spec repaired = @pages
   size_class.return_empty_pages(edit @classes, edit @pages)
+  prove every at, class in @classes {
+    packing.has_fewest_pages((old @classes)[at].ids, @marked, class.ids, @pages)
+  } by {
+    packing.packing_is_best((old @classes)[at].ids, ranked[at], @marked, repaired, @pages)
+  }
 
   survivors = @cell_count()
   pages_returned = pages_before - @page_count()

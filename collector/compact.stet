@@ -8,18 +8,33 @@ import ../memory/page { Cursor }
 import ../memory/page_table { PageTable }
 import ../memory/size_class { SizeClass, list_all_pages }
 import ../memory/word { Address, PageId, Position }
+import ./packing { is_packed }
 
 // Compacts each class, and returns how many cells it moved.
 pub fn compact_all(edit pages: PageTable, edit classes: [SizeClass]) -> Int {
-  proved require list_all_pages(classes, pages)
+  proved require list_all_pages(classes, pages) and pages.has_equal_pages()
 
   claim pages.has_same_pages(old pages) and list_all_pages(classes, pages)
+  claim every at, class in classes {
+    is_permutation(class.ids, (old classes)[at].ids) and is_packed(class, old pages, pages)
+  }
 
   var moved = 0
   for at in 0..classes.size {
     invariant pages.has_same_pages(old pages) and list_all_pages(classes, pages)
+    invariant every done in 0..at { is_permutation(classes[done].ids, (old classes)[done].ids) }
+    invariant every done in 0..at { is_packed(classes[done], old pages, pages) }
+    invariant every later in at..classes.size { classes[later] == (old classes)[later] }
+    invariant every id: Int {
+      pages.cell_size(id) <= at or pages.fullness(id) == (old pages).fullness(id)
+    }
 
+    spec before = pages
     moved += compact(edit pages, edit classes[at])
+    proof packing.other_pages_are_ignored(classes[at], before, pages, old pages, pages)
+    prove every done in 0..at { is_packed(classes[done], old pages, pages) } by {
+      packing.other_pages_are_ignored(classes[done], old pages, before, old pages, pages)
+    }
   }
 
   moved
@@ -28,14 +43,20 @@ pub fn compact_all(edit pages: PageTable, edit classes: [SizeClass]) -> Int {
 // Packs a class's marked cells onto its fullest pages, and returns how many it moved. The other
 // pages are left empty and last in the class, and have to stay until the links are repaired.
 fn compact(edit pages: PageTable, edit class: SizeClass) -> Int {
-  proved require class.lists_pages(pages)
+  proved require class.lists_pages(pages) and pages.has_equal_pages()
 
   claim pages.has_same_pages(old pages) and class.lists_pages(pages)
+  claim is_permutation(class.ids, old class.ids) and is_packed(class, old pages, pages)
+  claim every id: Int {
+    pages.cell_size(id) == class.cell_size or pages.fullness(id) == (old pages).fullness(id)
+  }
 
   class.rank(pages)
   fullest = class.ids.first() else return 0
   kept = pages_needed(class.cell_count(pages), pages.page(fullest).capacity)
-  evacuate(edit pages, class.ids[..kept], class.ids[kept..])
+  moved = evacuate(edit pages, class, kept)
+  proof packing.emptying_packs(class, kept, old pages, pages)
+  moved
 }
 
 fn pages_needed(survivors: Size, capacity: Size) -> Size {
@@ -50,21 +71,46 @@ fn pages_needed(survivors: Size, capacity: Size) -> Size {
 // The two fingers. One starts at the fullest page and looks for holes, and the other starts at the
 // emptiest and looks for survivors. Each stops at the boundary, and not when it meets the other,
 // since a move between two pages that are both kept would free nothing.
-fn evacuate(edit pages: PageTable, kept: [PageId], leaving: [PageId]) -> Int {
-  claim pages.has_same_pages(old pages)
+fn evacuate(edit pages: PageTable, class: SizeClass, kept: Size) -> Int {
+  require kept <= class.ids.size
+  proved require class.lists_pages(pages)
+
+  claim result == (old pages).cells_on(class.ids[kept..])
+  claim packing.has_emptied(class, kept, kept, old pages, pages)
 
   var open = 0, moved = 0
-  for id in reverse leaving {
-    var cursor = Cursor()
-    while pages.page(id).next_used(edit cursor) is some(cell) {
-      while pages.page(kept[open]).is_full() { open += 1 }
-      move_cell(edit pages, id, cell, kept[open])
-      moved += 1
-    }
+  for at in reverse kept..class.ids.size {
+    invariant moved == (old pages).cells_on(class.ids[at..])
+    invariant packing.has_emptied(class, kept, at, old pages, pages)
 
-    pages.unmark_all(id)
+    moved += empty_page(edit pages, class.ids[at], class.ids[..kept], edit open)
   }
 
+  moved
+}
+
+// Moves a page's survivors to the kept pages, starting at `kept[open]`, and returns how many it
+// had.
+fn empty_page(edit pages: PageTable, id: PageId, kept: [PageId], edit open: Int) -> Int {
+  proved require kept.all_distinct(each => each) and every each in kept { each != id }
+
+  claim result == (old pages).fullness(id) and pages.fullness(id) == 0
+  claim packing.has_received(kept, id, result, old pages, pages)
+
+  var cursor = Cursor(), moved = 0
+  proof page_table.walk_starts(pages, id)
+  while pages.page(id).next_used(edit cursor) is some(cell) {
+    invariant moved + pages.count_ahead(id, cursor) == (old pages).fullness(id)
+    invariant packing.has_received(kept, id, moved, old pages, pages)
+
+    while pages.page(kept[open]).is_full() { open += 1 }
+    spec before = pages
+    move_cell(edit pages, id, cell, kept[open])
+    proof sum_differs_at(kept, open, each => pages.fullness(each), each => before.fullness(each))
+    moved += 1
+  }
+
+  pages.unmark_all(id)
   moved
 }
 
@@ -93,7 +139,7 @@ pub fn forward(pages: PageTable, address: Address) -> Address {
 
 // Forwards each link that the survivors hold.
 pub fn repair_links(edit pages: PageTable, classes: [SizeClass]) {
-  claim pages.has_same_pages(old pages)
+  claim pages.has_same_pages(old pages) and pages.has_same_marks(old pages)
 
   for class in classes {
     for id in class.ids { repair_page(edit pages, id) }
@@ -101,7 +147,7 @@ pub fn repair_links(edit pages: PageTable, classes: [SizeClass]) {
 }
 
 fn repair_page(edit pages: PageTable, id: PageId) {
-  claim pages.has_same_pages(old pages)
+  claim pages.has_same_pages(old pages) and pages.has_same_marks(old pages)
 
   size = pages.page(id).cell_size
   var cursor = Cursor()

@@ -1,6 +1,6 @@
 // Finds pages by their ids. Each page owns its memory, so any one can be returned by itself.
 
-import ./page { Page }
+import ./page { Cursor, Page }
 import ./word { Address, Cell, PageId, Position, Word, WordCount, cell_at }
 
 part page_table_terms

@@ -57,6 +57,28 @@ pub spec fn PageTable.has_word(self, address: Address) -> Bool {
   @holds(address.home()) and address.offset() < @cell_size(address.page())
 }
 
+// How many cells a walk over a page has yet to visit.
+pub spec fn PageTable.count_ahead(self, id: Int, cursor: Cursor) -> Int {
+  if @entries.get(id) is some(entry) { entry.page.count_ahead(cursor) } else { 0 }
+}
+
+pub proof fn walk_starts(pages: PageTable, id: Int) {
+  claim pages.count_ahead(id, Cursor()) == pages.fullness(id)
+
+  if pages.entries.get(id) is some(entry) { page.walk_starts(entry.page) }
+}
+
+// Says that pages of one cell size have equal room.
+pub spec fn PageTable.has_equal_pages(self) -> Bool {
+  every a: Int {
+    every b: Int {
+      @cell_size(a) != @cell_size(b) or @capacity(a) == @capacity(b)
+    }
+  }
+}
+
+pub spec fn PageTable.cells_on(self, ids: [PageId]) -> Int { ids.sum(id => @fullness(id)) }
+
 pub spec fn PageTable.is_full(self, id: Int) -> Bool { @fullness(id) == @capacity(id) }
 
 // Says that each page has as many cells as fit in this many words.

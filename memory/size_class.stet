@@ -28,6 +28,20 @@ pub spec fn SizeClass.skips_no_hole(self, pages: PageTable) -> Bool {
   @first_open <= @ids.size and every at in 0..@first_open { pages.is_full(@ids[at]) }
 }
 
+// How many pages come before the first empty one.
+pub spec fn SizeClass.occupied(self, pages: PageTable) -> Int {
+  opaque
+
+  claim 0 <= result <= @ids.size and (result == @ids.size or pages.fullness(@ids[result]) == 0)
+  claim every at in 0..result { pages.fullness(@ids[at]) > 0 }
+
+  @ids.find_where(id => pages.fullness(id) == 0) else @ids.size
+}
+
+pub spec fn SizeClass.has_empty_pages_last(self, pages: PageTable) -> Bool {
+  every at in @occupied(pages)..@ids.size { pages.fullness(@ids[at]) == 0 }
+}
+
 // Says that each page is in the class for its size, which is at size - 1.
 pub spec fn list_all_pages(classes: [SizeClass], pages: PageTable) -> Bool {
   (every at, class in classes { class.cell_size == at + 1 and class.lists_pages(pages) })
@@ -55,6 +69,8 @@ pub fn SizeClass.allocate(edit self, edit pages: PageTable, page_words: WordCoun
 }
 
 pub fn SizeClass.cell_count(self, pages: PageTable) -> Int {
+  claim result == pages.cells_on(@ids)
+
   @ids.sum(id => pages.page(id).fullness)
 }
 
@@ -70,15 +86,17 @@ pub fn SizeClass.rank(edit self, pages: PageTable) {
 
 // Gives back the empty pages at the end of the ranking.
 fn SizeClass.return_empty_pages(edit self, edit pages: PageTable) {
-  proved require @lists_pages(pages)
+  proved require @lists_pages(pages) and @has_empty_pages_last(pages)
 
-  claim @lists_pages(pages) and @first_open == 0
+  spec occupied = (old self).occupied(old pages)
+  claim @ids == (old @ids)[..occupied] and @lists_pages(pages) and @first_open == 0
   claim pages.has_returned_pages(old pages)
   claim every id: Int {
     (old pages).cell_size(id) == @cell_size or pages.cell_size(id) == (old pages).cell_size(id)
   }
 
   while @ids.last() is some(id) and pages.page(id).fullness == 0 {
+    invariant occupied <= @ids.size <= old @ids.size and @ids == (old @ids)[..@ids.size]
     invariant @lists_pages(pages) and @ids.all_distinct(each => each)
     invariant pages.has_returned_pages(old pages)
     invariant every other: Int {
@@ -95,13 +113,22 @@ fn SizeClass.return_empty_pages(edit self, edit pages: PageTable) {
 
 pub fn return_empty_pages(edit classes: [SizeClass], edit pages: PageTable) {
   proved require list_all_pages(classes, pages)
+  proved require every class in classes { class.has_empty_pages_last(pages) }
 
   claim list_all_pages(classes, pages) and pages.has_returned_pages(old pages)
   claim every class in classes { class.skips_no_hole(pages) }
+  claim every at, class in old classes { classes[at].ids == class.ids[..class.occupied(old pages)] }
 
   for at in 0..classes.size {
     invariant list_all_pages(classes, pages) and pages.has_returned_pages(old pages)
     invariant every done in 0..at { classes[done].first_open == 0 }
+    invariant every index, class in old classes {
+      if index < at {
+        classes[index].ids == class.ids[..class.occupied(old pages)]
+      } else {
+        classes[index] == class
+      }
+    }
 
     classes[at].return_empty_pages(edit pages)
   }
