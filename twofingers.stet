@@ -168,6 +168,15 @@ pub fn Heap.collect(edit self, edit roots: [Value]) -> ignorable Report {
     packing.has_fewest_pages((old @classes)[at].ids, @marked, class.ids, @pages)
   }
 
+  // No other choice of pages needs fewer moves. Each survivor of a returned page has to be copied,
+  // and there are only that many copies, so no cell moves twice.
+  claim every at, class in @classes {
+    packing.has_fewest_moves((old @classes)[at].ids, @marked, class.ids)
+  }
+
+  claim PageTable.copy_to_hole.calls.size == packing.displaced(old @classes, @marked, @classes)
+  claim result.moved == PageTable.copy_to_hole.calls.size
+
   // A bad root has to panic before anything has changed.
   for root in roots {
     if root is :link(link) { _ = @address_of(link) }
@@ -184,18 +193,10 @@ pub fn Heap.collect(edit self, edit roots: [Value]) -> ignorable Report {
   @epoch += 1
   renew(edit roots, @pages, @epoch)
 
-  prove every class in ranked { packing.is_packed(class, @marked, @pages) } by {
-    packing.other_pages_are_ignored(class, @marked, packed, @marked, @pages)
-  }
-
   // This comes last, since the forwarding notes go with these pages.
   spec repaired = @pages
   size_class.return_empty_pages(edit @classes, edit @pages)
-  prove every at, class in @classes {
-    packing.has_fewest_pages((old @classes)[at].ids, @marked, class.ids, @pages)
-  } by {
-    packing.packing_is_best((old @classes)[at].ids, ranked[at], @marked, repaired, @pages)
-  }
+  proof packing.all_are_best(old @classes, ranked, @classes, @marked, packed, repaired, @pages)
 
   survivors = @cell_count()
   pages_returned = pages_before - @page_count()

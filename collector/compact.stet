@@ -19,8 +19,13 @@ pub fn compact_all(edit pages: PageTable, edit classes: [SizeClass]) -> Int {
     is_permutation(class.ids, (old classes)[at].ids) and is_packed(class, old pages, pages)
   }
 
+  claim result == classes.sum(class => packing.evacuated(class, old pages, pages))
+  claim result == PageTable.copy_to_hole.calls.size
+
   var moved = 0
   for at in 0..classes.size {
+    invariant moved == classes[..at].sum(class => packing.evacuated(class, old pages, pages))
+    invariant moved == PageTable.copy_to_hole.calls.size
     invariant pages.has_same_pages(old pages) and list_all_pages(classes, pages)
     invariant every done in 0..at { is_permutation(classes[done].ids, (old classes)[done].ids) }
     invariant every done in 0..at { is_packed(classes[done], old pages, pages) }
@@ -29,12 +34,23 @@ pub fn compact_all(edit pages: PageTable, edit classes: [SizeClass]) -> Int {
       pages.cell_size(id) <= at or pages.fullness(id) == (old pages).fullness(id)
     }
 
-    spec before = pages
+    spec (before, earlier) = (pages, classes[..at])
     moved += compact(edit pages, edit classes[at])
     proof packing.other_pages_are_ignored(classes[at], before, pages, old pages, pages)
-    prove every done in 0..at { is_packed(classes[done], old pages, pages) } by {
+    prove every done in 0..at {
+      is_packed(classes[done], old pages, pages)
+        and packing.evacuated(classes[done], old pages, pages)
+          == packing.evacuated(classes[done], old pages, before)
+    } by {
       packing.other_pages_are_ignored(classes[done], old pages, before, old pages, pages)
     }
+
+    prove classes[..at + 1] == earlier + [classes[at]]
+    proof sum_same(
+      earlier,
+      class => packing.evacuated(class, old pages, pages),
+      class => packing.evacuated(class, old pages, before),
+    )
   }
 
   moved
@@ -47,6 +63,8 @@ fn compact(edit pages: PageTable, edit class: SizeClass) -> Int {
 
   claim pages.has_same_pages(old pages) and class.lists_pages(pages)
   claim is_permutation(class.ids, old class.ids) and is_packed(class, old pages, pages)
+  claim result == packing.evacuated(class, old pages, pages)
+  claim result == PageTable.copy_to_hole.calls.size
   claim every id: Int {
     pages.cell_size(id) == class.cell_size or pages.fullness(id) == (old pages).fullness(id)
   }
@@ -76,11 +94,13 @@ fn evacuate(edit pages: PageTable, class: SizeClass, kept: Size) -> Int {
   proved require class.lists_pages(pages)
 
   claim result == (old pages).cells_on(class.ids[kept..])
+  claim result == PageTable.copy_to_hole.calls.size
   claim packing.has_emptied(class, kept, kept, old pages, pages)
 
   var open = 0, moved = 0
   for at in reverse kept..class.ids.size {
     invariant moved == (old pages).cells_on(class.ids[at..])
+    invariant moved == PageTable.copy_to_hole.calls.size
     invariant packing.has_emptied(class, kept, at, old pages, pages)
 
     moved += empty_page(edit pages, class.ids[at], class.ids[..kept], edit open)
@@ -95,12 +115,14 @@ fn empty_page(edit pages: PageTable, id: PageId, kept: [PageId], edit open: Int)
   proved require kept.all_distinct(each => each) and every each in kept { each != id }
 
   claim result == (old pages).fullness(id) and pages.fullness(id) == 0
+  claim result == PageTable.copy_to_hole.calls.size
   claim packing.has_received(kept, id, result, old pages, pages)
 
   var cursor = Cursor(), moved = 0
   proof page_table.walk_starts(pages, id)
   while pages.page(id).next_used(edit cursor) is some(cell) {
     invariant moved + pages.count_ahead(id, cursor) == (old pages).fullness(id)
+    invariant moved == PageTable.copy_to_hole.calls.size
     invariant packing.has_received(kept, id, moved, old pages, pages)
 
     while pages.page(kept[open]).is_full() { open += 1 }

@@ -21,6 +21,39 @@ pub spec fn has_fewest_pages(
     and every id in kept { (kept.size - 1) * marked.capacity(id) < survivors }
 }
 
+// How many survivors have to move if, of the pages `ids`, only those in `kept` stay.
+pub spec fn moves_to_keep(kept: [PageId], ids: [PageId], marked: PageTable) -> Int {
+  opaque
+
+  ids.sum(id => if kept.has(id) { 0 } else { marked.fullness(id) })
+}
+
+// Says that no other choice of as few pages needs fewer moves.
+pub spec fn has_fewest_moves(ids: [PageId], marked: PageTable, kept: [PageId]) -> Bool {
+  opaque
+
+  every other: List<PageId> {
+    ids.count(id => other.has(id)) > kept.size
+      or moves_to_keep(other, ids, marked) >= moves_to_keep(kept, ids, marked)
+  }
+}
+
+// How many survivors were on the pages that the classes have lost.
+pub spec fn displaced(before: [SizeClass], marked: PageTable, after: [SizeClass]) -> Int {
+  opaque
+
+  require before.size == after.size
+
+  range_list(0, before.size).sum(at => moves_to_keep(after[at].ids, before[at].ids, marked))
+}
+
+// How many survivors were on the pages of a packed class that are now empty.
+pub spec fn evacuated(class: SizeClass, marked: PageTable, packed: PageTable) -> Int {
+  opaque
+
+  marked.cells_on(class.ids[class.occupied(packed)..])
+}
+
 // Says that the survivors are all on the pages that were fullest, and that one page fewer couldn't
 // hold them.
 pub spec fn is_packed(class: SizeClass, marked: PageTable, packed: PageTable) -> Bool {
@@ -88,6 +121,7 @@ pub proof fn other_pages_are_ignored(
   }
 
   claim is_packed(class, other_marked, other_packed)
+  claim evacuated(class, other_marked, other_packed) == evacuated(class, marked, packed)
 
   prove class.occupied(other_packed) == class.occupied(packed)
 }
@@ -114,8 +148,42 @@ pub proof fn emptying_packs(class: SizeClass, kept: Int, marked: PageTable, pack
   prove marked.cells_on(ids) == marked.cells_on(ids[..kept]) + marked.cells_on(ids[kept..])
 }
 
-// What's true of a packed class once its empty pages are returned.
-pub proof fn packing_is_best(
+// What's true of packed classes once their empty pages are returned.
+pub proof fn all_are_best(
+  before: [SizeClass],
+  ranked: [SizeClass],
+  kept: [SizeClass],
+  marked: PageTable,
+  packed: PageTable,
+  repaired: PageTable,
+  after: PageTable,
+) {
+  require before.size == ranked.size and kept.size == ranked.size
+  require marked.has_equal_pages()
+    and repaired.has_same_marks(packed)
+    and after.has_same_marks(packed)
+  require every at, class in ranked {
+    is_permutation(class.ids, before[at].ids)
+      and is_packed(class, marked, packed)
+      and class.lists_pages(marked)
+      and kept[at].ids == class.ids[..class.occupied(repaired)]
+  }
+
+  claim every at, class in kept { has_fewest_pages(before[at].ids, marked, class.ids, after) }
+  claim every at, class in kept { has_fewest_moves(before[at].ids, marked, class.ids) }
+  claim displaced(before, marked, kept) == ranked.sum(class => evacuated(class, marked, packed))
+
+  prove every at, class in kept {
+    has_fewest_pages(before[at].ids, marked, class.ids, after)
+      and has_fewest_moves(before[at].ids, marked, class.ids)
+      and moves_to_keep(class.ids, before[at].ids, marked) == evacuated(ranked[at], marked, packed)
+  } by {
+    prove ranked[at].occupied(repaired) == ranked[at].occupied(packed)
+    packing_is_best(before[at].ids, ranked[at], marked, packed, after)
+  }
+}
+
+proof fn packing_is_best(
   ids: [PageId],
   ranked: SizeClass,
   marked: PageTable,
@@ -126,8 +194,80 @@ pub proof fn packing_is_best(
   require ranked.lists_pages(marked) and marked.has_equal_pages() and after.has_same_marks(packed)
 
   spec kept = ranked.ids[..ranked.occupied(packed)]
-  claim has_fewest_pages(ids, marked, kept, after)
+  claim has_fewest_pages(ids, marked, kept, after) and has_fewest_moves(ids, marked, kept)
+  claim moves_to_keep(kept, ids, marked) == evacuated(ranked, marked, packed)
 
   permutation_sum(ranked.ids, ids, id => marked.fullness(id))
   prove after.cells_on(kept) == packed.cells_on(kept)
+  keeping_the_first(ids, ranked.ids, kept.size, marked)
+  prove every other: List<PageId> {
+    if ids.count(id => other.has(id)) <= kept.size {
+      moves_to_keep(other, ids, marked) >= moves_to_keep(kept, ids, marked)
+    }
+  } by {
+    keeping_others(ids, ranked.ids, kept.size, marked, other)
+  }
+}
+
+// Why keeping the fullest pages takes the fewest moves. Every survivor on a page that's emptied has
+// to move, so the best choice of pages to keep is the one that leaves the most survivors in place.
+data Choice { survivors: Size, is_kept: Bool }
+
+spec fn moves(pages: [Choice]) -> Int {
+  pages.sum(page => if page.is_kept { 0 } else { page.survivors })
+}
+
+// No choice of `kept` pages or fewer moves less than emptying all but the first `kept` in the
+// ranking does.
+proof fn fullest_pages_are_best(ranked: [Choice], kept: Int) {
+  require 0 <= kept <= ranked.size
+  require ranked.count(page => page.is_kept) <= kept
+  require every i in 0..ranked.size {
+    every j in i..ranked.size { ranked[i].survivors >= ranked[j].survivors }
+  }
+
+  claim moves(ranked) >= ranked[kept..].sum(page => page.survivors)
+
+  if kept < ranked.size {
+    last = ranked[ranked.size - 1]
+    fullest_pages_are_best(ranked[..ranked.size - 1], if last.is_kept { kept - 1 } else { kept })
+  }
+}
+
+proof fn keeping_the_first(ids: [PageId], ranked: [PageId], kept: Int, marked: PageTable) {
+  require is_permutation(ranked, ids) and ranked.all_distinct(id => id) and 0 <= kept <= ranked.size
+
+  claim moves_to_keep(ranked[..kept], ids, marked) == marked.cells_on(ranked[kept..])
+
+  (first, rest) = (ranked[..kept], ranked[kept..])
+  permutation_sum(ranked, ids, id => if first.has(id) { 0 } else { marked.fullness(id) })
+  prove ranked == first + rest
+  sum_join(first, rest, id => if first.has(id) { 0 } else { marked.fullness(id) })
+  sum_bounds(first, id => if first.has(id) { 0 } else { marked.fullness(id) }, 0, 0)
+  sum_same(
+    rest,
+    id => if first.has(id) { 0 } else { marked.fullness(id) },
+    id => marked.fullness(id),
+  )
+}
+
+proof fn keeping_others(
+  ids: [PageId],
+  ranked: [PageId],
+  kept: Int,
+  marked: PageTable,
+  other: [PageId],
+) {
+  require is_permutation(ranked, ids) and is_ranked(ranked, marked)
+  require ids.count(id => other.has(id)) <= kept <= ranked.size
+
+  claim moves_to_keep(other, ids, marked) >= marked.cells_on(ranked[kept..])
+
+  choices = ranked.map(id => Choice { survivors: marked.fullness(id), is_kept: other.has(id) })
+  prove ranked.count(id => other.has(id)) == ids.count(id => other.has(id))
+  prove choices.count(page => page.is_kept) == ranked.count(id => other.has(id))
+  fullest_pages_are_best(choices, kept)
+  permutation_sum(ranked, ids, id => if other.has(id) { 0 } else { marked.fullness(id) })
+  prove moves(choices) == ranked.sum(id => if other.has(id) { 0 } else { marked.fullness(id) })
+  prove choices[kept..].sum(page => page.survivors) == marked.cells_on(ranked[kept..])
 }
