@@ -5,6 +5,7 @@ pub module
 import ./collector/compact
 import ./collector/mark { Marker }
 import ./collector/packing
+import ./collector/reachable { Graph }
 import ./memory/page_table { PageTable }
 import ./memory/size_class { SizeClass }
 import ./memory/word { Address, Cell, Word }
@@ -162,6 +163,11 @@ pub fn Heap.collect(edit self, edit roots: [Value]) -> ignorable Report {
     }
   }
 
+  // The survivors are just the cells that the roots lead to.
+  claim every cell: Cell {
+    @marked.holds(cell) == graph_of(old @pages, old roots).reaches(cell)
+  }
+
   // Each size still has all its survivors, and one page fewer couldn't hold them.
   claim @classes.size == old @classes.size
   claim every at, class in @classes {
@@ -203,14 +209,49 @@ pub fn Heap.collect(edit self, edit roots: [Value]) -> ignorable Report {
   Report { survivors, freed: cells_before - survivors, moved, pages_returned }
 }
 
+spec fn graph_of(pages: PageTable, roots: [Value]) -> Graph {
+  Graph { pages, roots: cells_of(roots) }
+}
+
+spec fn cells_of(roots: [Value]) -> List<Cell> {
+  opaque
+
+  claim every root in roots {
+    if root is :link(link) { result.has(link.address.home()) }
+  }
+
+  claim every cell in result {
+    any root in roots { root is :link(link) and link.address.home() == cell }
+  }
+
+  roots.filter_map(root => if root is :link(link) { some(link.address.home()) } else { none })
+}
+
 fn mark_survivors(edit pages: PageTable, classes: [SizeClass], roots: [Value]) {
-  claim pages.has_same_pages(old pages)
+  proved require size_class.list_all_pages(classes, pages)
+
+  spec graph = graph_of(old pages, roots)
+  claim graph.is_in(pages)
+  claim every cell: Cell { pages.holds(cell) == graph.reaches(cell) }
+  claim every root in roots {
+    if root is :link(link) { pages.holds(link.address.home()) }
+  }
 
   mark.unmark_all(edit pages, classes)
+  spec unmarked = pages
   var marker = Marker()
-  for root in roots {
-    if root is :link(link) { marker.mark_from(edit pages, link.address) }
+  for at, root in roots {
+    invariant marker.is_idle() and graph.is_traced(unmarked, pages)
+    invariant every done in roots[..at] {
+      if done is :link(link) { pages.holds(link.address.home()) }
+    }
+
+    :link(link) = root else continue
+    proof reachable.root_is_reached(graph, link.address.home())
+    marker.mark_from(edit pages, link.address, proof_only(graph))
   }
+
+  proof reachable.none_is_missed(graph, pages)
 }
 
 fn renew(edit roots: [Value], pages: PageTable, epoch: Int) {

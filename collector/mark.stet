@@ -3,8 +3,11 @@
 // marked by pointer reversal, which needs no stack.
 
 import ../memory/page_table { PageTable }
-import ../memory/size_class { SizeClass }
-import ../memory/word { Address, PageId, Position, Word }
+import ../memory/size_class { SizeClass, list_all_pages }
+import ../memory/word { Address, Cell, PageId, Position, Word }
+import ./reachable { Graph, link_is_reached }
+
+part proofs/mark
 
 const stack_size = 256
 const queue_size = 8
@@ -18,46 +21,91 @@ pub type Marker {
   queue_start: Size = 0,
   queued: Size = 0,
 }
+  claim @stacked <= stack_size and @queued <= queue_size and @queue_start < queue_size
+
+pub spec fn Marker.is_idle(self) -> Bool { @stacked == 0 and @queued == 0 }
 
 pub fn Marker.new() -> Marker {
+  claim result.is_idle()
+
   unused = Address(0, 0, 0)
   Marker { stack: [unused; stack_size], queue: [unused; queue_size] }
 }
 
 pub fn unmark_all(edit pages: PageTable, classes: [SizeClass]) {
-  claim pages.has_same_pages(old pages)
+  proved require list_all_pages(classes, pages)
 
-  for class in classes {
-    for id in class.ids { pages.unmark_all(id) }
-  }
-}
+  claim pages.has_same_pages(old pages) and pages.has_same_words(old pages)
+  claim every id: Int { pages.fullness(id) == 0 }
 
-// Marks the cell that `root` points into, and every cell that it leads to.
-pub fn Marker.mark_from(edit self, edit pages: PageTable, root: Address) {
-  claim pages.has_same_pages(old pages)
+  for at, class in classes {
+    invariant every id: Int { pages.cell_size(id) > at or pages.fullness(id) == 0 }
+    invariant pages.has_same_pages(old pages) and pages.has_same_words(old pages)
 
-  @reach(edit pages, root)
-  while @next_cell(pages) is some(cell) {
-    for field in 0..pages.page(cell.page()).cell_size {
-      child = word.target(pages.read(cell.page(), cell.cell(), field)) else continue
-      @reach(edit pages, child)
+    for done, id in class.ids {
+      invariant every other: Int { pages.cell_size(other) > at or pages.fullness(other) == 0 }
+      invariant every other in class.ids[..done] { pages.fullness(other) == 0 }
+      invariant pages.has_same_pages(old pages) and pages.has_same_words(old pages)
+
+      pages.unmark_all(id)
     }
   }
 }
 
-inline fn Marker.reach(edit self, edit pages: PageTable, cell: Address) {
-  claim pages.has_same_pages(old pages)
+// Marks the cell that `root` points into, and every cell that it leads to.
+pub fn Marker.mark_from(edit self, edit pages: PageTable, root: Address, graph: ProofOnly<Graph>) {
+  proved require @is_idle() and graph.is_in(pages) and graph.reaches(root.home())
+
+  claim @is_idle() and graph.is_traced(old pages, pages) and pages.holds(root.home())
+
+  @reach(edit pages, root, graph)
+  while @next_cell(pages) is some(cell) {
+    invariant @is_sound(graph, pages) and graph.justifies(old pages, pages)
+    invariant every other: Cell { @accounts_for(other, graph, old pages, pages) }
+
+    for field in 0..pages.page(cell.page()).cell_size {
+      invariant @is_sound(graph, pages) and graph.justifies(old pages, pages)
+      invariant every other: Cell {
+        other == cell.home() or @accounts_for(other, graph, old pages, pages)
+      }
+
+      invariant graph.is_scanned_to(field, cell.home(), pages)
+
+      child = word.target(pages.read(cell.page(), cell.cell(), field)) else continue
+      proof link_is_reached(graph, cell.home(), field)
+      @reach(edit pages, child, graph)
+    }
+  }
+}
+
+inline fn Marker.reach(edit self, edit pages: PageTable, cell: Address, graph: ProofOnly<Graph>) {
+  proved require @is_sound(graph, pages) and graph.reaches(cell.home())
+
+  claim @is_sound(graph, pages) and graph.justifies(old pages, pages) and pages.holds(cell.home())
+  claim every other: Cell { @accounts_for(other, graph, old pages, pages) }
+  claim every other: Cell {
+    if (old self).is_waiting(other) { @is_waiting(other) }
+  }
 
   if not pages.mark(cell) { return }
   if @stacked < stack_size {
     @stack[@stacked] = cell
     @stacked += 1
+    prove every other: Cell {
+      @is_waiting(other) == ((old self).is_waiting(other) or other == cell.home())
+    }
   } else {
-    trace_by_reversal(edit pages, cell)
+    trace_by_reversal(edit pages, cell, graph)
   }
 }
 
 inline fn Marker.next_cell(edit self, pages: PageTable) -> Address? {
+  claim if result is none { @is_idle() }
+  claim every other: Cell {
+    (old self).is_waiting(other)
+      == (@is_waiting(other) or result is some(next) and other == next.home())
+  }
+
   // Along a list there's only one cell to wait for, so the queue wouldn't help.
   if @queued == 0 and @stacked == 1 {
     @stacked = 0
@@ -65,6 +113,9 @@ inline fn Marker.next_cell(edit self, pages: PageTable) -> Address? {
   }
 
   while @queued < queue_size and @stacked > 0 {
+    invariant @stacked <= stack_size and @queued <= queue_size
+    invariant every other: Cell { @is_waiting(other) == (old self).is_waiting(other) }
+
     @stacked -= 1
     pages.prefetch(@stack[@stacked])
     @queue[(@queue_start + @queued) % queue_size] = @stack[@stacked]
@@ -82,12 +133,26 @@ inline fn Marker.next_cell(edit self, pages: PageTable) -> Address? {
 // fewer than a cell and an offset do.
 type Slot { page: PageId, index: Position }
 
+spec fn Slot.is_at(self, address: Address, pages: PageTable) -> Bool {
+  @page == address.page()
+    and address.offset() < pages.cell_size(@page)
+    and @index == address.cell() * pages.cell_size(@page) + address.offset()
+}
+
 fn Slot.new(pages: PageTable, address: Address) -> Slot {
+  claim if address.offset() < pages.cell_size(address.page()) { result.is_at(address, pages) }
+
   start = pages.page(address.page()).start_of(address.cell())
   Slot { page: address.page(), index: start + address.offset() }
 }
 
 fn Slot.address(self, pages: PageTable) -> Address {
+  claim every address: Address {
+    if @is_at(address, pages) { result == address }
+  } by {
+    division_undoes(address.cell(), pages.cell_size(@page), address.offset())
+  }
+
   cell_size = pages.page(@page).cell_size
   Address(@page, @index / cell_size, @index % cell_size)
 }
@@ -112,17 +177,35 @@ fn Crumb.from_word(stored: Word) -> Crumb {
 // Schorr and Waite. The way back is kept in the links that were followed, and each is restored on
 // the way out. It names a slot and not a cell, so no cell needs a count of the fields that are
 // done.
-fn trace_by_reversal(edit pages: PageTable, first: Address) {
-  claim pages.has_same_pages(old pages)
+fn trace_by_reversal(edit pages: PageTable, first: Address, graph: ProofOnly<Graph>) {
+  proved require graph.is_in(pages) and pages.holds(first.home()) and graph.reaches(first.home())
+
+  claim graph.is_traced(old pages, pages) and graph.is_scanned(first.home(), pages)
 
   var cell = first, field = 0, depth = 0
   var back = Slot { page: 0, index: 0 }  // It isn't followed at depth 0.
+  spec var trail = List<Address>()
   loop {
+    invariant depth == trail.size
+      and field >= 0
+      and (trail.first() else cell).home() == first.home()
+    invariant pages.has_same_pages(graph.pages) and graph.justifies(old pages, pages)
+    invariant pages.holds(cell.home()) and graph.reaches(cell.home())
+    invariant graph.is_scanned_to(field, cell.home(), pages)
+    invariant is_way_back(back, trail.last(), graph.pages)
+    invariant is_marked_path(trail, cell.home(), graph, pages)
+    invariant has_crumbs(graph, pages, trail, cell.home())
+    invariant is_intact_off(trail, graph, pages)
+    invariant is_scanned_off(trail, cell.home(), graph, old pages, pages)
+
     if field < pages.page(cell.page()).cell_size {
       stored = pages.read(cell.page(), cell.cell(), field)
+      prove stored == graph.pages.word(cell.home(), field)
+      proof link_is_reached(graph, cell.home(), field)
       if word.target(stored) is some(child) and pages.mark(child) {
         pages.write(cell.page(), cell.cell(), field, Crumb { back, offset: child.offset() }.word())
         back = Slot(pages, cell.with_offset(field))
+        spec trail = trail + [cell.with_offset(field)]
         (cell, field) = (child, 0)
         depth += 1
       } else {
@@ -131,11 +214,15 @@ fn trace_by_reversal(edit pages: PageTable, first: Address) {
     } else {
       if depth == 0 { return }
       slot = back.address(pages)
+      prove slot == trail[depth - 1]
       crumb = Crumb.from_word(pages.read(slot.page(), slot.cell(), slot.offset()))
-      pages.write(slot.page(), slot.cell(), slot.offset(), cell.with_offset(crumb.offset).word())
+      restored = cell.with_offset(crumb.offset).word()
+      proof word.same_link(restored, graph.pages.word(slot.home(), slot.offset()))
+      pages.write(slot.page(), slot.cell(), slot.offset(), restored)
       (cell, field) = (slot, slot.offset() + 1)
       back = crumb.back
       depth -= 1
+      spec trail = trail[..depth]
     }
   }
 }

@@ -18,9 +18,10 @@ type Method = stack_first | reversal_only
 fn expect_exact_marks(pages: PageTable, cells: [Address], root: Address, method: Method) {
   var marked = copy pages, marker = Marker()
   for id in 0..marked.page_count { marked.unmark_all(id) }
+  graph: ProofOnly<Graph> = proof_only(Graph { pages, roots: [root.home()] })
   match method {
-    :stack_first => marker.mark_from(edit marked, root)
-    :reversal_only => if marked.mark(root) { trace_by_reversal(edit marked, root) }
+    :stack_first => marker.mark_from(edit marked, root, graph)
+    :reversal_only => if marked.mark(root) { trace_by_reversal(edit marked, root, graph) }
   }
 
   expected = reachable(pages, root)

@@ -68,3 +68,13 @@ pub fn target(word: Word) -> Address? {
 
   if word >= first_link { Address { bits: word - first_link } } else { none }
 }
+
+// A link is nothing more than a cell and an offset.
+pub proof fn same_link(a: Word, b: Word) {
+  require target(a) is some(first)
+    and target(b) is some(second)
+    and first.home() == second.home()
+    and first.offset() == second.offset()
+
+  claim a == b
+}

@@ -1,0 +1,114 @@
+// What's true partway through marking.
+
+part of mark
+
+// Says whether a cell is on the stack or in the queue.
+spec fn Marker.is_waiting(self, cell: Cell) -> Bool {
+  is_stacked(@stack, @stacked, cell) or is_queued(@queue, @queue_start, @queued, cell)
+}
+
+spec fn is_stacked(stack: [Address; stack_size], count: Int, cell: Cell) -> Bool {
+  opaque
+
+  any at in 0..min(count, stack_size) { stack[at].home() == cell }
+}
+
+spec fn is_queued(queue: [Address; queue_size], start: Size, count: Int, cell: Cell) -> Bool {
+  opaque
+
+  any at in 0..queue_size {
+    (start <= at < start + count or at + queue_size < start + count) and queue[at].home() == cell
+  }
+}
+
+// Says that no word has changed, and that each waiting cell is marked and reachable.
+spec fn Marker.is_sound(self, graph: Graph, pages: PageTable) -> Bool {
+  graph.is_in(pages) and every cell: Cell {
+    not @is_waiting(cell) or pages.holds(cell) and graph.reaches(cell)
+  }
+}
+
+// Says that if a cell is newly marked, it's either scanned or waiting to be.
+spec fn Marker.accounts_for(
+  self,
+  cell: Cell,
+  graph: Graph,
+  before: PageTable,
+  pages: PageTable,
+) -> Bool {
+  before.holds(cell) or not pages.holds(cell) or @is_waiting(cell) or graph.is_scanned(cell, pages)
+}
+
+// The rest is about a pointer reversal. Its `trail` lists the words whose links it has followed
+// and not yet restored, from the first to the latest.
+
+// Says that the trail's links led from each of its cells to the next, and then to `current`, and
+// that each now holds a crumb from which it can be restored.
+spec fn has_crumbs(graph: Graph, pages: PageTable, trail: [Address], current: Cell) -> Bool {
+  every at, slot in trail {
+    graph.link(slot.home(), slot.offset()) is some(link)
+      and link.home() == (if at + 1 < trail.size { trail[at + 1].home() } else { current })
+      and is_crumb(
+        pages.word(slot.home(), slot.offset()),
+        link.offset(),
+        trail.get(at - 1),
+        graph.pages,
+      )
+  }
+}
+
+spec fn is_crumb(stored: Word, offset: Int, previous: Address?, pages: PageTable) -> Bool {
+  word.target(stored) is some(packed)
+    and packed.offset() == offset
+    and is_way_back(Slot { page: packed.page(), index: packed.cell() }, previous, pages)
+}
+
+spec fn is_way_back(slot: Slot, previous: Address?, pages: PageTable) -> Bool {
+  opaque
+
+  address = previous else return true
+  slot.is_at(address, pages)
+}
+
+// Says that only the trail's words have changed.
+spec fn is_intact_off(trail: [Address], graph: Graph, pages: PageTable) -> Bool {
+  every cell: Cell {
+    every offset: Int {
+      pages.word(cell, offset) == graph.pages.word(cell, offset)
+        or any slot in trail { slot.home() == cell and slot.offset() == offset }
+    }
+  }
+}
+
+// Says that the trail passes through marked cells, each once, and that each is scanned as far as
+// its slot.
+spec fn is_marked_path(trail: [Address], current: Cell, graph: Graph, pages: PageTable) -> Bool {
+  trail.all_distinct(slot => slot.home()) and every slot in trail {
+    slot.home() != current
+      and pages.holds(slot.home())
+      and graph.reaches(slot.home())
+      and graph.is_scanned_to(slot.offset(), slot.home(), pages)
+  }
+}
+
+// Says that the only newly marked cells that aren't yet scanned are the trail's and `current`.
+spec fn is_scanned_off(
+  trail: [Address],
+  current: Cell,
+  graph: Graph,
+  before: PageTable,
+  pages: PageTable,
+) -> Bool {
+  every cell: Cell {
+    before.holds(cell)
+      or not pages.holds(cell)
+      or cell == current
+      or graph.is_scanned(cell, pages)
+      or any slot in trail { slot.home() == cell }
+  }
+}
+
+proof fn division_undoes(cell: Position, size: Int, offset: Position) {
+  spec index = cell * size + offset
+  claim if offset < size { index / size == cell and index % size == offset }
+}
