@@ -7,8 +7,9 @@
 import ../memory/page { Cursor }
 import ../memory/page_table { PageTable }
 import ../memory/size_class { SizeClass, list_all_pages }
-import ../memory/word { Address, PageId, Position }
+import ../memory/word { Address, Cell, PageId, Position, cell_at }
 import ./packing { is_packed }
+import ./relocation { is_relocation }
 
 // Compacts each class, and returns how many cells it moved.
 pub fn compact_all(edit pages: PageTable, edit classes: [SizeClass]) -> Int {
@@ -21,9 +22,12 @@ pub fn compact_all(edit pages: PageTable, edit classes: [SizeClass]) -> Int {
 
   claim result == classes.sum(class => packing.evacuated(class, old pages, pages))
   claim result == PageTable.copy_to_hole.calls.size
+  claim is_relocation(old pages, pages)
 
   var moved = 0
+  proof relocation.staying_is_relocation(pages)
   for at in 0..classes.size {
+    invariant is_relocation(old pages, pages)
     invariant moved == classes[..at].sum(class => packing.evacuated(class, old pages, pages))
     invariant moved == PageTable.copy_to_hole.calls.size
     invariant pages.has_same_pages(old pages) and list_all_pages(classes, pages)
@@ -36,6 +40,7 @@ pub fn compact_all(edit pages: PageTable, edit classes: [SizeClass]) -> Int {
 
     spec (before, earlier) = (pages, classes[..at])
     moved += compact(edit pages, edit classes[at])
+    proof relocation.relocations_combine(old pages, before, pages)
     proof packing.other_pages_are_ignored(classes[at], before, pages, old pages, pages)
     prove every done in 0..at {
       is_packed(classes[done], old pages, pages)
@@ -69,6 +74,9 @@ fn compact(edit pages: PageTable, edit class: SizeClass) -> Int {
     pages.cell_size(id) == class.cell_size or pages.fullness(id) == (old pages).fullness(id)
   }
 
+  claim is_relocation(old pages, pages)
+
+  proof relocation.staying_is_relocation(pages)
   class.rank(pages)
   fullest = class.ids.first() else return 0
   kept = pages_needed(class.cell_count(pages), pages.page(fullest).capacity)
@@ -95,15 +103,19 @@ fn evacuate(edit pages: PageTable, class: SizeClass, kept: Size) -> Int {
 
   claim result == (old pages).cells_on(class.ids[kept..])
   claim result == PageTable.copy_to_hole.calls.size
-  claim packing.has_emptied(class, kept, kept, old pages, pages)
+  claim packing.has_emptied(class, kept, kept, old pages, pages) and is_relocation(old pages, pages)
 
   var open = 0, moved = 0
+  proof relocation.staying_is_relocation(pages)
   for at in reverse kept..class.ids.size {
     invariant moved == (old pages).cells_on(class.ids[at..])
     invariant moved == PageTable.copy_to_hole.calls.size
     invariant packing.has_emptied(class, kept, at, old pages, pages)
+    invariant is_relocation(old pages, pages)
 
+    spec before = pages
     moved += empty_page(edit pages, class.ids[at], class.ids[..kept], edit open)
+    proof relocation.relocations_combine(old pages, before, pages)
   }
 
   moved
@@ -112,32 +124,46 @@ fn evacuate(edit pages: PageTable, class: SizeClass, kept: Size) -> Int {
 // Moves a page's survivors to the kept pages, starting at `kept[open]`, and returns how many it
 // had.
 fn empty_page(edit pages: PageTable, id: PageId, kept: [PageId], edit open: Int) -> Int {
-  proved require kept.all_distinct(each => each) and every each in kept { each != id }
+  proved require kept.all_distinct(each => each)
+  proved require every each in kept { each != id and pages.cell_size(each) == pages.cell_size(id) }
 
   claim result == (old pages).fullness(id) and pages.fullness(id) == 0
   claim result == PageTable.copy_to_hole.calls.size
-  claim packing.has_received(kept, id, result, old pages, pages)
+  claim packing.has_received(kept, id, result, old pages, pages) and is_relocation(old pages, pages)
 
   var cursor = Cursor(), moved = 0
+  spec var passed = cursor
   proof page_table.walk_starts(pages, id)
   while pages.page(id).next_used(edit cursor) is some(cell) {
     invariant moved + pages.count_ahead(id, cursor) == (old pages).fullness(id)
     invariant moved == PageTable.copy_to_hole.calls.size
     invariant packing.has_received(kept, id, moved, old pages, pages)
+    invariant pages.walks_like(old pages, id) and (old pages).is_walk(id, cursor)
+    invariant relocation.is_emptying(old pages, pages, id, cursor) and passed == cursor
 
     while pages.page(kept[open]).is_full() { open += 1 }
     spec before = pages
     move_cell(edit pages, id, cell, kept[open])
     proof sum_differs_at(kept, open, each => pages.fullness(each), each => before.fullness(each))
+    proof relocation.emptying_goes_on(old pages, before, pages, cell_at(id, cell), passed, cursor)
+    spec passed = cursor
     moved += 1
   }
 
+  spec copied = pages
   pages.unmark_all(id)
+  proof relocation.emptying_ends(old pages, copied, pages, id, passed)
   moved
 }
 
 // Copies a cell into a hole on another page, and leaves the forwarding note in its place.
 fn move_cell(edit pages: PageTable, from: PageId, cell: Position, to: PageId) {
+  proved require pages.cell_size(from) == pages.cell_size(to)
+
+  claim relocation.is_move(old pages, pages, cell_at(from, cell))
+  claim relocation.noted(pages, cell_at(from, cell)).page == to
+    and pages.walks_like(old pages, from)
+
   hole = pages.copy_to_hole(from, cell, to)
   pages.write(from, cell, 0, Address(to, hole, 0).word())
 }

@@ -27,6 +27,8 @@ pub type Page {
 // Says whether a cell is in use. Unlike `is_used`, it takes any number.
 pub spec fn Page.holds(self, cell: Int) -> Bool { is_set(@used, cell) }
 
+pub spec fn Page.has_same_marks(self, other: Page) -> Bool { @used == other.used }
+
 pub fn Page.new(page_words: WordCount, cell_size: WordCount) -> Page {
   capacity = page_words / cell_size
   proof none_set(List.filled(capacity.ceil_div(64), u64(0)))

@@ -57,13 +57,36 @@ pub spec fn PageTable.has_word(self, address: Address) -> Bool {
   @holds(address.home()) and address.offset() < @cell_size(address.page())
 }
 
+// Says whether a walk over a cell's page has yet to visit it.
+pub spec fn PageTable.is_ahead(self, cursor: Cursor, cell: Cell) -> Bool {
+  opaque
+
+  @entries.get(cell.page) is some(entry) and entry.page.is_ahead(cursor, cell.position)
+}
+
 // How many cells a walk over a page has yet to visit.
 pub spec fn PageTable.count_ahead(self, id: Int, cursor: Cursor) -> Int {
   if @entries.get(id) is some(entry) { entry.page.count_ahead(cursor) } else { 0 }
 }
 
+// Says that all the cells ahead of a walk are in use.
+pub spec fn PageTable.is_walk(self, id: Int, cursor: Cursor) -> Bool {
+  every cell: Cell {
+    cell.page != id or not @is_ahead(cursor, cell) or @holds(cell)
+  }
+}
+
+// Says that a walk over a page would visit the same cells in both tables.
+pub spec fn PageTable.walks_like(self, other: PageTable, id: Int) -> Bool {
+  @entries.size == other.entries.size
+    and (not 0 <= id < @entries.size or @entries[id].page.has_same_marks(other.entries[id].page))
+}
+
 pub proof fn walk_starts(pages: PageTable, id: Int) {
   claim pages.count_ahead(id, Cursor()) == pages.fullness(id)
+  claim every cell: Cell {
+    if cell.page == id { pages.is_ahead(Cursor(), cell) == pages.holds(cell) }
+  }
 
   if pages.entries.get(id) is some(entry) { page.walk_starts(entry.page) }
 }

@@ -1,0 +1,231 @@
+// What compaction does to cells and their words. All of this is for proofs.
+
+import ../memory/page { Cursor }
+import ../memory/page_table { PageTable }
+import ../memory/word { Cell }
+
+// Where a survivor is once the moves are made, going by the notes on the emptied pages.
+pub spec fn destination(pages: PageTable, cell: Cell) -> Cell {
+  opaque
+
+  if pages.fullness(cell.page) > 0 { cell } else { noted(pages, cell) }
+}
+
+pub spec fn noted(pages: PageTable, cell: Cell) -> Cell {
+  opaque
+
+  if word.target(pages.word(cell, 0)) is some(note) { note.home() } else { cell }
+}
+
+// Says that the destinations pair off the cells in use before with those in use after, and that
+// each has kept its words.
+pub spec fn is_relocation(before: PageTable, after: PageTable) -> Bool {
+  opaque
+
+  after.has_same_pages(before)
+    and (every cell: Cell {
+      not before.holds(cell) or is_copy(before, cell, after, destination(after, cell))
+    })
+    and is_one_to_one(before, after)
+    and (every cell: Cell { not after.holds(cell) or has_origin(before, after, cell) })
+    and every cell: Cell {
+      before.fullness(cell.page) != after.fullness(cell.page) or after.has_same_cell(before, cell)
+    }
+}
+
+pub spec fn is_copy(before: PageTable, from: Cell, after: PageTable, to: Cell) -> Bool {
+  after.holds(to)
+    and after.cell_size(to.page) == before.cell_size(from.page)
+    and every offset: Int { after.word(to, offset) == before.word(from, offset) }
+}
+
+// Says that no two survivors have the same destination.
+pub spec fn is_one_to_one(before: PageTable, after: PageTable) -> Bool {
+  opaque
+
+  every a: Cell {
+    every b: Cell {
+      not before.holds(a)
+        or not before.holds(b)
+        or a == b
+        or destination(after, a) != destination(after, b)
+    }
+  }
+}
+
+// Says that a cell is some survivor's destination.
+pub spec fn has_origin(before: PageTable, after: PageTable, cell: Cell) -> Bool {
+  opaque
+
+  any origin: Cell { before.holds(origin) and destination(after, origin) == cell }
+}
+
+// Says that a walk over page `id` has passed a cell.
+spec fn is_passed(before: PageTable, id: Int, cursor: Cursor, cell: Cell) -> Bool {
+  cell.page == id and before.holds(cell) and not before.is_ahead(cursor, cell)
+}
+
+// Says that each cell that the walk has passed has been copied to a hole of its own, and notes it,
+// and that no other cell has changed.
+pub spec fn is_emptying(before: PageTable, after: PageTable, id: Int, cursor: Cursor) -> Bool {
+  opaque
+
+  (every cell: Cell {
+    to = noted(after, cell)
+    not is_passed(before, id, cursor, cell)
+      or is_copy(before, cell, after, to)
+        and not before.holds(to)
+        and to.page != id
+        and after.fullness(to.page) > before.fullness(to.page)
+  })
+    and (every a: Cell {
+      every b: Cell {
+        not is_passed(before, id, cursor, a)
+          or not is_passed(before, id, cursor, b)
+          or a == b
+          or noted(after, a) != noted(after, b)
+      }
+    })
+    and every cell: Cell {
+      is_passed(before, id, cursor, cell)
+        or is_arrival(before, after, id, cursor, cell)
+        or after.has_same_cell(before, cell)
+    }
+}
+
+spec fn is_arrival(
+  before: PageTable,
+  after: PageTable,
+  id: Int,
+  cursor: Cursor,
+  cell: Cell,
+) -> Bool {
+  opaque
+
+  any origin: Cell {
+    is_passed(before, id, cursor, origin) and noted(after, origin) == cell
+  }
+}
+
+// Says that one cell has been copied to a hole, and notes it.
+pub spec fn is_move(before: PageTable, after: PageTable, from: Cell) -> Bool {
+  to = noted(after, from)
+
+  is_copy(before, from, after, to)
+    and not before.holds(to)
+    and to.page != from.page
+    and after.has_same_pages(before)
+    and (every id: Int {
+      after.fullness(id) == before.fullness(id) + Int(id == to.page)
+    })
+    and every cell: Cell {
+      cell == from or cell == to or after.has_same_cell(before, cell)
+    }
+}
+
+pub proof fn staying_is_relocation(pages: PageTable) {
+  claim is_relocation(pages, pages)
+
+  prove every cell: Cell {
+    if pages.holds(cell) {
+      destination(pages, cell) == cell and has_origin(pages, pages, cell)
+    }
+  }
+}
+
+pub proof fn emptying_goes_on(
+  start: PageTable,
+  before: PageTable,
+  after: PageTable,
+  from: Cell,
+  cursor: Cursor,
+  next: Cursor,
+) {
+  require is_emptying(start, before, from.page, cursor) and before.has_same_pages(start)
+  require every id: Int { before.fullness(id) >= start.fullness(id) }
+  require is_move(before, after, from) and start.holds(from) and start.is_ahead(cursor, from)
+  require every cell: Cell {
+    if cell.page == from.page {
+      start.is_ahead(next, cell) == (start.is_ahead(cursor, cell) and cell != from)
+    }
+  }
+
+  claim is_emptying(start, after, from.page, next)
+
+  id = from.page
+  to = noted(after, from)
+  prove before.has_same_cell(start, from)
+  prove before.has_same_cell(start, to)
+  prove every cell: Cell {
+    if is_passed(start, id, cursor, cell) { noted(after, cell) == noted(before, cell) }
+  }
+
+  prove every cell: Cell {
+    if cell == to or is_arrival(start, before, id, cursor, cell) {
+      is_arrival(start, after, id, next, cell)
+    }
+  }
+}
+
+pub proof fn emptying_ends(
+  start: PageTable,
+  before: PageTable,
+  after: PageTable,
+  id: Int,
+  cursor: Cursor,
+) {
+  require is_emptying(start, before, id, cursor) and before.has_same_pages(start)
+  require every cell: Cell { cell.page != id or not start.is_ahead(cursor, cell) }
+  require after.fullness(id) == 0 and after.is_same_except(before, id)
+  require after.has_same_pages(before) and after.has_same_words(before)
+
+  claim is_relocation(start, after)
+
+  prove every cell: Cell {
+    if start.holds(cell) and cell.page != id { after.has_same_cell(start, cell) }
+  }
+
+  prove every cell: Cell {
+    if start.holds(cell) {
+      destination(after, cell) == if cell.page == id { noted(before, cell) } else { cell }
+    }
+  }
+
+  prove is_one_to_one(start, after)
+  prove every cell: Cell {
+    if after.holds(cell) { has_origin(start, after, cell) }
+  } by {
+    cases is_arrival(start, before, id, cursor, cell)
+  }
+}
+
+// Two rounds of moves make one relocation if no page both gains and loses cells. Otherwise a cell
+// might move twice, and its first note would be out of date.
+pub proof fn relocations_combine(start: PageTable, middle: PageTable, end: PageTable) {
+  require is_relocation(start, middle) and is_relocation(middle, end)
+  require every id: Int {
+    (a, b, c) = (start.fullness(id), middle.fullness(id), end.fullness(id))
+    a == b or b == c or a < b < c
+  }
+
+  claim is_relocation(start, end)
+
+  prove every cell: Cell {
+    if start.holds(cell) {
+      destination(end, cell) == destination(end, destination(middle, cell))
+    }
+  } by {
+    to = destination(middle, cell)
+    if middle.fullness(cell.page) == 0 {
+      prove destination(middle, to) == to
+      prove not start.holds(to)
+      prove end.fullness(to.page) > 0
+      prove noted(end, cell) == noted(middle, cell)
+    }
+  }
+
+  prove is_one_to_one(start, end)
+  prove every cell: Cell {
+    if end.holds(cell) { has_origin(start, end, cell) }
+  }
+}
