@@ -6,6 +6,7 @@ import ./collector/compact
 import ./collector/mark { Marker }
 import ./collector/packing
 import ./collector/reachable { Graph }
+import ./collector/relocation { destination }
 import ./memory/page_table { PageTable }
 import ./memory/size_class { SizeClass }
 import ./memory/word { Address, Cell, Word }
@@ -59,11 +60,14 @@ pub type Heap {
   // How many collections there have been.
   epoch: Int = 0,
 
-  // The pages as they were when the last collection had marked them, for its claims to refer to.
+  // The pages as they were when the last collection had marked them, and then when it had made its
+  // moves. These are only for its claims to refer to, and aren't stored.
   marked: ProofOnly<PageTable> = proof_only(PageTable()),
+  packed: ProofOnly<PageTable> = proof_only(PageTable()),
 }
   claim size_class.list_all_pages(@classes, @pages) and @pages.has_page_size(@page_words)
   claim every class in @classes { class.skips_no_hole(@pages) }
+  claim @pages.has_no_dangling_link()
 
   // A stale link is never taken as good again.
   claim every method { @epoch >= old @epoch }
@@ -110,6 +114,7 @@ pub fn Heap.allocate(edit self, size: Int) -> Link fails AllocationError {
 // is negative. This, `set` and `link_to_field` panic if that's outside the cell.
 pub fn Heap.get(self, link: Link, field: Int) -> Value {
   claim @is_good(link) and 0 <= link.offset() + field < @pages.cell_size(link.address.page())
+  claim @accepts(result)
   claim result == @decode(@pages.word(link.address.home(), link.offset() + field))
 
   address = @field_address(link, field)
@@ -156,16 +161,33 @@ pub fn Heap.collect(edit self, edit roots: [Value]) -> ignorable Report {
   claim never allocates
   claim every root in old roots { (old self).accepts(root) }
   claim @epoch > old @epoch
-  claim every at, root in old roots {
-    match root {
-      :link(link) => roots[at] is :link(renewed) and renewed.offset() == link.offset()
-      :nil | :number(_) => roots[at] == root
-    }
-  }
+  claim every at, root in old roots { is_renewal(root, roots[at], @packed) and @accepts(roots[at]) }
 
   // The survivors are just the cells that the roots lead to.
   claim every cell: Cell {
     @marked.holds(cell) == graph_of(old @pages, old roots).reaches(cell)
+  }
+
+  // Each has a cell of its own, which holds what it did, with the links forwarded. No other is
+  // kept.
+  claim every cell: Cell {
+    if @marked.holds(cell) { relocation.has_arrived(cell, old @pages, @packed, @pages) }
+  }
+
+  claim relocation.is_one_to_one(@marked, @packed)
+  claim every cell: Cell {
+    if @pages.holds(cell) { relocation.has_origin(@marked, @packed, cell) }
+  }
+
+  // No page is added and no empty one is kept, and a cell only moves if its page is returned.
+  claim every id: Int {
+    if @pages.cell_size(id) > 0 {
+      @pages.cell_size(id) == (old @pages).cell_size(id) and @pages.fullness(id) > 0
+    }
+  }
+
+  claim every cell: Cell {
+    if @pages.cell_size(cell.page) > 0 { destination(@packed, cell) == cell }
   }
 
   // Each size still has all its survivors, and one page fewer couldn't hold them.
@@ -194,15 +216,18 @@ pub fn Heap.collect(edit self, edit roots: [Value]) -> ignorable Report {
   @marked = proof_only(@pages)
 
   moved = compact.compact_all(edit @pages, edit @classes)
-  spec (ranked, packed) = (@classes, @pages)
+  @packed = proof_only(@pages)
+  proof if moved == 0 { relocation.no_repair_is_needed(@marked, @packed) }
   if moved > 0 { compact.repair_links(edit @pages, @classes) }
   @epoch += 1
   renew(edit roots, @pages, @epoch)
 
   // This comes last, since the forwarding notes go with these pages.
-  spec repaired = @pages
+  spec (ranked, repaired) = (@classes, @pages)
   size_class.return_empty_pages(edit @classes, edit @pages)
-  proof packing.all_are_best(old @classes, ranked, @classes, @marked, packed, repaired, @pages)
+  proof packing.all_are_best(old @classes, ranked, @classes, @marked, @packed, repaired, @pages)
+  proof relocation.survivors_arrive(old @pages, @marked, @packed, repaired, @pages)
+  proof relocation.no_link_dangles(old @pages, @marked, @packed, @pages)
 
   survivors = @cell_count()
   pages_returned = pages_before - @page_count()
@@ -228,10 +253,13 @@ spec fn cells_of(roots: [Value]) -> List<Cell> {
 }
 
 fn mark_survivors(edit pages: PageTable, classes: [SizeClass], roots: [Value]) {
-  proved require size_class.list_all_pages(classes, pages)
+  proved require size_class.list_all_pages(classes, pages) and pages.has_no_dangling_link()
+  proved require every root in roots {
+    if root is :link(link) { pages.has_word(link.address) }
+  }
 
   spec graph = graph_of(old pages, roots)
-  claim graph.is_in(pages)
+  claim graph.is_in(pages) and pages.has_no_dangling_link()
   claim every cell: Cell { pages.holds(cell) == graph.reaches(cell) }
   claim every root in roots {
     if root is :link(link) { pages.holds(link.address.home()) }
@@ -252,9 +280,25 @@ fn mark_survivors(edit pages: PageTable, classes: [SizeClass], roots: [Value]) {
   }
 
   proof reachable.none_is_missed(graph, pages)
+  proof reachable.none_is_missed(graph, old pages)
+}
+
+// Says that a link has kept its offset and now leads to its cell's destination, or that some other
+// value is unchanged.
+spec fn is_renewal(before: Value, after: Value, packed: PageTable) -> Bool {
+  :link(link) = before else return after == before
+
+  after is :link(renewed)
+    and renewed.address.home() == destination(packed, link.address.home())
+    and renewed.offset() == link.offset()
 }
 
 fn renew(edit roots: [Value], pages: PageTable, epoch: Int) {
+  claim every at, root in old roots { is_renewal(root, roots[at], pages) }
+  claim every root in roots {
+    if root is :link(link) { link.epoch == epoch }
+  }
+
   for edit root in roots {
     if root is :link(link) {
       root = :link(Link { address: compact.forward(pages, link.address), epoch })

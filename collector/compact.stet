@@ -9,7 +9,7 @@ import ../memory/page_table { PageTable }
 import ../memory/size_class { SizeClass, list_all_pages }
 import ../memory/word { Address, Cell, PageId, Position, cell_at }
 import ./packing { is_packed }
-import ./relocation { is_relocation }
+import ./relocation { destination, is_forwarded, is_relocation, is_repaired_if }
 
 // Compacts each class, and returns how many cells it moved.
 pub fn compact_all(edit pages: PageTable, edit classes: [SizeClass]) -> Int {
@@ -22,12 +22,14 @@ pub fn compact_all(edit pages: PageTable, edit classes: [SizeClass]) -> Int {
 
   claim result == classes.sum(class => packing.evacuated(class, old pages, pages))
   claim result == PageTable.copy_to_hole.calls.size
-  claim is_relocation(old pages, pages)
+  claim is_relocation(old pages, pages) and result >= 0
+  claim if result == 0 { pages.has_same_fullness(old pages) }
 
   var moved = 0
   proof relocation.staying_is_relocation(pages)
   for at in 0..classes.size {
-    invariant is_relocation(old pages, pages)
+    invariant is_relocation(old pages, pages) and moved >= 0
+    invariant if moved == 0 { pages.has_same_fullness(old pages) }
     invariant moved == classes[..at].sum(class => packing.evacuated(class, old pages, pages))
     invariant moved == PageTable.copy_to_hole.calls.size
     invariant pages.has_same_pages(old pages) and list_all_pages(classes, pages)
@@ -74,7 +76,8 @@ fn compact(edit pages: PageTable, edit class: SizeClass) -> Int {
     pages.cell_size(id) == class.cell_size or pages.fullness(id) == (old pages).fullness(id)
   }
 
-  claim is_relocation(old pages, pages)
+  claim is_relocation(old pages, pages) and result >= 0
+  claim if result == 0 { pages.has_same_fullness(old pages) }
 
   proof relocation.staying_is_relocation(pages)
   class.rank(pages)
@@ -103,6 +106,7 @@ fn evacuate(edit pages: PageTable, class: SizeClass, kept: Size) -> Int {
 
   claim result == (old pages).cells_on(class.ids[kept..])
   claim result == PageTable.copy_to_hole.calls.size
+  claim if result == 0 { pages.has_same_fullness(old pages) }
   claim packing.has_emptied(class, kept, kept, old pages, pages) and is_relocation(old pages, pages)
 
   var open = 0, moved = 0
@@ -110,6 +114,7 @@ fn evacuate(edit pages: PageTable, class: SizeClass, kept: Size) -> Int {
   for at in reverse kept..class.ids.size {
     invariant moved == (old pages).cells_on(class.ids[at..])
     invariant moved == PageTable.copy_to_hole.calls.size
+    invariant if moved == 0 { pages.has_same_fullness(old pages) }
     invariant packing.has_emptied(class, kept, at, old pages, pages)
     invariant is_relocation(old pages, pages)
 
@@ -129,6 +134,7 @@ fn empty_page(edit pages: PageTable, id: PageId, kept: [PageId], edit open: Int)
 
   claim result == (old pages).fullness(id) and pages.fullness(id) == 0
   claim result == PageTable.copy_to_hole.calls.size
+  claim if result == 0 { pages.has_same_fullness(old pages) }
   claim packing.has_received(kept, id, result, old pages, pages) and is_relocation(old pages, pages)
 
   var cursor = Cursor(), moved = 0
@@ -137,6 +143,7 @@ fn empty_page(edit pages: PageTable, id: PageId, kept: [PageId], edit open: Int)
   while pages.page(id).next_used(edit cursor) is some(cell) {
     invariant moved + pages.count_ahead(id, cursor) == (old pages).fullness(id)
     invariant moved == PageTable.copy_to_hole.calls.size
+    invariant moved > 0 or moved == 0 and pages.has_same_fullness(old pages)
     invariant packing.has_received(kept, id, moved, old pages, pages)
     invariant pages.walks_like(old pages, id) and (old pages).is_walk(id, cursor)
     invariant relocation.is_emptying(old pages, pages, id, cursor) and passed == cursor
@@ -170,14 +177,8 @@ fn move_cell(edit pages: PageTable, from: PageId, cell: Position, to: PageId) {
 
 // Returns where a word of a survivor is now.
 pub fn forward(pages: PageTable, address: Address) -> Address {
-  claim result.offset() == address.offset()
-  claim if pages.page(address.page()).fullness > 0 {
-    result == address
-  } else {
-    word.target(pages.read(address.page(), address.cell(), 0)) is some(noted)
-      and result.page() == noted.page()
-      and result.cell() == noted.cell()
-  }
+  claim result.offset() == address.offset() and result.home() == destination(pages, address.home())
+  claim pages.fullness(address.page()) > 0 or word.target(pages.word(address.home(), 0)) is not none
 
   if pages.page(address.page()).fullness > 0 { return address }
   stored = pages.read(address.page(), address.cell(), 0)
@@ -187,22 +188,68 @@ pub fn forward(pages: PageTable, address: Address) -> Address {
 
 // Forwards each link that the survivors hold.
 pub fn repair_links(edit pages: PageTable, classes: [SizeClass]) {
-  claim pages.has_same_pages(old pages) and pages.has_same_marks(old pages)
+  proved require list_all_pages(classes, pages)
 
-  for class in classes {
-    for id in class.ids { repair_page(edit pages, id) }
+  claim pages.has_same_pages(old pages) and pages.has_same_marks(old pages)
+  claim every cell: Cell { is_repaired_if(true, cell, old pages, pages) }
+
+  for at, class in classes {
+    invariant pages.has_same_pages(old pages) and pages.has_same_marks(old pages)
+    invariant every cell: Cell {
+      is_repaired_if(pages.cell_size(cell.page) <= at, cell, old pages, pages)
+    }
+
+    for done, id in class.ids {
+      invariant pages.has_same_pages(old pages) and pages.has_same_marks(old pages)
+      invariant every cell: Cell {
+        is_done = pages.cell_size(cell.page) <= at
+          or any earlier in 0..done { class.ids[earlier] == cell.page }
+        is_repaired_if(is_done, cell, old pages, pages)
+      }
+
+      proof relocation.notes_are_kept(old pages, pages)
+      repair_page(edit pages, id)
+    }
   }
 }
 
 fn repair_page(edit pages: PageTable, id: PageId) {
   claim pages.has_same_pages(old pages) and pages.has_same_marks(old pages)
+  claim every other: Cell { is_repaired_if(other.page == id, other, old pages, pages) }
 
-  size = pages.page(id).cell_size
   var cursor = Cursor()
+  proof page_table.walk_starts(pages, id)
   while pages.page(id).next_used(edit cursor) is some(cell) {
-    for offset in 0..size {
-      address = word.target(pages.read(id, cell, offset)) else continue
-      pages.write(id, cell, offset, forward(pages, address).word())
+    invariant pages.has_same_pages(old pages) and pages.has_same_marks(old pages)
+    invariant pages.walks_like(old pages, id) and (old pages).is_walk(id, cursor)
+    invariant every other: Cell {
+      is_done = other.page == id and not (old pages).is_ahead(cursor, other)
+      is_repaired_if(is_done, other, old pages, pages)
     }
+
+    proof relocation.notes_are_kept(old pages, pages)
+    repair_cell(edit pages, id, cell)
+  }
+}
+
+inline fn repair_cell(edit pages: PageTable, id: PageId, cell: Position) {
+  spec home = cell_at(id, cell)
+  proved require pages.holds(home)
+
+  claim pages.has_rewritten(old pages, home)
+  claim every offset: Int {
+    is_forwarded(old pages, (old pages).word(home, offset), pages.word(home, offset))
+  }
+
+  for field in 0..pages.page(id).cell_size {
+    invariant pages.has_rewritten(old pages, home)
+    invariant every offset: Int {
+      (before, after) = ((old pages).word(home, offset), pages.word(home, offset))
+      if offset < field { is_forwarded(old pages, before, after) } else { after == before }
+    }
+
+    address = word.target(pages.read(id, cell, field)) else continue
+    proof relocation.notes_are_kept(old pages, pages)
+    pages.write(id, cell, field, forward(pages, address).word())
   }
 }

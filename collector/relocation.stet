@@ -2,7 +2,7 @@
 
 import ../memory/page { Cursor }
 import ../memory/page_table { PageTable }
-import ../memory/word { Cell }
+import ../memory/word { Cell, Word }
 
 // Where a survivor is once the moves are made, going by the notes on the emptied pages.
 pub spec fn destination(pages: PageTable, cell: Cell) -> Cell {
@@ -58,6 +58,46 @@ pub spec fn has_origin(before: PageTable, after: PageTable, cell: Cell) -> Bool 
   opaque
 
   any origin: Cell { before.holds(origin) and destination(after, origin) == cell }
+}
+
+// Says that a link has kept its offset and now leads to its cell's destination, or that some other
+// word is unchanged.
+pub spec fn is_forwarded(packed: PageTable, before: Word, after: Word) -> Bool {
+  link = word.target(before) else return after == before
+
+  word.target(after) is some(renewed)
+    and renewed.home() == destination(packed, link.home())
+    and renewed.offset() == link.offset()
+}
+
+// Says that a cell's links have been forwarded if it's in use and `is_done`, and that otherwise
+// it's unchanged.
+pub spec fn is_repaired_if(is_done: Bool, cell: Cell, packed: PageTable, after: PageTable) -> Bool {
+  every offset: Int {
+    if is_done and packed.holds(cell) {
+      is_forwarded(packed, packed.word(cell, offset), after.word(cell, offset))
+    } else {
+      after.word(cell, offset) == packed.word(cell, offset)
+    }
+  }
+}
+
+// Says that a survivor is in use at its destination, with each of its words forwarded.
+pub spec fn has_arrived(
+  cell: Cell,
+  before: PageTable,
+  packed: PageTable,
+  after: PageTable,
+) -> Bool {
+  opaque
+
+  to = destination(packed, cell)
+
+  after.holds(to)
+    and after.cell_size(to.page) == before.cell_size(cell.page)
+    and every offset: Int {
+      is_forwarded(packed, before.word(cell, offset), after.word(to, offset))
+    }
 }
 
 // Says that a walk over page `id` has passed a cell.
@@ -228,4 +268,66 @@ pub proof fn relocations_combine(start: PageTable, middle: PageTable, end: PageT
   prove every cell: Cell {
     if end.holds(cell) { has_origin(start, end, cell) }
   }
+}
+
+// Repairs only write to cells that are in use, and no note is in one of those.
+pub proof fn notes_are_kept(packed: PageTable, after: PageTable) {
+  require after.has_same_fullness(packed)
+  require every cell: Cell {
+    packed.holds(cell) or after.word(cell, 0) == packed.word(cell, 0)
+  }
+
+  claim every cell: Cell { destination(after, cell) == destination(packed, cell) }
+}
+
+// Follows each survivor through the phases of a collection.
+pub proof fn survivors_arrive(
+  before: PageTable,
+  marked: PageTable,
+  packed: PageTable,
+  repaired: PageTable,
+  after: PageTable,
+) {
+  require marked.has_same_pages(before) and marked.has_same_words(before)
+  require is_relocation(marked, packed)
+  require repaired.has_same_pages(packed) and repaired.has_same_marks(packed)
+  require every cell: Cell { is_repaired_if(true, cell, packed, repaired) }
+  require after.has_returned_pages(repaired)
+
+  claim every cell: Cell {
+    if marked.holds(cell) { has_arrived(cell, before, packed, after) }
+  }
+
+  claim every cell: Cell {
+    if after.holds(cell) { has_origin(marked, packed, cell) }
+  }
+
+  claim is_one_to_one(marked, packed)
+}
+
+// If nothing has moved, and no link leads out of the marked cells, there's nothing to repair.
+pub proof fn no_repair_is_needed(marked: PageTable, packed: PageTable) {
+  require is_relocation(marked, packed) and packed.has_same_fullness(marked)
+  require marked.has_no_dangling_link()
+
+  claim every cell: Cell { is_repaired_if(true, cell, packed, packed) }
+}
+
+pub proof fn no_link_dangles(
+  before: PageTable,
+  marked: PageTable,
+  packed: PageTable,
+  after: PageTable,
+) {
+  require marked.has_same_pages(before) and marked.has_same_words(before)
+  require marked.has_no_dangling_link()
+  require every cell: Cell {
+    if marked.holds(cell) { has_arrived(cell, before, packed, after) }
+  }
+
+  require every cell: Cell {
+    if after.holds(cell) { has_origin(marked, packed, cell) }
+  }
+
+  claim after.has_no_dangling_link()
 }

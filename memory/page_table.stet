@@ -16,6 +16,9 @@ pub type PageTable {
 }
   claim @page_count == @entries.count(entry => entry.page.capacity > 0)
 
+  // A returned page owns no memory.
+  claim every entry in @entries { entry.page.capacity > 0 or entry.page.words.is_empty() }
+
   // The chain runs from the last of `spares` to the first, so it never leads to a page in use.
   claim @spares.all_distinct(id => id)
   claim every id in @spares { id < @entries.size and @entries[id].page.capacity == 0 }
@@ -163,7 +166,7 @@ pub fn PageTable.give_back(edit self, id: PageId) {
   require @page(id).fullness == 0
   require @page(id).capacity > 0
 
-  claim @cell_size(id) == 0 and @page(id).words.is_empty() and @page_count == old @page_count - 1
+  claim @cell_size(id) == 0 and @page_count == old @page_count - 1
   claim @has_same_marks(old self) and @is_same_except(old self, id)
 
   @entries[id] = Entry { page: Page.returned(), next_spare: @first_spare }

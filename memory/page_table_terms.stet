@@ -57,6 +57,21 @@ pub spec fn PageTable.has_word(self, address: Address) -> Bool {
   @holds(address.home()) and address.offset() < @cell_size(address.page())
 }
 
+// Says that each link in a cell that's in use leads to a word of such a cell.
+pub spec fn PageTable.has_no_dangling_link(self) -> Bool {
+  opaque
+
+  every cell: Cell {
+    every offset: Int {
+      if @holds(cell) and word.target(@word(cell, offset)) is some(link) {
+        @has_word(link)
+      } else {
+        true
+      }
+    }
+  }
+}
+
 // Says whether a walk over a cell's page has yet to visit it.
 pub spec fn PageTable.is_ahead(self, cursor: Cursor, cell: Cell) -> Bool {
   opaque
@@ -121,9 +136,12 @@ pub spec fn PageTable.has_same_pages(self, other: PageTable) -> Bool {
     and (every id: Int { @capacity(id) == other.capacity(id) })
 }
 
+pub spec fn PageTable.has_same_fullness(self, other: PageTable) -> Bool {
+  every id: Int { @fullness(id) == other.fullness(id) }
+}
+
 pub spec fn PageTable.has_same_marks(self, other: PageTable) -> Bool {
-  (every id: Int { @fullness(id) == other.fullness(id) })
-    and (every cell: Cell { @holds(cell) == other.holds(cell) })
+  @has_same_fullness(other) and (every cell: Cell { @holds(cell) == other.holds(cell) })
 }
 
 pub spec fn PageTable.has_same_words(self, other: PageTable) -> Bool {
@@ -143,6 +161,14 @@ pub spec fn PageTable.is_same_except(self, other: PageTable, changed: Int) -> Bo
     and (every id: Int { id == changed or @capacity(id) == other.capacity(id) })
     and (every id: Int { id == changed or @fullness(id) == other.fullness(id) })
     and (every cell: Cell { cell.page == changed or @has_same_cell(other, cell) })
+}
+
+// Says that nothing has changed but the words of one cell.
+pub spec fn PageTable.has_rewritten(self, before: PageTable, changed: Cell) -> Bool {
+  @has_same_pages(before)
+    and @has_same_marks(before)
+    and @walks_like(before, changed.page)
+    and every cell: Cell { cell == changed or @has_same_cell(before, cell) }
 }
 
 // Says that a cell which was a hole is now in use, and that nothing else has changed.

@@ -117,11 +117,13 @@ pub fn return_empty_pages(edit classes: [SizeClass], edit pages: PageTable) {
 
   claim list_all_pages(classes, pages) and pages.has_returned_pages(old pages)
   claim every class in classes { class.skips_no_hole(pages) }
+  claim every id: Int { pages.cell_size(id) == 0 or pages.fullness(id) > 0 }
   claim every at, class in old classes { classes[at].ids == class.ids[..class.occupied(old pages)] }
 
   for at in 0..classes.size {
     invariant list_all_pages(classes, pages) and pages.has_returned_pages(old pages)
     invariant every done in 0..at { classes[done].first_open == 0 }
+    invariant every id: Int { not 1 <= pages.cell_size(id) <= at or pages.fullness(id) > 0 }
     invariant every index, class in old classes {
       if index < at {
         classes[index].ids == class.ids[..class.occupied(old pages)]
