@@ -265,6 +265,7 @@ fn mark_survivors(edit pages: PageTable, classes: [SizeClass], roots: [Value]) {
     if root is :link(link) { pages.holds(link.address.home()) }
   }
 
+  proof reachable.none_is_missed(graph, pages)
   mark.unmark_all(edit pages, classes)
   spec unmarked = pages
   var marker = Marker()
@@ -280,7 +281,6 @@ fn mark_survivors(edit pages: PageTable, classes: [SizeClass], roots: [Value]) {
   }
 
   proof reachable.none_is_missed(graph, pages)
-  proof reachable.none_is_missed(graph, old pages)
 }
 
 // Says that a link has kept its offset and now leads to its cell's destination, or that some other

@@ -139,6 +139,7 @@ fn empty_page(edit pages: PageTable, id: PageId, kept: [PageId], edit open: Int)
 
   var cursor = Cursor(), moved = 0
   spec var passed = cursor
+  proof relocation.emptying_starts(pages, id)
   proof page_table.walk_starts(pages, id)
   while pages.page(id).next_used(edit cursor) is some(cell) {
     invariant moved + pages.count_ahead(id, cursor) == (old pages).fullness(id)

@@ -198,6 +198,7 @@ fn trace_by_reversal(edit pages: PageTable, first: Address, graph: ProofOnly<Gra
     invariant is_intact_off(trail, graph, pages)
     invariant is_scanned_off(trail, cell.home(), graph, old pages, pages)
 
+    spec before = pages
     if field < pages.page(cell.page()).cell_size {
       stored = pages.read(cell.page(), cell.cell(), field)
       prove stored == graph.pages.word(cell.home(), field)
@@ -205,6 +206,7 @@ fn trace_by_reversal(edit pages: PageTable, first: Address, graph: ProofOnly<Gra
       if word.target(stored) is some(child) and pages.mark(child) {
         pages.write(cell.page(), cell.cell(), field, Crumb { back, offset: child.offset() }.word())
         back = Slot(pages, cell.with_offset(field))
+        proof crumb_is_left(graph, before, pages, trail, cell.with_offset(field), child)
         spec trail = trail + [cell.with_offset(field)]
         (cell, field) = (child, 0)
         depth += 1
@@ -214,11 +216,15 @@ fn trace_by_reversal(edit pages: PageTable, first: Address, graph: ProofOnly<Gra
     } else {
       if depth == 0 { return }
       slot = back.address(pages)
-      prove slot == trail[depth - 1]
-      crumb = Crumb.from_word(pages.read(slot.page(), slot.cell(), slot.offset()))
+      prove slot == trail[depth - 1] and has_crumb(graph, pages, trail, depth - 1, cell.home())
+      proof unfold has_crumb(graph, pages, trail, depth - 1, cell.home())
+      stored = pages.page(back.page).words[back.index]  // This needn't wait for the division.
+      prove stored == pages.word(slot.home(), slot.offset())
+      crumb = Crumb.from_word(stored)
       restored = cell.with_offset(crumb.offset).word()
       proof word.same_link(restored, graph.pages.word(slot.home(), slot.offset()))
       pages.write(slot.page(), slot.cell(), slot.offset(), restored)
+      proof crumb_is_taken(graph, before, pages, trail, cell.home())
       (cell, field) = (slot, slot.offset() + 1)
       back = crumb.back
       depth -= 1

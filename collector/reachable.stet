@@ -46,9 +46,11 @@ pub spec fn Graph.is_scanned(self, cell: Cell, marked: PageTable) -> Bool {
   @is_scanned_to(@pages.cell_size(cell.page), cell, marked)
 }
 
-// Says that a table differs from the graph's only in its marks.
+// Says that a table differs from the graph's only in its marks, and has each reachable cell.
 pub spec fn Graph.is_in(self, pages: PageTable) -> Bool {
-  pages.has_same_pages(@pages) and pages.has_same_words(@pages)
+  pages.has_same_pages(@pages)
+    and pages.has_same_words(@pages)
+    and every cell: Cell { not @reaches(cell) or @pages.holds(cell) }
 }
 
 // Says that no mark was lost, and that each new one is on a reachable cell.

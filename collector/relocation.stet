@@ -173,6 +173,12 @@ pub proof fn staying_is_relocation(pages: PageTable) {
   }
 }
 
+pub proof fn emptying_starts(pages: PageTable, id: Int) {
+  claim is_emptying(pages, pages, id, Cursor())
+
+  page_table.walk_starts(pages, id)
+}
+
 pub proof fn emptying_goes_on(
   start: PageTable,
   before: PageTable,

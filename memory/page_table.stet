@@ -50,7 +50,7 @@ pub inline fn PageTable.write(
   offset: Position,
   stored: Word,
 ) {
-  require offset < @page(id).cell_size and @page(id).capacity > 0
+  proved require offset < @cell_size(id)
 
   claim @has_same_pages(old self) and @has_same_marks(old self)
   claim every other: Cell {
@@ -70,6 +70,8 @@ pub inline fn PageTable.write(
 
 // Marks the cell that an address points into. Returns false if it was marked already.
 pub fn PageTable.mark(edit self, address: Address) -> Bool {
+  proved require address.cell() < @capacity(address.page())
+
   claim result == not (old self).holds(address.home())
   claim every cell: Cell {
     @holds(cell) == ((old self).holds(cell) or cell == address.home())

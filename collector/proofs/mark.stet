@@ -45,16 +45,24 @@ spec fn Marker.accounts_for(
 // Says that the trail's links led from each of its cells to the next, and then to `current`, and
 // that each now holds a crumb from which it can be restored.
 spec fn has_crumbs(graph: Graph, pages: PageTable, trail: [Address], current: Cell) -> Bool {
-  every at, slot in trail {
-    graph.link(slot.home(), slot.offset()) is some(link)
-      and link.home() == (if at + 1 < trail.size { trail[at + 1].home() } else { current })
-      and is_crumb(
-        pages.word(slot.home(), slot.offset()),
-        link.offset(),
-        trail.get(at - 1),
-        graph.pages,
-      )
-  }
+  every at in 0..trail.size { has_crumb(graph, pages, trail, at, current) }
+}
+
+spec fn has_crumb(
+  graph: Graph,
+  pages: PageTable,
+  trail: [Address],
+  at: Int,
+  current: Cell,
+) -> Bool {
+  opaque
+
+  slot = trail.get(at) else return false
+  stored = pages.word(slot.home(), slot.offset())
+
+  graph.link(slot.home(), slot.offset()) is some(link)
+    and link.home() == (if at + 1 < trail.size { trail[at + 1].home() } else { current })
+    and is_crumb(stored, link.offset(), trail.get(at - 1), graph.pages)
 }
 
 spec fn is_crumb(stored: Word, offset: Int, previous: Address?, pages: PageTable) -> Bool {
@@ -111,4 +119,56 @@ spec fn is_scanned_off(
 proof fn division_undoes(cell: Position, size: Int, offset: Position) {
   spec index = cell * size + offset
   claim if offset < size { index / size == cell and index % size == offset }
+}
+
+proof fn crumb_is_left(
+  graph: Graph,
+  before: PageTable,
+  after: PageTable,
+  trail: [Address],
+  slot: Address,
+  child: Address,
+) {
+  require has_crumbs(graph, before, trail, slot.home())
+  require every earlier in trail {
+    after.word(earlier.home(), earlier.offset()) == before.word(earlier.home(), earlier.offset())
+  }
+
+  require graph.link(slot.home(), slot.offset()) == child
+  require is_crumb(
+    after.word(slot.home(), slot.offset()),
+    child.offset(),
+    trail.last(),
+    graph.pages,
+  )
+
+  claim has_crumbs(graph, after, trail + [slot], child.home())
+
+  prove every at in 0..trail.size { has_crumb(graph, after, trail + [slot], at, child.home()) } by {
+    prove has_crumb(graph, before, trail, at, slot.home())
+  }
+
+  prove has_crumb(graph, after, trail + [slot], trail.size, child.home())
+}
+
+proof fn crumb_is_taken(
+  graph: Graph,
+  before: PageTable,
+  after: PageTable,
+  trail: [Address],
+  current: Cell,
+) {
+  require trail.size > 0 and has_crumbs(graph, before, trail, current)
+
+  spec rest = trail[..trail.size - 1]
+
+  require every earlier in rest {
+    after.word(earlier.home(), earlier.offset()) == before.word(earlier.home(), earlier.offset())
+  }
+
+  claim has_crumbs(graph, after, rest, trail[rest.size].home())
+
+  prove every at in 0..rest.size { has_crumb(graph, after, rest, at, trail[rest.size].home()) } by {
+    prove has_crumb(graph, before, trail, at, current)
+  }
 }
