@@ -7,6 +7,7 @@ import ./collector/mark { Marker }
 import ./collector/packing
 import ./collector/reachable { Graph }
 import ./collector/relocation { destination }
+import ./memory/page { Page }
 import ./memory/page_table { PageTable }
 import ./memory/size_class { SizeClass }
 import ./memory/word { Address, Cell, Word }
@@ -90,6 +91,7 @@ pub fn Heap.new(page_words: WordCount = 512) -> Heap { Heap { page_words, pages:
 // Returns a link to the start of a new cell of `size` words, each of them nil. It never collects.
 pub fn Heap.allocate(edit self, size: Int) -> Link fails AllocationError {
   claim (fails :bad_size(_)) == not 1 <= size <= @page_words
+  claim if fails :out_of_pages { @page_count() >= 1 << 30 and @pages.has_no_hole(size) }
   claim if succeeds {
     @is_good(result)
       and result.offset() == 0
@@ -123,6 +125,7 @@ pub fn Heap.get(self, link: Link, field: Int) -> Value {
 
 pub fn Heap.set(edit self, link: Link, field: Int, value: Value) {
   claim (old self).is_good(link) and (old self).accepts(value)
+  claim before PageTable.write { (old self).is_good(link) and (old self).accepts(value) }
   claim @decode(@pages.word(link.address.home(), link.offset() + field)) == value
 
   // No other word changes.
@@ -149,7 +152,7 @@ pub fn Heap.link_to_field(self, link: Link, field: Int) -> Link {
 
 // Returns the size of the whole cell that a link points into.
 pub fn Heap.cell_size(self, link: Link) -> WordCount {
-  claim @is_good(link)
+  claim @is_good(link) and result == @pages.cell_size(link.address.page())
 
   @pages.page(@address_of(link).page()).cell_size
 }
@@ -159,7 +162,14 @@ pub fn Heap.cell_size(self, link: Link) -> WordCount {
 // other link that's held outside the heap becomes stale.
 pub fn Heap.collect(edit self, edit roots: [Value]) -> ignorable Report {
   claim never allocates
+
+  // A bad root is refused before anything has changed.
   claim every root in old roots { (old self).accepts(root) }
+  claim before mark_survivors {
+    every root in old roots { (old self).accepts(root) }
+  }
+
+  // Every earlier link goes stale, and each root is replaced by a good one.
   claim @epoch > old @epoch
   claim every at, root in old roots { is_renewal(root, roots[at], @packed) and @accepts(roots[at]) }
 
@@ -168,8 +178,7 @@ pub fn Heap.collect(edit self, edit roots: [Value]) -> ignorable Report {
     @marked.holds(cell) == graph_of(old @pages, old roots).reaches(cell)
   }
 
-  // Each has a cell of its own, which holds what it did, with the links forwarded. No other is
-  // kept.
+  // Each has a cell of its own, with the same words and its links forwarded. No other is kept.
   claim every cell: Cell {
     if @marked.holds(cell) { relocation.has_arrived(cell, old @pages, @packed, @pages) }
   }
@@ -204,8 +213,8 @@ pub fn Heap.collect(edit self, edit roots: [Value]) -> ignorable Report {
 
   claim PageTable.copy_to_hole.calls.size == packing.displaced(old @classes, @marked, @classes)
   claim result.moved == PageTable.copy_to_hole.calls.size
+  claim never uses Page.take_hole except [PageTable.copy_to_hole]
 
-  // A bad root has to panic before anything has changed.
   for root in roots {
     if root is :link(link) { _ = @address_of(link) }
   }

@@ -22,7 +22,7 @@ pub type PageTable {
   // The chain runs from the last of `spares` to the first, so it never leads to a page in use.
   claim @spares.all_distinct(id => id)
   claim every id in @spares { id < @entries.size and @entries[id].page.capacity == 0 }
-  claim @first_spare == @spares.last()
+  claim @first_spare == @spares.last() and @page_count + @spares.size == @entries.size
   claim every at, id in @spares {
     @entries.get(id) is some(entry) and entry.next_spare == @spares.get(at - 1)
   }
@@ -147,7 +147,7 @@ pub fn PageTable.add(edit self, take page: Page) -> PageId? {
       and @page_count == old @page_count + 1
       and @is_same_except(old self, added)
   } else {
-    identical(self, old self)
+    @page_count >= word.max_pages and identical(self, old self)
   }
 
   id = @first_spare else try PageId.of(@entries.size)

@@ -119,6 +119,10 @@ pub spec fn PageTable.cells_on(self, ids: [PageId]) -> Int { ids.sum(id => @full
 
 pub spec fn PageTable.is_full(self, id: Int) -> Bool { @fullness(id) == @capacity(id) }
 
+pub spec fn PageTable.has_no_hole(self, size: Int) -> Bool {
+  every id: Int { @cell_size(id) != size or @is_full(id) }
+}
+
 // Says that each page has as many cells as fit in this many words.
 pub spec fn PageTable.has_page_size(self, page_words: Int) -> Bool {
   every id: Int { @capacity(id) == cells_per_page(page_words, @cell_size(id)) }
@@ -194,11 +198,7 @@ pub spec fn PageTable.has_allocated(self, before: PageTable, new: Cell, size: In
     and (every id: Int { id == new.page or @cell_size(id) == before.cell_size(id) })
     and (every id: Int { id == new.page or @fullness(id) == before.fullness(id) })
     and @page_count == before.page_count + Int(is_new_page)
-    and if is_new_page {
-      every id: Int { before.cell_size(id) != size or before.is_full(id) }
-    } else {
-      before.cell_size(new.page) == size
-    }
+    and if is_new_page { before.has_no_hole(size) } else { before.cell_size(new.page) == size }
 }
 
 // Says that some empty pages may have gone, and that nothing else has changed.

@@ -58,7 +58,9 @@ pub fn SizeClass.allocate(edit self, edit pages: PageTable, page_words: WordCoun
   claim if result is some(cell) {
     pages.has_allocated(old pages, cell.home(), @cell_size) and cell.offset() == 0
   } else {
-    identical(pages, old pages)
+    pages.page_count >= word.max_pages
+      and pages.has_no_hole(@cell_size)
+      and identical(pages, old pages)
   }
 
   while @first_open < @ids.size and pages.page(@ids[@first_open]).is_full() { @first_open += 1 }
