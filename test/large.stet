@@ -49,6 +49,25 @@ fn deep_spine() {
   ensure(rest == :nil, "the spine ends")
 }
 
+// Every word of the hub but the last leads to a leaf, and those fill the marker's stack. The last
+// leads to a chain that's too long for the program's own stack, so marking it can't recurse.
+fn long_chain() {
+  length = 5_000_000
+  var heap = Heap(), chain = Value.nil
+  for _ in 0..length {
+    cell = heap.allocate(1)
+    heap.set(cell, 0, chain)
+    chain = :link(cell)
+  }
+
+  hub = heap.allocate(512)
+  for field in 0..511 { heap.set(hub, field, :link(heap.allocate(1))) }
+  heap.set(hub, 511, chain)
+
+  var roots = [Value.link(hub)]
+  ensure(heap.collect(edit roots) == Report { survivors: length + 512 }, "the chain survives")
+}
+
 // One cell fills the largest page, and leads to as many of the smallest cells as such a page holds.
 // Each of those links back to the word that links to it.
 fn largest_cell() {
@@ -73,5 +92,6 @@ fn largest_cell() {
 
 fn main() {
   deep_spine()
+  long_chain()
   largest_cell()
 }
