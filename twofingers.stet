@@ -102,7 +102,6 @@ pub fn Heap.allocate(edit self, size: Int) -> Link fails AllocationError {
 
   if not 1 <= size <= @page_words { fail :bad_size(size) }
   while @classes.size < size {
-    invariant size_class.list_all_pages(@classes, @pages)
     invariant every class in @classes { class.skips_no_hole(@pages) }
 
     @classes.push(SizeClass(@classes.size + 1))

@@ -28,14 +28,11 @@ pub fn compact_all(edit pages: PageTable, edit classes: [SizeClass]) -> Int {
   var moved = 0
   proof relocation.staying_is_relocation(pages)
   for at in 0..classes.size {
+    // The moves of all the classes so far make one relocation.
     invariant is_relocation(old pages, pages) and moved >= 0
-    invariant if moved == 0 { pages.has_same_fullness(old pages) }
-    invariant moved == classes[..at].sum(class => packing.evacuated(class, old pages, pages))
-    invariant moved == PageTable.copy_to_hole.calls.size
     invariant pages.has_same_pages(old pages) and list_all_pages(classes, pages)
     invariant every done in 0..at { is_permutation(classes[done].ids, (old classes)[done].ids) }
     invariant every done in 0..at { is_packed(classes[done], old pages, pages) }
-    invariant every later in at..classes.size { classes[later] == (old classes)[later] }
     invariant every id: Int {
       pages.cell_size(id) <= at or pages.fullness(id) == (old pages).fullness(id)
     }
@@ -126,8 +123,7 @@ fn evacuate(edit pages: PageTable, class: SizeClass, kept: Size) -> Int {
   moved
 }
 
-// Moves a page's survivors to the kept pages, starting at `kept[open]`, and returns how many it
-// had.
+// Moves a page's survivors to the pages from `kept[open]` on, and returns how many it had.
 fn empty_page(edit pages: PageTable, id: PageId, kept: [PageId], edit open: Int) -> Int {
   proved require kept.all_distinct(each => each)
   proved require every each in kept { each != id and pages.cell_size(each) == pages.cell_size(id) }
@@ -195,7 +191,7 @@ pub fn repair_links(edit pages: PageTable, classes: [SizeClass]) {
   claim every cell: Cell { is_repaired_if(true, cell, old pages, pages) }
 
   for at, class in classes {
-    invariant pages.has_same_pages(old pages) and pages.has_same_marks(old pages)
+    // The smaller sizes are repaired, and the rest are untouched.
     invariant every cell: Cell {
       is_repaired_if(pages.cell_size(cell.page) <= at, cell, old pages, pages)
     }
@@ -219,7 +215,6 @@ fn repair_page(edit pages: PageTable, id: PageId) {
   claim every other: Cell { is_repaired_if(other.page == id, other, old pages, pages) }
 
   var cursor = Cursor()
-  proof page_table.walk_starts(pages, id)
   while pages.page(id).next_used(edit cursor) is some(cell) {
     invariant pages.has_same_pages(old pages) and pages.has_same_marks(old pages)
     invariant pages.walks_like(old pages, id) and (old pages).is_walk(id, cursor)

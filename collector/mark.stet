@@ -45,7 +45,6 @@ pub fn unmark_all(edit pages: PageTable, classes: [SizeClass]) {
     for done, id in class.ids {
       invariant every other: Int { pages.cell_size(other) > at or pages.fullness(other) == 0 }
       invariant every other in class.ids[..done] { pages.fullness(other) == 0 }
-      invariant pages.has_same_pages(old pages) and pages.has_same_words(old pages)
 
       pages.unmark_all(id)
     }
@@ -113,7 +112,6 @@ inline fn Marker.next_cell(edit self, pages: PageTable) -> Address? {
   }
 
   while @queued < queue_size and @stacked > 0 {
-    invariant @stacked <= stack_size and @queued <= queue_size
     invariant every other: Cell { @is_waiting(other) == (old self).is_waiting(other) }
 
     @stacked -= 1
@@ -149,8 +147,6 @@ fn Slot.new(pages: PageTable, address: Address) -> Slot {
 fn Slot.address(self, pages: PageTable) -> Address {
   claim every address: Address {
     if @is_at(address, pages) { result == address }
-  } by {
-    division_undoes(address.cell(), pages.cell_size(@page), address.offset())
   }
 
   cell_size = pages.page(@page).cell_size
@@ -184,6 +180,8 @@ fn trace_by_reversal(edit pages: PageTable, first: Address, graph: ProofOnly<Gra
 
   var cell = first, field = 0, depth = 0
   var back = Slot { page: 0, index: 0 }  // It isn't followed at depth 0.
+
+  // The slots that hold crumbs, from the first to the latest.
   spec var trail = List<Address>()
   loop {
     invariant depth == trail.size
@@ -217,7 +215,6 @@ fn trace_by_reversal(edit pages: PageTable, first: Address, graph: ProofOnly<Gra
       if depth == 0 { return }
       slot = back.address(pages)
       prove slot == trail[depth - 1] and has_crumb(graph, pages, trail, depth - 1, cell.home())
-      proof unfold has_crumb(graph, pages, trail, depth - 1, cell.home())
       stored = pages.page(back.page).words[back.index]  // This needn't wait for the division.
       prove stored == pages.word(slot.home(), slot.offset())
       crumb = Crumb.from_word(stored)

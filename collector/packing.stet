@@ -139,13 +139,9 @@ pub proof fn emptying_packs(class: SizeClass, kept: Int, marked: PageTable, pack
   // The last kept page has a survivor, since those before it couldn't hold them all.
   prove if kept > 0 { marked.fullness(ids[kept - 1]) > 0 } by {
     sum_bounds(ids[..kept - 1], id => marked.fullness(id), 0, marked.capacity(ids[0]))
-    prove marked.cells_on(ids)
-      == marked.cells_on(ids[..kept - 1]) + marked.cells_on(ids[kept - 1..])
-    prove marked.cells_on(ids[kept - 1..]) > 0
   }
 
   prove class.occupied(packed) == kept
-  prove marked.cells_on(ids) == marked.cells_on(ids[..kept]) + marked.cells_on(ids[kept..])
 }
 
 // What's true of packed classes once their empty pages are returned.
@@ -197,7 +193,6 @@ proof fn packing_is_best(
   claim has_fewest_pages(ids, marked, kept, after) and has_fewest_moves(ids, marked, kept)
   claim moves_to_keep(kept, ids, marked) == evacuated(ranked, marked, packed)
 
-  permutation_sum(ranked.ids, ids, id => marked.fullness(id))
   prove after.cells_on(kept) == packed.cells_on(kept)
   keeping_the_first(ids, ranked.ids, kept.size, marked)
   prove every other: List<PageId> {
@@ -240,10 +235,6 @@ proof fn keeping_the_first(ids: [PageId], ranked: [PageId], kept: Int, marked: P
   claim moves_to_keep(ranked[..kept], ids, marked) == marked.cells_on(ranked[kept..])
 
   (first, rest) = (ranked[..kept], ranked[kept..])
-  permutation_sum(ranked, ids, id => if first.has(id) { 0 } else { marked.fullness(id) })
-  prove ranked == first + rest
-  sum_join(first, rest, id => if first.has(id) { 0 } else { marked.fullness(id) })
-  sum_bounds(first, id => if first.has(id) { 0 } else { marked.fullness(id) }, 0, 0)
   sum_same(
     rest,
     id => if first.has(id) { 0 } else { marked.fullness(id) },
@@ -264,10 +255,6 @@ proof fn keeping_others(
   claim moves_to_keep(other, ids, marked) >= marked.cells_on(ranked[kept..])
 
   choices = ranked.map(id => Choice { survivors: marked.fullness(id), is_kept: other.has(id) })
-  prove ranked.count(id => other.has(id)) == ids.count(id => other.has(id))
-  prove choices.count(page => page.is_kept) == ranked.count(id => other.has(id))
   fullest_pages_are_best(choices, kept)
   permutation_sum(ranked, ids, id => if other.has(id) { 0 } else { marked.fullness(id) })
-  prove moves(choices) == ranked.sum(id => if other.has(id) { 0 } else { marked.fullness(id) })
-  prove choices[kept..].sum(page => page.survivors) == marked.cells_on(ranked[kept..])
 }

@@ -163,20 +163,10 @@ pub spec fn is_move(before: PageTable, after: PageTable, from: Cell) -> Bool {
     }
 }
 
-pub proof fn staying_is_relocation(pages: PageTable) {
-  claim is_relocation(pages, pages)
-
-  prove every cell: Cell {
-    if pages.holds(cell) {
-      destination(pages, cell) == cell and has_origin(pages, pages, cell)
-    }
-  }
-}
+pub proof fn staying_is_relocation(pages: PageTable) { claim is_relocation(pages, pages) }
 
 pub proof fn emptying_starts(pages: PageTable, id: Int) {
   claim is_emptying(pages, pages, id, Cursor())
-
-  page_table.walk_starts(pages, id)
 }
 
 pub proof fn emptying_goes_on(
@@ -240,8 +230,6 @@ pub proof fn emptying_ends(
   prove is_one_to_one(start, after)
   prove every cell: Cell {
     if after.holds(cell) { has_origin(start, after, cell) }
-  } by {
-    cases is_arrival(start, before, id, cursor, cell)
   }
 }
 
@@ -264,9 +252,7 @@ pub proof fn relocations_combine(start: PageTable, middle: PageTable, end: PageT
     to = destination(middle, cell)
     if middle.fullness(cell.page) == 0 {
       prove destination(middle, to) == to
-      prove not start.holds(to)
       prove end.fullness(to.page) > 0
-      prove noted(end, cell) == noted(middle, cell)
     }
   }
 

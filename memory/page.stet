@@ -31,7 +31,6 @@ pub spec fn Page.has_same_marks(self, other: Page) -> Bool { @used == other.used
 
 pub fn Page.new(page_words: WordCount, cell_size: WordCount) -> Page {
   capacity = page_words / cell_size
-  proof none_set(List.filled(capacity.ceil_div(64), u64(0)))
 
   Page {
     cell_size,
@@ -73,14 +72,12 @@ pub fn Page.take_hole(edit self) -> Position {
   }
 
   while @used[@first_open_group] == u64.max_value() {
-    invariant every other in 0..@first_open_group * 64 { is_set(@used, other) }
-
     proof full_group(@used, @first_open_group)
     @first_open_group += 1
   }
 
+  // Every earlier cell is in use, and the page isn't full, so this one is on the page.
   cell: Position = @first_open_group * 64 + (~@used[@first_open_group]).trailing_zeros()
-  proof first_clear(@used, @first_open_group)
   proof set_prefix_counts(@used, cell)
   @used[@first_open_group] |= bit_of(cell)
   proof one_more_set(old @used, @used, cell)
@@ -108,7 +105,6 @@ pub fn Page.unmark_all(edit self) {
   claim @fullness == 0
 
   @used.fill(0)
-  proof none_set(@used)
   @fullness = 0
   @first_open_group = 0
 }

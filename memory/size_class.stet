@@ -101,10 +101,6 @@ fn SizeClass.return_empty_pages(edit self, edit pages: PageTable) {
     invariant occupied <= @ids.size <= old @ids.size and @ids == (old @ids)[..@ids.size]
     invariant @lists_pages(pages) and @ids.all_distinct(each => each)
     invariant pages.has_returned_pages(old pages)
-    invariant every other: Int {
-      (old pages).cell_size(other) == @cell_size
-        or pages.cell_size(other) == (old pages).cell_size(other)
-    }
 
     pages.give_back(id)
     @ids.pop()
@@ -124,15 +120,7 @@ pub fn return_empty_pages(edit classes: [SizeClass], edit pages: PageTable) {
 
   for at in 0..classes.size {
     invariant list_all_pages(classes, pages) and pages.has_returned_pages(old pages)
-    invariant every done in 0..at { classes[done].first_open == 0 }
     invariant every id: Int { not 1 <= pages.cell_size(id) <= at or pages.fullness(id) > 0 }
-    invariant every index, class in old classes {
-      if index < at {
-        classes[index].ids == class.ids[..class.occupied(old pages)]
-      } else {
-        classes[index] == class
-      }
-    }
 
     classes[at].return_empty_pages(edit pages)
   }

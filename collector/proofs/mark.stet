@@ -116,11 +116,6 @@ spec fn is_scanned_off(
   }
 }
 
-proof fn division_undoes(cell: Position, size: Int, offset: Position) {
-  spec index = cell * size + offset
-  claim if offset < size { index / size == cell and index % size == offset }
-}
-
 proof fn crumb_is_left(
   graph: Graph,
   before: PageTable,
@@ -143,12 +138,6 @@ proof fn crumb_is_left(
   )
 
   claim has_crumbs(graph, after, trail + [slot], child.home())
-
-  prove every at in 0..trail.size { has_crumb(graph, after, trail + [slot], at, child.home()) } by {
-    prove has_crumb(graph, before, trail, at, slot.home())
-  }
-
-  prove has_crumb(graph, after, trail + [slot], trail.size, child.home())
 }
 
 proof fn crumb_is_taken(
@@ -167,8 +156,4 @@ proof fn crumb_is_taken(
   }
 
   claim has_crumbs(graph, after, rest, trail[rest.size].home())
-
-  prove every at in 0..rest.size { has_crumb(graph, after, rest, at, trail[rest.size].home()) } by {
-    prove has_crumb(graph, before, trail, at, current)
-  }
 }

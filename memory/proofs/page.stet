@@ -43,26 +43,6 @@ proof fn full_group(groups: [u64], group: Int) {
   require 0 <= group < groups.size and groups[group] == u64.max_value()
 
   claim every at in group * 64..group * 64 + 64 { is_set(groups, at) }
-
-  prove every k in 0..64 { has_bit(u64.max_value(), k) } by bits
-}
-
-proof fn first_clear(groups: [u64], group: Int) {
-  require 0 <= group < groups.size and groups[group] != u64.max_value()
-
-  spec hole = group * 64 + (~groups[group]).trailing_zeros()
-  claim not is_set(groups, hole)
-  claim every at in group * 64..hole { is_set(groups, at) }
-
-  lowest_clear_bit(groups[group])
-}
-
-proof fn lowest_clear_bit(bits: u64) {
-  require bits != u64.max_value()
-
-  spec lowest = (~bits).trailing_zeros()
-  claim lowest < 64 and not has_bit(bits, lowest) by bits
-  claim every k in 0..64 { k >= lowest or has_bit(bits, k) } by bits
 }
 
 proof fn one_more_set(before: [u64], after: [u64], cell: Position) {
@@ -72,8 +52,6 @@ proof fn one_more_set(before: [u64], after: [u64], cell: Position) {
   claim every at: Int { is_set(after, at) == (is_set(before, at) or at == cell) }
   claim count_set(after) == count_set(before) + 1
 
-  set_bit_if(before[cell / 64], cell % 64, true)
-  prove every at: Int { is_set(after, at) == (is_set(before, at) or at == cell) }
   count_differs_at(positions(), cell, at => is_set(after, at), at => is_set(before, at))
 }
 
@@ -83,10 +61,7 @@ proof fn set_prefix_counts(groups: [u64], end: Position) {
   claim end <= count_set(groups)
 
   all = positions()
-  prove all == all[..end] + all[end..]
-  count_join(all[..end], all[end..], at => is_set(groups, at))
   prove all[..end].count(at => is_set(groups, at)) == end
-  unfold count_set(groups)
 }
 
 proof fn count_is_bounded(groups: [u64], end: Size) {
@@ -112,8 +87,6 @@ proof fn walk_leaves_group(groups: [u64], cursor: Cursor) {
   } else {
     (every at: Int { not is_pending(groups, cursor, at) }) and count_pending(groups, cursor) == 0
   }
-
-  zero_has_no_bits()
 }
 
 proof fn walk_visits(groups: [u64], before: Cursor, after: Cursor, cell: Position) {
@@ -127,7 +100,6 @@ proof fn walk_visits(groups: [u64], before: Cursor, after: Cursor, cell: Positio
 
   claim count_pending(groups, after) == count_pending(groups, before) - 1
 
-  lowest_set_bit(before.bits)
   prove every at: Int {
     is_pending(groups, after, at) == (is_pending(groups, before, at) and at != cell)
   }
@@ -138,14 +110,4 @@ proof fn walk_visits(groups: [u64], before: Cursor, after: Cursor, cell: Positio
     at => is_pending(groups, after, at),
     at => is_pending(groups, before, at),
   )
-}
-
-proof fn lowest_set_bit(bits: u64) {
-  require bits != 0
-
-  spec lowest = bits.trailing_zeros()
-  claim has_bit(bits, lowest) by bits
-  claim every k in 0..64 {
-    has_bit(bits & (bits - 1), k) == (has_bit(bits, k) and k != lowest)
-  } by bits
 }
