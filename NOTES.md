@@ -19,5 +19,5 @@
 - Links are equal if they point to the same word and come from between the same two collections. So a stale link doesn't equal its renewal.
 - A root may be nil or a number, or repeat another root.
 - A stale root panics before the collection has changed anything.
-- A link from another heap panics if it points to no cell of this one. Otherwise it's taken for a link to that cell.
+- A link from another heap panics if it points to no cell of this one, or if the two had made different numbers of collections. Otherwise it's taken for a link to that cell.
 - A size's holes are all filled before it gets a new page, and a new page may reuse a returned page's number.

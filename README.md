@@ -59,15 +59,23 @@ A cell has no header, and costs one bit besides its words. A page also has a sma
 A returned page is freed, so the rest of the program can use its memory at once. The operating system gets back less when the kept pages are scattered, and larger pages help. When seven eighths of a 400 MB heap were returned, the process shrank to about 240 MB with pages of 4 KiB, and 130 MB with pages of 64 KiB. Its peak didn't rise during the collection.
 
 ## What's proved, and what's tested
-These are proved, for calls that return:
-- The number of pages that the collector sets out to keep is the fewest that can hold the survivors it counted. Counting them, and ending on that many pages, are only tested.
-- Given pages ranked by fullness, no choice of as many pages needs fewer moves than keeping the fullest (proved.stet). That the code ranks them so, and makes just those moves, is only tested.
-- Forwarding a link keeps its offset. It leads to the cell that the note names if its page was emptied, and is unchanged otherwise. That the notes are right, and that every link is forwarded, is only tested.
-- After a collection, each root that was a link is a link with the same offset, and the other roots are unchanged.
-- A value is the same after it's packed into a word and unpacked, so a number is never taken for a link.
+These are proved of the public calls, for every heap and every call that returns. The claims are in twofingers.stet.
+- **Just the reachable cells survive.** Each cell that a chain of links leads to from a root has a cell of its own afterward, with the same size, numbers and nils. No other cell is kept.
+- **Links keep their targets and their exact offsets,** both in the roots and in cells. No link in a cell ever dangles.
+- **Fewest pages.** One page fewer couldn't hold a size's survivors. The other pages are returned, and keep none of their words.
+- **Fewest moves.** A cell moves only if its page is returned, and no other choice of as few pages would move fewer cells.
+- **No cell moves twice.** The function that copies a cell is called just as many times as there are survivors on the returned pages. That's the report's `moved`.
+- **A stale link is never accepted,** however many collections go by. Each call tests its links at run time, and panics on a stale one or on a field outside the cell. What's proved is that none gets past that test, that `set` and `collect` make it before they write or mark, and that each link which the heap gives out passes it until the next collection.
+- **`allocate` gives a cell of nils that wasn't in use,** and changes no other. It adds a page only if that size has no hole, and fails only for the two reasons above.
+- **`get` reads what `set` wrote,** and `set` changes no other word. A number is never taken for a link.
 
 The compiler checks that `collect` never allocates, in this package's native builds.
 
-The rest is only tested: that just the reachable cells survive with their contents, that pages and moves are fewest, and that no cell moves twice. tests/ compares collections with a plain model, on random graphs and on all cases of a few small heaps. The model finds the best packing by search and not by ranking. test/large.stet tries a very deep heap, and the largest page and cell.
+These are only tested:
+- That a call with good arguments does return, and doesn't panic or run forever.
+- That a collection needs little of the program's stack.
+- The report's `survivors`, `freed` and `pages_returned`, and what `fullness` and `place` return.
 
-Stale links and fields outside a cell are checked at run time, on every call that reads or changes the heap through a link.
+Nothing ties a link to its heap, so another heap's link is accepted if it would be a good link of this one.
+
+tests/ compares allocations and collections with a plain model, on random graphs and on all cases of a few small heaps. The model shares nothing with the code or the claims, and finds the best packing by search and not by ranking. collector/compact.tests finds the moves by comparing memory before and after. test/large.stet tries very deep heaps, and the largest page and cell. No test reaches `out_of_pages`, which takes 2^30 pages.
