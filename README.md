@@ -74,6 +74,7 @@ The compiler checks that `collect` never allocates, in this package's native bui
 These are only tested:
 - That a call with good arguments does return, and doesn't panic or run forever.
 - That a collection needs little of the program's stack.
+- That a returned page's memory is freed. test/memory.stet measures it.
 - The report's `survivors`, `freed` and `pages_returned`, and what `fullness` and `place` return.
 
 Nothing ties a link to its heap, so another heap's link is accepted if it would be a good link of this one.

@@ -16,7 +16,7 @@ pub type PageTable {
 }
   claim @page_count == @entries.count(entry => entry.page.capacity > 0)
 
-  // A returned page owns no memory.
+  // A returned page has no words. That their memory is freed is up to test/memory.stet.
   claim every entry in @entries { entry.page.capacity > 0 or entry.page.words.is_empty() }
 
   // The chain runs from the last of `spares` to the first, so it never leads to a page in use.
