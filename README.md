@@ -68,6 +68,7 @@ These are proved of the public calls, for every heap and every call that returns
 - **A stale link is never accepted,** however many collections go by. Each call tests its links at run time, and panics on a stale one or on a field outside the cell. What's proved is that none gets past that test, that `set` and `collect` make it before they write or mark, and that each link which the heap gives out passes it until the next collection.
 - **`allocate` gives a cell of nils that wasn't in use,** and changes no other. It adds a page only if that size has no hole, and fails only for the two reasons above.
 - **`get` reads what `set` wrote,** and `set` changes no other word. A number is never taken for a link.
+- **The counts are true:** all four in the report, and those of `fullness`. So is a link's `place`.
 
 The compiler checks that `collect` never allocates, in this package's native builds.
 
@@ -75,7 +76,6 @@ These are only tested:
 - That a call with good arguments does return, and doesn't panic or run forever.
 - That a collection needs little of the program's stack.
 - That a returned page's memory is freed. test/memory.stet measures it.
-- The report's `survivors`, `freed` and `pages_returned`, and what `fullness` and `place` return.
 
 Nothing ties a link to its heap, so another heap's link is accepted if it would be a good link of this one.
 

@@ -10,7 +10,7 @@ import ./collector/relocation { destination }
 import ./memory/page { Page }
 import ./memory/page_table { PageTable }
 import ./memory/size_class { SizeClass }
-import ./memory/word { Address, Cell, Word }
+import ./memory/word { Address, Cell, PageId, Word }
 
 // A whole number from -2^62 to 2^62 - 1.
 pub type Number = word.Number
@@ -35,7 +35,11 @@ pub fn Link.offset(self) -> Size { @address.offset() }
 // into the same cell if their places are equal.
 pub data Place { page: Size, cell: Size }
 
-pub fn Link.place(self) -> Place { Place { page: @address.page(), cell: @address.cell() } }
+pub fn Link.place(self) -> Place {
+  claim word.cell_at(result.page, result.cell) == @address.home()
+
+  Place { page: @address.page(), cell: @address.cell() }
+}
 
 pub type AllocationError = bad_size(Int) | out_of_pages
 
@@ -69,6 +73,7 @@ pub type Heap {
   claim size_class.list_all_pages(@classes, @pages) and @pages.has_page_size(@page_words)
   claim every class in @classes { class.skips_no_hole(@pages) }
   claim @pages.has_no_dangling_link()
+  claim every method { @page_words == old @page_words }
 
   // A stale link is never taken as good again.
   claim every method { @epoch >= old @epoch }
@@ -81,12 +86,20 @@ spec fn Heap.is_good(self, link: Link) -> Bool {
   link.epoch == @epoch and @pages.has_word(link.address)
 }
 
+spec fn Heap.has_field(self, link: Link, field: Int) -> Bool {
+  @is_good(link) and 0 <= link.offset() + field < @pages.cell_size(link.address.page())
+}
+
 spec fn Heap.accepts(self, value: Value) -> Bool {
   if value is :link(link) { @is_good(link) } else { true }
 }
 
 // Makes an empty heap. By default a page is 4 KiB.
-pub fn Heap.new(page_words: WordCount = 512) -> Heap { Heap { page_words, pages: PageTable() } }
+pub fn Heap.new(page_words: WordCount = 512) -> Heap {
+  claim result.page_words == page_words and result.pages.page_count == 0
+
+  Heap { page_words, pages: PageTable() }
+}
 
 // Returns a link to the start of a new cell of `size` words, each of them nil. It never collects.
 pub fn Heap.allocate(edit self, size: Int) -> Link fails AllocationError {
@@ -114,8 +127,7 @@ pub fn Heap.allocate(edit self, size: Int) -> Link fails AllocationError {
 // Reads the word that's `field` words after the one that `link` points to, or before it if `field`
 // is negative. This, `set` and `link_to_field` panic if that's outside the cell.
 pub fn Heap.get(self, link: Link, field: Int) -> Value {
-  claim @is_good(link) and 0 <= link.offset() + field < @pages.cell_size(link.address.page())
-  claim @accepts(result)
+  claim @has_field(link, field) and @accepts(result)
   claim result == @decode(@pages.word(link.address.home(), link.offset() + field))
 
   address = @field_address(link, field)
@@ -123,8 +135,11 @@ pub fn Heap.get(self, link: Link, field: Int) -> Value {
 }
 
 pub fn Heap.set(edit self, link: Link, field: Int, value: Value) {
-  claim (old self).is_good(link) and (old self).accepts(value)
-  claim before PageTable.write { (old self).is_good(link) and (old self).accepts(value) }
+  claim (old self).has_field(link, field) and (old self).accepts(value)
+  claim before PageTable.write {
+    (old self).has_field(link, field) and (old self).accepts(value)
+  }
+
   claim @decode(@pages.word(link.address.home(), link.offset() + field)) == value
 
   // No other word changes.
@@ -213,6 +228,11 @@ pub fn Heap.collect(edit self, edit roots: [Value]) -> ignorable Report {
   claim PageTable.copy_to_hole.calls.size == packing.displaced(old @classes, @marked, @classes)
   claim result.moved == PageTable.copy_to_hole.calls.size
   claim never uses Page.take_hole except [PageTable.copy_to_hole]
+
+  // The rest of the report is true too.
+  claim result.survivors == size_class.cells_in(@classes, @pages)
+  claim result.freed == size_class.cells_in(old @classes, old @pages) - result.survivors
+  claim result.pages_returned == old @pages.page_count - @pages.page_count
 
   for root in roots {
     if root is :link(link) { _ = @address_of(link) }
@@ -314,15 +334,30 @@ fn renew(edit roots: [Value], pages: PageTable, epoch: Int) {
   }
 }
 
-fn Heap.cell_count(self) -> Int { @classes.sum(class => class.cell_count(@pages)) }
+fn Heap.cell_count(self) -> Int {
+  claim result == size_class.cells_in(@classes, @pages)
+
+  @classes.sum(class => class.cell_count(@pages))
+}
 
 // Returns how many pages the heap holds, of all cell sizes.
 pub fn Heap.page_count(self) -> Size { @pages.page_count }
 
 // Returns how many cells are in use on each page of one cell size.
 pub fn Heap.fullness(self, cell_size: WordCount) -> List<Size> {
+  spec ids = @ids_of(cell_size)
+  claim result.size == ids.size and every at, id in ids { result[at] == @pages.fullness(id) }
+
   class = @classes.get(cell_size - 1) else return []
   class.ids.map(id => @pages.page(id).fullness)
+}
+
+// Lists each page of one cell size once.
+spec fn Heap.ids_of(self, cell_size: WordCount) -> [PageId] {
+  claim result.all_distinct(id => id)
+  claim every id: PageId { result.has(id) == (@pages.cell_size(id) == cell_size) }
+
+  if @classes.get(cell_size - 1) is some(class) { class.ids } else { [] }
 }
 
 fn Heap.link_to(self, address: Address) -> Link { Link { address, epoch: @epoch } }

@@ -48,6 +48,13 @@ pub spec fn list_all_pages(classes: [SizeClass], pages: PageTable) -> Bool {
     and every id: Int { pages.cell_size(id) <= classes.size }
 }
 
+// How many cells are in use, of all sizes.
+pub spec fn cells_in(classes: [SizeClass], pages: PageTable) -> Int {
+  opaque
+
+  classes.sum(class => pages.cells_on(class.ids))
+}
+
 pub fn SizeClass.new(cell_size: WordCount) -> SizeClass { SizeClass { cell_size } }
 
 // Returns a cell that's full of nil, or none if that needs a page and the table has no room.
