@@ -103,6 +103,8 @@ pub fn Heap.new(page_words: WordCount = 512) -> Heap {
 
 // Returns a link to the start of a new cell of `size` words, each of them nil. It never collects.
 pub fn Heap.allocate(edit self, size: Int) -> Link fails AllocationError {
+  claim terminates
+  claim never panics
   claim (fails :bad_size(_)) == not 1 <= size <= @page_words
   claim if fails :out_of_pages { @page_count() >= 1 << 30 and @pages.has_no_hole(size) }
   claim if succeeds {
@@ -127,6 +129,8 @@ pub fn Heap.allocate(edit self, size: Int) -> Link fails AllocationError {
 // Reads the word that's `field` words after the one that `link` points to, or before it if `field`
 // is negative. This, `set` and `link_to_field` panic if that's outside the cell.
 pub fn Heap.get(self, link: Link, field: Int) -> Value {
+  claim never panics except [refuse]
+  claim before refuse { not @has_field(link, field) }
   claim @has_field(link, field) and @accepts(result)
   claim result == @decode(@pages.word(link.address.home(), link.offset() + field))
 
@@ -135,6 +139,11 @@ pub fn Heap.get(self, link: Link, field: Int) -> Value {
 }
 
 pub fn Heap.set(edit self, link: Link, field: Int, value: Value) {
+  claim never panics except [refuse]
+  claim before refuse {
+    not (old self).has_field(link, field) or not (old self).accepts(value)
+  }
+
   claim (old self).has_field(link, field) and (old self).accepts(value)
   claim before PageTable.write {
     (old self).has_field(link, field) and (old self).accepts(value)
@@ -158,6 +167,8 @@ pub fn Heap.set(edit self, link: Link, field: Int, value: Value) {
 
 // Returns a link into a cell's middle. It keeps the whole cell alive.
 pub fn Heap.link_to_field(self, link: Link, field: Int) -> Link {
+  claim never panics except [refuse]
+  claim before refuse { not @has_field(link, field) }
   claim @is_good(link) and @is_good(result)
   claim result.place() == link.place() and result.offset() == link.offset() + field
 
@@ -166,6 +177,8 @@ pub fn Heap.link_to_field(self, link: Link, field: Int) -> Link {
 
 // Returns the size of the whole cell that a link points into.
 pub fn Heap.cell_size(self, link: Link) -> WordCount {
+  claim never panics except [refuse]
+  claim before refuse { not @is_good(link) }
   claim @is_good(link) and result == @pages.cell_size(link.address.page())
 
   @pages.page(@address_of(link).page()).cell_size
@@ -346,6 +359,7 @@ pub fn Heap.page_count(self) -> Size { @pages.page_count }
 // Returns how many cells are in use on each page of one cell size.
 pub fn Heap.fullness(self, cell_size: WordCount) -> List<Size> {
   spec ids = @ids_of(cell_size)
+  claim never panics
   claim result.size == ids.size and every at, id in ids { result[at] == @pages.fullness(id) }
 
   class = @classes.get(cell_size - 1) else return []
@@ -362,16 +376,27 @@ spec fn Heap.ids_of(self, cell_size: WordCount) -> [PageId] {
 
 fn Heap.link_to(self, address: Address) -> Link { Link { address, epoch: @epoch } }
 
+type Misuse = stale_link | foreign_link | bad_field
+
+// The claims allow no other panic, and allow this one only for a caller's mistake.
+fn refuse(misuse: Misuse) -> never {
+  match misuse {
+    :stale_link => panic("stale link: it wasn't a root of the last collection")
+    :foreign_link => panic("the link is from another heap")
+    :bad_field => panic("the field is outside its cell")
+  }
+}
+
 // Every link from a caller comes through here, so none that dangles gets into a cell.
 fn Heap.address_of(self, link: Link) -> Address {
-  if link.epoch != @epoch { panic("stale link: it wasn't a root of the last collection") }
-  if not @pages.has(link.address) { panic("the link is from another heap") }
+  if link.epoch != @epoch { refuse(:stale_link) }
+  if not @pages.has(link.address) { refuse(:foreign_link) }
   link.address
 }
 
 fn Heap.field_address(self, link: Link, field: Int) -> Address {
   size = @cell_size(link)
-  if not -link.offset() <= field < size - link.offset() { panic("the field is outside its cell") }
+  if not -link.offset() <= field < size - link.offset() { refuse(:bad_field) }
   link.address.with_offset(link.offset() + field)
 }
 

@@ -11,12 +11,13 @@ pub type Page {
 
   // How many cells are in use.
   pub readonly fullness: Size = 0,
-  pub words: List<Word>,
+  pub readonly words: List<Word>,
   used: List<u64>,
 
   // The groups of 64 cells before this one have no holes.
   first_open_group: Size = 0,
 }
+  claim @capacity * @cell_size <= @words.size <= word.max_page_words
   claim @used.size == @capacity.ceil_div(64)
   claim every cell: Int {
     if is_set(@used, cell) { 0 <= cell < @capacity and @fullness > 0 }
@@ -62,18 +63,27 @@ pub fn Page.cell_words(self, cell: Position) -> edit [Word] {
   @words[start..start + @cell_size]
 }
 
+pub inline fn Page.write(edit self, cell: Position, offset: Position, stored: Word) {
+  @words[@start_of(cell) + offset] = stored
+}
+
 // Puts the first hole to use, and returns it. It still holds what its last owner left there.
 pub fn Page.take_hole(edit self) -> Position {
   require not @is_full()
 
+  claim never panics
   claim not (old self).holds(result) and @fullness == old @fullness + 1
   claim every other: Int {
     @holds(other) == ((old self).holds(other) or other == result)
   }
 
+  proof set_prefix_counts(@used, @first_open_group * 64)
   while @used[@first_open_group] == u64.max_value() {
+    invariant @first_open_group * 64 <= @fullness
+
     proof full_group(@used, @first_open_group)
     @first_open_group += 1
+    proof set_prefix_counts(@used, @first_open_group * 64)
   }
 
   // Every earlier cell is in use, and the page isn't full, so this one is on the page.

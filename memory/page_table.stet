@@ -64,8 +64,7 @@ pub inline fn PageTable.write(
     }
   }
 
-  edit page = @entries[id].page
-  page.words[page.start_of(cell) + offset] = stored
+  @entries[id].page.write(cell, offset, stored)
 }
 
 // Marks the cell that an address points into. Returns false if it was marked already.

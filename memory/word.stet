@@ -11,10 +11,10 @@
 
 pub const max_pages = 1 << 30
 pub const max_page_words = 1 << 16
-pub const nil: Word = Int.min_value()
+pub const nil = Int.min_value()
 const first_link = 1 << 62
 
-pub type Word = Int
+pub type Word = Int where it == nil or it >= -first_link
 pub type Number = Int where -first_link <= it < first_link
 pub type PageId = Int where 0 <= it < max_pages
 

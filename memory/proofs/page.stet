@@ -55,8 +55,8 @@ proof fn one_more_set(before: [u64], after: [u64], cell: Position) {
   count_differs_at(positions(), cell, at => is_set(after, at), at => is_set(before, at))
 }
 
-proof fn set_prefix_counts(groups: [u64], end: Position) {
-  require every at in 0..end { is_set(groups, at) }
+proof fn set_prefix_counts(groups: [u64], end: Int) {
+  require 0 <= end <= word.max_page_words and every at in 0..end { is_set(groups, at) }
 
   claim end <= count_set(groups)
 
