@@ -59,7 +59,8 @@ A cell has no header, and costs one bit besides its words. A page also has a sma
 A returned page is freed, so the rest of the program can use its memory at once. The operating system gets back less when the kept pages are scattered, and larger pages help. When seven eighths of a 400 MB heap were returned, the process shrank to about 240 MB with pages of 4 KiB, and 130 MB with pages of 64 KiB. Its peak didn't rise during the collection.
 
 ## What's proved, and what's tested
-These are proved of the public calls, for every heap and every call that returns. The claims are in twofingers.stet.
+These are proved of the public calls, for every heap. The claims are in twofingers.stet.
+- **A call with good arguments finishes.** It doesn't run forever, and doesn't panic unless the program runs out of memory or stack, or the heap has had 2^63 - 1 collections. Marking, moving and repairing don't recurse, so deep data takes no more stack.
 - **Just the reachable cells survive.** Each cell that a chain of links leads to from a root has a cell of its own afterward, with the same size, numbers and nils. No other cell is kept.
 - **Links keep their targets and their exact offsets,** both in the roots and in cells. No link in a cell ever dangles.
 - **Fewest pages.** One page fewer couldn't hold a size's survivors. The other pages are returned, and keep none of their words.
@@ -73,8 +74,7 @@ These are proved of the public calls, for every heap and every call that returns
 The compiler checks that `collect` never allocates, in this package's native builds.
 
 These are only tested:
-- That a call with good arguments does return, and doesn't panic or run forever.
-- That a collection needs little of the program's stack.
+- That a collection fits on the program's stack. Nothing checks how many bytes of it are used.
 - That a returned page's memory is freed. test/memory.stet measures it.
 
 Nothing ties a link to its heap, so another heap's link is accepted if it would be a good link of this one.

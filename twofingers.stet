@@ -190,6 +190,13 @@ pub fn Heap.cell_size(self, link: Link) -> WordCount {
 pub fn Heap.collect(edit self, edit roots: [Value]) -> ignorable Report {
   claim never allocates
 
+  // With good roots it finishes. The only recursion is the ranking's, of 18 levels at most.
+  claim terminates
+  claim never panics except [refuse, next_epoch, "deep recursion"]
+  claim before refuse {
+    any root in old roots { not (old self).accepts(root) }
+  }
+
   // A bad root is refused before anything has changed.
   claim every root in old roots { (old self).accepts(root) }
   claim before mark_survivors {
@@ -258,9 +265,10 @@ pub fn Heap.collect(edit self, edit roots: [Value]) -> ignorable Report {
 
   moved = compact.compact_all(edit @pages, edit @classes)
   @packed = proof_only(@pages)
+  proof relocation.notes_are_left(@marked, @packed)
   proof if moved == 0 { relocation.no_repair_is_needed(@marked, @packed) }
   if moved > 0 { compact.repair_links(edit @pages, @classes) }
-  @epoch += 1
+  @epoch = next_epoch(@epoch)
   renew(edit roots, @pages, @epoch)
 
   // This comes last, since the forwarding notes go with these pages.
@@ -274,6 +282,9 @@ pub fn Heap.collect(edit self, edit roots: [Value]) -> ignorable Report {
   pages_returned = pages_before - @page_count()
   Report { survivors, freed: cells_before - survivors, moved, pages_returned }
 }
+
+// The 2^63rd collection panics here, since starting over would revive stale links.
+fn next_epoch(epoch: Int) -> Int { epoch + 1 }
 
 spec fn graph_of(pages: PageTable, roots: [Value]) -> Graph {
   Graph { pages, roots: cells_of(roots) }
@@ -300,6 +311,8 @@ fn mark_survivors(edit pages: PageTable, classes: [SizeClass], roots: [Value]) {
   }
 
   spec graph = graph_of(old pages, roots)
+  claim terminates
+  claim never panics  // This rules out recursion too, so no depth of data can use up the stack.
   claim graph.is_in(pages) and pages.has_no_dangling_link()
   claim every cell: Cell { pages.holds(cell) == graph.reaches(cell) }
   claim every root in roots {
@@ -335,6 +348,11 @@ spec fn is_renewal(before: Value, after: Value, packed: PageTable) -> Bool {
 }
 
 fn renew(edit roots: [Value], pages: PageTable, epoch: Int) {
+  proved require every root in roots {
+    if root is :link(link) { relocation.can_forward(pages, link.address) }
+  }
+
+  claim never panics
   claim every at, root in old roots { is_renewal(root, roots[at], pages) }
   claim every root in roots {
     if root is :link(link) { link.epoch == epoch }
@@ -348,9 +366,18 @@ fn renew(edit roots: [Value], pages: PageTable, epoch: Int) {
 }
 
 fn Heap.cell_count(self) -> Int {
-  claim result == size_class.cells_in(@classes, @pages)
+  claim never panics
+  claim result == size_class.cells_in(@classes, @pages) and result >= 0
 
-  @classes.sum(class => class.cell_count(@pages))
+  var count = 0
+  for at, class in @classes {
+    invariant count == size_class.cells_in(@classes[..at], @pages)
+    invariant 0 <= count <= at * word.max_cells
+
+    count += class.cell_count(@pages)
+  }
+
+  count
 }
 
 // Returns how many pages the heap holds, of all cell sizes.

@@ -9,12 +9,14 @@ import ../memory/page_table { PageTable }
 import ../memory/size_class { SizeClass, list_all_pages }
 import ../memory/word { Address, Cell, PageId, Position, cell_at }
 import ./packing { is_packed }
-import ./relocation { destination, is_forwarded, is_relocation, is_repaired_if }
+import ./relocation { can_repair, destination, is_forwarded, is_relocation, is_repaired_if }
 
 // Compacts each class, and returns how many cells it moved.
 pub fn compact_all(edit pages: PageTable, edit classes: [SizeClass]) -> Int {
   proved require list_all_pages(classes, pages) and pages.has_equal_pages()
 
+  claim terminates
+  claim never panics except ["deep recursion"]
   claim pages.has_same_pages(old pages) and list_all_pages(classes, pages)
   claim every at, class in classes {
     is_permutation(class.ids, (old classes)[at].ids) and is_packed(class, old pages, pages)
@@ -29,7 +31,7 @@ pub fn compact_all(edit pages: PageTable, edit classes: [SizeClass]) -> Int {
   proof relocation.staying_is_relocation(pages)
   for at in 0..classes.size {
     // The moves of all the classes so far make one relocation.
-    invariant is_relocation(old pages, pages) and moved >= 0
+    invariant is_relocation(old pages, pages) and 0 <= moved <= at * word.max_cells
     invariant pages.has_same_pages(old pages) and list_all_pages(classes, pages)
     invariant every done in 0..at { is_permutation(classes[done].ids, (old classes)[done].ids) }
     invariant every done in 0..at { is_packed(classes[done], old pages, pages) }
@@ -65,6 +67,8 @@ pub fn compact_all(edit pages: PageTable, edit classes: [SizeClass]) -> Int {
 fn compact(edit pages: PageTable, edit class: SizeClass) -> Int {
   proved require class.lists_pages(pages) and pages.has_equal_pages()
 
+  claim terminates
+  claim never panics except ["deep recursion"]
   claim pages.has_same_pages(old pages) and class.lists_pages(pages)
   claim is_permutation(class.ids, old class.ids) and is_packed(class, old pages, pages)
   claim result == packing.evacuated(class, old pages, pages)
@@ -73,12 +77,13 @@ fn compact(edit pages: PageTable, edit class: SizeClass) -> Int {
     pages.cell_size(id) == class.cell_size or pages.fullness(id) == (old pages).fullness(id)
   }
 
-  claim is_relocation(old pages, pages) and result >= 0
+  claim is_relocation(old pages, pages) and 0 <= result <= word.max_cells
   claim if result == 0 { pages.has_same_fullness(old pages) }
 
   proof relocation.staying_is_relocation(pages)
   class.rank(pages)
   fullest = class.ids.first() else return 0
+  proof sum_bounds(class.ids, id => pages.fullness(id), 0, pages.capacity(fullest))
   kept = pages_needed(class.cell_count(pages), pages.page(fullest).capacity)
   moved = evacuate(edit pages, class, kept)
   proof packing.emptying_packs(class, kept, old pages, pages)
@@ -99,8 +104,12 @@ fn pages_needed(survivors: Size, capacity: Size) -> Size {
 // since a move between two pages that are both kept would free nothing.
 fn evacuate(edit pages: PageTable, class: SizeClass, kept: Size) -> Int {
   require kept <= class.ids.size
-  proved require class.lists_pages(pages)
+  proved require class.lists_pages(pages) and pages.has_equal_pages()
+  proved require pages.cells_on(class.ids) <= word.max_cells
+  proved require every id in class.ids { pages.cells_on(class.ids) <= kept * pages.capacity(id) }
 
+  claim terminates
+  claim never panics
   claim result == (old pages).cells_on(class.ids[kept..])
   claim result == PageTable.copy_to_hole.calls.size
   claim if result == 0 { pages.has_same_fullness(old pages) }
@@ -113,7 +122,7 @@ fn evacuate(edit pages: PageTable, class: SizeClass, kept: Size) -> Int {
     invariant moved == PageTable.copy_to_hole.calls.size
     invariant if moved == 0 { pages.has_same_fullness(old pages) }
     invariant packing.has_emptied(class, kept, at, old pages, pages)
-    invariant is_relocation(old pages, pages)
+    invariant is_relocation(old pages, pages) and pages.are_full(class.ids[..kept], open)
 
     spec before = pages
     moved += empty_page(edit pages, class.ids[at], class.ids[..kept], edit open)
@@ -127,7 +136,12 @@ fn evacuate(edit pages: PageTable, class: SizeClass, kept: Size) -> Int {
 fn empty_page(edit pages: PageTable, id: PageId, kept: [PageId], edit open: Int) -> Int {
   proved require kept.all_distinct(each => each)
   proved require every each in kept { each != id and pages.cell_size(each) == pages.cell_size(id) }
+  proved require pages.cell_size(id) > 0 and pages.has_equal_pages() and pages.are_full(kept, open)
+  proved require pages.cells_on(kept) + pages.fullness(id) <= kept.size * pages.capacity(id)
 
+  claim terminates
+  claim never panics
+  claim pages.are_full(kept, open)
   claim result == (old pages).fullness(id) and pages.fullness(id) == 0
   claim result == PageTable.copy_to_hole.calls.size
   claim if result == 0 { pages.has_same_fullness(old pages) }
@@ -144,8 +158,21 @@ fn empty_page(edit pages: PageTable, id: PageId, kept: [PageId], edit open: Int)
     invariant packing.has_received(kept, id, moved, old pages, pages)
     invariant pages.walks_like(old pages, id) and (old pages).is_walk(id, cursor)
     invariant relocation.is_emptying(old pages, pages, id, cursor) and passed == cursor
+    invariant pages.are_full(kept, open)
+    decreases (old pages).fullness(id) - moved
 
-    while pages.page(kept[open]).is_full() { open += 1 }
+    prove every other: Cell {
+      if other.page == id {
+        (old pages).is_ahead(passed, other)
+          == ((old pages).is_ahead(cursor, other) or other == cell_at(id, cell))
+      }
+    }
+
+    prove (old pages).is_ahead(passed, cell_at(id, cell))
+    prove (old pages).holds(cell_at(id, cell))
+    prove cell < pages.capacity(id) and moved < (old pages).fullness(id)
+    proof packing.hole_is_left(kept, pages.capacity(id), pages)
+    open = find_open(pages, kept, open)
     spec before = pages
     move_cell(edit pages, id, cell, kept[open])
     proof sum_differs_at(kept, open, each => pages.fullness(each), each => before.fullness(each))
@@ -160,10 +187,31 @@ fn empty_page(edit pages: PageTable, id: PageId, kept: [PageId], edit open: Int)
   moved
 }
 
+// Returns the position in `kept` of the first page that has a hole, looking from `start` on.
+inline fn find_open(pages: PageTable, kept: [PageId], start: Int) -> Int {
+  proved require pages.are_full(kept, start) and not pages.are_full(kept, kept.size)
+  proved require every id in kept { pages.cell_size(id) > 0 }
+
+  claim terminates
+  claim never panics
+  claim pages.are_full(kept, result) and result < kept.size and not pages.is_full(kept[result])
+
+  var open = start
+  while pages.page(kept[open]).is_full() {
+    invariant pages.are_full(kept, open) and open < kept.size
+
+    open += 1
+  }
+
+  open
+}
+
 // Copies a cell into a hole on another page, and leaves the forwarding note in its place.
 fn move_cell(edit pages: PageTable, from: PageId, cell: Position, to: PageId) {
-  proved require pages.cell_size(from) == pages.cell_size(to)
+  proved require from != to and pages.cell_size(from) == pages.cell_size(to)
+  proved require cell < pages.capacity(from) and not pages.is_full(to)
 
+  claim never panics
   claim relocation.is_move(old pages, pages, cell_at(from, cell))
   claim relocation.noted(pages, cell_at(from, cell)).page == to
     and pages.walks_like(old pages, from)
@@ -174,8 +222,10 @@ fn move_cell(edit pages: PageTable, from: PageId, cell: Position, to: PageId) {
 
 // Returns where a word of a survivor is now.
 pub fn forward(pages: PageTable, address: Address) -> Address {
+  proved require relocation.can_forward(pages, address)
+
+  claim never panics
   claim result.offset() == address.offset() and result.home() == destination(pages, address.home())
-  claim pages.fullness(address.page()) > 0 or word.target(pages.word(address.home(), 0)) is not none
 
   if pages.page(address.page()).fullness > 0 { return address }
   stored = pages.read(address.page(), address.cell(), 0)
@@ -186,7 +236,10 @@ pub fn forward(pages: PageTable, address: Address) -> Address {
 // Forwards each link that the survivors hold.
 pub fn repair_links(edit pages: PageTable, classes: [SizeClass]) {
   proved require list_all_pages(classes, pages)
+  proved require every cell: Cell { can_repair(pages, cell) }
 
+  claim terminates
+  claim never panics
   claim pages.has_same_pages(old pages) and pages.has_same_marks(old pages)
   claim every cell: Cell { is_repaired_if(true, cell, old pages, pages) }
 
@@ -211,6 +264,11 @@ pub fn repair_links(edit pages: PageTable, classes: [SizeClass]) {
 }
 
 fn repair_page(edit pages: PageTable, id: PageId) {
+  proved require pages.cell_size(id) > 0
+  proved require every cell: Cell { cell.page != id or can_repair(pages, cell) }
+
+  claim terminates
+  claim never panics
   claim pages.has_same_pages(old pages) and pages.has_same_marks(old pages)
   claim every other: Cell { is_repaired_if(other.page == id, other, old pages, pages) }
 
@@ -223,6 +281,8 @@ fn repair_page(edit pages: PageTable, id: PageId) {
       is_repaired_if(is_done, other, old pages, pages)
     }
 
+    decreases pages.count_ahead(id, cursor)
+
     proof relocation.notes_are_kept(old pages, pages)
     repair_cell(edit pages, id, cell)
   }
@@ -230,8 +290,9 @@ fn repair_page(edit pages: PageTable, id: PageId) {
 
 inline fn repair_cell(edit pages: PageTable, id: PageId, cell: Position) {
   spec home = cell_at(id, cell)
-  proved require pages.holds(home)
+  proved require pages.holds(home) and can_repair(pages, home)
 
+  claim never panics
   claim pages.has_rewritten(old pages, home)
   claim every offset: Int {
     is_forwarded(old pages, (old pages).word(home, offset), pages.word(home, offset))

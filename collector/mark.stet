@@ -35,6 +35,7 @@ pub fn Marker.new() -> Marker {
 pub fn unmark_all(edit pages: PageTable, classes: [SizeClass]) {
   proved require list_all_pages(classes, pages)
 
+  claim never panics
   claim pages.has_same_pages(old pages) and pages.has_same_words(old pages)
   claim every id: Int { pages.fullness(id) == 0 }
 
@@ -55,14 +56,20 @@ pub fn unmark_all(edit pages: PageTable, classes: [SizeClass]) {
 pub fn Marker.mark_from(edit self, edit pages: PageTable, root: Address, graph: ProofOnly<Graph>) {
   proved require @is_idle() and graph.is_in(pages) and graph.reaches(root.home())
 
+  claim terminates
+  claim never panics
   claim @is_idle() and graph.is_traced(old pages, pages) and pages.holds(root.home())
 
   @reach(edit pages, root, graph)
   while @next_cell(pages) is some(cell) {
     invariant @is_sound(graph, pages) and graph.justifies(old pages, pages)
     invariant every other: Cell { @accounts_for(other, graph, old pages, pages) }
+    decreases @work_left(pages)
 
+    spec work_left = @work_left(pages)
+    prove pages.holds(cell.home())
     for field in 0..pages.page(cell.page()).cell_size {
+      invariant @work_left(pages) <= work_left
       invariant @is_sound(graph, pages) and graph.justifies(old pages, pages)
       invariant every other: Cell {
         other == cell.home() or @accounts_for(other, graph, old pages, pages)
@@ -80,6 +87,8 @@ pub fn Marker.mark_from(edit self, edit pages: PageTable, root: Address, graph: 
 inline fn Marker.reach(edit self, edit pages: PageTable, cell: Address, graph: ProofOnly<Graph>) {
   proved require @is_sound(graph, pages) and graph.reaches(cell.home())
 
+  claim never panics
+  claim @work_left(pages) <= (old self).work_left(old pages)
   claim @is_sound(graph, pages) and graph.justifies(old pages, pages) and pages.holds(cell.home())
   claim every other: Cell { @accounts_for(other, graph, old pages, pages) }
   claim every other: Cell {
@@ -99,7 +108,10 @@ inline fn Marker.reach(edit self, edit pages: PageTable, cell: Address, graph: P
 }
 
 inline fn Marker.next_cell(edit self, pages: PageTable) -> Address? {
-  claim if result is none { @is_idle() }
+  proved require every cell: Cell { not @is_waiting(cell) or pages.holds(cell) }
+
+  claim never panics
+  claim if result is none { @is_idle() } else { @work_left(pages) < (old self).work_left(pages) }
   claim every other: Cell {
     (old self).is_waiting(other)
       == (@is_waiting(other) or result is some(next) and other == next.home())
@@ -138,13 +150,19 @@ spec fn Slot.is_at(self, address: Address, pages: PageTable) -> Bool {
 }
 
 fn Slot.new(pages: PageTable, address: Address) -> Slot {
-  claim if address.offset() < pages.cell_size(address.page()) { result.is_at(address, pages) }
+  proved require pages.has_word(address)
+
+  claim never panics
+  claim result.is_at(address, pages)
 
   start = pages.page(address.page()).start_of(address.cell())
   Slot { page: address.page(), index: start + address.offset() }
 }
 
 fn Slot.address(self, pages: PageTable) -> Address {
+  proved require pages.cell_size(@page) > 0
+
+  claim never panics
   claim every address: Address {
     if @is_at(address, pages) { result == address }
   }
@@ -165,6 +183,10 @@ fn Crumb.word(self) -> Word {
 }
 
 fn Crumb.from_word(stored: Word) -> Crumb {
+  proved require word.target(stored) is not none
+
+  claim never panics
+
   packed = word.target(stored) else panic("each slot on the way back holds a crumb")
   Crumb { back: Slot { page: packed.page(), index: packed.cell() }, offset: packed.offset() }
 }
@@ -176,7 +198,10 @@ fn Crumb.from_word(stored: Word) -> Crumb {
 fn trace_by_reversal(edit pages: PageTable, first: Address, graph: ProofOnly<Graph>) {
   proved require graph.is_in(pages) and pages.holds(first.home()) and graph.reaches(first.home())
 
+  claim terminates
+  claim never panics
   claim graph.is_traced(old pages, pages) and graph.is_scanned(first.home(), pages)
+  claim pages.hole_count() <= (old pages).hole_count()
 
   var cell = first, field = 0, depth = 0
   var back = Slot { page: 0, index: 0 }  // It isn't followed at depth 0.
@@ -195,8 +220,12 @@ fn trace_by_reversal(edit pages: PageTable, first: Address, graph: ProofOnly<Gra
     invariant has_crumbs(graph, pages, trail, cell.home())
     invariant is_intact_off(trail, graph, pages)
     invariant is_scanned_off(trail, cell.home(), graph, old pages, pages)
+    invariant depth + pages.hole_count() <= (old pages).hole_count()
+    invariant field <= word.max_page_words
+    decreases (pages.hole_count(), depth, word.max_page_words - field)
 
     spec before = pages
+    prove pages.cell_size(cell.page()) > 0
     if field < pages.page(cell.page()).cell_size {
       stored = pages.read(cell.page(), cell.cell(), field)
       prove stored == graph.pages.word(cell.home(), field)
@@ -213,10 +242,12 @@ fn trace_by_reversal(edit pages: PageTable, first: Address, graph: ProofOnly<Gra
       }
     } else {
       if depth == 0 { return }
+      prove back.is_at(trail[depth - 1], pages) and pages.has_word(trail[depth - 1])
       slot = back.address(pages)
       prove slot == trail[depth - 1] and has_crumb(graph, pages, trail, depth - 1, cell.home())
       stored = pages.page(back.page).words[back.index]  // This needn't wait for the division.
       prove stored == pages.word(slot.home(), slot.offset())
+      prove word.target(stored) is not none
       crumb = Crumb.from_word(stored)
       restored = cell.with_offset(crumb.offset).word()
       proof word.same_link(restored, graph.pages.word(slot.home(), slot.offset()))

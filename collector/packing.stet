@@ -105,6 +105,17 @@ pub spec fn has_received(
     }
 }
 
+pub proof fn hole_is_left(kept: [PageId], capacity: Int, pages: PageTable) {
+  require every id in kept { pages.capacity(id) == capacity }
+  require pages.cells_on(kept) < kept.size * capacity
+
+  claim not pages.are_full(kept, kept.size)
+
+  if pages.are_full(kept, kept.size) {
+    sum_bounds(kept, id => pages.fullness(id), capacity, capacity)
+  }
+}
+
 // Whether a class is packed depends only on its own pages.
 pub proof fn other_pages_are_ignored(
   class: SizeClass,

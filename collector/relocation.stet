@@ -2,7 +2,7 @@
 
 import ../memory/page { Cursor }
 import ../memory/page_table { PageTable }
-import ../memory/word { Cell, Word }
+import ../memory/word { Address, Cell, Word }
 
 // Where a survivor is once the moves are made, going by the notes on the emptied pages.
 pub spec fn destination(pages: PageTable, cell: Cell) -> Cell {
@@ -15,6 +15,26 @@ pub spec fn noted(pages: PageTable, cell: Cell) -> Cell {
   opaque
 
   if word.target(pages.word(cell, 0)) is some(note) { note.home() } else { cell }
+}
+
+// Says that a link leads to a page that's kept, or to a note.
+pub spec fn can_forward(pages: PageTable, link: Address) -> Bool {
+  pages.fullness(link.page()) > 0
+    or link.cell() < pages.capacity(link.page())
+      and word.target(pages.word(link.home(), 0)) is not none
+}
+
+// Says that if a cell is in use, each of its links can be forwarded.
+pub spec fn can_repair(pages: PageTable, cell: Cell) -> Bool {
+  opaque
+
+  not pages.holds(cell) or every offset: Int {
+    if word.target(pages.word(cell, offset)) is some(link) {
+      can_forward(pages, link)
+    } else {
+      true
+    }
+  }
 }
 
 // Says that the destinations pair off the cells in use before with those in use after, and that
@@ -260,6 +280,14 @@ pub proof fn relocations_combine(start: PageTable, middle: PageTable, end: PageT
   prove every cell: Cell {
     if end.holds(cell) { has_origin(start, end, cell) }
   }
+}
+
+// Each survivor has stayed, or has left a note.
+pub proof fn notes_are_left(marked: PageTable, packed: PageTable) {
+  require is_relocation(marked, packed) and marked.has_no_dangling_link()
+
+  claim every link: Address { not marked.holds(link.home()) or can_forward(packed, link) }
+  claim every cell: Cell { can_repair(packed, cell) }
 }
 
 // Repairs only write to cells that are in use, and no note is in one of those.

@@ -14,6 +14,7 @@ pub type PageTable {
   pub readonly page_count: Size,
   spares: ProofOnly<List<PageId>> = proof_only([]),
 }
+  claim @entries.size <= word.max_pages
   claim @page_count == @entries.count(entry => entry.page.capacity > 0)
 
   // A returned page has no words. That their memory is freed is up to test/memory.stet.
@@ -37,7 +38,10 @@ pub fn PageTable.new() -> PageTable {
 pub fn PageTable.page(self, id: PageId) -> read Page { @entries[id].page }
 
 pub inline fn PageTable.read(self, id: PageId, cell: Position, offset: Position) -> Word {
-  claim if offset < @cell_size(id) { result == @word(cell_at(id, cell), offset) }
+  proved require cell < @capacity(id) and offset < @cell_size(id)
+
+  claim never panics
+  claim result == @word(cell_at(id, cell), offset)
 
   page = @page(id)
   page.words[page.start_of(cell) + offset]
@@ -50,9 +54,11 @@ pub inline fn PageTable.write(
   offset: Position,
   stored: Word,
 ) {
-  proved require offset < @cell_size(id)
+  proved require cell < @capacity(id) and offset < @cell_size(id)
 
+  claim never panics
   claim @has_same_pages(old self) and @has_same_marks(old self)
+  claim @hole_count() == (old self).hole_count()
   claim every other: Cell {
     every at: Int {
       @word(other, at)
@@ -71,7 +77,9 @@ pub inline fn PageTable.write(
 pub fn PageTable.mark(edit self, address: Address) -> Bool {
   proved require address.cell() < @capacity(address.page())
 
+  claim never panics
   claim result == not (old self).holds(address.home())
+  claim @hole_count() == (old self).hole_count() - Int(result)
   claim every cell: Cell {
     @holds(cell) == ((old self).holds(cell) or cell == address.home())
   }
@@ -102,11 +110,13 @@ pub fn PageTable.fill_hole(edit self, id: PageId) -> Position {
 
 // Puts the first hole on page `to` to use as a copy of a cell on page `from`.
 pub fn PageTable.copy_to_hole(edit self, from: PageId, cell: Position, to: PageId) -> Position {
+  proved require from != to and @cell_size(from) == @cell_size(to)
+  proved require cell < @capacity(from) and not @is_full(to)
+
+  claim never panics
   claim @has_filled(old self, cell_at(to, result))
-  claim if @cell_size(from) > 0 {
-    every offset: Int {
-      @word(cell_at(to, result), offset) == (old self).word(cell_at(from, cell), offset)
-    }
+  claim every offset: Int {
+    @word(cell_at(to, result), offset) == (old self).word(cell_at(from, cell), offset)
   }
 
   @entries.edit_two(from, to, (edit source, edit destination) => {

@@ -21,9 +21,18 @@ pub spec fn PageTable.cell_size(self, id: Int) -> Int {
 pub spec fn PageTable.fullness(self, id: Int) -> Int {
   opaque
 
-  claim 0 <= result <= @capacity(id)
+  claim 0 <= result <= @capacity(id) <= word.max_page_words
 
   if 0 <= id < @entries.size { @entries[id].page.fullness } else { 0 }
+}
+
+// How many cells aren't in use, on all the pages. Marking ends because this goes down.
+pub spec fn PageTable.hole_count(self) -> Int {
+  opaque
+
+  claim 0 <= result <= word.max_cells
+
+  @entries.sum(entry => entry.page.capacity - entry.page.fullness)
 }
 
 // Says whether a cell is in use, or during a collection, whether it's marked.
@@ -118,6 +127,11 @@ pub spec fn PageTable.has_equal_pages(self) -> Bool {
 pub spec fn PageTable.cells_on(self, ids: [PageId]) -> Int { ids.sum(id => @fullness(id)) }
 
 pub spec fn PageTable.is_full(self, id: Int) -> Bool { @fullness(id) == @capacity(id) }
+
+// Says that the first `count` of these pages are full.
+pub spec fn PageTable.are_full(self, ids: [PageId], count: Int) -> Bool {
+  0 <= count <= ids.size and every at in 0..count { @is_full(ids[at]) }
+}
 
 pub spec fn PageTable.has_no_hole(self, size: Int) -> Bool {
   every id: Int { @cell_size(id) != size or @is_full(id) }

@@ -78,13 +78,26 @@ pub fn SizeClass.allocate(edit self, edit pages: PageTable, page_words: WordCoun
 }
 
 pub fn SizeClass.cell_count(self, pages: PageTable) -> Int {
-  claim result == pages.cells_on(@ids)
+  proved require @lists_pages(pages)
 
-  @ids.sum(id => pages.page(id).fullness)
+  claim never panics
+  claim result == pages.cells_on(@ids) and 0 <= result <= word.max_cells
+
+  proof pigeonhole_in_range(@ids, id => id, 0, word.max_pages)
+  var count = 0
+  for at, id in @ids {
+    invariant count == pages.cells_on(@ids[..at]) and 0 <= count <= at * word.max_page_words
+
+    count += pages.page(id).fullness
+  }
+
+  count
 }
 
 // Orders the pages from the fullest to the emptiest.
 pub fn SizeClass.rank(edit self, pages: PageTable) {
+  proved require @lists_pages(pages)
+
   // No page is lost, or listed twice.
   claim is_permutation(@ids, old @ids)
   claim ranking.is_ranked(@ids, pages)
@@ -98,6 +111,8 @@ fn SizeClass.return_empty_pages(edit self, edit pages: PageTable) {
   proved require @lists_pages(pages) and @has_empty_pages_last(pages)
 
   spec occupied = (old self).occupied(old pages)
+  claim terminates
+  claim never panics
   claim @ids == (old @ids)[..occupied] and @lists_pages(pages) and @first_open == 0
   claim pages.has_returned_pages(old pages)
   claim every id: Int {

@@ -11,6 +11,7 @@
 
 pub const max_pages = 1 << 30
 pub const max_page_words = 1 << 16
+pub const max_cells = max_pages * max_page_words
 pub const nil = Int.min_value()
 const first_link = 1 << 62
 

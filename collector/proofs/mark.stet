@@ -21,6 +21,9 @@ spec fn is_queued(queue: [Address; queue_size], start: Size, count: Int, cell: C
   }
 }
 
+// The most cells that could still be scanned.
+spec fn Marker.work_left(self, pages: PageTable) -> Int { pages.hole_count() + @stacked + @queued }
+
 // Says that no word has changed, and that each waiting cell is marked and reachable.
 spec fn Marker.is_sound(self, graph: Graph, pages: PageTable) -> Bool {
   graph.is_in(pages) and every cell: Cell {

@@ -29,6 +29,9 @@ spec fn count_set(groups: [u64]) -> Int {
 
 spec fn count_pending(groups: [u64], cursor: Cursor) -> Int {
   opaque
+
+  claim result >= 0
+
   positions().count(at => is_pending(groups, cursor, at))
 }
 
