@@ -370,13 +370,7 @@ fn Heap.cell_count(self) -> Int {
   claim result == size_class.cells_in(@classes, @pages) and result >= 0
 
   var count = 0
-  for at, class in @classes {
-    invariant count == size_class.cells_in(@classes[..at], @pages)
-    invariant 0 <= count <= at * word.max_cells
-
-    count += class.cell_count(@pages)
-  }
-
+  for class in @classes { count += class.cell_count(@pages) }
   count
 }
 

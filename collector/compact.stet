@@ -33,7 +33,6 @@ pub fn compact_all(edit pages: PageTable, edit classes: [SizeClass]) -> Int {
     // The moves of all the classes so far make one relocation.
     invariant is_relocation(old pages, pages) and 0 <= moved <= at * word.max_cells
     invariant pages.has_same_pages(old pages) and list_all_pages(classes, pages)
-    invariant every done in 0..at { is_permutation(classes[done].ids, (old classes)[done].ids) }
     invariant every done in 0..at { is_packed(classes[done], old pages, pages) }
     invariant every id: Int {
       pages.cell_size(id) <= at or pages.fullness(id) == (old pages).fullness(id)
@@ -51,7 +50,6 @@ pub fn compact_all(edit pages: PageTable, edit classes: [SizeClass]) -> Int {
       packing.other_pages_are_ignored(classes[done], old pages, before, old pages, pages)
     }
 
-    prove classes[..at + 1] == earlier + [classes[at]]
     proof sum_same(
       earlier,
       class => packing.evacuated(class, old pages, pages),
@@ -161,6 +159,7 @@ fn empty_page(edit pages: PageTable, id: PageId, kept: [PageId], edit open: Int)
     invariant pages.are_full(kept, open)
     decreases (old pages).fullness(id) - moved
 
+    // The walk has passed just this cell, which is a survivor.
     prove every other: Cell {
       if other.page == id {
         (old pages).is_ahead(passed, other)

@@ -105,15 +105,12 @@ pub spec fn has_received(
     }
 }
 
+// The finger that looks for holes never passes the last kept page.
 pub proof fn hole_is_left(kept: [PageId], capacity: Int, pages: PageTable) {
   require every id in kept { pages.capacity(id) == capacity }
   require pages.cells_on(kept) < kept.size * capacity
 
   claim not pages.are_full(kept, kept.size)
-
-  if pages.are_full(kept, kept.size) {
-    sum_bounds(kept, id => pages.fullness(id), capacity, capacity)
-  }
 }
 
 // Whether a class is packed depends only on its own pages.
@@ -267,5 +264,4 @@ proof fn keeping_others(
 
   choices = ranked.map(id => Choice { survivors: marked.fullness(id), is_kept: other.has(id) })
   fullest_pages_are_best(choices, kept)
-  permutation_sum(ranked, ids, id => if other.has(id) { 0 } else { marked.fullness(id) })
 }

@@ -276,7 +276,6 @@ pub proof fn relocations_combine(start: PageTable, middle: PageTable, end: PageT
     }
   }
 
-  prove is_one_to_one(start, end)
   prove every cell: Cell {
     if end.holds(cell) { has_origin(start, end, cell) }
   }

@@ -35,13 +35,6 @@ spec fn count_pending(groups: [u64], cursor: Cursor) -> Int {
   positions().count(at => is_pending(groups, cursor, at))
 }
 
-proof fn none_set(groups: [u64]) {
-  require every group in groups { group == 0 }
-
-  claim every at: Int { not is_set(groups, at) }
-  claim count_set(groups) == 0
-}
-
 proof fn full_group(groups: [u64], group: Int) {
   require 0 <= group < groups.size and groups[group] == u64.max_value()
 
