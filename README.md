@@ -54,9 +54,16 @@ bench/main.stet times one collection of 4 KiB pages, on which one cell in eight 
 | 500 to 63 | 8,000 | 0.19 ms | 0.15 ms | 0.23 ms |
 | 100,000 to 12,500 | 1,600,000 | 330 ms | 180 ms | 520 ms |
 
-A cell has no header, and costs one bit besides its words. A page also has a small entry in a table, which is kept for reuse when the page is returned.
+A cell has no header, and costs one bit besides its words. A page also has an entry of about 100 bytes in a table, and a place in its size's list. Neither the table nor a list ever shrinks, so each keeps room for the most pages that it has had.
 
-A returned page is freed, so the rest of the program can use its memory at once. The operating system gets back less when the kept pages are scattered, and larger pages help. When seven eighths of a 400 MB heap were returned, the process shrank to about 240 MB with pages of 4 KiB, and 130 MB with pages of 64 KiB. Its peak didn't rise during the collection.
+A collection visits every size up to the largest that was ever allocated. That adds about 0.6 ms once there has been a cell of 65,536 words.
+
+A returned page is freed at once. But when small pages are kept here and there, the gaps between them suit only blocks of about their size, until the allocator gives them to the operating system some seconds later. Larger pages help. These are from returning seven eighths of a 400 MB heap, whose peak didn't rise during the collection.
+
+| Page size | Growth if 340 MB of 1 KB blocks are allocated right away | The process after 12 idle seconds |
+|-|-|-|
+| 4 KiB | 130 MB | 150 MB |
+| 64 KiB | 13 MB | 60 MB |
 
 ## What's proved, and what's tested
 These are proved of the public calls, for every heap. The claims are in twofingers.stet.
