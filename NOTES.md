@@ -1,6 +1,7 @@
 # Notes
 
 ## Open questions about the spec
+- **Should a heap always refuse another heap's link?** It doesn't, so such a link can silently read or change the wrong cell. That includes a stale link, once its heap is replaced by a new one or an earlier copy. A random id for each heap would catch all but copies, and every importer would have to grant `Random`. Making `Heap` a `unique type` would rule out copies, and snapshots with them.
 - **How does the collector tell a link from other data?** The spec doesn't say. Here each word is tagged as nil, a number or a link, so a number has 63 bits, and there are no cells of raw bytes.
 - **How large is a page, and can a cell be larger?** The caller chooses the page size, up to 65,536 words, which is what a link can address. A cell has to fit on one page.
 - **Who gets a returned page?** Its memory is freed, so it goes to the program's allocator, which decides when the operating system gets it. It gets much more from pages of 16 KiB or larger than from the default of 4 KiB, but a larger default would cost a small heap that much for each cell size.
@@ -13,7 +14,7 @@
 4. No cell moves twice in one collection.
 5. A link into a cell's middle keeps its exact offset.
 6. A collection needs almost no working memory, however large or deep my data is.
-7. A link that I forgot to pass as a root never reads or changes some other cell.
+7. A link that I forgot to pass as a root never reads or changes some other cell of the heap that I collected.
 
 ## Other rules
 - Among pages that are equally full, it's unspecified which are kept, but the same calls always give the same result.

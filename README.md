@@ -73,7 +73,7 @@ These are proved of the public calls, for every heap. The claims are in twofinge
 - **Fewest pages.** One page fewer couldn't hold a size's survivors. The other pages are returned, and keep none of their words.
 - **Fewest moves.** A cell moves only if its page is returned, and no other choice of as few pages would move fewer cells.
 - **No cell moves twice.** The function that copies a cell is called just as many times as there are survivors on the returned pages. That's the report's `moved`.
-- **A stale link is never accepted,** however many collections go by. Each call tests its links at run time, and panics on a stale one or on a field outside the cell. What's proved is that none gets past that test, that `set` and `collect` make it before they write or mark, and that each link which the heap gives out passes it until the next collection.
+- **A stale link is never accepted** by the heap whose collection made it stale, however many more go by. Each call tests its links at run time, and panics on a stale one or on a field outside the cell. What's proved is that none gets past that test, that `set` and `collect` make it before they write or mark, and that each link which the heap gives out passes it until the next collection.
 - **`allocate` gives a cell of nils that wasn't in use,** and changes no other. It adds a page only if that size has no hole, and fails only for the two reasons above.
 - **`get` reads what `set` wrote,** and `set` changes no other word. A number is never taken for a link.
 - **The counts are true:** all four in the report, and those of `fullness`. So is a link's `place`.
@@ -84,6 +84,6 @@ These are only tested:
 - That a collection fits on the program's stack. Nothing checks how many bytes of it are used.
 - That a returned page's memory is freed. test/memory.stet measures it.
 
-Nothing ties a link to its heap, so another heap's link is accepted if it would be a good link of this one.
+Nothing ties a link to its heap, so another heap's link is accepted if it would be a good link of this one, and then reads or changes this one's cell. A copy of a heap is another heap. So if you go back to an earlier copy, drop the links that you got since, even the stale ones.
 
 tests/ compares allocations and collections with a plain model, on random graphs and on all cases of a few small heaps. The model shares nothing with the code or the claims, and finds the best packing by search and not by ranking. collector/compact.tests finds the moves by comparing memory before and after. test/large.stet tries very deep heaps, and the largest page and cell. No test reaches `out_of_pages`, which takes 2^30 pages.

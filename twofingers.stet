@@ -23,7 +23,8 @@ pub type Value = nil | number(Number) | link(Link)
 
 // Points to any one word of a cell. A link is good until the next collection, which renews those in
 // the roots and in the heap. Using any other after that panics, even if its cell didn't move.
-// Nothing ties a link to one heap, so use it only with the heap that it came from.
+// Nothing ties a link to one heap, so use it only with the heap that it came from, and not with an
+// earlier copy of that heap.
 pub type Link { address: Address, epoch: Int }
 
 Link is Equal
