@@ -37,6 +37,8 @@ pub fn Link.offset(self) -> Size { @address.offset() }
 pub data Place { page: Size, cell: Size }
 
 pub fn Link.place(self) -> Place {
+  claim terminates
+  claim never panics
   claim word.cell_at(result.page, result.cell) == @address.home()
 
   Place { page: @address.page(), cell: @address.cell() }
@@ -97,6 +99,8 @@ spec fn Heap.accepts(self, value: Value) -> Bool {
 
 // Makes an empty heap. By default a page is 4 KiB.
 pub fn Heap.new(page_words: WordCount = 512) -> Heap {
+  claim terminates
+  claim never panics
   claim result.page_words == page_words and result.pages.page_count == 0
 
   Heap { page_words, pages: PageTable() }
@@ -130,6 +134,7 @@ pub fn Heap.allocate(edit self, size: Int) -> Link fails AllocationError {
 // Reads the word that's `field` words after the one that `link` points to, or before it if `field`
 // is negative. This, `set` and `link_to_field` panic if that's outside the cell.
 pub fn Heap.get(self, link: Link, field: Int) -> Value {
+  claim terminates
   claim never panics except [refuse]
   claim before refuse { not @has_field(link, field) }
   claim @has_field(link, field) and @accepts(result)
@@ -140,6 +145,7 @@ pub fn Heap.get(self, link: Link, field: Int) -> Value {
 }
 
 pub fn Heap.set(edit self, link: Link, field: Int, value: Value) {
+  claim terminates
   claim never panics except [refuse]
   claim before refuse {
     not (old self).has_field(link, field) or not (old self).accepts(value)
@@ -168,6 +174,7 @@ pub fn Heap.set(edit self, link: Link, field: Int, value: Value) {
 
 // Returns a link into a cell's middle. It keeps the whole cell alive.
 pub fn Heap.link_to_field(self, link: Link, field: Int) -> Link {
+  claim terminates
   claim never panics except [refuse]
   claim before refuse { not @has_field(link, field) }
   claim @is_good(link) and @is_good(result)
@@ -178,6 +185,7 @@ pub fn Heap.link_to_field(self, link: Link, field: Int) -> Link {
 
 // Returns the size of the whole cell that a link points into.
 pub fn Heap.cell_size(self, link: Link) -> WordCount {
+  claim terminates
   claim never panics except [refuse]
   claim before refuse { not @is_good(link) }
   claim @is_good(link) and result == @pages.cell_size(link.address.page())
@@ -381,6 +389,7 @@ pub fn Heap.page_count(self) -> Size { @pages.page_count }
 // Returns how many cells are in use on each page of one cell size.
 pub fn Heap.fullness(self, cell_size: WordCount) -> List<Size> {
   spec ids = @ids_of(cell_size)
+  claim terminates
   claim never panics
   claim result.size == ids.size and every at, id in ids { result[at] == @pages.fullness(id) }
 
