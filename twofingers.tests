@@ -4,17 +4,37 @@ import tasks
 
 const stale = "stale link: it wasn't a root of the last collection"
 
-// Returns the message that a misuse of the heap panics with.
-fn panic_of(heap: Heap, misuse: concurrent fn(edit Heap)) -> Text? {
+// Returns the message that a misuse panics with. It runs in a task, so it makes its own heaps.
+fn panic_of(misuse: concurrent fn() fails AllocationError) -> Text? {
   sim.allow_panics(1)
-  tasks.isolated(() => {
-    var own = copy heap
-    misuse(edit own)
-  }) catch _ {
-    return runtime.last_stop()?.message
-  }
+  tasks.isolated(() => misuse()) catch tasks.StopReport(_) { return runtime.last_stop()?.message }
 
   none
+}
+
+// Each way to give a heap a link.
+type Call = get | set | store | link_to_field | cell_size | collect
+
+fn give(edit heap: Heap, call: Call, link: Link) {
+  match call {
+    :get => _ = heap.get(link, 0)
+    :set => heap.set(link, 0, :number(99))
+    :store => {
+      holder = heap.allocate(1)
+      heap.set(holder, 0, :link(link))
+    }
+    :link_to_field => _ = heap.link_to_field(link, 0)
+    :cell_size => _ = heap.cell_size(link)
+    :collect => _ = renewed(edit heap, link)
+  }
+}
+
+// Collects with one root.
+fn renewed(edit heap: Heap, root: Link) -> Link {
+  var roots = [Value.link(root)]
+  heap.collect(edit roots)
+  :link(link) = roots[0] else panic("a link stays a link")
+  link
 }
 
 test "a new cell is nil, and keeps what's stored in it" (number: Number) {
@@ -58,20 +78,24 @@ test "a size that no page can hold is refused" {
 }
 
 test "a field can't reach a neighboring cell" {
-  var heap = Heap()
-  cells = List.filled_by(3, _ => heap.allocate(4))
-  middle = heap.link_to_field(cells[1], 1)
   field = each(Int.min_value(), -2, 3, Int.max_value())
-  message = panic_of(heap, (edit own) => own.set(middle, field, :nil))
+  message = panic_of(() => {
+    var heap = Heap()
+    cells = List.filled_by(3, _ => heap.allocate(4))
+    heap.set(heap.link_to_field(cells[1], 1), field, :nil)
+  })
+
   expect message == "the field is outside its cell"
 }
 
 test "another heap's link can't be stored where it would dangle" {
-  var heap = Heap(), other = Heap()
-  cell = heap.allocate(1)
-  _ = other.allocate(1)
-  foreign = other.allocate(each(1, 2))
-  message = panic_of(heap, (edit own) => own.set(cell, 0, :link(foreign)))
+  size = each(1, 2)
+  message = panic_of(() => {
+    var heap = Heap(), other = Heap()
+    _ = other.allocate(1)
+    give(edit heap, :store, other.allocate(size))
+  })
+
   expect message == "the link is from another heap"
 }
 
@@ -87,35 +111,32 @@ test "with no roots, every page is returned, even under a cycle" {
 }
 
 test "a link that wasn't a root never reaches the cell that takes its place" {
-  var heap = Heap(), roots = List<Value>()
-  forgotten = heap.allocate(2)
-  for _ in 0..each(1, 2, 3, 256) { heap.collect(edit roots) }
-  successor = heap.allocate(2)
-  expect successor.address == forgotten.address and successor != forgotten
-
-  expect panic_of(heap, (edit own) => { _ = own.get(forgotten, 0) }) == stale
-  expect panic_of(heap, (edit own) => own.set(forgotten, 0, :nil)) == stale
-  expect panic_of(heap, (edit own) => own.set(successor, 0, :link(forgotten))) == stale
-  expect panic_of(heap, (edit own) => { _ = own.link_to_field(forgotten, 0) }) == stale
-  expect panic_of(heap, (edit own) => { _ = own.cell_size(forgotten) }) == stale
-  as_root = panic_of(heap, (edit own) => {
-    var stale_roots = [Value.link(forgotten)]
-    own.collect(edit stale_roots)
+  (collections, call) = (each(1, 2, 3, 256), each(Call.all))
+  message = panic_of(() => {
+    var heap = Heap(), roots = List<Value>()
+    forgotten = heap.allocate(2)
+    for _ in 0..collections { heap.collect(edit roots) }
+    successor = heap.allocate(2)
+    expect successor.address == forgotten.address and successor != forgotten
+    give(edit heap, call, forgotten)
   })
 
-  expect as_root == stale
+  expect message == stale
 }
 
 test "each earlier link to a cell is stale, though the cell never moves" {
-  var heap = Heap()
-  var roots = [Value.link(heap.allocate(1))], earlier = List<Link>()
-  for _ in 0..5 {
-    :link(link) = roots[0] else panic("a link stays a link")
-    expect heap.get(link, 0) == :nil and not earlier.has(link)
-    earlier.push(link)
-    heap.collect(edit roots)
-  }
+  forgotten = each(0..5)
+  message = panic_of(() => {
+    var heap = Heap()
+    var link = heap.allocate(1), earlier = List<Link>()
+    for _ in 0..5 {
+      expect heap.get(link, 0) == :nil and not earlier.has(link)
+      earlier.push(link)
+      link = renewed(edit heap, link)
+    }
 
-  forgotten = each(earlier)
-  expect panic_of(heap, (edit own) => { _ = own.get(forgotten, 0) }) == stale
+    _ = heap.get(earlier[forgotten], 0)
+  })
+
+  expect message == stale
 }

@@ -41,9 +41,12 @@ pub fn World.set(edit self, id: Int, field: Int, content: Content) {
   @heap.set(@links[id], field, @value_of(content))
 }
 
+// What a World had before a collection.
+data Snapshot { cells: Map<Int, List<Content>>, links: Map<Int, Link>, page_count: Size }
+
 // Collects both heaps, and expects the real one to have kept every rule.
 pub fn World.collect(edit self, roots: [Content]) -> ignorable Report {
-  before = copy self
+  before = Snapshot { cells: @cells, links: @links, page_count: @heap.page_count() }
   var values = roots.map(root => @value_of(root))
   report = @heap.collect(edit values)
   @find_survivors(roots, values)
@@ -51,7 +54,7 @@ pub fn World.collect(edit self, roots: [Content]) -> ignorable Report {
   expect values == roots.map(root => @value_of(root))
   @expect_same_contents()
   expect report.survivors == @cells.size and report.freed == before.cells.size - @cells.size
-  expect report.pages_returned == before.heap.page_count() - @heap.page_count()
+  expect report.pages_returned == before.page_count - @heap.page_count()
 
   var displaced = 0, pages = 0
   for size in Set.of(before.cells.map((_, words) => words.size)) {
@@ -65,7 +68,7 @@ pub fn World.collect(edit self, roots: [Content]) -> ignorable Report {
 }
 
 // Returns how many survivors of this size are in a new place.
-fn World.expect_best_packing(self, before: World, size: Size) -> Int {
+fn World.expect_best_packing(self, before: Snapshot, size: Size) -> Int {
   survivors = @ids().filter(id => @size_of(id) == size)
   var on_page = Map<Int, Int>()
   for id in survivors { on_page.increment(before.links[id].place().page) }
