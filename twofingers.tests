@@ -3,6 +3,7 @@ import sim
 import tasks
 
 const stale = "stale link: it wasn't a root of the last collection"
+const foreign = "the link is from another heap"
 
 // Returns the message that a misuse panics with. It runs in a task, so it makes its own heaps.
 fn panic_of(misuse: concurrent fn() fails AllocationError) -> Text? {
@@ -96,7 +97,7 @@ test "another heap's link can't be stored where it would dangle" {
     give(edit heap, :store, other.allocate(size))
   })
 
-  expect message == "the link is from another heap"
+  expect message == foreign
 }
 
 test "with no roots, every page is returned, even under a cycle" {
@@ -139,4 +140,31 @@ test "each earlier link to a cell is stale, though the cell never moves" {
   })
 
   expect message == stale
+}
+
+test "every call refuses another heap's link, whichever of the two has collected" {
+  (call, has_a_collected, has_b_collected) = (each(Call.all), each(false, true), each(false, true))
+  message = panic_of(() => {
+    var a = Heap(), b = Heap()
+    var of_a = a.allocate(2), of_b = b.allocate(2)
+    if has_a_collected { of_a = renewed(edit a, of_a) }
+    if has_b_collected { of_b = renewed(edit b, of_b) }
+    expect of_a.place() == of_b.place() and of_a != of_b
+    give(edit b, call, of_a)
+  })
+
+  expect message == foreign
+}
+
+test "a stale link is foreign to the heap that replaces its own" {
+  message = panic_of(() => {
+    var heap = Heap(), roots = List<Value>()
+    forgotten = heap.allocate(2)
+    heap.collect(edit roots)
+    heap = Heap()
+    _ = heap.allocate(2)
+    heap.set(forgotten, 0, :number(99))
+  })
+
+  expect message == foreign
 }
