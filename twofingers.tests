@@ -168,3 +168,64 @@ test "a stale link is foreign to the heap that replaces its own" {
 
   expect message == foreign
 }
+
+type Slot = Int where 0 <= it < 2
+type Step = allocate(Slot) | collect(Slot) | restart(Slot) | swap
+type Steps = List<Step> where it.size <= 8
+
+// A link, with the number of the heap that gave it out.
+data Issued { link: Link, owner: Int, is_current: Bool = true }
+
+// Two heaps, their numbers, and every link that they or the heaps before them gave out.
+data History { heaps: List<Heap>, owners: List<Int>, links: List<Issued> }
+
+fn replay(steps: [Step]) -> History {
+  var heaps = List.filled_by(2, _ => Heap(4)), owners: List<Int> = [0, 1]
+  var links = List.filled_by(2, owner => Issued { link: heaps[owner].allocate(2), owner })
+  for at, step in steps {
+    match step {
+      :allocate(slot) => links.push(Issued { link: heaps[slot].allocate(2), owner: owners[slot] })
+      :collect(slot) => {
+        owner = owners[slot]
+        newest = links.last_where(issued => issued.owner == owner) else panic("each has a link")
+        link = renewed(edit heaps[slot], newest.link)
+        for edit issued in links {
+          if issued.owner == owner { issued.is_current = false }
+        }
+
+        links.push(Issued { link, owner })
+      }
+      :restart(slot) => {
+        heaps[slot] = Heap(4)
+        owners[slot] = 2 + at
+        links.push(Issued { link: heaps[slot].allocate(2), owner: owners[slot] })
+      }
+      :swap => {
+        heaps.swap(0, 1)
+        owners.swap(0, 1)
+      }
+    }
+  }
+
+  History { heaps, owners, links }
+}
+
+test "a heap takes just its own current links, and says why not" (steps: Steps, call: Call) {
+  history = replay(steps)
+  for at, issued in history.links {
+    message = panic_of(() => {
+      var again = replay(steps)
+      give(edit again.heaps[0], call, again.links[at].link)
+    })
+
+    if issued.owner != history.owners[0] {
+      expect message == foreign
+    } else if issued.is_current {
+      expect message is none
+    } else {
+      expect message == stale
+    }
+
+    expect history.links.count(other => other.link == issued.link) == 1
+  }
+}
