@@ -1,7 +1,6 @@
 # Notes
 
 ## Open questions about the spec
-- **Should a heap always refuse another heap's link?** It doesn't, so such a link can silently read or change the wrong cell. That includes a stale link, once its heap is replaced by a new one or an earlier copy. A random id for each heap would catch all but copies, and every importer would have to grant `Random`. Making `Heap` a `unique type` would rule out copies, and snapshots with them.
 - **How does the collector tell a link from other data?** The spec doesn't say. Here each word is tagged as nil, a number or a link, so a number has 63 bits, and there are no cells of raw bytes.
 - **How large is a page, and can a cell be larger?** The caller chooses the page size, up to 65,536 words, which is what a link can address. A cell has to fit on one page.
 - **Who gets a returned page?** Its memory is freed, so it goes to the program's allocator, which decides when the operating system gets it. It gets much more from pages of 16 KiB or larger than from the default of 4 KiB, but a larger default would cost a small heap that much for each cell size.
@@ -15,11 +14,11 @@
 5. A link into a cell's middle keeps its exact offset.
 6. A collection needs almost no working memory, however large or deep my data is.
 7. A link that I forgot to pass as a root never reads or changes some other cell of the heap that I collected.
+8. A link from one heap never reads, changes or gets stored in another heap's cell. (The owner allows a chance of one in 2^60 at most.)
 
 ## Other rules
 - Among pages that are equally full, it's unspecified which are kept, but the same calls always give the same result.
-- Links are equal if they point to the same word and come from between the same two collections. So a stale link doesn't equal its renewal.
+- Links are equal if they come from the same heap, between the same two collections, and point to the same word. So a stale link doesn't equal its renewal.
 - A root may be nil or a number, or repeat another root.
-- A stale root panics before the collection has changed anything.
-- A link from another heap panics if it points to no cell of this one, or if the two had made different numbers of collections. Otherwise it's taken for a link to that cell.
+- A stale or foreign root panics before the collection has changed anything.
 - A size's holes are all filled before it gets a new page, and a new page may reuse a returned page's number.

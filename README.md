@@ -9,7 +9,7 @@ Each page holds cells of one size. A collection marks the reachable cells, ranks
 - A collection allocates nothing. It marks from a stack of 2 KiB, and by pointer reversal when that's full.
 
 ## Using it
-Add it with `stet add DIR local/twofingers`, where DIR is this folder.
+Add it with `stet add DIR local/twofingers`, where DIR is this folder, and put `may use Random` below its entry in your package.stet. Only making a heap uses that, and chance never affects a place, a count or a report.
 
 ```stet
 import local/twofingers { Heap, Value }
@@ -44,6 +44,12 @@ Each word of a cell holds a `Value`, which is `:nil`, a `:number` of 63 bits, or
 
 **After a collection, take your links from `roots` again.** Any other link that you kept is stale, and the heap panics if it's given one, whether or not its cell moved. So a forgotten root shows up the first time that it's used.
 
+**A link belongs to its heap.** Any other heap panics with "the link is from another heap" before it changes anything, whether it's given the link to follow, to store or as a root. Links from different heaps aren't equal.
+
+Each heap counts its collections from a random start, and its links carry the count. That sets two limits.
+- A call lets a foreign link slip through with a chance of one in 2^62 at most, however many collections either heap has had. (After n collections, a heap refuses one with the stale link's message with a chance of n in 2^62.) If your tests fake or generate `Random`, see that each heap draws a different number, as with one `FakeRandom`.
+- A heap allows at least 2^62 collections, and panics when its count runs out.
+
 demo/main.stet draws the pages before and after a collection. Build it with `stet build demo/main.stet -o tmp/demo`, and run `tmp/demo`.
 
 ## Speed and memory
@@ -67,13 +73,14 @@ A returned page is freed at once. But when small pages are kept here and there, 
 
 ## What's proved, and what's tested
 These are proved of the public calls, for every heap. The claims are in twofingers.stet.
-- **A call with good arguments finishes.** It doesn't run forever, and doesn't panic unless the program runs out of memory or stack, or the heap has had 2^63 - 1 collections. Marking, moving and repairing don't recurse, so deep data takes no more stack.
+- **A call with good arguments finishes.** It doesn't run forever, and doesn't panic unless the program runs out of memory or stack, or the heap has had 2^62 collections or more. Making a heap also needs `Random` to answer. Marking, moving and repairing don't recurse, so deep data takes no more stack.
 - **Just the reachable cells survive.** Each cell that a chain of links leads to from a root has a cell of its own afterward, with the same size, numbers and nils. No other cell is kept.
 - **Links keep their targets and their exact offsets,** both in the roots and in cells. No link in a cell ever dangles.
 - **Fewest pages.** One page fewer couldn't hold a size's survivors. The other pages are returned, and keep none of their words.
 - **Fewest moves.** A cell moves only if its page is returned, and no other choice of as few pages would move fewer cells.
 - **No cell moves twice.** The function that copies a cell is called just as many times as there are survivors on the returned pages. That's the report's `moved`.
 - **A stale link is never accepted** by the heap whose collection made it stale, however many more go by. Each call tests its links at run time, and panics on a stale one or on a field outside the cell. What's proved is that none gets past that test, that `set` and `collect` make it before they write or mark, and that each link which the heap gives out passes it until the next collection.
+- **A link is accepted only if it carries the heap's own count,** which starts at a number that `Random` drew from 2^62, and goes up by one in each collection. A link that carries one of its earlier counts is refused as stale, and any other as foreign.
 - **`allocate` gives a cell of nils that wasn't in use,** and changes no other. It adds a page only if that size has no hole, and fails only for the two reasons above.
 - **`get` reads what `set` wrote,** and `set` changes no other word. A number is never taken for a link.
 - **The counts are true:** all four in the report, and those of `fullness`. So is a link's `place`.
@@ -81,9 +88,10 @@ These are proved of the public calls, for every heap. The claims are in twofinge
 The compiler checks that `collect` never allocates, in this package's native builds.
 
 These are only tested:
+- That two heaps refuse each other's links, which rests on their drawing different numbers. twofingers.tests tries each link from drawn histories of several heaps.
 - That a collection fits on the program's stack. Nothing checks how many bytes of it are used.
 - That a returned page's memory is freed. test/memory.stet measures it.
 
-Nothing ties a link to its heap, so another heap's link is accepted if it would be a good link of this one, and then reads or changes this one's cell. A copy of a heap is another heap. So if you go back to an earlier copy, drop the links that you got since, even the stale ones.
+A copy of a heap has the same count. So if you go back to an earlier copy, drop the links that you got since, even the stale ones.
 
 tests/ compares allocations and collections with a plain model, on random graphs and on all cases of a few small heaps. The model shares nothing with the code or the claims, and finds the best packing by search and not by ranking. collector/compact.tests finds the moves by comparing memory before and after. test/large.stet tries very deep heaps, and the largest page and cell. No test reaches `out_of_pages`, which takes 2^30 pages.

@@ -2,6 +2,7 @@
 
 pub module
 
+import cost
 import ./collector/compact
 import ./collector/mark { Marker }
 import ./collector/packing
@@ -23,8 +24,7 @@ pub type Value = nil | number(Number) | link(Link)
 
 // Points to any one word of a cell. A link is good until the next collection, which renews those in
 // the roots and in the heap. Using any other after that panics, even if its cell didn't move.
-// Nothing ties a link to one heap, so use it only with the heap that it came from, and not with an
-// earlier copy of that heap.
+// So does giving it to another heap.
 pub type Link { address: Address, epoch: Int }
 
 Link is Equal
@@ -58,6 +58,10 @@ AllocationError is Shown {
 // What one collection did. The first three count cells.
 pub data Report { survivors: Int = 0, freed: Int = 0, moved: Int = 0, pages_returned: Int = 0 }
 
+// Each heap starts at a random one of this many epochs, so one comparison tells a good link from
+// both a stale and a foreign one. The rest of an Int leaves room for 2^62 collections.
+const first_epochs = 1 << 62
+
 pub type Heap {
   pub readonly page_words: WordCount,
   pages: PageTable,
@@ -65,8 +69,9 @@ pub type Heap {
   // The class for a size is at size - 1, up to the largest size so far.
   classes: List<SizeClass> = [],
 
-  // How many collections there have been.
-  epoch: Int = 0,
+  // Each collection adds one to the epoch, and a link carries the epoch in which it was given out.
+  first_epoch: Int,
+  epoch: Int,
 
   // The pages as they were when the last collection had marked them, and then when it had made its
   // moves. These are only for its claims to refer to, and aren't stored.
@@ -76,7 +81,10 @@ pub type Heap {
   claim size_class.list_all_pages(@classes, @pages) and @pages.has_page_size(@page_words)
   claim every class in @classes { class.skips_no_hole(@pages) }
   claim @pages.has_no_dangling_link()
-  claim every method { @page_words == old @page_words }
+  claim 0 <= @first_epoch < 1 << 62 and @first_epoch <= @epoch
+  claim every method {
+    @page_words == old @page_words and @first_epoch == old @first_epoch
+  }
 
   // A stale link is never taken as good again.
   claim every method { @epoch >= old @epoch }
@@ -89,6 +97,9 @@ spec fn Heap.is_good(self, link: Link) -> Bool {
   link.epoch == @epoch and @pages.has_word(link.address)
 }
 
+// A link is stale if it's from one of this heap's earlier epochs.
+spec fn Heap.is_stale(self, link: Link) -> Bool { @first_epoch <= link.epoch < @epoch }
+
 spec fn Heap.has_field(self, link: Link, field: Int) -> Bool {
   @is_good(link) and 0 <= link.offset() + field < @pages.cell_size(link.address.page())
 }
@@ -98,12 +109,15 @@ spec fn Heap.accepts(self, value: Value) -> Bool {
 }
 
 // Makes an empty heap. By default a page is 4 KiB.
-pub fn Heap.new(page_words: WordCount = 512) -> Heap {
+pub fn Heap.new(page_words: WordCount = 512) -> Heap uses Random {
   claim terminates
+  claim cost.wait_time() <= 0s
   claim never panics
   claim result.page_words == page_words and result.pages.page_count == 0
+  claim result.epoch == result.first_epoch and Random.below(1 << 62) returned result.epoch
 
-  Heap { page_words, pages: PageTable() }
+  epoch = Random.below(first_epochs)
+  Heap { page_words, pages: PageTable(), first_epoch: epoch, epoch }
 }
 
 // Returns a link to the start of a new cell of `size` words, each of them nil. It never collects.
@@ -213,7 +227,11 @@ pub fn Heap.collect(edit self, edit roots: [Value]) -> ignorable Report {
   }
 
   // Every earlier link goes stale, and each root is replaced by a good one.
-  claim @epoch > old @epoch
+  claim @epoch == old @epoch + 1
+  claim every link: Link {
+    if (old self).is_good(link) or (old self).is_stale(link) { @is_stale(link) }
+  }
+
   claim every at, root in old roots { is_renewal(root, roots[at], @packed) and @accepts(roots[at]) }
 
   // The survivors are just the cells that the roots lead to.
@@ -292,7 +310,7 @@ pub fn Heap.collect(edit self, edit roots: [Value]) -> ignorable Report {
   Report { survivors, freed: cells_before - survivors, moved, pages_returned }
 }
 
-// The 2^63rd collection panics here, since starting over would revive stale links.
+// This panics when the epochs run out, since starting over would revive stale links.
 fn next_epoch(epoch: Int) -> Int { epoch + 1 }
 
 spec fn graph_of(pages: PageTable, roots: [Value]) -> Graph {
@@ -420,7 +438,14 @@ fn refuse(misuse: Misuse) -> never {
 
 // Every link from a caller comes through here, so none that dangles gets into a cell.
 fn Heap.address_of(self, link: Link) -> Address {
-  if link.epoch != @epoch { refuse(:stale_link) }
+  claim before refuse(misuse) {
+    misuse == if @is_stale(link) { :stale_link } else { :foreign_link }
+  }
+
+  if link.epoch != @epoch {
+    refuse(if @first_epoch <= link.epoch < @epoch { :stale_link } else { :foreign_link })
+  }
+
   if not @pages.has(link.address) { refuse(:foreign_link) }
   link.address
 }

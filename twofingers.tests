@@ -1,3 +1,4 @@
+import clock { FakeRandom }
 import runtime
 import sim
 import tasks
@@ -89,8 +90,9 @@ test "a field can't reach a neighboring cell" {
   expect message == "the field is outside its cell"
 }
 
-test "another heap's link can't be stored where it would dangle" {
+test "another heap's link can't be stored where it would dangle, even if the two drew alike" {
   size = each(1, 2)
+  for _ in 0..2 { Random.below.answer_next(5) }
   message = panic_of(() => {
     var heap = Heap(), other = Heap()
     _ = other.allocate(1)
@@ -210,7 +212,9 @@ fn replay(steps: [Step]) -> History {
   History { heaps, owners, links }
 }
 
-test "a heap takes just its own current links, and says why not" (steps: Steps, call: Call) {
+// Without the fake, the draws would be generated too, and two heaps would often get the same one.
+test "a heap takes just its own current links, and says why not" (steps: Steps, call: Call)
+    with Random = FakeRandom.new() {
   history = replay(steps)
   for at, issued in history.links {
     message = panic_of(() => {
@@ -228,4 +232,13 @@ test "a heap takes just its own current links, and says why not" (steps: Steps, 
 
     expect history.links.count(other => other.link == issued.link) == 1
   }
+}
+
+test "the least and the greatest draw give the same places and reports" {
+  Random.below.answer_next(each(0, (1 << 62) - 1))
+  var heap = Heap(4)
+  cells = List.filled_by(6, _ => heap.allocate(2))
+  var roots = [Value.link(cells[3]), Value.link(cells[5])]
+  expect heap.collect(edit roots) == Report { survivors: 2, freed: 4, moved: 1, pages_returned: 2 }
+  expect roots[1] is :link(moved) and moved.place() == Place { page: 1, cell: 0 }
 }
