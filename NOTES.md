@@ -13,7 +13,7 @@
 4. No cell moves twice in one collection.
 5. A link into a cell's middle keeps its exact offset.
 6. A collection needs almost no working memory, however large or deep my data is.
-7. A link that I forgot to pass as a root never reads or changes some other cell of the heap that I collected.
+7. A link that I forgot to pass as a root never reads or changes some other cell.
 8. A link from one heap never reads, changes or gets stored in another heap's cell. (The owner allows a chance of one in 2^60 at most.)
 
 ## Other rules

@@ -44,7 +44,7 @@ Each word of a cell holds a `Value`, which is `:nil`, a `:number` of 63 bits, or
 
 **After a collection, take your links from `roots` again.** Any other link that you kept is stale, and the heap panics if it's given one, whether or not its cell moved. So a forgotten root shows up the first time that it's used.
 
-**A link belongs to its heap.** Any other heap panics with "the link is from another heap" before it changes anything, whether it's given the link to follow, to store or as a root. Links from different heaps aren't equal.
+**A link belongs to its heap.** Any other heap panics with "the link is from another heap" before it changes anything, whether it's given the link to follow, to store or as a root. Links from different heaps aren't equal. A heap can't be copied. It can be moved, swapped and kept in a record or a list, and its links stay good.
 
 Each heap counts its collections from a random start, and its links carry the count. That sets two limits.
 - A call lets a foreign link slip through with a chance of one in 2^62 at most, however many collections either heap has had. (After n collections, a heap refuses one with the stale link's message with a chance of n in 2^62.) If your tests fake or generate `Random`, see that each heap draws a different number, as with one `FakeRandom`.
@@ -85,13 +85,11 @@ These are proved of the public calls, for every heap. The claims are in twofinge
 - **`get` reads what `set` wrote,** and `set` changes no other word. A number is never taken for a link.
 - **The counts are true:** all four in the report, and those of `fullness`. So is a link's `place`.
 
-The compiler checks that `collect` never allocates, in this package's native builds.
+The compiler checks that `collect` never allocates, in this package's native builds. It also refuses any copy of a heap, which test/no_copies.sh tries.
 
 These are only tested:
 - That two heaps refuse each other's links, which rests on their drawing different numbers. twofingers.tests tries each link from drawn histories of several heaps.
 - That a collection fits on the program's stack. Nothing checks how many bytes of it are used.
 - That a returned page's memory is freed. test/memory.stet measures it.
-
-A copy of a heap has the same count. So if you go back to an earlier copy, drop the links that you got since, even the stale ones.
 
 tests/ compares allocations and collections with a plain model, on random graphs and on all cases of a few small heaps. The model shares nothing with the code or the claims, and finds the best packing by search and not by ranking. collector/compact.tests finds the moves by comparing memory before and after. test/large.stet tries very deep heaps, and the largest page and cell. No test reaches `out_of_pages`, which takes 2^30 pages.

@@ -62,7 +62,8 @@ pub data Report { survivors: Int = 0, freed: Int = 0, moved: Int = 0, pages_retu
 // both a stale and a foreign one. The rest of an Int leaves room for 2^62 collections.
 const first_epochs = 1 << 62
 
-pub type Heap {
+// A heap can be moved but not copied, since a copy would accept the original's links.
+pub unique type Heap {
   pub readonly page_words: WordCount,
   pages: PageTable,
 

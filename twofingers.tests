@@ -171,6 +171,16 @@ test "a stale link is foreign to the heap that replaces its own" {
   expect message == foreign
 }
 
+data Machine { heap: Heap }
+
+test "a heap's links stay good when it's moved into a record" {
+  var heap = Heap()
+  cell = heap.allocate(1)
+  heap.set(cell, 0, :number(7))
+  machine = Machine { heap }
+  expect machine.heap.get(cell, 0) == :number(7)
+}
+
 type Slot = Int where 0 <= it < 2
 type Step = allocate(Slot) | collect(Slot) | restart(Slot) | swap
 type Steps = List<Step> where it.size <= 8
