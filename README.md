@@ -23,7 +23,7 @@ fn main() {
   }
 
   report = heap.collect(edit roots)
-  Console.print("{report.pages_returned} returned, {heap.page_count()} left")  // 781 returned, 1 left
+  Console.print("{report.pages_returned} returned, {heap.page_count()} left")  // 195 returned, 1 left
   if roots[7] is :link(middle) and heap.get(middle, 0) is :number(number) {
     Console.print("{number} at offset {middle.offset()}")  // 7000 at offset 2
   }
@@ -34,7 +34,7 @@ Each word of a cell holds a `Value`, which is `:nil`, a `:number` of 63 bits, or
 
 | Call | What it does |
 |-|-|
-| `Heap(page_words: 512)` | Makes an empty heap. A page can have up to 65,536 words of eight bytes. |
+| `Heap(page_words: 2048)` | Makes an empty heap. A page has 2,048 words of eight bytes by default, and can have up to 65,536. |
 | `allocate(size)` | Returns a link to a new cell of nils. It fails unless the size is from 1 to `page_words`, or if it would need more than 2^30 pages. |
 | `get(link, field)`, `set(link, field, value)` | Read and write a word. `field` counts from where the link points, and may be negative. A field outside the cell panics. |
 | `link_to_field(link, field)` | Returns a link to that word. |
@@ -53,14 +53,16 @@ Each heap counts its collections from a random start, and its links carry the co
 demo/main.stet draws the pages before and after a collection. Build it with `stet build demo/main.stet -o tmp/demo`, and run `tmp/demo`.
 
 ## Speed and memory
-bench/main.stet times one collection of 4 KiB pages, on which one cell in eight survives. Build it in the same way, and give it a number of pages. These are from one machine.
+bench/main.stet times one collection of 16 KiB pages, on which one cell in eight survives. Build it in the same way, and give it a number of pages. These are from one machine.
 
 | Pages | Survivors | A ring | A tree | A tangle |
 |-|-|-|-|-|
-| 500 to 63 | 8,000 | 0.19 ms | 0.15 ms | 0.23 ms |
-| 100,000 to 12,500 | 1,600,000 | 330 ms | 180 ms | 520 ms |
+| 125 to 16 | 8,000 | 0.23 ms | 0.31 ms | 0.43 ms |
+| 25,000 to 3,125 | 1,600,000 | 260 ms | 210 ms | 710 ms |
 
 A cell has no header, and costs one bit besides its words. A page also has an entry of about 100 bytes in a table, and a place in its size's list. Neither the table nor a list ever shrinks, so each keeps room for the most pages that it has had.
+
+Each size that has a cell takes at least one whole page, which is 16 KiB by default. So a small heap with one cell in each of 20 sizes takes 320 KiB, against 80 KiB with `page_words: 512`.
 
 A collection visits every size up to the largest that was ever allocated. That adds about 0.6 ms once there has been a cell of 65,536 words.
 
@@ -69,6 +71,7 @@ A returned page is freed at once. But when small pages are kept here and there, 
 | Page size | Growth if 340 MB of 1 KB blocks are allocated right away | The process after 12 idle seconds |
 |-|-|-|
 | 4 KiB | 130 MB | 150 MB |
+| 16 KiB, the default | 41 MB | 70 MB |
 | 64 KiB | 13 MB | 60 MB |
 
 ## What's proved, and what's tested
@@ -90,6 +93,6 @@ The compiler checks that `collect` never allocates, in this package's native bui
 These are only tested:
 - That two heaps refuse each other's links, which rests on their drawing different numbers. twofingers.tests tries each link from drawn histories of several heaps.
 - That a collection fits on the program's stack. Nothing checks how many bytes of it are used.
-- That a returned page's memory is freed. test/memory.stet measures it.
+- That a returned page's memory is freed, and that with the default pages the operating system gets most of it. test/memory.stet and test/resident.stet measure those.
 
 tests/ compares allocations and collections with a plain model, on random graphs and on all cases of a few small heaps. The model shares nothing with the code or the claims, and finds the best packing by search and not by ranking. collector/compact.tests finds the moves by comparing memory before and after. test/large.stet tries very deep heaps, and the largest page and cell. No test reaches `out_of_pages`, which takes 2^30 pages.

@@ -109,8 +109,9 @@ spec fn Heap.accepts(self, value: Value) -> Bool {
   if value is :link(link) { @is_good(link) } else { true }
 }
 
-// Makes an empty heap. By default a page is 4 KiB.
-pub fn Heap.new(page_words: WordCount = 512) -> Heap uses Random {
+// Makes an empty heap. By default a page is 16 KiB, since the allocator keeps much of the memory of
+// smaller ones after they're returned.
+pub fn Heap.new(page_words: WordCount = 2048) -> Heap uses Random {
   claim terminates
   claim cost.wait_time() <= 0s
   claim never panics

@@ -73,10 +73,31 @@ test "a page holds one size, and is filled before another is added" {
 }
 
 test "a size that no page can hold is refused" {
-  var heap = Heap()
+  var heap = Heap(page_words: 512)
   size = each(Int.min_value(), 0, 513, Int.max_value())
   expect heap.allocate(size) fails :bad_size(size)
   expect heap.page_count() == 0
+}
+
+test "a default page has 2,048 words" {
+  var heap = Heap()
+  expect heap.page_words == 2048
+  expect heap.allocate(2048) succeeds
+  expect heap.allocate(2049) fails :bad_size(2049)
+}
+
+test "the README's example leaves one page, of the default size or a named one" {
+  is_default = each(true, false)
+  var heap = if is_default { Heap() } else { Heap(page_words: 512) }, roots = List<Value>()
+  for number in 0..100_000 {
+    cell = heap.allocate(4)
+    if number % 1000 == 0 { roots.push(:link(cell)) }
+  }
+
+  pages_returned = if is_default { 195 } else { 781 }
+  report = heap.collect(edit roots)
+  expect report == Report { survivors: 100, freed: 99_900, moved: 99, pages_returned }
+  expect heap.page_count() == 1
 }
 
 test "a field can't reach a neighboring cell" {

@@ -1,11 +1,11 @@
 // Times one collection of a heap that a busy spell has left mostly empty, and checks what's left.
-// Its argument is the number of 4 KiB pages, which is 500 by default.
+// Its argument is the number of 16 KiB pages, which is 125 by default.
 
 import random
 import twofingers { Heap, Link, Value }
 
 const cell_size = 4
-const cells_per_page = 128
+const cells_per_page = 512
 const cells_per_survivor = 8
 const rounds = 5
 
@@ -56,7 +56,7 @@ fn measure(shape: Shape, pages: Int) {
   count = pages * cells_per_page / cells_per_survivor
   var best = 24h
   for round in 1..=rounds {
-    var heap = Heap()
+    var heap = Heap(page_words: cells_per_page * cell_size)
     var roots = [Value.link(busy_spell(edit heap, shape, count))]
     start = Clock.monotonic()
     report = heap.collect(edit roots)
@@ -70,7 +70,7 @@ fn measure(shape: Shape, pages: Int) {
 }
 
 fn main() -> u8 {
-  pages = if Env.args() is [argument, ..] { argument.to_int() } else { some(500) }
+  pages = if Env.args() is [argument, ..] { argument.to_int() } else { some(125) }
   if pages is some(count) and count > 0 {
     for shape in Shape.all { measure(shape, count) }
     return 0

@@ -19,7 +19,7 @@ fn link_of(value: Value) -> Link {
 // had only a stack would need one as deep as the spine.
 fn deep_spine() {
   length = 50_000
-  var heap = Heap(), roots = [Value.nil]
+  var heap = Heap(page_words: 512), roots = [Value.nil]
   for number in 0..length {
     (cell, _) = (heap.allocate(32), heap.allocate(32))
     for field in 0..32 {
