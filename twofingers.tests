@@ -134,6 +134,27 @@ test "with no roots, every page is returned, even under a cycle" {
   expect heap.page_count() == 0
 }
 
+// Counts steps and not time, so that the answer is exact.
+fn steps_to_collect(edit heap: Heap, edit roots: [Value]) -> Int {
+  before = runtime.read(:test_steps) else panic("a test counts its steps")
+  heap.collect(edit roots)
+  (runtime.read(:test_steps) else panic("a test counts its steps")) - before
+}
+
+test "once the largest cell is freed, collections are as quick as before it" {
+  var heap = Heap(page_words: 65_536)
+  var roots = List.filled_by(10, _ => Value.link(heap.allocate(2)))
+  steps_before = steps_to_collect(edit heap, edit roots)
+
+  _ = heap.allocate(65_536)
+  expect heap.collect(edit roots) == Report { survivors: 10, freed: 1, pages_returned: 1 }
+  expect steps_before > 0 and steps_to_collect(edit heap, edit roots) == steps_before
+  expect heap.fullness(65_536).is_empty()
+
+  _ = heap.allocate(65_536)
+  expect heap.fullness(65_536) == [1]
+}
+
 test "a link that wasn't a root never reaches the cell that takes its place" {
   (collections, call) = (each(1, 2, 3, 256), each(Call.all))
   message = panic_of(() => {

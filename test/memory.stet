@@ -1,5 +1,5 @@
-// Measures the process, to see that returned pages are really freed. A claim can say that a page
-// has no words left, but not that it has given up the room for them.
+// Measures the process, to see that returned pages and emptied lists are really freed. A claim can
+// say that a list has no items left, but not that it has given up the room for them.
 
 import runtime
 import tasks
@@ -37,7 +37,23 @@ fn busy_spell(page_words: WordCount) {
   check_memory(heap, start, cell_bytes / 8)
 }
 
+// Each size in turn takes 2,000 pages. Only one cell of each of the `kept` sizes survives.
+fn spell_in_each_size(kept: [WordCount]) {
+  start = bytes_in_use()
+  var heap = Heap(page_words: 512)
+  var roots = kept.map(size => Value.link(heap.allocate(size)))
+  for size in 1..=512 {
+    while heap.page_count() < 2000 { _ = heap.allocate(size) }
+    heap.collect(edit roots)
+  }
+
+  if heap.page_count() != kept.size { panic("just the kept sizes have a page") }
+  check_memory(heap, start, 999_999)
+}
+
 fn main() {
   busy_spell(512)
   busy_spell(8192)
+  spell_in_each_size([])
+  spell_in_each_size([512])
 }
