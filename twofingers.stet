@@ -262,6 +262,9 @@ pub fn Heap.collect(edit self, edit roots: [Value]) -> ignorable Report {
     if @pages.cell_size(cell.page) > 0 { destination(@packed, cell) == cell }
   }
 
+  // Later collections have no size to visit above the largest that has a cell.
+  claim if @classes.last() is some(largest) { not largest.ids.is_empty() }
+
   // Each size still has all its survivors, and one page fewer couldn't hold them.
   claim @classes.size == old @classes.size
   claim every at, class in @classes {

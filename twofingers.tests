@@ -155,6 +155,22 @@ test "once the largest cell is freed, collections are as quick as before it" {
   expect heap.fullness(65_536) == [1]
 }
 
+type SmallSize = Int where 1 <= it <= 12
+
+test "dead cells of any sizes add no work to later collections" (
+  spells: List<List<SmallSize>>,
+  kept: Set<SmallSize>,
+) {
+  var heap = Heap(12)
+  var roots = kept.map(size => Value.link(heap.allocate(size)))
+  steps_before = steps_to_collect(edit heap, edit roots)
+  for sizes in spells {
+    for size in sizes { _ = heap.allocate(size) }
+    heap.collect(edit roots)
+    expect steps_to_collect(edit heap, edit roots) == steps_before
+  }
+}
+
 test "a link that wasn't a root never reaches the cell that takes its place" {
   (collections, call) = (each(1, 2, 3, 256), each(Call.all))
   message = panic_of(() => {
