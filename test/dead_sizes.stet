@@ -1,0 +1,63 @@
+// Counts the bytes in use, to see that a size with no cells keeps no room for listing its pages. A
+// claim can say that a list is empty, but not that it has given up its room.
+
+import random
+import runtime
+import tasks
+import twofingers { Heap, Value, WordCount }
+
+const busy_pages = 2000
+const list_bytes = 8 * busy_pages
+
+// A task with a limit has its blocks counted. The process's figure includes the allocator's spares.
+const task_limit = 1 << 30
+
+data TooMuchMemory { bytes: Int, limit: Int }
+
+fn bytes_in_use() -> Int {
+  task_limit - (runtime.read(:memory_left) else panic("the task has a limit"))
+}
+
+fn check_memory(start: Int, limit: Int) {
+  bytes = bytes_in_use() - start
+  if bytes >= limit { fail TooMuchMemory { bytes, limit } }
+}
+
+fn busy_spell(edit heap: Heap, size: WordCount, edit roots: [Value]) {
+  while heap.page_count() < busy_pages { _ = heap.allocate(size) }
+  heap.collect(edit roots)
+}
+
+// Only one cell of each of the `kept` sizes survives.
+fn spell_in_each_size(kept: [WordCount]) {
+  start = bytes_in_use()
+  var heap = Heap(page_words: 512)
+  var roots = kept.map(size => Value.link(heap.allocate(size)))
+  for size in 1..=512 { busy_spell(edit heap, size, edit roots) }
+
+  check_memory(start, 1_000_000)
+  if heap.page_count() != kept.size { panic("just the kept sizes have a page") }
+}
+
+// Sizes come in a random order, and a cell of each outlives its spell by one collection. Apart from
+// the latest size's list and page, the heap should stay as large as the first spell left it.
+fn spells_in_drawn_sizes(seed: u32) {
+  var heap = Heap(page_words: 64), roots = List<Value>(), rng = random.new(seed)
+  busy_spell(edit heap, 64, edit roots)
+
+  start = bytes_in_use()
+  for _ in 0..40 {
+    size = 1 + rng.below(64)
+    roots = [:link(heap.allocate(size))]
+    busy_spell(edit heap, size, edit roots)
+    check_memory(start, 2 * list_bytes)
+  }
+}
+
+fn main() {
+  tasks.isolated(limits: tasks.Limits { memory: task_limit }, () => {
+    for seed in 0..5 { spells_in_drawn_sizes(u32(seed)) }
+    spell_in_each_size([])
+    spell_in_each_size([512])
+  })
+}
