@@ -4,7 +4,6 @@
 - **How does the collector tell a link from other data?** The spec doesn't say. Here each word is tagged as nil, a number or a link, so a number has 63 bits, and there are no cells of raw bytes.
 - **How large is a page, and can a cell be larger?** The caller chooses the page size, up to 65,536 words, which is what a link can address. A cell has to fit on one page.
 - **Who gets a returned page?** Its memory is freed, so it goes to the program's allocator, which decides when the operating system gets it. It gets much more from pages of 16 KiB or larger than from the default of 4 KiB, but a larger default would cost a small heap that much for each cell size.
-- **Should the heap's own tables shrink too?** They don't, since that would take an allocation, and a collection makes none. With 4 KiB pages they keep about 3% of the peak. Each size's list keeps its own peak, so a heap that was busy in hundreds of sizes in turn can keep about as much as one spell used. A separate call could trim them.
 
 ## Rules that must always hold
 1. Everything that I can reach from my roots reads the same after a collection, and nothing else is kept.
@@ -22,3 +21,4 @@
 - A root may be nil or a number, or repeat another root.
 - A stale or foreign root panics before the collection has changed anything.
 - A size's holes are all filled before it gets a new page, and a new page may reuse a returned page's number.
+- Once a collection leaves a size without cells, the heap keeps no room for listing that size's pages, and later collections spend no time on sizes above the largest that has a cell. The table of pages, and the list of a size that still has cells, may keep room for their peak.

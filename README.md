@@ -60,11 +60,9 @@ bench/main.stet times one collection of 16 KiB pages, on which one cell in eight
 | 125 to 16 | 8,000 | 0.23 ms | 0.31 ms | 0.43 ms |
 | 25,000 to 3,125 | 1,600,000 | 260 ms | 210 ms | 710 ms |
 
-A cell has no header, and costs one bit besides its words. A page also has an entry of about 100 bytes in a table, and a place in its size's list. Neither the table nor a list ever shrinks, so each keeps room for the most pages that it has had.
+A cell has no header, and costs one bit besides its words. A page also has an entry of about 100 bytes in a table, and a place in its size's list. The table keeps room for the most pages that it has had, and so does the list of a size that still has cells. A collection frees the list of each size that it leaves without any.
 
-Each size that has a cell takes at least one whole page, which is 16 KiB by default. So a small heap with one cell in each of 20 sizes takes 320 KiB, against 80 KiB with `page_words: 512`.
-
-A collection visits every size up to the largest that was ever allocated. That adds about 0.6 ms once there has been a cell of 65,536 words.
+A collection visits every size up to the largest that has a cell when it starts. That adds about 0.6 ms while there's a cell of 65,536 words, and nothing once it has been freed. The table of sizes keeps 40 bytes for each, up to the largest since a collection last left the heap empty. That's 80 KiB at most with the default pages, and 2.5 MiB with the largest.
 
 A returned page is freed at once. But when small pages are kept here and there, the gaps between them suit only blocks of about their size, until the allocator gives them to the operating system some seconds later. Larger pages help. These are from returning seven eighths of a 400 MB heap, whose peak didn't rise during the collection.
 
@@ -82,6 +80,7 @@ These are proved of the public calls, for every heap. The claims are in twofinge
 - **Fewest pages.** One page fewer couldn't hold a size's survivors. The other pages are returned, and keep none of their words.
 - **Fewest moves.** A cell moves only if its page is returned, and no other choice of as few pages would move fewer cells.
 - **No cell moves twice.** The function that copies a cell is called just as many times as there are survivors on the returned pages. That's the report's `moved`.
+- **Dead sizes are dropped.** After a collection, the heap lists no size above the largest that has a cell.
 - **A stale link is never accepted** by the heap whose collection made it stale, however many more go by. Each call tests its links at run time, and panics on a stale one or on a field outside the cell. What's proved is that none gets past that test, that `set` and `collect` make it before they write or mark, and that each link which the heap gives out passes it until the next collection.
 - **A link is accepted only if it carries the heap's own count,** which starts at a number that `Random` drew from 2^62, and goes up by one in each collection. A link that carries one of its earlier counts is refused as stale, and any other as foreign.
 - **`allocate` gives a cell of nils that wasn't in use,** and changes no other. It adds a page only if that size has no hole, and fails only for the two reasons above.
@@ -94,5 +93,6 @@ These are only tested:
 - That two heaps refuse each other's links, which rests on their drawing different numbers. twofingers.tests tries each link from drawn histories of several heaps.
 - That a collection fits on the program's stack. Nothing checks how many bytes of it are used.
 - That a returned page's memory is freed, and that with the default pages the operating system gets most of it. test/memory.stet and test/resident.stet measure those.
+- That a size with no cells keeps no room for its list, and that later collections do no work for the sizes that were dropped. test/dead_sizes.stet counts the bytes, and twofingers.tests counts the steps.
 
 tests/ compares allocations and collections with a plain model, on random graphs and on all cases of a few small heaps. The model shares nothing with the code or the claims, and finds the best packing by search and not by ranking. collector/compact.tests finds the moves by comparing memory before and after. test/large.stet tries very deep heaps, and the largest page and cell. No test reaches `out_of_pages`, which takes 2^30 pages.

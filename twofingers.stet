@@ -10,7 +10,7 @@ import ./collector/reachable { Graph }
 import ./collector/relocation { destination }
 import ./memory/page { Page }
 import ./memory/page_table { PageTable }
-import ./memory/size_class { SizeClass }
+import ./memory/size_class { SizeClass, ids_at }
 import ./memory/word { Address, Cell, PageId, Word }
 
 // A whole number from -2^62 to 2^62 - 1.
@@ -67,7 +67,7 @@ pub unique type Heap {
   pub readonly page_words: WordCount,
   pages: PageTable,
 
-  // The class for a size is at size - 1, up to the largest size so far.
+  // The class for a size is at size - 1, up to the largest size that has a cell.
   classes: List<SizeClass> = [],
 
   // Each collection adds one to the epoch, and a link carries the epoch in which it was given out.
@@ -266,15 +266,15 @@ pub fn Heap.collect(edit self, edit roots: [Value]) -> ignorable Report {
   claim if @classes.last() is some(largest) { not largest.ids.is_empty() }
 
   // Each size still has all its survivors, and one page fewer couldn't hold them.
-  claim @classes.size == old @classes.size
-  claim every at, class in @classes {
-    packing.has_fewest_pages((old @classes)[at].ids, @marked, class.ids, @pages)
+  claim @classes.size <= old @classes.size
+  claim every at, class in old @classes {
+    packing.has_fewest_pages(class.ids, @marked, ids_at(@classes, at), @pages)
   }
 
   // No other choice of pages needs fewer moves. Each survivor of a returned page has to be copied,
   // and there are only that many copies, so no cell moves twice.
-  claim every at, class in @classes {
-    packing.has_fewest_moves((old @classes)[at].ids, @marked, class.ids)
+  claim every at, class in old @classes {
+    packing.has_fewest_moves(class.ids, @marked, ids_at(@classes, at))
   }
 
   claim PageTable.copy_to_hole.calls.size == packing.displaced(old @classes, @marked, @classes)
@@ -425,7 +425,7 @@ spec fn Heap.ids_of(self, cell_size: WordCount) -> [PageId] {
   claim result.all_distinct(id => id)
   claim every id: PageId { result.has(id) == (@pages.cell_size(id) == cell_size) }
 
-  if @classes.get(cell_size - 1) is some(class) { class.ids } else { [] }
+  ids_at(@classes, cell_size - 1)
 }
 
 fn Heap.link_to(self, address: Address) -> Link { Link { address, epoch: @epoch } }

@@ -79,8 +79,9 @@ fn compact(edit pages: PageTable, edit class: SizeClass) -> Int {
   claim if result == 0 { pages.has_same_fullness(old pages) }
 
   proof relocation.staying_is_relocation(pages)
+  if class.ids.is_empty() { return 0 }
   class.rank(pages)
-  fullest = class.ids.first() else return 0
+  fullest = class.ids[0]
   proof sum_bounds(class.ids, id => pages.fullness(id), 0, pages.capacity(fullest))
   kept = pages_needed(class.cell_count(pages), pages.page(fullest).capacity)
   moved = evacuate(edit pages, class, kept)

@@ -2,7 +2,7 @@
 
 import ../memory/page_table { PageTable }
 import ../memory/ranking { is_ranked }
-import ../memory/size_class { SizeClass }
+import ../memory/size_class { SizeClass, ids_at }
 import ../memory/word { PageId }
 
 // Says that the `kept` pages hold as many cells as survived on the pages `ids`, and that one page
@@ -42,9 +42,7 @@ pub spec fn has_fewest_moves(ids: [PageId], marked: PageTable, kept: [PageId]) -
 pub spec fn displaced(before: [SizeClass], marked: PageTable, after: [SizeClass]) -> Int {
   opaque
 
-  require before.size == after.size
-
-  range_list(0, before.size).sum(at => moves_to_keep(after[at].ids, before[at].ids, marked))
+  range_list(0, before.size).sum(at => moves_to_keep(ids_at(after, at), before[at].ids, marked))
 }
 
 // How many survivors were on the pages of a packed class that are now empty.
@@ -162,7 +160,7 @@ pub proof fn all_are_best(
   repaired: PageTable,
   after: PageTable,
 ) {
-  require before.size == ranked.size and kept.size == ranked.size
+  require before.size == ranked.size
   require marked.has_equal_pages()
     and repaired.has_same_marks(packed)
     and after.has_same_marks(packed)
@@ -170,17 +168,18 @@ pub proof fn all_are_best(
     is_permutation(class.ids, before[at].ids)
       and is_packed(class, marked, packed)
       and class.lists_pages(marked)
-      and kept[at].ids == class.ids[..class.occupied(repaired)]
+      and ids_at(kept, at) == class.ids[..class.occupied(repaired)]
   }
 
-  claim every at, class in kept { has_fewest_pages(before[at].ids, marked, class.ids, after) }
-  claim every at, class in kept { has_fewest_moves(before[at].ids, marked, class.ids) }
+  claim every at, class in before { has_fewest_pages(class.ids, marked, ids_at(kept, at), after) }
+  claim every at, class in before { has_fewest_moves(class.ids, marked, ids_at(kept, at)) }
   claim displaced(before, marked, kept) == ranked.sum(class => evacuated(class, marked, packed))
 
-  prove every at, class in kept {
-    has_fewest_pages(before[at].ids, marked, class.ids, after)
-      and has_fewest_moves(before[at].ids, marked, class.ids)
-      and moves_to_keep(class.ids, before[at].ids, marked) == evacuated(ranked[at], marked, packed)
+  prove every at, class in before {
+    has_fewest_pages(class.ids, marked, ids_at(kept, at), after)
+      and has_fewest_moves(class.ids, marked, ids_at(kept, at))
+      and moves_to_keep(ids_at(kept, at), class.ids, marked)
+        == evacuated(ranked[at], marked, packed)
   } by {
     prove ranked[at].occupied(repaired) == ranked[at].occupied(packed)
     packing_is_best(before[at].ids, ranked[at], marked, packed, after)

@@ -48,6 +48,11 @@ pub spec fn list_all_pages(classes: [SizeClass], pages: PageTable) -> Bool {
     and every id: Int { pages.cell_size(id) <= classes.size }
 }
 
+// A size above the largest class has no pages.
+pub spec fn ids_at(classes: [SizeClass], at: Int) -> [PageId] {
+  if classes.get(at) is some(class) { class.ids } else { [] }
+}
+
 // How many cells are in use, of all sizes.
 pub spec fn cells_in(classes: [SizeClass], pages: PageTable) -> Int {
   opaque
@@ -106,7 +111,7 @@ pub fn SizeClass.rank(edit self, pages: PageTable) {
   @first_open = 0
 }
 
-// Gives back the empty pages at the end of the ranking.
+// Gives back the empty pages at the end of the ranking, and the list's own room if none is left.
 fn SizeClass.return_empty_pages(edit self, edit pages: PageTable) {
   proved require @lists_pages(pages) and @has_empty_pages_last(pages)
 
@@ -128,17 +133,22 @@ fn SizeClass.return_empty_pages(edit self, edit pages: PageTable) {
     @ids.pop()
   }
 
+  if @ids.is_empty() { @ids = [] }
   @first_open = 0
 }
 
-pub fn return_empty_pages(edit classes: [SizeClass], edit pages: PageTable) {
+pub fn return_empty_pages(edit classes: List<SizeClass>, edit pages: PageTable) {
   proved require list_all_pages(classes, pages)
   proved require every class in classes { class.has_empty_pages_last(pages) }
 
   claim list_all_pages(classes, pages) and pages.has_returned_pages(old pages)
   claim every class in classes { class.skips_no_hole(pages) }
   claim every id: Int { pages.cell_size(id) == 0 or pages.fullness(id) > 0 }
-  claim every at, class in old classes { classes[at].ids == class.ids[..class.occupied(old pages)] }
+  claim classes.size <= old classes.size
+  claim if classes.last() is some(largest) { not largest.ids.is_empty() }
+  claim every at, class in old classes {
+    ids_at(classes, at) == class.ids[..class.occupied(old pages)]
+  }
 
   for at in 0..classes.size {
     invariant list_all_pages(classes, pages) and pages.has_returned_pages(old pages)
@@ -146,4 +156,16 @@ pub fn return_empty_pages(edit classes: [SizeClass], edit pages: PageTable) {
 
     classes[at].return_empty_pages(edit pages)
   }
+
+  // Otherwise every later collection would visit these sizes.
+  spec all = classes
+  while classes.last() is some(largest) and largest.ids.is_empty() {
+    invariant classes.size <= all.size and classes == all[..classes.size]
+    invariant every at in classes.size..all.size { all[at].ids.is_empty() }
+    invariant list_all_pages(classes, pages)
+
+    classes.pop()
+  }
+
+  if classes.is_empty() { classes = [] }
 }

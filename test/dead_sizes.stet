@@ -54,10 +54,22 @@ fn spells_in_drawn_sizes(seed: u32) {
   }
 }
 
+// The table of sizes takes 2.5 MiB here, until the heap is left empty.
+fn largest_cell() {
+  start = bytes_in_use()
+  var heap = Heap(page_words: 65_536), roots = List<Value>()
+  _ = heap.allocate(65_536)
+  heap.collect(edit roots)
+
+  check_memory(start, 1_000_000)
+  if heap.page_count() != 0 { panic("no page is left") }
+}
+
 fn main() {
   tasks.isolated(limits: tasks.Limits { memory: task_limit }, () => {
     for seed in 0..5 { spells_in_drawn_sizes(u32(seed)) }
     spell_in_each_size([])
     spell_in_each_size([512])
+    largest_cell()
   })
 }
