@@ -11,7 +11,7 @@
 3. A collection makes the fewest moves that achieve this.
 4. No cell moves twice in one collection.
 5. A link into a cell's middle keeps its exact offset.
-6. A collection needs almost no working memory, however large or deep my data is.
+6. A collection needs almost no working memory, however large or deep my data is. The marker's own storage is at most 4 KiB.
 7. A link that I forgot to pass as a root never reads or changes some other cell.
 8. A link from one heap never reads, changes or gets stored in another heap's cell. (The owner allows a chance of one in 2^60 at most.)
 

@@ -75,6 +75,7 @@ A returned page is freed at once. But when small pages are kept here and there, 
 ## What's proved, and what's tested
 These are proved of the public calls, for every heap. The claims are in twofingers.stet.
 - **A call with good arguments finishes.** It doesn't run forever, and doesn't panic unless the program runs out of memory or stack, or the heap has had 2^62 collections or more. Making a heap also needs `Random` to answer. Marking, moving and repairing don't recurse, so deep data takes no more stack.
+- **The marker's stack and queue fit in 4 KiB,** at eight bytes for each entry, however large or deep the data is.
 - **Just the reachable cells survive.** Each cell that a chain of links leads to from a root has a cell of its own afterward, with the same size, numbers and nils. No other cell is kept.
 - **Links keep their targets and their exact offsets,** both in the roots and in cells. No link in a cell ever dangles.
 - **Fewest pages.** One page fewer couldn't hold a size's survivors. The other pages are returned, and keep none of their words.
@@ -91,7 +92,7 @@ The compiler checks that `collect` never allocates, in this package's native bui
 
 These are only tested:
 - That two heaps refuse each other's links, which rests on their drawing different numbers. twofingers.tests tries each link from drawn histories of several heaps.
-- That a collection fits on the program's stack. Nothing checks how many bytes of it are used.
+- That a whole collection's frames take at most 4 KiB of the program's stack, marker included. test/stack.sh gets that figure from the compiler. It leaves out the recursion that ranks pages, which is at most 18 small frames deep.
 - That a returned page's memory is freed, and that with the default pages the operating system gets most of it. test/memory.stet and test/resident.stet measure those.
 - That a size with no cells keeps no room for its list, and that later collections do no work for the sizes that were dropped. test/dead_sizes.stet counts the bytes, and twofingers.tests counts the steps.
 

@@ -23,6 +23,9 @@ pub type Marker {
 }
   claim @stacked <= stack_size and @queued <= queue_size and @queue_start < queue_size
 
+  // Its addresses and its three counts fit in 4 KiB. test/stack.sh measures the whole collection.
+  claim 8 * (@stack.size + @queue.size + 3) <= 4096
+
 pub spec fn Marker.is_idle(self) -> Bool { @stacked == 0 and @queued == 0 }
 
 pub fn Marker.new() -> Marker {

@@ -68,6 +68,28 @@ fn long_chain() {
   ensure(heap.collect(edit roots) == Report { survivors: length + 512 }, "the chain survives")
 }
 
+fn million_pairs() {
+  length = 1_000_000
+  var heap = Heap(), roots = [Value.nil]
+  for number in 0..length {
+    pair = heap.allocate(2)
+    heap.set(pair, 0, :number(number))
+    heap.set(pair, 1, roots[0])
+    roots[0] = :link(pair)
+  }
+
+  ensure(heap.collect(edit roots) == Report { survivors: length }, "every pair survives")
+
+  var rest = roots[0]
+  for number in reverse 0..length {
+    pair = link_of(rest)
+    ensure(heap.get(pair, 0) == :number(number), "a pair is intact")
+    rest = heap.get(pair, 1)
+  }
+
+  ensure(rest == :nil, "the pairs end")
+}
+
 // One cell fills the largest page, and leads to as many of the smallest cells as such a page holds.
 // Each of those links back to the word that links to it.
 fn largest_cell() {
@@ -93,5 +115,6 @@ fn largest_cell() {
 fn main() {
   deep_spine()
   long_chain()
+  million_pairs()
   largest_cell()
 }
