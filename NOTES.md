@@ -1,9 +1,7 @@
 # Notes
 
 ## Open questions about the spec
-- **How does the collector tell a link from other data?** The spec doesn't say. Here each word is tagged as nil, a number or a link, so a number has 63 bits, and there are no cells of raw bytes.
-- **How large is a page, and can a cell be larger?** The caller chooses the page size, up to 65,536 words, which is what a link can address. A cell has to fit on one page.
-- **Who gets a returned page?** Its memory is freed, so it goes to the program's allocator, which decides when the operating system gets it. It gets much more from pages of 16 KiB or larger than from the default of 4 KiB, but a larger default would cost a small heap that much for each cell size.
+- **May the table of sizes keep room for its peak too?** It does until a collection leaves the heap empty, since shrinking it would allocate. It lists no pages, and README.md gives its size.
 
 ## Rules that must always hold
 1. Everything that I can reach from my roots reads the same after a collection, and nothing else is kept.
@@ -16,6 +14,9 @@
 8. A link from one heap never reads, changes or gets stored in another heap's cell. (The owner allows a chance of one in 2^60 at most.)
 
 ## Other rules
+- Each word is tagged as nil, a number or a link, so a number has 63 bits, and there are no cells of raw bytes.
+- A cell has to fit on one page, which has 2,048 words unless the caller names a size.
+- A returned page goes to the program's allocator, which decides when the operating system gets it.
 - Among pages that are equally full, it's unspecified which are kept, but the same calls always give the same result.
 - Links are equal if they come from the same heap, between the same two collections, and point to the same word. So a stale link doesn't equal its renewal.
 - A root may be nil or a number, or repeat another root.
