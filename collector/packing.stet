@@ -181,7 +181,6 @@ pub proof fn all_are_best(
       and moves_to_keep(ids_at(kept, at), class.ids, marked)
         == evacuated(ranked[at], marked, packed)
   } by {
-    prove ranked[at].occupied(repaired) == ranked[at].occupied(packed)
     packing_is_best(before[at].ids, ranked[at], marked, packed, after)
   }
 }

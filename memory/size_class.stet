@@ -158,14 +158,6 @@ pub fn return_empty_pages(edit classes: List<SizeClass>, edit pages: PageTable) 
   }
 
   // Otherwise every later collection would visit these sizes.
-  spec all = classes
-  while classes.last() is some(largest) and largest.ids.is_empty() {
-    invariant classes.size <= all.size and classes == all[..classes.size]
-    invariant every at in classes.size..all.size { all[at].ids.is_empty() }
-    invariant list_all_pages(classes, pages)
-
-    classes.pop()
-  }
-
-  if classes.is_empty() { classes = [] }
+  while classes.last() is some(largest) and largest.ids.is_empty() { classes.pop() }
+  if classes.is_empty() { classes = [] }  // Unlike `pop`, this frees the list's room.
 }
