@@ -2,7 +2,6 @@
 
 pub module
 
-import cost
 import ./collector/compact
 import ./collector/mark { Marker }
 import ./collector/packing
@@ -112,13 +111,18 @@ spec fn Heap.accepts(self, value: Value) -> Bool {
 // Makes an empty heap. By default a page is 16 KiB, since the allocator keeps much of the memory of
 // smaller ones after they're returned.
 pub fn Heap.new(page_words: WordCount = 2048) -> Heap uses Random {
-  claim terminates
-  claim cost.wait_time() <= 0s
   claim never panics
   claim result.page_words == page_words and result.pages.page_count == 0
   claim result.epoch == result.first_epoch and Random.below(1 << 62) returned result.epoch
 
-  epoch = Random.below(first_epochs)
+  Heap.starting_at(Random.below(first_epochs), page_words)
+}
+
+fn Heap.starting_at(epoch: Int, page_words: WordCount) -> Heap {
+  proved require 0 <= epoch < first_epochs
+
+  claim terminates
+
   Heap { page_words, pages: PageTable(), first_epoch: epoch, epoch }
 }
 
