@@ -221,7 +221,8 @@ pub fn Heap.collect(edit self, edit roots: [Value]) -> ignorable Report {
 
   // With good roots it finishes. The only recursion is the ranking's, of 18 levels at most.
   claim terminates
-  claim never panics except [refuse, next_epoch, "deep recursion"]
+  claim never panics except [refuse, out_of_epochs, "deep recursion"]
+  claim before out_of_epochs { old @epoch - old @first_epoch >= 1 << 62 }
   claim before refuse {
     any root in old roots { not (old self).accepts(root) }
   }
@@ -304,7 +305,7 @@ pub fn Heap.collect(edit self, edit roots: [Value]) -> ignorable Report {
   proof relocation.notes_are_left(@marked, @packed)
   proof if moved == 0 { relocation.no_repair_is_needed(@marked, @packed) }
   if moved > 0 { compact.repair_links(edit @pages, @classes) }
-  @epoch = next_epoch(@epoch)
+  @epoch = @epoch.checked_add(1) else out_of_epochs()
   renew(edit roots, @pages, @epoch)
 
   // This comes last, since the forwarding notes go with these pages.
@@ -319,8 +320,10 @@ pub fn Heap.collect(edit self, edit roots: [Value]) -> ignorable Report {
   Report { survivors, freed: cells_before - survivors, moved, pages_returned }
 }
 
-// This panics when the epochs run out, since starting over would revive stale links.
-fn next_epoch(epoch: Int) -> Int { epoch + 1 }
+// Starting over would revive stale links.
+fn out_of_epochs() -> never {
+  panic("the heap has had all the collections that it can count")
+}
 
 spec fn graph_of(pages: PageTable, roots: [Value]) -> Graph {
   Graph { pages, roots: cells_of(roots) }
