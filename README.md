@@ -62,6 +62,8 @@ bench/main.stet times one collection of 16 KiB pages, on which one cell in eight
 
 A cell has no header, and costs one bit besides its words. A page also has an entry of about 100 bytes in a table, and a place in its size's list. The table keeps room for the most pages that it has had, and so does the list of a size that still has cells. A collection frees the list of each size that it leaves without any.
 
+Each size that has a cell takes at least one whole page, which is 16 KiB by default. So a small heap with one cell in each of 20 sizes takes 320 KiB, against 80 KiB with `page_words: 512`.
+
 A collection visits every size up to the largest that has a cell when it starts. That adds about 0.6 ms while there's a cell of 65,536 words, and nothing once it has been freed. The table of sizes keeps 40 bytes for each, up to the largest since a collection last left the heap empty. That's 80 KiB at most with the default pages, and 2.5 MiB with the largest.
 
 A returned page is freed at once. But when small pages are kept here and there, the gaps between them suit only blocks of about their size, until the allocator gives them to the operating system some seconds later. Larger pages help. These are from returning seven eighths of a 400 MB heap, whose peak didn't rise during the collection.
@@ -73,7 +75,7 @@ A returned page is freed at once. But when small pages are kept here and there, 
 | 64 KiB | 13 MB | 60 MB |
 
 ## What's proved, and what's tested
-These are proved of the public calls, for every heap. The claims are in twofingers.stet.
+These are proved of the public calls, for every heap. The claims are in twofingers.stet, and the marker's is in collector/mark.stet.
 - **A call with good arguments finishes.** It doesn't run forever, and doesn't panic unless the program runs out of memory or stack, or the heap has had 2^62 collections or more. Making a heap also needs `Random` to answer. Marking, moving and repairing don't recurse, so deep data takes no more stack.
 - **The marker's stack and queue fit in 4 KiB,** at eight bytes for each entry, however large or deep the data is.
 - **Just the reachable cells survive.** Each cell that a chain of links leads to from a root has a cell of its own afterward, with the same size, numbers and nils. No other cell is kept.
@@ -83,7 +85,7 @@ These are proved of the public calls, for every heap. The claims are in twofinge
 - **No cell moves twice.** The function that copies a cell is called just as many times as there are survivors on the returned pages. That's the report's `moved`.
 - **Dead sizes are dropped.** After a collection, the heap lists no size above the largest that has a cell.
 - **A stale link is never accepted** by the heap whose collection made it stale, however many more go by. Each call tests its links at run time, and panics on a stale one or on a field outside the cell. What's proved is that none gets past that test, that `set` and `collect` make it before they write or mark, and that each link which the heap gives out passes it until the next collection.
-- **A link is accepted only if it carries the heap's own count,** which starts at a number that `Random` drew from 2^62, and goes up by one in each collection. A link that carries one of its earlier counts is refused as stale, and any other as foreign.
+- **A link is accepted only if it carries the heap's own count,** which starts at a number that `Random` drew from 2^62, and goes up by one in each collection.
 - **`allocate` gives a cell of nils that wasn't in use,** and changes no other. It adds a page only if that size has no hole, and fails only for the two reasons above.
 - **`get` reads what `set` wrote,** and `set` changes no other word. A number is never taken for a link.
 - **The counts are true:** all four in the report, and those of `fullness`. So is a link's `place`.
@@ -91,7 +93,7 @@ These are proved of the public calls, for every heap. The claims are in twofinge
 The compiler checks that `collect` never allocates, in this package's native builds. It also refuses any copy of a heap, which test/no_copies.sh tries.
 
 These are only tested:
-- That two heaps refuse each other's links, which rests on their drawing different numbers. twofingers.tests tries each link from drawn histories of several heaps.
+- That two heaps refuse each other's links, which rests on their drawing different numbers, and that each call gives the right message. twofingers.tests tries each link from drawn histories of several heaps.
 - That a whole collection's frames take at most 4 KiB of the program's stack, marker included. test/stack.sh gets that figure from the compiler. It leaves out the recursion that ranks pages, which is at most 18 small frames deep.
 - That a returned page's memory is freed, and that with the default pages the operating system gets most of it. test/memory.stet and test/resident.stet measure those.
 - That a size with no cells keeps no room for its list, and that later collections do no work for the sizes that were dropped. test/dead_sizes.stet counts the bytes, and twofingers.tests counts the steps.
