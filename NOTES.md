@@ -1,25 +1,31 @@
 # Notes
 
 ## Open questions about the spec
-- **May the table of sizes keep room for its peak too?** It does until a collection leaves the heap empty, since shrinking it would allocate. It lists no pages, and README.md gives its size.
+- **What should `set` report if the field is outside a word cell, and the link to be stored is stale or foreign too?** It reports the field, since a program of word cells has to get the answers that it always did. Every other call, and `set` on a byte cell, reports a bad link first.
 
 ## Rules that must always hold
 1. Everything that I can reach from my roots reads the same after a collection, and nothing else is kept.
 2. Each cell size ends up on the fewest pages that can hold its survivors, and the other pages are returned.
 3. A collection makes the fewest moves that achieve this.
 4. No cell moves twice in one collection.
-5. A link into a cell's middle keeps its exact offset.
+5. A link into a cell's middle keeps its exact offset, however large or deeply linked my cells are.
 6. A collection needs almost no working memory, however large or deep my data is. The marker's own storage is at most 4 KiB.
 7. A link that I forgot to pass as a root never reads or changes some other cell.
 8. A link from one heap never reads, changes or gets stored in another heap's cell. (The owner allows a chance of one in 2^60 at most.)
+9. Whatever bytes I store read back the same after any collection, and are never taken for a link.
+10. No read or write gets outside its cell's exact length, and a new cell shows nothing of a dead one.
+11. A cell that doesn't fit on a page never moves, and the collection that frees it returns its page.
 
 ## Other rules
-- Each word is tagged as nil, a number or a link, so a number has 63 bits, and there are no cells of raw bytes.
-- A cell has to fit on one page, which has 2,048 words unless the caller names a size.
+- Each word is tagged as nil, a number or a link, so a number has 63 bits. A float goes in a cell of 8 bytes.
+- Byte cells that take equally many words are one size for rules 2 and 3, and never share a page with word cells.
+- A link to a byte has to be to one that the cell has. So `link_to_field` panics just past the last byte, and on any position of an empty cell.
+- A run of a negative number of bytes panics as a field outside the cell.
+- A large cell adds no time or room for the smaller sizes that have no cells, and keeping a large byte cell takes a collection no longer than keeping a small one.
 - A returned page goes to the program's allocator, which decides when the operating system gets it.
 - Among pages that are equally full, it's unspecified which are kept, but the same calls always give the same result.
-- Links are equal if they come from the same heap, between the same two collections, and point to the same word. So a stale link doesn't equal its renewal.
+- Links are equal if they come from the same heap, between the same two collections, and point to the same word or byte. So a stale link doesn't equal its renewal.
 - A root may be nil or a number, or repeat another root.
 - A stale or foreign root panics before the collection has changed anything.
 - A size's holes are all filled before it gets a new page, and a new page may reuse a returned page's number.
-- Once a collection leaves a size without cells, the heap keeps no room for listing that size's pages, and later collections spend no time on sizes above the largest that has a cell. The table of pages, and the list of a size that still has cells, may keep room for their peak.
+- Once a collection leaves a size without cells, the heap keeps no room for listing that size's pages, and later collections spend no time on sizes above the largest of their kind that has a cell. The table of pages, the list of a size that still has cells, and each kind's list of large cells while it has any, may keep room for their peak. So may the table of sizes, up to the page size.
