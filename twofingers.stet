@@ -160,8 +160,8 @@ pub fn Heap.get(self, link: Link, field: Int) -> Value {
   claim @has_field(link, field) and @accepts(result)
   claim result == @decode(@pages.word(link.address.home(), link.offset() + field))
 
-  address = @field_address(link, field)
-  @decode(@pages.read(address.page(), address.cell(), address.offset()))
+  offset = @field_offset(link, field)
+  @decode(@pages.read(link.address.page(), link.address.cell(), offset))
 }
 
 pub fn Heap.set(edit self, link: Link, field: Int, value: Value) {
@@ -188,8 +188,8 @@ pub fn Heap.set(edit self, link: Link, field: Int, value: Value) {
     }
   }
 
-  address = @field_address(link, field)
-  @pages.write(address.page(), address.cell(), address.offset(), @encode(value))
+  offset = @field_offset(link, field)
+  @pages.write(link.address.page(), link.address.cell(), offset, @encode(value))
 }
 
 // Returns a link into a cell's middle. It keeps the whole cell alive.
@@ -200,7 +200,7 @@ pub fn Heap.link_to_field(self, link: Link, field: Int) -> Link {
   claim @is_good(link) and @is_good(result)
   claim result.place() == link.place() and result.offset() == link.offset() + field
 
-  @link_to(@field_address(link, field))
+  @link_to(link.address.with_offset(@field_offset(link, field)))
 }
 
 // Returns the size of the whole cell that a link points into.
@@ -454,18 +454,19 @@ fn Heap.address_of(self, link: Link) -> Address {
     misuse == if @is_stale(link) { :stale_link } else { :foreign_link }
   }
 
-  if link.epoch != @epoch {
-    refuse(if @first_epoch <= link.epoch < @epoch { :stale_link } else { :foreign_link })
-  }
-
-  if not @pages.has(link.address) { refuse(:foreign_link) }
+  if link.epoch != @epoch or not @pages.has(link.address) { @refuse_link(link.epoch) }
   link.address
 }
 
-fn Heap.field_address(self, link: Link, field: Int) -> Address {
+// This is a function of its own so that choosing the message takes no registers from a good call.
+fn Heap.refuse_link(self, epoch: Int) -> never {
+  refuse(if @first_epoch <= epoch < @epoch { :stale_link } else { :foreign_link })
+}
+
+fn Heap.field_offset(self, link: Link, field: Int) -> Size {
   size = @cell_size(link)
   if not -link.offset() <= field < size - link.offset() { refuse(:bad_field) }
-  link.address.with_offset(link.offset() + field)
+  link.offset() + field
 }
 
 fn Heap.encode(self, value: Value) -> Word {
