@@ -1,10 +1,12 @@
 // Marks the reachable cells, in the same small space however deep they go. A stack of fixed size
 // does the work while it has room, since that visits each cell only once. What doesn't fit is
-// marked by pointer reversal, which needs no stack.
+// marked by pointer reversal, which needs no stack, or waits in the backlog if it's too long for
+// that.
 
 import ../memory/page_table { PageTable }
 import ../memory/size_class { SizeClass, list_all_pages }
 import ../memory/word { Address, Cell, PageId, Position, Word }
+import ./backlog { Backlog }
 import ./reachable { Graph, link_is_reached }
 
 part proofs/mark
@@ -20,19 +22,21 @@ pub type Marker {
   queue: [Address; queue_size],
   queue_start: Size = 0,
   queued: Size = 0,
+  backlog: Backlog,
 }
   claim @stacked <= stack_size and @queued <= queue_size and @queue_start < queue_size
 
-  // Its addresses and its three counts fit in 4 KiB. test/stack.sh measures the whole collection.
-  claim 8 * (@stack.size + @queue.size + 3) <= 4096
+  // Its addresses, its three counts and the backlog's two words fit in 4 KiB. test/stack.sh
+  // measures the whole collection.
+  claim 8 * (@stack.size + @queue.size + 5) <= 4096
 
-pub spec fn Marker.is_idle(self) -> Bool { @stacked == 0 and @queued == 0 }
+pub spec fn Marker.is_idle(self) -> Bool { @stacked == 0 and @queued == 0 and @backlog.size() == 0 }
 
 pub fn Marker.new() -> Marker {
   claim result.is_idle()
 
   unused = Address(0, 0, 0)
-  Marker { stack: [unused; stack_size], queue: [unused; queue_size] }
+  Marker { stack: [unused; stack_size], queue: [unused; queue_size], backlog: Backlog() }
 }
 
 pub fn unmark_all(edit pages: PageTable, classes: [SizeClass]) {
@@ -105,15 +109,38 @@ inline fn Marker.reach(edit self, edit pages: PageTable, cell: Address, graph: P
     prove every other: Cell {
       @is_waiting(other) == ((old self).is_waiting(other) or other == cell.home())
     }
-  } else {
-    trace_by_reversal(edit pages, cell, graph)
+  } else if not set_aside(edit pages, edit @backlog, cell) {
+    trace_by_reversal(edit pages, edit @backlog, cell, graph)
   }
+}
+
+// Keeps a newly marked cell out of a reversal if it has a page to itself, and returns whether it
+// has. Any other is at most half a page long, so a crumb has room for the positions in it.
+inline fn set_aside(edit pages: PageTable, edit backlog: Backlog, cell: Address) -> Bool {
+  proved require backlog.is_chained(pages)
+  proved require pages.holds(cell.home()) and not backlog.has(cell.home())
+
+  claim never panics
+  claim result == (pages.capacity(cell.page()) == 1)
+  claim backlog.is_chained(pages) and backlog.size() <= (old backlog).size() + Int(result)
+  claim every other: Cell {
+    backlog.has(other) == ((old backlog).has(other) or result and other == cell.home())
+  }
+
+  claim pages.has_same_pages(old pages) and pages.has_same_marks(old pages)
+  claim pages.has_same_words(old pages) and pages.hole_count() == (old pages).hole_count()
+
+  if pages.page(cell.page()).capacity > 1 { return false }
+  backlog.push(edit pages, cell.page())
+  true
 }
 
 inline fn Marker.next_cell(edit self, pages: PageTable) -> Address? {
   proved require every cell: Cell { not @is_waiting(cell) or pages.holds(cell) }
+  proved require @backlog.is_chained(pages)
 
   claim never panics
+  claim @backlog.is_chained(pages)
   claim if result is none { @is_idle() } else { @work_left(pages) < (old self).work_left(pages) }
   claim every other: Cell {
     (old self).is_waiting(other)
@@ -135,7 +162,7 @@ inline fn Marker.next_cell(edit self, pages: PageTable) -> Address? {
     @queued += 1
   }
 
-  if @queued == 0 { return none }
+  if @queued == 0 { return @backlog.pop(pages) }
   cell = @queue[@queue_start]
   @queue_start = (@queue_start + 1) % queue_size
   @queued -= 1
@@ -197,14 +224,29 @@ fn Crumb.from_word(stored: Word) -> Crumb {
 // Marks all that a marked cell leads to through unmarked ones, by the pointer reversal of Deutsch,
 // Schorr and Waite. The way back is kept in the links that were followed, and each is restored on
 // the way out. It names a slot and not a cell, so no cell needs a count of the fields that are
-// done.
-fn trace_by_reversal(edit pages: PageTable, first: Address, graph: ProofOnly<Graph>) {
+// done. It stops at the cells that it sets aside.
+fn trace_by_reversal(
+  edit pages: PageTable,
+  edit backlog: Backlog,
+  first: Address,
+  graph: ProofOnly<Graph>,
+) {
   proved require graph.is_in(pages) and pages.holds(first.home()) and graph.reaches(first.home())
+  proved require is_sound_backlog(backlog, graph, pages) and pages.capacity(first.page()) > 1
 
   claim terminates
   claim never panics
-  claim graph.is_traced(old pages, pages) and graph.is_scanned(first.home(), pages)
-  claim pages.hole_count() <= (old pages).hole_count()
+  claim graph.is_in(pages) and graph.justifies(old pages, pages)
+  claim graph.is_scanned(first.home(), pages) and is_sound_backlog(backlog, graph, pages)
+  claim every cell: Cell {
+    (old pages).holds(cell)
+      or not pages.holds(cell)
+      or graph.is_scanned(cell, pages)
+      or backlog.has(cell)
+  }
+
+  claim every cell: Cell { not (old backlog).has(cell) or backlog.has(cell) }
+  claim pages.hole_count() + backlog.size() <= (old pages).hole_count() + (old backlog).size()
 
   var cell = first, field = 0, depth = 0
   var back = Slot { page: 0, index: 0 }  // It isn't followed at depth 0.
@@ -222,8 +264,13 @@ fn trace_by_reversal(edit pages: PageTable, first: Address, graph: ProofOnly<Gra
     invariant is_marked_path(trail, cell.home(), graph, pages)
     invariant has_crumbs(graph, pages, trail, cell.home())
     invariant is_intact_off(trail, graph, pages)
-    invariant is_scanned_off(trail, cell.home(), graph, old pages, pages)
+    invariant is_scanned_off(trail, cell.home(), backlog, graph, old pages, pages)
+    invariant is_sound_backlog(backlog, graph, pages)
+    invariant every other: Cell { not (old backlog).has(other) or backlog.has(other) }
+    invariant pages.capacity(cell.page()) > 1
+    invariant every slot in trail { graph.pages.capacity(slot.page()) > 1 }
     invariant depth + pages.hole_count() <= (old pages).hole_count()
+    invariant pages.hole_count() + backlog.size() <= (old pages).hole_count() + (old backlog).size()
     invariant field <= word.max_page_words
     decreases (pages.hole_count(), depth, word.max_page_words - field)
 
@@ -233,7 +280,9 @@ fn trace_by_reversal(edit pages: PageTable, first: Address, graph: ProofOnly<Gra
       stored = pages.read(cell.page(), cell.cell(), field)
       prove stored == graph.pages.word(cell.home(), field)
       proof link_is_reached(graph, cell.home(), field)
-      if word.target(stored) is some(child) and pages.mark(child) {
+      if word.target(stored) is some(child)
+          and pages.mark(child)
+          and not set_aside(edit pages, edit backlog, child) {
         pages.write(cell.page(), cell.cell(), field, Crumb { back, offset: child.offset() }.word())
         back = Slot(pages, cell.with_offset(field))
         proof crumb_is_left(graph, before, pages, trail, cell.with_offset(field), child)

@@ -15,13 +15,26 @@ fn reachable(pages: PageTable, root: Address) -> Set<(Int, Int)> {
 // Small graphs never fill the stack, so these tests also start the reversal themselves.
 type Method = stack_first | reversal_only
 
+fn mark_by_reversal(edit pages: PageTable, root: Address, graph: ProofOnly<Graph>) {
+  var backlog = Backlog(), pending: List<Address> = [root]
+  while pending.pop() is some(cell) {
+    if pages.mark(cell) and not set_aside(edit pages, edit backlog, cell) {
+      trace_by_reversal(edit pages, edit backlog, cell, graph)
+    }
+
+    while backlog.pop(pages) is some(long) {
+      pending.append(pages.page(long.page()).cell_words(0).filter_map(word.target))
+    }
+  }
+}
+
 fn expect_exact_marks(pages: PageTable, cells: [Address], root: Address, method: Method) {
   var marked = copy pages, marker = Marker()
   for id in 0..marked.page_count { marked.unmark_all(id) }
   graph: ProofOnly<Graph> = proof_only(Graph { pages, roots: [root.home()] })
   match method {
     :stack_first => marker.mark_from(edit marked, root, graph)
-    :reversal_only => if marked.mark(root) { trace_by_reversal(edit marked, root, graph) }
+    :reversal_only => mark_by_reversal(edit marked, root, graph)
   }
 
   expected = reachable(pages, root)
@@ -44,7 +57,8 @@ fn any_word(pages: PageTable, cells: [Address], edit rng: random.Rng) -> Address
 
 fn mark_random_graph(seed: u32, cells_per_size: Size, links: Size, method: Method) {
   var pages = PageTable(), rng = random.new(seed)
-  cells = [1, 3, 7].flat_map(size => allocate(edit pages, size, cells_per_size))
+  var cells = [1, 3, 7].flat_map(size => allocate(edit pages, size, cells_per_size))
+  cells.append(allocate(edit pages, 26, cells_per_size / 4))  // Each has a page to itself.
   for _ in 0..links {
     (from, to) = (any_word(pages, cells, edit rng), any_word(pages, cells, edit rng))
     pages.write(from.page(), from.cell(), from.offset(), to.word())
@@ -59,6 +73,24 @@ test "it marks just what's reachable, and changes no word" (seed: u32, links: u8
 
 test "a graph that overflows the stack is marked in full" {
   mark_random_graph(u32(each(0..4)), 2 * stack_size, 40 * stack_size, :stack_first)
+}
+
+test "a reversal stops at the cells that have a page to themselves, and lists each once" {
+  var pages = PageTable(), backlog = Backlog()
+  (hub, long) = (allocate(edit pages, 4, 1)[0], allocate(edit pages, 26, 4))
+  for field, at in [0, 1, 0, 2] {
+    pages.write(hub.page(), 0, field, long[at].with_offset(25).word())
+  }
+
+  pages.write(long[0].page(), 0, 0, long[3].word())
+
+  for id in 0..pages.page_count { pages.unmark_all(id) }
+  _ = pages.mark(hub)
+  graph: ProofOnly<Graph> = proof_only(Graph { pages, roots: [hub.home()] })
+  trace_by_reversal(edit pages, edit backlog, hub, graph)
+
+  for at in [2, 1, 0] { expect backlog.pop(pages) == long[at] }
+  expect backlog.pop(pages) is none and not pages.has(long[3])
 }
 
 test "reversal restores every way to link two cells of two words" {

@@ -5,8 +5,9 @@ import ./word { Address, Cell, PageId, Position, Word, WordCount, cell_at }
 
 part page_table_terms
 
-// The entries of returned pages are chained together, so returning one needs no memory.
-type Entry { page: Page, next_spare: PageId? = none }
+// The entries of returned pages are chained together, so returning one needs no memory. The marker
+// may chain the others.
+type Entry { page: Page, next: PageId? = none }
 
 pub type PageTable {
   entries: List<Entry>,
@@ -25,7 +26,7 @@ pub type PageTable {
   claim every id in @spares { id < @entries.size and @entries[id].page.capacity == 0 }
   claim @first_spare == @spares.last() and @page_count + @spares.size == @entries.size
   claim every at, id in @spares {
-    @entries.get(id) is some(entry) and entry.next_spare == @spares.get(at - 1)
+    @entries.get(id) is some(entry) and entry.next == @spares.get(at - 1)
   }
 
 pub fn PageTable.new() -> PageTable {
@@ -58,7 +59,7 @@ pub inline fn PageTable.write(
 
   claim never panics
   claim @has_same_pages(old self) and @has_same_marks(old self)
-  claim @hole_count() == (old self).hole_count()
+  claim @hole_count() == (old self).hole_count() and @has_same_chain(old self)
   claim every other: Cell {
     every at: Int {
       @word(other, at)
@@ -84,9 +85,32 @@ pub fn PageTable.mark(edit self, address: Address) -> Bool {
     @holds(cell) == ((old self).holds(cell) or cell == address.home())
   }
 
-  claim @has_same_pages(old self) and @has_same_words(old self)
+  claim @has_same_pages(old self) and @has_same_words(old self) and @has_same_chain(old self)
 
   @entries[address.page()].page.mark(address.cell())
+}
+
+// Returns the page that was last chained after this one.
+pub fn PageTable.next(self, id: PageId) -> PageId? {
+  proved require @capacity(id) > 0
+
+  claim never panics
+  claim result == @successor(id)
+
+  @entries[id].next
+}
+
+pub fn PageTable.set_next(edit self, id: PageId, next: PageId?) {
+  proved require @capacity(id) > 0
+
+  claim never panics
+  claim @has_same_pages(old self) and @has_same_marks(old self) and @has_same_words(old self)
+  claim @hole_count() == (old self).hole_count()
+  claim every other: Int {
+    @successor(other) == if other == id { next } else { (old self).successor(other) }
+  }
+
+  @entries[id].next = next
 }
 
 // Makes every cell of a page a hole, and leaves its words alone.
@@ -163,7 +187,7 @@ pub fn PageTable.add(edit self, take page: Page) -> PageId? {
   if id == @entries.size {
     @entries.push(Entry { page })
   } else {
-    @first_spare = @entries[id].next_spare
+    @first_spare = @entries[id].next
     @entries[id] = Entry { page }
     @spares = proof_only(@spares[..@spares.size - 1])
   }
@@ -180,7 +204,7 @@ pub fn PageTable.give_back(edit self, id: PageId) {
   claim @cell_size(id) == 0 and @page_count == old @page_count - 1
   claim @has_same_marks(old self) and @is_same_except(old self, id)
 
-  @entries[id] = Entry { page: Page.returned(), next_spare: @first_spare }
+  @entries[id] = Entry { page: Page.returned(), next: @first_spare }
   @first_spare = id
   @spares = proof_only(@spares + [id])
   @page_count -= 1

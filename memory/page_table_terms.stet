@@ -81,6 +81,16 @@ pub spec fn PageTable.has_no_dangling_link(self) -> Bool {
   }
 }
 
+// The page that's chained after this one.
+pub spec fn PageTable.successor(self, id: Int) -> PageId? {
+  opaque
+  if 0 <= id < @entries.size { @entries[id].next } else { none }
+}
+
+pub spec fn PageTable.has_same_chain(self, other: PageTable) -> Bool {
+  every id: Int { @successor(id) == other.successor(id) }
+}
+
 // Says whether a walk over a cell's page has yet to visit it.
 pub spec fn PageTable.is_ahead(self, cursor: Cursor, cell: Cell) -> Bool {
   opaque

@@ -2,9 +2,11 @@
 
 part of mark
 
-// Says whether a cell is on the stack or in the queue.
+// Says whether a cell is on the stack, in the queue or in the backlog.
 spec fn Marker.is_waiting(self, cell: Cell) -> Bool {
-  is_stacked(@stack, @stacked, cell) or is_queued(@queue, @queue_start, @queued, cell)
+  is_stacked(@stack, @stacked, cell)
+    or is_queued(@queue, @queue_start, @queued, cell)
+    or @backlog.has(cell)
 }
 
 spec fn is_stacked(stack: [Address; stack_size], count: Int, cell: Cell) -> Bool {
@@ -22,12 +24,20 @@ spec fn is_queued(queue: [Address; queue_size], start: Size, count: Int, cell: C
 }
 
 // The most cells that could still be scanned.
-spec fn Marker.work_left(self, pages: PageTable) -> Int { pages.hole_count() + @stacked + @queued }
+spec fn Marker.work_left(self, pages: PageTable) -> Int {
+  pages.hole_count() + @stacked + @queued + @backlog.size()
+}
 
 // Says that no word has changed, and that each waiting cell is marked and reachable.
 spec fn Marker.is_sound(self, graph: Graph, pages: PageTable) -> Bool {
-  graph.is_in(pages) and every cell: Cell {
+  graph.is_in(pages) and @backlog.is_chained(pages) and every cell: Cell {
     not @is_waiting(cell) or pages.holds(cell) and graph.reaches(cell)
+  }
+}
+
+spec fn is_sound_backlog(backlog: Backlog, graph: Graph, pages: PageTable) -> Bool {
+  backlog.is_chained(pages) and every cell: Cell {
+    not backlog.has(cell) or pages.holds(cell) and graph.reaches(cell)
   }
 }
 
@@ -102,10 +112,12 @@ spec fn is_marked_path(trail: [Address], current: Cell, graph: Graph, pages: Pag
   }
 }
 
-// Says that the only newly marked cells that aren't yet scanned are the trail's and `current`.
+// Says that the only newly marked cells that aren't yet scanned are the trail's, the backlog's and
+// `current`.
 spec fn is_scanned_off(
   trail: [Address],
   current: Cell,
+  backlog: Backlog,
   graph: Graph,
   before: PageTable,
   pages: PageTable,
@@ -114,6 +126,7 @@ spec fn is_scanned_off(
     before.holds(cell)
       or not pages.holds(cell)
       or cell == current
+      or backlog.has(cell)
       or graph.is_scanned(cell, pages)
       or any slot in trail { slot.home() == cell }
   }
