@@ -5,7 +5,7 @@
 
 import ../memory/page_table { PageTable }
 import ../memory/size_class { SizeClass, list_all_pages }
-import ../memory/word { Address, Cell, PageId, Position, Word }
+import ../memory/word { Address, Cell, Offset, PageId, Position, Word }
 import ./backlog { Backlog }
 import ./reachable { Graph, link_is_reached }
 
@@ -169,7 +169,7 @@ inline fn Marker.next_cell(edit self, pages: PageTable) -> Address? {
   cell
 }
 
-// Where a link is stored. `index` counts words from the start of the page, which takes 16 bits
+// Where a link is stored. `index` counts words from the start of the page, which takes 15 bits
 // fewer than a cell and an offset do.
 type Slot { page: PageId, index: Position }
 
@@ -180,7 +180,7 @@ spec fn Slot.is_at(self, address: Address, pages: PageTable) -> Bool {
 }
 
 fn Slot.new(pages: PageTable, address: Address) -> Slot {
-  proved require pages.has_word(address)
+  proved require pages.has_word(address) and pages.capacity(address.page()) > 1
 
   claim never panics
   claim result.is_at(address, pages)
@@ -190,7 +190,7 @@ fn Slot.new(pages: PageTable, address: Address) -> Slot {
 }
 
 fn Slot.address(self, pages: PageTable) -> Address {
-  proved require pages.cell_size(@page) > 0
+  proved require pages.capacity(@page) > 1
 
   claim never panics
   claim every address: Address {
@@ -203,10 +203,12 @@ fn Slot.address(self, pages: PageTable) -> Address {
 
 // What a slot holds while its link is being followed: the way further back, and the link's offset.
 // The rest of the link needn't be kept, since it's the cell that the search comes back from.
-type Crumb { back: Slot, offset: Position }
+type Crumb { back: Slot, offset: Offset }
 
-// A crumb's three parts are as wide as an address's, so it's packed as one.
+// A crumb's three parts are as wide as a near address's, so it's packed as one.
 fn Crumb.word(self) -> Word {
+  proved require word.is_addressable(@back.index, @offset)
+
   claim Crumb.from_word(result) == self
 
   Address(@back.page, @back.index, @offset).word()

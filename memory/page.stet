@@ -1,7 +1,7 @@
 // A page of equal cells. A cell has no header: one bit says that it's in use, and the same bit is
 // its mark during a collection, so there's nothing to sweep.
 
-import ./word { Position, Word, WordCount }
+import ./word { Offset, Position, Word, WordCount }
 
 part proofs/page
 
@@ -18,6 +18,7 @@ pub type Page {
   first_open_group: Size = 0,
 }
   claim @capacity * @cell_size <= @words.size <= word.max_page_words
+  claim @cell_size <= word.near_offsets or @capacity <= word.far_cells
   claim @used.size == @capacity.ceil_div(64)
   claim every cell: Int {
     if is_set(@used, cell) { 0 <= cell < @capacity and @fullness > 0 }
@@ -60,7 +61,7 @@ pub fn Page.cell_words(self, cell: Position) -> edit [Word] {
   @words[start..start + @cell_size]
 }
 
-pub inline fn Page.write(edit self, cell: Position, offset: Position, stored: Word) {
+pub inline fn Page.write(edit self, cell: Position, offset: Offset, stored: Word) {
   @words[@start_of(cell) + offset] = stored
 }
 

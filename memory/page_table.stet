@@ -1,7 +1,7 @@
 // Finds pages by their ids. Each page owns its memory, so any one can be returned by itself.
 
 import ./page { Cursor, Page }
-import ./word { Address, Cell, PageId, Position, Word, WordCount, cell_at }
+import ./word { Address, Cell, Offset, PageId, Position, Word, WordCount, cell_at }
 
 part page_table_terms
 
@@ -38,7 +38,7 @@ pub fn PageTable.new() -> PageTable {
 // Only the methods below change a page, so their claims say all that can happen to one.
 pub fn PageTable.page(self, id: PageId) -> read Page { @entries[id].page }
 
-pub inline fn PageTable.read(self, id: PageId, cell: Position, offset: Position) -> Word {
+pub inline fn PageTable.read(self, id: PageId, cell: Position, offset: Offset) -> Word {
   proved require cell < @capacity(id) and offset < @cell_size(id)
 
   claim never panics
@@ -48,13 +48,7 @@ pub inline fn PageTable.read(self, id: PageId, cell: Position, offset: Position)
   page.words[page.start_of(cell) + offset]
 }
 
-pub inline fn PageTable.write(
-  edit self,
-  id: PageId,
-  cell: Position,
-  offset: Position,
-  stored: Word,
-) {
+pub inline fn PageTable.write(edit self, id: PageId, cell: Position, offset: Offset, stored: Word) {
   proved require cell < @capacity(id) and offset < @cell_size(id)
 
   claim never panics

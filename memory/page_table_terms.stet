@@ -13,6 +13,7 @@ pub spec fn PageTable.cell_size(self, id: Int) -> Int {
   opaque
 
   claim 0 <= result <= word.max_page_words and (result > 0) == (@capacity(id) > 0)
+  claim result <= word.near_offsets or @capacity(id) <= word.far_cells
 
   if @entries.get(id) is some(entry) and entry.page.capacity > 0 { entry.page.cell_size } else { 0 }
 }

@@ -5,22 +5,31 @@
 //      2^62 .. 2^63 - 1  a link, as 2^62 plus its address
 //
 // An address names its cell and its offset apart, so finding the cell that a link points into
-// takes no search and no division.
+// takes no search and no division. There aren't enough bits for both to be large, but a page has
+// only a few cells if they're long. So an offset of 2^15 or more has a form of its own.
 //
-//     | page: 30 bits | cell: 16 bits | offset: 16 bits |
+//     near  | page: 30 bits | 0 | offset: 15 bits |       cell: 16 bits |
+//     far   | page: 30 bits | 1 | offset - 2^15: 27 bits | cell: 4 bits |
 
 pub const max_pages = 1 << 30
 pub const max_page_words = 1 << 16
 pub const max_cells = max_pages * max_page_words
 pub const nil = Int.min_value()
+pub const near_offsets = 1 << 15
+pub const far_cells = 1 << 4
+const far_offsets = 1 << 27
+const far_flag = 1 << 31
 const first_link = 1 << 62
 
 pub type Word = Int where it == nil or it >= -first_link
 pub type Number = Int where -first_link <= it < first_link
 pub type PageId = Int where 0 <= it < max_pages
 
-// The position of a cell or a word on its page, or of a word in its cell.
+// The position of a cell or a word on a page of the usual length.
 pub type Position = Int where 0 <= it < max_page_words
+
+// How far into its cell an address points.
+pub type Offset = Int where 0 <= it < near_offsets + far_offsets
 
 // The size of a page or a cell.
 pub type WordCount = Int where 1 <= it <= max_page_words
@@ -30,15 +39,35 @@ pub type Address { bits: AddressBits }
 
 Address is Equal
 
-pub fn Address.new(page: PageId, cell: Position, offset: Position) -> Address {
-  claim result.page() == page and result.cell() == cell and result.offset() == offset
-
-  Address { bits: (page << 32) + (cell << 16) + offset }
+// Says whether one of the two forms has room for both.
+pub spec fn is_addressable(cell: Int, offset: Int) -> Bool {
+  offset < near_offsets or cell < far_cells
 }
 
+pub fn Address.new(page: PageId, cell: Position, offset: Offset) -> Address {
+  proved require is_addressable(cell, offset)
+
+  claim never panics
+  claim result.page() == page and result.cell() == cell and result.offset() == offset
+
+  if offset < near_offsets {
+    return Address { bits: (page << 32) + (offset << 16) + cell }
+  }
+
+  Address { bits: (page << 32) + far_flag + ((offset - near_offsets) << 4) + cell }
+}
+
+fn Address.is_far(self) -> Bool { (@bits & far_flag) != 0 }
+
 pub fn Address.page(self) -> PageId { @bits >> 32 }
-pub fn Address.cell(self) -> Position { (@bits >> 16) & 0xffff }
-pub fn Address.offset(self) -> Position { @bits & 0xffff }
+
+pub fn Address.cell(self) -> Position {
+  if @is_far() { @bits & 0xf } else { @bits & 0xffff }
+}
+
+pub fn Address.offset(self) -> Offset {
+  if @is_far() { near_offsets + ((@bits >> 4) & 0x7ff_ffff) } else { (@bits >> 16) & 0x7fff }
+}
 
 // How claims name a cell.
 pub spec data Cell { page: Int, position: Int }
@@ -49,10 +78,14 @@ pub spec fn cell_at(page: Int, position: Int) -> Cell { Cell { page, position } 
 pub spec fn Address.home(self) -> Cell { cell_at(@page(), @cell()) }
 
 // Returns the address of another word in the same cell.
-pub fn Address.with_offset(self, offset: Position) -> Address {
+pub fn Address.with_offset(self, offset: Offset) -> Address {
+  proved require is_addressable(@cell(), offset)
+
+  claim never panics
   claim result.page() == @page() and result.cell() == @cell() and result.offset() == offset
 
-  Address { bits: @bits - @offset() + offset }
+  if @is_far() or offset >= near_offsets { return Address(@page(), @cell(), offset) }
+  Address { bits: @bits + ((offset - @offset()) << 16) }
 }
 
 // Returns the word that links to this address.
