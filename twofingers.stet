@@ -416,6 +416,9 @@ fn Heap.cell_count(self) -> Int {
 // Returns how many pages the heap holds, of all cell sizes.
 pub fn Heap.page_count(self) -> Size { @pages.page_count }
 
+// Returns how many words there are on all the heap's pages, whether or not they're in use.
+pub fn Heap.word_count(self) -> Size { @pages.word_count }
+
 // Returns how many cells are in use on each page of one cell size.
 pub fn Heap.fullness(self, cell_size: WordCount) -> List<Size> {
   spec ids = @ids_of(cell_size)

@@ -72,6 +72,17 @@ test "a page holds one size, and is filled before another is added" {
   expect heap.page_count() == 4
 }
 
+test "the count of words is of whole pages, and falls as they're returned" {
+  var heap = Heap(page_words: 8)
+  expect heap.word_count() == 0
+
+  cells = [3, 3, 3, 5].map(size => heap.allocate(size))
+  expect heap.word_count() == 24
+
+  _ = renewed(edit heap, cells[0])
+  expect heap.word_count() == 8
+}
+
 test "a size that no page can hold is refused" {
   var heap = Heap(page_words: 512)
   size = each(Int.min_value(), 0, 513, Int.max_value())

@@ -45,6 +45,9 @@ pub fn Page.new(page_words: WordCount, cell_size: WordCount) -> Page {
 // Stands in for a page that has been returned. It has no cells, and owns no memory.
 pub fn Page.returned() -> Page { Page { cell_size: 1, capacity: 0, words: [], used: [] } }
 
+// Returns how many words the page has, whether or not they're in a cell.
+pub fn Page.length(self) -> Size { @words.size }
+
 pub fn Page.is_full(self) -> Bool { @fullness == @capacity }
 
 pub fn Page.is_used(self, cell: Position) -> Bool {

@@ -13,10 +13,12 @@ pub type PageTable {
   entries: List<Entry>,
   first_spare: PageId?,
   pub readonly page_count: Size,
+  pub readonly word_count: Size,
   spares: ProofOnly<List<PageId>> = proof_only([]),
 }
   claim @entries.size <= word.max_pages
   claim @page_count == @entries.count(entry => entry.page.capacity > 0)
+  claim @word_count == @entries.sum(entry => entry.page.length())
 
   // A returned page has no words. That their memory is freed is up to test/memory.stet.
   claim every entry in @entries { entry.page.capacity > 0 or entry.page.words.is_empty() }
@@ -32,7 +34,7 @@ pub type PageTable {
 pub fn PageTable.new() -> PageTable {
   claim every id: Int { result.cell_size(id) == 0 }
 
-  PageTable { entries: [], first_spare: none, page_count: 0 }
+  PageTable { entries: [], first_spare: none, page_count: 0, word_count: 0 }
 }
 
 // Only the methods below change a page, so their claims say all that can happen to one.
@@ -178,6 +180,7 @@ pub fn PageTable.add(edit self, take page: Page) -> PageId? {
   }
 
   id = @first_spare else try PageId.of(@entries.size)
+  @word_count += page.length()
   if id == @entries.size {
     @entries.push(Entry { page })
   } else {
@@ -198,6 +201,7 @@ pub fn PageTable.give_back(edit self, id: PageId) {
   claim @cell_size(id) == 0 and @page_count == old @page_count - 1
   claim @has_same_marks(old self) and @is_same_except(old self, id)
 
+  @word_count -= @page(id).length()
   @entries[id] = Entry { page: Page.returned(), next: @first_spare }
   @first_spare = id
   @spares = proof_only(@spares + [id])
