@@ -7,16 +7,20 @@ import ./collector/mark { Marker }
 import ./collector/packing
 import ./collector/reachable { Graph }
 import ./collector/relocation { destination }
-import ./memory/page { Page }
+import ./memory/page { Page, Shape }
 import ./memory/page_table { PageTable }
-import ./memory/size_class { SizeClass, ids_at }
+import ./memory/size_class { SizeClass }
+import ./memory/size_table { SizeTable }
 import ./memory/word { Address, Cell, PageId, Word }
 
 // A whole number from -2^62 to 2^62 - 1.
 pub type Number = word.Number
 
-// The size of a page or a cell, from 1 to 65,536 words of eight bytes.
+// The size of a page, from 1 to 65,536 words of eight bytes.
 pub type WordCount = word.WordCount
+
+// The size of a cell of words, from 1 to 2^24.
+pub type CellWords = word.CellWords
 
 // What a word of a cell holds.
 pub type Value = nil | number(Number) | link(Link)
@@ -48,7 +52,7 @@ pub type AllocationError = bad_size(Int) | out_of_pages
 AllocationError is Shown {
   fn text(self) -> Text {
     match self {
-      :bad_size(size) => "a cell's size has to be from 1 to the heap's page_words, and not {size}"
+      :bad_size(size) => "a cell's size has to be from 1 to 2^24 words, and not {size}"
       :out_of_pages => "the heap has all the pages that a link can address"
     }
   }
@@ -65,9 +69,7 @@ const first_epochs = 1 << 62
 pub unique type Heap {
   pub readonly page_words: WordCount,
   pages: PageTable,
-
-  // The class for a size is at size - 1, up to the largest size that has a cell.
-  classes: List<SizeClass> = [],
+  sizes: SizeTable = SizeTable {},
 
   // Each collection adds one to the epoch, and a link carries the epoch in which it was given out.
   first_epoch: Int,
@@ -78,8 +80,7 @@ pub unique type Heap {
   marked: ProofOnly<PageTable> = proof_only(PageTable()),
   packed: ProofOnly<PageTable> = proof_only(PageTable()),
 }
-  claim size_class.list_all_pages(@classes, @pages) and @pages.has_page_size(@page_words)
-  claim every class in @classes { class.skips_no_hole(@pages) }
+  claim @sizes.describes(@pages) and @pages.has_page_size(@page_words)
   claim @pages.has_no_dangling_link()
   claim 0 <= @first_epoch < 1 << 62 and @first_epoch <= @epoch
   claim every method {
@@ -127,27 +128,27 @@ fn Heap.starting_at(epoch: Int, page_words: WordCount) -> Heap {
 }
 
 // Returns a link to the start of a new cell of `size` words, each of them nil. It never collects.
+// A cell that doesn't fit on a page gets one of its own.
 pub fn Heap.allocate(edit self, size: Int) -> Link fails AllocationError {
   claim terminates
   claim never panics
-  claim (fails :bad_size(_)) == not 1 <= size <= @page_words
-  claim if fails :out_of_pages { @page_count() >= 1 << 30 and @pages.has_no_hole(size) }
+  claim (fails :bad_size(_)) == not 1 <= size <= 1 << 24
+  claim if fails :out_of_pages {
+    @page_count() >= 1 << 30 and @pages.has_no_hole(Shape(@page_words, size))
+  }
+
   claim if succeeds {
     @is_good(result)
       and result.offset() == 0
-      and @pages.has_allocated(old @pages, result.address.home(), size)
+      and @pages.has_allocated(old @pages, result.address.home(), size, @page_words)
   } else {
     identical(@pages, old @pages)
   }
 
-  if not 1 <= size <= @page_words { fail :bad_size(size) }
-  while @classes.size < size {
-    invariant every class in @classes { class.skips_no_hole(@pages) }
-
-    @classes.push(SizeClass(@classes.size + 1))
-  }
-
-  address = @classes[size - 1].allocate(edit @pages, @page_words) else fail :out_of_pages
+  words = CellWords.of(size) else fail :bad_size(size)
+  shape = Shape(@page_words, words)
+  at = @sizes.find(shape) else @sizes.add(shape, proof_only(@pages))
+  address = @sizes.classes[at].allocate(edit @pages, @page_words, words) else fail :out_of_pages
   @link_to(address)
 }
 
@@ -204,7 +205,7 @@ pub fn Heap.link_to_field(self, link: Link, field: Int) -> Link {
 }
 
 // Returns the size of the whole cell that a link points into.
-pub fn Heap.cell_size(self, link: Link) -> WordCount {
+pub fn Heap.cell_size(self, link: Link) -> CellWords {
   claim terminates
   claim never panics except [refuse]
   claim before refuse { not @is_good(link) }
@@ -267,28 +268,34 @@ pub fn Heap.collect(edit self, edit roots: [Value]) -> ignorable Report {
     if @pages.cell_size(cell.page) > 0 { destination(@packed, cell) == cell }
   }
 
+  // A large cell never moves.
+  claim every cell: Cell {
+    if @marked.holds(cell) and (old @pages).is_large(cell.page) {
+      destination(@packed, cell) == cell
+    }
+  }
+
   // Later collections have no size to visit above the largest that has a cell.
-  claim if @classes.last() is some(largest) { not largest.ids.is_empty() }
+  claim @sizes.is_trimmed()
 
   // Each size still has all its survivors, and one page fewer couldn't hold them.
-  claim @classes.size <= old @classes.size
-  claim every at, class in old @classes {
-    packing.has_fewest_pages(class.ids, @marked, ids_at(@classes, at), @pages)
+  claim every class in old @sizes.classes {
+    packing.has_fewest_pages(class.ids, @marked, @sizes.ids_of(class.shape), @pages)
   }
 
   // No other choice of pages needs fewer moves. Each survivor of a returned page has to be copied,
   // and there are only that many copies, so no cell moves twice.
-  claim every at, class in old @classes {
-    packing.has_fewest_moves(class.ids, @marked, ids_at(@classes, at))
+  claim every class in old @sizes.classes {
+    packing.has_fewest_moves(class.ids, @marked, @sizes.ids_of(class.shape))
   }
 
-  claim PageTable.copy_to_hole.calls.size == packing.displaced(old @classes, @marked, @classes)
+  claim PageTable.copy_to_hole.calls.size == packing.displaced(old @sizes.classes, @marked, @sizes)
   claim result.moved == PageTable.copy_to_hole.calls.size
   claim never uses Page.take_hole except [PageTable.copy_to_hole]
 
   // The rest of the report is true too.
-  claim result.survivors == size_class.cells_in(@classes, @pages)
-  claim result.freed == size_class.cells_in(old @classes, old @pages) - result.survivors
+  claim result.survivors == size_class.cells_in(@sizes.classes, @pages)
+  claim result.freed == size_class.cells_in(old @sizes.classes, old @pages) - result.survivors
   claim result.pages_returned == old @pages.page_count - @pages.page_count
 
   for root in roots {
@@ -297,21 +304,22 @@ pub fn Heap.collect(edit self, edit roots: [Value]) -> ignorable Report {
 
   cells_before = @cell_count()
   pages_before = @page_count()
-  mark_survivors(edit @pages, @classes, roots)
+  mark_survivors(edit @pages, @sizes.classes, roots)
   @marked = proof_only(@pages)
 
-  moved = compact.compact_all(edit @pages, edit @classes)
+  moved = compact.compact_all(edit @pages, edit @sizes.classes)
   @packed = proof_only(@pages)
   proof relocation.notes_are_left(@marked, @packed)
   proof if moved == 0 { relocation.no_repair_is_needed(@marked, @packed) }
-  if moved > 0 { compact.repair_links(edit @pages, @classes) }
+  if moved > 0 { compact.repair_links(edit @pages, @sizes.classes) }
   @epoch = @epoch.checked_add(1) else out_of_epochs()
   renew(edit roots, @pages, @epoch)
 
   // This comes last, since the forwarding notes go with these pages.
-  spec (ranked, repaired) = (@classes, @pages)
-  size_class.return_empty_pages(edit @classes, edit @pages)
-  proof packing.all_are_best(old @classes, ranked, @classes, @marked, @packed, repaired, @pages)
+  spec (ranked, repaired) = (@sizes.classes, @pages)
+  size_class.return_empty_pages(edit @sizes.classes, edit @pages)
+  @sizes.trim(proof_only(@pages))
+  proof packing.all_are_best(old @sizes.classes, ranked, @sizes, @marked, @packed, repaired, @pages)
   proof relocation.survivors_arrive(old @pages, @marked, @packed, repaired, @pages)
   proof relocation.no_link_dangles(old @pages, @marked, @packed, @pages)
 
@@ -406,10 +414,10 @@ fn renew(edit roots: [Value], pages: PageTable, epoch: Int) {
 
 fn Heap.cell_count(self) -> Int {
   claim never panics
-  claim result == size_class.cells_in(@classes, @pages) and result >= 0
+  claim result == size_class.cells_in(@sizes.classes, @pages) and result >= 0
 
   var count = 0
-  for class in @classes { count += class.cell_count(@pages) }
+  for class in @sizes.classes { count += class.cell_count(@pages) }
   count
 }
 
@@ -420,22 +428,25 @@ pub fn Heap.page_count(self) -> Size { @pages.page_count }
 pub fn Heap.word_count(self) -> Size { @pages.word_count }
 
 // Returns how many cells are in use on each page of one cell size.
-pub fn Heap.fullness(self, cell_size: WordCount) -> List<Size> {
+pub fn Heap.fullness(self, cell_size: CellWords) -> List<Size> {
   spec ids = @ids_of(cell_size)
   claim terminates
   claim never panics
   claim result.size == ids.size and every at, id in ids { result[at] == @pages.fullness(id) }
 
-  class = @classes.get(cell_size - 1) else return []
-  class.ids.map(id => @pages.page(id).fullness)
+  shape = Shape(@page_words, cell_size)
+  at = @sizes.find(shape) else return []
+  listed = @sizes.classes[at].ids
+  if not shape.is_large() { return listed.map(id => @pages.page(id).fullness) }
+  listed.filter(id => @pages.page(id).cell_size == cell_size).map(id => @pages.page(id).fullness)
 }
 
 // Lists each page of one cell size once.
-spec fn Heap.ids_of(self, cell_size: WordCount) -> [PageId] {
+spec fn Heap.ids_of(self, cell_size: CellWords) -> [PageId] {
   claim result.all_distinct(id => id)
   claim every id: PageId { result.has(id) == (@pages.cell_size(id) == cell_size) }
 
-  ids_at(@classes, cell_size - 1)
+  @sizes.ids_of(Shape(@page_words, cell_size)).filter(id => @pages.cell_size(id) == cell_size)
 }
 
 fn Heap.link_to(self, address: Address) -> Link { Link { address, epoch: @epoch } }

@@ -83,9 +83,9 @@ test "the count of words is of whole pages, and falls as they're returned" {
   expect heap.word_count() == 8
 }
 
-test "a size that no page can hold is refused" {
+test "a size out of range is refused" {
   var heap = Heap(page_words: 512)
-  size = each(Int.min_value(), 0, 513, Int.max_value())
+  size = each(Int.min_value(), 0, (1 << 24) + 1, Int.max_value())
   expect heap.allocate(size) fails :bad_size(size)
   expect heap.page_count() == 0
 }
@@ -93,8 +93,25 @@ test "a size that no page can hold is refused" {
 test "a default page has 2,048 words" {
   var heap = Heap()
   expect heap.page_words == 2048
-  expect heap.allocate(2048) succeeds
-  expect heap.allocate(2049) fails :bad_size(2049)
+  _ = heap.allocate(1)
+  expect heap.word_count() == 2048
+}
+
+test "a cell that doesn't fit on a page gets one of its own, just as long as it is" {
+  var heap = Heap(page_words: 8)
+  cells = [8, 9, 20, 9].map(size => heap.allocate(size))
+  expect heap.page_count() == 4 and heap.word_count() == 46
+  expect heap.fullness(8) == [1] and heap.fullness(9) == [1, 1] and heap.fullness(20) == [1]
+  expect heap.fullness(10).is_empty()
+
+  heap.set(cells[3], 8, :number(7))
+  last = heap.link_to_field(cells[3], 8)
+  var roots = [Value.link(last)]
+  expect heap.collect(edit roots) == Report { survivors: 1, freed: 3, pages_returned: 3 }
+  expect roots[0] is :link(kept)
+    and kept.place() == last.place()
+    and heap.get(kept, 0) == :number(7)
+  expect heap.word_count() == 9 and heap.fullness(9) == [1] and heap.fullness(20).is_empty()
 }
 
 test "the README's example leaves one page, of the default size or a named one" {
@@ -164,6 +181,15 @@ test "once the largest cell is freed, collections are as quick as before it" {
 
   _ = heap.allocate(65_536)
   expect heap.fullness(65_536) == [1]
+}
+
+test "a large cell adds no work for the sizes below it" {
+  var heap = Heap(), roots = [Value.link(heap.allocate(2))]
+  _ = heap.allocate(2049)
+  steps_for_smallest = steps_to_collect(edit heap, edit roots)
+  _ = heap.allocate(100_000)
+  expect steps_to_collect(edit heap, edit roots) == steps_for_smallest
+  expect heap.sizes.classes.size == 3
 }
 
 type SmallSize = Int where 1 <= it <= 12

@@ -6,7 +6,7 @@
 
 import ../memory/page { Cursor }
 import ../memory/page_table { PageTable }
-import ../memory/size_class { SizeClass, list_all_pages }
+import ../memory/size_class { SizeClass, have_same_shapes, is_among, list_all_pages }
 import ../memory/word { Address, Cell, PageId, Position, cell_at }
 import ./packing { is_packed }
 import ./relocation { can_repair, destination, is_forwarded, is_relocation, is_repaired_if }
@@ -18,6 +18,11 @@ pub fn compact_all(edit pages: PageTable, edit classes: [SizeClass]) -> Int {
   claim terminates
   claim never panics except ["deep recursion"]
   claim pages.has_same_pages(old pages) and list_all_pages(classes, pages)
+  claim have_same_shapes(classes, old classes)
+  claim every id: Int {
+    not pages.is_large(id) or pages.fullness(id) == (old pages).fullness(id)
+  }
+
   claim every at, class in classes {
     is_permutation(class.ids, (old classes)[at].ids) and is_packed(class, old pages, pages)
   }
@@ -34,8 +39,10 @@ pub fn compact_all(edit pages: PageTable, edit classes: [SizeClass]) -> Int {
     invariant is_relocation(old pages, pages) and 0 <= moved <= at * word.max_cells
     invariant pages.has_same_pages(old pages) and list_all_pages(classes, pages)
     invariant every done in 0..at { is_packed(classes[done], old pages, pages) }
+    invariant have_same_shapes(classes, old classes)
     invariant every id: Int {
-      pages.cell_size(id) <= at or pages.fullness(id) == (old pages).fullness(id)
+      is_among(pages.shape(id), old classes, at) and not pages.is_large(id)
+        or pages.fullness(id) == (old pages).fullness(id)
     }
 
     spec (before, earlier) = (pages, classes[..at])
@@ -72,7 +79,8 @@ fn compact(edit pages: PageTable, edit class: SizeClass) -> Int {
   claim result == packing.evacuated(class, old pages, pages)
   claim result == PageTable.copy_to_hole.calls.size
   claim every id: Int {
-    pages.cell_size(id) == class.cell_size or pages.fullness(id) == (old pages).fullness(id)
+    pages.shape(id) == class.shape and not class.shape.is_large()
+      or pages.fullness(id) == (old pages).fullness(id)
   }
 
   claim is_relocation(old pages, pages) and 0 <= result <= word.max_cells
@@ -81,6 +89,11 @@ fn compact(edit pages: PageTable, edit class: SizeClass) -> Int {
   proof relocation.staying_is_relocation(pages)
   if class.ids.is_empty() { return 0 }
   class.rank(pages)
+  if class.shape.is_large() {
+    proof packing.large_cells_are_packed(class, pages)
+    return 0
+  }
+
   fullest = class.ids[0]
   proof sum_bounds(class.ids, id => pages.fullness(id), 0, pages.capacity(fullest))
   kept = pages_needed(class.cell_count(pages), pages.page(fullest).capacity)
@@ -103,7 +116,7 @@ fn pages_needed(survivors: Size, capacity: Size) -> Size {
 // since a move between two pages that are both kept would free nothing.
 fn evacuate(edit pages: PageTable, class: SizeClass, kept: Size) -> Int {
   require kept <= class.ids.size
-  proved require class.lists_pages(pages) and pages.has_equal_pages()
+  proved require class.lists_pages(pages) and pages.has_equal_pages() and not class.shape.is_large()
   proved require pages.cells_on(class.ids) <= word.max_cells
   proved require every id in class.ids { pages.cells_on(class.ids) <= kept * pages.capacity(id) }
 
@@ -134,7 +147,7 @@ fn evacuate(edit pages: PageTable, class: SizeClass, kept: Size) -> Int {
 // Moves a page's survivors to the pages from `kept[open]` on, and returns how many it had.
 fn empty_page(edit pages: PageTable, id: PageId, kept: [PageId], edit open: Int) -> Int {
   proved require kept.all_distinct(each => each)
-  proved require every each in kept { each != id and pages.cell_size(each) == pages.cell_size(id) }
+  proved require every each in kept { each != id and pages.is_like(each, id) }
   proved require pages.cell_size(id) > 0 and pages.has_equal_pages() and pages.are_full(kept, open)
   proved require pages.cells_on(kept) + pages.fullness(id) <= kept.size * pages.capacity(id)
 
@@ -208,7 +221,7 @@ inline fn find_open(pages: PageTable, kept: [PageId], start: Int) -> Int {
 
 // Copies a cell into a hole on another page, and leaves the forwarding note in its place.
 fn move_cell(edit pages: PageTable, from: PageId, cell: Position, to: PageId) {
-  proved require from != to and pages.cell_size(from) == pages.cell_size(to)
+  proved require from != to and pages.is_like(from, to)
   proved require cell < pages.capacity(from) and not pages.is_full(to)
 
   claim never panics
@@ -244,15 +257,15 @@ pub fn repair_links(edit pages: PageTable, classes: [SizeClass]) {
   claim every cell: Cell { is_repaired_if(true, cell, old pages, pages) }
 
   for at, class in classes {
-    // The smaller sizes are repaired, and the rest are untouched.
+    // The earlier classes are repaired, and the rest are untouched.
     invariant every cell: Cell {
-      is_repaired_if(pages.cell_size(cell.page) <= at, cell, old pages, pages)
+      is_repaired_if(is_among(pages.shape(cell.page), classes, at), cell, old pages, pages)
     }
 
     for done, id in class.ids {
       invariant pages.has_same_pages(old pages) and pages.has_same_marks(old pages)
       invariant every cell: Cell {
-        is_done = pages.cell_size(cell.page) <= at
+        is_done = is_among(pages.shape(cell.page), classes, at)
           or any earlier in 0..done { class.ids[earlier] == cell.page }
         is_repaired_if(is_done, cell, old pages, pages)
       }

@@ -4,7 +4,7 @@
 // that.
 
 import ../memory/page_table { PageTable }
-import ../memory/size_class { SizeClass, list_all_pages }
+import ../memory/size_class { SizeClass, is_among, list_all_pages }
 import ../memory/word { Address, Cell, Offset, PageId, Position, Word }
 import ./backlog { Backlog }
 import ./reachable { Graph, link_is_reached }
@@ -47,11 +47,17 @@ pub fn unmark_all(edit pages: PageTable, classes: [SizeClass]) {
   claim every id: Int { pages.fullness(id) == 0 }
 
   for at, class in classes {
-    invariant every id: Int { pages.cell_size(id) > at or pages.fullness(id) == 0 }
+    invariant every id: Int {
+      not is_among(pages.shape(id), classes, at) or pages.fullness(id) == 0
+    }
+
     invariant pages.has_same_pages(old pages) and pages.has_same_words(old pages)
 
     for done, id in class.ids {
-      invariant every other: Int { pages.cell_size(other) > at or pages.fullness(other) == 0 }
+      invariant every other: Int {
+        not is_among(pages.shape(other), classes, at) or pages.fullness(other) == 0
+      }
+
       invariant every other in class.ids[..done] { pages.fullness(other) == 0 }
 
       pages.unmark_all(id)

@@ -1,4 +1,5 @@
 import random
+import ../memory/page { Shape }
 import ../memory/size_class { SizeClass }
 
 // The plain version, with a list that can grow.
@@ -46,8 +47,8 @@ fn expect_exact_marks(pages: PageTable, cells: [Address], root: Address, method:
 }
 
 fn allocate(edit pages: PageTable, size: Size, count: Size) -> List<Address> {
-  var class = SizeClass(size)
-  List.filled_by(count, _ => class.allocate(edit pages, 50) else panic("there's room"))
+  var class = SizeClass(Shape(50, size))
+  List.filled_by(count, _ => class.allocate(edit pages, 50, size) else panic("there's room"))
 }
 
 fn any_word(pages: PageTable, cells: [Address], edit rng: random.Rng) -> Address {
@@ -58,7 +59,9 @@ fn any_word(pages: PageTable, cells: [Address], edit rng: random.Rng) -> Address
 fn mark_random_graph(seed: u32, cells_per_size: Size, links: Size, method: Method) {
   var pages = PageTable(), rng = random.new(seed)
   var cells = [1, 3, 7].flat_map(size => allocate(edit pages, size, cells_per_size))
-  cells.append(allocate(edit pages, 26, cells_per_size / 4))  // Each has a page to itself.
+
+  // Each of these has a page to itself.
+  for size in [26, 60] { cells.append(allocate(edit pages, size, cells_per_size / 8)) }
   for _ in 0..links {
     (from, to) = (any_word(pages, cells, edit rng), any_word(pages, cells, edit rng))
     pages.write(from.page(), from.cell(), from.offset(), to.word())

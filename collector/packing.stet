@@ -2,7 +2,8 @@
 
 import ../memory/page_table { PageTable }
 import ../memory/ranking { is_ranked }
-import ../memory/size_class { SizeClass, ids_at }
+import ../memory/size_class { SizeClass }
+import ../memory/size_table { SizeTable }
 import ../memory/word { PageId }
 
 // Says that the `kept` pages hold as many cells as survived on the pages `ids`, and that one page
@@ -39,10 +40,11 @@ pub spec fn has_fewest_moves(ids: [PageId], marked: PageTable, kept: [PageId]) -
 }
 
 // How many survivors were on the pages that the classes have lost.
-pub spec fn displaced(before: [SizeClass], marked: PageTable, after: [SizeClass]) -> Int {
+pub spec fn displaced(before: [SizeClass], marked: PageTable, after: SizeTable) -> Int {
   opaque
 
-  range_list(0, before.size).sum(at => moves_to_keep(ids_at(after, at), before[at].ids, marked))
+  range_list(0, before.size)
+    .sum(at => moves_to_keep(after.ids_of(before[at].shape), before[at].ids, marked))
 }
 
 // How many survivors were on the pages of a packed class that are now empty.
@@ -83,7 +85,7 @@ pub spec fn has_emptied(
     and (every at in kept..from { after.fullness(ids[at]) == before.fullness(ids[at]) })
     and (every at in from..ids.size { after.fullness(ids[at]) == 0 })
     and every id: Int {
-      before.cell_size(id) == class.cell_size or after.fullness(id) == before.fullness(id)
+      before.shape(id) == class.shape or after.fullness(id) == before.fullness(id)
     }
 }
 
@@ -150,11 +152,23 @@ pub proof fn emptying_packs(class: SizeClass, kept: Int, marked: PageTable, pack
   prove class.occupied(packed) == kept
 }
 
+// Each large cell fills its page, so ranking them is enough.
+pub proof fn large_cells_are_packed(class: SizeClass, pages: PageTable) {
+  require class.shape.is_large() and class.lists_pages(pages) and is_ranked(class.ids, pages)
+
+  claim is_packed(class, pages, pages) and evacuated(class, pages, pages) == 0
+
+  kept = class.occupied(pages)
+  prove class.has_empty_pages_last(pages)
+  sum_bounds(class.ids[..kept], id => pages.fullness(id), 1, 1)
+  sum_bounds(class.ids[kept..], id => pages.fullness(id), 0, 0)
+}
+
 // What's true of packed classes once their empty pages are returned.
 pub proof fn all_are_best(
   before: [SizeClass],
   ranked: [SizeClass],
-  kept: [SizeClass],
+  kept: SizeTable,
   marked: PageTable,
   packed: PageTable,
   repaired: PageTable,
@@ -168,17 +182,23 @@ pub proof fn all_are_best(
     is_permutation(class.ids, before[at].ids)
       and is_packed(class, marked, packed)
       and class.lists_pages(marked)
-      and ids_at(kept, at) == class.ids[..class.occupied(repaired)]
+      and kept.ids_of(before[at].shape) == class.ids[..class.occupied(repaired)]
   }
 
-  claim every at, class in before { has_fewest_pages(class.ids, marked, ids_at(kept, at), after) }
-  claim every at, class in before { has_fewest_moves(class.ids, marked, ids_at(kept, at)) }
+  claim every class in before {
+    has_fewest_pages(class.ids, marked, kept.ids_of(class.shape), after)
+  }
+
+  claim every class in before {
+    has_fewest_moves(class.ids, marked, kept.ids_of(class.shape))
+  }
+
   claim displaced(before, marked, kept) == ranked.sum(class => evacuated(class, marked, packed))
 
   prove every at, class in before {
-    has_fewest_pages(class.ids, marked, ids_at(kept, at), after)
-      and has_fewest_moves(class.ids, marked, ids_at(kept, at))
-      and moves_to_keep(ids_at(kept, at), class.ids, marked)
+    has_fewest_pages(class.ids, marked, kept.ids_of(class.shape), after)
+      and has_fewest_moves(class.ids, marked, kept.ids_of(class.shape))
+      and moves_to_keep(kept.ids_of(class.shape), class.ids, marked)
         == evacuated(ranked[at], marked, packed)
   } by {
     packing_is_best(before[at].ids, ranked[at], marked, packed, after)

@@ -1,12 +1,23 @@
 // A page of equal cells. A cell has no header: one bit says that it's in use, and the same bit is
 // its mark during a collection, so there's nothing to sweep.
 
-import ./word { Offset, Position, Word, WordCount }
+import ./word { CellWords, Offset, Position, Word, WordCount }
 
 part proofs/page
 
+// Pages of one shape are listed and packed together. `words` is how many each of their cells takes,
+// or 0 if they're large. A large cell doesn't fit on the usual page, so it has one of its own.
+pub data Shape { words: u32 }
+
+pub fn Shape.new(page_words: WordCount, words: CellWords) -> Shape {
+  Shape { words: if words > page_words { 0 } else { u32(words) } }
+}
+
+pub fn Shape.is_large(self) -> Bool { @words == 0 }
+
 pub type Page {
-  pub readonly cell_size: WordCount,
+  pub readonly shape: Shape,
+  pub readonly cell_size: CellWords,
   pub readonly capacity: Size,
 
   // How many cells are in use.
@@ -17,7 +28,9 @@ pub type Page {
   // The groups of 64 cells before this one have no holes.
   first_open_group: Size = 0,
 }
-  claim @capacity * @cell_size <= @words.size <= word.max_page_words
+  claim @capacity * @cell_size <= @words.size <= word.max_cell_words
+  claim @capacity <= 1 or @words.size <= word.max_page_words and not @shape.is_large()
+  claim @shape.is_large() or @cell_size == @shape.words
   claim @cell_size <= word.near_offsets or @capacity <= word.far_cells
   claim @used.size == @capacity.ceil_div(64)
   claim every cell: Int {
@@ -31,19 +44,23 @@ pub spec fn Page.holds(self, cell: Int) -> Bool { is_set(@used, cell) }
 
 pub spec fn Page.has_same_marks(self, other: Page) -> Bool { @used == other.used }
 
-pub fn Page.new(page_words: WordCount, cell_size: WordCount) -> Page {
-  capacity = page_words / cell_size
+pub fn Page.new(page_words: WordCount, cell_size: CellWords) -> Page {
+  length = max(page_words, cell_size)
+  capacity = length / cell_size
 
   Page {
+    shape: Shape(page_words, cell_size),
     cell_size,
     capacity,
-    words: List.filled(page_words, word.nil),
+    words: List.filled(length, word.nil),
     used: List.filled(capacity.ceil_div(64), u64(0)),
   }
 }
 
 // Stands in for a page that has been returned. It has no cells, and owns no memory.
-pub fn Page.returned() -> Page { Page { cell_size: 1, capacity: 0, words: [], used: [] } }
+pub fn Page.returned() -> Page {
+  Page { shape: Shape { words: 1 }, cell_size: 1, capacity: 0, words: [], used: [] }
+}
 
 // Returns how many words the page has, whether or not they're in a cell.
 pub fn Page.length(self) -> Size { @words.size }

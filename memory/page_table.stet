@@ -1,7 +1,7 @@
 // Finds pages by their ids. Each page owns its memory, so any one can be returned by itself.
 
-import ./page { Cursor, Page }
-import ./word { Address, Cell, Offset, PageId, Position, Word, WordCount, cell_at }
+import ./page { Cursor, Page, Shape }
+import ./word { Address, Cell, CellWords, Offset, PageId, Position, Word, WordCount, cell_at }
 
 part page_table_terms
 
@@ -130,7 +130,7 @@ pub fn PageTable.fill_hole(edit self, id: PageId) -> Position {
 
 // Puts the first hole on page `to` to use as a copy of a cell on page `from`.
 pub fn PageTable.copy_to_hole(edit self, from: PageId, cell: Position, to: PageId) -> Position {
-  proved require from != to and @cell_size(from) == @cell_size(to)
+  proved require from != to and @is_like(from, to)
   proved require cell < @capacity(from) and not @is_full(to)
 
   claim never panics
@@ -171,9 +171,11 @@ pub fn PageTable.add(edit self, take page: Page) -> PageId? {
   claim @has_same_marks(old self)
   claim if result is some(added) {
     (old self).cell_size(added) == 0
+      and @shape(added) == page.shape
       and @cell_size(added) == page.cell_size
       and @capacity(added) == page.capacity
       and @page_count == old @page_count + 1
+      and @word_count == old @word_count + page.length()
       and @is_same_except(old self, added)
   } else {
     @page_count >= word.max_pages and identical(self, old self)

@@ -12,10 +12,30 @@ pub spec fn PageTable.capacity(self, id: Int) -> Int {
 pub spec fn PageTable.cell_size(self, id: Int) -> Int {
   opaque
 
-  claim 0 <= result <= word.max_page_words and (result > 0) == (@capacity(id) > 0)
+  claim 0 <= result <= word.max_cell_words and (result > 0) == (@capacity(id) > 0)
   claim result <= word.near_offsets or @capacity(id) <= word.far_cells
 
   if @entries.get(id) is some(entry) and entry.page.capacity > 0 { entry.page.cell_size } else { 0 }
+}
+
+pub spec fn PageTable.shape(self, id: Int) -> Shape? {
+  opaque
+
+  claim (result is none) == (@cell_size(id) == 0)
+  claim if result is some(shape) {
+    if shape.is_large() { @capacity(id) == 1 } else { @cell_size(id) == shape.words }
+  }
+
+  if @entries.get(id) is some(entry) and entry.page.capacity > 0 { entry.page.shape } else { none }
+}
+
+pub spec fn PageTable.is_large(self, id: Int) -> Bool {
+  @shape(id) is some(shape) and shape.is_large()
+}
+
+// Says that a cell of one page could move to the other.
+pub spec fn PageTable.is_like(self, id: Int, other: Int) -> Bool {
+  @shape(id) == @shape(other) and @cell_size(id) == @cell_size(other)
 }
 
 // How many of a page's cells are in use.
@@ -126,12 +146,10 @@ pub proof fn walk_starts(pages: PageTable, id: Int) {
   if pages.entries.get(id) is some(entry) { page.walk_starts(entry.page) }
 }
 
-// Says that pages of one cell size have equal room.
+// Says that pages of one shape have equal room.
 pub spec fn PageTable.has_equal_pages(self) -> Bool {
   every a: Int {
-    every b: Int {
-      @cell_size(a) != @cell_size(b) or @capacity(a) == @capacity(b)
-    }
+    every b: Int { @shape(a) != @shape(b) or @capacity(a) == @capacity(b) }
   }
 }
 
@@ -144,23 +162,26 @@ pub spec fn PageTable.are_full(self, ids: [PageId], count: Int) -> Bool {
   0 <= count <= ids.size and every at in 0..count { @is_full(ids[at]) }
 }
 
-pub spec fn PageTable.has_no_hole(self, size: Int) -> Bool {
-  every id: Int { @cell_size(id) != size or @is_full(id) }
+pub spec fn PageTable.has_no_hole(self, shape: Shape) -> Bool {
+  every id: Int { @shape(id) != shape or @is_full(id) }
 }
 
-// Says that each page has as many cells as fit in this many words.
+// Says that each page has as many cells as fit in this many words, or is large just if none does.
 pub spec fn PageTable.has_page_size(self, page_words: Int) -> Bool {
-  every id: Int { @capacity(id) == cells_per_page(page_words, @cell_size(id)) }
+  (every id: Int { @capacity(id) == cells_per_page(page_words, @shape(id)) })
+    and every id: Int { @is_large(id) == (@cell_size(id) > page_words) }
 }
 
-pub spec fn cells_per_page(page_words: Int, cell_size: Int) -> Int {
+pub spec fn cells_per_page(page_words: Int, of: Shape?) -> Int {
   opaque
 
-  if cell_size > 0 { page_words / cell_size } else { 0 }
+  shape = of else return 0
+  if shape.is_large() { 1 } else { page_words / shape.words }
 }
 
 pub spec fn PageTable.has_same_pages(self, other: PageTable) -> Bool {
   @page_count == other.page_count
+    and (every id: Int { @shape(id) == other.shape(id) })
     and (every id: Int { @cell_size(id) == other.cell_size(id) })
     and (every id: Int { @capacity(id) == other.capacity(id) })
 }
@@ -186,7 +207,8 @@ pub spec fn PageTable.has_same_cell(self, other: PageTable, cell: Cell) -> Bool 
 
 // Says that two tables differ in one page at most.
 pub spec fn PageTable.is_same_except(self, other: PageTable, changed: Int) -> Bool {
-  (every id: Int { id == changed or @cell_size(id) == other.cell_size(id) })
+  (every id: Int { id == changed or @shape(id) == other.shape(id) })
+    and (every id: Int { id == changed or @cell_size(id) == other.cell_size(id) })
     and (every id: Int { id == changed or @capacity(id) == other.capacity(id) })
     and (every id: Int { id == changed or @fullness(id) == other.fullness(id) })
     and (every cell: Cell { cell.page == changed or @has_same_cell(other, cell) })
@@ -210,27 +232,42 @@ pub spec fn PageTable.has_filled(self, before: PageTable, hole: Cell) -> Bool {
 }
 
 // Says that a cell of nils is now in use, and that those which were in use are as they were. It
-// took a new page only if each page of its size was full.
-pub spec fn PageTable.has_allocated(self, before: PageTable, new: Cell, size: Int) -> Bool {
+// took a new page only if each page of its shape was full.
+pub spec fn PageTable.has_allocated(
+  self,
+  before: PageTable,
+  new: Cell,
+  size: CellWords,
+  page_words: WordCount,
+) -> Bool {
+  shape = Shape(page_words, size)
   is_new_page = before.cell_size(new.page) == 0
 
   @holds(new)
     and not before.holds(new)
+    and @shape(new.page) == shape
     and @cell_size(new.page) == size
     and (every offset: Int { @word(new, offset) == word.nil })
     and (every cell: Cell { cell == new or @holds(cell) == before.holds(cell) })
     and (every cell: Cell { not before.holds(cell) or @has_same_cell(before, cell) })
+    and (every id: Int { id == new.page or @shape(id) == before.shape(id) })
     and (every id: Int { id == new.page or @cell_size(id) == before.cell_size(id) })
     and (every id: Int { id == new.page or @fullness(id) == before.fullness(id) })
     and @page_count == before.page_count + Int(is_new_page)
-    and if is_new_page { before.has_no_hole(size) } else { before.cell_size(new.page) == size }
+    and @word_count == before.word_count + (if is_new_page { max(page_words, size) } else { 0 })
+    and if is_new_page {
+      before.has_no_hole(shape)
+    } else {
+      before.shape(new.page) == shape and before.cell_size(new.page) == size
+    }
 }
 
 // Says that some empty pages may have gone, and that nothing else has changed.
 pub spec fn PageTable.has_returned_pages(self, before: PageTable) -> Bool {
   @has_same_marks(before)
     and (every id: Int {
-      @cell_size(id) == 0 or @cell_size(id) == before.cell_size(id)
+      @cell_size(id) == 0
+        or @cell_size(id) == before.cell_size(id) and @shape(id) == before.shape(id)
     })
     and (every id: Int { @capacity(id) == 0 or @capacity(id) == before.capacity(id) })
     and (every cell: Cell { not @holds(cell) or @has_same_cell(before, cell) })

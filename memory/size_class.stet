@@ -1,12 +1,12 @@
-// The pages of one cell size.
+// The pages of one cell size, or those of the large cells, whatever their sizes.
 
-import ./page { Page }
+import ./page { Page, Shape }
 import ./page_table { PageTable }
 import ./ranking
-import ./word { Address, PageId, WordCount }
+import ./word { Address, CellWords, PageId, WordCount }
 
 pub type SizeClass {
-  pub readonly cell_size: WordCount,
+  pub readonly shape: Shape,
   pub readonly ids: List<PageId> = [],
 
   // The pages before this position in `ids` are full.
@@ -14,18 +14,20 @@ pub type SizeClass {
 }
   claim @ids.all_distinct(id => id)
 
-// Says that the class lists all the pages of its size, and no others.
+// Says that the class lists all the pages of its shape, and no others.
 pub spec fn SizeClass.lists_pages(self, pages: PageTable) -> Bool {
   opaque
 
-  (every id in @ids { pages.cell_size(id) == @cell_size }) and every id: Int {
-    pages.cell_size(id) != @cell_size or any listed in @ids { listed == id }
+  (every id in @ids { pages.shape(id) == @shape }) and every id: Int {
+    pages.shape(id) != @shape or any listed in @ids { listed == id }
   }
 }
 
-// Says that the search for a hole won't pass one by.
+// Says that the search for a hole won't pass one by, or find one among large cells.
 pub spec fn SizeClass.skips_no_hole(self, pages: PageTable) -> Bool {
-  @first_open <= @ids.size and every at in 0..@first_open { pages.is_full(@ids[at]) }
+  @first_open <= @ids.size and every at, id in @ids {
+    at >= @first_open and not @shape.is_large() or pages.is_full(id)
+  }
 }
 
 // How many pages come before the first empty one.
@@ -42,15 +44,22 @@ pub spec fn SizeClass.has_empty_pages_last(self, pages: PageTable) -> Bool {
   every at in @occupied(pages)..@ids.size { pages.fullness(@ids[at]) == 0 }
 }
 
-// Says that each page is in the class for its size, which is at size - 1.
+// Says that each page is in the one class for its shape.
 pub spec fn list_all_pages(classes: [SizeClass], pages: PageTable) -> Bool {
-  (every at, class in classes { class.cell_size == at + 1 and class.lists_pages(pages) })
-    and every id: Int { pages.cell_size(id) <= classes.size }
+  classes.all_distinct(class => class.shape)
+    and (every class in classes { class.lists_pages(pages) })
+    and every id: Int {
+      pages.shape(id) is none or is_among(pages.shape(id), classes, classes.size)
+    }
 }
 
-// A size above the largest class has no pages.
-pub spec fn ids_at(classes: [SizeClass], at: Int) -> [PageId] {
-  if classes.get(at) is some(class) { class.ids } else { [] }
+// Says whether one of the first `count` classes has this shape.
+pub spec fn is_among(shape: Shape?, classes: [SizeClass], count: Int) -> Bool {
+  any at in 0..min(count, classes.size) { classes[at].shape == shape }
+}
+
+pub spec fn have_same_shapes(classes: [SizeClass], others: [SizeClass]) -> Bool {
+  classes.size == others.size and every at, class in classes { class.shape == others[at].shape }
 }
 
 // How many cells are in use, of all sizes.
@@ -60,23 +69,27 @@ pub spec fn cells_in(classes: [SizeClass], pages: PageTable) -> Int {
   classes.sum(class => pages.cells_on(class.ids))
 }
 
-pub fn SizeClass.new(cell_size: WordCount) -> SizeClass { SizeClass { cell_size } }
+pub fn SizeClass.new(shape: Shape) -> SizeClass { SizeClass { shape } }
 
 // Returns a cell that's full of nil, or none if that needs a page and the table has no room.
-pub fn SizeClass.allocate(edit self, edit pages: PageTable, page_words: WordCount) -> Address? {
+pub fn SizeClass.allocate(
+  edit self,
+  edit pages: PageTable,
+  page_words: WordCount,
+  size: CellWords,
+) -> Address? {
+  proved require @shape == Shape(page_words, size)
   proved require @lists_pages(pages) and @skips_no_hole(pages) and pages.has_page_size(page_words)
 
   claim @lists_pages(pages) and @skips_no_hole(pages) and pages.has_page_size(page_words)
   claim if result is some(cell) {
-    pages.has_allocated(old pages, cell.home(), @cell_size) and cell.offset() == 0
+    pages.has_allocated(old pages, cell.home(), size, page_words) and cell.offset() == 0
   } else {
-    pages.page_count >= word.max_pages
-      and pages.has_no_hole(@cell_size)
-      and identical(pages, old pages)
+    pages.page_count >= word.max_pages and pages.has_no_hole(@shape) and identical(pages, old pages)
   }
 
   while @first_open < @ids.size and pages.page(@ids[@first_open]).is_full() { @first_open += 1 }
-  if @first_open == @ids.size { @ids.push(try pages.add(Page(page_words, @cell_size))) }
+  if @first_open == @ids.size { @ids.push(try pages.add(Page(page_words, size))) }
 
   id = @ids[@first_open]
   Address(id, pages.fill_hole(id), 0)
@@ -121,7 +134,7 @@ fn SizeClass.return_empty_pages(edit self, edit pages: PageTable) {
   claim @ids == (old @ids)[..occupied] and @lists_pages(pages) and @first_open == 0
   claim pages.has_returned_pages(old pages)
   claim every id: Int {
-    (old pages).cell_size(id) == @cell_size or pages.cell_size(id) == (old pages).cell_size(id)
+    (old pages).shape(id) == @shape or pages.shape(id) == (old pages).shape(id)
   }
 
   while @ids.last() is some(id) and pages.page(id).fullness == 0 {
@@ -137,27 +150,23 @@ fn SizeClass.return_empty_pages(edit self, edit pages: PageTable) {
   @first_open = 0
 }
 
-pub fn return_empty_pages(edit classes: List<SizeClass>, edit pages: PageTable) {
+pub fn return_empty_pages(edit classes: [SizeClass], edit pages: PageTable) {
   proved require list_all_pages(classes, pages)
   proved require every class in classes { class.has_empty_pages_last(pages) }
 
   claim list_all_pages(classes, pages) and pages.has_returned_pages(old pages)
   claim every class in classes { class.skips_no_hole(pages) }
   claim every id: Int { pages.cell_size(id) == 0 or pages.fullness(id) > 0 }
-  claim classes.size <= old classes.size
-  claim if classes.last() is some(largest) { not largest.ids.is_empty() }
-  claim every at, class in old classes {
-    ids_at(classes, at) == class.ids[..class.occupied(old pages)]
-  }
+  claim have_same_shapes(classes, old classes)
+  claim every at, class in old classes { classes[at].ids == class.ids[..class.occupied(old pages)] }
 
   for at in 0..classes.size {
     invariant list_all_pages(classes, pages) and pages.has_returned_pages(old pages)
-    invariant every id: Int { not 1 <= pages.cell_size(id) <= at or pages.fullness(id) > 0 }
+    invariant have_same_shapes(classes, old classes)
+    invariant every id: Int {
+      not is_among(pages.shape(id), old classes, at) or pages.fullness(id) > 0
+    }
 
     classes[at].return_empty_pages(edit pages)
   }
-
-  // Otherwise every later collection would visit these sizes.
-  while classes.last() is some(largest) and largest.ids.is_empty() { classes.pop() }
-  if classes.is_empty() { classes = [] }  // Unlike `pop`, this frees the list's room.
 }

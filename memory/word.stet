@@ -13,6 +13,7 @@
 
 pub const max_pages = 1 << 30
 pub const max_page_words = 1 << 16
+pub const max_cell_words = 1 << 24
 pub const max_cells = max_pages * max_page_words
 pub const nil = Int.min_value()
 pub const near_offsets = 1 << 15
@@ -31,8 +32,11 @@ pub type Position = Int where 0 <= it < max_page_words
 // How far into its cell an address points.
 pub type Offset = Int where 0 <= it < near_offsets + far_offsets
 
-// The size of a page or a cell.
+// The usual length of a page.
 pub type WordCount = Int where 1 <= it <= max_page_words
+
+// How many words a cell takes.
+pub type CellWords = Int where 1 <= it <= max_cell_words
 
 type AddressBits = Int where 0 <= it < first_link
 pub type Address { bits: AddressBits }

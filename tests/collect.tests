@@ -13,7 +13,7 @@ test "random graphs keep every rule, over several busy spells" (seed: u32) {
   var rng = random.new(seed), world = World([7, 12, 16, 70][rng.below(4)])
   for _ in 0..4 {
     for _ in 0..=rng.below(80) {
-      id = world.allocate([1, 2, 3, 3, 7][rng.below(5)])
+      id = world.allocate([1, 1, 2, 2, 3, 3, 3, 7, 13, 17][rng.below(10)])
       world.set(id, 0, :number(id))
     }
 

@@ -19,14 +19,18 @@ pub fn World.new(page_words: WordCount) -> World { World { heap: Heap(page_words
 pub fn World.ids(self) -> List<Int> { @cells.keys() }
 pub fn World.size_of(self, id: Int) -> Size { @cells[id].size }
 
+// A cell that doesn't fit on a page has one of its own.
+fn World.page_length(self, size: Size) -> Size { max(@heap.page_words, size) }
+
 pub fn World.allocate(edit self, size: Size) -> Int {
   peers = @cells.count((_, words) => words.size == size)
-  has_hole = peers % (@heap.page_words / size) != 0
-  pages_before = @heap.page_count()
+  has_hole = peers % (@page_length(size) / size) != 0
+  (pages_before, words_before) = (@heap.page_count(), @heap.word_count())
   link = @heap.allocate(size)
 
   // A size's holes are all filled before it gets a new page.
   expect @heap.page_count() == pages_before + if has_hole { 0 } else { 1 }
+  expect @heap.word_count() == words_before + if has_hole { 0 } else { @page_length(size) }
   expect @links.all((_, other) => other.place() != link.place())
 
   id = @allocated
@@ -56,14 +60,15 @@ pub fn World.collect(edit self, roots: [Content]) -> ignorable Report {
   expect report.survivors == @cells.size and report.freed == before.cells.size - @cells.size
   expect report.pages_returned == before.page_count - @heap.page_count()
 
-  var displaced = 0, pages = 0
+  var displaced = 0, pages = 0, length = 0
   for size in Set.of(before.cells.map((_, words) => words.size)) {
     displaced += @expect_best_packing(before, size)
     pages += @heap.fullness(size).size
+    length += @heap.fullness(size).size * @page_length(size)
   }
 
   expect report.moved == displaced
-  expect @heap.page_count() == pages
+  expect @heap.page_count() == pages and @heap.word_count() == length
   report
 }
 
@@ -73,7 +78,7 @@ fn World.expect_best_packing(self, before: Snapshot, size: Size) -> Int {
   var on_page = Map<Int, Int>()
   for id in survivors { on_page.increment(before.links[id].place().page) }
 
-  (pages, moves) = best_packing(on_page.values(), @heap.page_words / size)
+  (pages, moves) = best_packing(on_page.values(), @page_length(size) / size)
   expect @heap.fullness(size).size == pages
   expect @heap.fullness(size).sum() == survivors.size
   expect survivors.count(id => @links[id].place() != before.links[id].place()) == moves
