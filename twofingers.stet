@@ -7,8 +7,9 @@ import ./collector/mark { Marker }
 import ./collector/packing
 import ./collector/reachable { Graph }
 import ./collector/relocation { destination }
-import ./memory/page { Page, Shape }
+import ./memory/page { Page }
 import ./memory/page_table { PageTable }
+import ./memory/shape { Extent, Shape }
 import ./memory/size_class { SizeClass }
 import ./memory/size_table { SizeTable }
 import ./memory/word { Address, Cell, PageId, Word }
@@ -134,21 +135,27 @@ pub fn Heap.allocate(edit self, size: Int) -> Link fails AllocationError {
   claim never panics
   claim (fails :bad_size(_)) == not 1 <= size <= 1 << 24
   claim if fails :out_of_pages {
-    @page_count() >= 1 << 30 and @pages.has_no_hole(Shape(@page_words, size))
+    @page_count() >= 1 << 30
+      and @pages.has_no_hole(Shape(@page_words, Extent { kind: :words, size }))
   }
 
   claim if succeeds {
     @is_good(result)
       and result.offset() == 0
-      and @pages.has_allocated(old @pages, result.address.home(), size, @page_words)
+      and @pages.has_allocated(
+        old @pages,
+        result.address.home(),
+        Extent { kind: :words, size },
+        @page_words,
+      )
   } else {
     identical(@pages, old @pages)
   }
 
-  words = CellWords.of(size) else fail :bad_size(size)
-  shape = Shape(@page_words, words)
+  extent = Extent { kind: :words, size: CellWords.of(size) else fail :bad_size(size) }
+  shape = Shape(@page_words, extent)
   at = @sizes.find(shape) else @sizes.add(shape, proof_only(@pages))
-  address = @sizes.classes[at].allocate(edit @pages, @page_words, words) else fail :out_of_pages
+  address = @sizes.classes[at].allocate(edit @pages, @page_words, extent) else fail :out_of_pages
   @link_to(address)
 }
 
@@ -434,7 +441,7 @@ pub fn Heap.fullness(self, cell_size: CellWords) -> List<Size> {
   claim never panics
   claim result.size == ids.size and every at, id in ids { result[at] == @pages.fullness(id) }
 
-  shape = Shape(@page_words, cell_size)
+  shape = Shape(@page_words, Extent { kind: :words, size: cell_size })
   at = @sizes.find(shape) else return []
   listed = @sizes.classes[at].ids
   if not shape.is_large() { return listed.map(id => @pages.page(id).fullness) }
@@ -446,7 +453,8 @@ spec fn Heap.ids_of(self, cell_size: CellWords) -> [PageId] {
   claim result.all_distinct(id => id)
   claim every id: PageId { result.has(id) == (@pages.cell_size(id) == cell_size) }
 
-  @sizes.ids_of(Shape(@page_words, cell_size)).filter(id => @pages.cell_size(id) == cell_size)
+  @sizes.ids_of(Shape(@page_words, Extent { kind: :words, size: cell_size }))
+    .filter(id => @pages.cell_size(id) == cell_size)
 }
 
 fn Heap.link_to(self, address: Address) -> Link { Link { address, epoch: @epoch } }

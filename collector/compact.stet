@@ -1,6 +1,6 @@
 // Moves survivors off sparse pages, and repairs the links to them.
 //
-// A cell that has been vacated holds a link to its new place in its first word. A page is either
+// A cell that has been vacated holds a note of its new place in its first word. A page is either
 // emptied or loses nothing, so no cell needs a flag to say that it holds such a note: a survivor's
 // link that leads to an empty page always leads to one.
 
@@ -230,10 +230,10 @@ fn move_cell(edit pages: PageTable, from: PageId, cell: Position, to: PageId) {
     and pages.walks_like(old pages, from)
 
   hole = pages.copy_to_hole(from, cell, to)
-  pages.write(from, cell, 0, Address(to, hole, 0).word())
+  pages.leave_note(from, cell, to, hole)
 }
 
-// Returns where a word of a survivor is now.
+// Returns where a word or a byte of a survivor is now.
 pub fn forward(pages: PageTable, address: Address) -> Address {
   proved require relocation.can_forward(pages, address)
 
@@ -241,9 +241,7 @@ pub fn forward(pages: PageTable, address: Address) -> Address {
   claim result.offset() == address.offset() and result.home() == destination(pages, address.home())
 
   if pages.page(address.page()).fullness > 0 { return address }
-  stored = pages.read(address.page(), address.cell(), 0)
-  note = word.target(stored) else panic("a vacated cell holds a note")
-  note.with_offset(address.offset())
+  pages.read_note(address.page(), address.cell()).with_offset(address.offset())
 }
 
 // Forwards each link that the survivors hold.
@@ -285,6 +283,7 @@ fn repair_page(edit pages: PageTable, id: PageId) {
   claim pages.has_same_pages(old pages) and pages.has_same_marks(old pages)
   claim every other: Cell { is_repaired_if(other.page == id, other, old pages, pages) }
 
+  if pages.page(id).holds_bytes() { return }
   var cursor = Cursor()
   while pages.page(id).next_used(edit cursor) is some(cell) {
     invariant pages.has_same_pages(old pages) and pages.has_same_marks(old pages)
@@ -303,7 +302,7 @@ fn repair_page(edit pages: PageTable, id: PageId) {
 
 inline fn repair_cell(edit pages: PageTable, id: PageId, cell: Position) {
   spec home = cell_at(id, cell)
-  proved require pages.holds(home) and can_repair(pages, home)
+  proved require pages.kind(id) == :words and pages.holds(home) and can_repair(pages, home)
 
   claim never panics
   claim pages.has_rewritten(old pages, home)

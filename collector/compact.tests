@@ -2,11 +2,12 @@
 // count that `compact` returns.
 
 import random
-import ../memory/page { Shape }
+import ../memory/shape { Extent, Shape }
 import ../memory/word { Word }
 
 const cell_size = 2
 const capacity = 3
+const extent = Extent { kind: :words, size: cell_size }
 const page_words = capacity * cell_size
 
 fn words_of(pages: PageTable, cell: Address) -> [Word] {
@@ -15,9 +16,9 @@ fn words_of(pages: PageTable, cell: Address) -> [Word] {
 
 fn expect_single_moves(survives: [Bool]) {
   // No two words are alike, even in dead cells, so any write shows.
-  var pages = PageTable(), class = SizeClass(Shape(page_words, cell_size)), cells = List<Address>()
+  var pages = PageTable(), class = SizeClass(Shape(page_words, extent)), cells = List<Address>()
   for number in 0..survives.size {
-    cell = class.allocate(edit pages, page_words, cell_size) else panic("there's room")
+    cell = class.allocate(edit pages, page_words, extent) else panic("there's room")
     for at in 0..cell_size {
       pages.write(cell.page(), cell.cell(), at, number * cell_size + at)
     }

@@ -108,7 +108,7 @@ inline fn Marker.reach(edit self, edit pages: PageTable, cell: Address, graph: P
     if (old self).is_waiting(other) { @is_waiting(other) }
   }
 
-  if not pages.mark(cell) { return }
+  if not discover(edit pages, cell) { return }
   if @stacked < stack_size {
     @stack[@stacked] = cell
     @stacked += 1
@@ -118,6 +118,13 @@ inline fn Marker.reach(edit self, edit pages: PageTable, cell: Address, graph: P
   } else if not set_aside(edit pages, edit @backlog, cell) {
     trace_by_reversal(edit pages, edit @backlog, cell, graph)
   }
+}
+
+// Marks a cell, and returns whether that leaves it to be scanned. Bytes never are.
+inline fn discover(edit pages: PageTable, cell: Address) -> Bool {
+  proved require cell.cell() < pages.capacity(cell.page())
+
+  pages.mark(cell) and not pages.page(cell.page()).holds_bytes()
 }
 
 // Keeps a newly marked cell out of a reversal if it has a page to itself, and returns whether it
@@ -186,7 +193,7 @@ spec fn Slot.is_at(self, address: Address, pages: PageTable) -> Bool {
 }
 
 fn Slot.new(pages: PageTable, address: Address) -> Slot {
-  proved require pages.has_word(address) and pages.capacity(address.page()) > 1
+  proved require pages.has_word(address) and is_short(address.page(), pages)
 
   claim never panics
   claim result.is_at(address, pages)
@@ -196,7 +203,7 @@ fn Slot.new(pages: PageTable, address: Address) -> Slot {
 }
 
 fn Slot.address(self, pages: PageTable) -> Address {
-  proved require pages.capacity(@page) > 1
+  proved require is_short(@page, pages)
 
   claim never panics
   claim every address: Address {
@@ -240,7 +247,7 @@ fn trace_by_reversal(
   graph: ProofOnly<Graph>,
 ) {
   proved require graph.is_in(pages) and pages.holds(first.home()) and graph.reaches(first.home())
-  proved require is_sound_backlog(backlog, graph, pages) and pages.capacity(first.page()) > 1
+  proved require is_sound_backlog(backlog, graph, pages) and is_short(first.page(), pages)
 
   claim terminates
   claim never panics
@@ -275,8 +282,8 @@ fn trace_by_reversal(
     invariant is_scanned_off(trail, cell.home(), backlog, graph, old pages, pages)
     invariant is_sound_backlog(backlog, graph, pages)
     invariant every other: Cell { not (old backlog).has(other) or backlog.has(other) }
-    invariant pages.capacity(cell.page()) > 1
-    invariant every slot in trail { graph.pages.capacity(slot.page()) > 1 }
+    invariant is_short(cell.page(), graph.pages)
+    invariant every slot in trail { is_short(slot.page(), graph.pages) }
     invariant depth + pages.hole_count() <= (old pages).hole_count()
     invariant pages.hole_count() + backlog.size() <= (old pages).hole_count() + (old backlog).size()
     invariant field <= word.max_page_words
@@ -289,7 +296,7 @@ fn trace_by_reversal(
       prove stored == graph.pages.word(cell.home(), field)
       proof link_is_reached(graph, cell.home(), field)
       if word.target(stored) is some(child)
-          and pages.mark(child)
+          and discover(edit pages, child)
           and not set_aside(edit pages, edit backlog, child) {
         pages.write(cell.page(), cell.cell(), field, Crumb { back, offset: child.offset() }.word())
         back = Slot(pages, cell.with_offset(field))

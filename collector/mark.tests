@@ -1,5 +1,5 @@
 import random
-import ../memory/page { Shape }
+import ../memory/shape { Extent, Kind, Shape }
 import ../memory/size_class { SizeClass }
 
 // The plain version, with a list that can grow.
@@ -7,7 +7,9 @@ fn reachable(pages: PageTable, root: Address) -> Set<(Int, Int)> {
   var found = Set<(Int, Int)>(), pending: List<Address> = [root]
   while pending.pop() is some(address) {
     if not found.add((address.page(), address.cell())) { continue }
-    pending.append(pages.page(address.page()).cell_words(address.cell()).filter_map(word.target))
+    page = pages.page(address.page())
+    if page.holds_bytes() { continue }
+    pending.append(page.cell_words(address.cell()).filter_map(word.target))
   }
 
   found
@@ -19,7 +21,7 @@ type Method = stack_first | reversal_only
 fn mark_by_reversal(edit pages: PageTable, root: Address, graph: ProofOnly<Graph>) {
   var backlog = Backlog(), pending: List<Address> = [root]
   while pending.pop() is some(cell) {
-    if pages.mark(cell) and not set_aside(edit pages, edit backlog, cell) {
+    if discover(edit pages, cell) and not set_aside(edit pages, edit backlog, cell) {
       trace_by_reversal(edit pages, edit backlog, cell, graph)
     }
 
@@ -46,9 +48,10 @@ fn expect_exact_marks(pages: PageTable, cells: [Address], root: Address, method:
   for id in 0..pages.page_count { expect marked.page(id).words == pages.page(id).words }
 }
 
-fn allocate(edit pages: PageTable, size: Size, count: Size) -> List<Address> {
-  var class = SizeClass(Shape(50, size))
-  List.filled_by(count, _ => class.allocate(edit pages, 50, size) else panic("there's room"))
+fn allocate(edit pages: PageTable, size: Size, count: Size, kind: Kind = :words) -> List<Address> {
+  extent = Extent { kind, size }
+  var class = SizeClass(Shape(50, extent))
+  List.filled_by(count, _ => class.allocate(edit pages, 50, extent) else panic("there's room"))
 }
 
 fn any_word(pages: PageTable, cells: [Address], edit rng: random.Rng) -> Address {
@@ -62,12 +65,18 @@ fn mark_random_graph(seed: u32, cells_per_size: Size, links: Size, method: Metho
 
   // Each of these has a page to itself.
   for size in [26, 60] { cells.append(allocate(edit pages, size, cells_per_size / 8)) }
+
+  holders = copy cells
+  for size in [5, 500] {
+    cells.append(allocate(edit pages, size, cells_per_size / 8, :bytes))
+  }
+
   for _ in 0..links {
-    (from, to) = (any_word(pages, cells, edit rng), any_word(pages, cells, edit rng))
+    (from, to) = (any_word(pages, holders, edit rng), any_word(pages, cells, edit rng))
     pages.write(from.page(), from.cell(), from.offset(), to.word())
   }
 
-  expect_exact_marks(pages, cells, any_word(pages, cells, edit rng), method)
+  expect_exact_marks(pages, cells, any_word(pages, holders, edit rng), method)
 }
 
 test "it marks just what's reachable, and changes no word" (seed: u32, links: u8, method: Method) {

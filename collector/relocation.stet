@@ -14,14 +14,15 @@ pub spec fn destination(pages: PageTable, cell: Cell) -> Cell {
 pub spec fn noted(pages: PageTable, cell: Cell) -> Cell {
   opaque
 
-  if word.target(pages.word(cell, 0)) is some(note) { note.home() } else { cell }
+  pages.note(cell) else cell
 }
 
 // Says that a link leads to a page that's kept, or to a note.
 pub spec fn can_forward(pages: PageTable, link: Address) -> Bool {
   pages.fullness(link.page()) > 0
     or link.cell() < pages.capacity(link.page())
-      and word.target(pages.word(link.home(), 0)) is not none
+      and pages.note(link.home()) is some(note)
+      and word.is_addressable(note.position, link.offset())
 }
 
 // Says that if a cell is in use, each of its links can be forwarded.
@@ -55,6 +56,7 @@ pub spec fn is_relocation(before: PageTable, after: PageTable) -> Bool {
 
 pub spec fn is_copy(before: PageTable, from: Cell, after: PageTable, to: Cell) -> Bool {
   after.holds(to)
+    and after.shape(to.page) == before.shape(from.page)
     and after.cell_size(to.page) == before.cell_size(from.page)
     and every offset: Int { after.word(to, offset) == before.word(from, offset) }
 }
@@ -114,6 +116,7 @@ pub spec fn has_arrived(
   to = destination(packed, cell)
 
   after.holds(to)
+    and after.shape(to.page) == before.shape(cell.page)
     and after.cell_size(to.page) == before.cell_size(cell.page)
     and every offset: Int {
       is_forwarded(packed, before.word(cell, offset), after.word(to, offset))
@@ -285,17 +288,20 @@ pub proof fn relocations_combine(start: PageTable, middle: PageTable, end: PageT
 pub proof fn notes_are_left(marked: PageTable, packed: PageTable) {
   require is_relocation(marked, packed) and marked.has_no_dangling_link()
 
-  claim every link: Address { not marked.holds(link.home()) or can_forward(packed, link) }
+  claim every link: Address { not marked.has_word(link) or can_forward(packed, link) }
   claim every cell: Cell { can_repair(packed, cell) }
 }
 
 // Repairs only write to cells that are in use, and no note is in one of those.
 pub proof fn notes_are_kept(packed: PageTable, after: PageTable) {
-  require after.has_same_fullness(packed)
+  require after.has_same_fullness(packed) and after.has_same_pages(packed)
   require every cell: Cell {
-    packed.holds(cell) or after.word(cell, 0) == packed.word(cell, 0)
+    every offset: Int {
+      packed.holds(cell) or after.word(cell, offset) == packed.word(cell, offset)
+    }
   }
 
+  claim every cell: Cell { packed.holds(cell) or after.note(cell) == packed.note(cell) }
   claim every cell: Cell { destination(after, cell) == destination(packed, cell) }
 }
 

@@ -1,36 +1,39 @@
 // A page of equal cells. A cell has no header: one bit says that it's in use, and the same bit is
 // its mark during a collection, so there's nothing to sweep.
 
-import ./word { CellWords, Offset, Position, Word, WordCount }
+import ./shape { Extent, Room, Shape, room_in }
+import ./word { Offset, Position, Word, WordCount }
 
 part proofs/page
 
-// Pages of one shape are listed and packed together. `words` is how many each of their cells takes,
-// or 0 if they're large. A large cell doesn't fit on the usual page, so it has one of its own.
-pub data Shape { words: u32 }
-
-pub fn Shape.new(page_words: WordCount, words: CellWords) -> Shape {
-  Shape { words: if words > page_words { 0 } else { u32(words) } }
-}
-
-pub fn Shape.is_large(self) -> Bool { @words == 0 }
-
 pub type Page {
   pub readonly shape: Shape,
-  pub readonly cell_size: CellWords,
+
+  // How many words or bytes each cell takes.
+  pub readonly cell_size: Room,
   pub readonly capacity: Size,
 
   // How many cells are in use.
   pub readonly fullness: Size = 0,
+
+  // The one that isn't of the page's kind is empty, so bytes can't be read as words.
   pub readonly words: List<Word>,
+  pub readonly bytes: List<u8>,
   used: List<u64>,
 
   // The groups of 64 cells before this one have no holes.
   first_open_group: Size = 0,
 }
-  claim @capacity * @cell_size <= @words.size <= word.max_cell_words
+  claim if @shape.kind == :words {
+    @capacity * @cell_size <= @words.size <= word.max_cell_words and @bytes.is_empty()
+  } else {
+    @capacity * @cell_size <= @bytes.size <= 8 * word.max_cell_words
+      and @words.is_empty()
+      and @cell_size >= 8
+  }
   claim @capacity <= 1 or @words.size <= word.max_page_words and not @shape.is_large()
-  claim @shape.is_large() or @cell_size == @shape.words
+  claim @shape.is_large() or @cell_size == room_in(@shape.kind, @shape.words)
+  claim @capacity <= word.max_page_words
   claim @cell_size <= word.near_offsets or @capacity <= word.far_cells
   claim @used.size == @capacity.ceil_div(64)
   claim every cell: Int {
@@ -44,26 +47,36 @@ pub spec fn Page.holds(self, cell: Int) -> Bool { is_set(@used, cell) }
 
 pub spec fn Page.has_same_marks(self, other: Page) -> Bool { @used == other.used }
 
-pub fn Page.new(page_words: WordCount, cell_size: CellWords) -> Page {
-  length = max(page_words, cell_size)
-  capacity = length / cell_size
+pub fn Page.new(page_words: WordCount, extent: Extent) -> Page {
+  length = max(page_words, extent.words())
+  capacity = length / extent.words()
 
   Page {
-    shape: Shape(page_words, cell_size),
-    cell_size,
+    shape: Shape(page_words, extent),
+    cell_size: extent.room(),
     capacity,
-    words: List.filled(length, word.nil),
+    words: if extent.kind == :words { List.filled(length, word.nil) } else { [] },
+    bytes: if extent.kind == :bytes { List.filled(8 * length, u8(0)) } else { [] },
     used: List.filled(capacity.ceil_div(64), u64(0)),
   }
 }
 
 // Stands in for a page that has been returned. It has no cells, and owns no memory.
 pub fn Page.returned() -> Page {
-  Page { shape: Shape { words: 1 }, cell_size: 1, capacity: 0, words: [], used: [] }
+  Page {
+    shape: Shape { kind: :words, words: 1 },
+    cell_size: 1,
+    capacity: 0,
+    words: [],
+    bytes: [],
+    used: [],
+  }
 }
 
 // Returns how many words the page has, whether or not they're in a cell.
-pub fn Page.length(self) -> Size { @words.size }
+pub fn Page.length(self) -> Size { @words.size + @bytes.size / 8 }
+
+pub fn Page.holds_bytes(self) -> Bool { @shape.kind == :bytes }
 
 pub fn Page.is_full(self) -> Bool { @fullness == @capacity }
 
@@ -73,12 +86,33 @@ pub fn Page.is_used(self, cell: Position) -> Bool {
   (@used[cell / 64] & bit_of(cell)) != 0
 }
 
-// Returns where a cell begins in `words`.
+// Returns where a cell begins in `words` or `bytes`.
 pub fn Page.start_of(self, cell: Position) -> Size { cell * @cell_size }
 
 pub fn Page.cell_words(self, cell: Position) -> edit [Word] {
   start = @start_of(cell)
   @words[start..start + @cell_size]
+}
+
+pub fn Page.cell_bytes(self, cell: Position) -> edit [u8] {
+  start = @start_of(cell)
+  @bytes[start..start + @cell_size]
+}
+
+// Returns exactly how many words or bytes a cell has.
+pub fn Page.size_of(self, cell: Position) -> Size {
+  if not @holds_bytes() { return @cell_size }
+  @cell_size - 8 + Int(@bytes[@start_of(cell) + @cell_size - 1]) % 8
+}
+
+// Makes a cell all nils, or `size` zeros.
+pub fn Page.clear(edit self, cell: Position, size: Size) {
+  if @holds_bytes() {
+    @cell_bytes(cell).fill(0)
+    @bytes[@start_of(cell) + @cell_size - 1] = u8(size % 8)
+  } else {
+    @cell_words(cell).fill(word.nil)
+  }
 }
 
 pub inline fn Page.write(edit self, cell: Position, offset: Offset, stored: Word) {

@@ -1,7 +1,8 @@
 // Finds pages by their ids. Each page owns its memory, so any one can be returned by itself.
 
-import ./page { Cursor, Page, Shape }
-import ./word { Address, Cell, CellWords, Offset, PageId, Position, Word, WordCount, cell_at }
+import ./page { Cursor, Page }
+import ./shape { Extent, Kind, Shape, room_in }
+import ./word { Address, Cell, Offset, PageId, Position, Word, WordCount, cell_at }
 
 part page_table_terms
 
@@ -21,7 +22,9 @@ pub type PageTable {
   claim @word_count == @entries.sum(entry => entry.page.length())
 
   // A returned page has no words. That their memory is freed is up to test/memory.stet.
-  claim every entry in @entries { entry.page.capacity > 0 or entry.page.words.is_empty() }
+  claim every entry in @entries {
+    entry.page.capacity > 0 or entry.page.words.is_empty() and entry.page.bytes.is_empty()
+  }
 
   // The chain runs from the last of `spares` to the first, so it never leads to a page in use.
   claim @spares.all_distinct(id => id)
@@ -41,7 +44,7 @@ pub fn PageTable.new() -> PageTable {
 pub fn PageTable.page(self, id: PageId) -> read Page { @entries[id].page }
 
 pub inline fn PageTable.read(self, id: PageId, cell: Position, offset: Offset) -> Word {
-  proved require cell < @capacity(id) and offset < @cell_size(id)
+  proved require @kind(id) == :words and cell < @capacity(id) and offset < @cell_size(id)
 
   claim never panics
   claim result == @word(cell_at(id, cell), offset)
@@ -51,7 +54,7 @@ pub inline fn PageTable.read(self, id: PageId, cell: Position, offset: Offset) -
 }
 
 pub inline fn PageTable.write(edit self, id: PageId, cell: Position, offset: Offset, stored: Word) {
-  proved require cell < @capacity(id) and offset < @cell_size(id)
+  proved require @kind(id) == :words and cell < @capacity(id) and offset < @cell_size(id)
 
   claim never panics
   claim @has_same_pages(old self) and @has_same_marks(old self)
@@ -68,6 +71,40 @@ pub inline fn PageTable.write(edit self, id: PageId, cell: Position, offset: Off
   }
 
   @entries[id].page.write(cell, offset, stored)
+}
+
+// Returns `count` bytes of a cell, from `start` on.
+pub inline fn PageTable.read_bytes(
+  self,
+  id: PageId,
+  cell: Position,
+  start: Size,
+  count: Size,
+) -> [u8] {
+  proved require @kind(id) == :bytes and cell < @capacity(id) and start + count <= @cell_size(id)
+
+  claim never panics
+  claim result.size == count
+  claim every at, byte in result { byte == @word(cell_at(id, cell), start + at) }
+
+  @page(id).cell_bytes(cell)[start..start + count]
+}
+
+pub inline fn PageTable.write_bytes(edit self, id: PageId, cell: Position, start: Size, run: [u8]) {
+  proved require @kind(id) == :bytes and cell < @capacity(id) and start + run.size <= @cell_size(id)
+
+  claim never panics
+  claim @has_rewritten(old self, cell_at(id, cell))
+  claim every at: Int {
+    @word(cell_at(id, cell), at)
+      == if start <= at < start + run.size {
+        Int(run[at - start])
+      } else {
+        (old self).word(cell_at(id, cell), at)
+      }
+  }
+
+  @entries[id].page.cell_bytes(cell)[start..start + run.size].copy_from(run)
 }
 
 // Marks the cell that an address points into. Returns false if it was marked already.
@@ -117,14 +154,16 @@ pub fn PageTable.unmark_all(edit self, id: PageId) {
   @entries[id].page.unmark_all()
 }
 
-// Puts a page's first hole to use as a cell of nils.
-pub fn PageTable.fill_hole(edit self, id: PageId) -> Position {
-  claim @has_filled(old self, cell_at(id, result))
-  claim every offset: Int { @word(cell_at(id, result), offset) == word.nil }
+// Puts a page's first hole to use as a cell of nils or zeros.
+pub fn PageTable.fill_hole(edit self, id: PageId, extent: Extent) -> Position {
+  proved require @kind(id) == extent.kind and @cell_size(id) == extent.room()
+
+  claim @has_filled(old self, cell_at(id, result)) and @is_blank(cell_at(id, result), extent)
+  claim @word_count == old @word_count
 
   edit page = @entries[id].page
   hole = page.take_hole()
-  page.cell_words(hole).fill(word.nil)
+  page.clear(hole, extent.size)
   hole
 }
 
@@ -141,18 +180,59 @@ pub fn PageTable.copy_to_hole(edit self, from: PageId, cell: Position, to: PageI
 
   @entries.edit_two(from, to, (edit source, edit destination) => {
     hole = destination.page.take_hole()
-    destination.page.cell_words(hole).copy_from(source.page.cell_words(cell))
+    if source.page.holds_bytes() {
+      destination.page.cell_bytes(hole).copy_from(source.page.cell_bytes(cell))
+    } else {
+      destination.page.cell_words(hole).copy_from(source.page.cell_words(cell))
+    }
+
     hole
   })
 }
 
-// Starts loading a cell into the processor's cache.
+// Notes in a cell's first word where it has gone. Bytes get the page's number, and then the cell's.
+pub inline fn PageTable.leave_note(
+  edit self,
+  id: PageId,
+  cell: Position,
+  to: PageId,
+  hole: Position,
+) {
+  proved require cell < @capacity(id)
+
+  claim never panics
+  claim @has_rewritten(old self, cell_at(id, cell))
+    and @note(cell_at(id, cell)) == cell_at(to, hole)
+
+  if @page(id).holds_bytes() {
+    @write_bytes(id, cell, 0, u64((hole << 32) + to).le_bytes())
+  } else {
+    @write(id, cell, 0, Address(to, hole, 0).word())
+  }
+}
+
+// Returns the start of the cell that a note leads to.
+pub inline fn PageTable.read_note(self, id: PageId, cell: Position) -> Address {
+  proved require cell < @capacity(id) and @note(cell_at(id, cell)) is not none
+
+  claim never panics
+  claim result.home() == @note(cell_at(id, cell))
+
+  if @page(id).holds_bytes() {
+    note = @read_bytes(id, cell, 0, 6)
+    return Address(note.load_le32(0), note.load_le16(4), 0)
+  }
+
+  word.target(@read(id, cell, 0)) else panic("a vacated cell holds a note")
+}
+
+// Starts loading a cell of words into the processor's cache.
 pub fn PageTable.prefetch(self, address: Address) {
   page = @page(address.page())
   page.words.prefetch(page.start_of(address.cell()))
 }
 
-// Returns whether an address is that of a word in a cell that's in use.
+// Returns whether an address is that of a word or a byte in a cell that's in use.
 pub fn PageTable.has(self, address: Address) -> Bool {
   claim result == @has_word(address)
 

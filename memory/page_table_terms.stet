@@ -8,11 +8,12 @@ pub spec fn PageTable.capacity(self, id: Int) -> Int {
   if 0 <= id < @entries.size { @entries[id].page.capacity } else { 0 }
 }
 
-// This is 0 just if the table has no such page.
+// How many words or bytes each of a page's cells takes. This is 0 just if the table has no such
+// page.
 pub spec fn PageTable.cell_size(self, id: Int) -> Int {
   opaque
 
-  claim 0 <= result <= word.max_cell_words and (result > 0) == (@capacity(id) > 0)
+  claim 0 <= result <= 8 * word.max_cell_words and (result > 0) == (@capacity(id) > 0)
   claim result <= word.near_offsets or @capacity(id) <= word.far_cells
 
   if @entries.get(id) is some(entry) and entry.page.capacity > 0 { entry.page.cell_size } else { 0 }
@@ -23,10 +24,28 @@ pub spec fn PageTable.shape(self, id: Int) -> Shape? {
 
   claim (result is none) == (@cell_size(id) == 0)
   claim if result is some(shape) {
-    if shape.is_large() { @capacity(id) == 1 } else { @cell_size(id) == shape.words }
+    if shape.is_large() {
+      @capacity(id) == 1
+    } else {
+      @cell_size(id) == room_in(shape.kind, shape.words)
+    }
+  }
+
+  claim if result is some(shape) {
+    if shape.kind == :bytes {
+      @cell_size(id) >= 8
+    } else {
+      @capacity(id) == 1
+        or @cell_size(id) <= word.near_offsets
+          and @capacity(id) * @cell_size(id) <= word.max_page_words
+    }
   }
 
   if @entries.get(id) is some(entry) and entry.page.capacity > 0 { entry.page.shape } else { none }
+}
+
+pub spec fn PageTable.kind(self, id: Int) -> Kind {
+  if @shape(id) is some(shape) { shape.kind } else { :words }
 }
 
 pub spec fn PageTable.is_large(self, id: Int) -> Bool {
@@ -67,20 +86,59 @@ pub spec fn PageTable.holds(self, cell: Cell) -> Bool {
   @entries.get(cell.page) is some(entry) and entry.page.holds(cell.position)
 }
 
-// A word of a cell, whether or not that's in use, or nil if there's no such word.
+// A word of a cell, whether or not that's in use, or nil if there's no such word. In a byte cell
+// it's one byte, as a number, so all that's claimed of words is claimed of bytes too.
 pub spec fn PageTable.word(self, cell: Cell, offset: Int) -> Word {
   opaque
 
   claim Int.min_value() <= result <= Int.max_value()
   claim 0 <= offset < @cell_size(cell.page) or result == word.nil
+  claim @kind(cell.page) == :words or result <= 255
 
   if @entries.get(cell.page) is some(entry)
       and entry.page.capacity > 0
       and 0 <= offset < entry.page.cell_size {
-    entry.page.words.get(cell.position * entry.page.cell_size + offset) else word.nil
+    at = cell.position * entry.page.cell_size + offset
+    if entry.page.holds_bytes() {
+      if entry.page.bytes.get(at) is some(byte) { Int(byte) } else { word.nil }
+    } else {
+      entry.page.words.get(at) else word.nil
+    }
   } else {
     word.nil
   }
+}
+
+// Exactly how many words or bytes a cell has.
+pub spec fn PageTable.size_of(self, cell: Cell) -> Int {
+  room = @cell_size(cell.page)
+  if @kind(cell.page) == :words { room } else { room - 8 + @word(cell, room - 1) % 8 }
+}
+
+// Says that a cell has just this many nils or zeros.
+pub spec fn PageTable.is_blank(self, cell: Cell, extent: Extent) -> Bool {
+  @kind(cell.page) == extent.kind
+    and @size_of(cell) == extent.size
+    and every offset in 0..extent.size {
+      @word(cell, offset) == if extent.kind == :words { word.nil } else { 0 }
+    }
+}
+
+// Where a cell's first word leads, if it's read as a forwarding note.
+pub spec fn PageTable.note(self, cell: Cell) -> Cell? {
+  opaque
+
+  if @kind(cell.page) == :words {
+    return if word.target(@word(cell, 0)) is some(link) { link.home() } else { none }
+  }
+
+  id = @number_at(cell, 0) + 65_536 * @number_at(cell, 2)
+  if 0 <= id < word.max_pages { cell_at(id, @number_at(cell, 4)) } else { none }
+}
+
+// The number in two bytes of a cell.
+spec fn PageTable.number_at(self, cell: Cell, offset: Int) -> Int {
+  @word(cell, offset) + 256 * @word(cell, offset + 1)
 }
 
 pub spec fn PageTable.has_word(self, address: Address) -> Bool {
@@ -168,8 +226,9 @@ pub spec fn PageTable.has_no_hole(self, shape: Shape) -> Bool {
 
 // Says that each page has as many cells as fit in this many words, or is large just if none does.
 pub spec fn PageTable.has_page_size(self, page_words: Int) -> Bool {
-  (every id: Int { @capacity(id) == cells_per_page(page_words, @shape(id)) })
-    and every id: Int { @is_large(id) == (@cell_size(id) > page_words) }
+  (every id: Int { @capacity(id) == cells_per_page(page_words, @shape(id)) }) and every id: Int {
+    @is_large(id) == (@cell_size(id) > room_in(@kind(id), page_words))
+  }
 }
 
 pub spec fn cells_per_page(page_words: Int, of: Shape?) -> Int {
@@ -231,34 +290,35 @@ pub spec fn PageTable.has_filled(self, before: PageTable, hole: Cell) -> Bool {
     and (every cell: Cell { cell == hole or @has_same_cell(before, cell) })
 }
 
-// Says that a cell of nils is now in use, and that those which were in use are as they were. It
+// Says that a blank cell is now in use, and that those which were in use are as they were. It
 // took a new page only if each page of its shape was full.
 pub spec fn PageTable.has_allocated(
   self,
   before: PageTable,
   new: Cell,
-  size: CellWords,
+  extent: Extent,
   page_words: WordCount,
 ) -> Bool {
-  shape = Shape(page_words, size)
+  shape = Shape(page_words, extent)
   is_new_page = before.cell_size(new.page) == 0
 
   @holds(new)
     and not before.holds(new)
     and @shape(new.page) == shape
-    and @cell_size(new.page) == size
-    and (every offset: Int { @word(new, offset) == word.nil })
+    and @cell_size(new.page) == extent.room()
+    and @is_blank(new, extent)
     and (every cell: Cell { cell == new or @holds(cell) == before.holds(cell) })
     and (every cell: Cell { not before.holds(cell) or @has_same_cell(before, cell) })
     and (every id: Int { id == new.page or @shape(id) == before.shape(id) })
     and (every id: Int { id == new.page or @cell_size(id) == before.cell_size(id) })
     and (every id: Int { id == new.page or @fullness(id) == before.fullness(id) })
     and @page_count == before.page_count + Int(is_new_page)
-    and @word_count == before.word_count + (if is_new_page { max(page_words, size) } else { 0 })
+    and @word_count
+      == before.word_count + (if is_new_page { max(page_words, extent.words()) } else { 0 })
     and if is_new_page {
       before.has_no_hole(shape)
     } else {
-      before.shape(new.page) == shape and before.cell_size(new.page) == size
+      before.shape(new.page) == shape and before.cell_size(new.page) == extent.room()
     }
 }
 

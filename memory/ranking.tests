@@ -1,10 +1,13 @@
 import ./page { Page }
+import ./shape { Extent }
+
+const one_word = Extent { kind: :words, size: 1 }
 
 test "it ranks pages as a plain sort does" (counts: List<u8>) {
   var pages = PageTable(), ids = List<PageId>()
   for count in counts {
-    id = pages.add(Page(255, 1)) else panic("there's room")
-    for _ in 0..count { _ = pages.fill_hole(id) }
+    id = pages.add(Page(255, one_word)) else panic("there's room")
+    for _ in 0..count { _ = pages.fill_hole(id, one_word) }
     ids.push(id)
   }
 

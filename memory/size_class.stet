@@ -1,9 +1,10 @@
-// The pages of one cell size, or those of the large cells, whatever their sizes.
+// The pages of one kind and size of cell, or those of one kind's large cells, whatever their sizes.
 
-import ./page { Page, Shape }
+import ./page { Page }
 import ./page_table { PageTable }
 import ./ranking
-import ./word { Address, CellWords, PageId, WordCount }
+import ./shape { Extent, Shape }
+import ./word { Address, PageId, WordCount }
 
 pub type SizeClass {
   pub readonly shape: Shape,
@@ -71,28 +72,29 @@ pub spec fn cells_in(classes: [SizeClass], pages: PageTable) -> Int {
 
 pub fn SizeClass.new(shape: Shape) -> SizeClass { SizeClass { shape } }
 
-// Returns a cell that's full of nil, or none if that needs a page and the table has no room.
+// Returns a cell that's full of nils or zeros, or none if that needs a page and the table has no
+// room.
 pub fn SizeClass.allocate(
   edit self,
   edit pages: PageTable,
   page_words: WordCount,
-  size: CellWords,
+  extent: Extent,
 ) -> Address? {
-  proved require @shape == Shape(page_words, size)
+  proved require @shape == Shape(page_words, extent)
   proved require @lists_pages(pages) and @skips_no_hole(pages) and pages.has_page_size(page_words)
 
   claim @lists_pages(pages) and @skips_no_hole(pages) and pages.has_page_size(page_words)
   claim if result is some(cell) {
-    pages.has_allocated(old pages, cell.home(), size, page_words) and cell.offset() == 0
+    pages.has_allocated(old pages, cell.home(), extent, page_words) and cell.offset() == 0
   } else {
     pages.page_count >= word.max_pages and pages.has_no_hole(@shape) and identical(pages, old pages)
   }
 
   while @first_open < @ids.size and pages.page(@ids[@first_open]).is_full() { @first_open += 1 }
-  if @first_open == @ids.size { @ids.push(try pages.add(Page(page_words, size))) }
+  if @first_open == @ids.size { @ids.push(try pages.add(Page(page_words, extent))) }
 
   id = @ids[@first_open]
-  Address(id, pages.fill_hole(id), 0)
+  Address(id, pages.fill_hole(id, extent), 0)
 }
 
 pub fn SizeClass.cell_count(self, pages: PageTable) -> Int {

@@ -1,7 +1,7 @@
 // Finds the class for a shape without a search.
 
-import ./page { Shape }
 import ./page_table { PageTable }
+import ./shape { Shape }
 import ./size_class { SizeClass, list_all_pages }
 import ./word { PageId }
 
@@ -44,7 +44,7 @@ pub fn SizeTable.add(edit self, shape: Shape, pages: ProofOnly<PageTable>) -> Si
   claim @describes(pages) and result < @classes.size and @classes[result].shape == shape
 
   while @classes.size <= shape.words {
-    @classes.push(SizeClass(Shape { words: u32(@classes.size) }))
+    @classes.push(SizeClass(Shape { ..shape, words: u32(@classes.size) }))
   }
 
   shape.words

@@ -28,17 +28,20 @@ spec fn Marker.work_left(self, pages: PageTable) -> Int {
   pages.hole_count() + @stacked + @queued + @backlog.size()
 }
 
-// Says that no word has changed, and that each waiting cell is marked and reachable.
+// Says that no word has changed, and that each waiting cell is fit to be scanned.
 spec fn Marker.is_sound(self, graph: Graph, pages: PageTable) -> Bool {
-  graph.is_in(pages) and @backlog.is_chained(pages) and every cell: Cell {
-    not @is_waiting(cell) or pages.holds(cell) and graph.reaches(cell)
-  }
+  graph.is_in(pages)
+    and @backlog.is_chained(pages)
+    and every cell: Cell { not @is_waiting(cell) or can_wait(cell, graph, pages) }
+}
+
+spec fn can_wait(cell: Cell, graph: Graph, pages: PageTable) -> Bool {
+  pages.holds(cell) and graph.reaches(cell) and graph.pages.kind(cell.page) == :words
 }
 
 spec fn is_sound_backlog(backlog: Backlog, graph: Graph, pages: PageTable) -> Bool {
-  backlog.is_chained(pages) and every cell: Cell {
-    not backlog.has(cell) or pages.holds(cell) and graph.reaches(cell)
-  }
+  backlog.is_chained(pages)
+    and every cell: Cell { not backlog.has(cell) or can_wait(cell, graph, pages) }
 }
 
 // Says that if a cell is newly marked, it's either scanned or waiting to be.
@@ -54,6 +57,11 @@ spec fn Marker.accounts_for(
 
 // The rest is about a pointer reversal. Its `trail` lists the words whose links it has followed
 // and not yet restored, from the first to the latest.
+
+// Says that a reversal can pass through a page's cells.
+spec fn is_short(id: Int, pages: PageTable) -> Bool {
+  pages.kind(id) == :words and pages.capacity(id) > 1
+}
 
 // Says that the trail's links led from each of its cells to the next, and then to `current`, and
 // that each now holds a crumb from which it can be restored.
