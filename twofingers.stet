@@ -1,4 +1,4 @@
-// A garbage-collected heap for a small interpreter, made of pages of equal cells.
+// A garbage-collected heap for a small interpreter, made of pages of equal cells of words or bytes.
 
 pub module
 
@@ -23,17 +23,23 @@ pub type WordCount = word.WordCount
 // The size of a cell of words, from 1 to 2^24.
 pub type CellWords = word.CellWords
 
+// The size of a cell of bytes, from 0 to 2^27 - 1.
+pub type CellBytes = Int where 0 <= it < 1 << 27
+
+// What a cell holds, which is `:words` or `:bytes`.
+pub type Kind = shape.Kind
+
 // What a word of a cell holds.
 pub type Value = nil | number(Number) | link(Link)
 
-// Points to any one word of a cell. A link is good until the next collection, which renews those in
-// the roots and in the heap. Using any other after that panics, even if its cell didn't move.
-// So does giving it to another heap.
+// Points to any one word or byte of a cell. A link is good until the next collection, which renews
+// those in the roots and in the heap. Using any other after that panics, even if its cell didn't
+// move. So does giving it to another heap.
 pub type Link { address: Address, epoch: Int }
 
 Link is Equal
 
-// Returns how many words into its cell the link points.
+// Returns how many words or bytes into its cell the link points.
 pub fn Link.offset(self) -> Size { @address.offset() }
 
 // Where a cell is until the next collection, for a debugger or a map of the heap. Two links point
@@ -53,7 +59,8 @@ pub type AllocationError = bad_size(Int) | out_of_pages
 AllocationError is Shown {
   fn text(self) -> Text {
     match self {
-      :bad_size(size) => "a cell's size has to be from 1 to 2^24 words, and not {size}"
+      :bad_size(size) =>
+        "a cell's size has to be from 1 to 2^24 words or 0 to 2^27 - 1 bytes, and not {size}"
       :out_of_pages => "the heap has all the pages that a link can address"
     }
   }
@@ -102,8 +109,18 @@ spec fn Heap.is_good(self, link: Link) -> Bool {
 // A link is stale if it's from one of this heap's earlier epochs.
 spec fn Heap.is_stale(self, link: Link) -> Bool { @first_epoch <= link.epoch < @epoch }
 
+// Says that a link's cell has `count` words or bytes that begin `start` after the link's own.
+spec fn Heap.has_run(self, link: Link, start: Int, count: Int) -> Bool {
+  first = link.offset() + start
+  @is_good(link) and 0 <= first <= first + count <= @pages.size_of(link.address.home())
+}
+
 spec fn Heap.has_field(self, link: Link, field: Int) -> Bool {
-  @is_good(link) and 0 <= link.offset() + field < @pages.cell_size(link.address.page())
+  @has_run(link, field, 1) and @pages.kind(link.address.page()) == :words
+}
+
+spec fn Heap.has_bytes(self, link: Link, position: Int, count: Int) -> Bool {
+  @has_run(link, position, count) and @pages.kind(link.address.page()) == :bytes
 }
 
 spec fn Heap.accepts(self, value: Value) -> Bool {
@@ -134,33 +151,58 @@ pub fn Heap.allocate(edit self, size: Int) -> Link fails AllocationError {
   claim terminates
   claim never panics
   claim (fails :bad_size(_)) == not 1 <= size <= 1 << 24
-  claim if fails :out_of_pages {
-    @page_count() >= 1 << 30
-      and @pages.has_no_hole(Shape(@page_words, Extent { kind: :words, size }))
-  }
-
+  claim if fails :out_of_pages { @is_out_of_pages(Extent { kind: :words, size }) }
   claim if succeeds {
-    @is_good(result)
-      and result.offset() == 0
-      and @pages.has_allocated(
-        old @pages,
-        result.address.home(),
-        Extent { kind: :words, size },
-        @page_words,
-      )
+    @has_allocated(old @pages, result, Extent { kind: :words, size })
   } else {
     identical(@pages, old @pages)
   }
 
-  extent = Extent { kind: :words, size: CellWords.of(size) else fail :bad_size(size) }
-  shape = Shape(@page_words, extent)
-  at = @sizes.find(shape) else @sizes.add(shape, proof_only(@pages))
+  @allocate_cell(Extent { kind: :words, size: CellWords.of(size) else fail :bad_size(size) })
+}
+
+// Does the same for a cell of `size` bytes, each of them zero.
+pub fn Heap.allocate_bytes(edit self, size: Int) -> Link fails AllocationError {
+  claim terminates
+  claim never panics
+  claim (fails :bad_size(_)) == not 0 <= size < 1 << 27
+  claim if fails :out_of_pages { @is_out_of_pages(Extent { kind: :bytes, size }) }
+  claim if succeeds {
+    @has_allocated(old @pages, result, Extent { kind: :bytes, size })
+  } else {
+    identical(@pages, old @pages)
+  }
+
+  @allocate_cell(Extent { kind: :bytes, size: CellBytes.of(size) else fail :bad_size(size) })
+}
+
+spec fn Heap.is_out_of_pages(self, extent: Extent) -> Bool {
+  @pages.page_count >= 1 << 30 and @pages.has_no_hole(Shape(@page_words, extent))
+}
+
+spec fn Heap.has_allocated(self, before: PageTable, link: Link, extent: Extent) -> Bool {
+  @is_good(link)
+    and link.offset() == 0
+    and @pages.has_allocated(before, link.address.home(), extent, @page_words)
+}
+
+inline fn Heap.allocate_cell(edit self, extent: Extent) -> Link fails AllocationError {
+  claim terminates
+  claim never panics
+  claim if succeeds {
+    @has_allocated(old @pages, result, extent)
+  } else {
+    (fails :out_of_pages) and @is_out_of_pages(extent) and identical(@pages, old @pages)
+  }
+
+  wanted = Shape(@page_words, extent)
+  at = @sizes.find(wanted) else @sizes.add(wanted, proof_only(@pages))
   address = @sizes.classes[at].allocate(edit @pages, @page_words, extent) else fail :out_of_pages
   @link_to(address)
 }
 
 // Reads the word that's `field` words after the one that `link` points to, or before it if `field`
-// is negative. This, `set` and `link_to_field` panic if that's outside the cell.
+// is negative. This and `set` panic if the cell holds bytes, or if that's outside it.
 pub fn Heap.get(self, link: Link, field: Int) -> Value {
   claim terminates
   claim never panics except [refuse]
@@ -168,7 +210,7 @@ pub fn Heap.get(self, link: Link, field: Int) -> Value {
   claim @has_field(link, field) and @accepts(result)
   claim result == @decode(@pages.word(link.address.home(), link.offset() + field))
 
-  offset = @field_offset(link, field)
+  offset = @start_of_run(link, :words, field, 1)
   @decode(@pages.read(link.address.page(), link.address.cell(), offset))
 }
 
@@ -196,29 +238,91 @@ pub fn Heap.set(edit self, link: Link, field: Int, value: Value) {
     }
   }
 
-  offset = @field_offset(link, field)
+  // A bad link is reported before the wrong kind, even if it's the one to be stored.
+  if @cell_kind(link) == :bytes { _ = @encode(value) }
+  offset = @start_of_run(link, :words, field, 1)
   @pages.write(link.address.page(), link.address.cell(), offset, @encode(value))
 }
 
-// Returns a link into a cell's middle. It keeps the whole cell alive.
+// Reads the `count` bytes that begin `position` after the one that `link` points to, or before it
+// if `position` is negative. This and the other calls on bytes panic if the cell holds words, or if
+// they reach outside it. An empty run may begin just past the last byte.
+pub fn Heap.get_bytes(self, link: Link, position: Int, count: Int) -> [u8] {
+  claim terminates
+  claim never panics except [refuse]
+  claim before refuse { not @has_bytes(link, position, count) }
+  claim @has_bytes(link, position, count) and result.size == count
+  claim every at, byte in result {
+    byte == @pages.word(link.address.home(), link.offset() + position + at)
+  }
+
+  start = @start_of_run(link, :bytes, position, count)
+  @pages.read_bytes(link.address.page(), link.address.cell(), start, count)
+}
+
+pub fn Heap.set_bytes(edit self, link: Link, position: Int, bytes: [u8]) {
+  claim terminates
+  claim never panics except [refuse]
+  claim before refuse { not (old self).has_bytes(link, position, bytes.size) }
+  claim before PageTable.write_bytes { (old self).has_bytes(link, position, bytes.size) }
+  claim (old self).has_bytes(link, position, bytes.size)
+  claim @pages.has_written(old @pages, link.address.home(), link.offset() + position, bytes)
+  claim @pages.size_of(link.address.home()) == (old @pages).size_of(link.address.home())
+
+  start = @start_of_run(link, :bytes, position, bytes.size)
+  @pages.write_bytes(link.address.page(), link.address.cell(), start, bytes)
+}
+
+pub fn Heap.get_byte(self, link: Link, position: Int) -> u8 {
+  claim terminates
+  claim never panics except [refuse]
+  claim before refuse { not @has_bytes(link, position, 1) }
+  claim @has_bytes(link, position, 1)
+  claim result == @pages.word(link.address.home(), link.offset() + position)
+
+  @get_bytes(link, position, 1)[0]
+}
+
+pub fn Heap.set_byte(edit self, link: Link, position: Int, byte: u8) {
+  claim terminates
+  claim never panics except [refuse]
+  claim before refuse { not (old self).has_bytes(link, position, 1) }
+  claim (old self).has_bytes(link, position, 1)
+  claim @pages.has_written(old @pages, link.address.home(), link.offset() + position, [byte])
+
+  @set_bytes(link, position, [byte])
+}
+
+// Returns a link to a word or a byte in a cell's middle, or panics if the cell has no such one. The
+// link keeps the whole cell alive.
 pub fn Heap.link_to_field(self, link: Link, field: Int) -> Link {
   claim terminates
   claim never panics except [refuse]
-  claim before refuse { not @has_field(link, field) }
-  claim @is_good(link) and @is_good(result)
+  claim before refuse { not @has_run(link, field, 1) }
+  claim @has_run(link, field, 1) and @is_good(result)
   claim result.place() == link.place() and result.offset() == link.offset() + field
 
-  @link_to(link.address.with_offset(@field_offset(link, field)))
+  @link_to(link.address.with_offset(offset_within(@cell_size(link), link, field, 1)))
 }
 
-// Returns the size of the whole cell that a link points into.
-pub fn Heap.cell_size(self, link: Link) -> CellWords {
+// Returns how many words or bytes there are in the whole cell that a link points into.
+pub fn Heap.cell_size(self, link: Link) -> Size {
   claim terminates
   claim never panics except [refuse]
   claim before refuse { not @is_good(link) }
-  claim @is_good(link) and result == @pages.cell_size(link.address.page())
+  claim @is_good(link) and result == @pages.size_of(link.address.home())
 
-  @pages.page(@address_of(link).page()).cell_size
+  address = @address_of(link)
+  @pages.page(address.page()).size_of(address.cell())
+}
+
+pub fn Heap.cell_kind(self, link: Link) -> Kind {
+  claim terminates
+  claim never panics except [refuse]
+  claim before refuse { not @is_good(link) }
+  claim @is_good(link) and result == @pages.kind(link.address.page())
+
+  @pages.page(@address_of(link).page()).shape.kind
 }
 
 // Frees the cells that `roots` don't lead to, packs each size's survivors onto the fewest pages in
@@ -257,6 +361,14 @@ pub fn Heap.collect(edit self, edit roots: [Value]) -> ignorable Report {
   // Each has a cell of its own, with the same words and its links forwarded. No other is kept.
   claim every cell: Cell {
     if @marked.holds(cell) { relocation.has_arrived(cell, old @pages, @packed, @pages) }
+  }
+
+  // So a cell of bytes keeps its exact length and each of its bytes.
+  claim every cell: Cell {
+    if @marked.holds(cell) and (old @pages).kind(cell.page) == :bytes {
+      @pages.size_of(destination(@packed, cell)) == (old @pages).size_of(cell)
+        and relocation.is_copy(old @pages, cell, @pages, destination(@packed, cell))
+    }
   }
 
   claim relocation.is_one_to_one(@marked, @packed)
@@ -434,38 +546,67 @@ pub fn Heap.page_count(self) -> Size { @pages.page_count }
 // Returns how many words there are on all the heap's pages, whether or not they're in use.
 pub fn Heap.word_count(self) -> Size { @pages.word_count }
 
-// Returns how many cells are in use on each page of one cell size.
+// Returns how many cells are in use on each page for cells of this many words.
 pub fn Heap.fullness(self, cell_size: CellWords) -> List<Size> {
-  spec ids = @ids_of(cell_size)
   claim terminates
   claim never panics
-  claim result.size == ids.size and every at, id in ids { result[at] == @pages.fullness(id) }
+  claim @is_fullness(result, Extent { kind: :words, size: cell_size })
 
-  shape = Shape(@page_words, Extent { kind: :words, size: cell_size })
-  at = @sizes.find(shape) else return []
-  listed = @sizes.classes[at].ids
-  if not shape.is_large() { return listed.map(id => @pages.page(id).fullness) }
-  listed.filter(id => @pages.page(id).cell_size == cell_size).map(id => @pages.page(id).fullness)
+  @fullness_for(Extent { kind: :words, size: cell_size })
 }
 
-// Lists each page of one cell size once.
-spec fn Heap.ids_of(self, cell_size: CellWords) -> [PageId] {
-  claim result.all_distinct(id => id)
-  claim every id: PageId { result.has(id) == (@pages.cell_size(id) == cell_size) }
+// Does the same for cells of this many bytes, along with the others that take as many words.
+pub fn Heap.byte_fullness(self, cell_size: CellBytes) -> List<Size> {
+  claim terminates
+  claim never panics
+  claim @is_fullness(result, Extent { kind: :bytes, size: cell_size })
 
-  @sizes.ids_of(Shape(@page_words, Extent { kind: :words, size: cell_size }))
-    .filter(id => @pages.cell_size(id) == cell_size)
+  @fullness_for(Extent { kind: :bytes, size: cell_size })
+}
+
+fn Heap.fullness_for(self, extent: Extent) -> List<Size> {
+  claim terminates
+  claim never panics
+  claim @is_fullness(result, extent)
+
+  class = @sizes.classes[@sizes.find(Shape(@page_words, extent)) else return []]
+  if not class.shape.is_large() { return class.ids.map(id => @pages.page(id).fullness) }
+  ids = class.ids.filter(id => @pages.page(id).cell_size == extent.room())
+  ids.map(id => @pages.page(id).fullness)
+}
+
+spec fn Heap.is_fullness(self, counts: [Size], extent: Extent) -> Bool {
+  ids = @ids_of(extent)
+  counts.size == ids.size and every at, id in ids { counts[at] == @pages.fullness(id) }
+}
+
+// Lists each page of one kind and size once.
+spec fn Heap.ids_of(self, extent: Extent) -> [PageId] {
+  claim result.all_distinct(id => id)
+  claim every id: PageId {
+    result.has(id) == (@pages.kind(id) == extent.kind and @pages.cell_size(id) == extent.room())
+  }
+
+  wanted = Shape(@page_words, extent)
+  listed = @sizes.ids_of(wanted)
+  if wanted.is_large() {
+    listed.filter(id => @pages.cell_size(id) == extent.room())
+  } else {
+    listed
+  }
 }
 
 fn Heap.link_to(self, address: Address) -> Link { Link { address, epoch: @epoch } }
 
-type Misuse = stale_link | foreign_link | bad_field
+type Misuse = stale_link | foreign_link | holds_bytes | holds_words | bad_field
 
 // The claims allow no other panic, and allow this one only for a caller's mistake.
 fn refuse(misuse: Misuse) -> never {
   match misuse {
     :stale_link => panic("stale link: it wasn't a root of the last collection")
     :foreign_link => panic("the link is from another heap")
+    :holds_bytes => panic("the cell holds bytes")
+    :holds_words => panic("the cell holds words")
     :bad_field => panic("the field is outside its cell")
   }
 }
@@ -485,10 +626,29 @@ fn Heap.refuse_link(self, epoch: Int) -> never {
   refuse(if @first_epoch <= epoch < @epoch { :stale_link } else { :foreign_link })
 }
 
-fn Heap.field_offset(self, link: Link, field: Int) -> Size {
-  size = @cell_size(link)
-  if not -link.offset() <= field < size - link.offset() { refuse(:bad_field) }
-  link.offset() + field
+// Checks a link, then its cell's kind and then a run's position, and returns the run's offset.
+inline fn Heap.start_of_run(self, link: Link, kind: Kind, position: Int, count: Int) -> Size {
+  if @cell_kind(link) != kind {
+    refuse(if kind == :words { :holds_bytes } else { :holds_words })
+  }
+
+  offset_within(
+    @pages.page(link.address.page()).size_of(link.address.cell()),
+    link,
+    position,
+    count,
+  )
+}
+
+inline fn offset_within(cell_size: Size, link: Link, position: Int, count: Int) -> Size {
+  offset = link.offset()
+  if count < 0
+      or not -offset <= position <= cell_size - offset
+      or count > cell_size - offset - position {
+    refuse(:bad_field)
+  }
+
+  offset + position
 }
 
 fn Heap.encode(self, value: Value) -> Word {

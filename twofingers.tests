@@ -5,6 +5,7 @@ import tasks
 
 const stale = "stale link: it wasn't a root of the last collection"
 const foreign = "the link is from another heap"
+const outside = "the field is outside its cell"
 
 // Returns the message that a misuse panics with. It runs in a task, so it makes its own heaps.
 fn panic_of(misuse: concurrent fn() fails AllocationError) -> Text? {
@@ -15,7 +16,7 @@ fn panic_of(misuse: concurrent fn() fails AllocationError) -> Text? {
 }
 
 // Each way to give a heap a link.
-type Call = get | set | store | link_to_field | cell_size | collect
+type Call = get | set | store | link_to_field | cell_size | cell_kind | collect
 
 fn give(edit heap: Heap, call: Call, link: Link) {
   match call {
@@ -27,7 +28,20 @@ fn give(edit heap: Heap, call: Call, link: Link) {
     }
     :link_to_field => _ = heap.link_to_field(link, 0)
     :cell_size => _ = heap.cell_size(link)
+    :cell_kind => _ = heap.cell_kind(link)
     :collect => _ = renewed(edit heap, link)
+  }
+}
+
+// Each way to read or write one byte.
+type ByteCall = get_byte | set_byte | get_bytes | set_bytes
+
+fn touch_byte(edit heap: Heap, call: ByteCall, link: Link, position: Int) {
+  match call {
+    :get_byte => _ = heap.get_byte(link, position)
+    :set_byte => heap.set_byte(link, position, 255)
+    :get_bytes => _ = heap.get_bytes(link, position, 1)
+    :set_bytes => heap.set_bytes(link, position, [255])
   }
 }
 
@@ -136,7 +150,144 @@ test "a field can't reach a neighboring cell" {
     heap.set(heap.link_to_field(cells[1], 1), field, :nil)
   })
 
-  expect message == "the field is outside its cell"
+  expect message == outside
+}
+
+test "a new cell of bytes is zeros, and keeps what's stored in it" {
+  var heap = Heap()
+  cell = heap.allocate_bytes(5)
+  expect heap.cell_kind(cell) == :bytes and heap.cell_kind(heap.allocate(1)) == :words
+  expect heap.cell_size(cell) == 5 and heap.get_bytes(cell, 0, 5) == [0, 0, 0, 0, 0]
+
+  heap.set_bytes(cell, 0, "hello")
+  expect heap.get_bytes(cell, 1, 3) == "ell".bytes
+  last = heap.link_to_field(cell, 4)
+  expect last.offset() == 4 and heap.get_byte(last, -4) == 104
+
+  heap.set_byte(last, -3, 'a')
+  heap.set_bytes(cell, 2, copy heap.get_bytes(cell, 0, 3))
+  expect heap.get_bytes(last, -4, 5) == "hahal".bytes and heap.cell_size(last) == 5
+}
+
+test "a byte outside a cell's exact length can't be read, written or linked to" {
+  (size, call) = (each(0, 5, 7, 8), each(ByteCall.all.map(call => some(call)) + [none]))
+  position = each(Int.min_value(), -1, size, Int.max_value())
+  message = panic_of(() => {
+    var heap = Heap()
+    cells = List.filled_by(3, _ => heap.allocate_bytes(size))
+    if call is some(touch) {
+      touch_byte(edit heap, touch, cells[1], position)
+    } else {
+      _ = heap.link_to_field(cells[1], position)
+    }
+  })
+
+  expect message == outside
+}
+
+test "a run has to lie within its cell, and an empty one may start just past it" {
+  (offset, start, count) = (each(0, 4), each(-1, 0, 4, 5, 6), each(0, 1, 2, 5))
+  is_write = each(false, true)
+  message = panic_of(() => {
+    var heap = Heap()
+    link = heap.link_to_field(heap.allocate_bytes(5), offset)
+    if is_write {
+      heap.set_bytes(link, start - offset, List.filled(count, u8(1)))
+    } else {
+      expect heap.get_bytes(link, start - offset, count).size == count
+    }
+  })
+
+  expect message == if start >= 0 and start + count <= 5 { none } else { some(outside) }
+}
+
+test "a run of a negative or a huge number of bytes is outside its cell" {
+  (position, count) = (each(0, 3), each(Int.min_value(), -1, Int.max_value()))
+  message = panic_of(() => {
+    var heap = Heap()
+    cell = heap.allocate_bytes(5)
+    _ = heap.get_bytes(cell, position, count)
+  })
+
+  expect message == outside
+}
+
+// What's wrong with a link, apart from its kind.
+type Fault = good | stale | foreign
+
+// Returns a link to a new cell, which is from another heap or from before a collection if need be.
+fn link_with(edit heap: Heap, fault: Fault, kind: Kind) -> Link {
+  var other = Heap()
+  edit owner = if fault == :foreign { other } else { heap }
+  link = if kind == :words { owner.allocate(5) } else { owner.allocate_bytes(5) }
+  if fault == :stale { _ = renewed(edit heap, link) }
+  link
+}
+
+fn message_for(fault: Fault, if_good: Str) -> Str {
+  match fault {
+    :good => if_good
+    :stale => stale
+    :foreign => foreign
+  }
+}
+
+test "a word of a byte cell is refused for its link, then its kind, and not for its position" {
+  (fault, field, is_write) = (each(Fault.all), each(0, 9), each(false, true))
+  message = panic_of(() => {
+    var heap = Heap()
+    link = link_with(edit heap, fault, :bytes)
+    if is_write { heap.set(link, field, :nil) } else { _ = heap.get(link, field) }
+  })
+
+  expect message == message_for(fault, "the cell holds bytes")
+}
+
+test "so is a byte of a word cell" {
+  (fault, position, call) = (each(Fault.all), each(0, 99), each(ByteCall.all))
+  message = panic_of(() => {
+    var heap = Heap()
+    link = link_with(edit heap, fault, :words)
+    touch_byte(edit heap, call, link, position)
+  })
+
+  expect message == message_for(fault, "the cell holds words")
+}
+
+test "a bad link to be stored is reported before the wrong kind, but after a word's position" {
+  (fault, kind) = (each(Fault.all), each(Kind.all))
+  message = panic_of(() => {
+    var heap = Heap()
+    link = link_with(edit heap, fault, :bytes)
+    holder = link_with(edit heap, :good, kind)
+    heap.set(holder, 9, :link(link))
+  })
+
+  expect message
+    == if kind == :words { outside } else { message_for(fault, "the cell holds bytes") }
+}
+
+test "byte cells share pages just if they take equally many words" {
+  var heap = Heap()
+  var roots = [0, 7, 8, 15, 16].map(size => Value.link(heap.allocate_bytes(size)))
+  roots.push(:link(heap.allocate(2)))
+  expect heap.page_count() == 4 and heap.word_count() == 8192
+  expect [0, 7, 8, 15, 16].map(size => heap.byte_fullness(size)) == [[2], [2], [2], [2], [1]]
+  expect heap.fullness(2) == [1]
+    and heap.fullness(1).is_empty()
+    and heap.byte_fullness(24).is_empty()
+
+  expect heap.collect(edit roots) == Report { survivors: 6 }
+  for at, size in [0, 7, 8, 15, 16, 2] {
+    expect roots[at] is :link(cell) and heap.cell_size(cell) == size and cell.offset() == 0
+  }
+}
+
+test "a number of bytes out of range is refused" {
+  var heap = Heap()
+  size = each(Int.min_value(), -1, 1 << 27, Int.max_value())
+  expect heap.allocate_bytes(size) fails :bad_size(size)
+  expect heap.page_count() == 0 and heap.word_count() == 0
 }
 
 test "another heap's link can't be stored where it would dangle, even if the two drew alike" {

@@ -94,15 +94,7 @@ pub inline fn PageTable.write_bytes(edit self, id: PageId, cell: Position, start
   proved require @kind(id) == :bytes and cell < @capacity(id) and start + run.size <= @cell_size(id)
 
   claim never panics
-  claim @has_rewritten(old self, cell_at(id, cell))
-  claim every at: Int {
-    @word(cell_at(id, cell), at)
-      == if start <= at < start + run.size {
-        Int(run[at - start])
-      } else {
-        (old self).word(cell_at(id, cell), at)
-      }
-  }
+  claim @has_written(old self, cell_at(id, cell), start, run)
 
   @entries[id].page.cell_bytes(cell)[start..start + run.size].copy_from(run)
 }

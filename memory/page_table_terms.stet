@@ -281,6 +281,20 @@ pub spec fn PageTable.has_rewritten(self, before: PageTable, changed: Cell) -> B
     and every cell: Cell { cell == changed or @has_same_cell(before, cell) }
 }
 
+// Says that a cell has these bytes from `start` on, and that nothing else has changed.
+pub spec fn PageTable.has_written(
+  self,
+  before: PageTable,
+  cell: Cell,
+  start: Int,
+  run: [u8],
+) -> Bool {
+  @has_rewritten(before, cell) and every at: Int {
+    @word(cell, at)
+      == if start <= at < start + run.size { Int(run[at - start]) } else { before.word(cell, at) }
+  }
+}
+
 // Says that a cell which was a hole is now in use, and that nothing else has changed.
 pub spec fn PageTable.has_filled(self, before: PageTable, hole: Cell) -> Bool {
   @holds(hole)

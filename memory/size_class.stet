@@ -3,7 +3,7 @@
 import ./page { Page }
 import ./page_table { PageTable }
 import ./ranking
-import ./shape { Extent, Shape }
+import ./shape { Extent, Kind, Shape }
 import ./word { Address, PageId, WordCount }
 
 pub type SizeClass {
@@ -68,6 +68,10 @@ pub spec fn cells_in(classes: [SizeClass], pages: PageTable) -> Int {
   opaque
 
   classes.sum(class => pages.cells_on(class.ids))
+}
+
+pub spec fn SizeClass.is_new(self, kind: Kind, words: Int) -> Bool {
+  @shape.kind == kind and @shape.words == words and @ids.is_empty() and @first_open == 0
 }
 
 pub fn SizeClass.new(shape: Shape) -> SizeClass { SizeClass { shape } }
