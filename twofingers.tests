@@ -283,6 +283,25 @@ test "byte cells share pages just if they take equally many words" {
   }
 }
 
+// Returns the report for a cell of 8 bytes that's the only root, beside a dead cell of 2 words.
+fn collect_beside_bytes(bits_for: fn(Link) -> u64) -> Report {
+  var heap = Heap()
+  bytes = bits_for(heap.allocate(2)).le_bytes()
+  cell = heap.allocate_bytes(8)
+  heap.set_bytes(cell, 0, bytes)
+
+  var roots = [Value.link(cell)]
+  report = heap.collect(edit roots)
+  expect roots[0] is :link(kept) and heap.get_bytes(kept, 0, 8) == bytes
+  report
+}
+
+test "no bytes are taken for a link, even if they're just its bits" (bits: u64) {
+  expected = Report { survivors: 1, freed: 1, pages_returned: 1 }
+  expect collect_beside_bytes(dead => u64(dead.address.word())) == expected
+  expect collect_beside_bytes(_ => bits) == expected
+}
+
 test "a number of bytes out of range is refused" {
   var heap = Heap()
   size = each(Int.min_value(), -1, 1 << 27, Int.max_value())
@@ -343,17 +362,33 @@ test "a large cell adds no work for the sizes below it" {
   expect heap.sizes.classes.size == 3
 }
 
-type SmallSize = Int where 1 <= it <= 12
+test "keeping a large byte cell is no more work than keeping a small one" {
+  steps = [8, 16_384, 10_000_000].map(size => {
+    var heap = Heap()
+    var roots = List.filled_by(10, _ => Value.link(heap.allocate(2)))
+    roots.push(:link(heap.allocate_bytes(size)))
+    steps_to_collect(edit heap, edit roots)
+  })
+
+  expect steps[2] == steps[1] and steps[2] <= steps[0]
+}
+
+// The last two are large, on pages of 12 words.
+type SmallSize = Int where 1 <= it <= 14
+
+fn allocate_words(edit heap: Heap, kind: Kind, words: SmallSize) -> Link {
+  if kind == :words { heap.allocate(words) } else { heap.allocate_bytes(8 * words - 1) }
+}
 
 test "dead cells of any sizes add no work to later collections" (
-  spells: List<List<SmallSize>>,
-  kept: Set<SmallSize>,
+  spells: List<List<(Kind, SmallSize)>>,
+  kept: Set<(Kind, SmallSize)>,
 ) {
   var heap = Heap(12)
-  var roots = kept.map(size => Value.link(heap.allocate(size)))
+  var roots = kept.map(((kind, size)) => Value.link(allocate_words(edit heap, kind, size)))
   steps_before = steps_to_collect(edit heap, edit roots)
   for sizes in spells {
-    for size in sizes { _ = heap.allocate(size) }
+    for (kind, size) in sizes { _ = allocate_words(edit heap, kind, size) }
     heap.collect(edit roots)
     expect steps_to_collect(edit heap, edit roots) == steps_before
   }

@@ -6,7 +6,7 @@ import ./model { Content, World }
 
 fn any_link(world: World, ids: [Int], edit rng: random.Rng) -> Content {
   id = ids[rng.below(ids.size)]
-  :link(id, rng.below(world.size_of(id)))
+  :link(id, rng.below(max(world.size_of(id), 1)))
 }
 
 test "random graphs keep every rule, over several busy spells" (seed: u32) {
@@ -29,6 +29,49 @@ test "random graphs keep every rule, over several busy spells" (seed: u32) {
     for _ in 0..rng.below(16) { roots.push(any_link(world, ids, edit rng)) }
     world.collect(roots)
   }
+}
+
+// Writes a run of drawn bytes, which is often the whole cell.
+fn scribble(edit world: World, id: Int, edit rng: random.Rng) {
+  size = world.size_of(id)
+  start = rng.below(2) * rng.below(size + 1)
+  count = size - start - rng.below(2) * rng.below(size - start + 1)
+  world.set_bytes(id, start, List.filled_by(count, _ => u8(rng.below(256))))
+}
+
+test "so do graphs of words and bytes, on pages that some of them outgrow" (seed: u32) {
+  var rng = random.new(seed), world = World([1, 2, 5, 12][rng.below(4)])
+  for _ in 0..4 {
+    for _ in 0..rng.below(30) { _ = world.allocate(1 + rng.below(7)) }
+    for _ in 0..=rng.below(60) {
+      _ = world.allocate(rng.below([8, 24, 120][rng.below(3)]), :bytes)
+    }
+
+    world.expect_same_contents()
+
+    ids = world.ids()
+    for id in ids {
+      if world.kind_of(id) == :bytes {
+        scribble(edit world, id, edit rng)
+      } else {
+        for _ in 0..2 {
+          world.set(id, rng.below(world.size_of(id)), any_link(world, ids, edit rng))
+        }
+      }
+    }
+
+    world.expect_same_contents()
+    world.collect(List.filled_by(rng.below(24), _ => any_link(world, ids, edit rng)))
+  }
+}
+
+test "byte cells of each length in a word keep it when they move" {
+  var world = World(2)
+  ids = List.filled_by(16, at => world.allocate(at / 2, :bytes))
+  for id in ids { world.set_bytes(id, 0, List.filled(id / 2, u8(255))) }
+  parity = each(0, 1)
+  roots = ids.filter(id => id % 2 == parity).map(id => Content.link(id, max(id / 2 - 1, 0)))
+  expect world.collect(roots).moved == 4
 }
 
 test "every way to link two cells of two words keeps every rule" {

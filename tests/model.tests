@@ -1,43 +1,70 @@
 // A plain model of a heap, in which cells have numbers and never move, and a World that takes each
 // step in both it and the real heap. The model calls nothing of the package's.
 
-import twofingers { Heap, Link, Number, Report, Value, WordCount }
+import twofingers { Heap, Kind, Link, Number, Report, Value, WordCount }
 
 pub type Content = nil | number(Number) | link(Int, Int)  // A link has a cell and an offset.
 
 pub type World {
   pub readonly heap: Heap,
+
+  // A cell of bytes has a number for each.
   cells: Map<Int, List<Content>> = Map(),
+  kinds: List<Kind> = [],
 
   // The start of each cell in the real heap.
   links: Map<Int, Link> = Map(),
-  allocated: Int = 0,
 }
 
 pub fn World.new(page_words: WordCount) -> World { World { heap: Heap(page_words) } }
 
 pub fn World.ids(self) -> List<Int> { @cells.keys() }
 pub fn World.size_of(self, id: Int) -> Size { @cells[id].size }
+pub fn World.kind_of(self, id: Int) -> Kind { @kinds[id] }
+
+// Cells share pages if they're of one kind, and take equally many words.
+data Class { kind: Kind, words: Size }
+
+fn class_of(kind: Kind, size: Size) -> Class {
+  Class { kind, words: if kind == :words { size } else { size / 8 + 1 } }
+}
 
 // A cell that doesn't fit on a page has one of its own.
-fn World.page_length(self, size: Size) -> Size { max(@heap.page_words, size) }
+fn World.page_length(self, class: Class) -> Size { max(@heap.page_words, class.words) }
 
-pub fn World.allocate(edit self, size: Size) -> Int {
-  peers = @cells.count((_, words) => words.size == size)
-  has_hole = peers % (@page_length(size) / size) != 0
+fn World.ids_in(self, class: Class) -> List<Int> {
+  @ids().filter(id => class_of(@kinds[id], @size_of(id)) == class)
+}
+
+fn World.fullness(self, class: Class) -> List<Size> {
+  if class.kind == :words {
+    @heap.fullness(class.words)
+  } else {
+    @heap.byte_fullness(8 * class.words - 1)
+  }
+}
+
+pub fn World.allocate(edit self, size: Size, kind: Kind = :words) -> Int {
+  class = class_of(kind, size)
+  has_hole = @ids_in(class).size % (@page_length(class) / class.words) != 0
   (pages_before, words_before) = (@heap.page_count(), @heap.word_count())
-  link = @heap.allocate(size)
+  link = if kind == :words { @heap.allocate(size) } else { @heap.allocate_bytes(size) }
 
   // A size's holes are all filled before it gets a new page.
   expect @heap.page_count() == pages_before + if has_hole { 0 } else { 1 }
-  expect @heap.word_count() == words_before + if has_hole { 0 } else { @page_length(size) }
+  expect @heap.word_count() == words_before + if has_hole { 0 } else { @page_length(class) }
   expect @links.all((_, other) => other.place() != link.place())
 
-  id = @allocated
-  @allocated += 1
-  @cells[id] = List.filled(size, Content.nil)
+  id = @kinds.size
+  @kinds.push(kind)
+  @cells[id] = List.filled(size, if kind == :words { Content.nil } else { :number(0) })
   @links[id] = link
   id
+}
+
+pub fn World.set_bytes(edit self, id: Int, start: Int, bytes: [u8]) {
+  for at, byte in bytes { @cells[id][start + at] = :number(byte) }
+  @heap.set_bytes(@links[id], start, bytes)
 }
 
 pub fn World.set(edit self, id: Int, field: Int, content: Content) {
@@ -61,10 +88,10 @@ pub fn World.collect(edit self, roots: [Content]) -> ignorable Report {
   expect report.pages_returned == before.page_count - @heap.page_count()
 
   var displaced = 0, pages = 0, length = 0
-  for size in Set.of(before.cells.map((_, words) => words.size)) {
-    displaced += @expect_best_packing(before, size)
-    pages += @heap.fullness(size).size
-    length += @heap.fullness(size).size * @page_length(size)
+  for class in Set.of(before.cells.map((id, items) => class_of(@kinds[id], items.size))) {
+    displaced += @expect_best_packing(before, class)
+    pages += @fullness(class).size
+    length += @fullness(class).size * @page_length(class)
   }
 
   expect report.moved == displaced
@@ -73,14 +100,14 @@ pub fn World.collect(edit self, roots: [Content]) -> ignorable Report {
 }
 
 // Returns how many survivors of this size are in a new place.
-fn World.expect_best_packing(self, before: Snapshot, size: Size) -> Int {
-  survivors = @ids().filter(id => @size_of(id) == size)
+fn World.expect_best_packing(self, before: Snapshot, class: Class) -> Int {
+  survivors = @ids_in(class)
   var on_page = Map<Int, Int>()
   for id in survivors { on_page.increment(before.links[id].place().page) }
 
-  (pages, moves) = best_packing(on_page.values(), @page_length(size) / size)
-  expect @heap.fullness(size).size == pages
-  expect @heap.fullness(size).sum() == survivors.size
+  (pages, moves) = best_packing(on_page.values(), @page_length(class) / class.words)
+  expect @fullness(class).size == pages
+  expect @fullness(class).sum() == survivors.size
   expect survivors.count(id => @links[id].place() != before.links[id].place()) == moves
   moves
 }
@@ -101,9 +128,14 @@ fn best_packing(counts: [Int], capacity: Int) -> (Int, Int) {
 }
 
 pub fn World.expect_same_contents(self) {
-  for id, words in @cells {
-    expect @heap.cell_size(@links[id]) == words.size
-    for field, content in words { expect @heap.get(@links[id], field) == @value_of(content) }
+  for id, items in @cells {
+    link = @links[id]
+    expect @heap.cell_kind(link) == @kinds[id] and @heap.cell_size(link) == items.size
+    if @kinds[id] == :bytes {
+      expect @heap.get_bytes(link, 0, items.size).map(byte => Content.number(byte)) == items
+    } else {
+      for field, content in items { expect @heap.get(link, field) == @value_of(content) }
+    }
   }
 }
 
@@ -111,7 +143,16 @@ fn World.value_of(self, content: Content) -> Value {
   match content {
     :nil => :nil
     :number(number) => :number(number)
-    :link(id, offset) => :link(@heap.link_to_field(@links[id], offset))
+    :link(id, offset) => :link(@moved_by(@links[id], offset))
+  }
+}
+
+// An empty cell has no byte to ask for a link to.
+fn World.moved_by(self, link: Link, distance: Int) -> Link {
+  if @heap.cell_size(link) == 0 and distance == 0 {
+    link
+  } else {
+    @heap.link_to_field(link, distance)
   }
 }
 
@@ -125,8 +166,9 @@ fn World.find_survivors(edit self, roots: [Content], values: [Value]) {
     expect link.offset() == offset
     if @links.has(id) { continue }
 
-    start = @heap.link_to_field(link, -offset)
+    start = @moved_by(link, -offset)
     @links[id] = start
+    if @kinds[id] == :bytes { continue }
     for field, inner in @cells[id] { pending.push((inner, @heap.get(start, field))) }
   }
 
