@@ -65,11 +65,26 @@ fn largest_cell() {
   if heap.page_count() != 0 { panic("no page is left") }
 }
 
+// The heap takes a large cell's room and little more, and has it back once the cell is freed.
+fn large_cells() {
+  start = bytes_in_use()
+  var heap = Heap(page_words: 64)
+  var roots = [Value.link(heap.allocate(2))]
+  _ = heap.allocate(1_000_000)
+  _ = heap.allocate_bytes(8_000_000)
+  check_memory(start, 16_100_000)
+
+  heap.collect(edit roots)
+  check_memory(start, 30_000)  // Small blocks are counted in batches of about 12 KB.
+  if heap.page_count() != 1 { panic("just the small cell has a page") }
+}
+
 fn main() {
   tasks.isolated(limits: tasks.Limits { memory: task_limit }, () => {
     for seed in 0..5 { spells_in_drawn_sizes(u32(seed)) }
     spell_in_each_size([])
     spell_in_each_size([512])
     largest_cell()
+    large_cells()
   })
 }

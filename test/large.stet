@@ -112,9 +112,72 @@ fn largest_cell() {
   }
 }
 
+// The largest cells of both kinds link to their last word and their last byte.
+fn largest_cells() {
+  (last_word, last_byte) = (16_777_215, 134_217_726)
+  var heap = Heap()
+  (array, bytes) = (heap.allocate(last_word + 1), heap.allocate_bytes(last_byte + 1))
+  heap.set_byte(bytes, last_byte, 7)
+  heap.set(array, last_word, :link(heap.link_to_field(bytes, last_byte)))
+
+  var roots = [Value.link(heap.link_to_field(array, last_word))]
+  ensure(heap.collect(edit roots) == Report { survivors: 2 }, "both survive")
+  ensure(heap.word_count() == 2 * 16_777_216, "each page is as long as its cell")
+
+  end = link_of(heap.get(link_of(roots[0]), 0))
+  ensure(link_of(roots[0]).offset() == last_word and end.offset() == last_byte, "offsets are kept")
+  ensure(heap.get_byte(end, 0) == 7 and heap.cell_size(end) == last_byte + 1, "the bytes are kept")
+}
+
+// Returns the best of several timings of a thousand collections.
+fn time_to_keep_bytes(size: Size) -> Duration {
+  var heap = Heap(), best = 24h
+  var roots = List.filled_by(10, _ => Value.link(heap.allocate(2)))
+  roots.push(:link(heap.allocate_bytes(size)))
+  for _ in 0..20 {
+    start = Clock.monotonic()
+    for _ in 0..1000 { heap.collect(edit roots) }
+    best = min(best, Clock.monotonic() - start)
+  }
+
+  best
+}
+
+// Each cell of a chain links to the last word of the next, and a hub's leaves fill the marker's
+// stack before it gets there.
+fn chain_of(page_words: Size, sizes: [Size], length: Size) {
+  var heap = Heap(page_words), chain = Value.nil
+  for number in 0..length {
+    size = sizes[number % sizes.size]
+    last = heap.link_to_field(heap.allocate(size), size - 1)
+    heap.set(last, 0, chain)
+    chain = :link(last)
+  }
+
+  hub = heap.allocate(512)
+  for field in 0..511 { heap.set(hub, field, :link(heap.allocate(1))) }
+  heap.set(hub, 511, chain)
+
+  var roots = [Value.link(hub)]
+  ensure(heap.collect(edit roots) == Report { survivors: length + 512 }, "the chain survives")
+
+  var rest = heap.get(link_of(roots[0]), 511)
+  for number in reverse 0..length {
+    last = link_of(rest)
+    ensure(last.offset() == sizes[number % sizes.size] - 1, "a link keeps its offset")
+    rest = heap.get(last, 0)
+  }
+
+  ensure(rest == :nil, "the chain ends")
+}
+
 fn main() {
   deep_spine()
   long_chain()
   million_pairs()
   largest_cell()
+  largest_cells()
+  ensure(time_to_keep_bytes(134_217_727) < time_to_keep_bytes(8) * 4, "bytes aren't scanned")
+  chain_of(4, [5, 2], 400_000)
+  chain_of(largest_page, [32_768, 32_768, 32_769, 1, 70_000], 100)
 }
