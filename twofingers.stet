@@ -210,11 +210,11 @@ pub fn Heap.get(self, link: Link, field: Int) -> Value {
   claim @has_field(link, field) and @accepts(result)
   claim result == @decode(@pages.word(link.address.home(), link.offset() + field))
 
-  offset = @start_of_run(link, :words, field, 1)
+  offset = @field_offset(link, field)
   @decode(@pages.read(link.address.page(), link.address.cell(), offset))
 }
 
-pub fn Heap.set(edit self, link: Link, field: Int, value: Value) {
+pub inline fn Heap.set(edit self, link: Link, field: Int, value: Value) {
   claim terminates
   claim never panics except [refuse]
   claim before refuse {
@@ -238,9 +238,8 @@ pub fn Heap.set(edit self, link: Link, field: Int, value: Value) {
     }
   }
 
-  // A bad link is reported before the wrong kind, even if it's the one to be stored.
-  if @cell_kind(link) == :bytes { _ = @encode(value) }
-  offset = @start_of_run(link, :words, field, 1)
+  if @cell_kind(link) != :words { @refuse_to_store(value) }
+  offset = @field_offset(link, field)
   @pages.write(link.address.page(), link.address.cell(), offset, @encode(value))
 }
 
@@ -256,7 +255,7 @@ pub fn Heap.get_bytes(self, link: Link, position: Int, count: Int) -> [u8] {
     byte == @pages.word(link.address.home(), link.offset() + position + at)
   }
 
-  start = @start_of_run(link, :bytes, position, count)
+  start = @run_offset(link, position, count)
   @pages.read_bytes(link.address.page(), link.address.cell(), start, count)
 }
 
@@ -269,7 +268,7 @@ pub fn Heap.set_bytes(edit self, link: Link, position: Int, bytes: [u8]) {
   claim @pages.has_written(old @pages, link.address.home(), link.offset() + position, bytes)
   claim @pages.size_of(link.address.home()) == (old @pages).size_of(link.address.home())
 
-  start = @start_of_run(link, :bytes, position, bytes.size)
+  start = @run_offset(link, position, bytes.size)
   @pages.write_bytes(link.address.page(), link.address.cell(), start, bytes)
 }
 
@@ -302,7 +301,7 @@ pub fn Heap.link_to_field(self, link: Link, field: Int) -> Link {
   claim @has_run(link, field, 1) and @is_good(result)
   claim result.place() == link.place() and result.offset() == link.offset() + field
 
-  @link_to(link.address.with_offset(offset_within(@cell_size(link), link, field, 1)))
+  @link_to(link.address.with_offset(offset_within(@cell_size(link), link, field)))
 }
 
 // Returns how many words or bytes there are in the whole cell that a link points into.
@@ -626,29 +625,31 @@ fn Heap.refuse_link(self, epoch: Int) -> never {
   refuse(if @first_epoch <= epoch < @epoch { :stale_link } else { :foreign_link })
 }
 
-// Checks a link, then its cell's kind and then a run's position, and returns the run's offset.
-inline fn Heap.start_of_run(self, link: Link, kind: Kind, position: Int, count: Int) -> Size {
-  if @cell_kind(link) != kind {
-    refuse(if kind == :words { :holds_bytes } else { :holds_words })
-  }
-
-  offset_within(
-    @pages.page(link.address.page()).size_of(link.address.cell()),
-    link,
-    position,
-    count,
-  )
+// A bad link is reported before the wrong kind, even if it's the one to be stored.
+fn Heap.refuse_to_store(self, value: Value) -> never {
+  _ = @encode(value)
+  refuse(:holds_bytes)
 }
 
-inline fn offset_within(cell_size: Size, link: Link, position: Int, count: Int) -> Size {
-  offset = link.offset()
-  if count < 0
-      or not -offset <= position <= cell_size - offset
-      or count > cell_size - offset - position {
-    refuse(:bad_field)
-  }
+// Checks a link, then its cell's kind and then a word's position, and returns the word's offset.
+inline fn Heap.field_offset(self, link: Link, field: Int) -> Size {
+  if @cell_kind(link) != :words { refuse(:holds_bytes) }
+  offset_within(@pages.page(link.address.page()).cell_size, link, field)
+}
 
-  offset + position
+inline fn offset_within(cell_size: Size, link: Link, field: Int) -> Size {
+  offset = link.offset().checked_add(field) else refuse(:bad_field)
+  if not 0 <= offset < cell_size { refuse(:bad_field) }
+  offset
+}
+
+// Does the same for a run of bytes.
+inline fn Heap.run_offset(self, link: Link, position: Int, count: Int) -> Size {
+  if @cell_kind(link) != :bytes { refuse(:holds_words) }
+  size = @pages.page(link.address.page()).size_of(link.address.cell())
+  offset = link.offset().checked_add(position) else refuse(:bad_field)
+  if offset < 0 or not 0 <= count <= size - offset { refuse(:bad_field) }
+  offset
 }
 
 fn Heap.encode(self, value: Value) -> Word {

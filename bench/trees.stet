@@ -6,6 +6,7 @@ import twofingers { Heap, Value }
 const depth = 12
 const pages_between_collections = 200
 
+// allow(may-not-terminate): it's only as deep as a tree.
 fn build(edit heap: Heap, levels: Int) -> Value {
   size = 2 + levels % 3
   node = heap.allocate(size)
@@ -23,6 +24,7 @@ fn build(edit heap: Heap, levels: Int) -> Value {
   :link(node)
 }
 
+// allow(may-not-terminate): the same.
 fn count_nodes(heap: Heap, tree: Value) -> Int {
   :link(node) = tree else return 0
   1 + count_nodes(heap, heap.get(node, 0)) + count_nodes(heap, heap.get(node, 1))

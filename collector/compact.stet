@@ -241,7 +241,7 @@ pub fn forward(pages: PageTable, address: Address) -> Address {
   claim result.offset() == address.offset() and result.home() == destination(pages, address.home())
 
   if pages.page(address.page()).fullness > 0 { return address }
-  pages.read_note(address.page(), address.cell()).with_offset(address.offset())
+  address.moved_to(pages.read_note(address.page(), address.cell()))
 }
 
 // Forwards each link that the survivors hold.

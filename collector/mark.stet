@@ -5,7 +5,7 @@
 
 import ../memory/page_table { PageTable }
 import ../memory/size_class { SizeClass, is_among, list_all_pages }
-import ../memory/word { Address, Cell, Offset, PageId, Position, Word }
+import ../memory/word { Address, Cell, PageId, Position, Word }
 import ./backlog { Backlog }
 import ./reachable { Graph, link_is_reached }
 
@@ -66,7 +66,12 @@ pub fn unmark_all(edit pages: PageTable, classes: [SizeClass]) {
 }
 
 // Marks the cell that `root` points into, and every cell that it leads to.
-pub fn Marker.mark_from(edit self, edit pages: PageTable, root: Address, graph: ProofOnly<Graph>) {
+pub inline fn Marker.mark_from(
+  edit self,
+  edit pages: PageTable,
+  root: Address,
+  graph: ProofOnly<Graph>,
+) {
   proved require @is_idle() and graph.is_in(pages) and graph.reaches(root.home())
 
   claim terminates
@@ -81,6 +86,7 @@ pub fn Marker.mark_from(edit self, edit pages: PageTable, root: Address, graph: 
 
     spec work_left = @work_left(pages)
     prove pages.holds(cell.home())
+    start = pages.page(cell.page()).start_of(cell.cell())
     for field in 0..pages.page(cell.page()).cell_size {
       invariant @work_left(pages) <= work_left
       invariant @is_sound(graph, pages) and graph.justifies(old pages, pages)
@@ -90,7 +96,7 @@ pub fn Marker.mark_from(edit self, edit pages: PageTable, root: Address, graph: 
 
       invariant graph.is_scanned_to(field, cell.home(), pages)
 
-      child = word.target(pages.read(cell.page(), cell.cell(), field)) else continue
+      child = word.target(pages.page(cell.page()).words[start + field]) else continue
       proof link_is_reached(graph, cell.home(), field)
       @reach(edit pages, child, graph)
     }
@@ -192,49 +198,46 @@ spec fn Slot.is_at(self, address: Address, pages: PageTable) -> Bool {
     and @index == address.cell() * pages.cell_size(@page) + address.offset()
 }
 
-fn Slot.new(pages: PageTable, address: Address) -> Slot {
-  proved require pages.has_word(address) and is_short(address.page(), pages)
+fn Slot.new(pages: PageTable, cell: Address, field: Size) -> Slot {
+  proved require pages.holds(cell.home()) and is_short(cell.page(), pages)
+  proved require field < pages.cell_size(cell.page())
 
   claim never panics
-  claim result.is_at(address, pages)
+  claim every address: Address {
+    if address.home() == cell.home() and address.offset() == field { result.is_at(address, pages) }
+  }
 
-  start = pages.page(address.page()).start_of(address.cell())
-  Slot { page: address.page(), index: start + address.offset() }
+  Slot { page: cell.page(), index: pages.page(cell.page()).start_of(cell.cell()) + field }
 }
 
-fn Slot.address(self, pages: PageTable) -> Address {
+// Returns which cell of its page a slot is in, and which of that cell's fields it is.
+fn Slot.cell_and_field(self, pages: PageTable) -> (Position, Position) {
   proved require is_short(@page, pages)
 
   claim never panics
   claim every address: Address {
-    if @is_at(address, pages) { result == address }
+    if @is_at(address, pages) { result.0 == address.cell() and result.1 == address.offset() }
   }
 
   cell_size = pages.page(@page).cell_size
-  Address(@page, @index / cell_size, @index % cell_size)
+  (@index / cell_size, @index % cell_size)
 }
 
-// What a slot holds while its link is being followed: the way further back, and the link's offset.
-// The rest of the link needn't be kept, since it's the cell that the search comes back from.
-type Crumb { back: Slot, offset: Offset }
-
-// A crumb's three parts are as wide as a near address's, so it's packed as one.
-fn Crumb.word(self) -> Word {
-  proved require word.is_addressable(@back.index, @offset)
-
-  claim Crumb.from_word(result) == self
-
-  Address(@back.page, @back.index, @offset).word()
-}
-
-fn Crumb.from_word(stored: Word) -> Crumb {
-  proved require word.target(stored) is not none
+// Returns what a slot holds while its link is being followed. That's the link's offset, with the
+// way further back in place of its cell, which needn't be kept since the search comes back from
+// there.
+fn crumb_for(link: Address, back: Slot) -> Word {
+  proved require link.offset() < word.near_offsets
 
   claim never panics
+  claim word.target(result) is some(crumb)
+    and crumb.offset() == link.offset()
+    and way_back(crumb) == back
 
-  packed = word.target(stored) else panic("each slot on the way back holds a crumb")
-  Crumb { back: Slot { page: packed.page(), index: packed.cell() }, offset: packed.offset() }
+  link.moved_to(Address(back.page, back.index, 0)).word()
 }
+
+fn way_back(crumb: Address) -> Slot { Slot { page: crumb.page(), index: crumb.cell() } }
 
 // Marks all that a marked cell leads to through unmarked ones, by the pointer reversal of Deutsch,
 // Schorr and Waite. The way back is kept in the links that were followed, and each is restored on
@@ -298,8 +301,8 @@ fn trace_by_reversal(
       if word.target(stored) is some(child)
           and discover(edit pages, child)
           and not set_aside(edit pages, edit backlog, child) {
-        pages.write(cell.page(), cell.cell(), field, Crumb { back, offset: child.offset() }.word())
-        back = Slot(pages, cell.with_offset(field))
+        pages.write(cell.page(), cell.cell(), field, crumb_for(child, back))
+        back = Slot(pages, cell, field)
         proof crumb_is_left(graph, before, pages, trail, cell.with_offset(field), child)
         spec trail = trail + [cell.with_offset(field)]
         (cell, field) = (child, 0)
@@ -309,19 +312,20 @@ fn trace_by_reversal(
       }
     } else {
       if depth == 0 { return }
-      prove back.is_at(trail[depth - 1], pages) and pages.has_word(trail[depth - 1])
-      slot = back.address(pages)
-      prove slot == trail[depth - 1] and has_crumb(graph, pages, trail, depth - 1, cell.home())
+      spec slot = trail[depth - 1]
+      prove back.is_at(slot, pages) and pages.has_word(slot)
+      (parent, followed) = back.cell_and_field(pages)
+      prove parent == slot.cell() and followed == slot.offset()
+      prove has_crumb(graph, pages, trail, depth - 1, cell.home())
       stored = pages.page(back.page).words[back.index]  // This needn't wait for the division.
       prove stored == pages.word(slot.home(), slot.offset())
-      prove word.target(stored) is not none
-      crumb = Crumb.from_word(stored)
-      restored = cell.with_offset(crumb.offset).word()
+      crumb = word.target(stored) else panic("each slot on the way back holds a crumb")
+      restored = crumb.moved_to(Address(cell.page(), cell.cell(), 0)).word()
       proof word.same_link(restored, graph.pages.word(slot.home(), slot.offset()))
-      pages.write(slot.page(), slot.cell(), slot.offset(), restored)
+      pages.write(back.page, parent, followed, restored)
       proof crumb_is_taken(graph, before, pages, trail, cell.home())
-      (cell, field) = (slot, slot.offset() + 1)
-      back = crumb.back
+      (cell, field) = (Address(back.page, parent, 0), followed + 1)
+      back = way_back(crumb)
       depth -= 1
       spec trail = trail[..depth]
     }

@@ -1,28 +1,29 @@
 // A page of equal cells. A cell has no header: one bit says that it's in use, and the same bit is
 // its mark during a collection, so there's nothing to sweep.
 
-import ./shape { Extent, Room, Shape, room_in }
-import ./word { Offset, Position, Word, WordCount }
+import ./shape { Extent, Shape, room_in }
+import ./word { Position, Word, WordCount }
 
 part proofs/page
 
+// The fields that marking reads come first, so that they tend to share a line of the cache.
 pub type Page {
   pub readonly shape: Shape,
 
   // How many words or bytes each cell takes.
-  pub readonly cell_size: Room,
-  pub readonly capacity: Size,
+  pub readonly cell_size: u32,
 
   // How many cells are in use.
-  pub readonly fullness: Size = 0,
+  pub readonly fullness: u32 = 0,
+  used: List<u64>,
 
   // The one that isn't of the page's kind is empty, so bytes can't be read as words.
   pub readonly words: List<Word>,
   pub readonly bytes: List<u8>,
-  used: List<u64>,
+  pub readonly capacity: u32,
 
   // The groups of 64 cells before this one have no holes.
-  first_open_group: Size = 0,
+  first_open_group: u32 = 0,
 }
   claim if @shape.kind == :words {
     @capacity * @cell_size <= @words.size <= word.max_cell_words and @bytes.is_empty()
@@ -53,8 +54,8 @@ pub fn Page.new(page_words: WordCount, extent: Extent) -> Page {
 
   Page {
     shape: Shape(page_words, extent),
-    cell_size: extent.room(),
-    capacity,
+    cell_size: u32(extent.room()),
+    capacity: u32(capacity),
     words: if extent.kind == :words { List.filled(length, word.nil) } else { [] },
     bytes: if extent.kind == :bytes { List.filled(8 * length, u8(0)) } else { [] },
     used: List.filled(capacity.ceil_div(64), u64(0)),
@@ -83,7 +84,7 @@ pub fn Page.is_full(self) -> Bool { @fullness == @capacity }
 pub fn Page.is_used(self, cell: Position) -> Bool {
   claim result == @holds(cell)
 
-  (@used[cell / 64] & bit_of(cell)) != 0
+  @used.get(cell / 64) is some(group) and (group & bit_of(cell)) != 0
 }
 
 // Returns where a cell begins in `words` or `bytes`.
@@ -105,17 +106,17 @@ pub fn Page.size_of(self, cell: Position) -> Size {
   @cell_size - 8 + Int(@bytes[@start_of(cell) + @cell_size - 1]) % 8
 }
 
-// Makes a cell all nils, or `size` zeros.
-pub fn Page.clear(edit self, cell: Position, size: Size) {
-  if @holds_bytes() {
+// Makes a cell all nils, or all zeros.
+pub inline fn Page.clear(edit self, cell: Position, extent: Extent) {
+  if extent.kind == :bytes {
     @cell_bytes(cell).fill(0)
-    @bytes[@start_of(cell) + @cell_size - 1] = u8(size % 8)
+    @bytes[@start_of(cell) + @cell_size - 1] = u8(extent.size % 8)
   } else {
     @cell_words(cell).fill(word.nil)
   }
 }
 
-pub inline fn Page.write(edit self, cell: Position, offset: Offset, stored: Word) {
+pub inline fn Page.write(edit self, cell: Position, offset: Size, stored: Word) {
   @words[@start_of(cell) + offset] = stored
 }
 
@@ -154,8 +155,9 @@ pub fn Page.mark(edit self, cell: Position) -> Bool {
   claim result == not (old self).holds(cell)
   claim every other: Int { @holds(other) == ((old self).holds(other) or other == cell) }
 
-  if @is_used(cell) { return false }
-  @used[cell / 64] |= bit_of(cell)
+  edit group = @used[cell / 64]
+  if (group & bit_of(cell)) != 0 { return false }
+  group |= bit_of(cell)
   proof one_more_set(old @used, @used, cell)
   proof count_is_bounded(@used, @capacity)
   @fullness += 1

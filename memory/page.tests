@@ -22,11 +22,12 @@ test "marked cells are visited, and the rest are holes" (marked: List<u8>) {
 
 test "a cleared cell of bytes has its exact size, all zeros, and leaves its neighbors alone" {
   size = each(0..24)
-  var page = Page(9, Extent { kind: :bytes, size })
+  extent = Extent { kind: :bytes, size }
+  var page = Page(9, extent)
   expect page.capacity == 9 / (size / 8 + 1) and page.length() == 9
   for cell in 0..3 { page.cell_bytes(cell).fill(255) }
 
-  page.clear(1, size)
+  page.clear(1, extent)
   expect page.size_of(1) == size and page.cell_bytes(1)[..size].all(byte => byte == 0)
   expect page.cell_bytes(each(0, 2)).all(byte => byte == 255)
 }

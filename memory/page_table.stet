@@ -2,7 +2,7 @@
 
 import ./page { Cursor, Page }
 import ./shape { Extent, Kind, Shape, room_in }
-import ./word { Address, Cell, Offset, PageId, Position, Word, WordCount, cell_at }
+import ./word { Address, Cell, PageId, Position, Word, WordCount, cell_at }
 
 part page_table_terms
 
@@ -43,7 +43,7 @@ pub fn PageTable.new() -> PageTable {
 // Only the methods below change a page, so their claims say all that can happen to one.
 pub fn PageTable.page(self, id: PageId) -> read Page { @entries[id].page }
 
-pub inline fn PageTable.read(self, id: PageId, cell: Position, offset: Offset) -> Word {
+pub inline fn PageTable.read(self, id: PageId, cell: Position, offset: Size) -> Word {
   proved require @kind(id) == :words and cell < @capacity(id) and offset < @cell_size(id)
 
   claim never panics
@@ -53,7 +53,7 @@ pub inline fn PageTable.read(self, id: PageId, cell: Position, offset: Offset) -
   page.words[page.start_of(cell) + offset]
 }
 
-pub inline fn PageTable.write(edit self, id: PageId, cell: Position, offset: Offset, stored: Word) {
+pub inline fn PageTable.write(edit self, id: PageId, cell: Position, offset: Size, stored: Word) {
   proved require @kind(id) == :words and cell < @capacity(id) and offset < @cell_size(id)
 
   claim never panics
@@ -155,7 +155,7 @@ pub fn PageTable.fill_hole(edit self, id: PageId, extent: Extent) -> Position {
 
   edit page = @entries[id].page
   hole = page.take_hole()
-  page.clear(hole, extent.size)
+  page.clear(hole, extent)
   hole
 }
 
@@ -208,7 +208,7 @@ pub inline fn PageTable.read_note(self, id: PageId, cell: Position) -> Address {
   proved require cell < @capacity(id) and @note(cell_at(id, cell)) is not none
 
   claim never panics
-  claim result.home() == @note(cell_at(id, cell))
+  claim result.home() == @note(cell_at(id, cell)) and result.offset() == 0
 
   if @page(id).holds_bytes() {
     note = @read_bytes(id, cell, 0, 6)
@@ -228,12 +228,8 @@ pub fn PageTable.prefetch(self, address: Address) {
 pub fn PageTable.has(self, address: Address) -> Bool {
   claim result == @has_word(address)
 
-  if address.page() >= @entries.size { return false }
-  page = @page(address.page())
-
-  address.cell() < page.capacity
-    and address.offset() < page.cell_size
-    and page.is_used(address.cell())
+  entry = @entries.get(address.page()) else return false
+  address.offset() < entry.page.cell_size and entry.page.is_used(address.cell())
 }
 
 // Returns the page's id, or none if every id is taken.

@@ -129,7 +129,11 @@ pub spec fn PageTable.note(self, cell: Cell) -> Cell? {
   opaque
 
   if @kind(cell.page) == :words {
-    return if word.target(@word(cell, 0)) is some(link) { link.home() } else { none }
+    return if word.target(@word(cell, 0)) is some(link) and link.offset() == 0 {
+      link.home()
+    } else {
+      none
+    }
   }
 
   id = @number_at(cell, 0) + 65_536 * @number_at(cell, 2)

@@ -92,6 +92,17 @@ pub fn Address.with_offset(self, offset: Offset) -> Address {
   Address { bits: @bits + ((offset - @offset()) << 16) }
 }
 
+// Returns the address that's as far into another cell as this one is into its own. Both forms end
+// with the cell, so the offset's bits stay as they are.
+pub fn Address.moved_to(self, start: Address) -> Address {
+  proved require start.offset() == 0 and is_addressable(start.cell(), @offset())
+
+  claim never panics
+  claim result.home() == start.home() and result.offset() == @offset()
+
+  Address { bits: start.bits + (@bits & 0xffff_ffff) - @cell() }
+}
+
 // Returns the word that links to this address.
 pub fn Address.word(self) -> Word {
   claim target(result) == self

@@ -89,7 +89,7 @@ spec fn has_crumb(
 spec fn is_crumb(stored: Word, offset: Int, previous: Address?, pages: PageTable) -> Bool {
   word.target(stored) is some(packed)
     and packed.offset() == offset
-    and is_way_back(Slot { page: packed.page(), index: packed.cell() }, previous, pages)
+    and is_way_back(way_back(packed), previous, pages)
 }
 
 spec fn is_way_back(slot: Slot, previous: Address?, pages: PageTable) -> Bool {
