@@ -173,6 +173,11 @@ pub fn Heap.allocate_bytes(edit self, size: Int) -> Link fails AllocationError {
     identical(@pages, old @pages)
   }
 
+  // It takes a word for each whole eight bytes, and one more.
+  claim if succeeds {
+    @pages.cell_size(result.address.page()) == 8 * (size / 8 + 1)
+  }
+
   @allocate_cell(Extent { kind: :bytes, size: CellBytes.of(size) else fail :bad_size(size) })
 }
 
@@ -362,7 +367,15 @@ pub fn Heap.collect(edit self, edit roots: [Value]) -> ignorable Report {
     if @marked.holds(cell) { relocation.has_arrived(cell, old @pages, @packed, @pages) }
   }
 
-  // So a cell of bytes keeps its exact length and each of its bytes.
+  // No bytes count as a link, so they keep nothing alive.
+  claim every cell: Cell {
+    every offset: Int {
+      (old @pages).kind(cell.page) == :words
+        or graph_of(old @pages, old roots).link(cell, offset) is none
+    }
+  }
+
+  // A cell of bytes keeps its exact length and each of its bytes.
   claim every cell: Cell {
     if @marked.holds(cell) and (old @pages).kind(cell.page) == :bytes {
       @pages.size_of(destination(@packed, cell)) == (old @pages).size_of(cell)
@@ -535,7 +548,13 @@ fn Heap.cell_count(self) -> Int {
   claim result == size_class.cells_in(@sizes.classes, @pages) and result >= 0
 
   var count = 0
-  for class in @sizes.classes { count += class.cell_count(@pages) }
+  for at, class in @sizes.classes {
+    invariant 0 <= count <= size_class.max_cells_in(@sizes.classes, at)
+
+    proof size_class.bound_grows(@sizes.classes, at)
+    count += class.cell_count(@pages)
+  }
+
   count
 }
 
@@ -543,7 +562,11 @@ fn Heap.cell_count(self) -> Int {
 pub fn Heap.page_count(self) -> Size { @pages.page_count }
 
 // Returns how many words there are on all the heap's pages, whether or not they're in use.
-pub fn Heap.word_count(self) -> Size { @pages.word_count }
+pub fn Heap.word_count(self) -> Size {
+  claim result == @pages.total_length()
+
+  @pages.word_count
+}
 
 // Returns how many cells are in use on each page for cells of this many words.
 pub fn Heap.fullness(self, cell_size: CellWords) -> List<Size> {
@@ -569,8 +592,12 @@ fn Heap.fullness_for(self, extent: Extent) -> List<Size> {
   claim @is_fullness(result, extent)
 
   class = @sizes.classes[@sizes.find(Shape(@page_words, extent)) else return []]
+  prove class.shape == Shape(@page_words, extent)
+  prove identical(class.ids, @sizes.ids_of(class.shape))
+  prove class.shape.is_large() or identical(class.ids, @ids_of(extent))
   if not class.shape.is_large() { return class.ids.map(id => @pages.page(id).fullness) }
-  ids = class.ids.filter(id => @pages.page(id).cell_size == extent.room())
+  ids = @pages.with_cell_size(class.ids, extent.room())
+  prove identical(ids, @ids_of(extent))
   ids.map(id => @pages.page(id).fullness)
 }
 
@@ -588,11 +615,7 @@ spec fn Heap.ids_of(self, extent: Extent) -> [PageId] {
 
   wanted = Shape(@page_words, extent)
   listed = @sizes.ids_of(wanted)
-  if wanted.is_large() {
-    listed.filter(id => @pages.cell_size(id) == extent.room())
-  } else {
-    listed
-  }
+  if wanted.is_large() { @pages.of_cell_size(listed, extent.room()) } else { listed }
 }
 
 fn Heap.link_to(self, address: Address) -> Link { Link { address, epoch: @epoch } }

@@ -36,7 +36,8 @@ pub fn compact_all(edit pages: PageTable, edit classes: [SizeClass]) -> Int {
   proof relocation.staying_is_relocation(pages)
   for at in 0..classes.size {
     // The moves of all the classes so far make one relocation.
-    invariant is_relocation(old pages, pages) and 0 <= moved <= at * word.max_cells
+    invariant is_relocation(old pages, pages)
+      and 0 <= moved <= size_class.max_cells_in(old classes, at)
     invariant pages.has_same_pages(old pages) and list_all_pages(classes, pages)
     invariant every done in 0..at { is_packed(classes[done], old pages, pages) }
     invariant have_same_shapes(classes, old classes)
@@ -46,7 +47,12 @@ pub fn compact_all(edit pages: PageTable, edit classes: [SizeClass]) -> Int {
     }
 
     spec (before, earlier) = (pages, classes[..at])
+    proof size_class.bound_grows(old classes, at)
     moved += compact(edit pages, edit classes[at])
+    prove every done in 0..at {
+      every id in classes[done].ids { pages.fullness(id) == before.fullness(id) }
+    }
+
     proof relocation.relocations_combine(old pages, before, pages)
     proof packing.other_pages_are_ignored(classes[at], before, pages, old pages, pages)
     prove every done in 0..at {
@@ -83,7 +89,7 @@ fn compact(edit pages: PageTable, edit class: SizeClass) -> Int {
       or pages.fullness(id) == (old pages).fullness(id)
   }
 
-  claim is_relocation(old pages, pages) and 0 <= result <= word.max_cells
+  claim is_relocation(old pages, pages) and 0 <= result <= class.max_cells()
   claim if result == 0 { pages.has_same_fullness(old pages) }
 
   proof relocation.staying_is_relocation(pages)
@@ -137,6 +143,8 @@ fn evacuate(edit pages: PageTable, class: SizeClass, kept: Size) -> Int {
     invariant is_relocation(old pages, pages) and pages.are_full(class.ids[..kept], open)
 
     spec before = pages
+    prove (old pages).cells_on(class.ids[at..]) == moved + pages.fullness(class.ids[at])
+    prove (old pages).cells_on(class.ids[at..]) <= (old pages).cells_on(class.ids)
     moved += empty_page(edit pages, class.ids[at], class.ids[..kept], edit open)
     proof relocation.relocations_combine(old pages, before, pages)
   }

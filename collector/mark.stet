@@ -7,7 +7,7 @@ import ../memory/page_table { PageTable }
 import ../memory/size_class { SizeClass, is_among, list_all_pages }
 import ../memory/word { Address, Cell, PageId, Position, Word }
 import ./backlog { Backlog }
-import ./reachable { Graph, link_is_reached }
+import ./reachable { Graph, link_is_inside, link_is_reached }
 
 part proofs/mark
 
@@ -85,7 +85,7 @@ pub inline fn Marker.mark_from(
     decreases @work_left(pages)
 
     spec work_left = @work_left(pages)
-    prove pages.holds(cell.home())
+    prove pages.holds(cell.home()) and pages.kind(cell.page()) == :words
     start = pages.page(cell.page()).start_of(cell.cell())
     for field in 0..pages.page(cell.page()).cell_size {
       invariant @work_left(pages) <= work_left
@@ -96,7 +96,7 @@ pub inline fn Marker.mark_from(
 
       invariant graph.is_scanned_to(field, cell.home(), pages)
 
-      child = word.target(pages.page(cell.page()).words[start + field]) else continue
+      child = word.target(pages.read_from(cell, start, field)) else continue
       proof link_is_reached(graph, cell.home(), field)
       @reach(edit pages, child, graph)
     }
@@ -239,6 +239,36 @@ fn crumb_for(link: Address, back: Slot) -> Word {
 
 fn way_back(crumb: Address) -> Slot { Slot { page: crumb.page(), index: crumb.cell() } }
 
+// Marks a cell that a reversal has come to, and returns whether to go into it.
+inline fn enters(
+  edit pages: PageTable,
+  edit backlog: Backlog,
+  cell: Address,
+  graph: ProofOnly<Graph>,
+) -> Bool {
+  spec home = cell.home()
+  proved require pages.has_same_pages(graph.pages) and is_sound_backlog(backlog, graph, pages)
+  proved require graph.reaches(home) and graph.pages.holds(home)
+
+  claim never panics
+  claim pages.has_same_pages(old pages) and pages.has_same_words(old pages)
+  claim every other: Cell {
+    pages.holds(other) == ((old pages).holds(other) or other == home)
+  }
+
+  claim is_sound_backlog(backlog, graph, pages)
+  claim every other: Cell { not (old backlog).has(other) or backlog.has(other) }
+  claim pages.hole_count() + Int(result) <= (old pages).hole_count()
+  claim pages.hole_count() + backlog.size() <= (old pages).hole_count() + (old backlog).size()
+  claim if result {
+    not (old pages).holds(home) and is_short(home.page, graph.pages)
+  } else {
+    (old pages).holds(home) or backlog.has(home) or graph.is_scanned(home, pages)
+  }
+
+  discover(edit pages, cell) and not set_aside(edit pages, edit backlog, cell)
+}
+
 // Marks all that a marked cell leads to through unmarked ones, by the pointer reversal of Deutsch,
 // Schorr and Waite. The way back is kept in the links that were followed, and each is restored on
 // the way out. It names a slot and not a cell, so no cell needs a count of the fields that are
@@ -298,9 +328,8 @@ fn trace_by_reversal(
       stored = pages.read(cell.page(), cell.cell(), field)
       prove stored == graph.pages.word(cell.home(), field)
       proof link_is_reached(graph, cell.home(), field)
-      if word.target(stored) is some(child)
-          and discover(edit pages, child)
-          and not set_aside(edit pages, edit backlog, child) {
+      proof link_is_inside(graph, cell.home(), field)
+      if word.target(stored) is some(child) and enters(edit pages, edit backlog, child, graph) {
         pages.write(cell.page(), cell.cell(), field, crumb_for(child, back))
         back = Slot(pages, cell, field)
         proof crumb_is_left(graph, before, pages, trail, cell.with_offset(field), child)
@@ -319,7 +348,12 @@ fn trace_by_reversal(
       prove has_crumb(graph, pages, trail, depth - 1, cell.home())
       stored = pages.page(back.page).words[back.index]  // This needn't wait for the division.
       prove stored == pages.word(slot.home(), slot.offset())
+      proof link_is_inside(graph, slot.home(), slot.offset())
+      prove word.target(stored) is not none
       crumb = word.target(stored) else panic("each slot on the way back holds a crumb")
+      prove graph.link(slot.home(), slot.offset()) is some(link)
+        and link.home() == cell.home()
+        and link.offset() == crumb.offset()
       restored = crumb.moved_to(Address(cell.page(), cell.cell(), 0)).word()
       proof word.same_link(restored, graph.pages.word(slot.home(), slot.offset()))
       pages.write(back.page, parent, followed, restored)

@@ -21,7 +21,7 @@ type Method = stack_first | reversal_only
 fn mark_by_reversal(edit pages: PageTable, root: Address, graph: ProofOnly<Graph>) {
   var backlog = Backlog(), pending: List<Address> = [root]
   while pending.pop() is some(cell) {
-    if discover(edit pages, cell) and not set_aside(edit pages, edit backlog, cell) {
+    if enters(edit pages, edit backlog, cell, graph) {
       trace_by_reversal(edit pages, edit backlog, cell, graph)
     }
 

@@ -46,10 +46,12 @@ pub spec fn Graph.is_scanned(self, cell: Cell, marked: PageTable) -> Bool {
   @is_scanned_to(@pages.cell_size(cell.page), cell, marked)
 }
 
-// Says that a table differs from the graph's only in its marks, and has each reachable cell.
+// Says that a table differs from the graph's only in its marks, and has each reachable cell, and
+// that no link dangles.
 pub spec fn Graph.is_in(self, pages: PageTable) -> Bool {
   pages.has_same_pages(@pages)
     and pages.has_same_words(@pages)
+    and @pages.has_no_dangling_link()
     and every cell: Cell { not @reaches(cell) or @pages.holds(cell) }
 }
 
@@ -80,6 +82,12 @@ pub proof fn link_is_reached(graph: Graph, from: Cell, offset: Int) {
       reached_by(graph, Chain { cells: chain.cells + [target.home()] }, target.home())
     }
   }
+}
+
+pub proof fn link_is_inside(graph: Graph, from: Cell, offset: Int) {
+  require graph.pages.has_no_dangling_link() and graph.pages.holds(from)
+
+  claim if graph.link(from, offset) is some(target) { graph.pages.has_word(target) }
 }
 
 pub proof fn root_is_reached(graph: Graph, root: Cell) {

@@ -53,6 +53,18 @@ pub inline fn PageTable.read(self, id: PageId, cell: Position, offset: Size) -> 
   page.words[page.start_of(cell) + offset]
 }
 
+// Does the same for a loop that has found where its cell starts, which saves a product per word.
+pub inline fn PageTable.read_from(self, cell: Address, start: Size, offset: Size) -> Word {
+  spec id = cell.page()
+  proved require @kind(id) == :words and cell.cell() < @capacity(id) and offset < @cell_size(id)
+  proved require start == cell.cell() * @cell_size(id)
+
+  claim never panics
+  claim result == @word(cell.home(), offset)
+
+  @page(cell.page()).words[start + offset]
+}
+
 pub inline fn PageTable.write(edit self, id: PageId, cell: Position, offset: Size, stored: Word) {
   proved require @kind(id) == :words and cell < @capacity(id) and offset < @cell_size(id)
 
@@ -149,7 +161,9 @@ pub fn PageTable.unmark_all(edit self, id: PageId) {
 // Puts a page's first hole to use as a cell of nils or zeros.
 pub fn PageTable.fill_hole(edit self, id: PageId, extent: Extent) -> Position {
   proved require @kind(id) == extent.kind and @cell_size(id) == extent.room()
+  proved require not @is_full(id)
 
+  claim never panics
   claim @has_filled(old self, cell_at(id, result)) and @is_blank(cell_at(id, result), extent)
   claim @word_count == old @word_count
 
@@ -230,6 +244,17 @@ pub fn PageTable.has(self, address: Address) -> Bool {
 
   entry = @entries.get(address.page()) else return false
   address.offset() < entry.page.cell_size and entry.page.is_used(address.cell())
+}
+
+// Picks out the pages whose cells each take this many words or bytes.
+pub fn PageTable.with_cell_size(self, ids: [PageId], size: Size) -> List<PageId> {
+  proved require every id in ids { @cell_size(id) > 0 }
+
+  claim never panics
+  claim identical(result, @of_cell_size(ids, size))
+
+  proof filter_same(ids, id => @page(id).cell_size == size, id => @cell_size(id) == size)
+  ids.filter(id => @page(id).cell_size == size)
 }
 
 // Returns the page's id, or none if every id is taken.

@@ -23,6 +23,7 @@ pub spec fn PageTable.shape(self, id: Int) -> Shape? {
   opaque
 
   claim (result is none) == (@cell_size(id) == 0)
+  claim if result is some(shape) { @capacity(id) <= shape.max_capacity() }
   claim if result is some(shape) {
     if shape.is_large() {
       @capacity(id) == 1
@@ -65,6 +66,9 @@ pub spec fn PageTable.fullness(self, id: Int) -> Int {
 
   if 0 <= id < @entries.size { @entries[id].page.fullness } else { 0 }
 }
+
+// How many words the pages have in all.
+pub spec fn PageTable.total_length(self) -> Int { @entries.sum(entry => entry.page.length()) }
 
 // How many cells aren't in use, on all the pages. Marking ends because this goes down.
 pub spec fn PageTable.hole_count(self) -> Int {
@@ -216,6 +220,10 @@ pub spec fn PageTable.has_equal_pages(self) -> Bool {
 }
 
 pub spec fn PageTable.cells_on(self, ids: [PageId]) -> Int { ids.sum(id => @fullness(id)) }
+
+pub spec fn PageTable.of_cell_size(self, ids: [PageId], size: Int) -> [PageId] {
+  ids.filter(id => @cell_size(id) == size)
+}
 
 pub spec fn PageTable.is_full(self, id: Int) -> Bool { @fullness(id) == @capacity(id) }
 

@@ -34,6 +34,11 @@ pub fn Shape.new(page_words: WordCount, extent: Extent) -> Shape {
 
 pub fn Shape.is_large(self) -> Bool { @words == 0 }
 
+// A bound on the cells of a page, which is just tight enough to show that their total fits an Int.
+pub spec fn Shape.max_capacity(self) -> Int {
+  if @words == 1 { word.max_page_words } else { word.max_page_words / 2 }
+}
+
 // The same as `Extent.room`, for any number of words.
 pub spec fn room_in(kind: Kind, words: Int) -> Int {
   if kind == :words { words } else { 8 * words }

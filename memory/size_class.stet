@@ -47,7 +47,8 @@ pub spec fn SizeClass.has_empty_pages_last(self, pages: PageTable) -> Bool {
 
 // Says that each page is in the one class for its shape.
 pub spec fn list_all_pages(classes: [SizeClass], pages: PageTable) -> Bool {
-  classes.all_distinct(class => class.shape)
+  classes.size <= 2 * (word.max_page_words + 1)
+    and classes.all_distinct(class => class.shape)
     and (every class in classes { class.lists_pages(pages) })
     and every id: Int {
       pages.shape(id) is none or is_among(pages.shape(id), classes, classes.size)
@@ -57,6 +58,21 @@ pub spec fn list_all_pages(classes: [SizeClass], pages: PageTable) -> Bool {
 // Says whether one of the first `count` classes has this shape.
 pub spec fn is_among(shape: Shape?, classes: [SizeClass], count: Int) -> Bool {
   any at in 0..min(count, classes.size) { classes[at].shape == shape }
+}
+
+// A bound on the cells of the first `count` classes. Those of one-word cells count twice.
+pub spec fn max_cells_in(classes: [SizeClass], count: Int) -> Int {
+  of_words = is_among(Shape { kind: :words, words: 1 }, classes, count)
+  of_bytes = is_among(Shape { kind: :bytes, words: 1 }, classes, count)
+  (count + Int(of_words) + Int(of_bytes)) * (word.max_cells / 2)
+}
+
+pub spec fn SizeClass.max_cells(self) -> Int { word.max_pages * @shape.max_capacity() }
+
+pub proof fn bound_grows(classes: [SizeClass], at: Int) {
+  require 0 <= at < classes.size and classes.all_distinct(class => class.shape)
+
+  claim max_cells_in(classes, at + 1) >= max_cells_in(classes, at) + classes[at].max_cells()
 }
 
 pub spec fn have_same_shapes(classes: [SizeClass], others: [SizeClass]) -> Bool {
@@ -105,12 +121,12 @@ pub fn SizeClass.cell_count(self, pages: PageTable) -> Int {
   proved require @lists_pages(pages)
 
   claim never panics
-  claim result == pages.cells_on(@ids) and 0 <= result <= word.max_cells
+  claim result == pages.cells_on(@ids) and 0 <= result <= @max_cells()
 
   proof pigeonhole_in_range(@ids, id => id, 0, word.max_pages)
   var count = 0
   for at, id in @ids {
-    invariant count == pages.cells_on(@ids[..at]) and 0 <= count <= at * word.max_page_words
+    invariant count == pages.cells_on(@ids[..at]) and 0 <= count <= at * @shape.max_capacity()
 
     count += pages.page(id).fullness
   }

@@ -11,13 +11,15 @@ import ./word { PageId }
 pub data SizeTable { classes: List<SizeClass> = [], word_classes: Size = 0 }
 
 pub spec fn SizeTable.is_in_order(self) -> Bool {
-  @word_classes <= @classes.size and every at, class in @classes {
-    if at < @word_classes {
-      class.shape.kind == :words and class.shape.words == at
-    } else {
-      class.shape.kind == :bytes and class.shape.words == at - @word_classes
+  @word_classes <= min(@classes.size, word.max_page_words + 1)
+    and @classes.size - @word_classes <= word.max_page_words + 1
+    and every at, class in @classes {
+      if at < @word_classes {
+        class.shape.kind == :words and class.shape.words == at
+      } else {
+        class.shape.kind == :bytes and class.shape.words == at - @word_classes
+      }
     }
-  }
 }
 
 // Says that each page is in the class where it will be looked for, and that no hole is overlooked.
@@ -29,7 +31,7 @@ pub spec fn SizeTable.describes(self, pages: PageTable) -> Bool {
 
 // A shape with no class has no pages.
 pub spec fn SizeTable.ids_of(self, shape: Shape) -> [PageId] {
-  if @find(shape) is some(at) { @classes[at].ids } else { [] }
+  if @find(shape) is some(at) and @classes.get(at) is some(class) { class.ids } else { [] }
 }
 
 // Says that neither kind has a class above the largest size that has a cell.
@@ -52,7 +54,7 @@ pub fn SizeTable.find(self, shape: Shape) -> Size? {
 
 // Adds a class for a shape, and for those before it, and returns its position.
 pub fn SizeTable.add(edit self, shape: Shape, pages: ProofOnly<PageTable>) -> Size {
-  proved require @describes(pages) and @find(shape) is none
+  proved require @describes(pages) and @find(shape) is none and shape.words <= word.max_page_words
 
   claim terminates
   claim never panics
