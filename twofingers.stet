@@ -367,14 +367,6 @@ pub fn Heap.collect(edit self, edit roots: [Value]) -> ignorable Report {
     if @marked.holds(cell) { relocation.has_arrived(cell, old @pages, @packed, @pages) }
   }
 
-  // No bytes count as a link, so they keep nothing alive.
-  claim every cell: Cell {
-    every offset: Int {
-      (old @pages).kind(cell.page) == :words
-        or graph_of(old @pages, old roots).link(cell, offset) is none
-    }
-  }
-
   // A cell of bytes keeps its exact length and each of its bytes.
   claim every cell: Cell {
     if @marked.holds(cell) and (old @pages).kind(cell.page) == :bytes {

@@ -90,6 +90,13 @@ pub proof fn link_is_inside(graph: Graph, from: Cell, offset: Int) {
   claim if graph.link(from, offset) is some(target) { graph.pages.has_word(target) }
 }
 
+// No bytes count as a link, so they keep nothing alive.
+pub proof fn bytes_are_not_links(graph: Graph, cell: Cell, offset: Int) {
+  require graph.pages.kind(cell.page) == :bytes
+
+  claim graph.link(cell, offset) is none
+}
+
 pub proof fn root_is_reached(graph: Graph, root: Cell) {
   require graph.roots.has(root)
 
