@@ -543,7 +543,6 @@ fn Heap.cell_count(self) -> Int {
   for at, class in @sizes.classes {
     invariant 0 <= count <= size_class.max_cells_in(@sizes.classes, at)
 
-    proof size_class.bound_grows(@sizes.classes, at)
     count += class.cell_count(@pages)
   }
 

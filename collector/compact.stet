@@ -39,6 +39,8 @@ pub fn compact_all(edit pages: PageTable, edit classes: [SizeClass]) -> Int {
     invariant is_relocation(old pages, pages)
       and 0 <= moved <= size_class.max_cells_in(old classes, at)
     invariant pages.has_same_pages(old pages) and list_all_pages(classes, pages)
+
+    // A later class's moves leave the earlier ones packed.
     invariant every done in 0..at { is_packed(classes[done], old pages, pages) }
     invariant have_same_shapes(classes, old classes)
     invariant every id: Int {
@@ -96,6 +98,7 @@ fn compact(edit pages: PageTable, edit class: SizeClass) -> Int {
   if class.ids.is_empty() { return 0 }
   class.rank(pages)
   if class.shape.is_large() {
+    // Each of these pages is full or empty, so there's nothing to gain by a move.
     proof packing.large_cells_are_packed(class, pages)
     return 0
   }

@@ -161,7 +161,6 @@ pub proof fn large_cells_are_packed(class: SizeClass, pages: PageTable) {
   kept = class.occupied(pages)
   prove class.has_empty_pages_last(pages)
   sum_bounds(class.ids[..kept], id => pages.fullness(id), 1, 1)
-  sum_bounds(class.ids[kept..], id => pages.fullness(id), 0, 0)
 }
 
 // What's true of packed classes once their empty pages are returned.

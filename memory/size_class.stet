@@ -184,7 +184,6 @@ pub fn return_empty_pages(edit classes: [SizeClass], edit pages: PageTable) {
 
   for at in 0..classes.size {
     invariant list_all_pages(classes, pages) and pages.has_returned_pages(old pages)
-    invariant have_same_shapes(classes, old classes)
     invariant every id: Int {
       not is_among(pages.shape(id), old classes, at) or pages.fullness(id) > 0
     }
