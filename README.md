@@ -1,11 +1,12 @@
 # twofingers
 A garbage-collected heap for a small interpreter, which gives its pages back after a busy spell.
 
-Each page holds cells of one size. A collection marks the reachable cells, ranks each size's pages by fullness, and works inward from both ends, moving survivors from sparse pages into the holes in full ones. Each vacated cell holds a note of where it went. The collector repairs the links by those notes, and returns the empty pages.
+Each page holds cells of one size, which are all words or all raw bytes. A collection marks the reachable cells, ranks each size's pages by fullness, and works inward from both ends, moving survivors from sparse pages into the holes in full ones. Each vacated cell holds a note of where it went. The collector repairs the links by those notes, and returns the empty pages.
 
 - Each cell size ends up on the fewest pages that can hold its survivors, with the fewest moves that achieve this.
 - No cell moves twice in one collection.
 - A link into a cell's middle keeps the cell alive, and keeps its exact offset.
+- A cell that doesn't fit on a page gets one of its own, just as long as it is, and never moves.
 - A collection allocates nothing. It marks from a stack of 2 KiB, and by pointer reversal when that's full.
 
 ## Using it
@@ -15,32 +16,49 @@ Add it with `stet add DIR local/twofingers`, where DIR is this folder, and put `
 import local/twofingers { Heap, Value }
 
 fn main() {
-  var heap = Heap(), roots = List<Value>()
+  var heap = Heap()
+  array = heap.allocate(100_000)  // This is longer than a page, so it gets one of its own.
   for number in 0..100_000 {
     cell = heap.allocate(4)
     heap.set(cell, 2, :number(number))
-    if number % 1000 == 0 { roots.push(:link(heap.link_to_field(cell, 2))) }
+    if number % 1000 == 0 { heap.set(array, number, :link(heap.link_to_field(cell, 2))) }
   }
 
+  string = heap.allocate_bytes(12)
+  heap.set_bytes(string, 0, "hello, world")
+
+  var roots = [Value.link(array), Value.link(heap.link_to_field(string, 7))]
   report = heap.collect(edit roots)
-  Console.print("{report.pages_returned} returned, {heap.page_count()} left")  // 195 returned, 1 left
-  if roots[7] is :link(middle) and heap.get(middle, 0) is :number(number) {
+  Console.print("{report.pages_returned} returned, {heap.page_count()} left")  // 195 returned, 3 left
+
+  // The old links are stale now, so these come from the roots.
+  [:link(kept), :link(tail)] = roots else panic("a link stays a link")
+  if heap.get(kept, 7000) is :link(middle) and heap.get(middle, 0) is :number(number) {
     Console.print("{number} at offset {middle.offset()}")  // 7000 at offset 2
   }
+
+  Console.print(heap.get_bytes(tail, 0, 5).utf8_lossy())  // world
 }
 ```
 
-Each word of a cell holds a `Value`, which is `:nil`, a `:number` of 63 bits, or a `:link` to any word of any cell.
+Each word of a cell holds a `Value`, which is `:nil`, a `:number` of 63 bits, or a `:link` to any word or byte of any cell. The bytes of a byte cell are never taken for a link. A cell of n bytes takes n / 8 + 1 words, and byte cells that take equally many are one size.
 
 | Call | What it does |
 |-|-|
 | `Heap(page_words: 2048)` | Makes an empty heap. A page has 2,048 words of eight bytes by default, and can have up to 65,536. |
-| `allocate(size)` | Returns a link to a new cell of nils. It fails unless the size is from 1 to `page_words`, or if it would need more than 2^30 pages. |
-| `get(link, field)`, `set(link, field, value)` | Read and write a word. `field` counts from where the link points, and may be negative. A field outside the cell panics. |
-| `link_to_field(link, field)` | Returns a link to that word. |
+| `allocate(size)` | Returns a link to a new cell of nils. It fails unless the size is from 1 to 2^24 words, or if it would need more than 2^30 pages. |
+| `allocate_bytes(size)` | Does the same for a cell of 0 to 2^27 − 1 bytes, all zero. |
+| `get(link, field)`, `set(link, field, value)` | Read and write a word. `field` counts from where the link points, and may be negative. A field outside the cell panics, and so does a cell of bytes. |
+| `get_byte(link, position)`, `set_byte(link, position, byte)` | Do the same for a byte, and panic on a cell of words. |
+| `get_bytes(link, position, count)`, `set_bytes(link, position, bytes)` | Read and write a run of bytes. An empty run may start just past the last byte. What's read is borrowed from the heap, so `copy` it to write it to another cell. |
+| `link_to_field(link, field)` | Returns a link to that word or byte. |
 | `collect(edit roots)` | Collects, renews the links in `roots`, and reports what it freed, moved and returned. Nothing else starts a collection. |
-| `cell_size(link)`, `link.offset()`, `link.place()` | Say how large a link's cell is, where in it the link points, and where the cell is. |
-| `page_count()`, `fullness(size)` | Count all the pages, and the cells on each page of one size. Use them to decide when to collect. |
+| `cell_kind(link)`, `cell_size(link)` | Say whether a link's cell holds `:words` or `:bytes`, and exactly how many. |
+| `link.offset()`, `link.place()` | Say how many words or bytes into its cell a link points, and where the cell is. |
+| `word_count()`, `page_count()` | Count the words on all the pages, and the pages. Each just reads a number, so you can ask `word_count()` after each allocation to decide when to collect. |
+| `fullness(size)`, `byte_fullness(size)` | Count the cells on each page for cells of that many words, or bytes. |
+
+A call reports a stale or foreign link first, then the wrong kind of cell, and then the position.
 
 **After a collection, take your links from `roots` again.** Any other link that you kept is stale, and the heap panics if it's given one, whether or not its cell moved. So a forgotten root shows up the first time that it's used.
 
@@ -60,11 +78,15 @@ bench/main.stet times one collection of 16 KiB pages, on which one cell in eight
 | 125 to 16 | 8,000 | 0.23 ms | 0.31 ms | 0.43 ms |
 | 25,000 to 3,125 | 1,600,000 | 260 ms | 210 ms | 710 ms |
 
-A cell has no header, and costs one bit besides its words. A page also has an entry of about 100 bytes in a table, and a place in its size's list. The table keeps room for the most pages that it has had, and so does the list of a size that still has cells. A collection frees the list of each size that it leaves without any.
+bench/trees.stet times a program that builds and walks binary trees.
+
+A cell has no header, and costs one bit besides its words. A byte cell keeps its length in the spare part of its last word. A page also has an entry of about 110 bytes in a table, and a place in its size's list. The table keeps room for the most pages that it has had, and so does the list of a size that still has cells. A collection frees the list of each size that it leaves without any.
 
 Each size that has a cell takes at least one whole page, which is 16 KiB by default. So a small heap with one cell in each of 20 sizes takes 320 KiB, against 80 KiB with `page_words: 512`.
 
-A collection visits every size up to the largest that has a cell when it starts. That adds about 0.6 ms while there's a cell of 65,536 words, and nothing once it has been freed. The table of sizes keeps 40 bytes for each, up to the largest since a collection last left the heap empty. That's 80 KiB at most with the default pages, and 2.5 MiB with the largest.
+For each kind, a collection visits every size up to the largest that has a cell when it starts and fits on a page. That adds about 0.6 ms while such a cell takes 65,536 words, and nothing once it has been freed. The table of sizes keeps 40 bytes for each, up to the most since a collection last left the heap empty. That's about 80 KiB for each kind with the default pages, and 2.5 MiB with the largest.
+
+All of a kind's large cells share one entry in that table, so they add nothing for the sizes below them, and asking the fullness of a large size looks through them all. A collection never scans a byte cell, so keeping one of 128 MiB takes no longer than keeping one of 8 bytes.
 
 A returned page is freed at once. But when small pages are kept here and there, the gaps between them suit only blocks of about their size, until the allocator gives them to the operating system some seconds later. Larger pages help. These are from returning seven eighths of a 400 MB heap, whose peak didn't rise during the collection.
 
@@ -75,27 +97,29 @@ A returned page is freed at once. But when small pages are kept here and there, 
 | 64 KiB | 13 MB | 60 MB |
 
 ## What's proved, and what's tested
-These are proved of the public calls, for every heap. The claims are in twofingers.stet, and the marker's is in collector/mark.stet.
+These are proved of the public calls, for every heap. The claims are in twofingers.stet, the marker's is in collector/mark.stet, and the one that bytes aren't links is in collector/reachable.stet.
 - **A call with good arguments finishes.** It doesn't run forever, and doesn't panic unless the program runs out of memory or stack, or the heap has had 2^62 collections or more. Making a heap also needs `Random` to answer. Marking, moving and repairing don't recurse, so deep data takes no more stack.
 - **The marker's stack and queue fit in 4 KiB,** at eight bytes for each entry, however large or deep the data is.
-- **Just the reachable cells survive.** Each cell that a chain of links leads to from a root has a cell of its own afterward, with the same size, numbers and nils. No other cell is kept.
-- **Links keep their targets and their exact offsets,** both in the roots and in cells. No link in a cell ever dangles.
+- **Just the reachable cells survive.** Each cell that a chain of links leads to from a root has a cell of its own afterward, with the same kind, size, numbers and nils. No other cell is kept.
+- **A byte cell keeps its exact length and each of its bytes,** and no bytes count as a link.
+- **A large cell never moves,** and its page is returned when it's freed.
+- **Links keep their targets and their exact offsets,** both in the roots and in cells. A link in a cell always leads into the words of a cell that's in use.
 - **Fewest pages.** One page fewer couldn't hold a size's survivors. The other pages are returned, and keep none of their words.
 - **Fewest moves.** A cell moves only if its page is returned, and no other choice of as few pages would move fewer cells.
 - **No cell moves twice.** The function that copies a cell is called just as many times as there are survivors on the returned pages. That's the report's `moved`.
-- **Dead sizes are dropped.** After a collection, the heap lists no size above the largest that has a cell.
-- **A stale link is never accepted** by the heap whose collection made it stale, however many more go by. Each call tests its links at run time, and panics on a stale one or on a field outside the cell. What's proved is that none gets past that test, that `set` and `collect` make it before they write or mark, and that each link which the heap gives out passes it until the next collection.
+- **Dead sizes are dropped.** After a collection, the heap lists no size above the largest of its kind that has a cell.
+- **A stale link is never accepted** by the heap whose collection made it stale, however many more go by. Each call tests its links at run time, and panics on a stale one, on the wrong kind of cell, or on a field or a run outside the cell's exact length. What's proved is that none gets past that test, that `set`, `set_bytes` and `collect` make it before they write or mark, and that each link which the heap gives out passes it until the next collection.
 - **A link is accepted only if it carries the heap's own count,** which starts at a number that `Random` drew from 2^62, and goes up by one in each collection.
-- **`allocate` gives a cell of nils that wasn't in use,** and changes no other. It adds a page only if that size has no hole, and fails only for the two reasons above.
-- **`get` reads what `set` wrote,** and `set` changes no other word. A number is never taken for a link.
-- **The counts are true:** all four in the report, and those of `fullness`. So is a link's `place`.
+- **`allocate` and `allocate_bytes` give a cell that wasn't in use,** of just that many nils or zeros, and change no other. They add a page only if that size has no hole, and fail only for the two reasons above.
+- **`get` reads what `set` wrote,** and `set` changes no other word. A number is never taken for a link. Likewise the calls on bytes read what was written, and a write changes no other byte or word.
+- **The counts are true:** all four in the report, and those of `word_count`, `fullness` and `byte_fullness`. So is a link's `place`.
 
 The compiler checks that `collect` never allocates, in this package's native builds. It also refuses any copy of a heap, which test/no_copies.sh tries.
 
 These are only tested:
-- That two heaps refuse each other's links, which rests on their drawing different numbers, and that each call gives the right message. twofingers.tests tries each link from drawn histories of several heaps.
+- That two heaps refuse each other's links, which rests on their drawing different numbers, and that each call gives the right message, in the order above. twofingers.tests tries each link from drawn histories of several heaps.
 - That a whole collection's frames take at most 4 KiB of the program's stack, marker included. test/stack.sh gets that figure from the compiler. It leaves out the recursion that ranks pages, which is at most 18 small frames deep.
 - That a returned page's memory is freed, and that with the default pages the operating system gets most of it. test/memory.stet and test/resident.stet measure those.
-- That a size with no cells keeps no room for its list, and that later collections do no work for the sizes that were dropped. test/dead_sizes.stet counts the bytes, and twofingers.tests counts the steps.
+- That a size with no cells keeps no room for its list, and that later collections do no work for the sizes that were dropped. Also that a large cell adds no work or room for smaller sizes, and that keeping a large byte cell is no more work than keeping a small one. test/dead_sizes.stet counts the bytes, and twofingers.tests counts the steps.
 
-tests/ compares allocations and collections with a plain model, on random graphs and on all cases of a few small heaps. The model shares nothing with the code or the claims, and finds the best packing by search and not by ranking. collector/compact.tests finds the moves by comparing memory before and after. test/large.stet tries very deep heaps, and the largest page and cell. No test reaches `out_of_pages`, which takes 2^30 pages.
+tests/ compares allocations and collections with a plain model, on random graphs and on all cases of a few small heaps. The model shares nothing with the code or the claims, and finds the best packing by search and not by ranking. collector/compact.tests finds the moves by comparing memory before and after. tests/long_cells.tests tries many byte cells and links far into long ones, and test/large.stet tries very deep heaps, long chains of large cells, and the largest page and cells. No test reaches `out_of_pages`, which takes 2^30 pages.

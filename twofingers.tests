@@ -128,7 +128,7 @@ test "a cell that doesn't fit on a page gets one of its own, just as long as it 
   expect heap.word_count() == 9 and heap.fullness(9) == [1] and heap.fullness(20).is_empty()
 }
 
-test "the README's example leaves one page, of the default size or a named one" {
+test "a busy spell leaves one page, of the default size or a named one" {
   is_default = each(true, false)
   var heap = if is_default { Heap() } else { Heap(page_words: 512) }, roots = List<Value>()
   for number in 0..100_000 {
@@ -140,6 +140,28 @@ test "the README's example leaves one page, of the default size or a named one" 
   report = heap.collect(edit roots)
   expect report == Report { survivors: 100, freed: 99_900, moved: 99, pages_returned }
   expect heap.page_count() == 1
+}
+
+test "the README's example keeps its array, its cells and its string" {
+  var heap = Heap()
+  array = heap.allocate(100_000)
+  for number in 0..100_000 {
+    cell = heap.allocate(4)
+    heap.set(cell, 2, :number(number))
+    if number % 1000 == 0 { heap.set(array, number, :link(heap.link_to_field(cell, 2))) }
+  }
+
+  string = heap.allocate_bytes(12)
+  heap.set_bytes(string, 0, "hello, world")
+
+  var roots = [Value.link(array), Value.link(heap.link_to_field(string, 7))]
+  expect heap.collect(edit roots).pages_returned == 195 and heap.page_count() == 3
+
+  [:link(kept), :link(tail)] = roots else panic("a link stays a link")
+  expect heap.get(kept, 7000) is :link(middle)
+    and middle.offset() == 2
+    and heap.get(middle, 0) == :number(7000)
+  expect heap.get_bytes(tail, 0, 5).utf8_lossy() == "world"
 }
 
 test "a field can't reach a neighboring cell" {
