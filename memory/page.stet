@@ -12,18 +12,18 @@ pub type Page {
 
   // How many words or bytes each cell takes.
   pub readonly cell_size: u32,
+  pub readonly capacity: u32,
 
   // How many cells are in use.
   pub readonly fullness: u32 = 0,
+
+  // The groups of 64 cells before this one have no holes.
+  first_open_group: u32 = 0,
   used: List<u64>,
 
   // The one that isn't of the page's kind is empty, so bytes can't be read as words.
   pub readonly words: List<Word>,
   pub readonly bytes: List<u8>,
-  pub readonly capacity: u32,
-
-  // The groups of 64 cells before this one have no holes.
-  first_open_group: u32 = 0,
 }
   claim if @shape.kind == :words {
     @capacity * @cell_size <= @words.size <= word.max_cell_words and @bytes.is_empty()
