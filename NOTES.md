@@ -1,7 +1,7 @@
 # Notes
 
 ## Open questions about the spec
-- **What should `set` report if the field is outside a word cell, and the link to be stored is stale or foreign too?** It reports the field, since a program of word cells has to get the answers that it always did. Every other call, and `set` on a byte cell, reports a bad link first.
+- **What should a copy between two heaps do if the run holds a link?** The ticket asks for any run to read as its source did, but rule 8 forbids storing one heap's link in another, where it would lead to an unrelated cell or to none. Rule 8 wins: the copy panics with "the link is from another heap", after its other checks and before it writes anything. Links elsewhere in the cell don't matter. To pass linked data, copy the cells and set the links anew.
 
 ## Rules that must always hold
 1. Everything that I can reach from my roots reads the same after a collection, and nothing else is kept.
@@ -15,12 +15,15 @@
 9. Whatever bytes I store read back the same after any collection, and are never taken for a link.
 10. No read or write gets outside its cell's exact length, and a new cell shows nothing of a dead one.
 11. A cell that doesn't fit on a page never moves, and the collection that frees it returns its page.
+12. A run that I've copied reads just as its source did before the copy, however the two overlap.
+13. A copy changes nothing outside the run that it writes, and nothing at all if it panics.
 
 ## Other rules
 - Each word is tagged as nil, a number or a link, so a number has 63 bits. A float goes in a cell of 8 bytes.
 - Byte cells that take equally many words are one size for rules 2 and 3, and never share a page with word cells.
 - A link to a byte has to be to one that the cell has. So `link_to_field` panics just past the last byte, and on any position of an empty cell.
-- A run of a negative number of bytes panics as a field outside the cell.
+- A run of a negative number of words or bytes panics as a field outside the cell.
+- If `set` is given both a field outside a word cell and a stale or foreign link to store, it reports the field. On a byte cell it reports the link.
 - A large cell adds no time or room for the smaller sizes that have no cells, and keeping a large byte cell takes a collection no longer than keeping a small one.
 - A returned page goes to the program's allocator, which decides when the operating system gets it.
 - Among pages that are equally full, it's unspecified which are kept, but the same calls always give the same result.
