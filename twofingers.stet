@@ -297,6 +297,55 @@ pub fn Heap.set_byte(edit self, link: Link, position: Int, byte: u8) {
   @set_bytes(link, position, [byte])
 }
 
+// Copies the `count` words or bytes that begin `from` after where `source` points, so that they
+// begin `to` after where `target` points. The two runs may overlap. It panics if the cells are of
+// different kinds, or if a run is outside its cell. An empty run may begin just past the end.
+pub fn Heap.copy_run(edit self, source: Link, from: Int, target: Link, to: Int, count: Int) {
+  spec is_valid = (old self).has_runs(old self, source, from, target, to, count)
+  claim never allocates
+  claim terminates
+  claim never panics except [refuse]
+  claim before refuse { not is_valid }
+  claim before PageTable.copy_run { is_valid }
+  claim is_valid and @has_copied(old @pages, old @pages, source, from, target, to, count)
+
+  (source_offset, target_offset) = @copy_offsets(self, source, from, target, to, count)
+  @pages.copy_run(source.address, source_offset, target.address, target_offset, count)
+}
+
+// Says that a run in `origin` and a run in this heap are each inside a cell, of the same kind.
+spec fn Heap.has_runs(
+  self,
+  origin: Heap,
+  source: Link,
+  from: Int,
+  target: Link,
+  to: Int,
+  count: Int,
+) -> Bool {
+  origin.has_run(source, from, count)
+    and @has_run(target, to, count)
+    and origin.pages.kind(source.address.page()) == @pages.kind(target.address.page())
+}
+
+// Says that the target's run reads as the source's does in `origin`, and that no other word or byte
+// has changed, nor the target's exact length.
+spec fn Heap.has_copied(
+  self,
+  before: PageTable,
+  origin: PageTable,
+  source: Link,
+  from: Int,
+  target: Link,
+  to: Int,
+  count: Int,
+) -> Bool {
+  (source_cell, source_offset) = (source.address.home(), source.offset() + from)
+  (target_cell, target_offset) = (target.address.home(), target.offset() + to)
+  @pages.has_copied(before, target_cell, target_offset, origin, source_cell, source_offset, count)
+    and @pages.size_of(target_cell) == before.size_of(target_cell)
+}
+
 // Returns a link to a word or a byte in a cell's middle, or panics if the cell has no such one. The
 // link keeps the whole cell alive.
 pub fn Heap.link_to_field(self, link: Link, field: Int) -> Link {
@@ -660,6 +709,30 @@ inline fn offset_within(cell_size: Size, link: Link, field: Int) -> Size {
 // Does the same for a run of bytes.
 inline fn Heap.run_offset(self, link: Link, position: Int, count: Int) -> Size {
   if @cell_kind(link) != :bytes { refuse(:holds_words) }
+  @run_offset_within(link, position, count)
+}
+
+// Checks both links of a copy, then their cells' kinds and then both runs, and returns the runs'
+// offsets. The source is in `origin`.
+inline fn Heap.copy_offsets(
+  self,
+  origin: Heap,
+  source: Link,
+  from: Int,
+  target: Link,
+  to: Int,
+  count: Int,
+) -> (Size, Size) {
+  kind = origin.cell_kind(source)
+  if @cell_kind(target) != kind {
+    refuse(if kind == :bytes { :holds_bytes } else { :holds_words })
+  }
+
+  (origin.run_offset_within(source, from, count), @run_offset_within(target, to, count))
+}
+
+// Checks just the position of a run of either kind, against its cell's exact length.
+inline fn Heap.run_offset_within(self, link: Link, position: Int, count: Int) -> Size {
   size = @pages.page(link.address.page()).size_of(link.address.cell())
   offset = link.offset().checked_add(position) else refuse(:bad_field)
   if offset < 0 or not 0 <= count <= size - offset { refuse(:bad_field) }

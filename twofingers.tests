@@ -16,7 +16,7 @@ fn panic_of(misuse: concurrent fn() fails AllocationError) -> Text? {
 }
 
 // Each way to give a heap a link.
-type Call = get | set | store | link_to_field | cell_size | cell_kind | collect
+type Call = get | set | store | link_to_field | cell_size | cell_kind | collect | copy_run
 
 fn give(edit heap: Heap, call: Call, link: Link) {
   match call {
@@ -30,6 +30,7 @@ fn give(edit heap: Heap, call: Call, link: Link) {
     :cell_size => _ = heap.cell_size(link)
     :cell_kind => _ = heap.cell_kind(link)
     :collect => _ = renewed(edit heap, link)
+    :copy_run => heap.copy_run(link, 0, link, 0, 1)
   }
 }
 
@@ -234,6 +235,10 @@ test "a run of a negative or a huge number of bytes is outside its cell" {
   expect message == outside
 }
 
+fn allocate_cell_of(edit heap: Heap, kind: Kind, size: Size) -> Link {
+  if kind == :words { heap.allocate(size) } else { heap.allocate_bytes(size) }
+}
+
 // What's wrong with a link, apart from its kind.
 type Fault = good | stale | foreign
 
@@ -241,7 +246,7 @@ type Fault = good | stale | foreign
 fn link_with(edit heap: Heap, fault: Fault, kind: Kind) -> Link {
   var other = Heap()
   edit owner = if fault == :foreign { other } else { heap }
-  link = if kind == :words { owner.allocate(5) } else { owner.allocate_bytes(5) }
+  link = allocate_cell_of(edit owner, kind, 5)
   if fault == :stale { _ = renewed(edit heap, link) }
   link
 }
@@ -287,6 +292,83 @@ test "a bad link to be stored is reported before the wrong kind, but after a wor
 
   expect message
     == if kind == :words { outside } else { message_for(fault, "the cell holds bytes") }
+}
+
+// Returns what a copy between two cells of 5 panics with. The links point `offset` into them.
+fn panic_of_copy(kind: Kind, offset: Int, from: Int, to: Int, count: Int) -> Text? {
+  panic_of(() => {
+    var heap = Heap()
+    cells = List.filled_by(4, _ => allocate_cell_of(edit heap, kind, 5))
+    (source, target) = (heap.link_to_field(cells[1], offset), heap.link_to_field(cells[2], offset))
+    heap.copy_run(source, from, target, to, count)
+  })
+}
+
+test "both runs of a copy have to lie within their cells, and empty ones may start just past" {
+  (kind, offset) = (each(Kind.all), each(0, 4))
+  (count, from, to, is_inside) = each(
+    (0, 5, 5, true),
+    (5, 0, 0, true),
+    (0, 6, 0, false),
+    (0, 0, 6, false),
+    (0, -1, 0, false),
+    (0, 0, -1, false),
+    (2, 4, 0, false),
+    (2, 0, 4, false),
+    (1, -1, 0, false),
+    (1, 0, -1, false),
+    (-1, 0, 0, false),
+    (Int.min_value(), 1, 1, false),
+    (Int.max_value(), 1, 1, false),
+  )
+
+  message = panic_of_copy(kind, offset, from - offset, to - offset, count)
+  expect message == if is_inside { none } else { some(outside) }
+}
+
+test "a copy's position can't wrap around" {
+  (kind, far, count) = (each(Kind.all), each(Int.min_value(), Int.max_value()), each(0, 1))
+  (from, to) = each((far, 0), (0, far))
+  expect panic_of_copy(kind, 4, from, to, count) == outside
+}
+
+test "a copy between kinds is refused for its source's kind, and not for its positions" {
+  (kind, position, count) = (each(Kind.all), each(0, 99), each(0, 1))
+  message = panic_of(() => {
+    var heap = Heap()
+    (bytes, words) = (heap.allocate_bytes(5), heap.allocate(5))
+    (source, target) = if kind == :bytes { (bytes, words) } else { (words, bytes) }
+    heap.copy_run(source, position, target, position, count)
+  })
+
+  expect message == "the cell holds {kind.name}"
+}
+
+test "it's refused as stale if just one of the two was a root" {
+  (source, root) = (each(0, 1), each(0, 1))
+  message = panic_of(() => {
+    var heap = Heap()
+    var cells = [heap.allocate_bytes(5), heap.allocate(5)]
+    cells[root] = renewed(edit heap, cells[root])
+    heap.copy_run(cells[source], 0, cells[1 - source], 0, 1)
+  })
+
+  expect message == stale
+}
+
+test "a copy reports its source's link, then its target's, and then the kind" {
+  (source_fault, target_fault) = (each(Fault.all), each(Fault.all))
+  message = panic_of(() => {
+    var heap = Heap()
+    var source = link_with(edit heap, source_fault, :bytes)
+    target = link_with(edit heap, target_fault, :words)
+
+    // Making the target stale took a collection, which a good source has to come after.
+    if source_fault == :good { source = heap.allocate_bytes(5) }
+    heap.copy_run(source, 99, target, 99, 1)
+  })
+
+  expect message == message_for(source_fault, message_for(target_fault, "the cell holds bytes"))
 }
 
 test "byte cells share pages just if they take equally many words" {

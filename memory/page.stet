@@ -120,6 +120,24 @@ pub inline fn Page.write(edit self, cell: Position, offset: Size, stored: Word) 
   @words[@start_of(cell) + offset] = stored
 }
 
+// Copies a run of words or bytes to a place that it may overlap. Both count from the page's start.
+pub inline fn Page.copy_run(edit self, from: Size, to: Size, count: Size) {
+  if @holds_bytes() {
+    @bytes.copy_items(from, to, count)
+  } else {
+    @words.copy_items(from, to, count)
+  }
+}
+
+// Does the same for a run on another page of the same kind.
+pub inline fn Page.copy_run_from(edit self, origin: Page, from: Size, to: Size, count: Size) {
+  if @holds_bytes() {
+    @bytes[to..to + count].copy_from(origin.bytes[from..from + count])
+  } else {
+    @words[to..to + count].copy_from(origin.words[from..from + count])
+  }
+}
+
 // Puts the first hole to use, and returns it. It still holds what its last owner left there.
 pub fn Page.take_hole(edit self) -> Position {
   require not @is_full()

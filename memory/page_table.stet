@@ -111,6 +111,33 @@ pub inline fn PageTable.write_bytes(edit self, id: PageId, cell: Position, start
   @entries[id].page.cell_bytes(cell)[start..start + run.size].copy_from(run)
 }
 
+// Copies a run of words or bytes between the cells that two addresses point into, which may be one
+// cell. `from` and `to` count from the cells' starts.
+pub fn PageTable.copy_run(
+  edit self,
+  source: Address,
+  from: Size,
+  target: Address,
+  to: Size,
+  count: Size,
+) {
+  proved require @kind(source.page()) == @kind(target.page())
+  proved require @has_room(source.home(), from + count) and @has_room(target.home(), to + count)
+
+  claim never panics
+  claim @has_copied(old self, target.home(), to, old self, source.home(), from, count)
+
+  source_start = @page(source.page()).start_of(source.cell()) + from
+  target_start = @page(target.page()).start_of(target.cell()) + to
+  if source.page() == target.page() {
+    @entries[target.page()].page.copy_run(source_start, target_start, count)
+  } else {
+    @entries.edit_two(source.page(), target.page(), (edit origin, edit destination) => {
+      destination.page.copy_run_from(origin.page, source_start, target_start, count)
+    })
+  }
+}
+
 // Marks the cell that an address points into. Returns false if it was marked already.
 pub fn PageTable.mark(edit self, address: Address) -> Bool {
   proved require address.cell() < @capacity(address.page())

@@ -307,6 +307,33 @@ pub spec fn PageTable.has_written(
   }
 }
 
+// Says that there's such a cell, and that it takes at least this many words or bytes.
+pub spec fn PageTable.has_room(self, cell: Cell, size: Int) -> Bool {
+  0 <= cell.position < @capacity(cell.page) and size <= @cell_size(cell.page)
+}
+
+// Says that a run of `target` reads as a run of `source` does in `origin`, and that nothing else
+// has changed.
+pub spec fn PageTable.has_copied(
+  self,
+  before: PageTable,
+  target: Cell,
+  to: Int,
+  origin: PageTable,
+  source: Cell,
+  from: Int,
+  count: Int,
+) -> Bool {
+  @has_rewritten(before, target) and every at: Int {
+    @word(target, at)
+      == if to <= at < to + count {
+        origin.word(source, from + at - to)
+      } else {
+        before.word(target, at)
+      }
+  }
+}
+
 // Says that a cell which was a hole is now in use, and that nothing else has changed.
 pub spec fn PageTable.has_filled(self, before: PageTable, hole: Cell) -> Bool {
   @holds(hole)
