@@ -313,6 +313,36 @@ pub fn Heap.copy_run(edit self, source: Link, from: Int, target: Link, to: Int, 
   @pages.copy_run(source.address, source_offset, target.address, target_offset, count)
 }
 
+// Does the same for a source in another heap, whose pages may be of any size. It also panics if the
+// run holds a link, since that belongs to `origin` and can't be stored in this heap.
+pub fn Heap.copy_run_from(
+  edit self,
+  origin: Heap,
+  source: Link,
+  from: Int,
+  target: Link,
+  to: Int,
+  count: Int,
+) {
+  spec is_valid = (old self).has_runs(origin, source, from, target, to, count)
+    and not origin.pages.has_link(source.address.home(), source.offset() + from, count)
+  claim never allocates
+  claim terminates
+  claim never panics except [refuse]
+  claim before refuse { not is_valid }
+  claim before PageTable.copy_run_from { is_valid }
+  claim is_valid and @has_copied(old @pages, origin.pages, source, from, target, to, count)
+
+  // No link of the other heap's gets into this one.
+  claim not @pages.has_link(target.address.home(), target.offset() + to, count)
+
+  (source_offset, target_offset) = @copy_offsets(origin, source, from, target, to, count)
+  if origin.pages.finds_link(source.address, source_offset, count) { refuse(:foreign_link) }
+  @pages.copy_run_from(
+    origin.pages, source.address, source_offset, target.address, target_offset, count,
+  )
+}
+
 // Says that a run in `origin` and a run in this heap are each inside a cell, of the same kind.
 spec fn Heap.has_runs(
   self,

@@ -16,7 +16,17 @@ fn panic_of(misuse: concurrent fn() fails AllocationError) -> Text? {
 }
 
 // Each way to give a heap a link.
-type Call = get | set | store | link_to_field | cell_size | cell_kind | collect | copy_run
+type Call =
+  | get
+  | set
+  | store
+  | link_to_field
+  | cell_size
+  | cell_kind
+  | collect
+  | copy_run
+  | copy_in
+  | copy_out
 
 fn give(edit heap: Heap, call: Call, link: Link) {
   match call {
@@ -31,6 +41,16 @@ fn give(edit heap: Heap, call: Call, link: Link) {
     :cell_kind => _ = heap.cell_kind(link)
     :collect => _ = renewed(edit heap, link)
     :copy_run => heap.copy_run(link, 0, link, 0, 1)
+    :copy_in => {
+      var other = Heap(4)
+      source = other.allocate(1)
+      heap.copy_run_from(other, source, 0, link, 0, 1)
+    }
+    :copy_out => {
+      var other = Heap(4)
+      target = other.allocate(1)
+      other.copy_run_from(heap, link, 0, target, 0, 1)
+    }
   }
 }
 
@@ -294,18 +314,26 @@ test "a bad link to be stored is reported before the wrong kind, but after a wor
     == if kind == :words { outside } else { message_for(fault, "the cell holds bytes") }
 }
 
+// Where a copy's source is.
+type Origin = same_heap | other_heap
+
 // Returns what a copy between two cells of 5 panics with. The links point `offset` into them.
-fn panic_of_copy(kind: Kind, offset: Int, from: Int, to: Int, count: Int) -> Text? {
+fn panic_of_copy(origin: Origin, kind: Kind, offset: Int, from: Int, to: Int, count: Int) -> Text? {
   panic_of(() => {
-    var heap = Heap()
+    var heap = Heap(), other = Heap(64)
     cells = List.filled_by(4, _ => allocate_cell_of(edit heap, kind, 5))
-    (source, target) = (heap.link_to_field(cells[1], offset), heap.link_to_field(cells[2], offset))
-    heap.copy_run(source, from, target, to, count)
+    others = List.filled_by(3, _ => allocate_cell_of(edit other, kind, 5))
+    target = heap.link_to_field(cells[2], offset)
+    if origin == :same_heap {
+      heap.copy_run(heap.link_to_field(cells[1], offset), from, target, to, count)
+    } else {
+      heap.copy_run_from(other, other.link_to_field(others[1], offset), from, target, to, count)
+    }
   })
 }
 
 test "both runs of a copy have to lie within their cells, and empty ones may start just past" {
-  (kind, offset) = (each(Kind.all), each(0, 4))
+  (origin, kind, offset) = (each(Origin.all), each(Kind.all), each(0, 4))
   (count, from, to, is_inside) = each(
     (0, 5, 5, true),
     (5, 0, 0, true),
@@ -322,14 +350,14 @@ test "both runs of a copy have to lie within their cells, and empty ones may sta
     (Int.max_value(), 1, 1, false),
   )
 
-  message = panic_of_copy(kind, offset, from - offset, to - offset, count)
+  message = panic_of_copy(origin, kind, offset, from - offset, to - offset, count)
   expect message == if is_inside { none } else { some(outside) }
 }
 
 test "a copy's position can't wrap around" {
   (kind, far, count) = (each(Kind.all), each(Int.min_value(), Int.max_value()), each(0, 1))
   (from, to) = each((far, 0), (0, far))
-  expect panic_of_copy(kind, 4, from, to, count) == outside
+  expect panic_of_copy(each(Origin.all), kind, 4, from, to, count) == outside
 }
 
 test "a copy between kinds is refused for its source's kind, and not for its positions" {
@@ -369,6 +397,54 @@ test "a copy reports its source's link, then its target's, and then the kind" {
   })
 
   expect message == message_for(source_fault, message_for(target_fault, "the cell holds bytes"))
+}
+
+test "so does a copy between heaps, and each heap judges its own link" {
+  (source_fault, target_fault, kind) = (each(Fault.all), each(Fault.all), each(Kind.all))
+  message = panic_of(() => {
+    var heap = Heap(), other = Heap(8)
+    source = link_with(edit other, source_fault, kind)
+    target = link_with(edit heap, target_fault, if kind == :words { :bytes } else { :words })
+    heap.copy_run_from(other, source, 99, target, 99, 1)
+  })
+
+  wrong_kind = "the cell holds {kind.name}"
+  expect message == message_for(source_fault, message_for(target_fault, wrong_kind))
+}
+
+test "a copy between heaps refuses a link from the wrong one of the two" {
+  (source, target) = each((0, 0), (1, 1), (0, 1))
+  message = panic_of(() => {
+    var heap = Heap(), other = Heap()
+    cells = [heap.allocate(1), other.allocate(1)]
+    heap.copy_run_from(other, cells[source], 0, cells[target], 0, 1)
+  })
+
+  expect message == foreign
+}
+
+// The two heaps are laid out alike, so the link's bits would lead to a live cell in the target's.
+test "a run can't go to another heap if it holds a link, which is reported after the positions" {
+  (from, count, to) = (each(0..=3), each(0..=2), each(0, 9))
+  message = panic_of(() => {
+    var heap = Heap(), other = Heap()
+    _ = (heap.allocate(5), other.allocate(5))
+    (target, source) = (heap.allocate(5), other.allocate(5))
+    other.set(source, 2, :link(source))
+    heap.copy_run_from(other, other.link_to_field(source, 4), from - 4, target, to, count)
+  })
+
+  holds_link = from <= 2 < from + count
+  expect message == if to == 9 { some(outside) } else if holds_link { some(foreign) } else { none }
+}
+
+test "bytes go to another heap even if they're just a link's bits" {
+  var heap = Heap(), other = Heap()
+  (target, source) = (heap.allocate_bytes(8), other.allocate_bytes(8))
+  bytes = u64(source.address.word()).le_bytes()
+  other.set_bytes(source, 0, bytes)
+  heap.copy_run_from(other, source, 0, target, 0, 8)
+  expect heap.get_bytes(target, 0, 8) == bytes
 }
 
 test "byte cells share pages just if they take equally many words" {

@@ -138,6 +138,42 @@ pub fn PageTable.copy_run(
   }
 }
 
+// Does the same for a source in another table.
+pub fn PageTable.copy_run_from(
+  edit self,
+  origin: PageTable,
+  source: Address,
+  from: Size,
+  target: Address,
+  to: Size,
+  count: Size,
+) {
+  proved require origin.kind(source.page()) == @kind(target.page())
+  proved require origin.has_room(source.home(), from + count)
+  proved require @has_room(target.home(), to + count)
+
+  claim never panics
+  claim @has_copied(old self, target.home(), to, origin, source.home(), from, count)
+
+  page = origin.page(source.page())
+  source_start = page.start_of(source.cell()) + from
+  target_start = @page(target.page()).start_of(target.cell()) + to
+  @entries[target.page()].page.copy_run_from(page, source_start, target_start, count)
+}
+
+// Returns whether a run of the cell that an address points into holds a link.
+pub fn PageTable.finds_link(self, address: Address, start: Size, count: Size) -> Bool {
+  proved require @has_room(address.home(), start + count)
+
+  claim never panics
+  claim result == @has_link(address.home(), start, count)
+
+  page = @page(address.page())
+  if page.holds_bytes() { return false }
+  run = page.cell_words(address.cell())[start..start + count]
+  run.any(stored => word.target(stored) is not none)
+}
+
 // Marks the cell that an address points into. Returns false if it was marked already.
 pub fn PageTable.mark(edit self, address: Address) -> Bool {
   proved require address.cell() < @capacity(address.page())

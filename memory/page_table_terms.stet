@@ -312,6 +312,10 @@ pub spec fn PageTable.has_room(self, cell: Cell, size: Int) -> Bool {
   0 <= cell.position < @capacity(cell.page) and size <= @cell_size(cell.page)
 }
 
+pub spec fn PageTable.has_link(self, cell: Cell, start: Int, count: Int) -> Bool {
+  any offset in start..start + count { word.target(@word(cell, offset)) is not none }
+}
+
 // Says that a run of `target` reads as a run of `source` does in `origin`, and that nothing else
 // has changed.
 pub spec fn PageTable.has_copied(

@@ -68,3 +68,17 @@ test "an empty run can be copied between empty cells" {
   heap.copy_run(source, 0, target, 0, 0)
   expect heap.cell_size(source) == 0 and heap.cell_size(target) == 0
 }
+
+test "what's copied to a heap of other pages outlives its source" {
+  var first = Heap(), second = Heap(page_words: 8), roots = List<Value>()
+  bytes = List.filled_by(100, at => u8(at))
+  values: List<Value> = [:number(1), :nil, :number((1 << 62) - 1)]
+  (string, array) = (cell_of_bytes(edit first, bytes), cell_of_words(edit first, values))
+  (string_copy, array_copy) = (second.allocate_bytes(100), second.allocate(3))
+  second.copy_run_from(first, string, 0, string_copy, 0, 100)
+  second.copy_run_from(first, array, 0, array_copy, 0, 3)
+  expect bytes_of(second, string_copy) == bytes and words_of(second, array_copy) == values
+
+  expect first.collect(edit roots) == Report { freed: 2, pages_returned: 2 }
+  expect bytes_of(second, string_copy) == bytes and words_of(second, array_copy) == values
+}
