@@ -1,6 +1,8 @@
 // Copies of runs that succeed. Those that panic are in twofingers.tests.
 
-import twofingers { Heap, Link, Report, Value }
+import random
+import twofingers { Heap, Kind, Link, Report, Value }
+import ./model { Content, Spot, World }
 
 fn cell_of_words(edit heap: Heap, values: [Value]) -> Link {
   cell = heap.allocate(values.size)
@@ -81,4 +83,83 @@ test "what's copied to a heap of other pages outlives its source" {
 
   expect first.collect(edit roots) == Report { freed: 2, pages_returned: 2 }
   expect bytes_of(second, string_copy) == bytes and words_of(second, array_copy) == values
+}
+
+// Adds a cell whose words or bytes differ from each other, and from those of the cells near it.
+fn add_numbered_cell(edit world: World, size: Size, kind: Kind) -> Int {
+  id = world.allocate(size, kind)
+  if kind == :words {
+    for field in 0..size { world.set(id, field, :number(100 * id + field)) }
+  } else {
+    world.set_bytes(id, 0, List.filled_by(size, at => u8((20 * id + at) % 256)))
+  }
+
+  id
+}
+
+test "every copy within a cell, on its page and to another page matches the model" {
+  (kind, target_id, count) = (each(Kind.all), each(0..4), each(0..=7))
+  (from, to) = (each(0..=7 - count), each(0..=7 - count))
+
+  // Three cells fit on a page.
+  var world = World(if kind == :words { 21 } else { 3 })
+  for _ in 0..5 { _ = add_numbered_cell(edit world, 7, kind) }
+  source = Spot { id: 1, start: from, link_offset: 6 }
+  world.copy_run(source, Spot { id: target_id, start: to, link_offset: 3 }, count)
+  world.expect_same_contents()
+}
+
+fn any_id(world: World, edit rng: random.Rng) -> Int { world.ids()[rng.below(world.ids().size)] }
+
+fn any_offset(world: World, id: Int, edit rng: random.Rng) -> Int {
+  rng.below(max(world.size_of(id), 1))
+}
+
+fn any_link(world: World, edit rng: random.Rng) -> Content {
+  id = any_id(world, edit rng)
+  :link(id, any_offset(world, id, edit rng))
+}
+
+fn any_spot(world: World, id: Int, count: Int, edit rng: random.Rng) -> Spot {
+  start = rng.below(world.size_of(id) - count + 1)
+  Spot { id, start, link_offset: any_offset(world, id, edit rng) }
+}
+
+// Adds cells of both kinds, and some links from the word cells.
+fn add_cells(edit world: World, edit rng: random.Rng) {
+  for _ in 0..8 {
+    _ = add_numbered_cell(edit world, rng.below(48), :bytes)
+    id = add_numbered_cell(edit world, 1 + rng.below(7), :words)
+    world.set(id, any_offset(world, id, edit rng), any_link(world, edit rng))
+  }
+}
+
+test "random copies in and between two heaps match the model, over several collections" (
+  seed: u32,
+) {
+  var rng = random.new(seed), worlds = List.filled_by(2, _ => World([1, 4, 12, 64][rng.below(4)]))
+  for _ in 0..3 {
+    for edit world in worlds { add_cells(edit world, edit rng) }
+    for _ in 0..60 {
+      (from, to) = (rng.below(2), rng.below(2))
+      (source_id, target_id) = (any_id(worlds[from], edit rng), any_id(worlds[to], edit rng))
+      if worlds[from].kind_of(source_id) != worlds[to].kind_of(target_id) { continue }
+
+      count = rng.below(min(worlds[from].size_of(source_id), worlds[to].size_of(target_id)) + 1)
+      source = any_spot(worlds[from], source_id, count, edit rng)
+      target = any_spot(worlds[to], target_id, count, edit rng)
+      if from == to {
+        worlds[to].copy_run(source, target, count)
+      } else if not worlds[from].run_at(source, count).any(content => content is :link(_, _)) {
+        worlds.edit_two(from, to, (edit origin, edit world) => {
+          world.copy_run_from(origin, source, target, count)
+        })
+      }
+    }
+
+    for edit world in worlds {
+      world.expect_same_contents()
+      world.collect(List.filled_by(8, _ => any_link(world, edit rng)))
+    }
+  }
 }

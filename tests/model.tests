@@ -72,6 +72,30 @@ pub fn World.set(edit self, id: Int, field: Int, content: Content) {
   @heap.set(@links[id], field, @value_of(content))
 }
 
+// A place in a cell, and how far into that cell the link points that's used to reach it.
+pub data Spot { id: Int, start: Int, link_offset: Int }
+
+pub fn World.run_at(self, spot: Spot, count: Int) -> List<Content> {
+  copy @cells[spot.id][spot.start..spot.start + count]
+}
+
+pub fn World.copy_run(edit self, source: Spot, target: Spot, count: Int) {
+  for at, content in @run_at(source, count) { @cells[target.id][target.start + at] = content }
+  ((source_link, from), (target_link, to)) = (@way_to(source), @way_to(target))
+  @heap.copy_run(source_link, from, target_link, to, count)
+}
+
+pub fn World.copy_run_from(edit self, origin: World, source: Spot, target: Spot, count: Int) {
+  for at, content in origin.run_at(source, count) { @cells[target.id][target.start + at] = content }
+  ((source_link, from), (target_link, to)) = (origin.way_to(source), @way_to(target))
+  @heap.copy_run_from(origin.heap, source_link, from, target_link, to, count)
+}
+
+// Returns a link and a position.
+fn World.way_to(self, spot: Spot) -> (Link, Int) {
+  (@moved_by(@links[spot.id], spot.link_offset), spot.start - spot.link_offset)
+}
+
 // What a World had before a collection.
 data Snapshot { cells: Map<Int, List<Content>>, links: Map<Int, Link>, page_count: Size }
 
