@@ -1,4 +1,4 @@
-// Collects heaps that are too large for an ordinary test.
+// Collects heaps, and copies runs, that are too large for an ordinary test.
 
 import twofingers { Heap, Link, Report, Value }
 
@@ -129,6 +129,39 @@ fn largest_cells() {
   ensure(heap.get_byte(end, 0) == 7 and heap.cell_size(end) == last_byte + 1, "the bytes are kept")
 }
 
+// Shifts the largest cell of words up by one, and then copies it whole to another heap.
+fn longest_run_of_words() {
+  size = 16_777_216
+  var heap = Heap(), other = Heap(page_words: 8)
+  (array, message) = (heap.allocate(size), other.allocate(size))
+  for field in 0..size { heap.set(array, field, :number(field)) }
+
+  heap.copy_run(array, 0, array, 1, size - 1)
+  ensure(heap.page_count() == 1 and heap.word_count() == size, "a copy adds no page")
+  other.copy_run_from(heap, heap.link_to_field(array, size - 1), 1 - size, message, 0, size)
+  for field in 0..size {
+    expected = Value.number(max(field - 1, 0))
+    ensure(heap.get(array, field) == expected, "each word has moved up")
+    ensure(other.get(message, field) == expected, "each word has arrived")
+  }
+}
+
+// Does the same for bytes, shifting them down.
+fn longest_run_of_bytes() {
+  size = 134_217_727
+  var heap = Heap(), other = Heap(page_words: 8)
+  (string, message) = (heap.allocate_bytes(size), other.allocate_bytes(size))
+  bytes = List.filled_by(size, at => u8(at % 251))
+  heap.set_bytes(string, 0, bytes)
+
+  heap.copy_run(string, 1, string, 0, size - 1)
+  other.copy_run_from(heap, heap.link_to_field(string, size - 1), 1 - size, message, 0, size)
+  ensure(heap.get_bytes(string, 0, size - 1) == bytes[1..], "each byte has moved down")
+  ensure(heap.get_byte(string, size - 1) == bytes[size - 1], "the last byte is left")
+  ensure(other.get_bytes(message, 0, size) == heap.get_bytes(string, 0, size), "each has arrived")
+  ensure(heap.cell_size(string) == size and other.cell_size(message) == size, "the sizes are kept")
+}
+
 // Returns the best of several timings of a thousand collections.
 fn time_to_keep_bytes(size: Size) -> Duration {
   var heap = Heap(), best = 24h
@@ -177,6 +210,8 @@ fn main() {
   million_pairs()
   largest_cell()
   largest_cells()
+  longest_run_of_words()
+  longest_run_of_bytes()
   ensure(time_to_keep_bytes(134_217_727) < time_to_keep_bytes(8) * 4, "bytes aren't scanned")
   chain_of(4, [5, 2], 400_000)
   chain_of(largest_page, [32_768, 32_768, 32_769, 1, 70_000], 100)
