@@ -136,6 +136,28 @@ pub fn PageTable.copy_run(
       destination.page.copy_run_from(origin.page, source_start, target_start, count)
     })
   }
+
+  prove every cell: Cell {
+    every offset: Int {
+      if cell.page != target.page() { @word(cell, offset) == (old self).word(cell, offset) }
+    }
+  }
+
+  // The run doesn't reach the page's other cells.
+  spec size = @cell_size(target.page())
+  prove every position: Int {
+    position == target.cell()
+      or position * size + size <= target_start
+      or target_start + count <= position * size
+  }
+
+  prove every cell: Cell {
+    every offset: Int {
+      if cell.page == target.page() and cell.position != target.cell() {
+        @word(cell, offset) == (old self).word(cell, offset)
+      }
+    }
+  }
 }
 
 // Does the same for a source in another table.
