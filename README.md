@@ -50,7 +50,9 @@ Each word of a cell holds a `Value`, which is `:nil`, a `:number` of 63 bits, or
 | `allocate_bytes(size)` | Does the same for a cell of 0 to 2^27 − 1 bytes, all zero. |
 | `get(link, field)`, `set(link, field, value)` | Read and write a word. `field` counts from where the link points, and may be negative. A field outside the cell panics, and so does a cell of bytes. |
 | `get_byte(link, position)`, `set_byte(link, position, byte)` | Do the same for a byte, and panic on a cell of words. |
-| `get_bytes(link, position, count)`, `set_bytes(link, position, bytes)` | Read and write a run of bytes. An empty run may start just past the last byte. What's read is borrowed from the heap, so `copy` it to write it to another cell. |
+| `get_bytes(link, position, count)`, `set_bytes(link, position, bytes)` | Read and write a run of bytes. An empty run may start just past the last byte. What's read is borrowed from the heap, so use `copy_run` to write it to another cell. |
+| `copy_run(source, from, target, to, count)` | Copies `count` words or bytes between two cells of one kind, or within one cell, where the runs may overlap. `from` and `to` count from where the links point. Each run has to lie within its cell, and an empty one may start just past the end. It allocates nothing, and makes no link stale. |
+| `copy_run_from(origin, source, from, target, to, count)` | Does the same for a source in the heap `origin`, whose pages may be of any size. It panics if the run holds a link, since a link belongs to its heap. If both heaps are in one list, reach them with `edit_two`. |
 | `link_to_field(link, field)` | Returns a link to that word or byte. |
 | `collect(edit roots)` | Collects, renews the links in `roots`, and reports what it freed, moved and returned. Nothing else starts a collection. |
 | `cell_kind(link)`, `cell_size(link)` | Say whether a link's cell holds `:words` or `:bytes`, and exactly how many. |
@@ -58,11 +60,11 @@ Each word of a cell holds a `Value`, which is `:nil`, a `:number` of 63 bits, or
 | `word_count()`, `page_count()` | Count the words on all the pages, and the pages. Each just reads a number, so you can ask `word_count()` after each allocation to decide when to collect. |
 | `fullness(size)`, `byte_fullness(size)` | Count the cells on each page for cells of that many words, or bytes. |
 
-A call reports a stale or foreign link first, then the wrong kind of cell, and then the position.
+A call reports a stale or foreign link first, then the wrong kind of cell, and then the position. A copy reports its source's link before its target's, and names the source's kind if the two differ. Two things come after the position: a bad link that `set` is to store in a word cell, and a link in a run that's copied to another heap.
 
 **After a collection, take your links from `roots` again.** Any other link that you kept is stale, and the heap panics if it's given one, whether or not its cell moved. So a forgotten root shows up the first time that it's used.
 
-**A link belongs to its heap.** Any other heap panics with "the link is from another heap" before it changes anything, whether it's given the link to follow, to store or as a root. Links from different heaps aren't equal. A heap can't be copied. It can be moved, swapped and kept in a record or a list, and its links stay good.
+**A link belongs to its heap.** Any other heap panics with "the link is from another heap" before it changes anything, whether it's given the link to follow, to store, as a root or in a run to copy. So to pass linked data to another heap, copy the numbers, nils and bytes, and set the links anew. Links from different heaps aren't equal. A heap can't be copied. It can be moved, swapped and kept in a record or a list, and its links stay good.
 
 Each heap counts its collections from a random start, and its links carry the count. That sets two limits.
 - A call lets a foreign link slip through with a chance of one in 2^62 at most, however many collections either heap has had. (After n collections, a heap refuses one with the stale link's message with a chance of n in 2^62.) If your tests fake or generate `Random`, see that each heap draws a different number, as with one `FakeRandom`.
@@ -108,13 +110,15 @@ These are proved of the public calls, for every heap. The claims are in twofinge
 - **Fewest moves.** A cell moves only if its page is returned, and no other choice of as few pages would move fewer cells.
 - **No cell moves twice.** The function that copies a cell is called just as many times as there are survivors on the returned pages. That's the report's `moved`.
 - **Dead sizes are dropped.** After a collection, the heap lists no size above the largest of its kind that has a cell.
-- **A stale link is never accepted** by the heap whose collection made it stale, however many more go by. Each call tests its links at run time, and panics on a stale one, on the wrong kind of cell, or on a field or a run outside the cell's exact length. What's proved is that none gets past that test, that `set`, `set_bytes` and `collect` make it before they write or mark, and that each link which the heap gives out passes it until the next collection.
+- **A stale link is never accepted** by the heap whose collection made it stale, however many more go by. Each call tests its links at run time, and panics on a stale one, on the wrong kind of cell, or on a field or a run outside the cell's exact length. What's proved is that none gets past that test, that `set`, `set_bytes`, the copies and `collect` make it before they write or mark, and that each link which the heap gives out passes it until the next collection.
 - **A link is accepted only if it carries the heap's own count,** which starts at a number that `Random` drew from 2^62, and goes up by one in each collection.
 - **`allocate` and `allocate_bytes` give a cell that wasn't in use,** of just that many nils or zeros, and change no other. They add a page only if that size has no hole, and fail only for the two reasons above.
 - **`get` reads what `set` wrote,** and `set` changes no other word. A number is never taken for a link. Likewise the calls on bytes read what was written, and a write changes no other byte or word.
+- **A copied run reads as its source did before the copy,** however the two overlap. No other word or byte changes, nor any cell's exact length, and no link goes stale.
+- **A copy is made whole or not at all.** It's refused just for a bad link, different kinds, a run outside its cell, or a link in a run from another heap. The one call that writes the run comes after those tests, and can't panic.
 - **The counts are true:** all four in the report, and those of `word_count`, `fullness` and `byte_fullness`. So is a link's `place`.
 
-The compiler checks that `collect` never allocates, in this package's native builds. It also refuses any copy of a heap, which test/no_copies.sh tries.
+The compiler checks that `collect` and the copies never allocate, in this package's native builds. It also refuses any copy of a heap, which test/no_copies.sh tries.
 
 These are only tested:
 - That two heaps refuse each other's links, which rests on their drawing different numbers, and that each call gives the right message, in the order above. twofingers.tests tries each link from drawn histories of several heaps.
@@ -122,4 +126,4 @@ These are only tested:
 - That a returned page's memory is freed, and that with the default pages the operating system gets most of it. test/memory.stet and test/resident.stet measure those.
 - That a size with no cells keeps no room for its list, and that later collections do no work for the sizes that were dropped. Also that a large cell adds no work or room for smaller sizes, and that keeping a large byte cell is no more work than keeping a small one. test/dead_sizes.stet counts the bytes, and twofingers.tests counts the steps.
 
-tests/ compares allocations and collections with a plain model, on random graphs and on all cases of a few small heaps. The model shares nothing with the code or the claims, and finds the best packing by search and not by ranking. collector/compact.tests finds the moves by comparing memory before and after. tests/long_cells.tests tries many byte cells and links far into long ones, and test/large.stet tries very deep heaps, long chains of large cells, and the largest page and cells. No test reaches `out_of_pages`, which takes 2^30 pages.
+tests/ compares allocations, copies and collections with a plain model, on random graphs and on all cases of a few small heaps. The model shares nothing with the code or the claims, and finds the best packing by search and not by ranking. collector/compact.tests finds the moves by comparing memory before and after. tests/long_cells.tests tries many byte cells and links far into long ones, and test/large.stet tries very deep heaps, long chains of large cells, and the largest page, cells and runs. No test reaches `out_of_pages`, which takes 2^30 pages.
