@@ -110,13 +110,16 @@ These are proved of the public calls, for every heap. The claims are in twofinge
 - **Fewest moves.** A cell moves only if its page is returned, and no other choice of as few pages would move fewer cells.
 - **No cell moves twice.** The function that copies a cell is called just as many times as there are survivors on the returned pages. That's the report's `moved`.
 - **Dead sizes are dropped.** After a collection, the heap lists no size above the largest of its kind that has a cell.
-- **A stale link is never accepted** by the heap whose collection made it stale, however many more go by. Each call tests its links at run time, and panics on a stale one, on the wrong kind of cell, or on a field or a run outside the cell's exact length. What's proved is that none gets past that test, that `set`, `set_bytes`, the copies and `collect` make it before they write or mark, and that each link which the heap gives out passes it until the next collection.
-- **A link is accepted only if it carries the heap's own count,** which starts at a number that `Random` drew from 2^62, and goes up by one in each collection.
+- **A stale link is never accepted** by the heap whose collection made it stale, however many more go by. Each link that the heap gives out is accepted until the next collection.
+- **Misuse is refused.** Each call checks its arguments at run time, and panics on a stale link, the wrong kind of cell, or a field or a run outside the cell's exact length. What's proved is that none of those gets past the check.
+- **A link is accepted only if it carries the heap's own count of collections,** which starts at one of 2^62 numbers, drawn by `Random`, and goes up by one each time.
 - **`allocate` and `allocate_bytes` give a cell that wasn't in use,** of just that many nils or zeros, and change no other. They add a page only if that size has no hole, and fail only for the two reasons above.
 - **`get` reads what `set` wrote,** and `set` changes no other word. A number is never taken for a link. Likewise the calls on bytes read what was written, and a write changes no other byte or word.
 - **A copied run reads as its source did before the copy,** however the two overlap. No other word or byte changes, nor any cell's exact length, and no link goes stale.
-- **A copy is made whole or not at all.** It's refused just for a bad link, different kinds, a run outside its cell, or a link in a run from another heap. The one call that writes the run comes after those tests, and can't panic.
+- **A copy that passes its checks is made whole.** It's refused just for a bad link, different kinds, a run outside its cell, or a link in a run from another heap.
 - **The counts are true:** all four in the report, and those of `word_count`, `fullness` and `byte_fullness`. So is a link's `place`.
+
+A call that's refused changes nothing, but only part of that is proved: `set`, `set_bytes` and the copies finish their checks before the write that was asked for, and `collect` before it marks. They make no other change before a refusal, but no claim or test would catch one.
 
 The compiler checks that `collect` and the copies never allocate, in this package's native builds. It also refuses any copy of a heap, which test/no_copies.sh tries.
 
