@@ -513,10 +513,14 @@ test "with no roots, every page is returned, even under a cycle" {
 }
 
 // Counts steps and not time, so that the answer is exact.
+fn steps_so_far() -> Int {
+  runtime.read(:test_steps) else panic("a test counts its steps")
+}
+
 fn steps_to_collect(edit heap: Heap, edit roots: [Value]) -> Int {
-  before = runtime.read(:test_steps) else panic("a test counts its steps")
+  before = steps_so_far()
   heap.collect(edit roots)
-  (runtime.read(:test_steps) else panic("a test counts its steps")) - before
+  steps_so_far() - before
 }
 
 test "once the largest cell is freed, collections are as quick as before it" {
@@ -556,7 +560,7 @@ test "keeping a large byte cell is no more work than keeping a small one" {
 // The last two are large, on pages of 12 words.
 type SmallSize = Int where 1 <= it <= 14
 
-fn allocate_words(edit heap: Heap, kind: Kind, words: SmallSize) -> Link {
+fn allocate_words(edit heap: Heap, kind: Kind, words: Size) -> Link {
   if kind == :words { heap.allocate(words) } else { heap.allocate_bytes(8 * words - 1) }
 }
 
@@ -572,6 +576,49 @@ test "dead cells of any sizes add no work to later collections" (
     heap.collect(edit roots)
     expect steps_to_collect(edit heap, edit roots) == steps_before
   }
+}
+
+fn other_kind(kind: Kind) -> Kind {
+  if kind == :words { :bytes } else { :words }
+}
+
+test "cells of 200 sizes take no longer to allocate beside the other kind's longest on a page" {
+  kind = each(Kind.all)
+  longest = if kind == :words { 524_287 } else { 65_536 }
+  steps = [longest, longest + 1].map(kept_size => {
+    var heap = Heap(page_words: 65_536)
+    var roots = [Value.link(allocate_cell_of(edit heap, other_kind(kind), kept_size))]
+    before = steps_so_far()
+    for words in 1..=200 { _ = allocate_words(edit heap, kind, words) }
+    taken = steps_so_far() - before
+
+    expect heap.page_count() == 201
+    expect heap.word_count() == 13_172_736 + kept_size - longest
+    expect heap.collect(edit roots) == Report { survivors: 1, freed: 200, pages_returned: 200 }
+    taken
+  })
+
+  expect steps[0] == steps[1]
+}
+
+test "a string outlives the sizes of words that come and go beside it" {
+  var heap = Heap(page_words: 8)
+  hello = heap.allocate_bytes(5)
+  heap.set_bytes(hello, 0, "hello")
+  _ = heap.allocate_bytes(63)
+  cells = List.filled_by(8, at => heap.allocate(at + 1))
+  expect heap.page_count() == 10
+
+  heap.set(cells[2], 0, :link(heap.link_to_field(hello, 4)))
+  var roots = [Value.link(cells[2])]
+  expect heap.collect(edit roots) == Report { survivors: 2, freed: 8, pages_returned: 8 }
+
+  _ = (heap.allocate(8), heap.allocate_bytes(63))
+  expect heap.page_count() == 4
+  expect roots[0] is :link(kept)
+    and heap.get(kept, 0) is :link(last)
+    and last.offset() == 4
+    and heap.get_bytes(last, -4, 5) == "hello".bytes
 }
 
 test "a link that wasn't a root never reaches the cell that takes its place" {
