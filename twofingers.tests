@@ -601,6 +601,37 @@ test "cells of 200 sizes take no longer to allocate beside the other kind's long
   expect steps[0] == steps[1]
 }
 
+// A test counts no steps for moving a short list, so these sizes go up past a page of 512 words.
+type WideSize = Int where 1 <= it <= 520
+
+// Allocates spells of one kind of cell, with a collection after each, and returns the steps that
+// each allocation took. The roots are cells of the other kind.
+fn steps_to_allocate(kind: Kind, spells: [List<WideSize>], kept: [Size]) -> List<Int> {
+  var heap = Heap(512), steps = List<Int>()
+  var roots = kept.map(words => Value.link(allocate_words(edit heap, other_kind(kind), words)))
+  for sizes in spells {
+    for words in sizes {
+      before = steps_so_far()
+      _ = allocate_words(edit heap, kind, words)
+      steps.push(steps_so_far() - before)
+    }
+
+    heap.collect(edit roots)
+  }
+
+  steps
+}
+
+// Large cells stand for no sizes at all, and take as many places in the table of pages.
+test "no allocation takes longer for the sizes that the other kind has" (
+  kind: Kind,
+  spells: List<List<WideSize>>,
+  kept: Set<WideSize>,
+) {
+  expect steps_to_allocate(kind, spells, kept.map(words => Size(words)))
+    == steps_to_allocate(kind, spells, List.filled(kept.size, Size(1000)))
+}
+
 test "a string outlives the sizes of words that come and go beside it" {
   var heap = Heap(page_words: 8)
   hello = heap.allocate_bytes(5)
