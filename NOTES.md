@@ -17,6 +17,7 @@
 11. A cell that doesn't fit on a page never moves, and the collection that frees it returns its page.
 12. A run that I've copied reads just as its source did before the copy, however the two overlap.
 13. A copy changes nothing outside the run that it writes, and nothing at all if it panics.
+14. Allocating one kind of cell takes no longer for the sizes that I keep of the other kind.
 
 ## Other rules
 - Each word is tagged as nil, a number or a link, so a number has 63 bits. A float goes in a cell of 8 bytes.

@@ -88,7 +88,7 @@ Each size that has a cell takes at least one whole page, which is 16 KiB by defa
 
 For each kind, a collection visits every size up to the largest that has a cell when it starts and fits on a page. That adds about 0.6 ms while such a cell takes 65,536 words, and nothing once it has been freed. The table of sizes keeps 40 bytes for each, up to the most since a collection last left the heap empty. That's about 80 KiB for each kind with the default pages, and 2.5 MiB with the largest.
 
-All of a kind's large cells share one entry in that table, so they add nothing for the sizes below them, and asking the fullness of a large size looks through them all. A collection never scans a byte cell, so keeping one of 128 MiB takes no longer than keeping one of 8 bytes.
+Each kind has its own list in that table, so allocating one kind of cell takes no longer for the sizes that the other has. All of a kind's large cells share one entry in that table, so they add nothing for the sizes below them, and asking the fullness of a large size looks through them all. A collection never scans a byte cell, so keeping one of 128 MiB takes no longer than keeping one of 8 bytes.
 
 A returned page is freed at once. But when small pages are kept here and there, the gaps between them suit only blocks of about their size, until the allocator gives them to the operating system some seconds later. Larger pages help. These are from returning seven eighths of a 400 MB heap, whose peak didn't rise during the collection.
 
@@ -128,5 +128,6 @@ These are only tested:
 - That a whole collection's frames take at most 4 KiB of the program's stack, marker included. test/stack.sh gets that figure from the compiler. It leaves out the recursion that ranks pages, which is at most 18 small frames deep.
 - That a returned page's memory is freed, and that with the default pages the operating system gets most of it. test/memory.stet and test/resident.stet measure those.
 - That a size with no cells keeps no room for its list, and that later collections do no work for the sizes that were dropped. Also that a large cell adds no work or room for smaller sizes, and that keeping a large byte cell is no more work than keeping a small one. test/dead_sizes.stet counts the bytes, and twofingers.tests counts the steps.
+- That an allocation is no more work for the sizes that the other kind has. twofingers.tests counts its steps beside drawn sizes.
 
 tests/ compares allocations, copies and collections with a plain model, on random graphs and on all cases of a few small heaps. The model shares nothing with the code or the claims, and finds the best packing by search and not by ranking. collector/compact.tests finds the moves by comparing memory before and after. tests/long_cells.tests tries many byte cells and links far into long ones, and test/large.stet tries very deep heaps, long chains of large cells, and the largest page, cells and runs. No test reaches `out_of_pages`, which takes 2^30 pages.

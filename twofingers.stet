@@ -10,7 +10,7 @@ import ./collector/relocation { destination }
 import ./memory/page { Page }
 import ./memory/page_table { PageTable }
 import ./memory/shape { Extent, Shape }
-import ./memory/size_class { SizeClass }
+import ./memory/size_class
 import ./memory/size_table { SizeTable }
 import ./memory/word { Address, Cell, PageId, Word }
 
@@ -201,8 +201,8 @@ inline fn Heap.allocate_cell(edit self, extent: Extent) -> Link fails Allocation
   }
 
   wanted = Shape(@page_words, extent)
-  at = @sizes.find(wanted) else @sizes.add(wanted, proof_only(@pages))
-  address = @sizes.classes[at].allocate(edit @pages, @page_words, extent) else fail :out_of_pages
+  if not @sizes.has(wanted) { @sizes.add(wanted, proof_only(@pages)) }
+  address = @sizes.class(wanted).allocate(edit @pages, @page_words, extent) else fail :out_of_pages
   @link_to(address)
 }
 
@@ -481,51 +481,60 @@ pub fn Heap.collect(edit self, edit roots: [Value]) -> ignorable Report {
   claim @sizes.is_trimmed()
 
   // Each size still has all its survivors, and one page fewer couldn't hold them.
-  claim every class in old @sizes.classes {
+  claim every class in (old @sizes).classes() {
     packing.has_fewest_pages(class.ids, @marked, @sizes.ids_of(class.shape), @pages)
   }
 
   // No other choice of pages needs fewer moves. Each survivor of a returned page has to be copied,
   // and there are only that many copies, so no cell moves twice.
-  claim every class in old @sizes.classes {
+  claim every class in (old @sizes).classes() {
     packing.has_fewest_moves(class.ids, @marked, @sizes.ids_of(class.shape))
   }
 
-  claim PageTable.copy_to_hole.calls.size == packing.displaced(old @sizes.classes, @marked, @sizes)
+  claim PageTable.copy_to_hole.calls.size
+    == packing.displaced((old @sizes).classes(), @marked, @sizes)
   claim result.moved == PageTable.copy_to_hole.calls.size
   claim never uses Page.take_hole except [PageTable.copy_to_hole]
 
   // The rest of the report is true too.
-  claim result.survivors == size_class.cells_in(@sizes.classes, @pages)
-  claim result.freed == size_class.cells_in(old @sizes.classes, old @pages) - result.survivors
+  claim result.survivors == size_class.cells_in(@sizes.classes(), @pages)
+  claim result.freed == size_class.cells_in((old @sizes).classes(), old @pages) - result.survivors
   claim result.pages_returned == old @pages.page_count - @pages.page_count
 
   for root in roots {
     if root is :link(link) { _ = @address_of(link) }
   }
 
-  cells_before = @cell_count()
+  cells_before = @sizes.cell_count(@pages)
   pages_before = @page_count()
-  mark_survivors(edit @pages, @sizes.classes, roots)
+  mark_survivors(edit @pages, @sizes, roots)
   @marked = proof_only(@pages)
 
-  moved = compact.compact_all(edit @pages, edit @sizes.classes)
+  moved = compact.compact_all(edit @pages, edit @sizes)
   @packed = proof_only(@pages)
   proof relocation.notes_are_left(@marked, @packed)
   proof if moved == 0 { relocation.no_repair_is_needed(@marked, @packed) }
-  if moved > 0 { compact.repair_links(edit @pages, @sizes.classes) }
+  if moved > 0 { compact.repair_links(edit @pages, @sizes) }
   @epoch = @epoch.checked_add(1) else out_of_epochs()
   renew(edit roots, @pages, @epoch)
 
   // This comes last, since the forwarding notes go with these pages.
-  spec (ranked, repaired) = (@sizes.classes, @pages)
-  size_class.return_empty_pages(edit @sizes.classes, edit @pages)
+  spec (ranked, repaired) = (@sizes.classes(), @pages)
+  @sizes.return_empty_pages(edit @pages)
   @sizes.trim(proof_only(@pages))
-  proof packing.all_are_best(old @sizes.classes, ranked, @sizes, @marked, @packed, repaired, @pages)
+  proof packing.all_are_best(
+    (old @sizes).classes(),
+    ranked,
+    @sizes,
+    @marked,
+    @packed,
+    repaired,
+    @pages,
+  )
   proof relocation.survivors_arrive(old @pages, @marked, @packed, repaired, @pages)
   proof relocation.no_link_dangles(old @pages, @marked, @packed, @pages)
 
-  survivors = @cell_count()
+  survivors = @sizes.cell_count(@pages)
   pages_returned = pages_before - @page_count()
   Report { survivors, freed: cells_before - survivors, moved, pages_returned }
 }
@@ -553,8 +562,8 @@ spec fn cells_of(roots: [Value]) -> List<Cell> {
   roots.filter_map(root => if root is :link(link) { some(link.address.home()) } else { none })
 }
 
-fn mark_survivors(edit pages: PageTable, classes: [SizeClass], roots: [Value]) {
-  proved require size_class.list_all_pages(classes, pages) and pages.has_no_dangling_link()
+fn mark_survivors(edit pages: PageTable, sizes: SizeTable, roots: [Value]) {
+  proved require sizes.lists_pages(pages) and pages.has_no_dangling_link()
   proved require every root in roots {
     if root is :link(link) { pages.has_word(link.address) }
   }
@@ -569,7 +578,7 @@ fn mark_survivors(edit pages: PageTable, classes: [SizeClass], roots: [Value]) {
   }
 
   proof reachable.none_is_missed(graph, pages)
-  mark.unmark_all(edit pages, classes)
+  mark.unmark_all(edit pages, sizes)
   spec unmarked = pages
   var marker = Marker()
   for at, root in roots {
@@ -614,20 +623,6 @@ fn renew(edit roots: [Value], pages: PageTable, epoch: Int) {
   }
 }
 
-fn Heap.cell_count(self) -> Int {
-  claim never panics
-  claim result == size_class.cells_in(@sizes.classes, @pages) and result >= 0
-
-  var count = 0
-  for at, class in @sizes.classes {
-    invariant 0 <= count <= size_class.max_cells_in(@sizes.classes, at)
-
-    count += class.cell_count(@pages)
-  }
-
-  count
-}
-
 // Returns how many pages the heap holds, of all cell sizes.
 pub fn Heap.page_count(self) -> Size { @pages.page_count }
 
@@ -661,8 +656,10 @@ fn Heap.fullness_for(self, extent: Extent) -> List<Size> {
   claim never panics
   claim @is_fullness(result, extent)
 
-  class = @sizes.classes[@sizes.find(Shape(@page_words, extent)) else return []]
-  prove class.shape == Shape(@page_words, extent)
+  wanted = Shape(@page_words, extent)
+  if not @sizes.has(wanted) { return [] }
+  class = @sizes.class(wanted)
+  prove class.shape == wanted
   prove identical(class.ids, @sizes.ids_of(class.shape))
   prove class.shape.is_large() or identical(class.ids, @ids_of(extent))
   if not class.shape.is_large() { return class.ids.map(id => @pages.page(id).fullness) }
@@ -685,6 +682,7 @@ spec fn Heap.ids_of(self, extent: Extent) -> [PageId] {
 
   wanted = Shape(@page_words, extent)
   listed = @sizes.ids_of(wanted)
+  prove every id: PageId { listed.has(id) == (@pages.shape(id) == wanted) }
   if wanted.is_large() { @pages.of_cell_size(listed, extent.room()) } else { listed }
 }
 

@@ -543,7 +543,7 @@ test "a large cell adds no work for the sizes below it" {
   steps_for_smallest = steps_to_collect(edit heap, edit roots)
   _ = heap.allocate(100_000)
   expect steps_to_collect(edit heap, edit roots) == steps_for_smallest
-  expect heap.sizes.classes.size == 3
+  expect heap.sizes.words.size == 3 and heap.sizes.bytes.is_empty()
 }
 
 test "keeping a large byte cell is no more work than keeping a small one" {

@@ -6,21 +6,70 @@
 
 import ../memory/page { Cursor }
 import ../memory/page_table { PageTable }
-import ../memory/size_class { SizeClass, have_same_shapes, is_among, list_all_pages }
+import ../memory/size_class { SizeClass, have_same_shapes, is_among, list_their_pages }
+import ../memory/size_table { SizeTable }
 import ../memory/word { Address, Cell, PageId, Position, cell_at }
 import ./packing { is_packed }
 import ./relocation { can_repair, destination, is_forwarded, is_relocation, is_repaired_if }
 
 // Compacts each class, and returns how many cells it moved.
-pub fn compact_all(edit pages: PageTable, edit classes: [SizeClass]) -> Int {
-  proved require list_all_pages(classes, pages) and pages.has_equal_pages()
+pub fn compact_all(edit pages: PageTable, edit sizes: SizeTable) -> Int {
+  proved require sizes.lists_pages(pages) and pages.has_equal_pages()
 
   claim terminates
   claim never panics except ["deep recursion"]
-  claim pages.has_same_pages(old pages) and list_all_pages(classes, pages)
-  claim have_same_shapes(classes, old classes)
+  claim pages.has_same_pages(old pages) and sizes.lists_pages(pages)
+  claim have_same_shapes(sizes.classes(), (old sizes).classes())
   claim every id: Int {
     not pages.is_large(id) or pages.fullness(id) == (old pages).fullness(id)
+  }
+
+  claim every at, class in sizes.classes() {
+    is_permutation(class.ids, (old sizes).classes()[at].ids) and is_packed(class, old pages, pages)
+  }
+
+  claim result == sizes.classes().sum(class => packing.evacuated(class, old pages, pages))
+  claim result == PageTable.copy_to_hole.calls.size
+  claim is_relocation(old pages, pages) and result >= 0
+  claim if result == 0 { pages.has_same_fullness(old pages) }
+
+  of_words = compact_kind(edit pages, edit sizes.words)
+  spec between = pages
+  of_bytes = compact_kind(edit pages, edit sizes.bytes)
+
+  // Neither kind's moves touch the other's pages.
+  prove every id: Int {
+    if pages.kind(id) == :words {
+      pages.fullness(id) == between.fullness(id)
+    } else {
+      between.fullness(id) == (old pages).fullness(id)
+    }
+  }
+
+  prove every class in sizes.words {
+    every id in class.ids { pages.kind(id) == :words }
+  }
+
+  prove every class in sizes.bytes {
+    every id in class.ids { pages.kind(id) == :bytes }
+  }
+
+  proof relocation.relocations_combine(old pages, between, pages)
+  proof packing.all_ignore_other_pages(sizes.words, old pages, between, old pages, pages)
+  proof packing.all_ignore_other_pages(sizes.bytes, between, pages, old pages, pages)
+  of_words + of_bytes
+}
+
+inline fn compact_kind(edit pages: PageTable, edit classes: [SizeClass]) -> Int {
+  proved require list_their_pages(classes, pages) and pages.has_equal_pages()
+
+  claim terminates
+  claim never panics except ["deep recursion"]
+  claim pages.has_same_pages(old pages) and list_their_pages(classes, pages)
+  claim have_same_shapes(classes, old classes)
+  claim every id: Int {
+    is_among(pages.shape(id), old classes, classes.size) and not pages.is_large(id)
+      or pages.fullness(id) == (old pages).fullness(id)
   }
 
   claim every at, class in classes {
@@ -29,7 +78,8 @@ pub fn compact_all(edit pages: PageTable, edit classes: [SizeClass]) -> Int {
 
   claim result == classes.sum(class => packing.evacuated(class, old pages, pages))
   claim result == PageTable.copy_to_hole.calls.size
-  claim is_relocation(old pages, pages) and result >= 0
+  claim is_relocation(old pages, pages)
+  claim 0 <= result <= size_class.max_cells_in(old classes, classes.size)
   claim if result == 0 { pages.has_same_fullness(old pages) }
 
   var moved = 0
@@ -38,7 +88,7 @@ pub fn compact_all(edit pages: PageTable, edit classes: [SizeClass]) -> Int {
     // The moves of all the classes so far make one relocation.
     invariant is_relocation(old pages, pages)
       and 0 <= moved <= size_class.max_cells_in(old classes, at)
-    invariant pages.has_same_pages(old pages) and list_all_pages(classes, pages)
+    invariant pages.has_same_pages(old pages) and list_their_pages(classes, pages)
 
     // A later class's moves leave the earlier ones packed.
     invariant every done in 0..at { is_packed(classes[done], old pages, pages) }
@@ -255,9 +305,9 @@ pub fn forward(pages: PageTable, address: Address) -> Address {
   address.moved_to(pages.read_note(address.page(), address.cell()))
 }
 
-// Forwards each link that the survivors hold.
-pub fn repair_links(edit pages: PageTable, classes: [SizeClass]) {
-  proved require list_all_pages(classes, pages)
+// Forwards each link that the survivors hold. Only cells of words have any.
+pub fn repair_links(edit pages: PageTable, sizes: SizeTable) {
+  proved require sizes.lists_pages(pages)
   proved require every cell: Cell { can_repair(pages, cell) }
 
   claim terminates
@@ -265,16 +315,21 @@ pub fn repair_links(edit pages: PageTable, classes: [SizeClass]) {
   claim pages.has_same_pages(old pages) and pages.has_same_marks(old pages)
   claim every cell: Cell { is_repaired_if(true, cell, old pages, pages) }
 
-  for at, class in classes {
+  prove every cell: Cell {
+    is_among(pages.shape(cell.page), sizes.words, sizes.words.size)
+      or is_repaired_if(true, cell, pages, pages)
+  }
+
+  for at, class in sizes.words {
     // The earlier classes are repaired, and the rest are untouched.
     invariant every cell: Cell {
-      is_repaired_if(is_among(pages.shape(cell.page), classes, at), cell, old pages, pages)
+      is_repaired_if(is_among(pages.shape(cell.page), sizes.words, at), cell, old pages, pages)
     }
 
     for done, id in class.ids {
       invariant pages.has_same_pages(old pages) and pages.has_same_marks(old pages)
       invariant every cell: Cell {
-        is_done = is_among(pages.shape(cell.page), classes, at)
+        is_done = is_among(pages.shape(cell.page), sizes.words, at)
           or any earlier in 0..done { class.ids[earlier] == cell.page }
         is_repaired_if(is_done, cell, old pages, pages)
       }
@@ -286,7 +341,7 @@ pub fn repair_links(edit pages: PageTable, classes: [SizeClass]) {
 }
 
 fn repair_page(edit pages: PageTable, id: PageId) {
-  proved require pages.cell_size(id) > 0
+  proved require pages.cell_size(id) > 0 and pages.kind(id) == :words
   proved require every cell: Cell { cell.page != id or can_repair(pages, cell) }
 
   claim terminates
@@ -294,7 +349,6 @@ fn repair_page(edit pages: PageTable, id: PageId) {
   claim pages.has_same_pages(old pages) and pages.has_same_marks(old pages)
   claim every other: Cell { is_repaired_if(other.page == id, other, old pages, pages) }
 
-  if pages.page(id).holds_bytes() { return }
   var cursor = Cursor()
   while pages.page(id).next_used(edit cursor) is some(cell) {
     invariant pages.has_same_pages(old pages) and pages.has_same_marks(old pages)

@@ -4,7 +4,8 @@
 // that.
 
 import ../memory/page_table { PageTable }
-import ../memory/size_class { SizeClass, is_among, list_all_pages }
+import ../memory/size_class { SizeClass, is_among, list_their_pages }
+import ../memory/size_table { SizeTable }
 import ../memory/word { Address, Cell, PageId, Position, Word }
 import ./backlog { Backlog }
 import ./reachable { Graph, link_is_inside, link_is_reached }
@@ -39,12 +40,26 @@ pub fn Marker.new() -> Marker {
   Marker { stack: [unused; stack_size], queue: [unused; queue_size], backlog: Backlog() }
 }
 
-pub fn unmark_all(edit pages: PageTable, classes: [SizeClass]) {
-  proved require list_all_pages(classes, pages)
+pub fn unmark_all(edit pages: PageTable, sizes: SizeTable) {
+  proved require sizes.lists_pages(pages)
 
   claim never panics
   claim pages.has_same_pages(old pages) and pages.has_same_words(old pages)
   claim every id: Int { pages.fullness(id) == 0 }
+
+  unmark_kind(edit pages, sizes.words)
+  unmark_kind(edit pages, sizes.bytes)
+}
+
+fn unmark_kind(edit pages: PageTable, classes: [SizeClass]) {
+  proved require list_their_pages(classes, pages)
+
+  claim never panics
+  claim pages.has_same_pages(old pages) and pages.has_same_words(old pages)
+  claim every id: Int { pages.fullness(id) <= (old pages).fullness(id) }
+  claim every id: Int {
+    not is_among(pages.shape(id), classes, classes.size) or pages.fullness(id) == 0
+  }
 
   for at, class in classes {
     invariant every id: Int {

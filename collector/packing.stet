@@ -134,6 +134,41 @@ pub proof fn other_pages_are_ignored(
   prove class.occupied(other_packed) == class.occupied(packed)
 }
 
+// The same, for all of a kind's classes.
+pub proof fn all_ignore_other_pages(
+  classes: [SizeClass],
+  marked: PageTable,
+  packed: PageTable,
+  other_marked: PageTable,
+  other_packed: PageTable,
+) {
+  require other_marked.has_same_pages(marked)
+  require every class in classes { is_packed(class, marked, packed) }
+  require every class in classes {
+    every id in class.ids {
+      other_marked.fullness(id) == marked.fullness(id)
+        and other_packed.fullness(id) == packed.fullness(id)
+    }
+  }
+
+  claim every class in classes { is_packed(class, other_marked, other_packed) }
+  claim classes.sum(class => evacuated(class, other_marked, other_packed))
+    == classes.sum(class => evacuated(class, marked, packed))
+
+  prove every class in classes {
+    is_packed(class, other_marked, other_packed)
+      and evacuated(class, other_marked, other_packed) == evacuated(class, marked, packed)
+  } by {
+    other_pages_are_ignored(class, marked, packed, other_marked, other_packed)
+  }
+
+  sum_same(
+    classes,
+    class => evacuated(class, other_marked, other_packed),
+    class => evacuated(class, marked, packed),
+  )
+}
+
 // Emptying all but the pages that are needed packs a ranked class.
 pub proof fn emptying_packs(class: SizeClass, kept: Int, marked: PageTable, packed: PageTable) {
   require class.ids.size > 0 and class.lists_pages(marked) and marked.has_equal_pages()

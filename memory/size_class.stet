@@ -45,14 +45,11 @@ pub spec fn SizeClass.has_empty_pages_last(self, pages: PageTable) -> Bool {
   every at in @occupied(pages)..@ids.size { pages.fullness(@ids[at]) == 0 }
 }
 
-// Says that each page is in the one class for its shape.
-pub spec fn list_all_pages(classes: [SizeClass], pages: PageTable) -> Bool {
-  classes.size <= 2 * (word.max_page_words + 1)
+// Says that each of a kind's classes has a shape of its own, and lists that shape's pages.
+pub spec fn list_their_pages(classes: [SizeClass], pages: PageTable) -> Bool {
+  classes.size <= word.max_page_words + 1
     and classes.all_distinct(class => class.shape)
-    and (every class in classes { class.lists_pages(pages) })
-    and every id: Int {
-      pages.shape(id) is none or is_among(pages.shape(id), classes, classes.size)
-    }
+    and every class in classes { class.lists_pages(pages) }
 }
 
 // Says whether one of the first `count` classes has this shape.
@@ -172,18 +169,42 @@ fn SizeClass.return_empty_pages(edit self, edit pages: PageTable) {
   @first_open = 0
 }
 
+pub fn cell_count(classes: [SizeClass], pages: PageTable) -> Int {
+  proved require list_their_pages(classes, pages)
+
+  claim never panics
+  claim result == cells_in(classes, pages) and 0 <= result <= max_cells_in(classes, classes.size)
+
+  var count = 0
+  for at, class in classes {
+    invariant 0 <= count <= max_cells_in(classes, at)
+
+    count += class.cell_count(pages)
+  }
+
+  count
+}
+
 pub fn return_empty_pages(edit classes: [SizeClass], edit pages: PageTable) {
-  proved require list_all_pages(classes, pages)
+  proved require list_their_pages(classes, pages)
   proved require every class in classes { class.has_empty_pages_last(pages) }
 
-  claim list_all_pages(classes, pages) and pages.has_returned_pages(old pages)
+  claim list_their_pages(classes, pages) and pages.has_returned_pages(old pages)
   claim every class in classes { class.skips_no_hole(pages) }
-  claim every id: Int { pages.cell_size(id) == 0 or pages.fullness(id) > 0 }
+  claim every id: Int {
+    not is_among(pages.shape(id), old classes, classes.size) or pages.fullness(id) > 0
+  }
+
+  claim every id: Int {
+    is_among((old pages).shape(id), old classes, classes.size)
+      or pages.shape(id) == (old pages).shape(id)
+  }
+
   claim have_same_shapes(classes, old classes)
   claim every at, class in old classes { classes[at].ids == class.ids[..class.occupied(old pages)] }
 
   for at in 0..classes.size {
-    invariant list_all_pages(classes, pages) and pages.has_returned_pages(old pages)
+    invariant list_their_pages(classes, pages) and pages.has_returned_pages(old pages)
     invariant every id: Int {
       not is_among(pages.shape(id), old classes, at) or pages.fullness(id) > 0
     }

@@ -1,90 +1,115 @@
 // Finds the class for a shape without a search.
 
+import hint
 import ./page_table { PageTable }
-import ./shape { Shape }
-import ./size_class { SizeClass, list_all_pages }
+import ./shape { Kind, Shape }
+import ./size_class { SizeClass, is_among }
 import ./word { PageId }
 
-// The classes of words come first, and then those of bytes. Each kind begins with its large cells,
-// and has a class for each size up to the largest that has a cell and fits on a page. They share a
-// list so that each phase of a collection is one loop.
-pub data SizeTable { classes: List<SizeClass> = [], word_classes: Size = 0 }
+// Each kind begins with its large cells, and has a class for each size up to the largest that has a
+// cell and fits on a page. Each has a list of its own, so that it grows without moving the other.
+pub data SizeTable { words: List<SizeClass> = [], bytes: List<SizeClass> = [] }
 
-pub spec fn SizeTable.is_in_order(self) -> Bool {
-  @word_classes <= min(@classes.size, word.max_page_words + 1)
-    and @classes.size - @word_classes <= word.max_page_words + 1
-    and every at, class in @classes {
-      if at < @word_classes {
-        class.shape.kind == :words and class.shape.words == at
-      } else {
-        class.shape.kind == :bytes and class.shape.words == at - @word_classes
-      }
+pub inline fn SizeTable.classes_of(self, kind: Kind) -> edit List<SizeClass> {
+  if kind == :words { @words } else { @bytes }
+}
+
+// All the classes, in the order that a collection visits them.
+pub spec fn SizeTable.classes(self) -> [SizeClass] { @words + @bytes }
+
+spec fn are_in_order(classes: [SizeClass], kind: Kind) -> Bool {
+  classes.size <= word.max_page_words + 1
+    and every at, class in classes { class.shape.kind == kind and class.shape.words == at }
+}
+
+spec fn SizeTable.is_in_order(self) -> Bool {
+  are_in_order(@words, :words) and are_in_order(@bytes, :bytes)
+}
+
+// Says that each page is in the class where it will be looked for.
+pub spec fn SizeTable.lists_pages(self, pages: PageTable) -> Bool {
+  @is_in_order()
+    and (every class in @words { class.lists_pages(pages) })
+    and (every class in @bytes { class.lists_pages(pages) })
+    and every id: Int {
+      pages.shape(id) is none
+        or is_among(pages.shape(id), @words, @words.size)
+        or is_among(pages.shape(id), @bytes, @bytes.size)
     }
 }
 
-// Says that each page is in the class where it will be looked for, and that no hole is overlooked.
+// Also says that no hole is overlooked.
 pub spec fn SizeTable.describes(self, pages: PageTable) -> Bool {
-  @is_in_order()
-    and list_all_pages(@classes, pages)
-    and every class in @classes { class.skips_no_hole(pages) }
+  @lists_pages(pages)
+    and (every class in @words { class.skips_no_hole(pages) })
+    and (every class in @bytes { class.skips_no_hole(pages) })
 }
 
 // A shape with no class has no pages.
 pub spec fn SizeTable.ids_of(self, shape: Shape) -> [PageId] {
-  if @find(shape) is some(at) and @classes.get(at) is some(class) { class.ids } else { [] }
+  if @classes_of(shape.kind).get(shape.words) is some(class) { class.ids } else { [] }
 }
 
 // Says that neither kind has a class above the largest size that has a cell.
-pub spec fn SizeTable.is_trimmed(self) -> Bool {
-  every at, class in @classes {
-    at + 1 != @word_classes and at + 1 != @classes.size or not class.ids.is_empty()
-  }
+pub spec fn SizeTable.is_trimmed(self) -> Bool { is_trimmed(@words) and is_trimmed(@bytes) }
+
+spec fn is_trimmed(classes: [SizeClass]) -> Bool {
+  classes.is_empty() or not classes[classes.size - 1].ids.is_empty()
 }
 
-// Returns the position of a shape's class.
-pub fn SizeTable.find(self, shape: Shape) -> Size? {
-  (start, end) = if shape.kind == :words {
-    (0, @word_classes)
-  } else {
-    (@word_classes, @classes.size)
-  }
+pub fn SizeTable.has(self, shape: Shape) -> Bool { shape.words < @classes_of(shape.kind).size }
 
-  if shape.words < end - start { Size(start + shape.words) } else { none }
+pub inline fn SizeTable.class(self, shape: Shape) -> edit SizeClass {
+  @classes_of(shape.kind)[shape.words]
 }
 
-// Adds a class for a shape, and for those before it, and returns its position.
-pub fn SizeTable.add(edit self, shape: Shape, pages: ProofOnly<PageTable>) -> Size {
-  proved require @describes(pages) and @find(shape) is none and shape.words <= word.max_page_words
+// Adds a class for a shape, and for those of its kind before it.
+pub fn SizeTable.add(edit self, shape: Shape, pages: ProofOnly<PageTable>) {
+  proved require @describes(pages) and not @has(shape) and shape.words <= word.max_page_words
 
   claim terminates
   claim never panics
-  claim @describes(pages) and result < @classes.size and @classes[result].shape == shape
+  claim @describes(pages) and @has(shape)
 
-  if shape.kind == :bytes {
-    extend_to(edit @classes, @word_classes, shape)
-    return @classes.size - 1
-  }
-
-  byte_classes = @classes.split_off(@word_classes)
-  extend_to(edit @classes, 0, shape)
-  @word_classes = @classes.size
-  @classes.append(byte_classes)
-  @word_classes - 1
+  hint.no_inline()  // This is rare, and would take registers from every allocation.
+  extend_to(edit @classes_of(shape.kind), shape)
 }
 
-// Adds empty classes to the kind that begins at `start`, until the last has this shape.
-fn extend_to(edit classes: List<SizeClass>, start: Size, shape: Shape) {
-  proved require start <= classes.size <= start + shape.words
+// Adds empty classes until the last has this shape.
+fn extend_to(edit classes: List<SizeClass>, shape: Shape) {
+  proved require classes.size <= shape.words
 
   claim terminates
   claim never panics
-  claim classes.size == start + shape.words + 1
-    and identical(classes[..old classes.size], old classes)
-  claim every at in old classes.size..classes.size { classes[at].is_new(shape.kind, at - start) }
+  claim classes.size == shape.words + 1 and identical(classes[..old classes.size], old classes)
+  claim every at in old classes.size..classes.size { classes[at].is_new(shape.kind, at) }
 
-  while classes.size - start <= shape.words {
-    classes.push(SizeClass(Shape { ..shape, words: u32(classes.size - start) }))
+  while classes.size <= shape.words {
+    classes.push(SizeClass(Shape { ..shape, words: u32(classes.size) }))
   }
+}
+
+pub fn SizeTable.cell_count(self, pages: PageTable) -> Int {
+  proved require @lists_pages(pages)
+
+  claim never panics
+  claim result == size_class.cells_in(@classes(), pages) and result >= 0
+
+  size_class.cell_count(@words, pages) + size_class.cell_count(@bytes, pages)
+}
+
+pub inline fn SizeTable.return_empty_pages(edit self, edit pages: PageTable) {
+  proved require @lists_pages(pages)
+  proved require every class in @classes() { class.has_empty_pages_last(pages) }
+
+  claim @describes(pages) and pages.has_returned_pages(old pages)
+  claim every id: Int { pages.cell_size(id) == 0 or pages.fullness(id) > 0 }
+  claim every class in (old self).classes() {
+    @ids_of(class.shape) == class.ids[..class.occupied(old pages)]
+  }
+
+  size_class.return_empty_pages(edit @words, edit pages)
+  size_class.return_empty_pages(edit @bytes, edit pages)
 }
 
 // Drops the sizes above the largest that has a cell, since every later collection would visit them.
@@ -96,23 +121,19 @@ pub fn SizeTable.trim(edit self, pages: ProofOnly<PageTable>) {
   claim @describes(pages) and @is_trimmed()
   claim every shape: Shape { @ids_of(shape) == (old self).ids_of(shape) }
 
-  @classes.truncate(end_of_used(@classes, @word_classes, @classes.size))
-  used = end_of_used(@classes, 0, @word_classes)
-  @classes.remove_range(used, @word_classes)
-  @word_classes = used
-  if @classes.is_empty() { @classes = [] }  // This also frees the list's room.
+  @words.truncate(end_of_used(@words))
+  @bytes.truncate(end_of_used(@bytes))
+  if @words.is_empty() and @bytes.is_empty() { self = SizeTable {} }  // This frees the lists' room.
 }
 
-// Returns where the empty classes begin that end a range.
-fn end_of_used(classes: [SizeClass], start: Size, end: Size) -> Size {
-  proved require start <= end <= classes.size
-
+// Returns where the empty classes begin that end a list.
+fn end_of_used(classes: [SizeClass]) -> Size {
   claim terminates
   claim never panics
-  claim start <= result <= end and (result == start or not classes[result - 1].ids.is_empty())
-  claim every at in result..end { classes[at].ids.is_empty() }
+  claim result <= classes.size and (result == 0 or not classes[result - 1].ids.is_empty())
+  claim every at in result..classes.size { classes[at].ids.is_empty() }
 
-  var used = end
-  while used > start and classes[used - 1].ids.is_empty() { used -= 1 }
+  var used = classes.size
+  while used > 0 and classes[used - 1].ids.is_empty() { used -= 1 }
   used
 }
