@@ -1,6 +1,7 @@
 // Counts the bytes that heaps keep, to see that their tables are within README.md's figures. A
 // claim can say how long a list is, but not how much room it has.
 
+import random
 import runtime
 import tasks
 import twofingers { AllocationError, Heap, Kind, Link, Report, Value, WordCount }
@@ -127,6 +128,32 @@ fn after_longest_cells(page_words: WordCount) -> Budgeted {
   budgeted
 }
 
+// Draws a number from 1 to just over 2^bits. Half are just past a power of two, where a list that
+// doubles has the most room to spare.
+fn draw(edit rng: random.Rng, bits: Size) -> Size {
+  power = 1 << rng.below(bits + 1)
+  if rng.below(2) == 0 { power + 1 } else { 1 + rng.below(power) }
+}
+
+// Each spell adds pages of one class, and most end in a collection that keeps a few cells.
+fn after_drawn_spells(seed: u32) -> Budgeted {
+  var rng = random.new(seed), roots = List<Value>()
+  page_bits = rng.below(17)
+  var budgeted = Budgeted((1 << page_bits) - rng.below(2) * rng.below(1 << page_bits))
+  for _ in 0..1 + rng.below(5) {
+    (kind, words) = (Kind.all[rng.below(2)], draw(edit rng, page_bits))
+    goal = budgeted.heap.page_count() + draw(edit rng, max(12 - page_bits, 0))
+    roots.push(:link(budgeted.allocate(kind, words)))
+    while budgeted.heap.page_count() < goal { _ = budgeted.allocate(kind, words) }
+    if rng.below(4) > 0 {
+      roots.retain(_ => rng.below(3) > 0)
+      budgeted.collect(edit roots)
+    }
+  }
+
+  budgeted
+}
+
 fn main() {
   for count in [8193, 8192, 12_000] {
     check("{count} whole pages", 1, () => after_whole_pages(count))
@@ -134,5 +161,10 @@ fn main() {
 
   for page_words in [2048, 65_536] {
     check("the longest cells on pages of {page_words}", 1, () => after_longest_cells(page_words))
+  }
+
+  // With many copies, a batch hides little of any one heap.
+  for seed in 0..300 {
+    check("seed {seed}", 64, () => after_drawn_spells(u32(seed)))
   }
 }
