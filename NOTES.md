@@ -18,6 +18,7 @@
 12. A run that I've copied reads just as its source did before the copy, however the two overlap.
 13. A copy changes nothing outside the run that it writes, and nothing at all if it panics.
 14. Allocating one kind of cell takes no longer for the sizes that I keep of the other kind.
+15. The heap's tables never keep more memory than README.md says.
 
 ## Other rules
 - Each word is tagged as nil, a number or a link, so a number has 63 bits. A float goes in a cell of 8 bytes.
@@ -32,4 +33,4 @@
 - A root may be nil or a number, or repeat another root.
 - A stale or foreign root panics before the collection has changed anything.
 - A size's holes are all filled before it gets a new page, and a new page may reuse a returned page's number.
-- Once a collection leaves a size without cells, the heap keeps no room for listing that size's pages, and later collections spend no time on sizes above the largest of their kind that has a cell. The table of pages, the list of a size that still has cells, and each kind's list of large cells while it has any, may keep room for their peak. So may the table of sizes, up to the page size.
+- Once a collection leaves a size without cells, the heap keeps no room for listing that size's pages, and later collections spend no time on sizes above the largest of their kind that has a cell.

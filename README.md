@@ -82,13 +82,21 @@ bench/main.stet times one collection of 16 KiB pages, on which one cell in eight
 
 bench/trees.stet times a program that builds and walks binary trees.
 
-A cell has no header, and costs one bit besides its words. A byte cell keeps its length in the spare part of its last word. A page also has an entry of about 110 bytes in a table, and a place in its size's list. The table keeps room for the most pages that it has had, and so does the list of a size that still has cells. A collection frees the list of each size that it leaves without any.
+A cell has no header, and costs one bit besides its words. A byte cell keeps its length in the spare part of its last word. Besides its pages, a heap has the tables below. Each doubles its room when it's full, so these figures are the most that a native build keeps, and it may keep as little as half.
+
+| What | The most that it keeps | When it's freed |
+|-|-|-|
+| The table of pages | 224 bytes for each of the most pages that the heap has had at once | With the heap |
+| A size's list of pages | 16 bytes for each of the most pages that the size has had at once. A kind's large cells count as one size | When a collection leaves that size without cells |
+| The table of sizes, for each kind | 80 bytes for each word of the longest cell that has fit on a page. That's at most 160 KiB with the default pages, and 5 MiB with the largest | When a collection leaves the heap empty |
+
+Add 256 bytes for each of those, and for each page, to cover the smallest blocks and the allocator's own words. The peaks count from when the table or list was last freed. One that's doubling also holds its old room until the entries have moved, so for that moment it takes up to half as much again.
 
 Each size that has a cell takes at least one whole page, which is 16 KiB by default. So a small heap with one cell in each of 20 sizes takes 320 KiB, against 80 KiB with `page_words: 512`.
 
-For each kind, a collection visits every size up to the largest that has a cell when it starts and fits on a page. That adds about 0.6 ms while such a cell takes 65,536 words, and nothing once it has been freed. The table of sizes keeps 40 bytes for each, up to the most since a collection last left the heap empty. That's about 80 KiB for each kind with the default pages, and 2.5 MiB with the largest.
+For each kind, a collection visits every size up to the largest that has a cell when it starts and fits on a page. That adds about 0.6 ms while such a cell takes 65,536 words, and nothing once it has been freed.
 
-Each kind has its own list in that table, so allocating one kind of cell takes no longer for the sizes that the other has. All of a kind's large cells share one entry in that table, so they add nothing for the sizes below them, and asking the fullness of a large size looks through them all. A collection never scans a byte cell, so keeping one of 128 MiB takes no longer than keeping one of 8 bytes.
+Each kind has its own list in the table of sizes, so allocating one kind of cell takes no longer for the sizes that the other has. All of a kind's large cells share one entry in that table, so they add nothing for the sizes below them, and asking the fullness of a large size looks through them all. A collection never scans a byte cell, so keeping one of 128 MiB takes no longer than keeping one of 8 bytes.
 
 A returned page is freed at once. But when small pages are kept here and there, the gaps between them suit only blocks of about their size, until the allocator gives them to the operating system some seconds later. Larger pages help. These are from returning seven eighths of a 400 MB heap, whose peak didn't rise during the collection.
 
@@ -128,6 +136,7 @@ These are only tested:
 - That a whole collection's frames take at most 4 KiB of the program's stack, marker included. test/stack.sh gets that figure from the compiler. It leaves out the recursion that ranks pages, which is at most 18 small frames deep.
 - That a returned page's memory is freed, and that with the default pages the operating system gets most of it. test/memory.stet and test/resident.stet measure those.
 - That a size with no cells keeps no room for its list, and that later collections do no work for the sizes that were dropped. Also that a large cell adds no work or room for smaller sizes, and that keeping a large byte cell is no more work than keeping a small one. test/dead_sizes.stet counts the bytes, and twofingers.tests counts the steps.
+- That the tables keep no more than the figures above. test/tables.stet counts the bytes after drawn histories. The moment in which one doubles isn't measured.
 - That an allocation is no more work for the sizes that the other kind has. twofingers.tests counts its steps beside drawn sizes.
 
 tests/ compares allocations, copies and collections with a plain model, on random graphs and on all cases of a few small heaps. The model shares nothing with the code or the claims, and finds the best packing by search and not by ranking. collector/compact.tests finds the moves by comparing memory before and after. tests/long_cells.tests tries many byte cells and links far into long ones, and test/large.stet tries very deep heaps, long chains of large cells, and the largest page, cells and runs. No test reaches `out_of_pages`, which takes 2^30 pages.

@@ -54,7 +54,7 @@ fn spells_in_drawn_sizes(seed: u32) {
   }
 }
 
-// The table of sizes takes 2.5 MiB here, until the heap is left empty.
+// The table of sizes takes 5 MiB here, until the heap is left empty.
 fn largest_cell() {
   start = bytes_in_use()
   var heap = Heap(page_words: 65_536), roots = List<Value>()

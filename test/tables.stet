@@ -6,10 +6,10 @@ import runtime
 import tasks
 import twofingers { AllocationError, Heap, Kind, Link, Report, Value, WordCount }
 
-// README.md's figures.
-const bytes_per_page = 110
-const bytes_per_listed_page = 8
-const bytes_per_size = 40
+const readme: [u8] = embed "../README.md"
+const bytes_per_page = 224
+const bytes_per_listed_page = 16
+const bytes_per_size = 80
 const bytes_per_block = 256
 
 // A task with a limit has its blocks counted, though small ones only in batches of about 12 KB.
@@ -154,7 +154,21 @@ fn after_drawn_spells(seed: u32) -> Budgeted {
   budgeted
 }
 
+fn check_readme() {
+  figures = [
+    "| The table of pages | {bytes_per_page} bytes for each",
+    "| A size's list of pages | {bytes_per_listed_page} bytes for each",
+    "| The table of sizes, for each kind | {bytes_per_size} bytes for each",
+    "Add {bytes_per_block} bytes for each",
+  ]
+
+  for figure in figures {
+    if not readme.contains(figure) { panic("README.md should say: {figure}") }
+  }
+}
+
 fn main() {
+  check_readme()
   for count in [8193, 8192, 12_000] {
     check("{count} whole pages", 1, () => after_whole_pages(count))
   }
