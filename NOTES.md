@@ -11,7 +11,7 @@
 5. A link into a cell's middle keeps its exact offset, however large or deeply linked my cells are.
 6. A collection needs almost no working memory, however large or deep my data is. The marker's own storage is at most 4 KiB.
 7. A link that I forgot to pass as a root never reads or changes some other cell.
-8. A link from one heap never reads, changes or gets stored in another heap's cell. (The owner allows a chance of one in 2^60 at most.)
+8. A link from one heap never reads, changes or gets stored in another heap's cell. (The owner allows a chance of one in 2^60 at most, and heaps that draw the same number needn't be told apart.)
 9. Whatever bytes I store read back the same after any collection, and are never taken for a link.
 10. No read or write gets outside its cell's exact length, and a new cell shows nothing of a dead one.
 11. A cell that doesn't fit on a page never moves, and the collection that frees it returns its page.

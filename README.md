@@ -67,10 +67,35 @@ A call reports a stale or foreign link first, then the wrong kind of cell, and t
 **A link belongs to its heap.** Any other heap panics with "the link is from another heap" before it changes anything, whether it's given the link to follow, to store, as a root or in a run to copy. So to pass linked data to another heap, copy the numbers, nils and bytes, and set the links anew. Links from different heaps aren't equal. A heap can't be copied. It can be moved, swapped and kept in a record or a list, and its links stay good.
 
 Each heap counts its collections from a random start, and its links carry the count. That sets two limits.
-- A call lets a foreign link slip through with a chance of one in 2^62 at most, however many collections either heap has had. (After n collections, a heap refuses one with the stale link's message with a chance of n in 2^62.) If your tests fake or generate `Random`, see that each heap draws a different number, as with one `FakeRandom`.
+- A call lets a foreign link slip through with a chance of one in 2^62 at most, however many collections either heap has had. (After n collections, a heap refuses one with the stale link's message with a chance of n in 2^62.) That needs real random numbers, so see the next section before you write a test.
 - A heap allows at least 2^62 collections, and panics when its count runs out.
 
 demo/main.stet draws the pages before and after a collection. Build it with `stet build demo/main.stet -o tmp/demo`, and run `tmp/demo`.
+
+## In your own tests
+**In any test that has parameters, two heaps can accept each other's links, unless you give it a `FakeRandom`.** Stet generates such a test's random numbers as it does its parameters, without being asked, and often gives the same one twice. Heaps that draw the same number can't be told apart, so a foreign link then reads or changes an unrelated cell, and doesn't panic. A test with no parameters draws different numbers, unless you fake or answer `Random` yourself.
+
+Put one `FakeRandom` on the whole test. Each new one repeats the same numbers, so don't make one for each heap.
+
+```stet file=heap.tests
+import clock { FakeRandom }
+import local/twofingers { Heap }
+import runtime
+import sim
+import tasks
+
+test "a heap refuses another's link" (number: u8) with Random = FakeRandom.new() {
+  sim.allow_panics(1)
+  tasks.isolated(() => {
+    var first = Heap(), second = Heap()
+    (of_first, of_second) = (first.allocate(1), second.allocate(1))
+    expect of_first != of_second
+    second.set(of_first, 0, :number(number))  // This panics.
+  }) catch tasks.StopReport(_) {}
+
+  expect runtime.last_stop()?.message == "the link is from another heap"
+}
+```
 
 ## Speed and memory
 bench/main.stet times one collection of 16 KiB pages, on which one cell in eight survives. Build it in the same way, and give it a number of pages. These are from one machine.
@@ -132,7 +157,7 @@ A call that's refused changes nothing, but only part of that is proved: `set`, `
 The compiler checks that `collect` and the copies never allocate, in this package's native builds. It also refuses any copy of a heap, which test/no_copies.sh tries.
 
 These are only tested:
-- That two heaps refuse each other's links, which rests on their drawing different numbers, and that each call gives the right message, in the order above. twofingers.tests tries each link from drawn histories of several heaps.
+- That two heaps refuse each other's links, which rests on their drawing different numbers, and that each call gives the right message, in the order above. twofingers.tests tries each link from drawn histories of several heaps, and test/readme.sh runs the test that's shown above.
 - That a whole collection's frames take at most 4 KiB of the program's stack, marker included. test/stack.sh gets that figure from the compiler. It leaves out the recursion that ranks pages, which is at most 18 small frames deep.
 - That a returned page's memory is freed, and that with the default pages the operating system gets most of it. test/memory.stet and test/resident.stet measure those.
 - That a size with no cells keeps no room for its list, and that later collections do no work for the sizes that were dropped. Also that a large cell adds no work or room for smaller sizes, and that keeping a large byte cell is no more work than keeping a small one. test/dead_sizes.stet counts the bytes, and twofingers.tests counts the steps.

@@ -128,7 +128,8 @@ spec fn Heap.accepts(self, value: Value) -> Bool {
 }
 
 // Makes an empty heap. By default a page is 16 KiB, since the allocator keeps much of the memory of
-// smaller ones after they're returned.
+// smaller ones after they're returned. In a test that has parameters, heaps often draw the same
+// number and then accept each other's links, unless it says `with Random = FakeRandom.new()`.
 pub fn Heap.new(page_words: WordCount = 2048) -> Heap uses Random {
   claim never panics
   claim result.page_words == page_words and result.pages.page_count == 0

@@ -18,7 +18,7 @@ cp -r package.stet twofingers.stet collector memory "$folder/twofingers"
 cd "$folder"
 stet new app tool empty > said
 cd app
-stet add ../twofingers local/twofingers > ../said
+stet add ../twofingers local/twofingers > ../said 2>&1
 echo '  may use Random' >> package.stet
 
 sed -n '/^```stet file=heap.tests$/,/^```$/p' "$package/README.md" | sed '1d;$d' > ../shown

@@ -1,5 +1,6 @@
 // Copies of runs that succeed. Those that panic are in twofingers.tests.
 
+import clock { FakeRandom }
 import random
 import twofingers { Heap, Kind, Link, Report, Value }
 import ./model { Content, Spot, World }
@@ -134,9 +135,8 @@ fn add_cells(edit world: World, edit rng: random.Rng) {
   }
 }
 
-test "random copies in and between two heaps match the model, over several collections" (
-  seed: u32,
-) {
+test "random copies in and between two heaps match the model, over several collections" (seed: u32)
+    with Random = FakeRandom.new() {
   var rng = random.new(seed), worlds = List.filled_by(2, _ => World([1, 4, 12, 64][rng.below(4)]))
   for _ in 0..3 {
     for edit world in worlds { add_cells(edit world, edit rng) }
