@@ -101,6 +101,15 @@ pub unique type Heap {
   // Only a collection makes a link stale.
   claim every method except [collect] { @epoch == old @epoch }
 
+  // A call that's refused changes nothing. Each one's claims allow it no other panic than these.
+  claim every method {
+    before Heap.refuse(heap, _) { identical(heap, old self) }
+  }
+
+  claim every method {
+    before Heap.out_of_epochs(heap) { identical(heap, old self) }
+  }
+
 // A link is good if it's from after the last collection, and points into a cell that's in use.
 spec fn Heap.is_good(self, link: Link) -> Bool {
   link.epoch == @epoch and @pages.has_word(link.address)
@@ -211,8 +220,8 @@ inline fn Heap.allocate_cell(edit self, extent: Extent) -> Link fails Allocation
 // is negative. This and `set` panic if the cell holds bytes, or if that's outside it.
 pub fn Heap.get(self, link: Link, field: Int) -> Value {
   claim terminates
-  claim never panics except [refuse]
-  claim before refuse { not @has_field(link, field) }
+  claim never panics except [Heap.refuse]
+  claim before Heap.refuse { not @has_field(link, field) }
   claim @has_field(link, field) and @accepts(result)
   claim result == @decode(@pages.word(link.address.home(), link.offset() + field))
 
@@ -222,8 +231,8 @@ pub fn Heap.get(self, link: Link, field: Int) -> Value {
 
 pub inline fn Heap.set(edit self, link: Link, field: Int, value: Value) {
   claim terminates
-  claim never panics except [refuse]
-  claim before refuse {
+  claim never panics except [Heap.refuse]
+  claim before Heap.refuse {
     not (old self).has_field(link, field) or not (old self).accepts(value)
   }
 
@@ -254,8 +263,8 @@ pub inline fn Heap.set(edit self, link: Link, field: Int, value: Value) {
 // they reach outside it. An empty run may begin just past the last byte.
 pub fn Heap.get_bytes(self, link: Link, position: Int, count: Int) -> [u8] {
   claim terminates
-  claim never panics except [refuse]
-  claim before refuse { not @has_bytes(link, position, count) }
+  claim never panics except [Heap.refuse]
+  claim before Heap.refuse { not @has_bytes(link, position, count) }
   claim @has_bytes(link, position, count) and result.size == count
   claim every at, byte in result {
     byte == @pages.word(link.address.home(), link.offset() + position + at)
@@ -267,8 +276,8 @@ pub fn Heap.get_bytes(self, link: Link, position: Int, count: Int) -> [u8] {
 
 pub fn Heap.set_bytes(edit self, link: Link, position: Int, bytes: [u8]) {
   claim terminates
-  claim never panics except [refuse]
-  claim before refuse { not (old self).has_bytes(link, position, bytes.size) }
+  claim never panics except [Heap.refuse]
+  claim before Heap.refuse { not (old self).has_bytes(link, position, bytes.size) }
   claim before PageTable.write_bytes { (old self).has_bytes(link, position, bytes.size) }
   claim (old self).has_bytes(link, position, bytes.size)
   claim @pages.has_written(old @pages, link.address.home(), link.offset() + position, bytes)
@@ -280,8 +289,8 @@ pub fn Heap.set_bytes(edit self, link: Link, position: Int, bytes: [u8]) {
 
 pub fn Heap.get_byte(self, link: Link, position: Int) -> u8 {
   claim terminates
-  claim never panics except [refuse]
-  claim before refuse { not @has_bytes(link, position, 1) }
+  claim never panics except [Heap.refuse]
+  claim before Heap.refuse { not @has_bytes(link, position, 1) }
   claim @has_bytes(link, position, 1)
   claim result == @pages.word(link.address.home(), link.offset() + position)
 
@@ -290,8 +299,8 @@ pub fn Heap.get_byte(self, link: Link, position: Int) -> u8 {
 
 pub fn Heap.set_byte(edit self, link: Link, position: Int, byte: u8) {
   claim terminates
-  claim never panics except [refuse]
-  claim before refuse { not (old self).has_bytes(link, position, 1) }
+  claim never panics except [Heap.refuse]
+  claim before Heap.refuse { not (old self).has_bytes(link, position, 1) }
   claim (old self).has_bytes(link, position, 1)
   claim @pages.has_written(old @pages, link.address.home(), link.offset() + position, [byte])
 
@@ -305,8 +314,8 @@ pub fn Heap.copy_run(edit self, source: Link, from: Int, target: Link, to: Int, 
   spec is_valid = (old self).has_runs(old self, source, from, target, to, count)
   claim never allocates
   claim terminates
-  claim never panics except [refuse]
-  claim before refuse { not is_valid }
+  claim never panics except [Heap.refuse]
+  claim before Heap.refuse { not is_valid }
   claim before PageTable.copy_run { is_valid }
   claim is_valid and @has_copied(old @pages, old @pages, source, from, target, to, count)
 
@@ -329,8 +338,8 @@ pub fn Heap.copy_run_from(
     and not origin.pages.has_link(source.address.home(), source.offset() + from, count)
   claim never allocates
   claim terminates
-  claim never panics except [refuse]
-  claim before refuse { not is_valid }
+  claim never panics except [Heap.refuse]
+  claim before Heap.refuse { not is_valid }
   claim before PageTable.copy_run_from { is_valid }
   claim is_valid and @has_copied(old @pages, origin.pages, source, from, target, to, count)
 
@@ -338,7 +347,7 @@ pub fn Heap.copy_run_from(
   claim not @pages.has_link(target.address.home(), target.offset() + to, count)
 
   (source_offset, target_offset) = @copy_offsets(origin, source, from, target, to, count)
-  if origin.pages.finds_link(source.address, source_offset, count) { refuse(:foreign_link) }
+  if origin.pages.finds_link(source.address, source_offset, count) { @refuse(:foreign_link) }
   @pages.copy_run_from(
     origin.pages, source.address, source_offset, target.address, target_offset, count,
   )
@@ -381,19 +390,19 @@ spec fn Heap.has_copied(
 // link keeps the whole cell alive.
 pub fn Heap.link_to_field(self, link: Link, field: Int) -> Link {
   claim terminates
-  claim never panics except [refuse]
-  claim before refuse { not @has_run(link, field, 1) }
+  claim never panics except [Heap.refuse]
+  claim before Heap.refuse { not @has_run(link, field, 1) }
   claim @has_run(link, field, 1) and @is_good(result)
   claim result.place() == link.place() and result.offset() == link.offset() + field
 
-  @link_to(link.address.with_offset(offset_within(@cell_size(link), link, field)))
+  @link_to(link.address.with_offset(@offset_within(@cell_size(link), link, field)))
 }
 
 // Returns how many words or bytes there are in the whole cell that a link points into.
 pub fn Heap.cell_size(self, link: Link) -> Size {
   claim terminates
-  claim never panics except [refuse]
-  claim before refuse { not @is_good(link) }
+  claim never panics except [Heap.refuse]
+  claim before Heap.refuse { not @is_good(link) }
   claim @is_good(link) and result == @pages.size_of(link.address.home())
 
   address = @address_of(link)
@@ -402,8 +411,8 @@ pub fn Heap.cell_size(self, link: Link) -> Size {
 
 pub fn Heap.cell_kind(self, link: Link) -> Kind {
   claim terminates
-  claim never panics except [refuse]
-  claim before refuse { not @is_good(link) }
+  claim never panics except [Heap.refuse]
+  claim before Heap.refuse { not @is_good(link) }
   claim @is_good(link) and result == @pages.kind(link.address.page())
 
   @pages.page(@address_of(link).page()).shape.kind
@@ -417,13 +426,15 @@ pub fn Heap.collect(edit self, edit roots: [Value]) -> ignorable Report {
 
   // With good roots it finishes. The only recursion is the ranking's, of 18 levels at most.
   claim terminates
-  claim never panics except [refuse, out_of_epochs, "deep recursion"]
-  claim before out_of_epochs { old @epoch - old @first_epoch >= 1 << 62 }
-  claim before refuse {
+  claim never panics except [Heap.refuse, Heap.out_of_epochs, "deep recursion"]
+  claim before Heap.out_of_epochs { old @epoch - old @first_epoch >= 1 << 62 }
+  claim before Heap.refuse {
     any root in old roots { not (old self).accepts(root) }
   }
 
-  // A bad root is refused before anything has changed.
+  // A bad root is refused before anything has changed, even the other roots.
+  claim never uses Heap.refuse except [Heap.check_roots]
+  claim before Heap.check_roots(_, given) { identical(given, old roots) }
   claim every root in old roots { (old self).accepts(root) }
   claim before mark_survivors {
     every root in old roots { (old self).accepts(root) }
@@ -502,10 +513,7 @@ pub fn Heap.collect(edit self, edit roots: [Value]) -> ignorable Report {
   claim result.freed == size_class.cells_in((old @sizes).classes(), old @pages) - result.survivors
   claim result.pages_returned == old @pages.page_count - @pages.page_count
 
-  for root in roots {
-    if root is :link(link) { _ = @address_of(link) }
-  }
-
+  @check_roots(roots)
   cells_before = @sizes.cell_count(@pages)
   pages_before = @page_count()
   mark_survivors(edit @pages, @sizes, roots)
@@ -516,7 +524,7 @@ pub fn Heap.collect(edit self, edit roots: [Value]) -> ignorable Report {
   proof relocation.notes_are_left(@marked, @packed)
   proof if moved == 0 { relocation.no_repair_is_needed(@marked, @packed) }
   if moved > 0 { compact.repair_links(edit @pages, @sizes) }
-  @epoch = @epoch.checked_add(1) else out_of_epochs()
+  @epoch = @epoch.checked_add(1) else @out_of_epochs()
   renew(edit roots, @pages, @epoch)
 
   // This comes last, since the forwarding notes go with these pages.
@@ -540,8 +548,16 @@ pub fn Heap.collect(edit self, edit roots: [Value]) -> ignorable Report {
   Report { survivors, freed: cells_before - survivors, moved, pages_returned }
 }
 
+fn Heap.check_roots(self, roots: [Value]) {
+  claim every root in roots { @accepts(root) }
+
+  for root in roots {
+    if root is :link(link) { _ = @address_of(link) }
+  }
+}
+
 // Starting over would revive stale links.
-fn out_of_epochs() -> never {
+fn Heap.out_of_epochs(self) -> never {
   panic("the heap has had all the collections that it can count")
 }
 
@@ -691,8 +707,9 @@ fn Heap.link_to(self, address: Address) -> Link { Link { address, epoch: @epoch 
 
 type Misuse = stale_link | foreign_link | holds_bytes | holds_words | bad_field
 
-// The claims allow no other panic, and allow this one only for a caller's mistake.
-fn refuse(misuse: Misuse) -> never {
+// The claims allow no other panic, and allow this one only for a caller's mistake. It takes the
+// heap so that they can say that it's unchanged.
+fn Heap.refuse(self, misuse: Misuse) -> never {
   match misuse {
     :stale_link => panic("stale link: it wasn't a root of the last collection")
     :foreign_link => panic("the link is from another heap")
@@ -702,43 +719,50 @@ fn refuse(misuse: Misuse) -> never {
   }
 }
 
-// Every link from a caller comes through here, so none that dangles gets into a cell.
-fn Heap.address_of(self, link: Link) -> Address {
-  claim before refuse(misuse) {
-    misuse == if @is_stale(link) { :stale_link } else { :foreign_link }
+fn Heap.address_of(self, link: Link) -> Address { @address_in(self, link) }
+
+// Every link from a caller comes through here, so none that dangles gets into a cell. `owner`
+// judges the link, but the refusal is this heap's, since that's the one that the call could have
+// changed.
+fn Heap.address_in(self, owner: Heap, link: Link) -> Address {
+  claim before Heap.refuse(_, misuse) {
+    misuse == if owner.is_stale(link) { :stale_link } else { :foreign_link }
   }
 
-  if link.epoch != @epoch or not @pages.has(link.address) { @refuse_link(link.epoch) }
+  if link.epoch != owner.epoch or not owner.pages.has(link.address) {
+    @refuse_link(owner, link.epoch)
+  }
+
   link.address
 }
 
 // This is a function of its own so that choosing the message takes no registers from a good call.
-fn Heap.refuse_link(self, epoch: Int) -> never {
-  refuse(if @first_epoch <= epoch < @epoch { :stale_link } else { :foreign_link })
+fn Heap.refuse_link(self, owner: Heap, epoch: Int) -> never {
+  @refuse(if owner.first_epoch <= epoch < owner.epoch { :stale_link } else { :foreign_link })
 }
 
 // A bad link is reported before the wrong kind, even if it's the one to be stored.
 fn Heap.refuse_to_store(self, value: Value) -> never {
   _ = @encode(value)
-  refuse(:holds_bytes)
+  @refuse(:holds_bytes)
 }
 
 // Checks a link, then its cell's kind and then a word's position, and returns the word's offset.
 inline fn Heap.field_offset(self, link: Link, field: Int) -> Size {
-  if @cell_kind(link) != :words { refuse(:holds_bytes) }
-  offset_within(@pages.page(link.address.page()).cell_size, link, field)
+  if @cell_kind(link) != :words { @refuse(:holds_bytes) }
+  @offset_within(@pages.page(link.address.page()).cell_size, link, field)
 }
 
-inline fn offset_within(cell_size: Size, link: Link, field: Int) -> Size {
-  offset = link.offset().checked_add(field) else refuse(:bad_field)
-  if not 0 <= offset < cell_size { refuse(:bad_field) }
+inline fn Heap.offset_within(self, cell_size: Size, link: Link, field: Int) -> Size {
+  offset = link.offset().checked_add(field) else @refuse(:bad_field)
+  if not 0 <= offset < cell_size { @refuse(:bad_field) }
   offset
 }
 
 // Does the same for a run of bytes.
 inline fn Heap.run_offset(self, link: Link, position: Int, count: Int) -> Size {
-  if @cell_kind(link) != :bytes { refuse(:holds_words) }
-  @run_offset_within(link, position, count)
+  if @cell_kind(link) != :bytes { @refuse(:holds_words) }
+  @run_offset_in(self, link, position, count)
 }
 
 // Checks both links of a copy, then their cells' kinds and then both runs, and returns the runs'
@@ -752,19 +776,19 @@ inline fn Heap.copy_offsets(
   to: Int,
   count: Int,
 ) -> (Size, Size) {
-  kind = origin.cell_kind(source)
+  kind = origin.pages.page(@address_in(origin, source).page()).shape.kind
   if @cell_kind(target) != kind {
-    refuse(if kind == :bytes { :holds_bytes } else { :holds_words })
+    @refuse(if kind == :bytes { :holds_bytes } else { :holds_words })
   }
 
-  (origin.run_offset_within(source, from, count), @run_offset_within(target, to, count))
+  (@run_offset_in(origin, source, from, count), @run_offset_in(self, target, to, count))
 }
 
-// Checks just the position of a run of either kind, against its cell's exact length.
-inline fn Heap.run_offset_within(self, link: Link, position: Int, count: Int) -> Size {
-  size = @pages.page(link.address.page()).size_of(link.address.cell())
-  offset = link.offset().checked_add(position) else refuse(:bad_field)
-  if offset < 0 or not 0 <= count <= size - offset { refuse(:bad_field) }
+// Checks just the position of a run of either kind in `owner`, against its cell's exact length.
+inline fn Heap.run_offset_in(self, owner: Heap, link: Link, position: Int, count: Int) -> Size {
+  size = owner.pages.page(link.address.page()).size_of(link.address.cell())
+  offset = link.offset().checked_add(position) else @refuse(:bad_field)
+  if offset < 0 or not 0 <= count <= size - offset { @refuse(:bad_field) }
   offset
 }
 

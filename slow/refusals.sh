@@ -50,6 +50,6 @@ try_edit set_bytes '= @run_offset(' "if @has_cell(link, :words) { $(store_nil li
 try_edit set_byte '@set_bytes(' "if @has_cell(link, :words) { $(store_nil link) }"
 
 stale_root='roots.get(1) is some(:link(bad)) and bad.epoch != @epoch'
-try_edit collect '  for root in roots {' "if $stale_root and @has_cell(bad, :words) { $(store_nil bad) }"
-try_edit collect '  for root in roots {' "if $stale_root { roots[0] = :nil }"
+try_edit collect '@check_roots(' "if $stale_root and @has_cell(bad, :words) { $(store_nil bad) }"
+try_edit collect '@check_roots(' "if $stale_root { roots[0] = :nil }"
 exit $missed
