@@ -1,7 +1,7 @@
 # Notes
 
 ## Open questions about the spec
-- **What should a copy between two heaps do if the run holds a link?** The ticket asks for any run to read as its source did, but rule 8 forbids storing one heap's link in another, where it would lead to an unrelated cell or to none. Rule 8 wins: the copy panics with "the link is from another heap", after its other checks and before it writes anything. Links elsewhere in the cell don't matter. To pass linked data, copy the cells and set the links anew.
+None.
 
 ## Rules that must always hold
 1. Everything that I can reach from my roots reads the same after a collection, and nothing else is kept.
@@ -19,6 +19,7 @@
 13. A copy changes nothing outside the run that it writes, and nothing at all if it panics.
 14. Allocating one kind of cell takes no longer for the sizes that I keep of the other kind.
 15. The heap's tables never keep more memory than README.md says.
+16. A call that's refused changes nothing.
 
 ## Other rules
 - Each word is tagged as nil, a number or a link, so a number has 63 bits. A float goes in a cell of 8 bytes.
@@ -31,6 +32,5 @@
 - Among pages that are equally full, it's unspecified which are kept, but the same calls always give the same result.
 - Links are equal if they come from the same heap, between the same two collections, and point to the same word or byte. So a stale link doesn't equal its renewal.
 - A root may be nil or a number, or repeat another root.
-- A stale or foreign root panics before the collection has changed anything.
 - A size's holes are all filled before it gets a new page, and a new page may reuse a returned page's number.
 - Once a collection leaves a size without cells, the heap keeps no room for listing that size's pages, and later collections spend no time on sizes above the largest of their kind that has a cell.

@@ -151,8 +151,7 @@ These are proved of the public calls, for every heap. The claims are in twofinge
 - **A copied run reads as its source did before the copy,** however the two overlap. No other word or byte changes, nor any cell's exact length, and no link goes stale.
 - **A copy that passes its checks is made whole.** It's refused just for a bad link, different kinds, a run outside its cell, or a link in a run from another heap.
 - **The counts are true:** all four in the report, and those of `word_count`, `fullness` and `byte_fullness`. So is a link's `place`.
-
-A call that's refused changes nothing, but only part of that is proved: `set`, `set_bytes` and the copies finish their checks before the write that was asked for, and `collect` before it marks. They make no other change before a refusal, but no claim or test would catch one.
+- **A call that's refused changes nothing.** When `set`, `set_byte`, `set_bytes`, either copy or `collect` panics for a misuse, the whole heap is just as it was when the call began. So it is when `collect` runs out of counts, and `collect` checks its roots before it changes any of them. The other heap of a copy is only read. An allocation that fails leaves every page and link as it was, though `out_of_pages` may leave its size in the table of sizes.
 
 The compiler checks that `collect` and the copies never allocate, in this package's native builds. It also refuses any copy of a heap, which test/no_copies.sh tries.
 
@@ -165,3 +164,5 @@ These are only tested:
 - That an allocation is no more work for the sizes that the other kind has. twofingers.tests counts its steps beside drawn sizes.
 
 tests/ compares allocations, copies and collections with a plain model, on random graphs and on all cases of a few small heaps. The model shares nothing with the code or the claims, and finds the best packing by search and not by ranking. collector/compact.tests finds the moves by comparing memory before and after. tests/long_cells.tests tries many byte cells and links far into long ones, and test/large.stet tries very deep heaps, long chains of large cells, and the largest page, cells and runs. No test reaches `out_of_pages`, which takes 2^30 pages.
+
+slow/refusals.sh makes each call that stores, copies or collects change something just before it's refused, and expects a proof to fail. It takes a few minutes, so `stet test --scripts` leaves it out.

@@ -514,6 +514,8 @@ pub fn Heap.collect(edit self, edit roots: [Value]) -> ignorable Report {
   claim result.pages_returned == old @pages.page_count - @pages.page_count
 
   @check_roots(roots)
+  next_epoch = @epoch.checked_add(1) else @out_of_epochs()
+
   cells_before = @sizes.cell_count(@pages)
   pages_before = @page_count()
   mark_survivors(edit @pages, @sizes, roots)
@@ -524,7 +526,7 @@ pub fn Heap.collect(edit self, edit roots: [Value]) -> ignorable Report {
   proof relocation.notes_are_left(@marked, @packed)
   proof if moved == 0 { relocation.no_repair_is_needed(@marked, @packed) }
   if moved > 0 { compact.repair_links(edit @pages, @sizes) }
-  @epoch = @epoch.checked_add(1) else @out_of_epochs()
+  @epoch = next_epoch
   renew(edit roots, @pages, @epoch)
 
   // This comes last, since the forwarding notes go with these pages.

@@ -438,6 +438,22 @@ test "a run can't go to another heap if it holds a link, which is reported after
   expect message == if to == 9 { some(outside) } else if holds_link { some(foreign) } else { none }
 }
 
+// Copies the first `count` words of a cell of 7 and a link over another heap's 1 and 2.
+fn copy_of_message(count: Int) -> List<Value> {
+  var heap = Heap(), other = Heap()
+  (target, source, string) = (heap.allocate(2), other.allocate(2), other.allocate_bytes(5))
+  for field in 0..2 { heap.set(target, field, :number(field + 1)) }
+  other.set(source, 0, :number(7))
+  other.set(source, 1, :link(string))
+  heap.copy_run_from(other, source, 0, target, 0, count)
+  [heap.get(target, 0), heap.get(target, 1)]
+}
+
+test "a number goes to another heap, but not along with the link beside it" {
+  expect panic_of(() => { _ = copy_of_message(2) }) == foreign
+  expect copy_of_message(1) == [:number(7), :number(2)]
+}
+
 test "bytes go to another heap even if they're just a link's bits" {
   var heap = Heap(), other = Heap()
   (target, source) = (heap.allocate_bytes(8), other.allocate_bytes(8))
@@ -781,6 +797,18 @@ test "a heap takes just its own current links, and says why not" (steps: Steps, 
 
     expect history.links.count(other => other.link == issued.link) == 1
   }
+}
+
+test "a heap whose count has run out refuses to collect, and reports a bad root first" {
+  fault = each(Fault.good, Fault.foreign)
+  message = panic_of(() => {
+    var heap = Heap()
+    heap.epoch = Int.max_value()
+    link = link_with(edit heap, fault, :words)
+    _ = renewed(edit heap, link)
+  })
+
+  expect message == message_for(fault, "the heap has had all the collections that it can count")
 }
 
 test "the least and the greatest draw give the same places and reports" {
