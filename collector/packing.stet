@@ -161,12 +161,6 @@ pub proof fn all_ignore_other_pages(
   } by {
     other_pages_are_ignored(class, marked, packed, other_marked, other_packed)
   }
-
-  sum_same(
-    classes,
-    class => evacuated(class, other_marked, other_packed),
-    class => evacuated(class, marked, packed),
-  )
 }
 
 // Emptying all but the pages that are needed packs a ranked class.
@@ -194,7 +188,6 @@ pub proof fn large_cells_are_packed(class: SizeClass, pages: PageTable) {
   claim is_packed(class, pages, pages) and evacuated(class, pages, pages) == 0
 
   kept = class.occupied(pages)
-  prove class.has_empty_pages_last(pages)
   sum_bounds(class.ids[..kept], id => pages.fullness(id), 1, 1)
 }
 
