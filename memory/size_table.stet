@@ -1,6 +1,5 @@
 // Finds the class for a shape without a search.
 
-import hint
 import ./page_table { PageTable }
 import ./shape { Kind, Shape }
 import ./size_class { SizeClass, is_among }
@@ -71,7 +70,6 @@ pub fn SizeTable.add(edit self, shape: Shape, pages: ProofOnly<PageTable>) {
   claim never panics
   claim @describes(pages) and @has(shape)
 
-  hint.no_inline()  // This is rare, and would take registers from every allocation.
   extend_to(edit @classes_of(shape.kind), shape)
 }
 
@@ -84,8 +82,8 @@ fn extend_to(edit classes: List<SizeClass>, shape: Shape) {
   claim classes.size == shape.words + 1 and identical(classes[..old classes.size], old classes)
   claim every at in old classes.size..classes.size { classes[at].is_new(shape.kind, at) }
 
-  while classes.size <= shape.words {
-    classes.push(SizeClass(Shape { ..shape, words: u32(classes.size) }))
+  for words in classes.size..=shape.words {
+    classes.push(SizeClass(Shape { ..shape, words: u32(words) }))
   }
 }
 
