@@ -2,6 +2,7 @@ import clock { FakeRandom }
 import runtime
 import sim
 import tasks
+import ./test/support/cells { allocate_cell, link_of, longest_in }
 
 const stale = "stale link: it wasn't a root of the last collection"
 const foreign = "the link is from another heap"
@@ -70,8 +71,7 @@ fn touch_byte(edit heap: Heap, call: ByteCall, link: Link, position: Int) {
 fn renewed(edit heap: Heap, root: Link) -> Link {
   var roots = [Value.link(root)]
   heap.collect(edit roots)
-  :link(link) = roots[0] else panic("a link stays a link")
-  link
+  link_of(roots[0])
 }
 
 test "a new cell is nil, and keeps what's stored in it" (number: Number) {
@@ -255,10 +255,6 @@ test "a run of a negative or a huge number of bytes is outside its cell" {
   expect message == outside
 }
 
-fn allocate_cell_of(edit heap: Heap, kind: Kind, size: Size) -> Link {
-  if kind == :words { heap.allocate(size) } else { heap.allocate_bytes(size) }
-}
-
 // What's wrong with a link, apart from its kind.
 type Fault = good | stale | foreign
 
@@ -266,7 +262,7 @@ type Fault = good | stale | foreign
 fn link_with(edit heap: Heap, fault: Fault, kind: Kind) -> Link {
   var other = Heap()
   edit owner = if fault == :foreign { other } else { heap }
-  link = allocate_cell_of(edit owner, kind, 5)
+  link = allocate_cell(edit owner, kind, 5)
   if fault == :stale { _ = renewed(edit heap, link) }
   link
 }
@@ -321,8 +317,8 @@ type Origin = same_heap | other_heap
 fn panic_of_copy(origin: Origin, kind: Kind, offset: Int, from: Int, to: Int, count: Int) -> Text? {
   panic_of(() => {
     var heap = Heap(), other = Heap(64)
-    cells = List.filled_by(4, _ => allocate_cell_of(edit heap, kind, 5))
-    others = List.filled_by(3, _ => allocate_cell_of(edit other, kind, 5))
+    cells = List.filled_by(4, _ => allocate_cell(edit heap, kind, 5))
+    others = List.filled_by(3, _ => allocate_cell(edit other, kind, 5))
     target = heap.link_to_field(cells[2], offset)
     if origin == :same_heap {
       heap.copy_run(heap.link_to_field(cells[1], offset), from, target, to, count)
@@ -576,19 +572,18 @@ test "keeping a large byte cell is no more work than keeping a small one" {
 // The last two are large, on pages of 12 words.
 type SmallSize = Int where 1 <= it <= 14
 
-fn allocate_words(edit heap: Heap, kind: Kind, words: Size) -> Link {
-  if kind == :words { heap.allocate(words) } else { heap.allocate_bytes(8 * words - 1) }
-}
-
 test "dead cells of any sizes add no work to later collections" (
   spells: List<List<(Kind, SmallSize)>>,
   kept: Set<(Kind, SmallSize)>,
 ) {
   var heap = Heap(12)
-  var roots = kept.map(((kind, size)) => Value.link(allocate_words(edit heap, kind, size)))
+  var roots = kept.map(((kind, words)) => {
+    Value.link(allocate_cell(edit heap, kind, longest_in(kind, words)))
+  })
+
   steps_before = steps_to_collect(edit heap, edit roots)
   for sizes in spells {
-    for (kind, size) in sizes { _ = allocate_words(edit heap, kind, size) }
+    for (kind, words) in sizes { _ = allocate_cell(edit heap, kind, longest_in(kind, words)) }
     heap.collect(edit roots)
     expect steps_to_collect(edit heap, edit roots) == steps_before
   }
@@ -603,9 +598,9 @@ test "cells of 200 sizes take no longer to allocate beside the other kind's long
   longest = if kind == :words { 524_287 } else { 65_536 }
   steps = [longest, longest + 1].map(kept_size => {
     var heap = Heap(page_words: 65_536)
-    var roots = [Value.link(allocate_cell_of(edit heap, other_kind(kind), kept_size))]
+    var roots = [Value.link(allocate_cell(edit heap, other_kind(kind), kept_size))]
     before = steps_so_far()
-    for words in 1..=200 { _ = allocate_words(edit heap, kind, words) }
+    for words in 1..=200 { _ = allocate_cell(edit heap, kind, longest_in(kind, words)) }
     taken = steps_so_far() - before
 
     expect heap.page_count() == 201
@@ -624,11 +619,13 @@ type WideSize = Int where 1 <= it <= 520
 // each allocation took. The roots are cells of the other kind.
 fn steps_to_allocate(kind: Kind, spells: [List<WideSize>], kept: [Size]) -> List<Int> {
   var heap = Heap(512), steps = List<Int>()
-  var roots = kept.map(words => Value.link(allocate_words(edit heap, other_kind(kind), words)))
+  other = other_kind(kind)
+  var roots =
+    kept.map(words => Value.link(allocate_cell(edit heap, other, longest_in(other, words))))
   for sizes in spells {
     for words in sizes {
       before = steps_so_far()
-      _ = allocate_words(edit heap, kind, words)
+      _ = allocate_cell(edit heap, kind, longest_in(kind, words))
       steps.push(steps_so_far() - before)
     }
 

@@ -2,21 +2,14 @@
 // claim can say that a list is empty, but not that it has given up its room.
 
 import random
-import runtime
 import tasks
 import twofingers { Heap, Value, WordCount }
+import ./support/counting { bytes_in_use, counted_task }
 
 const busy_pages = 2000
 const list_bytes = 8 * busy_pages
 
-// A task with a limit has its blocks counted. The process's figure includes the allocator's spares.
-const task_limit = 1 << 30
-
 data TooMuchMemory { bytes: Int, limit: Int }
-
-fn bytes_in_use() -> Int {
-  task_limit - (runtime.read(:memory_left) else panic("the task has a limit"))
-}
 
 fn check_memory(start: Int, limit: Int) {
   bytes = bytes_in_use() - start
@@ -80,7 +73,7 @@ fn large_cells() {
 }
 
 fn main() {
-  tasks.isolated(limits: tasks.Limits { memory: task_limit }, () => {
+  tasks.isolated(limits: counted_task(), () => {
     for seed in 0..5 { spells_in_drawn_sizes(u32(seed)) }
     spell_in_each_size([])
     spell_in_each_size([512])

@@ -1,6 +1,7 @@
 // Collects heaps, and copies runs, that are too large for an ordinary test.
 
-import twofingers { Heap, Link, Report, Value }
+import twofingers { Heap, Report, Value }
+import ./support/cells { link_of }
 
 const largest_page = 65_536
 
@@ -8,11 +9,6 @@ data Broken { rule: Text }
 
 fn ensure(holds: Bool, rule: Str) {
   if not holds { fail Broken { rule } }
-}
-
-fn link_of(value: Value) -> Link {
-  :link(link) = value else fail Broken { rule: "a link stays a link" }
-  link
 }
 
 // Each cell of the spine has many leaves on each side of its link to the next, so a marker that

@@ -2,9 +2,10 @@
 // claim can say how long a list is, but not how much room it has.
 
 import random
-import runtime
 import tasks
 import twofingers { AllocationError, Heap, Kind, Link, Report, Value, WordCount }
+import ./support/cells { allocate_cell, longest_in }
+import ./support/counting { bytes_in_use, counted_task }
 
 const readme: [u8] = embed "../README.md"
 const bytes_per_page = 224
@@ -12,8 +13,7 @@ const bytes_per_listed_page = 16
 const bytes_per_size = 80
 const bytes_per_block = 256
 
-// A task with a limit has its blocks counted, though small ones only in batches of about 12 KB.
-const task_limit = 1 << 30
+// Small blocks are counted in batches, so the count can be this far out.
 const batch_bytes = 16_384
 
 data TooMuchMemory { history: Text, bytes: Int, limit: Int }
@@ -40,7 +40,7 @@ fn Budgeted.class_of(self, link: Link) -> Class {
 
 fn Budgeted.allocate(edit self, kind: Kind, words: Size) -> Link {
   pages_before = @heap.page_count()
-  link = if kind == :words { @heap.allocate(words) } else { @heap.allocate_bytes(8 * words - 1) }
+  link = allocate_cell(edit @heap, kind, longest_in(kind, words))
   if @heap.page_count() == pages_before { return link }
 
   class = @class_of(link)
@@ -83,13 +83,9 @@ fn Budgeted.limit(self) -> Int {
   bytes
 }
 
-fn bytes_in_use() -> Int {
-  task_limit - (runtime.read(:memory_left) else panic("the task has a limit"))
-}
-
 // Keeps that many heaps with one history, and compares what they take with what they may.
 fn check(history: Str, copies: Size, make: concurrent fn() -> Budgeted fails AllocationError) {
-  tasks.isolated(limits: tasks.Limits { memory: task_limit }, () => {
+  tasks.isolated(limits: counted_task(), () => {
     var heaps = List<Heap>(), limit = 0
     heaps.reserve(copies)
     start = bytes_in_use()

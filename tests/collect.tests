@@ -4,11 +4,6 @@ import random
 import twofingers { Report, WordCount }
 import ./model { Content, World }
 
-fn any_link(world: World, ids: [Int], edit rng: random.Rng) -> Content {
-  id = ids[rng.below(ids.size)]
-  :link(id, rng.below(max(world.size_of(id), 1)))
-}
-
 test "random graphs keep every rule, over several busy spells" (seed: u32) {
   var rng = random.new(seed), world = World([7, 12, 16, 70][rng.below(4)])
   for _ in 0..4 {
@@ -20,13 +15,13 @@ test "random graphs keep every rule, over several busy spells" (seed: u32) {
     ids = world.ids()
     for _ in 0..rng.below(2 * ids.size) {
       id = ids[rng.below(ids.size)]
-      content = if rng.below(8) == 0 { Content.nil } else { any_link(world, ids, edit rng) }
+      content = if rng.below(8) == 0 { Content.nil } else { world.any_link(edit rng) }
       world.set(id, rng.below(world.size_of(id)), content)
     }
 
     world.expect_same_contents()
     var roots: List<Content> = [:nil, :number(-1)]
-    for _ in 0..rng.below(16) { roots.push(any_link(world, ids, edit rng)) }
+    for _ in 0..rng.below(16) { roots.push(world.any_link(edit rng)) }
     world.collect(roots)
   }
 }
@@ -55,13 +50,13 @@ test "so do graphs of words and bytes, on pages that some of them outgrow" (seed
         scribble(edit world, id, edit rng)
       } else {
         for _ in 0..2 {
-          world.set(id, rng.below(world.size_of(id)), any_link(world, ids, edit rng))
+          world.set(id, rng.below(world.size_of(id)), world.any_link(edit rng))
         }
       }
     }
 
     world.expect_same_contents()
-    world.collect(List.filled_by(rng.below(24), _ => any_link(world, ids, edit rng)))
+    world.collect(List.filled_by(rng.below(24), _ => world.any_link(edit rng)))
   }
 }
 

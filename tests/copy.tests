@@ -110,20 +110,9 @@ test "every copy within a cell, on its page and to another page matches the mode
   world.expect_same_contents()
 }
 
-fn any_id(world: World, edit rng: random.Rng) -> Int { world.ids()[rng.below(world.ids().size)] }
-
-fn any_offset(world: World, id: Int, edit rng: random.Rng) -> Int {
-  rng.below(max(world.size_of(id), 1))
-}
-
-fn any_link(world: World, edit rng: random.Rng) -> Content {
-  id = any_id(world, edit rng)
-  :link(id, any_offset(world, id, edit rng))
-}
-
 fn any_spot(world: World, id: Int, count: Int, edit rng: random.Rng) -> Spot {
   start = rng.below(world.size_of(id) - count + 1)
-  Spot { id, start, link_offset: any_offset(world, id, edit rng) }
+  Spot { id, start, link_offset: world.any_offset(id, edit rng) }
 }
 
 // Adds cells of both kinds, and some links from the word cells.
@@ -131,7 +120,7 @@ fn add_cells(edit world: World, edit rng: random.Rng) {
   for _ in 0..8 {
     _ = add_numbered_cell(edit world, rng.below(48), :bytes)
     id = add_numbered_cell(edit world, 1 + rng.below(7), :words)
-    world.set(id, any_offset(world, id, edit rng), any_link(world, edit rng))
+    world.set(id, world.any_offset(id, edit rng), world.any_link(edit rng))
   }
 }
 
@@ -142,7 +131,7 @@ test "random copies in and between two heaps match the model, over several colle
     for edit world in worlds { add_cells(edit world, edit rng) }
     for _ in 0..60 {
       (from, to) = (rng.below(2), rng.below(2))
-      (source_id, target_id) = (any_id(worlds[from], edit rng), any_id(worlds[to], edit rng))
+      (source_id, target_id) = (worlds[from].any_id(edit rng), worlds[to].any_id(edit rng))
       if worlds[from].kind_of(source_id) != worlds[to].kind_of(target_id) { continue }
 
       count = rng.below(min(worlds[from].size_of(source_id), worlds[to].size_of(target_id)) + 1)
@@ -159,7 +148,7 @@ test "random copies in and between two heaps match the model, over several colle
 
     for edit world in worlds {
       world.expect_same_contents()
-      world.collect(List.filled_by(8, _ => any_link(world, edit rng)))
+      world.collect(List.filled_by(8, _ => world.any_link(edit rng)))
     }
   }
 }

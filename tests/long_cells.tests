@@ -1,11 +1,7 @@
 // Byte cells and large cells, in numbers and sizes that are too much for the model.
 
 import twofingers { Heap, Link, Place, Report, Value }
-
-fn link_of(value: Value) -> Link {
-  :link(link) = value else panic("a link stays a link")
-  link
-}
+import ../test/support/cells { link_of }
 
 fn link_to(heap: Heap, cell: Link, field: Int) -> Value { :link(heap.link_to_field(cell, field)) }
 

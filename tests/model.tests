@@ -1,6 +1,7 @@
 // A plain model of a heap, in which cells have numbers and never move, and a World that takes each
 // step in both it and the real heap. The model calls nothing of the package's.
 
+import random
 import twofingers { Heap, Kind, Link, Number, Report, Value, WordCount }
 
 pub type Content = nil | number(Number) | link(Int, Int)  // A link has a cell and an offset.
@@ -21,6 +22,17 @@ pub fn World.new(page_words: WordCount) -> World { World { heap: Heap(page_words
 pub fn World.ids(self) -> List<Int> { @cells.keys() }
 pub fn World.size_of(self, id: Int) -> Size { @cells[id].size }
 pub fn World.kind_of(self, id: Int) -> Kind { @kinds[id] }
+
+pub fn World.any_id(self, edit rng: random.Rng) -> Int { @ids()[rng.below(@cells.size)] }
+
+pub fn World.any_offset(self, id: Int, edit rng: random.Rng) -> Int {
+  rng.below(max(@size_of(id), 1))
+}
+
+pub fn World.any_link(self, edit rng: random.Rng) -> Content {
+  id = @any_id(edit rng)
+  :link(id, @any_offset(id, edit rng))
+}
 
 // Cells share pages if they're of one kind, and take equally many words.
 data Class { kind: Kind, words: Size }
