@@ -15,3 +15,10 @@ pub fn allocate_cell(edit heap: Heap, kind: Kind, size: Size) -> Link {
 pub fn longest_in(kind: Kind, words: Size) -> Size {
   if kind == :words { words } else { 8 * words - 1 }
 }
+
+// Collects with one root.
+pub fn renewed(edit heap: Heap, root: Link) -> Link {
+  var roots = [Value.link(root)]
+  heap.collect(edit roots)
+  link_of(roots[0])
+}
