@@ -1,4 +1,4 @@
-// Copies of runs that succeed. Those that panic are in twofingers.tests.
+// Copies of runs that succeed. Those that panic are in refusals.tests.
 
 import clock { FakeRandom }
 import random
