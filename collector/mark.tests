@@ -79,7 +79,7 @@ fn mark_random_graph(seed: u32, cells_per_size: Size, links: Size, method: Metho
   expect_exact_marks(pages, cells, any_word(pages, holders, edit rng), method)
 }
 
-test "it marks just what's reachable, and changes no word" (seed: u32, links: u8, method: Method) {
+test "just what's reachable is marked, and no word changes" (seed: u32, links: u8, method: Method) {
   mark_random_graph(seed, 20, links, method)
 }
 

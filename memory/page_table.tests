@@ -14,7 +14,7 @@ test "a returned page keeps no memory, and its id is used again" {
   expect pages.page_count == 4
 }
 
-test "it has only the words of cells that are in use" {
+test "a table has only the addresses in cells that are in use" {
   var pages = PageTable()
   for _ in 0..2 { _ = pages.add(Page(8, pair)) }
   _ = pages.fill_hole(0, pair)

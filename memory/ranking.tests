@@ -3,7 +3,7 @@ import ./shape { Extent }
 
 const one_word = Extent { kind: :words, size: 1 }
 
-test "it ranks pages as a plain sort does" (counts: List<u8>) {
+test "pages are ranked as a plain sort would rank them" (counts: List<u8>) {
   var pages = PageTable(), ids = List<PageId>()
   for count in counts {
     id = pages.add(Page(255, one_word)) else panic("there's room")

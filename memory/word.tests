@@ -8,7 +8,7 @@ test "a near address survives being stored, at the ends of each of its parts" {
   expect_round_trip(page, each(0, 1, max_page_words - 1), each(0, 1, near_offsets - 1))
 }
 
-test "a far address does too" {
+test "a far address survives being stored, at the ends of each of its parts" {
   page = each(0, 1, max_pages - 1)
   expect_round_trip(page, each(0, 1, far_cells - 1), each(near_offsets, 65_535, (1 << 27) - 1))
 }

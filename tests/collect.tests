@@ -34,7 +34,7 @@ fn scribble(edit world: World, id: Int, edit rng: random.Rng) {
   world.set_bytes(id, start, List.filled_by(count, _ => u8(rng.below(256))))
 }
 
-test "so do graphs of words and bytes, on pages that some of them outgrow" (seed: u32) {
+test "random graphs of words and bytes keep every rule, with large cells among them" (seed: u32) {
   var rng = random.new(seed), world = World([1, 2, 5, 12][rng.below(4)])
   for _ in 0..4 {
     for _ in 0..rng.below(30) { _ = world.allocate(1 + rng.below(7)) }

@@ -57,7 +57,7 @@ test "runs of bytes may overlap in either direction" {
   expect bytes_of(heap, cell) == expected.bytes
 }
 
-test "so may runs of words" {
+test "runs of words may overlap in either direction" {
   (from, to, expected) = each((0, 2, [1, 2, 1, 2, 3, 4]), (2, 0, [3, 4, 5, 6, 5, 6]))
   var heap = Heap()
   cell = cell_of_words(edit heap, [1, 2, 3, 4, 5, 6].map(number => Value.number(number)))

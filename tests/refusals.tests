@@ -65,14 +65,14 @@ fn copy_of_message(count: Int) -> List<Value> {
   [heap.get(target, 0), heap.get(target, 1)]
 }
 
-test "a size out of range is refused" {
+test "allocating a number of words that's out of range fails" {
   var heap = Heap(page_words: 512)
   size = each(Int.min_value(), 0, (1 << 24) + 1, Int.max_value())
   expect heap.allocate(size) fails :bad_size(size)
   expect heap.page_count() == 0
 }
 
-test "a number of bytes out of range is refused" {
+test "allocating a number of bytes that's out of range fails" {
   var heap = Heap()
   size = each(Int.min_value(), -1, 1 << 27, Int.max_value())
   expect heap.allocate_bytes(size) fails :bad_size(size)
@@ -144,7 +144,7 @@ test "a word of a byte cell is refused for its link, then its kind, and not for 
   expect message == message_for(fault, "the cell holds bytes")
 }
 
-test "so is a byte of a word cell" {
+test "a byte of a word cell is refused for its link, then its kind, and not for its position" {
   (fault, position, call) = (each(Fault.all), each(0, 99), each(ByteCall.all))
   message = panic_of(() => {
     var heap = Heap()
@@ -208,7 +208,7 @@ test "a copy between kinds is refused for its source's kind, and not for its pos
   expect message == "the cell holds {kind.name}"
 }
 
-test "it's refused as stale if just one of the two was a root" {
+test "a copy between kinds is refused as stale if just one of its cells was a root" {
   (source, root) = (each(0, 1), each(0, 1))
   message = panic_of(() => {
     var heap = Heap()
@@ -235,7 +235,7 @@ test "a copy reports its source's link, then its target's, and then the kind" {
   expect message == message_for(source_fault, message_for(target_fault, "the cell holds bytes"))
 }
 
-test "so does a copy between heaps, and each heap judges its own link" {
+test "a copy between heaps reports its source's link, then its target's, and then the kind" {
   (source_fault, target_fault, kind) = (each(Fault.all), each(Fault.all), each(Kind.all))
   message = panic_of(() => {
     var heap = Heap(), other = Heap(8)

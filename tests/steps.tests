@@ -45,7 +45,7 @@ fn steps_to_allocate(kind: Kind, spells: [List<WideSize>], kept: [Size]) -> List
   steps
 }
 
-test "once the largest cell is freed, collections are as quick as before it" {
+test "once a cell that fills the largest page is freed, collections are as quick as before it" {
   var heap = Heap(page_words: 65_536)
   var roots = List.filled_by(10, _ => Value.link(heap.allocate(2)))
   steps_before = steps_to_collect(edit heap, edit roots)
