@@ -48,7 +48,7 @@ fn spells_in_drawn_sizes(seed: u32) {
 }
 
 // The table of sizes takes 5 MiB here, until the heap is left empty.
-fn largest_cell() {
+fn cell_that_fills_largest_page() {
   start = bytes_in_use()
   var heap = Heap(page_words: 65_536), roots = List<Value>()
   _ = heap.allocate(65_536)
@@ -77,7 +77,7 @@ fn main() {
     for seed in 0..5 { spells_in_drawn_sizes(u32(seed)) }
     spell_in_each_size([])
     spell_in_each_size([512])
-    largest_cell()
+    cell_that_fills_largest_page()
     large_cells()
   })
 }

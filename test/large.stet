@@ -45,25 +45,6 @@ fn deep_spine() {
   ensure(rest == :nil, "the spine ends")
 }
 
-// Every word of the hub but the last leads to a leaf, and those fill the marker's stack. The last
-// leads to a chain that's too long for the program's own stack, so marking it can't recurse.
-fn long_chain() {
-  length = 5_000_000
-  var heap = Heap(), chain = Value.nil
-  for _ in 0..length {
-    cell = heap.allocate(1)
-    heap.set(cell, 0, chain)
-    chain = :link(cell)
-  }
-
-  hub = heap.allocate(512)
-  for field in 0..511 { heap.set(hub, field, :link(heap.allocate(1))) }
-  heap.set(hub, 511, chain)
-
-  var roots = [Value.link(hub)]
-  ensure(heap.collect(edit roots) == Report { survivors: length + 512 }, "the chain survives")
-}
-
 fn million_pairs() {
   length = 1_000_000
   var heap = Heap(), roots = [Value.nil]
@@ -88,7 +69,7 @@ fn million_pairs() {
 
 // One cell fills the largest page, and leads to as many of the smallest cells as such a page holds.
 // Each of those links back to the word that links to it.
-fn largest_cell() {
+fn hub_on_largest_page() {
   var heap = Heap(largest_page)
   hub = heap.allocate(largest_page)
   for field in 0..largest_page {
@@ -108,8 +89,8 @@ fn largest_cell() {
   }
 }
 
-// The largest cells of both kinds link to their last word and their last byte.
-fn largest_cells() {
+// The longest cells of both kinds link to their last word and their last byte.
+fn longest_cell_of_each_kind() {
   (last_word, last_byte) = (16_777_215, 134_217_726)
   var heap = Heap()
   (array, bytes) = (heap.allocate(last_word + 1), heap.allocate_bytes(last_byte + 1))
@@ -125,7 +106,7 @@ fn largest_cells() {
   ensure(heap.get_byte(end, 0) == 7 and heap.cell_size(end) == last_byte + 1, "the bytes are kept")
 }
 
-// Shifts the largest cell of words up by one, and then copies it whole to another heap.
+// Shifts the longest cell of words up by one, and then copies it whole to another heap.
 fn longest_run_of_words() {
   size = 16_777_216
   var heap = Heap(), other = Heap(page_words: 8)
@@ -202,13 +183,13 @@ fn chain_of(page_words: Size, sizes: [Size], length: Size) {
 
 fn main() {
   deep_spine()
-  long_chain()
   million_pairs()
-  largest_cell()
-  largest_cells()
+  hub_on_largest_page()
+  longest_cell_of_each_kind()
   longest_run_of_words()
   longest_run_of_bytes()
   ensure(time_to_keep_bytes(134_217_727) < time_to_keep_bytes(8) * 4, "bytes aren't scanned")
+  chain_of(2048, [1], 5_000_000)  // Marking this by recursion would use up the stack.
   chain_of(4, [5, 2], 400_000)
   chain_of(largest_page, [32_768, 32_768, 32_769, 1, 70_000], 100)
 }
