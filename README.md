@@ -12,7 +12,7 @@ Each page holds cells of one size, which are all words or all raw bytes. A colle
 ## Using it
 Add it with `stet add DIR local/twofingers`, where DIR is this folder, and put `may use Random` below its entry in your package.stet. Only making a heap uses that, and chance never affects a place, a count or a report.
 
-```stet
+```stet file=main.stet
 import local/twofingers { Heap, Value }
 
 fn main() {
@@ -29,16 +29,24 @@ fn main() {
 
   var roots = [Value.link(array), Value.link(heap.link_to_field(string, 7))]
   report = heap.collect(edit roots)
-  Console.print("{report.pages_returned} returned, {heap.page_count()} left")  // 195 returned, 3 left
+  Console.print("{report.pages_returned} returned, {heap.page_count()} left")
 
   // The old links are stale now, so these come from the roots.
   [:link(kept), :link(tail)] = roots else panic("a link stays a link")
   if heap.get(kept, 7000) is :link(middle) and heap.get(middle, 0) is :number(number) {
-    Console.print("{number} at offset {middle.offset()}")  // 7000 at offset 2
+    Console.print("{number} at offset {middle.offset()}")
   }
 
-  Console.print(heap.get_bytes(tail, 0, 5).utf8_lossy())  // world
+  Console.print(heap.get_bytes(tail, 0, 5).utf8_lossy())
 }
+```
+
+It prints this:
+
+```text
+195 returned, 3 left
+7000 at offset 2
+world
 ```
 
 Each word of a cell holds a `Value`, which is `:nil`, a `:number` of 63 bits, or a `:link` to any word or byte of any cell. The bytes of a byte cell are never taken for a link. A cell of n bytes takes n / 8 + 1 words, and byte cells that take equally many are one size.

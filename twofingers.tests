@@ -101,28 +101,6 @@ test "a busy spell leaves one page, of the default size or a named one" {
   expect heap.page_count() == 1
 }
 
-test "the README's example keeps its array, its cells and its string" {
-  var heap = Heap()
-  array = heap.allocate(100_000)
-  for number in 0..100_000 {
-    cell = heap.allocate(4)
-    heap.set(cell, 2, :number(number))
-    if number % 1000 == 0 { heap.set(array, number, :link(heap.link_to_field(cell, 2))) }
-  }
-
-  string = heap.allocate_bytes(12)
-  heap.set_bytes(string, 0, "hello, world")
-
-  var roots = [Value.link(array), Value.link(heap.link_to_field(string, 7))]
-  expect heap.collect(edit roots).pages_returned == 195 and heap.page_count() == 3
-
-  [:link(kept), :link(tail)] = roots else panic("a link stays a link")
-  expect heap.get(kept, 7000) is :link(middle)
-    and middle.offset() == 2
-    and heap.get(middle, 0) == :number(7000)
-  expect heap.get_bytes(tail, 0, 5).utf8_lossy() == "world"
-}
-
 test "a new cell of bytes is zeros, and keeps what's stored in it" {
   var heap = Heap()
   cell = heap.allocate_bytes(5)
