@@ -171,6 +171,6 @@ These are only tested:
 - That the tables keep no more than the figures above. test/tables.stet counts the bytes after drawn histories. The moment in which one doubles isn't measured.
 - That an allocation is no more work for the sizes that the other kind has. twofingers.tests counts its steps beside drawn sizes.
 
-tests/ compares allocations, copies and collections with a plain model, on random graphs and on all cases of a few small heaps. The model shares nothing with the code or the claims, and finds the best packing by search and not by ranking. collector/compact.tests finds the moves by comparing memory before and after. tests/long_cells.tests tries many byte cells and links far into long ones, and test/large.stet tries very deep heaps, long chains of large cells, and the largest page, cells and runs. No test reaches `out_of_pages`, which takes 2^30 pages.
+tests/ compares allocations, copies and collections with a plain model, on random graphs and on all cases of a few small heaps. The model shares nothing with the code or the claims, and finds the best packing by search and not by ranking. collector/compact.tests finds the moves by comparing memory before and after. tests/byte_cells.tests and tests/large_cells.tests try many byte cells and links far into long ones, and test/large.stet tries very deep heaps, long chains of large cells, and the largest page, cells and runs. No test reaches `out_of_pages`, which takes 2^30 pages.
 
 slow/refusals.sh makes each call that stores, copies or collects change something just before it's refused, and expects a proof to fail. It takes a few minutes, so `stet test --scripts` leaves it out.

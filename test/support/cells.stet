@@ -22,3 +22,7 @@ pub fn renewed(edit heap: Heap, root: Link) -> Link {
   heap.collect(edit roots)
   link_of(roots[0])
 }
+
+pub fn link_to(heap: Heap, cell: Link, field: Int) -> Value {
+  :link(heap.link_to_field(cell, field))
+}
