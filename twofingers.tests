@@ -1,6 +1,6 @@
 // The ordinary calls, given good arguments. tests/ has a file for each other subject.
 
-import ./test/support/cells { renewed }
+import ./test/support/cells { link_of, link_to, renewed }
 
 // Only this file can see a heap's fields, so tests/ reaches them through these.
 pub fn listed_sizes(heap: Heap, kind: Kind) -> Size { heap.sizes.classes_of(kind).size }
@@ -177,4 +177,44 @@ test "a string outlives the sizes of words that come and go beside it" {
     and heap.get(kept, 0) is :link(last)
     and last.offset() == 4
     and heap.get_bytes(last, -4, 5) == "hello".bytes
+}
+
+test "links into the middle of both kinds of cell are kept when both cells move" {
+  var heap = Heap(page_words: 6)
+  pairs = List.filled_by(4, _ => heap.allocate(2))
+  strings = List.filled_by(4, _ => heap.allocate_bytes(12))
+  heap.set_bytes(strings[3], 0, "hello, world")
+  heap.set(pairs[3], 0, :number(-(1 << 62)))
+  heap.set(pairs[3], 1, link_to(heap, strings[3], 7))
+
+  var roots = (pairs[..2] + strings[..2]).map(cell => Value.link(cell))
+  roots.push(link_to(heap, pairs[3], 1))
+  expect heap.collect(edit roots) == Report { survivors: 6, freed: 2, moved: 2, pages_returned: 2 }
+  expect heap.page_count() == 2
+
+  second = link_of(roots[4])
+  expect second.offset() == 1 and heap.get(second, -1) == :number(-(1 << 62))
+  tail = link_of(heap.get(second, 0))
+  expect tail.offset() == 7 and heap.get_bytes(tail, 0, 5) == "world".bytes
+}
+
+test "on pages of one word, each cell has a page of its own" {
+  var heap = Heap(page_words: 1)
+  for size in [1, 2] { _ = heap.allocate(size) }
+  strings = [0, 7, 8].map(size => heap.allocate_bytes(size))
+  expect heap.page_count() == 5 and heap.word_count() == 7
+
+  var roots = [Value.link(strings[0]), Value.link(strings[2])]
+  expect heap.collect(edit roots) == Report { survivors: 2, freed: 3, pages_returned: 3 }
+  expect heap.word_count() == 3 and roots.map(root => heap.cell_size(link_of(root))) == [0, 8]
+}
+
+test "the fullness of a large size counts just the cells of its kind that take as many words" {
+  var heap = Heap(page_words: 8)
+  for size in [72, 9] { _ = heap.allocate(size) }
+  for size in [64, 71, 72] { _ = heap.allocate_bytes(size) }
+  expect heap.page_count() == 5 and heap.word_count() == 109
+  expect heap.fullness(72) == [1] and heap.fullness(9) == [1] and heap.fullness(10).is_empty()
+  expect heap.byte_fullness(64) == [1, 1] and heap.byte_fullness(72) == [1]
+  expect heap.byte_fullness(63).is_empty()
 }

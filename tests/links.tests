@@ -2,7 +2,7 @@
 
 import clock { FakeRandom }
 import twofingers { Heap, Link, Place, Report, Value }
-import ../test/support/cells { renewed }
+import ../test/support/cells { link_of, renewed }
 import ./misuse { Call, foreign, give, panic_of, stale }
 
 data Machine { heap: Heap }
@@ -75,6 +75,22 @@ test "each earlier link to a cell is stale, though the cell never moves" {
     }
 
     _ = heap.get(earlier[forgotten], 0)
+  })
+
+  expect message == stale
+}
+
+test "a stale link still gives its offset and its place, but the heap refuses it" {
+  message = panic_of(() => {
+    var heap = Heap(page_words: 4)
+    cells = List.filled_by(3, _ => heap.allocate(2))
+    kept = heap.link_to_field(cells[2], 1)
+    var roots = [Value.link(kept)]
+    expect heap.collect(edit roots) == Report { survivors: 1, freed: 2, pages_returned: 1 }
+
+    renewal = link_of(roots[0])
+    expect kept.offset() == 1 and kept.place() == renewal.place() and kept != renewal
+    _ = heap.cell_size(kept)
   })
 
   expect message == stale

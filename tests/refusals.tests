@@ -79,6 +79,12 @@ test "allocating a number of bytes that's out of range fails" {
   expect heap.page_count() == 0 and heap.word_count() == 0
 }
 
+test "the error for a bad size gives the ranges of both kinds" {
+  var heap = Heap(), text = ""
+  _ = heap.allocate(0) catch error { text = "{error}" }
+  expect text == "a cell's size has to be from 1 to 2^24 words or 0 to 2^27 - 1 bytes, and not 0"
+}
+
 test "a field can't reach a neighboring cell" {
   field = each(Int.min_value(), -2, 3, Int.max_value())
   message = panic_of(() => {
@@ -277,6 +283,19 @@ test "a run can't go to another heap if it holds a link, which is reported after
 test "a number goes to another heap, but not along with the link beside it" {
   expect panic_of(() => { _ = copy_of_message(2) }) == foreign
   expect copy_of_message(1) == [:number(7), :number(2)]
+}
+
+test "a collection reports the first of its bad roots" {
+  is_stale_first = each(true, false)
+  message = panic_of(() => {
+    var heap = Heap()
+    links = [Fault.stale, :foreign, :good].map(fault => link_with(edit heap, fault, :words))
+    var roots = [links[2], links[0], links[1]].map(link => Value.link(link))
+    if not is_stale_first { roots.swap(1, 2) }
+    heap.collect(edit roots)
+  })
+
+  expect message == if is_stale_first { stale } else { foreign }
 }
 
 test "a heap whose count has run out refuses to collect, and reports a bad root first" {
