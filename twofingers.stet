@@ -184,9 +184,7 @@ pub fn Heap.allocate_bytes(edit self, size: Int) -> Link fails AllocationError {
   }
 
   // It takes a word for each whole eight bytes, and one more.
-  claim if succeeds {
-    @pages.cell_size(result.address.page()) == 8 * (size / 8 + 1)
-  }
+  claim if succeeds { @pages.room(result.address.page()) == 8 * (size / 8 + 1) }
 
   @allocate_cell(Extent { kind: :bytes, size: CellBytes.of(size) else fail :bad_size(size) })
 }
@@ -473,13 +471,13 @@ pub fn Heap.collect(edit self, edit roots: [Value]) -> ignorable Report {
 
   // No page is added and no empty one is kept, and a cell only moves if its page is returned.
   claim every id: Int {
-    if @pages.cell_size(id) > 0 {
-      @pages.cell_size(id) == (old @pages).cell_size(id) and @pages.fullness(id) > 0
+    if @pages.room(id) > 0 {
+      @pages.room(id) == (old @pages).room(id) and @pages.fullness(id) > 0
     }
   }
 
   claim every cell: Cell {
-    if @pages.cell_size(cell.page) > 0 { destination(@packed, cell) == cell }
+    if @pages.room(cell.page) > 0 { destination(@packed, cell) == cell }
   }
 
   // A large cell never moves.
@@ -682,7 +680,7 @@ fn Heap.fullness_for(self, extent: Extent) -> List<Size> {
   prove identical(class.ids, @sizes.ids_of(class.shape))
   prove class.shape.is_large() or identical(class.ids, @ids_of(extent))
   if not class.shape.is_large() { return class.ids.map(id => @pages.page(id).fullness) }
-  ids = @pages.with_cell_size(class.ids, extent.room())
+  ids = @pages.with_room(class.ids, extent.room())
   prove identical(ids, @ids_of(extent))
   ids.map(id => @pages.page(id).fullness)
 }
@@ -696,13 +694,13 @@ spec fn Heap.is_fullness(self, counts: [Size], extent: Extent) -> Bool {
 spec fn Heap.ids_of(self, extent: Extent) -> [PageId] {
   claim result.all_distinct(id => id)
   claim every id: PageId {
-    result.has(id) == (@pages.kind(id) == extent.kind and @pages.cell_size(id) == extent.room())
+    result.has(id) == (@pages.kind(id) == extent.kind and @pages.room(id) == extent.room())
   }
 
   wanted = Shape(@page_words, extent)
   listed = @sizes.ids_of(wanted)
   prove every id: PageId { listed.has(id) == (@pages.shape(id) == wanted) }
-  if wanted.is_large() { @pages.of_cell_size(listed, extent.room()) } else { listed }
+  if wanted.is_large() { @pages.of_room(listed, extent.room()) } else { listed }
 }
 
 fn Heap.link_to(self, address: Address) -> Link { Link { address, epoch: @epoch } }
@@ -752,7 +750,7 @@ fn Heap.refuse_to_store(self, value: Value) -> never {
 // Checks a link, then its cell's kind and then a word's position, and returns the word's offset.
 inline fn Heap.field_offset(self, link: Link, field: Int) -> Size {
   if @cell_kind(link) != :words { @refuse(:holds_bytes) }
-  @offset_within(@pages.page(link.address.page()).cell_size, link, field)
+  @offset_within(@pages.page(link.address.page()).room, link, field)
 }
 
 inline fn Heap.offset_within(self, cell_size: Size, link: Link, field: Int) -> Size {

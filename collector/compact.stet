@@ -209,7 +209,7 @@ fn evacuate(edit pages: PageTable, class: SizeClass, kept: Size) -> Int {
 fn empty_page(edit pages: PageTable, id: PageId, kept: [PageId], edit open: Int) -> Int {
   proved require kept.all_distinct(each => each)
   proved require every each in kept { each != id and pages.is_like(each, id) }
-  proved require pages.cell_size(id) > 0 and pages.has_equal_pages() and pages.are_full(kept, open)
+  proved require pages.room(id) > 0 and pages.has_equal_pages() and pages.are_full(kept, open)
   proved require pages.cells_on(kept) + pages.fullness(id) <= kept.size * pages.capacity(id)
 
   claim terminates
@@ -264,7 +264,7 @@ fn empty_page(edit pages: PageTable, id: PageId, kept: [PageId], edit open: Int)
 // Returns the position in `kept` of the first page that has a hole, looking from `start` on.
 inline fn find_open(pages: PageTable, kept: [PageId], start: Int) -> Int {
   proved require pages.are_full(kept, start) and not pages.are_full(kept, kept.size)
-  proved require every id in kept { pages.cell_size(id) > 0 }
+  proved require every id in kept { pages.room(id) > 0 }
 
   claim terminates
   claim never panics
@@ -341,7 +341,7 @@ pub fn repair_links(edit pages: PageTable, sizes: SizeTable) {
 }
 
 fn repair_page(edit pages: PageTable, id: PageId) {
-  proved require pages.cell_size(id) > 0 and pages.kind(id) == :words
+  proved require pages.room(id) > 0 and pages.kind(id) == :words
   proved require every cell: Cell { cell.page != id or can_repair(pages, cell) }
 
   claim terminates
@@ -375,7 +375,7 @@ inline fn repair_cell(edit pages: PageTable, id: PageId, cell: Position) {
     is_forwarded(old pages, (old pages).word(home, offset), pages.word(home, offset))
   }
 
-  for field in 0..pages.page(id).cell_size {
+  for field in 0..pages.page(id).room {
     invariant pages.has_rewritten(old pages, home)
     invariant every offset: Int {
       (before, after) = ((old pages).word(home, offset), pages.word(home, offset))

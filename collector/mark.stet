@@ -102,7 +102,7 @@ pub inline fn Marker.mark_from(
     spec work_left = @work_left(pages)
     prove pages.holds(cell.home()) and pages.kind(cell.page()) == :words
     start = pages.page(cell.page()).start_of(cell.cell())
-    for field in 0..pages.page(cell.page()).cell_size {
+    for field in 0..pages.page(cell.page()).room {
       invariant @work_left(pages) <= work_left
       invariant @is_sound(graph, pages) and graph.justifies(old pages, pages)
       invariant every other: Cell {
@@ -209,13 +209,13 @@ type Slot { page: PageId, index: Position }
 
 spec fn Slot.is_at(self, address: Address, pages: PageTable) -> Bool {
   @page == address.page()
-    and address.offset() < pages.cell_size(@page)
-    and @index == address.cell() * pages.cell_size(@page) + address.offset()
+    and address.offset() < pages.room(@page)
+    and @index == address.cell() * pages.room(@page) + address.offset()
 }
 
 fn Slot.new(pages: PageTable, cell: Address, field: Size) -> Slot {
   proved require pages.holds(cell.home()) and is_short(cell.page(), pages)
-  proved require field < pages.cell_size(cell.page())
+  proved require field < pages.room(cell.page())
 
   claim never panics
   claim every address: Address {
@@ -234,8 +234,8 @@ fn Slot.cell_and_field(self, pages: PageTable) -> (Position, Position) {
     if @is_at(address, pages) { result.0 == address.cell() and result.1 == address.offset() }
   }
 
-  cell_size = pages.page(@page).cell_size
-  (@index / cell_size, @index % cell_size)
+  room = pages.page(@page).room
+  (@index / room, @index % room)
 }
 
 // Returns what a slot holds while its link is being followed. That's the link's offset, with the
@@ -338,8 +338,8 @@ fn trace_by_reversal(
     decreases (pages.hole_count(), depth, word.max_page_words - field)
 
     spec before = pages
-    prove pages.cell_size(cell.page()) > 0
-    if field < pages.page(cell.page()).cell_size {
+    prove pages.room(cell.page()) > 0
+    if field < pages.page(cell.page()).room {
       stored = pages.read(cell.page(), cell.cell(), field)
       prove stored == graph.pages.word(cell.home(), field)
       proof link_is_reached(graph, cell.home(), field)

@@ -56,7 +56,7 @@ fn allocate(edit pages: PageTable, size: Size, count: Size, kind: Kind = :words)
 
 fn any_word(pages: PageTable, cells: [Address], edit rng: random.Rng) -> Address {
   cell = cells[rng.below(cells.size)]
-  cell.with_offset(rng.below(pages.page(cell.page()).cell_size))
+  cell.with_offset(rng.below(pages.page(cell.page()).room))
 }
 
 fn mark_random_graph(seed: u32, cells_per_size: Size, links: Size, method: Method) {

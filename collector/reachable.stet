@@ -43,7 +43,7 @@ pub spec fn Graph.is_scanned_to(self, end: Int, cell: Cell, marked: PageTable) -
 }
 
 pub spec fn Graph.is_scanned(self, cell: Cell, marked: PageTable) -> Bool {
-  @is_scanned_to(@pages.cell_size(cell.page), cell, marked)
+  @is_scanned_to(@pages.room(cell.page), cell, marked)
 }
 
 // Says that a table differs from the graph's only in its marks, and has each reachable cell, and

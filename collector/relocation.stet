@@ -57,7 +57,7 @@ pub spec fn is_relocation(before: PageTable, after: PageTable) -> Bool {
 pub spec fn is_copy(before: PageTable, from: Cell, after: PageTable, to: Cell) -> Bool {
   after.holds(to)
     and after.shape(to.page) == before.shape(from.page)
-    and after.cell_size(to.page) == before.cell_size(from.page)
+    and after.room(to.page) == before.room(from.page)
     and every offset: Int { after.word(to, offset) == before.word(from, offset) }
 }
 
@@ -117,7 +117,7 @@ pub spec fn has_arrived(
 
   after.holds(to)
     and after.shape(to.page) == before.shape(cell.page)
-    and after.cell_size(to.page) == before.cell_size(cell.page)
+    and after.room(to.page) == before.room(cell.page)
     and every offset: Int {
       is_forwarded(packed, before.word(cell, offset), after.word(to, offset))
     }

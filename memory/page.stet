@@ -10,8 +10,8 @@ part proofs/page
 pub type Page {
   pub readonly shape: Shape,
 
-  // How many words or bytes each cell takes.
-  pub readonly cell_size: u32,
+  // How many words or bytes each cell takes, spare ones included.
+  pub readonly room: u32,
   pub readonly capacity: u32,
 
   // How many cells are in use.
@@ -26,16 +26,14 @@ pub type Page {
   pub readonly bytes: List<u8>,
 }
   claim if @shape.kind == :words {
-    @capacity * @cell_size <= @words.size <= word.max_cell_words and @bytes.is_empty()
+    @capacity * @room <= @words.size <= word.max_cell_words and @bytes.is_empty()
   } else {
-    @capacity * @cell_size <= @bytes.size <= 8 * word.max_cell_words
-      and @words.is_empty()
-      and @cell_size >= 8
+    @capacity * @room <= @bytes.size <= 8 * word.max_cell_words and @words.is_empty() and @room >= 8
   }
   claim @capacity <= 1 or @words.size <= word.max_page_words and not @shape.is_large()
-  claim @shape.is_large() or @cell_size == room_in(@shape.kind, @shape.words)
-  claim @cell_size >= 1 and @capacity <= @shape.max_capacity()
-  claim @cell_size <= word.near_offsets or @capacity <= word.far_cells
+  claim @shape.is_large() or @room == room_in(@shape.kind, @shape.words)
+  claim @room >= 1 and @capacity <= @shape.max_capacity()
+  claim @room <= word.near_offsets or @capacity <= word.far_cells
   claim @used.size == @capacity.ceil_div(64)
   claim every cell: Int {
     if is_set(@used, cell) { 0 <= cell < @capacity and @fullness > 0 }
@@ -54,7 +52,7 @@ pub fn Page.new(page_words: WordCount, extent: Extent) -> Page {
 
   Page {
     shape: Shape(page_words, extent),
-    cell_size: u32(extent.room()),
+    room: u32(extent.room()),
     capacity: u32(capacity),
     words: if extent.kind == :words { List.filled(length, word.nil) } else { [] },
     bytes: if extent.kind == :bytes { List.filled(8 * length, u8(0)) } else { [] },
@@ -66,7 +64,7 @@ pub fn Page.new(page_words: WordCount, extent: Extent) -> Page {
 pub fn Page.returned() -> Page {
   Page {
     shape: Shape { kind: :words, words: 1 },
-    cell_size: 1,
+    room: 1,
     capacity: 0,
     words: [],
     bytes: [],
@@ -88,29 +86,29 @@ pub fn Page.is_used(self, cell: Position) -> Bool {
 }
 
 // Returns where a cell begins in `words` or `bytes`.
-pub fn Page.start_of(self, cell: Position) -> Size { cell * @cell_size }
+pub fn Page.start_of(self, cell: Position) -> Size { cell * @room }
 
 pub fn Page.cell_words(self, cell: Position) -> edit [Word] {
   start = @start_of(cell)
-  @words[start..start + @cell_size]
+  @words[start..start + @room]
 }
 
 pub fn Page.cell_bytes(self, cell: Position) -> edit [u8] {
   start = @start_of(cell)
-  @bytes[start..start + @cell_size]
+  @bytes[start..start + @room]
 }
 
 // Returns exactly how many words or bytes a cell has.
 pub fn Page.size_of(self, cell: Position) -> Size {
-  if not @holds_bytes() { return @cell_size }
-  @cell_size - 8 + Int(@bytes[@start_of(cell) + @cell_size - 1]) % 8
+  if not @holds_bytes() { return @room }
+  @room - 8 + Int(@bytes[@start_of(cell) + @room - 1]) % 8
 }
 
 // Makes a cell all nils, or all zeros.
 pub inline fn Page.clear(edit self, cell: Position, extent: Extent) {
   if extent.kind == :bytes {
     @cell_bytes(cell).fill(0)
-    @bytes[@start_of(cell) + @cell_size - 1] = u8(extent.size % 8)
+    @bytes[@start_of(cell) + @room - 1] = u8(extent.size % 8)
   } else {
     @cell_words(cell).fill(word.nil)
   }

@@ -35,7 +35,7 @@ pub type PageTable {
   }
 
 pub fn PageTable.new() -> PageTable {
-  claim every id: Int { result.cell_size(id) == 0 }
+  claim every id: Int { result.room(id) == 0 }
 
   PageTable { entries: [], first_spare: none, page_count: 0, word_count: 0 }
 }
@@ -44,7 +44,7 @@ pub fn PageTable.new() -> PageTable {
 pub fn PageTable.page(self, id: PageId) -> read Page { @entries[id].page }
 
 pub inline fn PageTable.read(self, id: PageId, cell: Position, offset: Size) -> Word {
-  proved require @kind(id) == :words and cell < @capacity(id) and offset < @cell_size(id)
+  proved require @kind(id) == :words and cell < @capacity(id) and offset < @room(id)
 
   claim never panics
   claim result == @word(cell_at(id, cell), offset)
@@ -56,8 +56,8 @@ pub inline fn PageTable.read(self, id: PageId, cell: Position, offset: Size) -> 
 // Does the same for a loop that has found where its cell starts, which saves a product per word.
 pub inline fn PageTable.read_from(self, cell: Address, start: Size, offset: Size) -> Word {
   spec id = cell.page()
-  proved require @kind(id) == :words and cell.cell() < @capacity(id) and offset < @cell_size(id)
-  proved require start == cell.cell() * @cell_size(id)
+  proved require @kind(id) == :words and cell.cell() < @capacity(id) and offset < @room(id)
+  proved require start == cell.cell() * @room(id)
 
   claim never panics
   claim result == @word(cell.home(), offset)
@@ -66,7 +66,7 @@ pub inline fn PageTable.read_from(self, cell: Address, start: Size, offset: Size
 }
 
 pub inline fn PageTable.write(edit self, id: PageId, cell: Position, offset: Size, stored: Word) {
-  proved require @kind(id) == :words and cell < @capacity(id) and offset < @cell_size(id)
+  proved require @kind(id) == :words and cell < @capacity(id) and offset < @room(id)
 
   claim never panics
   claim @has_same_pages(old self) and @has_same_marks(old self)
@@ -93,7 +93,7 @@ pub inline fn PageTable.read_bytes(
   start: Size,
   count: Size,
 ) -> [u8] {
-  proved require @kind(id) == :bytes and cell < @capacity(id) and start + count <= @cell_size(id)
+  proved require @kind(id) == :bytes and cell < @capacity(id) and start + count <= @room(id)
 
   claim never panics
   claim result.size == count
@@ -103,7 +103,7 @@ pub inline fn PageTable.read_bytes(
 }
 
 pub inline fn PageTable.write_bytes(edit self, id: PageId, cell: Position, start: Size, run: [u8]) {
-  proved require @kind(id) == :bytes and cell < @capacity(id) and start + run.size <= @cell_size(id)
+  proved require @kind(id) == :bytes and cell < @capacity(id) and start + run.size <= @room(id)
 
   claim never panics
   claim @has_written(old self, cell_at(id, cell), start, run)
@@ -232,7 +232,7 @@ pub fn PageTable.unmark_all(edit self, id: PageId) {
 
 // Puts a page's first hole to use as a cell of nils or zeros.
 pub fn PageTable.fill_hole(edit self, id: PageId, extent: Extent) -> Position {
-  proved require @kind(id) == extent.kind and @cell_size(id) == extent.room()
+  proved require @kind(id) == extent.kind and @room(id) == extent.room()
   proved require not @is_full(id)
 
   claim never panics
@@ -315,18 +315,18 @@ pub fn PageTable.has(self, address: Address) -> Bool {
   claim result == @has_word(address)
 
   entry = @entries.get(address.page()) else return false
-  address.offset() < entry.page.cell_size and entry.page.is_used(address.cell())
+  address.offset() < entry.page.room and entry.page.is_used(address.cell())
 }
 
 // Picks out the pages whose cells each take this many words or bytes.
-pub fn PageTable.with_cell_size(self, ids: [PageId], size: Size) -> List<PageId> {
-  proved require every id in ids { @cell_size(id) > 0 }
+pub fn PageTable.with_room(self, ids: [PageId], room: Size) -> List<PageId> {
+  proved require every id in ids { @room(id) > 0 }
 
   claim never panics
-  claim identical(result, @of_cell_size(ids, size))
+  claim identical(result, @of_room(ids, room))
 
-  proof filter_same(ids, id => @page(id).cell_size == size, id => @cell_size(id) == size)
-  ids.filter(id => @page(id).cell_size == size)
+  proof filter_same(ids, id => @page(id).room == room, id => @room(id) == room)
+  ids.filter(id => @page(id).room == room)
 }
 
 // Returns the page's id, or none if every id is taken.
@@ -335,9 +335,9 @@ pub fn PageTable.add(edit self, take page: Page) -> PageId? {
 
   claim @has_same_marks(old self)
   claim if result is some(added) {
-    (old self).cell_size(added) == 0
+    (old self).room(added) == 0
       and @shape(added) == page.shape
-      and @cell_size(added) == page.cell_size
+      and @room(added) == page.room
       and @capacity(added) == page.capacity
       and @page_count == old @page_count + 1
       and @word_count == old @word_count + page.length()
@@ -365,7 +365,7 @@ pub fn PageTable.give_back(edit self, id: PageId) {
   require @page(id).fullness == 0
   require @page(id).capacity > 0
 
-  claim @cell_size(id) == 0 and @page_count == old @page_count - 1
+  claim @room(id) == 0 and @page_count == old @page_count - 1
   claim @has_same_marks(old self) and @is_same_except(old self, id)
 
   @word_count -= @page(id).length()

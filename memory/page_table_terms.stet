@@ -8,37 +8,36 @@ pub spec fn PageTable.capacity(self, id: Int) -> Int {
   if 0 <= id < @entries.size { @entries[id].page.capacity } else { 0 }
 }
 
-// How many words or bytes each of a page's cells takes. This is 0 just if the table has no such
-// page.
-pub spec fn PageTable.cell_size(self, id: Int) -> Int {
+// How many words or bytes each of a page's cells takes, spare ones included. This is 0 just if the
+// table has no such page.
+pub spec fn PageTable.room(self, id: Int) -> Int {
   opaque
 
   claim 0 <= result <= 8 * word.max_cell_words and (result > 0) == (@capacity(id) > 0)
   claim result <= word.near_offsets or @capacity(id) <= word.far_cells
 
-  if @entries.get(id) is some(entry) and entry.page.capacity > 0 { entry.page.cell_size } else { 0 }
+  if @entries.get(id) is some(entry) and entry.page.capacity > 0 { entry.page.room } else { 0 }
 }
 
 pub spec fn PageTable.shape(self, id: Int) -> Shape? {
   opaque
 
-  claim (result is none) == (@cell_size(id) == 0)
+  claim (result is none) == (@room(id) == 0)
   claim if result is some(shape) { @capacity(id) <= shape.max_capacity() }
   claim if result is some(shape) {
     if shape.is_large() {
       @capacity(id) == 1
     } else {
-      @cell_size(id) == room_in(shape.kind, shape.words)
+      @room(id) == room_in(shape.kind, shape.words)
     }
   }
 
   claim if result is some(shape) {
     if shape.kind == :bytes {
-      @cell_size(id) >= 8
+      @room(id) >= 8
     } else {
       @capacity(id) == 1
-        or @cell_size(id) <= word.near_offsets
-          and @capacity(id) * @cell_size(id) <= word.max_page_words
+        or @room(id) <= word.near_offsets and @capacity(id) * @room(id) <= word.max_page_words
     }
   }
 
@@ -55,7 +54,7 @@ pub spec fn PageTable.is_large(self, id: Int) -> Bool {
 
 // Says that a cell of one page could move to the other.
 pub spec fn PageTable.is_like(self, id: Int, other: Int) -> Bool {
-  @shape(id) == @shape(other) and @cell_size(id) == @cell_size(other)
+  @shape(id) == @shape(other) and @room(id) == @room(other)
 }
 
 // How many of a page's cells are in use.
@@ -96,13 +95,13 @@ pub spec fn PageTable.word(self, cell: Cell, offset: Int) -> Word {
   opaque
 
   claim Int.min_value() <= result <= Int.max_value()
-  claim 0 <= offset < @cell_size(cell.page) or result == word.nil
+  claim 0 <= offset < @room(cell.page) or result == word.nil
   claim @kind(cell.page) == :words or result <= 255
 
   if @entries.get(cell.page) is some(entry)
       and entry.page.capacity > 0
-      and 0 <= offset < entry.page.cell_size {
-    at = cell.position * entry.page.cell_size + offset
+      and 0 <= offset < entry.page.room {
+    at = cell.position * entry.page.room + offset
     if entry.page.holds_bytes() {
       if entry.page.bytes.get(at) is some(byte) { Int(byte) } else { word.nil }
     } else {
@@ -115,7 +114,7 @@ pub spec fn PageTable.word(self, cell: Cell, offset: Int) -> Word {
 
 // Exactly how many words or bytes a cell has.
 pub spec fn PageTable.size_of(self, cell: Cell) -> Int {
-  room = @cell_size(cell.page)
+  room = @room(cell.page)
   if @kind(cell.page) == :words { room } else { room - 8 + @word(cell, room - 1) % 8 }
 }
 
@@ -150,7 +149,7 @@ spec fn PageTable.number_at(self, cell: Cell, offset: Int) -> Int {
 }
 
 pub spec fn PageTable.has_word(self, address: Address) -> Bool {
-  @holds(address.home()) and address.offset() < @cell_size(address.page())
+  @holds(address.home()) and address.offset() < @room(address.page())
 }
 
 // Says that each link in a cell that's in use leads to a word of such a cell.
@@ -212,7 +211,7 @@ pub proof fn walk_starts(pages: PageTable, id: Int) {
   if pages.entries.get(id) is some(entry) { page.walk_starts(entry.page) }
 }
 
-// Says that pages of one shape have equal room.
+// Says that pages of one shape hold equally many cells.
 pub spec fn PageTable.has_equal_pages(self) -> Bool {
   every a: Int {
     every b: Int { @shape(a) != @shape(b) or @capacity(a) == @capacity(b) }
@@ -221,8 +220,8 @@ pub spec fn PageTable.has_equal_pages(self) -> Bool {
 
 pub spec fn PageTable.cells_on(self, ids: [PageId]) -> Int { ids.sum(id => @fullness(id)) }
 
-pub spec fn PageTable.of_cell_size(self, ids: [PageId], size: Int) -> [PageId] {
-  ids.filter(id => @cell_size(id) == size)
+pub spec fn PageTable.of_room(self, ids: [PageId], room: Int) -> [PageId] {
+  ids.filter(id => @room(id) == room)
 }
 
 pub spec fn PageTable.is_full(self, id: Int) -> Bool { @fullness(id) == @capacity(id) }
@@ -239,7 +238,7 @@ pub spec fn PageTable.has_no_hole(self, shape: Shape) -> Bool {
 // Says that each page has as many cells as fit in this many words, or is large just if none does.
 pub spec fn PageTable.has_page_size(self, page_words: Int) -> Bool {
   (every id: Int { @capacity(id) == cells_per_page(page_words, @shape(id)) }) and every id: Int {
-    @is_large(id) == (@cell_size(id) > room_in(@kind(id), page_words))
+    @is_large(id) == (@room(id) > room_in(@kind(id), page_words))
   }
 }
 
@@ -253,7 +252,7 @@ pub spec fn cells_per_page(page_words: Int, of: Shape?) -> Int {
 pub spec fn PageTable.has_same_pages(self, other: PageTable) -> Bool {
   @page_count == other.page_count
     and (every id: Int { @shape(id) == other.shape(id) })
-    and (every id: Int { @cell_size(id) == other.cell_size(id) })
+    and (every id: Int { @room(id) == other.room(id) })
     and (every id: Int { @capacity(id) == other.capacity(id) })
 }
 
@@ -279,7 +278,7 @@ pub spec fn PageTable.has_same_cell(self, other: PageTable, cell: Cell) -> Bool 
 // Says that two tables differ in one page at most.
 pub spec fn PageTable.is_same_except(self, other: PageTable, changed: Int) -> Bool {
   (every id: Int { id == changed or @shape(id) == other.shape(id) })
-    and (every id: Int { id == changed or @cell_size(id) == other.cell_size(id) })
+    and (every id: Int { id == changed or @room(id) == other.room(id) })
     and (every id: Int { id == changed or @capacity(id) == other.capacity(id) })
     and (every id: Int { id == changed or @fullness(id) == other.fullness(id) })
     and (every cell: Cell { cell.page == changed or @has_same_cell(other, cell) })
@@ -308,8 +307,8 @@ pub spec fn PageTable.has_written(
 }
 
 // Says that there's such a cell, and that it takes at least this many words or bytes.
-pub spec fn PageTable.has_room(self, cell: Cell, size: Int) -> Bool {
-  0 <= cell.position < @capacity(cell.page) and size <= @cell_size(cell.page)
+pub spec fn PageTable.has_room(self, cell: Cell, room: Int) -> Bool {
+  0 <= cell.position < @capacity(cell.page) and room <= @room(cell.page)
 }
 
 pub spec fn PageTable.has_link(self, cell: Cell, start: Int, count: Int) -> Bool {
@@ -357,17 +356,17 @@ pub spec fn PageTable.has_allocated(
   page_words: WordCount,
 ) -> Bool {
   shape = Shape(page_words, extent)
-  is_new_page = before.cell_size(new.page) == 0
+  is_new_page = before.room(new.page) == 0
 
   @holds(new)
     and not before.holds(new)
     and @shape(new.page) == shape
-    and @cell_size(new.page) == extent.room()
+    and @room(new.page) == extent.room()
     and @is_blank(new, extent)
     and (every cell: Cell { cell == new or @holds(cell) == before.holds(cell) })
     and (every cell: Cell { not before.holds(cell) or @has_same_cell(before, cell) })
     and (every id: Int { id == new.page or @shape(id) == before.shape(id) })
-    and (every id: Int { id == new.page or @cell_size(id) == before.cell_size(id) })
+    and (every id: Int { id == new.page or @room(id) == before.room(id) })
     and (every id: Int { id == new.page or @fullness(id) == before.fullness(id) })
     and @page_count == before.page_count + Int(is_new_page)
     and @word_count
@@ -375,7 +374,7 @@ pub spec fn PageTable.has_allocated(
     and if is_new_page {
       before.has_no_hole(shape)
     } else {
-      before.shape(new.page) == shape and before.cell_size(new.page) == extent.room()
+      before.shape(new.page) == shape and before.room(new.page) == extent.room()
     }
 }
 
@@ -383,8 +382,7 @@ pub spec fn PageTable.has_allocated(
 pub spec fn PageTable.has_returned_pages(self, before: PageTable) -> Bool {
   @has_same_marks(before)
     and (every id: Int {
-      @cell_size(id) == 0
-        or @cell_size(id) == before.cell_size(id) and @shape(id) == before.shape(id)
+      @room(id) == 0 or @room(id) == before.room(id) and @shape(id) == before.shape(id)
     })
     and (every id: Int { @capacity(id) == 0 or @capacity(id) == before.capacity(id) })
     and (every cell: Cell { not @holds(cell) or @has_same_cell(before, cell) })

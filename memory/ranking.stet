@@ -12,7 +12,7 @@ pub spec fn is_ranked(ids: [PageId], pages: PageTable) -> Bool {
 
 // Orders the pages from the fullest to the emptiest.
 pub fn rank(edit ids: [PageId], pages: PageTable) {
-  proved require every id in ids { pages.cell_size(id) > 0 }
+  proved require every id in ids { pages.room(id) > 0 }
 
   claim never panics except ["deep recursion"]
   claim is_permutation(ids, old ids) and is_ranked(ids, pages)
@@ -24,9 +24,7 @@ pub fn rank(edit ids: [PageId], pages: PageTable) {
 
 // Each level halves the range of fullness, so there are at most 18, however many pages there are.
 fn rank_between(edit ids: [PageId], pages: PageTable, least: Size, most: Size) {
-  proved require every id in ids {
-    pages.cell_size(id) > 0 and least <= pages.fullness(id) <= most
-  }
+  proved require every id in ids { pages.room(id) > 0 and least <= pages.fullness(id) <= most }
 
   decreases most - least
 

@@ -101,7 +101,7 @@ pub inline fn SizeTable.return_empty_pages(edit self, edit pages: PageTable) {
   proved require every class in @classes() { class.has_empty_pages_last(pages) }
 
   claim @describes(pages) and pages.has_returned_pages(old pages)
-  claim every id: Int { pages.cell_size(id) == 0 or pages.fullness(id) > 0 }
+  claim every id: Int { pages.room(id) == 0 or pages.fullness(id) > 0 }
   claim every class in (old self).classes() {
     @ids_of(class.shape) == class.ids[..class.occupied(old pages)]
   }
