@@ -121,7 +121,7 @@ spec fn Heap.is_stale(self, link: Link) -> Bool { @first_epoch <= link.epoch < @
 // Says that a link's cell has `count` words or bytes that begin `start` after the link's own.
 spec fn Heap.has_run(self, link: Link, start: Int, count: Int) -> Bool {
   first = link.offset() + start
-  @is_good(link) and 0 <= first <= first + count <= @pages.size_of(link.address.home())
+  @is_good(link) and 0 <= first <= first + count <= @pages.cell_size(link.address.home())
 }
 
 spec fn Heap.has_field(self, link: Link, field: Int) -> Bool {
@@ -279,7 +279,7 @@ pub fn Heap.set_bytes(edit self, link: Link, position: Int, bytes: [u8]) {
   claim before PageTable.write_bytes { (old self).has_bytes(link, position, bytes.size) }
   claim (old self).has_bytes(link, position, bytes.size)
   claim @pages.has_written(old @pages, link.address.home(), link.offset() + position, bytes)
-  claim @pages.size_of(link.address.home()) == (old @pages).size_of(link.address.home())
+  claim @pages.cell_size(link.address.home()) == (old @pages).cell_size(link.address.home())
 
   start = @run_offset(link, position, bytes.size)
   @pages.write_bytes(link.address.page(), link.address.cell(), start, bytes)
@@ -381,7 +381,7 @@ spec fn Heap.has_copied(
   (source_cell, source_offset) = (source.address.home(), source.offset() + from)
   (target_cell, target_offset) = (target.address.home(), target.offset() + to)
   @pages.has_copied(before, target_cell, target_offset, origin, source_cell, source_offset, count)
-    and @pages.size_of(target_cell) == before.size_of(target_cell)
+    and @pages.cell_size(target_cell) == before.cell_size(target_cell)
 }
 
 // Returns a link to a word or a byte in a cell's middle, or panics if the cell has no such one. The
@@ -401,10 +401,10 @@ pub fn Heap.cell_size(self, link: Link) -> Size {
   claim terminates
   claim never panics except [Heap.refuse]
   claim before Heap.refuse { not @is_good(link) }
-  claim @is_good(link) and result == @pages.size_of(link.address.home())
+  claim @is_good(link) and result == @pages.cell_size(link.address.home())
 
   address = @address_of(link)
-  @pages.page(address.page()).size_of(address.cell())
+  @pages.page(address.page()).cell_size(address.cell())
 }
 
 pub fn Heap.cell_kind(self, link: Link) -> Kind {
@@ -459,7 +459,7 @@ pub fn Heap.collect(edit self, edit roots: [Value]) -> ignorable Report {
   // A cell of bytes keeps its exact length and each of its bytes.
   claim every cell: Cell {
     if @marked.holds(cell) and (old @pages).kind(cell.page) == :bytes {
-      @pages.size_of(destination(@packed, cell)) == (old @pages).size_of(cell)
+      @pages.cell_size(destination(@packed, cell)) == (old @pages).cell_size(cell)
         and relocation.is_copy(old @pages, cell, @pages, destination(@packed, cell))
     }
   }
@@ -786,7 +786,7 @@ inline fn Heap.copy_offsets(
 
 // Checks just the position of a run of either kind in `owner`, against its cell's exact length.
 inline fn Heap.run_offset_in(self, owner: Heap, link: Link, position: Int, count: Int) -> Size {
-  size = owner.pages.page(link.address.page()).size_of(link.address.cell())
+  size = owner.pages.page(link.address.page()).cell_size(link.address.cell())
   offset = link.offset().checked_add(position) else @refuse(:bad_field)
   if offset < 0 or not 0 <= count <= size - offset { @refuse(:bad_field) }
   offset

@@ -99,7 +99,7 @@ pub fn Page.cell_bytes(self, cell: Position) -> edit [u8] {
 }
 
 // Returns exactly how many words or bytes a cell has.
-pub fn Page.size_of(self, cell: Position) -> Size {
+pub fn Page.cell_size(self, cell: Position) -> Size {
   if not @holds_bytes() { return @room }
   @room - 8 + Int(@bytes[@start_of(cell) + @room - 1]) % 8
 }

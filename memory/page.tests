@@ -28,6 +28,6 @@ test "a cleared cell of bytes has its exact size, all zeros, and leaves its neig
   for cell in 0..3 { page.cell_bytes(cell).fill(255) }
 
   page.clear(1, extent)
-  expect page.size_of(1) == size and page.cell_bytes(1)[..size].all(byte => byte == 0)
+  expect page.cell_size(1) == size and page.cell_bytes(1)[..size].all(byte => byte == 0)
   expect page.cell_bytes(each(0, 2)).all(byte => byte == 255)
 }

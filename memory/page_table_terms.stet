@@ -113,7 +113,7 @@ pub spec fn PageTable.word(self, cell: Cell, offset: Int) -> Word {
 }
 
 // Exactly how many words or bytes a cell has.
-pub spec fn PageTable.size_of(self, cell: Cell) -> Int {
+pub spec fn PageTable.cell_size(self, cell: Cell) -> Int {
   room = @room(cell.page)
   if @kind(cell.page) == :words { room } else { room - 8 + @word(cell, room - 1) % 8 }
 }
@@ -121,7 +121,7 @@ pub spec fn PageTable.size_of(self, cell: Cell) -> Int {
 // Says that a cell has just this many nils or zeros.
 pub spec fn PageTable.is_blank(self, cell: Cell, extent: Extent) -> Bool {
   @kind(cell.page) == extent.kind
-    and @size_of(cell) == extent.size
+    and @cell_size(cell) == extent.size
     and every offset in 0..extent.size {
       @word(cell, offset) == if extent.kind == :words { word.nil } else { 0 }
     }

@@ -16,7 +16,7 @@ test "random graphs keep every rule, over several busy spells" (seed: u32) {
     for _ in 0..rng.below(2 * ids.size) {
       id = ids[rng.below(ids.size)]
       content = if rng.below(8) == 0 { Content.nil } else { world.any_link(edit rng) }
-      world.set(id, rng.below(world.size_of(id)), content)
+      world.set(id, rng.below(world.cell_size(id)), content)
     }
 
     world.expect_same_contents()
@@ -28,7 +28,7 @@ test "random graphs keep every rule, over several busy spells" (seed: u32) {
 
 // Writes a run of drawn bytes, which is often the whole cell.
 fn scribble(edit world: World, id: Int, edit rng: random.Rng) {
-  size = world.size_of(id)
+  size = world.cell_size(id)
   start = rng.below(2) * rng.below(size + 1)
   count = size - start - rng.below(2) * rng.below(size - start + 1)
   world.set_bytes(id, start, List.filled_by(count, _ => u8(rng.below(256))))
@@ -50,7 +50,7 @@ test "random graphs of words and bytes keep every rule, with large cells among t
         scribble(edit world, id, edit rng)
       } else {
         for _ in 0..2 {
-          world.set(id, rng.below(world.size_of(id)), world.any_link(edit rng))
+          world.set(id, rng.below(world.cell_size(id)), world.any_link(edit rng))
         }
       }
     }

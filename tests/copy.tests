@@ -111,7 +111,7 @@ test "every copy within a cell, on its page and to another page matches the mode
 }
 
 fn any_spot(world: World, id: Int, count: Int, edit rng: random.Rng) -> Spot {
-  start = rng.below(world.size_of(id) - count + 1)
+  start = rng.below(world.cell_size(id) - count + 1)
   Spot { id, start, link_offset: world.any_offset(id, edit rng) }
 }
 
@@ -134,7 +134,7 @@ test "random copies in and between two heaps match the model, over several colle
       (source_id, target_id) = (worlds[from].any_id(edit rng), worlds[to].any_id(edit rng))
       if worlds[from].kind_of(source_id) != worlds[to].kind_of(target_id) { continue }
 
-      count = rng.below(min(worlds[from].size_of(source_id), worlds[to].size_of(target_id)) + 1)
+      count = rng.below(min(worlds[from].cell_size(source_id), worlds[to].cell_size(target_id)) + 1)
       source = any_spot(worlds[from], source_id, count, edit rng)
       target = any_spot(worlds[to], target_id, count, edit rng)
       if from == to {

@@ -20,13 +20,13 @@ pub type World {
 pub fn World.new(page_words: WordCount) -> World { World { heap: Heap(page_words) } }
 
 pub fn World.ids(self) -> List<Int> { @cells.keys() }
-pub fn World.size_of(self, id: Int) -> Size { @cells[id].size }
+pub fn World.cell_size(self, id: Int) -> Size { @cells[id].size }
 pub fn World.kind_of(self, id: Int) -> Kind { @kinds[id] }
 
 pub fn World.any_id(self, edit rng: random.Rng) -> Int { @ids()[rng.below(@cells.size)] }
 
 pub fn World.any_offset(self, id: Int, edit rng: random.Rng) -> Int {
-  rng.below(max(@size_of(id), 1))
+  rng.below(max(@cell_size(id), 1))
 }
 
 pub fn World.any_link(self, edit rng: random.Rng) -> Content {
@@ -45,7 +45,7 @@ fn class_of(kind: Kind, size: Size) -> Class {
 fn World.page_length(self, class: Class) -> Size { max(@heap.page_words, class.words) }
 
 fn World.ids_in(self, class: Class) -> List<Int> {
-  @ids().filter(id => class_of(@kinds[id], @size_of(id)) == class)
+  @ids().filter(id => class_of(@kinds[id], @cell_size(id)) == class)
 }
 
 fn World.fullness(self, class: Class) -> List<Size> {
