@@ -112,7 +112,7 @@ pub unique type Heap {
 
 // A link is good if it's from after the last collection, and points into a cell that's in use.
 spec fn Heap.is_good(self, link: Link) -> Bool {
-  link.epoch == @epoch and @pages.has_word(link.address)
+  link.epoch == @epoch and @pages.has_field(link.address)
 }
 
 // A link is stale if it's from one of this heap's earlier epochs.
@@ -124,7 +124,7 @@ spec fn Heap.has_run(self, link: Link, start: Int, count: Int) -> Bool {
   @is_good(link) and 0 <= first <= first + count <= @pages.cell_size(link.address.home())
 }
 
-spec fn Heap.has_field(self, link: Link, field: Int) -> Bool {
+spec fn Heap.has_word(self, link: Link, field: Int) -> Bool {
   @has_run(link, field, 1) and @pages.kind(link.address.page()) == :words
 }
 
@@ -219,9 +219,9 @@ inline fn Heap.allocate_cell(edit self, extent: Extent) -> Link fails Allocation
 pub fn Heap.get(self, link: Link, field: Int) -> Value {
   claim terminates
   claim never panics except [Heap.refuse]
-  claim before Heap.refuse { not @has_field(link, field) }
-  claim @has_field(link, field) and @accepts(result)
-  claim result == @decode(@pages.word(link.address.home(), link.offset() + field))
+  claim before Heap.refuse { not @has_word(link, field) }
+  claim @has_word(link, field) and @accepts(result)
+  claim result == @decode(@pages.field_at(link.address.home(), link.offset() + field))
 
   offset = @field_offset(link, field)
   @decode(@pages.read(link.address.page(), link.address.cell(), offset))
@@ -231,22 +231,22 @@ pub inline fn Heap.set(edit self, link: Link, field: Int, value: Value) {
   claim terminates
   claim never panics except [Heap.refuse]
   claim before Heap.refuse {
-    not (old self).has_field(link, field) or not (old self).accepts(value)
+    not (old self).has_word(link, field) or not (old self).accepts(value)
   }
 
-  claim (old self).has_field(link, field) and (old self).accepts(value)
+  claim (old self).has_word(link, field) and (old self).accepts(value)
   claim before PageTable.write {
-    (old self).has_field(link, field) and (old self).accepts(value)
+    (old self).has_word(link, field) and (old self).accepts(value)
   }
 
-  claim @decode(@pages.word(link.address.home(), link.offset() + field)) == value
+  claim @decode(@pages.field_at(link.address.home(), link.offset() + field)) == value
 
-  // No other word changes.
+  // No other field changes.
   claim @pages.has_same_pages(old @pages) and @pages.has_same_marks(old @pages)
   claim every cell: Cell {
     every offset: Int {
       if cell != link.address.home() or offset != link.offset() + field {
-        @pages.word(cell, offset) == (old @pages).word(cell, offset)
+        @pages.field_at(cell, offset) == (old @pages).field_at(cell, offset)
       }
     }
   }
@@ -265,7 +265,7 @@ pub fn Heap.get_bytes(self, link: Link, position: Int, count: Int) -> [u8] {
   claim before Heap.refuse { not @has_bytes(link, position, count) }
   claim @has_bytes(link, position, count) and result.size == count
   claim every at, byte in result {
-    byte == @pages.word(link.address.home(), link.offset() + position + at)
+    byte == @pages.field_at(link.address.home(), link.offset() + position + at)
   }
 
   start = @run_offset(link, position, count)
@@ -290,7 +290,7 @@ pub fn Heap.get_byte(self, link: Link, position: Int) -> u8 {
   claim never panics except [Heap.refuse]
   claim before Heap.refuse { not @has_bytes(link, position, 1) }
   claim @has_bytes(link, position, 1)
-  claim result == @pages.word(link.address.home(), link.offset() + position)
+  claim result == @pages.field_at(link.address.home(), link.offset() + position)
 
   @get_bytes(link, position, 1)[0]
 }
@@ -451,7 +451,7 @@ pub fn Heap.collect(edit self, edit roots: [Value]) -> ignorable Report {
     @marked.holds(cell) == graph_of(old @pages, old roots).reaches(cell)
   }
 
-  // Each has a cell of its own, with the same words and its links forwarded. No other is kept.
+  // Each has a cell of its own, with the same fields and its links forwarded. No other is kept.
   claim every cell: Cell {
     if @marked.holds(cell) { relocation.has_arrived(cell, old @pages, @packed, @pages) }
   }
@@ -582,7 +582,7 @@ spec fn cells_of(roots: [Value]) -> List<Cell> {
 fn mark_survivors(edit pages: PageTable, sizes: SizeTable, roots: [Value]) {
   proved require sizes.lists_pages(pages) and pages.has_no_dangling_link()
   proved require every root in roots {
-    if root is :link(link) { pages.has_word(link.address) }
+    if root is :link(link) { pages.has_field(link.address) }
   }
 
   spec graph = graph_of(old pages, roots)

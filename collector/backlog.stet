@@ -38,7 +38,7 @@ pub fn Backlog.push(edit self, edit pages: PageTable, id: PageId) {
   }
 
   claim pages.has_same_pages(old pages) and pages.has_same_marks(old pages)
-  claim pages.has_same_words(old pages) and pages.hole_count() == (old pages).hole_count()
+  claim pages.has_same_fields(old pages) and pages.hole_count() == (old pages).hole_count()
 
   pages.set_next(id, @latest)
   @latest = id

@@ -372,13 +372,13 @@ inline fn repair_cell(edit pages: PageTable, id: PageId, cell: Position) {
   claim never panics
   claim pages.has_rewritten(old pages, home)
   claim every offset: Int {
-    is_forwarded(old pages, (old pages).word(home, offset), pages.word(home, offset))
+    is_forwarded(old pages, (old pages).field_at(home, offset), pages.field_at(home, offset))
   }
 
   for field in 0..pages.page(id).room {
     invariant pages.has_rewritten(old pages, home)
     invariant every offset: Int {
-      (before, after) = ((old pages).word(home, offset), pages.word(home, offset))
+      (before, after) = ((old pages).field_at(home, offset), pages.field_at(home, offset))
       if offset < field { is_forwarded(old pages, before, after) } else { after == before }
     }
 

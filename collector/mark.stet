@@ -44,7 +44,7 @@ pub fn unmark_all(edit pages: PageTable, sizes: SizeTable) {
   proved require sizes.lists_pages(pages)
 
   claim never panics
-  claim pages.has_same_pages(old pages) and pages.has_same_words(old pages)
+  claim pages.has_same_pages(old pages) and pages.has_same_fields(old pages)
   claim every id: Int { pages.fullness(id) == 0 }
 
   unmark_kind(edit pages, sizes.words)
@@ -55,7 +55,7 @@ fn unmark_kind(edit pages: PageTable, classes: [SizeClass]) {
   proved require list_their_pages(classes, pages)
 
   claim never panics
-  claim pages.has_same_pages(old pages) and pages.has_same_words(old pages)
+  claim pages.has_same_pages(old pages) and pages.has_same_fields(old pages)
   claim every id: Int { pages.fullness(id) <= (old pages).fullness(id) }
   claim every id: Int {
     not is_among(pages.shape(id), classes, classes.size) or pages.fullness(id) == 0
@@ -66,7 +66,7 @@ fn unmark_kind(edit pages: PageTable, classes: [SizeClass]) {
       not is_among(pages.shape(id), classes, at) or pages.fullness(id) == 0
     }
 
-    invariant pages.has_same_pages(old pages) and pages.has_same_words(old pages)
+    invariant pages.has_same_pages(old pages) and pages.has_same_fields(old pages)
 
     for done, id in class.ids {
       invariant every other: Int {
@@ -162,7 +162,7 @@ inline fn set_aside(edit pages: PageTable, edit backlog: Backlog, cell: Address)
   }
 
   claim pages.has_same_pages(old pages) and pages.has_same_marks(old pages)
-  claim pages.has_same_words(old pages) and pages.hole_count() == (old pages).hole_count()
+  claim pages.has_same_fields(old pages) and pages.hole_count() == (old pages).hole_count()
 
   if pages.page(cell.page()).capacity > 1 { return false }
   backlog.push(edit pages, cell.page())
@@ -266,7 +266,7 @@ inline fn enters(
   proved require graph.reaches(home) and graph.pages.holds(home)
 
   claim never panics
-  claim pages.has_same_pages(old pages) and pages.has_same_words(old pages)
+  claim pages.has_same_pages(old pages) and pages.has_same_fields(old pages)
   claim every other: Cell {
     pages.holds(other) == ((old pages).holds(other) or other == home)
   }
@@ -341,7 +341,7 @@ fn trace_by_reversal(
     prove pages.room(cell.page()) > 0
     if field < pages.page(cell.page()).room {
       stored = pages.read(cell.page(), cell.cell(), field)
-      prove stored == graph.pages.word(cell.home(), field)
+      prove stored == graph.pages.field_at(cell.home(), field)
       proof link_is_reached(graph, cell.home(), field)
       proof link_is_inside(graph, cell.home(), field)
       if word.target(stored) is some(child) and enters(edit pages, edit backlog, child, graph) {
@@ -357,12 +357,12 @@ fn trace_by_reversal(
     } else {
       if depth == 0 { return }
       spec slot = trail[depth - 1]
-      prove back.is_at(slot, pages) and pages.has_word(slot)
+      prove back.is_at(slot, pages) and pages.has_field(slot)
       (parent, followed) = back.cell_and_field(pages)
       prove parent == slot.cell() and followed == slot.offset()
       prove has_crumb(graph, pages, trail, depth - 1, cell.home())
       stored = pages.page(back.page).words[back.index]  // This needn't wait for the division.
-      prove stored == pages.word(slot.home(), slot.offset())
+      prove stored == pages.field_at(slot.home(), slot.offset())
       proof link_is_inside(graph, slot.home(), slot.offset())
       prove word.target(stored) is not none
       crumb = word.target(stored) else panic("each slot on the way back holds a crumb")
@@ -370,7 +370,7 @@ fn trace_by_reversal(
         and link.home() == cell.home()
         and link.offset() == crumb.offset()
       restored = crumb.moved_to(Address(cell.page(), cell.cell(), 0)).word()
-      proof word.same_link(restored, graph.pages.word(slot.home(), slot.offset()))
+      proof word.same_link(restored, graph.pages.field_at(slot.home(), slot.offset()))
       pages.write(back.page, parent, followed, restored)
       proof crumb_is_taken(graph, before, pages, trail, cell.home())
       (cell, field) = (Address(back.page, parent, 0), followed + 1)

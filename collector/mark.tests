@@ -54,7 +54,7 @@ fn allocate(edit pages: PageTable, size: Size, count: Size, kind: Kind = :words)
   List.filled_by(count, _ => class.allocate(edit pages, 50, extent) else panic("there's room"))
 }
 
-fn any_word(pages: PageTable, cells: [Address], edit rng: random.Rng) -> Address {
+fn any_field(pages: PageTable, cells: [Address], edit rng: random.Rng) -> Address {
   cell = cells[rng.below(cells.size)]
   cell.with_offset(rng.below(pages.page(cell.page()).room))
 }
@@ -72,11 +72,11 @@ fn mark_random_graph(seed: u32, cells_per_size: Size, links: Size, method: Metho
   }
 
   for _ in 0..links {
-    (from, to) = (any_word(pages, holders, edit rng), any_word(pages, cells, edit rng))
+    (from, to) = (any_field(pages, holders, edit rng), any_field(pages, cells, edit rng))
     pages.write(from.page(), from.cell(), from.offset(), to.word())
   }
 
-  expect_exact_marks(pages, cells, any_word(pages, holders, edit rng), method)
+  expect_exact_marks(pages, cells, any_field(pages, holders, edit rng), method)
 }
 
 test "just what's reachable is marked, and no word changes" (seed: u32, links: u8, method: Method) {

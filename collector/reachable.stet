@@ -7,7 +7,7 @@ import ../memory/word { Address, Cell }
 pub spec data Graph { pages: PageTable, roots: List<Cell> }
 
 pub spec fn Graph.link(self, cell: Cell, offset: Int) -> Address? {
-  word.target(@pages.word(cell, offset))
+  word.target(@pages.field_at(cell, offset))
 }
 
 // Says whether some chain of links leads from a root to a cell.
@@ -35,7 +35,7 @@ spec fn Graph.has_link(self, from: Cell, to: Cell) -> Bool {
   any offset: Int { @link(from, offset) is some(target) and target.home() == to }
 }
 
-// Says that the links in a cell's words before `end` lead to marked cells.
+// Says that the links in a cell's fields before `end` lead to marked cells.
 pub spec fn Graph.is_scanned_to(self, end: Int, cell: Cell, marked: PageTable) -> Bool {
   every offset in 0..end {
     if @link(cell, offset) is some(target) { marked.holds(target.home()) } else { true }
@@ -50,7 +50,7 @@ pub spec fn Graph.is_scanned(self, cell: Cell, marked: PageTable) -> Bool {
 // that no link dangles.
 pub spec fn Graph.is_in(self, pages: PageTable) -> Bool {
   pages.has_same_pages(@pages)
-    and pages.has_same_words(@pages)
+    and pages.has_same_fields(@pages)
     and @pages.has_no_dangling_link()
     and every cell: Cell { not @reaches(cell) or @pages.holds(cell) }
 }
@@ -62,7 +62,7 @@ pub spec fn Graph.justifies(self, before: PageTable, after: PageTable) -> Bool {
   }
 }
 
-// Says also that each newly marked cell has been scanned, and that no word has changed.
+// Says also that each newly marked cell has been scanned, and that no field has changed.
 pub spec fn Graph.is_traced(self, before: PageTable, after: PageTable) -> Bool {
   @is_in(after) and @justifies(before, after) and every cell: Cell {
     before.holds(cell) or not after.holds(cell) or @is_scanned(cell, after)
@@ -87,7 +87,7 @@ pub proof fn link_is_reached(graph: Graph, from: Cell, offset: Int) {
 pub proof fn link_is_inside(graph: Graph, from: Cell, offset: Int) {
   require graph.pages.has_no_dangling_link() and graph.pages.holds(from)
 
-  claim if graph.link(from, offset) is some(target) { graph.pages.has_word(target) }
+  claim if graph.link(from, offset) is some(target) { graph.pages.has_field(target) }
 }
 
 // No bytes count as a link, so they keep nothing alive.

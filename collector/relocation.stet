@@ -1,4 +1,4 @@
-// What compaction does to cells and their words. All of this is for proofs.
+// What compaction does to cells and their fields. All of this is for proofs.
 
 import ../memory/page { Cursor }
 import ../memory/page_table { PageTable }
@@ -30,7 +30,7 @@ pub spec fn can_repair(pages: PageTable, cell: Cell) -> Bool {
   opaque
 
   not pages.holds(cell) or every offset: Int {
-    if word.target(pages.word(cell, offset)) is some(link) {
+    if word.target(pages.field_at(cell, offset)) is some(link) {
       can_forward(pages, link)
     } else {
       true
@@ -39,7 +39,7 @@ pub spec fn can_repair(pages: PageTable, cell: Cell) -> Bool {
 }
 
 // Says that the destinations pair off the cells in use before with those in use after, and that
-// each has kept its words.
+// each has kept its fields.
 pub spec fn is_relocation(before: PageTable, after: PageTable) -> Bool {
   opaque
 
@@ -58,7 +58,7 @@ pub spec fn is_copy(before: PageTable, from: Cell, after: PageTable, to: Cell) -
   after.holds(to)
     and after.shape(to.page) == before.shape(from.page)
     and after.room(to.page) == before.room(from.page)
-    and every offset: Int { after.word(to, offset) == before.word(from, offset) }
+    and every offset: Int { after.field_at(to, offset) == before.field_at(from, offset) }
 }
 
 // Says that no two survivors have the same destination.
@@ -83,7 +83,7 @@ pub spec fn has_origin(before: PageTable, after: PageTable, cell: Cell) -> Bool 
 }
 
 // Says that a link has kept its offset and now leads to its cell's destination, or that some other
-// word is unchanged.
+// field is unchanged.
 pub spec fn is_forwarded(packed: PageTable, before: Word, after: Word) -> Bool {
   link = word.target(before) else return after == before
 
@@ -97,14 +97,14 @@ pub spec fn is_forwarded(packed: PageTable, before: Word, after: Word) -> Bool {
 pub spec fn is_repaired_if(is_done: Bool, cell: Cell, packed: PageTable, after: PageTable) -> Bool {
   every offset: Int {
     if is_done and packed.holds(cell) {
-      is_forwarded(packed, packed.word(cell, offset), after.word(cell, offset))
+      is_forwarded(packed, packed.field_at(cell, offset), after.field_at(cell, offset))
     } else {
-      after.word(cell, offset) == packed.word(cell, offset)
+      after.field_at(cell, offset) == packed.field_at(cell, offset)
     }
   }
 }
 
-// Says that a survivor is in use at its destination, with each of its words forwarded.
+// Says that a survivor is in use at its destination, with each of its fields forwarded.
 pub spec fn has_arrived(
   cell: Cell,
   before: PageTable,
@@ -119,7 +119,7 @@ pub spec fn has_arrived(
     and after.shape(to.page) == before.shape(cell.page)
     and after.room(to.page) == before.room(cell.page)
     and every offset: Int {
-      is_forwarded(packed, before.word(cell, offset), after.word(to, offset))
+      is_forwarded(packed, before.field_at(cell, offset), after.field_at(to, offset))
     }
 }
 
@@ -236,7 +236,7 @@ pub proof fn emptying_ends(
   require is_emptying(start, before, id, cursor) and before.has_same_pages(start)
   require every cell: Cell { cell.page != id or not start.is_ahead(cursor, cell) }
   require after.fullness(id) == 0 and after.is_same_except(before, id)
-  require after.has_same_pages(before) and after.has_same_words(before)
+  require after.has_same_pages(before) and after.has_same_fields(before)
 
   claim is_relocation(start, after)
 
@@ -288,7 +288,7 @@ pub proof fn relocations_combine(start: PageTable, middle: PageTable, end: PageT
 pub proof fn notes_are_left(marked: PageTable, packed: PageTable) {
   require is_relocation(marked, packed) and marked.has_no_dangling_link()
 
-  claim every link: Address { not marked.has_word(link) or can_forward(packed, link) }
+  claim every link: Address { not marked.has_field(link) or can_forward(packed, link) }
   claim every cell: Cell { can_repair(packed, cell) }
 }
 
@@ -297,7 +297,7 @@ pub proof fn notes_are_kept(packed: PageTable, after: PageTable) {
   require after.has_same_fullness(packed) and after.has_same_pages(packed)
   require every cell: Cell {
     every offset: Int {
-      packed.holds(cell) or after.word(cell, offset) == packed.word(cell, offset)
+      packed.holds(cell) or after.field_at(cell, offset) == packed.field_at(cell, offset)
     }
   }
 
@@ -313,7 +313,7 @@ pub proof fn survivors_arrive(
   repaired: PageTable,
   after: PageTable,
 ) {
-  require marked.has_same_pages(before) and marked.has_same_words(before)
+  require marked.has_same_pages(before) and marked.has_same_fields(before)
   require is_relocation(marked, packed)
   require repaired.has_same_pages(packed) and repaired.has_same_marks(packed)
   require every cell: Cell { is_repaired_if(true, cell, packed, repaired) }
@@ -344,7 +344,7 @@ pub proof fn no_link_dangles(
   packed: PageTable,
   after: PageTable,
 ) {
-  require marked.has_same_pages(before) and marked.has_same_words(before)
+  require marked.has_same_pages(before) and marked.has_same_fields(before)
   require marked.has_no_dangling_link()
   require every cell: Cell {
     if marked.holds(cell) { has_arrived(cell, before, packed, after) }

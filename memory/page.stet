@@ -178,7 +178,7 @@ pub fn Page.mark(edit self, cell: Position) -> Bool {
   true
 }
 
-// Makes every cell a hole, and leaves its words alone.
+// Makes every cell a hole, and leaves its fields alone.
 pub fn Page.unmark_all(edit self) {
   claim @fullness == 0
 

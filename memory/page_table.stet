@@ -47,7 +47,7 @@ pub inline fn PageTable.read(self, id: PageId, cell: Position, offset: Size) -> 
   proved require @kind(id) == :words and cell < @capacity(id) and offset < @room(id)
 
   claim never panics
-  claim result == @word(cell_at(id, cell), offset)
+  claim result == @field_at(cell_at(id, cell), offset)
 
   page = @page(id)
   page.words[page.start_of(cell) + offset]
@@ -60,7 +60,7 @@ pub inline fn PageTable.read_from(self, cell: Address, start: Size, offset: Size
   proved require start == cell.cell() * @room(id)
 
   claim never panics
-  claim result == @word(cell.home(), offset)
+  claim result == @field_at(cell.home(), offset)
 
   @page(cell.page()).words[start + offset]
 }
@@ -73,11 +73,11 @@ pub inline fn PageTable.write(edit self, id: PageId, cell: Position, offset: Siz
   claim @hole_count() == (old self).hole_count() and @has_same_chain(old self)
   claim every other: Cell {
     every at: Int {
-      @word(other, at)
+      @field_at(other, at)
         == if other == cell_at(id, cell) and at == offset {
           stored
         } else {
-          (old self).word(other, at)
+          (old self).field_at(other, at)
         }
     }
   }
@@ -97,7 +97,7 @@ pub inline fn PageTable.read_bytes(
 
   claim never panics
   claim result.size == count
-  claim every at, byte in result { byte == @word(cell_at(id, cell), start + at) }
+  claim every at, byte in result { byte == @field_at(cell_at(id, cell), start + at) }
 
   @page(id).cell_bytes(cell)[start..start + count]
 }
@@ -141,7 +141,7 @@ pub fn PageTable.copy_run(
   prove every cell: Cell {
     every offset: Int {
       if cell.page == target.page() and cell.position != target.cell() {
-        @word(cell, offset) == (old self).word(cell, offset)
+        @field_at(cell, offset) == (old self).field_at(cell, offset)
       }
     }
   }
@@ -194,7 +194,7 @@ pub fn PageTable.mark(edit self, address: Address) -> Bool {
     @holds(cell) == ((old self).holds(cell) or cell == address.home())
   }
 
-  claim @has_same_pages(old self) and @has_same_words(old self) and @has_same_chain(old self)
+  claim @has_same_pages(old self) and @has_same_fields(old self) and @has_same_chain(old self)
 
   @entries[address.page()].page.mark(address.cell())
 }
@@ -213,7 +213,7 @@ pub fn PageTable.set_next(edit self, id: PageId, next: PageId?) {
   proved require @capacity(id) > 0
 
   claim never panics
-  claim @has_same_pages(old self) and @has_same_marks(old self) and @has_same_words(old self)
+  claim @has_same_pages(old self) and @has_same_marks(old self) and @has_same_fields(old self)
   claim @hole_count() == (old self).hole_count()
   claim every other: Int {
     @successor(other) == if other == id { next } else { (old self).successor(other) }
@@ -222,10 +222,10 @@ pub fn PageTable.set_next(edit self, id: PageId, next: PageId?) {
   @entries[id].next = next
 }
 
-// Makes every cell of a page a hole, and leaves its words alone.
+// Makes every cell of a page a hole, and leaves its fields alone.
 pub fn PageTable.unmark_all(edit self, id: PageId) {
   claim @fullness(id) == 0 and @is_same_except(old self, id)
-  claim @has_same_pages(old self) and @has_same_words(old self)
+  claim @has_same_pages(old self) and @has_same_fields(old self)
 
   @entries[id].page.unmark_all()
 }
@@ -253,7 +253,7 @@ pub fn PageTable.copy_to_hole(edit self, from: PageId, cell: Position, to: PageI
   claim never panics
   claim @has_filled(old self, cell_at(to, result))
   claim every offset: Int {
-    @word(cell_at(to, result), offset) == (old self).word(cell_at(from, cell), offset)
+    @field_at(cell_at(to, result), offset) == (old self).field_at(cell_at(from, cell), offset)
   }
 
   @entries.edit_two(from, to, (edit source, edit destination) => {
@@ -310,9 +310,9 @@ pub fn PageTable.prefetch(self, address: Address) {
   page.words.prefetch(page.start_of(address.cell()))
 }
 
-// Returns whether an address is that of a word or a byte in a cell that's in use.
+// Returns whether an address is that of a field in a cell that's in use.
 pub fn PageTable.has(self, address: Address) -> Bool {
-  claim result == @has_word(address)
+  claim result == @has_field(address)
 
   entry = @entries.get(address.page()) else return false
   address.offset() < entry.page.room and entry.page.is_used(address.cell())

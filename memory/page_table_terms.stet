@@ -89,9 +89,10 @@ pub spec fn PageTable.holds(self, cell: Cell) -> Bool {
   @entries.get(cell.page) is some(entry) and entry.page.holds(cell.position)
 }
 
-// A word of a cell, whether or not that's in use, or nil if there's no such word. In a byte cell
-// it's one byte, as a number, so all that's claimed of words is claimed of bytes too.
-pub spec fn PageTable.word(self, cell: Cell, offset: Int) -> Word {
+// A field is one word of a word cell or one byte of a byte cell, so a claim about fields covers
+// both kinds. This reads one, whether or not its cell is in use. A byte reads as a number, and a
+// field that doesn't exist as nil.
+pub spec fn PageTable.field_at(self, cell: Cell, offset: Int) -> Word {
   opaque
 
   claim Int.min_value() <= result <= Int.max_value()
@@ -115,7 +116,7 @@ pub spec fn PageTable.word(self, cell: Cell, offset: Int) -> Word {
 // Exactly how many words or bytes a cell has.
 pub spec fn PageTable.cell_size(self, cell: Cell) -> Int {
   room = @room(cell.page)
-  if @kind(cell.page) == :words { room } else { room - 8 + @word(cell, room - 1) % 8 }
+  if @kind(cell.page) == :words { room } else { room - 8 + @field_at(cell, room - 1) % 8 }
 }
 
 // Says that a cell has just this many nils or zeros.
@@ -123,7 +124,7 @@ pub spec fn PageTable.is_blank(self, cell: Cell, extent: Extent) -> Bool {
   @kind(cell.page) == extent.kind
     and @cell_size(cell) == extent.size
     and every offset in 0..extent.size {
-      @word(cell, offset) == if extent.kind == :words { word.nil } else { 0 }
+      @field_at(cell, offset) == if extent.kind == :words { word.nil } else { 0 }
     }
 }
 
@@ -132,7 +133,7 @@ pub spec fn PageTable.note(self, cell: Cell) -> Cell? {
   opaque
 
   if @kind(cell.page) == :words {
-    return if word.target(@word(cell, 0)) is some(link) and link.offset() == 0 {
+    return if word.target(@field_at(cell, 0)) is some(link) and link.offset() == 0 {
       link.home()
     } else {
       none
@@ -145,21 +146,21 @@ pub spec fn PageTable.note(self, cell: Cell) -> Cell? {
 
 // The number in two bytes of a cell.
 spec fn PageTable.number_at(self, cell: Cell, offset: Int) -> Int {
-  @word(cell, offset) + 256 * @word(cell, offset + 1)
+  @field_at(cell, offset) + 256 * @field_at(cell, offset + 1)
 }
 
-pub spec fn PageTable.has_word(self, address: Address) -> Bool {
+pub spec fn PageTable.has_field(self, address: Address) -> Bool {
   @holds(address.home()) and address.offset() < @room(address.page())
 }
 
-// Says that each link in a cell that's in use leads to a word of such a cell.
+// Says that each link in a cell that's in use leads to a field of such a cell.
 pub spec fn PageTable.has_no_dangling_link(self) -> Bool {
   opaque
 
   every cell: Cell {
     every offset: Int {
-      if @holds(cell) and word.target(@word(cell, offset)) is some(link) {
-        @has_word(link)
+      if @holds(cell) and word.target(@field_at(cell, offset)) is some(link) {
+        @has_field(link)
       } else {
         true
       }
@@ -264,15 +265,15 @@ pub spec fn PageTable.has_same_marks(self, other: PageTable) -> Bool {
   @has_same_fullness(other) and (every cell: Cell { @holds(cell) == other.holds(cell) })
 }
 
-pub spec fn PageTable.has_same_words(self, other: PageTable) -> Bool {
+pub spec fn PageTable.has_same_fields(self, other: PageTable) -> Bool {
   every cell: Cell {
-    every offset: Int { @word(cell, offset) == other.word(cell, offset) }
+    every offset: Int { @field_at(cell, offset) == other.field_at(cell, offset) }
   }
 }
 
 pub spec fn PageTable.has_same_cell(self, other: PageTable, cell: Cell) -> Bool {
   @holds(cell) == other.holds(cell)
-    and every offset: Int { @word(cell, offset) == other.word(cell, offset) }
+    and every offset: Int { @field_at(cell, offset) == other.field_at(cell, offset) }
 }
 
 // Says that two tables differ in one page at most.
@@ -284,7 +285,7 @@ pub spec fn PageTable.is_same_except(self, other: PageTable, changed: Int) -> Bo
     and (every cell: Cell { cell.page == changed or @has_same_cell(other, cell) })
 }
 
-// Says that nothing has changed but the words of one cell.
+// Says that nothing has changed but the fields of one cell.
 pub spec fn PageTable.has_rewritten(self, before: PageTable, changed: Cell) -> Bool {
   @has_same_pages(before)
     and @has_same_marks(before)
@@ -301,8 +302,12 @@ pub spec fn PageTable.has_written(
   run: [u8],
 ) -> Bool {
   @has_rewritten(before, cell) and every at: Int {
-    @word(cell, at)
-      == if start <= at < start + run.size { Int(run[at - start]) } else { before.word(cell, at) }
+    @field_at(cell, at)
+      == if start <= at < start + run.size {
+        Int(run[at - start])
+      } else {
+        before.field_at(cell, at)
+      }
   }
 }
 
@@ -312,7 +317,7 @@ pub spec fn PageTable.has_room(self, cell: Cell, room: Int) -> Bool {
 }
 
 pub spec fn PageTable.has_link(self, cell: Cell, start: Int, count: Int) -> Bool {
-  any offset in start..start + count { word.target(@word(cell, offset)) is not none }
+  any offset in start..start + count { word.target(@field_at(cell, offset)) is not none }
 }
 
 // Says that a run of `target` reads as a run of `source` does in `origin`, and that nothing else
@@ -328,11 +333,11 @@ pub spec fn PageTable.has_copied(
   count: Int,
 ) -> Bool {
   @has_rewritten(before, target) and every at: Int {
-    @word(target, at)
+    @field_at(target, at)
       == if to <= at < to + count {
-        origin.word(source, from + at - to)
+        origin.field_at(source, from + at - to)
       } else {
-        before.word(target, at)
+        before.field_at(target, at)
       }
   }
 }

@@ -81,7 +81,7 @@ pub spec fn cell_at(page: Int, position: Int) -> Cell { Cell { page, position } 
 // The cell that an address points into.
 pub spec fn Address.home(self) -> Cell { cell_at(@page(), @cell()) }
 
-// Returns the address of another word in the same cell.
+// Returns the address of another field in the same cell.
 pub fn Address.with_offset(self, offset: Offset) -> Address {
   proved require is_addressable(@cell(), offset)
 

@@ -28,7 +28,7 @@ spec fn Marker.work_left(self, pages: PageTable) -> Int {
   pages.hole_count() + @stacked + @queued + @backlog.size()
 }
 
-// Says that no word has changed, and that each waiting cell is fit to be scanned.
+// Says that no field has changed, and that each waiting cell is fit to be scanned.
 spec fn Marker.is_sound(self, graph: Graph, pages: PageTable) -> Bool {
   graph.is_in(pages)
     and @backlog.is_chained(pages)
@@ -79,7 +79,7 @@ spec fn has_crumb(
   opaque
 
   slot = trail.get(at) else return false
-  stored = pages.word(slot.home(), slot.offset())
+  stored = pages.field_at(slot.home(), slot.offset())
 
   graph.link(slot.home(), slot.offset()) is some(link)
     and link.home() == (if at + 1 < trail.size { trail[at + 1].home() } else { current })
@@ -103,7 +103,7 @@ spec fn is_way_back(slot: Slot, previous: Address?, pages: PageTable) -> Bool {
 spec fn is_intact_off(trail: [Address], graph: Graph, pages: PageTable) -> Bool {
   every cell: Cell {
     every offset: Int {
-      pages.word(cell, offset) == graph.pages.word(cell, offset)
+      pages.field_at(cell, offset) == graph.pages.field_at(cell, offset)
         or any slot in trail { slot.home() == cell and slot.offset() == offset }
     }
   }
@@ -150,12 +150,13 @@ proof fn crumb_is_left(
 ) {
   require has_crumbs(graph, before, trail, slot.home())
   require every earlier in trail {
-    after.word(earlier.home(), earlier.offset()) == before.word(earlier.home(), earlier.offset())
+    after.field_at(earlier.home(), earlier.offset())
+      == before.field_at(earlier.home(), earlier.offset())
   }
 
   require graph.link(slot.home(), slot.offset()) == child
   require is_crumb(
-    after.word(slot.home(), slot.offset()),
+    after.field_at(slot.home(), slot.offset()),
     child.offset(),
     trail.last(),
     graph.pages,
@@ -176,7 +177,8 @@ proof fn crumb_is_taken(
   spec rest = trail[..trail.size - 1]
 
   require every earlier in rest {
-    after.word(earlier.home(), earlier.offset()) == before.word(earlier.home(), earlier.offset())
+    after.field_at(earlier.home(), earlier.offset())
+      == before.field_at(earlier.home(), earlier.offset())
   }
 
   claim has_crumbs(graph, after, rest, trail[rest.size].home())
