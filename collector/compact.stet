@@ -33,9 +33,9 @@ pub fn compact_all(edit pages: PageTable, edit sizes: SizeTable) -> Int {
   claim is_relocation(old pages, pages) and result >= 0
   claim if result == 0 { pages.has_same_fullness(old pages) }
 
-  of_words = compact_kind(edit pages, edit sizes.words)
+  of_words = compact_kind(edit pages, edit sizes.of_words)
   spec between = pages
-  of_bytes = compact_kind(edit pages, edit sizes.bytes)
+  of_bytes = compact_kind(edit pages, edit sizes.of_bytes)
 
   // Neither kind's moves touch the other's pages.
   prove every id: Int {
@@ -46,17 +46,17 @@ pub fn compact_all(edit pages: PageTable, edit sizes: SizeTable) -> Int {
     }
   }
 
-  prove every class in sizes.words {
+  prove every class in sizes.of_words {
     every id in class.ids { pages.kind(id) == :words }
   }
 
-  prove every class in sizes.bytes {
+  prove every class in sizes.of_bytes {
     every id in class.ids { pages.kind(id) == :bytes }
   }
 
   proof relocation.relocations_combine(old pages, between, pages)
-  proof packing.all_ignore_other_pages(sizes.words, old pages, between, old pages, pages)
-  proof packing.all_ignore_other_pages(sizes.bytes, between, pages, old pages, pages)
+  proof packing.all_ignore_other_pages(sizes.of_words, old pages, between, old pages, pages)
+  proof packing.all_ignore_other_pages(sizes.of_bytes, between, pages, old pages, pages)
   of_words + of_bytes
 }
 
@@ -316,20 +316,20 @@ pub fn repair_links(edit pages: PageTable, sizes: SizeTable) {
   claim every cell: Cell { is_repaired_if(true, cell, old pages, pages) }
 
   prove every cell: Cell {
-    is_among(pages.shape(cell.page), sizes.words, sizes.words.size)
+    is_among(pages.shape(cell.page), sizes.of_words, sizes.of_words.size)
       or is_repaired_if(true, cell, pages, pages)
   }
 
-  for at, class in sizes.words {
+  for at, class in sizes.of_words {
     // The earlier classes are repaired, and the rest are untouched.
     invariant every cell: Cell {
-      is_repaired_if(is_among(pages.shape(cell.page), sizes.words, at), cell, old pages, pages)
+      is_repaired_if(is_among(pages.shape(cell.page), sizes.of_words, at), cell, old pages, pages)
     }
 
     for done, id in class.ids {
       invariant pages.has_same_pages(old pages) and pages.has_same_marks(old pages)
       invariant every cell: Cell {
-        is_done = is_among(pages.shape(cell.page), sizes.words, at)
+        is_done = is_among(pages.shape(cell.page), sizes.of_words, at)
           or any earlier in 0..done { class.ids[earlier] == cell.page }
         is_repaired_if(is_done, cell, old pages, pages)
       }

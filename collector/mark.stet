@@ -47,8 +47,8 @@ pub fn unmark_all(edit pages: PageTable, sizes: SizeTable) {
   claim pages.has_same_pages(old pages) and pages.has_same_fields(old pages)
   claim every id: Int { pages.fullness(id) == 0 }
 
-  unmark_kind(edit pages, sizes.words)
-  unmark_kind(edit pages, sizes.bytes)
+  unmark_kind(edit pages, sizes.of_words)
+  unmark_kind(edit pages, sizes.of_bytes)
 }
 
 fn unmark_kind(edit pages: PageTable, classes: [SizeClass]) {

@@ -28,7 +28,7 @@ pub spec fn PageTable.shape(self, id: Int) -> Shape? {
     if shape.is_large() {
       @capacity(id) == 1
     } else {
-      @room(id) == room_in(shape.kind, shape.words)
+      @room(id) == room_in(shape.kind, shape.word_count)
     }
   }
 
@@ -247,7 +247,7 @@ pub spec fn cells_per_page(page_words: Int, of: Shape?) -> Int {
   opaque
 
   shape = of else return 0
-  if shape.is_large() { 1 } else { page_words / shape.words }
+  if shape.is_large() { 1 } else { page_words / shape.word_count }
 }
 
 pub spec fn PageTable.has_same_pages(self, other: PageTable) -> Bool {
@@ -375,7 +375,7 @@ pub spec fn PageTable.has_allocated(
     and (every id: Int { id == new.page or @fullness(id) == before.fullness(id) })
     and @page_count == before.page_count + Int(is_new_page)
     and @word_count
-      == before.word_count + (if is_new_page { max(page_words, extent.words()) } else { 0 })
+      == before.word_count + (if is_new_page { max(page_words, extent.word_count()) } else { 0 })
     and if is_new_page {
       before.has_no_hole(shape)
     } else {

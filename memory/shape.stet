@@ -14,32 +14,33 @@ pub data Extent { kind: Kind, size: Size }
     size < 8 * word.max_cell_words
   }
 
-pub fn Extent.words(self) -> CellWords {
+pub fn Extent.word_count(self) -> CellWords {
   if @kind == :words { @size } else { @size / 8 + 1 }
 }
 
 // Returns how many words or bytes the cell takes, spare ones included.
 pub fn Extent.room(self) -> Room {
-  if @kind == :words { @size } else { 8 * @words() }
+  if @kind == :words { @size } else { 8 * @word_count() }
 }
 
-// Pages of one shape are listed and packed together. `words` is how many each of their cells takes,
-// or 0 if they're large. A large cell doesn't fit on the usual page, so it has one of its own.
-pub data Shape { kind: Kind, words: u32 }
+// Pages of one shape are listed and packed together. `word_count` is how many words each of their
+// cells takes, or 0 if those are large. A large cell is one that doesn't fit on the usual page, so
+// it has a longer page of its own.
+pub data Shape { kind: Kind, word_count: u32 }
 
 pub fn Shape.new(page_words: WordCount, extent: Extent) -> Shape {
-  words = extent.words()
-  Shape { kind: extent.kind, words: if words > page_words { 0 } else { u32(words) } }
+  count = extent.word_count()
+  Shape { kind: extent.kind, word_count: if count > page_words { 0 } else { u32(count) } }
 }
 
-pub fn Shape.is_large(self) -> Bool { @words == 0 }
+pub fn Shape.is_large(self) -> Bool { @word_count == 0 }
 
 // A bound on the cells of a page, which is just tight enough to show that their total fits an Int.
 pub spec fn Shape.max_capacity(self) -> Int {
-  if @words == 1 { word.max_page_words } else { word.max_page_words / 2 }
+  if @word_count == 1 { word.max_page_words } else { word.max_page_words / 2 }
 }
 
 // The same as `Extent.room`, for any number of words.
-pub spec fn room_in(kind: Kind, words: Int) -> Int {
-  if kind == :words { words } else { 8 * words }
+pub spec fn room_in(kind: Kind, word_count: Int) -> Int {
+  if kind == :words { word_count } else { 8 * word_count }
 }

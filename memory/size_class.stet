@@ -59,8 +59,8 @@ pub spec fn is_among(shape: Shape?, classes: [SizeClass], count: Int) -> Bool {
 
 // A bound on the cells of the first `count` classes. Those of one-word cells count twice.
 pub spec fn max_cells_in(classes: [SizeClass], count: Int) -> Int {
-  of_words = is_among(Shape { kind: :words, words: 1 }, classes, count)
-  of_bytes = is_among(Shape { kind: :bytes, words: 1 }, classes, count)
+  of_words = is_among(Shape { kind: :words, word_count: 1 }, classes, count)
+  of_bytes = is_among(Shape { kind: :bytes, word_count: 1 }, classes, count)
   (count + Int(of_words) + Int(of_bytes)) * (word.max_cells / 2)
 }
 
@@ -83,8 +83,8 @@ pub spec fn cells_in(classes: [SizeClass], pages: PageTable) -> Int {
   classes.sum(class => pages.cells_on(class.ids))
 }
 
-pub spec fn SizeClass.is_new(self, kind: Kind, words: Int) -> Bool {
-  @shape.kind == kind and @shape.words == words and @ids.is_empty() and @first_open == 0
+pub spec fn SizeClass.is_new(self, kind: Kind, word_count: Int) -> Bool {
+  @shape.kind == kind and @shape.word_count == word_count and @ids.is_empty() and @first_open == 0
 }
 
 pub fn SizeClass.new(shape: Shape) -> SizeClass { SizeClass { shape } }
