@@ -1,5 +1,5 @@
-// Lists cells that are marked but not yet scanned, and that each have a page to themselves. They're
-// chained through their pages' entries in the table, so any number of them take no memory.
+// Lists the lone cells that are marked but not yet scanned. Each is the only cell on its page, so
+// they're chained through their pages' entries in the table, and any number take no memory.
 
 import ../memory/page_table { PageTable }
 import ../memory/word { Address, Cell, PageId, cell_at }

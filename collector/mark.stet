@@ -1,7 +1,9 @@
 // Marks the reachable cells, in the same small space however deep they go. A stack of fixed size
 // does the work while it has room, since that visits each cell only once. What doesn't fit is
-// marked by pointer reversal, which needs no stack, or waits in the backlog if it's too long for
-// that.
+// marked by pointer reversal, which needs no stack, or waits in the backlog if it's a lone cell.
+//
+// A lone cell is one whose page can't hold a second. That's each cell that takes more than half a
+// page, whether or not it's large.
 
 import ../memory/page_table { PageTable }
 import ../memory/size_class { SizeClass, is_among, list_their_pages }
@@ -148,8 +150,8 @@ inline fn discover(edit pages: PageTable, cell: Address) -> Bool {
   pages.mark(cell) and not pages.page(cell.page()).holds_bytes()
 }
 
-// Keeps a newly marked cell out of a reversal if it has a page to itself, and returns whether it
-// has. Any other is at most half a page long, so a crumb has room for the positions in it.
+// Keeps a newly marked cell out of a reversal if it's lone, and returns whether it is. Any other
+// takes at most half a page, so a crumb has enough bits for the positions in it.
 inline fn set_aside(edit pages: PageTable, edit backlog: Backlog, cell: Address) -> Bool {
   proved require backlog.is_chained(pages)
   proved require pages.holds(cell.home()) and not backlog.has(cell.home())
@@ -214,7 +216,7 @@ spec fn Slot.is_at(self, address: Address, pages: PageTable) -> Bool {
 }
 
 fn Slot.new(pages: PageTable, cell: Address, field: Size) -> Slot {
-  proved require pages.holds(cell.home()) and is_short(cell.page(), pages)
+  proved require pages.holds(cell.home()) and allows_reversal(cell.page(), pages)
   proved require field < pages.room(cell.page())
 
   claim never panics
@@ -227,7 +229,7 @@ fn Slot.new(pages: PageTable, cell: Address, field: Size) -> Slot {
 
 // Returns which cell of its page a slot is in, and which of that cell's fields it is.
 fn Slot.cell_and_field(self, pages: PageTable) -> (Position, Position) {
-  proved require is_short(@page, pages)
+  proved require allows_reversal(@page, pages)
 
   claim never panics
   claim every address: Address {
@@ -276,7 +278,7 @@ inline fn enters(
   claim pages.hole_count() + Int(result) <= (old pages).hole_count()
   claim pages.hole_count() + backlog.size() <= (old pages).hole_count() + (old backlog).size()
   claim if result {
-    not (old pages).holds(home) and is_short(home.page, graph.pages)
+    not (old pages).holds(home) and allows_reversal(home.page, graph.pages)
   } else {
     (old pages).holds(home) or backlog.has(home) or graph.is_scanned(home, pages)
   }
@@ -295,7 +297,7 @@ fn trace_by_reversal(
   graph: ProofOnly<Graph>,
 ) {
   proved require graph.is_in(pages) and pages.holds(first.home()) and graph.reaches(first.home())
-  proved require is_sound_backlog(backlog, graph, pages) and is_short(first.page(), pages)
+  proved require is_sound_backlog(backlog, graph, pages) and allows_reversal(first.page(), pages)
 
   claim terminates
   claim never panics
@@ -330,8 +332,8 @@ fn trace_by_reversal(
     invariant is_scanned_off(trail, cell.home(), backlog, graph, old pages, pages)
     invariant is_sound_backlog(backlog, graph, pages)
     invariant every other: Cell { not (old backlog).has(other) or backlog.has(other) }
-    invariant is_short(cell.page(), graph.pages)
-    invariant every slot in trail { is_short(slot.page(), graph.pages) }
+    invariant allows_reversal(cell.page(), graph.pages)
+    invariant every slot in trail { allows_reversal(slot.page(), graph.pages) }
     invariant depth + pages.hole_count() <= (old pages).hole_count()
     invariant pages.hole_count() + backlog.size() <= (old pages).hole_count() + (old backlog).size()
     invariant field <= word.max_page_words

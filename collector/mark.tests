@@ -25,8 +25,8 @@ fn mark_by_reversal(edit pages: PageTable, root: Address, graph: ProofOnly<Graph
       trace_by_reversal(edit pages, edit backlog, cell, graph)
     }
 
-    while backlog.pop(pages) is some(long) {
-      pending.append(pages.page(long.page()).cell_words(0).filter_map(word.target))
+    while backlog.pop(pages) is some(lone) {
+      pending.append(pages.page(lone.page()).cell_words(0).filter_map(word.target))
     }
   }
 }
@@ -63,7 +63,7 @@ fn mark_random_graph(seed: u32, cells_per_size: Size, links: Size, method: Metho
   var pages = PageTable(), rng = random.new(seed)
   var cells = [1, 3, 7].flat_map(size => allocate(edit pages, size, cells_per_size))
 
-  // Each of these has a page to itself.
+  // These are lone cells, and the second size is large too.
   for size in [26, 60] { cells.append(allocate(edit pages, size, cells_per_size / 8)) }
 
   holders = copy cells
@@ -87,22 +87,22 @@ test "a graph that overflows the stack is marked in full" {
   mark_random_graph(u32(each(0..4)), 2 * stack_size, 40 * stack_size, :stack_first)
 }
 
-test "a reversal stops at the cells that have a page to themselves, and lists each once" {
+test "a reversal stops at the lone cells, and lists each once" {
   var pages = PageTable(), backlog = Backlog()
-  (hub, long) = (allocate(edit pages, 4, 1)[0], allocate(edit pages, 26, 4))
+  (hub, lone) = (allocate(edit pages, 4, 1)[0], allocate(edit pages, 26, 4))
   for field, at in [0, 1, 0, 2] {
-    pages.write(hub.page(), 0, field, long[at].with_offset(25).word())
+    pages.write(hub.page(), 0, field, lone[at].with_offset(25).word())
   }
 
-  pages.write(long[0].page(), 0, 0, long[3].word())
+  pages.write(lone[0].page(), 0, 0, lone[3].word())
 
   for id in 0..pages.page_count { pages.unmark_all(id) }
   _ = pages.mark(hub)
   graph: ProofOnly<Graph> = proof_only(Graph { pages, roots: [hub.home()] })
   trace_by_reversal(edit pages, edit backlog, hub, graph)
 
-  for at in [2, 1, 0] { expect backlog.pop(pages) == long[at] }
-  expect backlog.pop(pages) is none and not pages.has(long[3])
+  for at in [2, 1, 0] { expect backlog.pop(pages) == lone[at] }
+  expect backlog.pop(pages) is none and not pages.has(lone[3])
 }
 
 test "reversal restores every way to link two cells of two words" {

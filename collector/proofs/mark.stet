@@ -58,8 +58,8 @@ spec fn Marker.accounts_for(
 // The rest is about a pointer reversal. Its `trail` lists the words whose links it has followed
 // and not yet restored, from the first to the latest.
 
-// Says that a reversal can pass through a page's cells.
-spec fn is_short(id: Int, pages: PageTable) -> Bool {
+// Says that a page's cells hold words and aren't lone, so a reversal can pass through them.
+spec fn allows_reversal(id: Int, pages: PageTable) -> Bool {
   pages.kind(id) == :words and pages.capacity(id) > 1
 }
 
