@@ -6,7 +6,7 @@ set -eu
 
 folder=$(mktemp -d)
 trap 'rm -rf "$folder"' EXIT
-cp -r package.stet collector memory proofs "$folder"
+cp -r package.stet collector heap memory proofs "$folder"
 missed=0
 
 # Puts the line $3 into the method $1, before the first line that has the text $2.

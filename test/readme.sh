@@ -17,7 +17,7 @@ fail() {
 block() { sed -n '/^```'"$1"'$/,/^```$/p' "$package/README.md" | sed '1d;$d'; }
 
 mkdir "$folder/twofingers"
-cp -r package.stet twofingers.stet collector memory "$folder/twofingers"
+cp -r package.stet twofingers.stet collector heap memory "$folder/twofingers"
 cd "$folder"
 stet new app tool empty > said
 cd app
