@@ -14,7 +14,7 @@ import ./memory/size_class
 import ./memory/size_table { SizeTable }
 import ./memory/word { Address, Cell, PageId, Word }
 
-part heap/checks
+part heap/checks, heap/roots, heap/terms
 
 // A whole number from -2^62 to 2^62 - 1.
 pub type Number = word.Number
@@ -112,32 +112,6 @@ pub unique type Heap {
     before Heap.out_of_epochs(heap) { identical(heap, old self) }
   }
 
-// A link is good if it's from after the last collection, and points into a cell that's in use.
-spec fn Heap.is_good(self, link: Link) -> Bool {
-  link.epoch == @epoch and @pages.has_field(link.address)
-}
-
-// A link is stale if it's from one of this heap's earlier epochs.
-spec fn Heap.is_stale(self, link: Link) -> Bool { @first_epoch <= link.epoch < @epoch }
-
-// Says that a link's cell has `count` words or bytes that begin `start` after the link's own.
-spec fn Heap.has_run(self, link: Link, start: Int, count: Int) -> Bool {
-  first = link.offset() + start
-  @is_good(link) and 0 <= first <= first + count <= @pages.cell_size(link.address.home())
-}
-
-spec fn Heap.has_word(self, link: Link, field: Int) -> Bool {
-  @has_run(link, field, 1) and @pages.kind(link.address.page()) == :words
-}
-
-spec fn Heap.has_bytes(self, link: Link, position: Int, count: Int) -> Bool {
-  @has_run(link, position, count) and @pages.kind(link.address.page()) == :bytes
-}
-
-spec fn Heap.accepts(self, value: Value) -> Bool {
-  if value is :link(link) { @is_good(link) } else { true }
-}
-
 // Makes an empty heap. By default a page is 16 KiB, since the allocator keeps much of the memory of
 // smaller ones after they're returned. In a test that has parameters, heaps often draw the same
 // number and then accept each other's links, unless it says `with Random = FakeRandom.new()`.
@@ -147,14 +121,6 @@ pub fn Heap.new(page_words: WordCount = 2048) -> Heap uses Random {
   claim result.epoch == result.first_epoch and Random.below(1 << 62) returned result.epoch
 
   Heap.starting_at(Random.below(first_epochs), page_words)
-}
-
-fn Heap.starting_at(epoch: Int, page_words: WordCount) -> Heap {
-  proved require 0 <= epoch < first_epochs
-
-  claim terminates
-
-  Heap { page_words, pages: PageTable(), first_epoch: epoch, epoch }
 }
 
 // Returns a link to the start of a new cell of `size` words, each of them nil. It never collects.
@@ -189,31 +155,6 @@ pub fn Heap.allocate_bytes(edit self, size: Int) -> Link fails AllocationError {
   claim if succeeds { @pages.room(result.address.page()) == 8 * (size / 8 + 1) }
 
   @allocate_cell(Extent { kind: :bytes, size: CellBytes.of(size) else fail :bad_size(size) })
-}
-
-spec fn Heap.is_out_of_pages(self, extent: Extent) -> Bool {
-  @pages.page_count >= 1 << 30 and @pages.has_no_hole(Shape(@page_words, extent))
-}
-
-spec fn Heap.has_allocated(self, before: PageTable, link: Link, extent: Extent) -> Bool {
-  @is_good(link)
-    and link.offset() == 0
-    and @pages.has_allocated(before, link.address.home(), extent, @page_words)
-}
-
-inline fn Heap.allocate_cell(edit self, extent: Extent) -> Link fails AllocationError {
-  claim terminates
-  claim never panics
-  claim if succeeds {
-    @has_allocated(old @pages, result, extent)
-  } else {
-    (fails :out_of_pages) and @is_out_of_pages(extent) and identical(@pages, old @pages)
-  }
-
-  wanted = Shape(@page_words, extent)
-  if not @sizes.has(wanted) { @sizes.add(wanted, proof_only(@pages)) }
-  address = @sizes.class(wanted).allocate(edit @pages, @page_words, extent) else fail :out_of_pages
-  @link_to(address)
 }
 
 // Reads the word that's `field` words after the one that `link` points to, or before it if `field`
@@ -351,39 +292,6 @@ pub fn Heap.copy_run_from(
   @pages.copy_run_from(
     origin.pages, source.address, source_offset, target.address, target_offset, count,
   )
-}
-
-// Says that a run in `origin` and a run in this heap are each inside a cell, of the same kind.
-spec fn Heap.has_runs(
-  self,
-  origin: Heap,
-  source: Link,
-  from: Int,
-  target: Link,
-  to: Int,
-  count: Int,
-) -> Bool {
-  origin.has_run(source, from, count)
-    and @has_run(target, to, count)
-    and origin.pages.kind(source.address.page()) == @pages.kind(target.address.page())
-}
-
-// Says that the target's run reads as the source's does in `origin`, and that no other word or byte
-// has changed, nor the target's exact length.
-spec fn Heap.has_copied(
-  self,
-  before: PageTable,
-  origin: PageTable,
-  source: Link,
-  from: Int,
-  target: Link,
-  to: Int,
-  count: Int,
-) -> Bool {
-  (source_cell, source_offset) = (source.address.home(), source.offset() + from)
-  (target_cell, target_offset) = (target.address.home(), target.offset() + to)
-  @pages.has_copied(before, target_cell, target_offset, origin, source_cell, source_offset, count)
-    and @pages.cell_size(target_cell) == before.cell_size(target_cell)
 }
 
 // Returns a link to a word or a byte in a cell's middle, or panics if the cell has no such one. The
@@ -550,85 +458,6 @@ pub fn Heap.collect(edit self, edit roots: [Value]) -> ignorable Report {
   Report { survivors, freed: cells_before - survivors, moved, pages_returned }
 }
 
-spec fn graph_of(pages: PageTable, roots: [Value]) -> Graph {
-  Graph { pages, roots: cells_of(roots) }
-}
-
-spec fn cells_of(roots: [Value]) -> List<Cell> {
-  opaque
-
-  claim every root in roots {
-    if root is :link(link) { result.has(link.address.home()) }
-  }
-
-  claim every cell in result {
-    any root in roots { root is :link(link) and link.address.home() == cell }
-  }
-
-  roots.filter_map(root => if root is :link(link) { some(link.address.home()) } else { none })
-}
-
-fn mark_survivors(edit pages: PageTable, sizes: SizeTable, roots: [Value]) {
-  proved require sizes.lists_pages(pages) and pages.has_no_dangling_link()
-  proved require every root in roots {
-    if root is :link(link) { pages.has_field(link.address) }
-  }
-
-  spec graph = graph_of(old pages, roots)
-  claim terminates
-  claim never panics  // This rules out recursion too, so no depth of data can use up the stack.
-  claim graph.is_in(pages) and pages.has_no_dangling_link()
-  claim every cell: Cell { pages.holds(cell) == graph.reaches(cell) }
-  claim every root in roots {
-    if root is :link(link) { pages.holds(link.address.home()) }
-  }
-
-  proof reachable.none_is_missed(graph, pages)
-  mark.unmark_all(edit pages, sizes)
-  spec unmarked = pages
-  var marker = Marker()
-  for at, root in roots {
-    invariant marker.is_idle() and graph.is_traced(unmarked, pages)
-    invariant every done in roots[..at] {
-      if done is :link(link) { pages.holds(link.address.home()) }
-    }
-
-    :link(link) = root else continue
-    proof reachable.root_is_reached(graph, link.address.home())
-    marker.mark_from(edit pages, link.address, proof_only(graph))
-  }
-
-  proof reachable.none_is_missed(graph, pages)
-}
-
-// Says that a link has kept its offset and now leads to its cell's destination, or that some other
-// value is unchanged.
-spec fn is_renewal(before: Value, after: Value, packed: PageTable) -> Bool {
-  :link(link) = before else return after == before
-
-  after is :link(renewed)
-    and renewed.address.home() == destination(packed, link.address.home())
-    and renewed.offset() == link.offset()
-}
-
-fn renew(edit roots: [Value], pages: PageTable, epoch: Int) {
-  proved require every root in roots {
-    if root is :link(link) { relocation.can_forward(pages, link.address) }
-  }
-
-  claim never panics
-  claim every at, root in old roots { is_renewal(root, roots[at], pages) }
-  claim every root in roots {
-    if root is :link(link) { link.epoch == epoch }
-  }
-
-  for edit root in roots {
-    if root is :link(link) {
-      root = :link(Link { address: compact.forward(pages, link.address), epoch })
-    }
-  }
-}
-
 // Returns how many pages the heap holds, of all cell sizes.
 pub fn Heap.page_count(self) -> Size { @pages.page_count }
 
@@ -657,6 +486,31 @@ pub fn Heap.byte_fullness(self, cell_size: CellBytes) -> List<Size> {
   @fullness_for(Extent { kind: :bytes, size: cell_size })
 }
 
+// This is all of `new` but the draw. It's apart so that it can claim to terminate, which `new`
+// can't, since `Random` might never answer.
+fn Heap.starting_at(epoch: Int, page_words: WordCount) -> Heap {
+  proved require 0 <= epoch < first_epochs
+
+  claim terminates
+
+  Heap { page_words, pages: PageTable(), first_epoch: epoch, epoch }
+}
+
+inline fn Heap.allocate_cell(edit self, extent: Extent) -> Link fails AllocationError {
+  claim terminates
+  claim never panics
+  claim if succeeds {
+    @has_allocated(old @pages, result, extent)
+  } else {
+    (fails :out_of_pages) and @is_out_of_pages(extent) and identical(@pages, old @pages)
+  }
+
+  wanted = Shape(@page_words, extent)
+  if not @sizes.has(wanted) { @sizes.add(wanted, proof_only(@pages)) }
+  address = @sizes.class(wanted).allocate(edit @pages, @page_words, extent) else fail :out_of_pages
+  @link_to(address)
+}
+
 fn Heap.fullness_for(self, extent: Extent) -> List<Size> {
   claim terminates
   claim never panics
@@ -672,24 +526,6 @@ fn Heap.fullness_for(self, extent: Extent) -> List<Size> {
   ids = @pages.with_room(class.ids, extent.room())
   prove identical(ids, @ids_of(extent))
   ids.map(id => @pages.page(id).fullness)
-}
-
-spec fn Heap.is_fullness(self, counts: [Size], extent: Extent) -> Bool {
-  ids = @ids_of(extent)
-  counts.size == ids.size and every at, id in ids { counts[at] == @pages.fullness(id) }
-}
-
-// Lists each page of one kind and size once.
-spec fn Heap.ids_of(self, extent: Extent) -> [PageId] {
-  claim result.all_distinct(id => id)
-  claim every id: PageId {
-    result.has(id) == (@pages.kind(id) == extent.kind and @pages.room(id) == extent.room())
-  }
-
-  wanted = Shape(@page_words, extent)
-  listed = @sizes.ids_of(wanted)
-  prove every id: PageId { listed.has(id) == (@pages.shape(id) == wanted) }
-  if wanted.is_large() { @pages.of_room(listed, extent.room()) } else { listed }
 }
 
 fn Heap.link_to(self, address: Address) -> Link { Link { address, epoch: @epoch } }
