@@ -166,7 +166,9 @@ pub fn Heap.get(self, link: Link, field: Int) -> Value {
   claim @has_word(link, field) and @accepts(result)
   claim result == @decode(@pages.field_at(link.address.home(), link.offset() + field))
 
-  offset = @field_offset(link, field)
+  @check_link(self, link)
+  @check_kind(self, link, :words)
+  offset = @check_run(self, link, field, 1)
   @decode(@pages.read(link.address.page(), link.address.cell(), offset))
 }
 
@@ -194,8 +196,13 @@ pub inline fn Heap.set(edit self, link: Link, field: Int, value: Value) {
     }
   }
 
-  if @cell_kind(link) != :words { @refuse_to_store(value) }
-  offset = @field_offset(link, field)
+  @check_link(self, link)
+  if @kind_of(link) != :words {
+    @check_value(value)  // A bad link is reported before the wrong kind, even this one.
+    @refuse(:holds_bytes)
+  }
+
+  offset = @check_run(self, link, field, 1)
   @pages.write(link.address.page(), link.address.cell(), offset, @encode(value))
 }
 
@@ -211,7 +218,9 @@ pub fn Heap.get_bytes(self, link: Link, position: Int, count: Int) -> [u8] {
     byte == @pages.field_at(link.address.home(), link.offset() + position + at)
   }
 
-  start = @run_offset(link, position, count)
+  @check_link(self, link)
+  @check_kind(self, link, :bytes)
+  start = @check_run(self, link, position, count)
   @pages.read_bytes(link.address.page(), link.address.cell(), start, count)
 }
 
@@ -224,7 +233,9 @@ pub fn Heap.set_bytes(edit self, link: Link, position: Int, bytes: [u8]) {
   claim @pages.has_written(old @pages, link.address.home(), link.offset() + position, bytes)
   claim @pages.cell_size(link.address.home()) == (old @pages).cell_size(link.address.home())
 
-  start = @run_offset(link, position, bytes.size)
+  @check_link(self, link)
+  @check_kind(self, link, :bytes)
+  start = @check_run(self, link, position, bytes.size)
   @pages.write_bytes(link.address.page(), link.address.cell(), start, bytes)
 }
 
@@ -260,7 +271,7 @@ pub fn Heap.copy_run(edit self, source: Link, from: Int, target: Link, to: Int, 
   claim before PageTable.copy_run { is_valid }
   claim is_valid and @has_copied(old @pages, old @pages, source, from, target, to, count)
 
-  (source_offset, target_offset) = @copy_offsets(self, source, from, target, to, count)
+  (source_offset, target_offset) = @check_copy(self, source, from, target, to, count)
   @pages.copy_run(source.address, source_offset, target.address, target_offset, count)
 }
 
@@ -287,7 +298,7 @@ pub fn Heap.copy_run_from(
   // No link of the other heap's gets into this one.
   claim not @pages.has_link(target.address.home(), target.offset() + to, count)
 
-  (source_offset, target_offset) = @copy_offsets(origin, source, from, target, to, count)
+  (source_offset, target_offset) = @check_copy(origin, source, from, target, to, count)
   if origin.pages.finds_link(source.address, source_offset, count) { @refuse(:foreign_link) }
   @pages.copy_run_from(
     origin.pages, source.address, source_offset, target.address, target_offset, count,
@@ -303,7 +314,8 @@ pub fn Heap.link_to_field(self, link: Link, field: Int) -> Link {
   claim @has_run(link, field, 1) and @is_good(result)
   claim result.place() == link.place() and result.offset() == link.offset() + field
 
-  @link_to(link.address.with_offset(@offset_within(@cell_size(link), link, field)))
+  @check_link(self, link)
+  @link_to(link.address.with_offset(@check_run(self, link, field, 1)))
 }
 
 // Returns how many words or bytes there are in the whole cell that a link points into.
@@ -313,8 +325,8 @@ pub fn Heap.cell_size(self, link: Link) -> Size {
   claim before Heap.refuse { not @is_good(link) }
   claim @is_good(link) and result == @pages.cell_size(link.address.home())
 
-  address = @address_of(link)
-  @pages.page(address.page()).cell_size(address.cell())
+  @check_link(self, link)
+  @pages.page(link.address.page()).cell_size(link.address.cell())
 }
 
 pub fn Heap.cell_kind(self, link: Link) -> Kind {
@@ -323,7 +335,8 @@ pub fn Heap.cell_kind(self, link: Link) -> Kind {
   claim before Heap.refuse { not @is_good(link) }
   claim @is_good(link) and result == @pages.kind(link.address.page())
 
-  @pages.page(@address_of(link).page()).shape.kind
+  @check_link(self, link)
+  @kind_of(link)
 }
 
 // Frees the cells that `roots` don't lead to, packs each size's survivors onto the fewest pages in
@@ -528,15 +541,22 @@ fn Heap.fullness_for(self, extent: Extent) -> List<Size> {
   ids.map(id => @pages.page(id).fullness)
 }
 
+// The link has to have been checked.
+inline fn Heap.kind_of(self, link: Link) -> Kind { @pages.page(link.address.page()).shape.kind }
+
 fn Heap.link_to(self, address: Address) -> Link { Link { address, epoch: @epoch } }
 
+// Returns the word to store, or refuses a bad link. Calling `check_value` first would be slower.
 fn Heap.encode(self, value: Value) -> Word {
   claim @decode(result) == value
 
   match value {
     :nil => word.nil
     :number(number) => number
-    :link(link) => @address_of(link).word()
+    :link(link) => {
+      @check_link(self, link)
+      link.address.word()
+    }
   }
 }
 

@@ -1,6 +1,71 @@
-// The checks of a caller's arguments.
+// The checks of a caller's arguments. A call makes those that it needs in this order, before it
+// changes anything:
+//
+//     1. check_link  Each link that it follows is good, and not stale or another heap's.
+//     2. check_kind  The cell holds the kind that the call is for.
+//     3. check_run   The words or bytes that it names are inside the cell.
+//
+// A link that's to be stored comes last, whether it's given to `set` or is in a run from another
+// heap. The one exception is `set` on a byte cell, which reports a bad value before the kind.
+//
+// `owner` is the heap that a link should belong to. That's `self`, except for the source of a copy
+// from another heap. Even then `self` refuses, since it's the one that the call could have changed.
 
 part of twofingers
+
+// Every link from a caller comes through here, so none that dangles gets into a cell.
+fn Heap.check_link(self, owner: Heap, link: Link) {
+  claim before Heap.refuse(_, misuse) {
+    misuse == if owner.is_stale(link) { :stale_link } else { :foreign_link }
+  }
+
+  if link.epoch != owner.epoch or not owner.pages.has(link.address) {
+    @refuse_link(owner, link.epoch)
+  }
+}
+
+inline fn Heap.check_kind(self, owner: Heap, link: Link, wanted: Kind) {
+  if owner.kind_of(link) != wanted {
+    @refuse(if wanted == :words { :holds_bytes } else { :holds_words })
+  }
+}
+
+// Returns how far into its cell the run begins. One word or byte is a run of one.
+inline fn Heap.check_run(self, owner: Heap, link: Link, position: Int, count: Int) -> Size {
+  size = owner.pages.page(link.address.page()).cell_size(link.address.cell())
+  offset = link.offset().checked_add(position) else @refuse(:bad_field)
+
+  // Written this way, a run of one takes a single comparison.
+  if count < 0 or not 0 <= offset < size + 1 - count { @refuse(:bad_field) }
+  offset
+}
+
+inline fn Heap.check_value(self, value: Value) {
+  if value is :link(link) { @check_link(self, link) }
+}
+
+// Makes each check of the source, which is in `origin`, and then of the target. Returns how far
+// into their cells the runs begin.
+inline fn Heap.check_copy(
+  self,
+  origin: Heap,
+  source: Link,
+  from: Int,
+  target: Link,
+  to: Int,
+  count: Int,
+) -> (Size, Size) {
+  @check_link(origin, source)
+  @check_link(self, target)
+  @check_kind(origin, source, @kind_of(target))
+  (@check_run(origin, source, from, count), @check_run(self, target, to, count))
+}
+
+fn Heap.check_roots(self, roots: [Value]) {
+  claim every root in roots { @accepts(root) }
+
+  for root in roots { @check_value(root) }
+}
 
 type Misuse = stale_link | foreign_link | holds_bytes | holds_words | bad_field
 
@@ -16,85 +81,9 @@ fn Heap.refuse(self, misuse: Misuse) -> never {
   }
 }
 
-fn Heap.address_of(self, link: Link) -> Address { @address_in(self, link) }
-
-// Every link from a caller comes through here, so none that dangles gets into a cell. `owner`
-// judges the link, but the refusal is this heap's, since that's the one that the call could have
-// changed.
-fn Heap.address_in(self, owner: Heap, link: Link) -> Address {
-  claim before Heap.refuse(_, misuse) {
-    misuse == if owner.is_stale(link) { :stale_link } else { :foreign_link }
-  }
-
-  if link.epoch != owner.epoch or not owner.pages.has(link.address) {
-    @refuse_link(owner, link.epoch)
-  }
-
-  link.address
-}
-
 // This is a function of its own so that choosing the message takes no registers from a good call.
 fn Heap.refuse_link(self, owner: Heap, epoch: Int) -> never {
   @refuse(if owner.first_epoch <= epoch < owner.epoch { :stale_link } else { :foreign_link })
-}
-
-// A bad link is reported before the wrong kind, even if it's the one to be stored.
-fn Heap.refuse_to_store(self, value: Value) -> never {
-  _ = @encode(value)
-  @refuse(:holds_bytes)
-}
-
-// Checks a link, then its cell's kind and then a word's position, and returns the word's offset.
-inline fn Heap.field_offset(self, link: Link, field: Int) -> Size {
-  if @cell_kind(link) != :words { @refuse(:holds_bytes) }
-  @offset_within(@pages.page(link.address.page()).room, link, field)
-}
-
-inline fn Heap.offset_within(self, cell_size: Size, link: Link, field: Int) -> Size {
-  offset = link.offset().checked_add(field) else @refuse(:bad_field)
-  if not 0 <= offset < cell_size { @refuse(:bad_field) }
-  offset
-}
-
-// Does the same for a run of bytes.
-inline fn Heap.run_offset(self, link: Link, position: Int, count: Int) -> Size {
-  if @cell_kind(link) != :bytes { @refuse(:holds_words) }
-  @run_offset_in(self, link, position, count)
-}
-
-// Checks both links of a copy, then their cells' kinds and then both runs, and returns the runs'
-// offsets. The source is in `origin`.
-inline fn Heap.copy_offsets(
-  self,
-  origin: Heap,
-  source: Link,
-  from: Int,
-  target: Link,
-  to: Int,
-  count: Int,
-) -> (Size, Size) {
-  kind = origin.pages.page(@address_in(origin, source).page()).shape.kind
-  if @cell_kind(target) != kind {
-    @refuse(if kind == :bytes { :holds_bytes } else { :holds_words })
-  }
-
-  (@run_offset_in(origin, source, from, count), @run_offset_in(self, target, to, count))
-}
-
-// Checks just the position of a run of either kind in `owner`, against its cell's exact length.
-inline fn Heap.run_offset_in(self, owner: Heap, link: Link, position: Int, count: Int) -> Size {
-  size = owner.pages.page(link.address.page()).cell_size(link.address.cell())
-  offset = link.offset().checked_add(position) else @refuse(:bad_field)
-  if offset < 0 or not 0 <= count <= size - offset { @refuse(:bad_field) }
-  offset
-}
-
-fn Heap.check_roots(self, roots: [Value]) {
-  claim every root in roots { @accepts(root) }
-
-  for root in roots {
-    if root is :link(link) { _ = @address_of(link) }
-  }
 }
 
 // Starting over would revive stale links.

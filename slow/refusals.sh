@@ -41,12 +41,12 @@ store_zero() { echo "@pages.write_bytes($1.address.page(), $1.address.cell(), 0,
 
 try_edit copy_run_from 'if origin.pages.finds_link(' \
   "if origin.pages.finds_link(source.address, source_offset, count) { $(store_nil target) }"
-try_edit copy_run_from '= @copy_offsets(' \
+try_edit copy_run_from '= @check_copy(' \
   "if source.epoch != origin.epoch and @has_cell(target, :words) { $(store_nil target) }"
-try_edit copy_run '= @copy_offsets(' \
+try_edit copy_run '= @check_copy(' \
   "if count < 0 and @has_cell(target, :words) { $(store_nil target) }"
-try_edit set '@refuse_to_store(' "if @has_cell(link, :bytes) { $(store_zero link) }"
-try_edit set_bytes '= @run_offset(' "if @has_cell(link, :words) { $(store_nil link) }"
+try_edit set '@check_link(' "if @has_cell(link, :bytes) { $(store_zero link) }"
+try_edit set_bytes '@check_link(' "if @has_cell(link, :words) { $(store_nil link) }"
 try_edit set_byte '@set_bytes(' "if @has_cell(link, :words) { $(store_nil link) }"
 
 stale_root='roots.get(1) is some(:link(bad)) and bad.epoch != @epoch'
