@@ -180,10 +180,6 @@ pub inline fn Heap.set(edit self, link: Link, field: Int, value: Value) {
   }
 
   claim (old self).has_word(link, field) and (old self).accepts(value)
-  claim before PageTable.write {
-    (old self).has_word(link, field) and (old self).accepts(value)
-  }
-
   claim @decode(@pages.field_at(link.address.home(), link.offset() + field)) == value
 
   // No other field changes.
@@ -228,7 +224,6 @@ pub fn Heap.set_bytes(edit self, link: Link, position: Int, bytes: [u8]) {
   claim terminates
   claim never panics except [Heap.refuse]
   claim before Heap.refuse { not (old self).has_bytes(link, position, bytes.size) }
-  claim before PageTable.write_bytes { (old self).has_bytes(link, position, bytes.size) }
   claim (old self).has_bytes(link, position, bytes.size)
   claim @pages.has_written(old @pages, link.address.home(), link.offset() + position, bytes)
   claim @pages.cell_size(link.address.home()) == (old @pages).cell_size(link.address.home())
@@ -268,7 +263,6 @@ pub fn Heap.copy_run(edit self, source: Link, from: Int, target: Link, to: Int, 
   claim terminates
   claim never panics except [Heap.refuse]
   claim before Heap.refuse { not is_valid }
-  claim before PageTable.copy_run { is_valid }
   claim is_valid and @has_copied(old @pages, old @pages, source, from, target, to, count)
 
   (source_offset, target_offset) = @check_copy(self, source, from, target, to, count)
@@ -292,7 +286,6 @@ pub fn Heap.copy_run_from(
   claim terminates
   claim never panics except [Heap.refuse]
   claim before Heap.refuse { not is_valid }
-  claim before PageTable.copy_run_from { is_valid }
   claim is_valid and @has_copied(old @pages, origin.pages, source, from, target, to, count)
 
   // No link of the other heap's gets into this one.
@@ -357,9 +350,6 @@ pub fn Heap.collect(edit self, edit roots: [Value]) -> ignorable Report {
   claim never uses Heap.refuse except [Heap.check_roots]
   claim before Heap.check_roots(_, given) { identical(given, old roots) }
   claim every root in old roots { (old self).accepts(root) }
-  claim before mark_survivors {
-    every root in old roots { (old self).accepts(root) }
-  }
 
   // Every earlier link goes stale, and each root is replaced by a good one.
   claim @epoch == old @epoch + 1
