@@ -401,7 +401,7 @@ pub fn Heap.collect(edit self, edit roots: [Value]) -> ignorable Report {
   }
 
   // Later collections have no size to visit above the largest that has a cell.
-  claim @sizes.is_trimmed()
+  claim @sizes.of_words.is_trimmed() and @sizes.of_bytes.is_trimmed()
 
   // Each size still has all its survivors, and one page fewer couldn't hold them.
   claim every class in (old @sizes).classes() {
@@ -427,7 +427,7 @@ pub fn Heap.collect(edit self, edit roots: [Value]) -> ignorable Report {
   @check_roots(roots)
   next_epoch = @epoch.checked_add(1) else @out_of_epochs()
 
-  cells_before = @sizes.cell_count(@pages)
+  cells_before = @sizes.total_cells(@pages)
   pages_before = @page_count()
   mark_survivors(edit @pages, @sizes, roots)
   @marked = proof_only(@pages)
@@ -442,8 +442,7 @@ pub fn Heap.collect(edit self, edit roots: [Value]) -> ignorable Report {
 
   // This comes last, since the forwarding notes go with these pages.
   spec (ranked, repaired) = (@sizes.classes(), @pages)
-  @sizes.return_empty_pages(edit @pages)
-  @sizes.trim(proof_only(@pages))
+  @sizes.shrink(edit @pages)
   proof packing.all_are_best(
     (old @sizes).classes(),
     ranked,
@@ -456,7 +455,7 @@ pub fn Heap.collect(edit self, edit roots: [Value]) -> ignorable Report {
   proof relocation.survivors_arrive(old @pages, @marked, @packed, repaired, @pages)
   proof relocation.no_link_dangles(old @pages, @marked, @packed, @pages)
 
-  survivors = @sizes.cell_count(@pages)
+  survivors = @sizes.total_cells(@pages)
   pages_returned = pages_before - @page_count()
   Report { survivors, freed: cells_before - survivors, moved, pages_returned }
 }

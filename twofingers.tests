@@ -3,7 +3,7 @@
 import ./test/support/cells { link_of, link_to, renewed }
 
 // Only this file can see a heap's fields, so tests/ reaches them through these.
-pub fn listed_sizes(heap: Heap, kind: Kind) -> Size { heap.sizes.classes_of(kind).size }
+pub fn listed_sizes(heap: Heap, kind: Kind) -> Size { heap.sizes.list_of(kind).classes.size }
 pub fn use_up_epochs(edit heap: Heap) { heap.epoch = Int.max_value() }
 
 // Returns the report for a cell of 8 bytes that's the only root, beside a dead cell of 2 words.

@@ -6,7 +6,8 @@
 
 import ../memory/page { Cursor }
 import ../memory/page_table { PageTable }
-import ../memory/size_class { SizeClass, have_same_shapes, is_among, list_their_pages }
+import ../memory/size_class { SizeClass, have_same_shapes }
+import ../memory/size_list { SizeList, max_cells_in }
 import ../memory/size_table { SizeTable }
 import ../memory/word { Address, Cell, PageId, Position, cell_at }
 import ./packing { is_packed }
@@ -14,11 +15,11 @@ import ./relocation { can_repair, destination, is_forwarded, is_relocation, is_r
 
 // Compacts each class, and returns how many cells it moved.
 pub fn compact_all(edit pages: PageTable, edit sizes: SizeTable) -> Int {
-  proved require sizes.lists_pages(pages) and pages.has_equal_pages()
+  proved require sizes.has_every_page(pages) and pages.has_equal_pages()
 
   claim terminates
   claim never panics except ["deep recursion"]
-  claim pages.has_same_pages(old pages) and sizes.lists_pages(pages)
+  claim pages.has_same_pages(old pages) and sizes.has_every_page(pages)
   claim have_same_shapes(sizes.classes(), (old sizes).classes())
   claim every id: Int {
     not pages.is_large(id) or pages.fullness(id) == (old pages).fullness(id)
@@ -33,9 +34,9 @@ pub fn compact_all(edit pages: PageTable, edit sizes: SizeTable) -> Int {
   claim is_relocation(old pages, pages) and result >= 0
   claim if result == 0 { pages.has_same_fullness(old pages) }
 
-  of_words = compact_kind(edit pages, edit sizes.of_words)
+  of_words = compact_list(edit pages, edit sizes.of_words)
   spec between = pages
-  of_bytes = compact_kind(edit pages, edit sizes.of_bytes)
+  of_bytes = compact_list(edit pages, edit sizes.of_bytes)
 
   // Neither kind's moves touch the other's pages.
   prove every id: Int {
@@ -46,73 +47,71 @@ pub fn compact_all(edit pages: PageTable, edit sizes: SizeTable) -> Int {
     }
   }
 
-  prove every class in sizes.of_words {
+  prove every class in sizes.of_words.classes {
     every id in class.ids { pages.kind(id) == :words }
   }
 
-  prove every class in sizes.of_bytes {
+  prove every class in sizes.of_bytes.classes {
     every id in class.ids { pages.kind(id) == :bytes }
   }
 
   proof relocation.relocations_combine(old pages, between, pages)
-  proof packing.all_ignore_other_pages(sizes.of_words, old pages, between, old pages, pages)
-  proof packing.all_ignore_other_pages(sizes.of_bytes, between, pages, old pages, pages)
+  proof packing.all_ignore_other_pages(sizes.of_words.classes, old pages, between, old pages, pages)
+  proof packing.all_ignore_other_pages(sizes.of_bytes.classes, between, pages, old pages, pages)
   of_words + of_bytes
 }
 
-inline fn compact_kind(edit pages: PageTable, edit classes: [SizeClass]) -> Int {
-  proved require list_their_pages(classes, pages) and pages.has_equal_pages()
+inline fn compact_list(edit pages: PageTable, edit list: SizeList) -> Int {
+  proved require list.covers(pages) and pages.has_equal_pages()
 
   claim terminates
   claim never panics except ["deep recursion"]
-  claim pages.has_same_pages(old pages) and list_their_pages(classes, pages)
-  claim have_same_shapes(classes, old classes)
+  claim pages.has_same_pages(old pages) and list.covers(pages)
+  claim list.kind == old list.kind and list.classes.size == old list.classes.size
   claim every id: Int {
-    is_among(pages.shape(id), old classes, classes.size) and not pages.is_large(id)
+    pages.kind(id) == list.kind and not pages.is_large(id)
       or pages.fullness(id) == (old pages).fullness(id)
   }
 
-  claim every at, class in classes {
-    is_permutation(class.ids, (old classes)[at].ids) and is_packed(class, old pages, pages)
+  claim every at, class in list.classes {
+    is_permutation(class.ids, (old list.classes)[at].ids) and is_packed(class, old pages, pages)
   }
 
-  claim result == classes.sum(class => packing.evacuated(class, old pages, pages))
+  claim result == list.classes.sum(class => packing.evacuated(class, old pages, pages))
   claim result == PageTable.copy_to_hole.calls.size
   claim is_relocation(old pages, pages)
-  claim 0 <= result <= size_class.max_cells_in(old classes, classes.size)
+  claim 0 <= result <= max_cells_in(list.classes.size)
   claim if result == 0 { pages.has_same_fullness(old pages) }
 
   var moved = 0
   proof relocation.staying_is_relocation(pages)
-  for at in 0..classes.size {
+  for at in 0..list.classes.size {
     // The moves of all the classes so far make one relocation.
-    invariant is_relocation(old pages, pages)
-      and 0 <= moved <= size_class.max_cells_in(old classes, at)
-    invariant pages.has_same_pages(old pages) and list_their_pages(classes, pages)
+    invariant is_relocation(old pages, pages) and 0 <= moved <= max_cells_in(at)
+    invariant pages.has_same_pages(old pages) and list.covers(pages)
 
     // A later class's moves leave the earlier ones packed.
-    invariant every done in 0..at { is_packed(classes[done], old pages, pages) }
-    invariant have_same_shapes(classes, old classes)
+    invariant every done in 0..at { is_packed(list.classes[done], old pages, pages) }
+    invariant list.kind == old list.kind and list.classes.size == old list.classes.size
     invariant every id: Int {
-      is_among(pages.shape(id), old classes, at) and not pages.is_large(id)
+      list.is_among_first(at, pages.shape(id)) and not pages.is_large(id)
         or pages.fullness(id) == (old pages).fullness(id)
     }
 
-    spec (before, earlier) = (pages, classes[..at])
-    proof size_class.bound_grows(old classes, at)
-    moved += compact(edit pages, edit classes[at])
+    spec (before, earlier) = (pages, list.classes[..at])
+    moved += compact(edit pages, edit list.classes[at])
     prove every done in 0..at {
-      every id in classes[done].ids { pages.fullness(id) == before.fullness(id) }
+      every id in list.classes[done].ids { pages.fullness(id) == before.fullness(id) }
     }
 
     proof relocation.relocations_combine(old pages, before, pages)
-    proof packing.other_pages_are_ignored(classes[at], before, pages, old pages, pages)
+    proof packing.other_pages_are_ignored(list.classes[at], before, pages, old pages, pages)
     prove every done in 0..at {
-      is_packed(classes[done], old pages, pages)
-        and packing.evacuated(classes[done], old pages, pages)
-          == packing.evacuated(classes[done], old pages, before)
+      is_packed(list.classes[done], old pages, pages)
+        and packing.evacuated(list.classes[done], old pages, pages)
+          == packing.evacuated(list.classes[done], old pages, before)
     } by {
-      packing.other_pages_are_ignored(classes[done], old pages, before, old pages, pages)
+      packing.other_pages_are_ignored(list.classes[done], old pages, before, old pages, pages)
     }
 
     proof sum_same(
@@ -307,7 +306,7 @@ pub fn forward(pages: PageTable, address: Address) -> Address {
 
 // Forwards each link that the survivors hold. Only cells of words have any.
 pub fn repair_links(edit pages: PageTable, sizes: SizeTable) {
-  proved require sizes.lists_pages(pages)
+  proved require sizes.has_every_page(pages)
   proved require every cell: Cell { can_repair(pages, cell) }
 
   claim terminates
@@ -316,20 +315,21 @@ pub fn repair_links(edit pages: PageTable, sizes: SizeTable) {
   claim every cell: Cell { is_repaired_if(true, cell, old pages, pages) }
 
   prove every cell: Cell {
-    is_among(pages.shape(cell.page), sizes.of_words, sizes.of_words.size)
+    sizes.of_words.is_among_first(sizes.of_words.classes.size, pages.shape(cell.page))
       or is_repaired_if(true, cell, pages, pages)
   }
 
-  for at, class in sizes.of_words {
+  for at, class in sizes.of_words.classes {
     // The earlier classes are repaired, and the rest are untouched.
     invariant every cell: Cell {
-      is_repaired_if(is_among(pages.shape(cell.page), sizes.of_words, at), cell, old pages, pages)
+      is_done = sizes.of_words.is_among_first(at, pages.shape(cell.page))
+      is_repaired_if(is_done, cell, old pages, pages)
     }
 
     for done, id in class.ids {
       invariant pages.has_same_pages(old pages) and pages.has_same_marks(old pages)
       invariant every cell: Cell {
-        is_done = is_among(pages.shape(cell.page), sizes.of_words, at)
+        is_done = sizes.of_words.is_among_first(at, pages.shape(cell.page))
           or any earlier in 0..done { class.ids[earlier] == cell.page }
         is_repaired_if(is_done, cell, old pages, pages)
       }

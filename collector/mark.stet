@@ -6,7 +6,7 @@
 // page, whether or not it's large.
 
 import ../memory/page_table { PageTable }
-import ../memory/size_class { SizeClass, is_among, list_their_pages }
+import ../memory/size_list { SizeList }
 import ../memory/size_table { SizeTable }
 import ../memory/word { Address, Cell, PageId, Position, Word }
 import ./backlog { Backlog }
@@ -43,36 +43,34 @@ pub fn Marker.new() -> Marker {
 }
 
 pub fn unmark_all(edit pages: PageTable, sizes: SizeTable) {
-  proved require sizes.lists_pages(pages)
+  proved require sizes.has_every_page(pages)
 
   claim never panics
   claim pages.has_same_pages(old pages) and pages.has_same_fields(old pages)
   claim every id: Int { pages.fullness(id) == 0 }
 
-  unmark_kind(edit pages, sizes.of_words)
-  unmark_kind(edit pages, sizes.of_bytes)
+  unmark_list(edit pages, sizes.of_words)
+  unmark_list(edit pages, sizes.of_bytes)
 }
 
-fn unmark_kind(edit pages: PageTable, classes: [SizeClass]) {
-  proved require list_their_pages(classes, pages)
+fn unmark_list(edit pages: PageTable, list: SizeList) {
+  proved require list.covers(pages)
 
   claim never panics
   claim pages.has_same_pages(old pages) and pages.has_same_fields(old pages)
   claim every id: Int { pages.fullness(id) <= (old pages).fullness(id) }
-  claim every id: Int {
-    not is_among(pages.shape(id), classes, classes.size) or pages.fullness(id) == 0
-  }
+  claim every id: Int { pages.kind(id) != list.kind or pages.fullness(id) == 0 }
 
-  for at, class in classes {
+  for at, class in list.classes {
     invariant every id: Int {
-      not is_among(pages.shape(id), classes, at) or pages.fullness(id) == 0
+      not list.is_among_first(at, pages.shape(id)) or pages.fullness(id) == 0
     }
 
     invariant pages.has_same_pages(old pages) and pages.has_same_fields(old pages)
 
     for done, id in class.ids {
       invariant every other: Int {
-        not is_among(pages.shape(other), classes, at) or pages.fullness(other) == 0
+        not list.is_among_first(at, pages.shape(other)) or pages.fullness(other) == 0
       }
 
       invariant every other in class.ids[..done] { pages.fullness(other) == 0 }

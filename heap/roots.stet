@@ -4,7 +4,7 @@
 part of twofingers
 
 fn mark_survivors(edit pages: PageTable, sizes: SizeTable, roots: [Value]) {
-  proved require sizes.lists_pages(pages) and pages.has_no_dangling_link()
+  proved require sizes.has_every_page(pages) and pages.has_no_dangling_link()
   proved require every root in roots {
     if root is :link(link) { pages.has_field(link.address) }
   }

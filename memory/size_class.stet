@@ -45,32 +45,7 @@ pub spec fn SizeClass.has_empty_pages_last(self, pages: PageTable) -> Bool {
   every at in @occupied(pages)..@ids.size { pages.fullness(@ids[at]) == 0 }
 }
 
-// Says that each of a kind's classes has a shape of its own, and lists that shape's pages.
-pub spec fn list_their_pages(classes: [SizeClass], pages: PageTable) -> Bool {
-  classes.size <= word.max_page_words + 1
-    and classes.all_distinct(class => class.shape)
-    and every class in classes { class.lists_pages(pages) }
-}
-
-// Says whether one of the first `count` classes has this shape.
-pub spec fn is_among(shape: Shape?, classes: [SizeClass], count: Int) -> Bool {
-  any at in 0..min(count, classes.size) { classes[at].shape == shape }
-}
-
-// A bound on the cells of the first `count` classes. Those of one-word cells count twice.
-pub spec fn max_cells_in(classes: [SizeClass], count: Int) -> Int {
-  of_words = is_among(Shape { kind: :words, word_count: 1 }, classes, count)
-  of_bytes = is_among(Shape { kind: :bytes, word_count: 1 }, classes, count)
-  (count + Int(of_words) + Int(of_bytes)) * (word.max_cells / 2)
-}
-
 pub spec fn SizeClass.max_cells(self) -> Int { word.max_pages * @shape.max_capacity() }
-
-pub proof fn bound_grows(classes: [SizeClass], at: Int) {
-  require 0 <= at < classes.size and classes.all_distinct(class => class.shape)
-
-  claim max_cells_in(classes, at + 1) >= max_cells_in(classes, at) + classes[at].max_cells()
-}
 
 pub spec fn have_same_shapes(classes: [SizeClass], others: [SizeClass]) -> Bool {
   classes.size == others.size and every at, class in classes { class.shape == others[at].shape }
@@ -144,7 +119,7 @@ pub fn SizeClass.rank(edit self, pages: PageTable) {
 }
 
 // Gives back the empty pages at the end of the ranking, and the list's own room if none is left.
-fn SizeClass.return_empty_pages(edit self, edit pages: PageTable) {
+pub fn SizeClass.return_empty_pages(edit self, edit pages: PageTable) {
   proved require @lists_pages(pages) and @has_empty_pages_last(pages)
 
   spec occupied = (old self).occupied(old pages)
@@ -167,48 +142,4 @@ fn SizeClass.return_empty_pages(edit self, edit pages: PageTable) {
 
   if @ids.is_empty() { @ids = [] }
   @first_open = 0
-}
-
-pub fn cell_count(classes: [SizeClass], pages: PageTable) -> Int {
-  proved require list_their_pages(classes, pages)
-
-  claim never panics
-  claim result == cells_in(classes, pages) and 0 <= result <= max_cells_in(classes, classes.size)
-
-  var count = 0
-  for at, class in classes {
-    invariant 0 <= count <= max_cells_in(classes, at)
-
-    count += class.cell_count(pages)
-  }
-
-  count
-}
-
-pub fn return_empty_pages(edit classes: [SizeClass], edit pages: PageTable) {
-  proved require list_their_pages(classes, pages)
-  proved require every class in classes { class.has_empty_pages_last(pages) }
-
-  claim list_their_pages(classes, pages) and pages.has_returned_pages(old pages)
-  claim every class in classes { class.skips_no_hole(pages) }
-  claim every id: Int {
-    not is_among(pages.shape(id), old classes, classes.size) or pages.fullness(id) > 0
-  }
-
-  claim every id: Int {
-    is_among((old pages).shape(id), old classes, classes.size)
-      or pages.shape(id) == (old pages).shape(id)
-  }
-
-  claim have_same_shapes(classes, old classes)
-  claim every at, class in old classes { classes[at].ids == class.ids[..class.occupied(old pages)] }
-
-  for at in 0..classes.size {
-    invariant list_their_pages(classes, pages) and pages.has_returned_pages(old pages)
-    invariant every id: Int {
-      not is_among(pages.shape(id), old classes, at) or pages.fullness(id) > 0
-    }
-
-    classes[at].return_empty_pages(edit pages)
-  }
 }
