@@ -513,20 +513,17 @@ inline fn Heap.allocate_cell(edit self, extent: Extent) -> Link fails Allocation
   @link_to(address)
 }
 
-fn Heap.fullness_for(self, extent: Extent) -> List<Size> {
+inline fn Heap.fullness_for(self, extent: Extent) -> List<Size> {
   claim terminates
   claim never panics
   claim @is_fullness(result, extent)
 
   wanted = Shape(@page_words, extent)
   if not @sizes.has(wanted) { return [] }
-  class = @sizes.class(wanted)
-  prove class.shape == wanted
-  prove identical(class.ids, @sizes.ids_of(class.shape))
-  prove class.shape.is_large() or identical(class.ids, @ids_of(extent))
-  if not class.shape.is_large() { return class.ids.map(id => @pages.page(id).fullness) }
-  ids = @pages.with_room(class.ids, extent.room())
-  prove identical(ids, @ids_of(extent))
+  listed = @sizes.class(wanted).ids
+
+  // Large cells of all sizes share a class, but any other class has just this size.
+  ids: [PageId] = if wanted.is_large() { @pages.with_room(listed, extent.room()) } else { listed }
   ids.map(id => @pages.page(id).fullness)
 }
 
