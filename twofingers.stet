@@ -11,6 +11,7 @@ import ./memory/page { Page }
 import ./memory/page_table { PageTable }
 import ./memory/shape { Extent, Shape }
 import ./memory/size_class
+import ./memory/size_list
 import ./memory/size_table { SizeTable }
 import ./memory/word { Address, Cell, PageId, Word }
 
@@ -509,8 +510,11 @@ inline fn Heap.allocate_cell(edit self, extent: Extent) -> Link fails Allocation
 
   wanted = Shape(@page_words, extent)
   if not @sizes.has(wanted) { @sizes.add(wanted, proof_only(@pages)) }
-  address = @sizes.class(wanted).allocate(edit @pages, @page_words, extent) else fail :out_of_pages
-  @link_to(address)
+  spec listed = @sizes
+  address = @sizes.class(wanted).allocate(edit @pages, @page_words, extent)
+  proof size_list.one_class_may_change(listed.of_words, @sizes.of_words, wanted, old @pages, @pages)
+  proof size_list.one_class_may_change(listed.of_bytes, @sizes.of_bytes, wanted, old @pages, @pages)
+  @link_to(address else fail :out_of_pages)
 }
 
 inline fn Heap.fullness_for(self, extent: Extent) -> List<Size> {
@@ -527,8 +531,14 @@ inline fn Heap.fullness_for(self, extent: Extent) -> List<Size> {
   ids.map(id => @pages.page(id).fullness)
 }
 
-// The link has to have been checked.
-inline fn Heap.kind_of(self, link: Link) -> Kind { @pages.page(link.address.page()).shape.kind }
+inline fn Heap.kind_of(self, link: Link) -> Kind {
+  proved require @is_good(link)
+
+  claim never panics
+  claim result == @pages.kind(link.address.page())
+
+  @pages.page(link.address.page()).shape.kind
+}
 
 fn Heap.link_to(self, address: Address) -> Link { Link { address, epoch: @epoch } }
 

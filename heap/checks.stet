@@ -25,6 +25,8 @@ fn Heap.check_link(self, owner: Heap, link: Link) {
 }
 
 inline fn Heap.check_kind(self, owner: Heap, link: Link, wanted: Kind) {
+  proved require owner.is_good(link)
+
   if owner.kind_of(link) != wanted {
     @refuse(if wanted == :words { :holds_bytes } else { :holds_words })
   }

@@ -107,7 +107,20 @@ pub fn SizeList.trim(edit self, edit pages: PageTable) {
     @classes[at].return_empty_pages(edit pages)
   }
 
-  @classes.truncate(@end_of_used())
+  used = @end_of_used()
+
+  // No page is left without a class, since each is listed by its own.
+  prove every id: Int {
+    if pages.shape(id) is some(shape) and shape.kind == @kind { shape.word_count < used }
+  } by {
+    if pages.shape(id) is some(shape) and shape.kind == @kind {
+      prove @classes[shape.word_count].lists_pages(pages)
+      prove @classes[shape.word_count].shape == shape
+      prove not @classes[shape.word_count].ids.is_empty()
+    }
+  }
+
+  @classes.truncate(used)
 }
 
 // Returns where the empty classes begin that end the list.
@@ -120,4 +133,34 @@ fn SizeList.end_of_used(self) -> Size {
   var used = @classes.size
   while used > 0 and @classes[used - 1].ids.is_empty() { used -= 1 }
   used
+}
+
+// A list stays right while one class and its pages change, if that class stays right.
+pub proof fn one_class_may_change(
+  list: SizeList,
+  changed: SizeList,
+  shape: Shape,
+  before: PageTable,
+  after: PageTable,
+) {
+  require list.covers(before) and every class in list.classes { class.skips_no_hole(before) }
+  require shape.kind != list.kind or shape.word_count < list.classes.size
+  require changed.kind == list.kind and changed.classes.size == list.classes.size
+  require every at, class in changed.classes {
+    if list.classes[at].shape == shape {
+      class.shape == shape and class.lists_pages(after) and class.skips_no_hole(after)
+    } else {
+      identical(class, list.classes[at])
+    }
+  }
+
+  require every id: Int {
+    if after.shape(id) == shape {
+      before.shape(id) is none or before.shape(id) == shape
+    } else {
+      after.shape(id) == before.shape(id) and after.is_full(id) == before.is_full(id)
+    }
+  }
+
+  claim changed.covers(after) and every class in changed.classes { class.skips_no_hole(after) }
 }
