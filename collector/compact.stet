@@ -314,11 +314,6 @@ pub fn repair_links(edit pages: PageTable, sizes: SizeTable) {
   claim pages.has_same_pages(old pages) and pages.has_same_marks(old pages)
   claim every cell: Cell { is_repaired_if(true, cell, old pages, pages) }
 
-  prove every cell: Cell {
-    sizes.of_words.is_among_first(sizes.of_words.classes.size, pages.shape(cell.page))
-      or is_repaired_if(true, cell, pages, pages)
-  }
-
   for at, class in sizes.of_words.classes {
     // The earlier classes are repaired, and the rest are untouched.
     invariant every cell: Cell {

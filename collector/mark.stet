@@ -62,12 +62,6 @@ fn unmark_list(edit pages: PageTable, list: SizeList) {
   claim every id: Int { pages.kind(id) != list.kind or pages.fullness(id) == 0 }
 
   for at, class in list.classes {
-    invariant every id: Int {
-      not list.is_among_first(at, pages.shape(id)) or pages.fullness(id) == 0
-    }
-
-    invariant pages.has_same_pages(old pages) and pages.has_same_fields(old pages)
-
     for done, id in class.ids {
       invariant every other: Int {
         not list.is_among_first(at, pages.shape(other)) or pages.fullness(other) == 0

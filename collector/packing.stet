@@ -187,6 +187,7 @@ pub proof fn large_cells_are_packed(class: SizeClass, pages: PageTable) {
 
   claim is_packed(class, pages, pages) and evacuated(class, pages, pages) == 0
 
+  // The pages that are kept hold one cell each, so they are as many as the survivors.
   kept = class.occupied(pages)
   sum_bounds(class.ids[..kept], id => pages.fullness(id), 1, 1)
 }
