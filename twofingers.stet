@@ -438,6 +438,9 @@ pub fn Heap.collect(edit self, edit roots: [Value]) -> ignorable Report {
   proof relocation.notes_are_left(@marked, @packed)
   proof if moved == 0 { relocation.no_repair_is_needed(@marked, @packed) }
   if moved > 0 { compact.repair_links(edit @pages, @sizes) }
+
+  // The repairs have left the notes as they were, so the roots go by the same ones.
+  proof relocation.notes_are_kept(@packed, @pages)
   @epoch = next_epoch
   renew(edit roots, @pages, @epoch)
 
