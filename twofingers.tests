@@ -44,6 +44,13 @@ test "a link into a cell's middle reaches the words on both sides" {
   expect heap.link_to_field(middle, -3) == cell
 }
 
+test "a link to a cell's last word can store in the word before it" {
+  var heap = Heap()
+  cell = heap.allocate(2)
+  heap.set(heap.link_to_field(cell, 1), -1, :number(7))
+  expect heap.get(cell, 0) == :number(7) and heap.get(cell, 1) == :nil
+}
+
 test "a page holds one size, and is filled before another is added" {
   var heap = Heap(page_words: 8)
   for size in [3, 2, 3, 8, 3, 2] { _ = heap.allocate(size) }

@@ -96,6 +96,17 @@ test "a field can't reach a neighboring cell" {
   expect message == outside
 }
 
+test "a link to a cell's last word can't read or write beyond either end" {
+  (field, is_write) = (each(Int.min_value(), -2, 1, Int.max_value()), each(false, true))
+  message = panic_of(() => {
+    var heap = Heap()
+    last = heap.link_to_field(heap.allocate(2), 1)
+    if is_write { heap.set(last, field, :number(7)) } else { _ = heap.get(last, field) }
+  })
+
+  expect message == outside
+}
+
 test "a byte outside a cell's exact length can't be read, written or linked to" {
   (size, call) = (each(0, 5, 7, 8), each(ByteCall.all.map(call => some(call)) + [none]))
   position = each(Int.min_value(), -1, size, Int.max_value())
@@ -172,6 +183,29 @@ test "a bad link to be stored is reported before the wrong kind, but after a wor
 
   expect message
     == if kind == :words { outside } else { message_for(fault, "the cell holds bytes") }
+}
+
+test "another heap's link is refused in a cell's last word, and for its position just past that" {
+  (field, expected) = each((1, foreign), (2, outside))
+  message = panic_of(() => {
+    var heap = Heap()
+    cell = heap.allocate(2)
+    heap.set(cell, field, :link(link_with(edit heap, :foreign, :words)))
+  })
+
+  expect message == expected
+}
+
+test "a byte cell refuses a number for the cell's kind, and a stale link for being stale" {
+  is_link = each(false, true)
+  message = panic_of(() => {
+    var heap = Heap()
+    link = link_with(edit heap, :stale, :words)
+    cell = heap.allocate_bytes(8)
+    heap.set(cell, 0, if is_link { :link(link) } else { :number(7) })
+  })
+
+  expect message == if is_link { stale } else { "the cell holds bytes" }
 }
 
 test "both runs of a copy have to lie within their cells, and empty ones may start just past" {
