@@ -1,11 +1,12 @@
 #!/bin/sh
 # Building linked cells has to stay as quick as it was at the commit below. Its speed depends on
 # what the compiler inlines into the caller, which no claim or count of steps can see. So this
-# builds a user's program with the package of then and of today, and counts its instructions.
+# builds users' programs with the package of then and of today, and counts their instructions.
 set -eu
 
 baseline=0e622ee
 slack_percent=1
+too_slow=
 
 skip() {
   echo "$1" > "${SKIP_FILE:-/dev/stderr}"
@@ -57,7 +58,8 @@ compare() {
   before=$(cat baseline/instructions)
   now=$(cat today/instructions)
   echo "$1: $now instructions, against $before"
-  [ $((100 * now)) -le $(((100 + slack_percent) * before)) ] || fail "That's too many."
+  [ $((100 * now)) -le $(((100 + slack_percent) * before)) ] || too_slow="$too_slow
+  $1"
 }
 
 cat > main.stet <<END
@@ -89,3 +91,76 @@ compare "trees of pairs" 1000
 [ "$(cat today/printed)" = "2026530 freed, 20 pages" ] || fail "1,000 trees gave a wrong answer"
 printed=$(today/app/tmp/main 20000)
 [ "$printed" = "40935906 freed, 4 pages" ] || fail "20,000 trees gave a wrong answer"
+
+# Prints the lines after $1 once for each of $1 children, with the child's number in place of #.
+for_children() {
+  last=$(($1 - 1))
+  shift
+  for child in $(seq 0 $last); do printf '%s\n' "$@" | sed "s/#/$child/g"; done
+}
+
+indent() { sed 's/^/  /'; }
+
+# Prints the statements that make a cell with $1 children, in the order $2.
+make_cell() {
+  allocate="cell = heap.allocate($(($1 + 1)) + depth % 3)"
+  build='child_# = tree(edit heap, depth - 1)'
+  store='heap.set(cell, #, child_#)'
+  case $2 in
+    stores_last)
+      printf '%s\n' "$allocate" 'if depth > 0 {'
+      { for_children "$1" "$build"; for_children "$1" "$store"; } | indent
+      echo '}' ;;
+    stores_between)
+      printf '%s\n' "$allocate" 'if depth > 0 {'
+      for_children "$1" "$build" "$store" | indent
+      echo '}' ;;
+    cell_last)
+      echo 'if depth == 0 { return :nil }'
+      for_children "$1" "$build"
+      echo "$allocate"
+      for_children "$1" "$store" ;;
+  esac
+}
+
+# Prints a program that builds and walks such trees. If $3 is "number", each cell holds one too.
+builder() {
+  depth=$(echo 500 9 6 | cut -d ' ' -f "$1")  # Each tree then has some hundreds of cells.
+  cat <<END
+import local/twofingers { Heap, Value }
+
+fn tree(edit heap: Heap, depth: Int) -> Value {
+$(make_cell "$1" "$2" | indent)
+$([ "$3" != number ] || echo "  heap.set(cell, $1, :number(depth))")
+  :link(cell)
+}
+
+fn walk(heap: Heap, value: Value) -> Int {
+  :link(cell) = value else return 0
+  1
+$(for_children "$1" '+ walk(heap, heap.get(cell, #))' | indent | indent)
+}
+
+fn main() {
+  trees = if Env.args() is [a] { a.to_int() else 0 } else { 0 }
+  var heap = Heap(512), roots = [Value.nil], cells = 0
+  for _ in 0..trees {
+    roots[0] = tree(edit heap, $depth)
+    cells += walk(heap, roots[0])
+    if heap.page_count() >= 200 { heap.collect(edit roots) }
+  }
+  Console.print("{cells} cells")
+}
+END
+}
+
+for children in 1 2 3; do
+  for order in stores_last stores_between cell_last; do
+    for extra in nothing number; do
+      builder $children $order $extra > main.stet
+      compare "children $children, $order, extra $extra" 100
+    done
+  done
+done
+
+[ -z "$too_slow" ] || fail "These take over $slack_percent% more than they did:$too_slow"
