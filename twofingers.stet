@@ -193,12 +193,7 @@ pub inline fn Heap.set(edit self, link: Link, field: Int, value: Value) {
     }
   }
 
-  @check_link(self, link)
-  if @kind_of(link) != :words {
-    @check_value(value)  // A bad link is reported before the wrong kind, even this one.
-    @refuse(:holds_bytes)
-  }
-
+  @check_holder(link, value)
   offset = @check_run(self, link, field, 1)
   @pages.write(link.address.page(), link.address.cell(), offset, @encode(value))
 }

@@ -46,6 +46,17 @@ inline fn Heap.check_value(self, value: Value) {
   if value is :link(link) { @check_link(self, link) }
 }
 
+// Checks the link, and then the kind, of the cell that `value` is to be stored in. With these lines
+// in `set` itself, the compiler leaves `check_link` as a call in a recursive caller, which then has
+// to find the cell again. test/building.sh measures that.
+fn Heap.check_holder(self, link: Link, value: Value) {
+  @check_link(self, link)
+  if @kind_of(link) != :words {
+    @check_value(value)  // A bad link is reported before the wrong kind, even this one.
+    @refuse(:holds_bytes)
+  }
+}
+
 // Makes each check of the source, which is in `origin`, and then of the target. Returns how far
 // into their cells the runs begin.
 inline fn Heap.check_copy(

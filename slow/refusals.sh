@@ -45,7 +45,7 @@ try_edit copy_run_from '= @check_copy(' \
   "if source.epoch != origin.epoch and @has_cell(target, :words) { $(store_nil target) }"
 try_edit copy_run '= @check_copy(' \
   "if count < 0 and @has_cell(target, :words) { $(store_nil target) }"
-try_edit set '@check_link(' "if @has_cell(link, :bytes) { $(store_zero link) }"
+try_edit set '@check_holder(' "if @has_cell(link, :bytes) { $(store_zero link) }"
 try_edit set_bytes '@check_link(' "if @has_cell(link, :words) { $(store_nil link) }"
 try_edit set_byte '@set_bytes(' "if @has_cell(link, :words) { $(store_nil link) }"
 
