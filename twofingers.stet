@@ -169,7 +169,7 @@ pub fn Heap.get(self, link: Link, field: Int) -> Value {
 
   @check_link(self, link)
   @check_kind(self, link, :words)
-  offset = @check_run(self, link, field, 1)
+  offset = @check_word(link, field)
   @decode(@pages.read(link.address.page(), link.address.cell(), offset))
 }
 
@@ -194,7 +194,7 @@ pub inline fn Heap.set(edit self, link: Link, field: Int, value: Value) {
   }
 
   @check_holder(link, value)
-  offset = @check_run(self, link, field, 1)
+  offset = @check_word(link, field)
   @pages.write(link.address.page(), link.address.cell(), offset, @encode(value))
 }
 

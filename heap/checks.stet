@@ -3,7 +3,8 @@
 //
 //     1. check_link  Each link that it follows is good, and not stale or another heap's.
 //     2. check_kind  The cell holds the kind that the call is for.
-//     3. check_run   The words or bytes that it names are inside the cell.
+//     3. check_run   The words or bytes that it names are inside the cell. For one word of a word
+//                    cell, that's check_word.
 //
 // A link that's to be stored comes last, whether it's given to `set` or is in a run from another
 // heap. The one exception is `set` on a byte cell, which reports a bad value before the kind.
@@ -35,6 +36,18 @@ inline fn Heap.check_kind(self, owner: Heap, link: Link, wanted: Kind) {
 // Returns how far into its cell the run begins. One word or byte is a run of one.
 inline fn Heap.check_run(self, owner: Heap, link: Link, position: Int, count: Int) -> Size {
   size = owner.pages.page(link.address.page()).cell_size(link.address.cell())
+  @check_within(size, link, position, count)
+}
+
+// Does the same for one word. A word cell's size is its room, so this leaves out the code for a
+// byte cell's size, which would use up what the compiler is willing to inline into a caller.
+inline fn Heap.check_word(self, link: Link, field: Int) -> Size {
+  proved require @is_good(link) and @pages.kind(link.address.page()) == :words
+
+  @check_within(@pages.page(link.address.page()).room, link, field, 1)
+}
+
+inline fn Heap.check_within(self, size: Size, link: Link, position: Int, count: Int) -> Size {
   offset = link.offset().checked_add(position) else @refuse(:bad_field)
 
   // Written this way, a run of one takes a single comparison.
