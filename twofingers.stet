@@ -80,11 +80,13 @@ const first_epochs = 1 << 62
 pub unique type Heap {
   pub readonly page_words: WordCount,
   pages: PageTable,
-  sizes: SizeTable = SizeTable {},
 
   // Each collection adds one to the epoch, and a link carries the epoch in which it was given out.
   first_epoch: Int,
   epoch: Int,
+
+  // This comes after the epoch, which most calls read, since a near field takes less code to reach.
+  sizes: SizeTable = SizeTable {},
 
   // The pages as they were when the last collection had marked them, and then when it had made its
   // moves. These are only for its claims to refer to, and aren't stored.
