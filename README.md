@@ -73,6 +73,7 @@ The compiler also checks that `collect` and the copies never allocate in a nativ
 - The tables keep no more than the figures below, and a size with no cells keeps no room for its list. The moment in which a table doubles isn't measured.
 - Forgotten sizes add no work to a collection, and a large cell adds no work or room for the sizes below it. Keeping a large byte cell is no more work than keeping a small one.
 - Allocating one kind of cell is no more work for the sizes that the other kind has.
+- Nineteen programs that build lists and trees take at most 1% more instructions than with an earlier version of the package. That test needs valgrind and this project's history, and is skipped without them.
 
 The tests also compare allocations, copies and collections with a plain model, and run both examples on this page. No test reaches `out_of_pages`.
 
