@@ -13,7 +13,7 @@
 10. A call that's refused changes nothing.
 11. Allocating one kind of cell takes no longer for the sizes that the heap has of the other kind.
 12. The heap's tables never keep more memory than README.md says.
-13. Building linked cells is no slower than it was at commit 0e622ee, judged by instructions, with 1% to spare.
+13. Building linked cells is no slower than it was at commit 0e622ee. That is judged by instructions, and 1% more is allowed.
 
 ## Other rules
 - A word can't hold a float, so a float goes in a cell of 8 bytes.
